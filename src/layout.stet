@@ -1,0 +1,116 @@
+// How objects and links are laid out in a page.
+//
+// An object starts on a word boundary, and has four parts:
+//
+//     link count (4 bytes) | data size (4 bytes) | links (4 bytes each) | data, padded to a word
+
+pub const word_size = 8
+pub const page_words = 512
+pub const page_size = page_words * word_size
+
+const header_size = 8
+const link_size = 4
+
+// A link uses page number 0 for no object, and 1 for the page that the link itself is on. A link
+// within a page is then still right when the page gets a new number in another heap.
+const same_page = 1
+pub const first_page = 2
+
+// An address has 32 bits, and 9 of them choose the word.
+pub const page_number_limit = 1 << 23
+
+// A page's number in the heap that owns it. It means nothing in another heap.
+pub type PageNumber = Int where 0 <= it < page_number_limit
+
+// The position of a word in its page.
+pub type Word = Int where 0 <= it < page_words
+
+// Where an object starts in its heap.
+pub type Address = distinct u32
+
+pub fn address_of(page: PageNumber, word: Word) -> Address {
+  claim result.page() == page and result.word() == word
+
+  Address(page * page_words + word)
+}
+
+pub fn Address.page(self) -> PageNumber { Int(self) / page_words }
+
+pub fn Address.word(self) -> Word { Int(self) % page_words }
+
+// An address, or none, in the form that's stored in an object.
+pub type Link = distinct u32
+
+// This is all zero bits, so an object on a fresh page starts with empty links.
+pub const no_link = Link(0)
+
+// Returns the link to `target` that an object on the page `holder` stores.
+pub fn link_to(target: Address, holder: PageNumber) -> Link {
+  if target.page() == holder {
+    Link(same_page * page_words + target.word())
+  } else {
+    Link(u32(target))
+  }
+}
+
+// Whether the link leads to another page, and so has to be rewritten if its own page changes owner.
+pub fn Link.is_far(self) -> Bool { Int(self) >= first_page * page_words }
+
+// Returns where the link leads, if it's stored on the page `holder`.
+pub fn Link.target(self, holder: PageNumber) -> Address? {
+  if self == no_link { return none }
+  if @is_far() { Address(u32(self)) } else { address_of(holder, Int(self) % page_words) }
+}
+
+pub proof fn link_reads_back(target: Address, holder: PageNumber) {
+  require target.page() >= first_page
+
+  claim link_to(target, holder).target(holder) == target
+}
+
+pub proof fn near_link_follows_its_page(before: PageNumber, after: PageNumber, word: Word) {
+  claim link_to(address_of(before, word), before).target(after) == address_of(after, word)
+}
+
+// What an object's header says.
+pub data Shape { link_count: u32, data_size: u32 }
+
+// The bytes that the object takes up, with its header and padding.
+pub fn Shape.size(self) -> Size {
+  claim result % word_size == 0 and result >= word_size
+
+  (@data_offset() + @data_size).round_up(word_size)
+}
+
+fn Shape.data_offset(self) -> Size { header_size + Int(@link_count) * link_size }
+
+// The functions below take a page's bytes, and the word at which one of its objects starts.
+
+pub fn shape_at(page: [u8], object: Word) -> Shape {
+  start = object * word_size
+  Shape { link_count: page.load_le32(start), data_size: page.load_le32(start + 4) }
+}
+
+pub fn write_shape(edit page: [u8], object: Word, shape: Shape) {
+  start = object * word_size
+  page.store_le32(start, shape.link_count)
+  page.store_le32(start + 4, shape.data_size)
+}
+
+pub fn link_at(page: [u8], object: Word, index: u32) -> Link {
+  Link(page.load_le32(link_offset(object, index)))
+}
+
+pub fn write_link(edit page: [u8], object: Word, index: u32, link: Link) {
+  page.store_le32(link_offset(object, index), u32(link))
+}
+
+fn link_offset(object: Word, index: u32) -> Size {
+  object * word_size + header_size + Int(index) * link_size
+}
+
+pub fn data_at(page: [u8], object: Word) -> edit [u8] {
+  shape = shape_at(page, object)
+  start = object * word_size + shape.data_offset()
+  page[start..start + shape.data_size]
+}

@@ -1,0 +1,26 @@
+test "an object's size covers its header, links and data, in whole words" {
+  expect Shape { link_count: 0, data_size: 0 }.size() == 8
+  expect Shape { link_count: 1, data_size: 4 }.size() == 16
+  expect Shape { link_count: 1, data_size: 5 }.size() == 24
+  expect Shape { link_count: 0xffff_ffff, data_size: 0xffff_ffff }.size() == 5 * (1 << 32) + 8
+}
+
+test "an object's parts don't overlap each other or its neighbors" {
+  var page = List.filled(40, u8(0))
+  shape = Shape { link_count: 2, data_size: 3 }
+  write_shape(edit page, 1, shape)
+  write_link(edit page, 1, 0, Link(0x0a0a_0a0a))
+  write_link(edit page, 1, 1, Link(0x0b0b_0b0b))
+  data_at(edit page, 1).fill(12)
+
+  expect shape_at(page, 1) == shape and link_at(page, 1, 1) == Link(0x0b0b_0b0b)
+  expect page[8..27] == [2, 0, 0, 0, 3, 0, 0, 0, 10, 10, 10, 10, 11, 11, 11, 11, 12, 12, 12]
+  expect page[..8].all(byte => byte == 0) and page[27..].all(byte => byte == 0)
+}
+
+test "only a link to another page is far" {
+  target = address_of(each(first_page, page_number_limit - 1), each(0, page_words - 1))
+  expect link_to(target, 7).is_far() and link_to(target, 7).target(7) == target
+  expect not link_to(target, target.page()).is_far()
+  expect not no_link.is_far() and no_link.target(7) is none
+}
