@@ -1,0 +1,120 @@
+// The pages that one heap owns, and the allocator that fills them.
+
+import ./layout { Address, PageNumber, Shape, address_of, first_page, page_number_limit, page_size }
+
+// A number of pages. The limit, just under 32 GiB, is what a 32-bit address can reach.
+pub type Capacity = Int where 0 <= it <= page_number_limit - first_page
+
+// A page is its own block of memory, so that it can change owner without being copied. An object
+// that's larger than `page_size` has a large page to itself, which counts as several.
+pub type Page = List<u8>
+
+// The bytes that are left on the page that new objects go on.
+type Room = Int where 0 <= it <= page_size
+
+pub type Space {
+  pub readonly capacity: Capacity,
+  pub readonly used: Size = 0,
+  // This is indexed by page number, and has an empty list for a number that isn't in use.
+  pub readonly pages: List<Page>,
+  pub readonly occupied: List<PageNumber> = [],
+  vacant: List<PageNumber> = [],
+  open_page: PageNumber = 0,
+  room: Room = 0,
+}
+  claim @used <= @capacity
+
+pub data NoRoom { pages_needed: Size, pages_free: Size }
+
+NoRoom is Shown {
+  fn text(self) -> Text {
+    "the heap needs room for {@pages_needed.with_noun("page", "pages")}, and has {@pages_free} free"
+  }
+}
+
+pub fn Space.new(capacity: Capacity) -> Space {
+  Space { capacity, pages: List.filled(first_page, Page()) }
+}
+
+pub fn Space.free(self) -> Size { @capacity - @used }
+
+// The bytes of a page that's in use.
+pub fn Space.page(self, number: PageNumber) -> edit [u8] { @pages[number][..] }
+
+pub fn Space.shape(self, object: Address) -> Shape {
+  layout.shape_at(@page(object.page()), object.word())
+}
+
+// Adds up the pages that a run of `allocate` and `adopt` calls would take, without making them.
+pub type Demand { pub readonly pages: Size, room: Room }
+
+pub fn Space.demand(self) -> Demand { Demand { pages: 0, room: @room } }
+
+pub fn Demand.add_object(edit self, size: Size) {
+  if size <= @room {
+    @room -= size
+  } else {
+    @pages += size.ceil_div(page_size)
+    if size <= page_size { @room = page_size - size }
+  }
+}
+
+pub fn Demand.add_page(edit self, page: [u8]) { @pages += page.size / page_size }
+
+pub fn Space.check_room(self, demand: Demand) fails NoRoom {
+  claim fails == (@used + demand.pages > @capacity)
+
+  if demand.pages > @free() {
+    fail NoRoom { pages_needed: demand.pages, pages_free: @free() }
+  }
+}
+
+// Returns the address of `size` bytes that are all zero. The caller has to check for room first.
+pub fn Space.allocate(edit self, size: Size) -> Address {
+  require size > 0 and size % layout.word_size == 0
+
+  if size > @room {
+    number = @adopt(List.filled(size.round_up(page_size), u8(0)))
+    if size > page_size { return address_of(number, 0) }
+    @open_page = number
+    @room = page_size
+  }
+
+  address = address_of(@open_page, (page_size - @room) / layout.word_size)
+  @room -= size
+  address
+}
+
+// Takes ownership of a page, and returns its number here. The caller has to check for room first.
+pub fn Space.adopt(edit self, take page: Page) -> PageNumber {
+  require page.size / page_size <= @free()
+
+  @used += page.size / page_size
+  number = @vacant.pop() else {
+    @pages.push([])
+    PageNumber(@pages.size - 1)
+  }
+
+  @pages[number] = page
+  @occupied.push(number)
+  number
+}
+
+// Gives up each page for which `stays` is false, and returns them with the numbers that they had.
+pub fn Space.evict(edit self, stays: fn(PageNumber) -> Bool) -> List<(PageNumber, Page)> {
+  var evicted = List<(PageNumber, Page)>()
+  for number in @occupied.take() {
+    if stays(number) {
+      @occupied.push(number)
+      continue
+    }
+
+    page = @pages[number].take()
+    @used -= page.size / page_size
+    @vacant.push(number)
+    if number == @open_page { @room = 0 }
+    evicted.push((number, page))
+  }
+
+  evicted
+}

@@ -1,0 +1,59 @@
+test "small objects are placed end to end, and a new page starts when one doesn't fit" {
+  var space = Space.new(2)
+  expect space.allocate(16) == address_of(first_page, 0)
+  expect space.allocate(page_size - 24) == address_of(first_page, 2)
+  expect space.allocate(8) == address_of(first_page, 511) and space.used == 1
+  expect space.allocate(8) == address_of(first_page + 1, 0) and space.used == 2
+}
+
+test "a large object has a page to itself, which counts for its whole size" {
+  var space = Space.new(4)
+  small = space.allocate(8)
+  large = space.allocate(2 * page_size + 8)
+  expect space.used == 4 and space.page(large.page()).size == 3 * page_size
+  expect space.allocate(8).page() == small.page()
+}
+
+test "a page keeps its bytes when it changes owner, and its old owner stops allocating on it" {
+  var from = Space.new(2), to = Space.new(1)
+  kept = from.allocate(page_size)
+  sent = from.allocate(8)
+  from.page(sent.page())[3] = 42
+
+  for (number, page) in from.evict(each => each == kept.page()) {
+    expect number == sent.page()
+    adopted = to.adopt(page)
+    expect to.page(adopted)[3] == 42
+  }
+
+  expect from.used == 1 and to.used == 1
+  expect from.allocate(8) == sent and from.page(sent.page()).all(byte => byte == 0)
+}
+
+type Words = Int where 1 <= it <= 1100
+
+test "a demand foretells exactly the pages that its objects take" (
+  first: Words,
+  rest: List<Words>,
+) {
+  var space = Space.new(100_000)
+  _ = space.allocate(first * 8)
+  used_before = space.used
+  var demand = space.demand()
+  for words in rest {
+    demand.add_object(words * 8)
+    _ = space.allocate(words * 8)
+    expect space.used == used_before + demand.pages
+  }
+}
+
+test "a refusal says how much room was needed" {
+  space = Space.new(1)
+  var demand = space.demand()
+  demand.add_object(page_size)
+  expect space.check_room(demand) succeeds
+  demand.add_object(8)
+  expect space.check_room(demand) fails NoRoom { pages_needed: 2, pages_free: 1 }
+  expect "{NoRoom { pages_needed: 2, pages_free: 1 }}"
+    == "the heap needs room for 2 pages, and has 1 free"
+}
