@@ -1,0 +1,100 @@
+// Finds the objects that can be reached from some roots, and marks them in one of two colors.
+//
+// The marks are kept beside the pages, so tracing never writes to a heap. It works a page at a
+// time: a link to another page only adds to that page's waiting objects, which are scanned together
+// later. That keeps reads close together, and bounds the work list by the number of pages.
+
+import ./layout { Address, PageNumber, Word, page_words }
+import ./space { Space }
+import ./word_set { WordSet }
+
+// An object that's shared between a message and its sender gets both colors.
+pub type Color = staying | leaving
+
+type PageMarks {
+  reached: [WordSet; 2] = [WordSet.new(); 2],
+  with_far_links: WordSet = WordSet.new(),
+  // These are marked but not yet scanned. A page is in the queue exactly when it has some.
+  waiting: WordSet = WordSet.new(),
+}
+
+pub type Marks { pages: List<PageMarks> = [], queue: Deque<PageNumber> = Deque() }
+
+pub fn Marks.new() -> Marks { Marks {} }
+
+// Prepares to trace `space`. Marks for page numbers that aren't in use are never read, so the time
+// that this takes doesn't depend on how large the heap once was.
+pub fn Marks.reset(edit self, space: Space) {
+  @pages.grow_to(space.pages.size, PageMarks {})
+  for number in space.occupied { @pages[number] = PageMarks {} }
+}
+
+// The objects on a page that have this color.
+pub fn Marks.reached(self, page: PageNumber, color: Color) -> read WordSet {
+  @pages[page].reached[Int(color)]
+}
+
+pub fn Marks.is_reached(self, page: PageNumber, color: Color) -> Bool {
+  not @reached(page, color).is_empty()
+}
+
+// The marked objects on a page that link to some other page.
+pub fn Marks.with_far_links(self, page: PageNumber) -> read WordSet { @pages[page].with_far_links }
+
+// Colors everything that the roots reach, and returns the total size of the objects that didn't
+// have that color yet.
+pub fn Marks.trace(edit self, space: Space, roots: [Address], color: Color) -> Size {
+  for root in roots { @enqueue(root, color) }
+
+  // An object is pushed only as it's marked, so one page's objects always fit.
+  var stack: [Word; page_words] = [0; page_words], total = 0
+  while @queue.pop_front() is some(number) {
+    total += @scan_page(space.page(number), number, color, edit stack)
+  }
+
+  total
+}
+
+inline fn Marks.enqueue(edit self, object: Address, color: Color) {
+  edit page = @pages[object.page()]
+  if page.reached[Int(color)].has(object.word()) { return }
+  page.reached[Int(color)].add(object.word())
+  if page.waiting.is_empty() { @queue.push_back(object.page()) }
+  page.waiting.add(object.word())
+}
+
+// Scans a page's waiting objects and all that they reach within the page, and returns their size.
+fn Marks.scan_page(
+  edit self,
+  page: [u8],
+  number: PageNumber,
+  color: Color,
+  edit stack: [Word; page_words],
+) -> Size {
+  var depth = 0, total = 0
+  replace(edit @pages[number].waiting, WordSet.new()).each(object => {
+    stack[depth] = object
+    depth += 1
+  })
+
+  while depth > 0 {
+    depth -= 1
+    object = stack[depth]
+    shape = layout.shape_at(page, object)
+    total += shape.size()
+    for index in 0..shape.link_count {
+      link = layout.link_at(page, object, index)
+      target = link.target(number) else continue
+      if link.is_far() {
+        @pages[number].with_far_links.add(object)
+        @enqueue(target, color)
+      } else if not @pages[number].reached[Int(color)].has(target.word()) {
+        @pages[number].reached[Int(color)].add(target.word())
+        stack[depth] = target.word()
+        depth += 1
+      }
+    }
+  }
+
+  total
+}

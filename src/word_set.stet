@@ -1,0 +1,39 @@
+// A set of the words in one page, as a bitmap the size of a cache line.
+
+import ./layout { Word, page_words }
+
+const lane_count = page_words / 64
+
+pub type WordSet { lanes: [u64; lane_count] = [0; lane_count] }
+
+pub fn WordSet.new() -> WordSet { WordSet {} }
+
+fn bit_of(word: Word) -> u64 { u64(1) << (word % 64) }
+
+pub fn WordSet.has(self, word: Word) -> Bool { (@lanes[word / 64] & bit_of(word)) != 0 }
+
+pub fn WordSet.add(edit self, word: Word) { @lanes[word / 64] |= bit_of(word) }
+
+pub fn WordSet.is_empty(self) -> Bool {
+  var bits: u64 = 0
+  for lane in @lanes { bits |= lane }
+  bits == 0
+}
+
+// Visits the words in rising order.
+pub inline fn WordSet.each(self, visit: fn(Word)) {
+  for index, lane in @lanes {
+    var bits = lane
+    while bits != 0 {
+      visit(index * 64 + bits.trailing_zeros())
+      bits &= bits - 1
+    }
+  }
+}
+
+// How many of the set's words come before this one.
+pub fn WordSet.rank(self, word: Word) -> Size {
+  var count = (@lanes[word / 64] & (bit_of(word) - 1)).count_ones()
+  for lane in @lanes[..word / 64] { count += lane.count_ones() }
+  count
+}
