@@ -3,8 +3,10 @@
 
 pub module
 
+import ./src/collector { Collector }
 import ./src/layout { Address, Shape }
 import ./src/space { Space }
+import ./src/variables { Variables }
 
 // The bytes in a page, which is the unit of a heap's capacity and of what changes owner.
 pub const page_size = layout.page_size
@@ -19,12 +21,23 @@ pub type Count = Int where 0 <= it < 1 << 32
 pub type NoRoom = space.NoRoom
 
 // One worker's memory. It holds objects, each with some links to others and some bytes of data.
-pub unique type Heap { id: u32, space: Space }
+pub unique type Heap {
+  id: u32,
+  // This counts the calls that could have freed or moved an object, so that older Refs are caught.
+  epoch: Int = 0,
+  space: Space,
+  variables: Variables = Variables.new(),
+  collector: Collector = Collector.new(),
+}
 
-// Refers to an object. Two of a heap's Refs are equal if they refer to the same one.
-pub type Ref { heap: u32, address: Address }
+// Refers to an object, until its heap next collects. To hold an object for longer, `keep` it. Two
+// current Refs are equal if they refer to the same object.
+pub type Ref { heap: u32, address: Address, epoch: Int }
 
 Ref is Equal
+
+// Keeps an object, and all that it reaches, in its heap until it's given to `release`.
+pub unique type Variable { heap: u32, slot: Size }
 
 // Makes an empty heap, which takes memory only as it fills. Give each heap a different id, such as
 // its worker's number. That's how a Ref that's used with the wrong heap is caught.
@@ -34,10 +47,10 @@ pub fn Heap.pages_used(self) -> Size { @space.used }
 
 pub fn Heap.pages_free(self) -> Size { @space.free() }
 
-// Whether the Ref can be used with this heap. Every other method panics if it can't.
-pub fn Heap.has(self, object: Ref) -> Bool { object.heap == @id }
+// Whether the Ref is this heap's, and hasn't expired. Every other method panics if it's not so.
+pub fn Heap.has(self, object: Ref) -> Bool { object.heap == @id and object.epoch == @epoch }
 
-fn Heap.ref(self, address: Address) -> Ref { Ref { heap: @id, address } }
+fn Heap.ref(self, address: Address) -> Ref { Ref { heap: @id, address, epoch: @epoch } }
 
 // Makes an object whose links are all none, and whose data is all zero.
 pub fn Heap.allocate(edit self, links: Count, bytes: Count) -> Ref fails NoRoom {
@@ -82,4 +95,37 @@ pub fn Heap.data(self, object: Ref) -> edit [u8] {
   require @has(object)
 
   layout.data_at(edit @space.page(object.address.page()), object.address.word())
+}
+
+pub fn Heap.keep(edit self, object: Ref) -> Variable {
+  require @has(object)
+
+  Variable { heap: @id, slot: @variables.add(object.address) }
+}
+
+// Returns a current Ref to the variable's object.
+pub fn Heap.get(self, variable: Variable) -> Ref {
+  require variable.heap == @id
+
+  @ref(@variables.get(variable.slot))
+}
+
+pub fn Heap.set(edit self, variable: Variable, object: Ref) {
+  require variable.heap == @id, @has(object)
+
+  @variables.get(variable.slot) = object.address
+}
+
+// Ends a variable, and returns a current Ref to the object that it held.
+pub fn Heap.release(edit self, take variable: Variable) -> ignorable Ref {
+  object = @get(variable)
+  @variables.remove(variable.slot)
+  object
+}
+
+// Frees every object that the variables don't reach, and packs the rest together. All of this
+// heap's Refs expire.
+pub fn Heap.collect(edit self) {
+  @collector.compact(edit @space, edit @variables)
+  @epoch += 1
 }

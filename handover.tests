@@ -53,3 +53,78 @@ test "a link's index can't reach into the object's header or data" {
   index = each(-1, 1)
   expect panics((mine, _) => mine.set_link(mine.allocate(1, 8), index, none))
 }
+
+// Builds a list of `count` cells of 16 bytes each, which hold 0, 1, 2 and so on.
+fn Heap.make_list(edit self, count: Int, tail: Ref? = none) -> Ref {
+  var head = tail
+  for number in reverse 0..count {
+    cell = @allocate(1, 4)
+    @data(cell).store_le32(0, u32(number))
+    @set_link(cell, 0, head)
+    head = cell
+  }
+
+  head else panic("the list isn't empty")
+}
+
+fn Heap.read_list(self, head: Ref) -> List<Int> {
+  var numbers = List<Int>(), next: Ref? = head
+  while next is some(cell) {
+    numbers.push(@data(cell).load_le32(0))
+    next = @link(cell, 0)
+  }
+
+  numbers
+}
+
+fn count_to(count: Int) -> List<Int> { List.filled_by(count, number => number) }
+
+test "collecting packs survivors that were scattered over a full heap" {
+  var heap = Heap.new(1, 8), lists = List<Variable>()
+  for _ in 0..8 {
+    _ = heap.make_list(224)
+    lists.push(heap.keep(heap.make_list(32)))
+  }
+
+  expect heap.pages_free() == 0
+  heap.collect()
+  expect heap.pages_used() == 1
+  for list in lists { expect heap.read_list(heap.get(list)) == count_to(32) }
+}
+
+test "a heap that's full of live objects can be collected" {
+  var heap = Heap.new(1, 5)
+  large = heap.allocate(1, 5000)
+  heap.set_link(large, 0, heap.make_list(3 * 256))
+  variable = heap.keep(large)
+  heap.collect()
+  expect heap.pages_free() == 0
+  expect heap.link(heap.get(variable), 0) is some(list) and heap.read_list(list) == count_to(768)
+}
+
+test "a variable keeps only the object that it holds now" {
+  var heap = Heap.new(1, 8)
+  variable = heap.keep(heap.make_list(1000))
+  heap.set(variable, heap.make_list(3))
+  heap.collect()
+  expect heap.pages_used() == 1
+  expect heap.read_list(heap.release(variable)) == [0, 1, 2]
+  heap.collect()
+  expect heap.pages_used() == 0
+}
+
+test "a Ref can't be used after a collection" {
+  expect panics((mine, _) => {
+    object = mine.allocate(0, 0)
+    _ = mine.keep(object)
+    mine.collect()
+    _ = mine.link_count(object)
+  })
+}
+
+test "a variable can't be used with another heap" {
+  expect panics((mine, yours) => {
+    _ = mine.keep(mine.allocate(0, 0))
+    _ = mine.get(yours.keep(yours.allocate(0, 0)))
+  })
+}
