@@ -1,6 +1,5 @@
 // Decides what happens to each page when a heap is collected.
 
-import ./layout { page_size }
 import ./marks { Marks }
 import ./relocation { Relocation }
 import ./space { Space }
@@ -26,10 +25,10 @@ pub fn Collector.compact(edit self, edit space: Space, edit variables: Variables
   @relocation.reset(space)
   for (number, page) in take space.evict(_ => false) {
     if not @marks.is_reached(number, :leaving) { continue }
-    if page.size > page_size {
-      @relocation.hand_over(number, take page, edit packed)
+    if page.span() > 1 {
+      @relocation.hand_over(number, page, edit packed)
     } else {
-      _ = @relocation.copy_out(@marks, number, page, edit packed)
+      _ = @relocation.copy_out(@marks, number, page.bytes, edit packed)
     }
   }
 

@@ -7,7 +7,12 @@ pub type Capacity = Int where 0 <= it <= page_number_limit - first_page
 
 // A page is its own block of memory, so that it can change owner without being copied. An object
 // that's larger than `page_size` has a large page to itself, which counts as several.
-pub type Page = List<u8>
+//
+// It's unique so that no edit can copy a page by accident, or leave it with two owners.
+pub unique type Page { pub bytes: List<u8> = [] }
+
+// How much of a heap's capacity the page takes.
+pub fn Page.span(self) -> Size { @bytes.size / page_size }
 
 // The bytes that are left on the page that new objects go on.
 type Room = Int where 0 <= it <= page_size
@@ -15,7 +20,7 @@ type Room = Int where 0 <= it <= page_size
 pub type Space {
   pub readonly capacity: Capacity,
   pub readonly used: Size = 0,
-  // This is indexed by page number, and has an empty list for a number that isn't in use.
+  // This is indexed by page number, and has an empty page for a number that isn't in use.
   pub readonly pages: List<Page>,
   pub readonly occupied: List<PageNumber> = [],
   vacant: List<PageNumber> = [],
@@ -33,13 +38,13 @@ NoRoom is Shown {
 }
 
 pub fn Space.new(capacity: Capacity) -> Space {
-  Space { capacity, pages: List.filled(first_page, Page()) }
+  Space { capacity, pages: List.filled_by(first_page, _ => Page {}) }
 }
 
 pub fn Space.free(self) -> Size { @capacity - @used }
 
 // The bytes of a page that's in use.
-pub fn Space.page(self, number: PageNumber) -> edit [u8] { @pages[number][..] }
+pub fn Space.page(self, number: PageNumber) -> edit [u8] { @pages[number].bytes[..] }
 
 pub fn Space.shape(self, object: Address) -> Shape {
   layout.shape_at(@page(object.page()), object.word())
@@ -59,7 +64,7 @@ pub fn Demand.add_object(edit self, size: Size) {
   }
 }
 
-pub fn Demand.add_page(edit self, page: [u8]) { @pages += page.size / page_size }
+pub fn Demand.add_page(edit self, page: Page) { @pages += page.span() }
 
 pub fn Space.check_room(self, demand: Demand) fails NoRoom {
   claim fails == (@used + demand.pages > @capacity)
@@ -74,7 +79,7 @@ pub fn Space.allocate(edit self, size: Size) -> Address {
   require size > 0 and size % layout.word_size == 0
 
   if size > @room {
-    number = @adopt(List.filled(size.round_up(page_size), u8(0)))
+    number = @adopt(Page { bytes: List.filled(size.round_up(page_size), u8(0)) })
     if size > page_size { return address_of(number, 0) }
     @open_page = number
     @room = page_size
@@ -87,11 +92,11 @@ pub fn Space.allocate(edit self, size: Size) -> Address {
 
 // Takes ownership of a page, and returns its number here. The caller has to check for room first.
 pub fn Space.adopt(edit self, take page: Page) -> PageNumber {
-  require page.size / page_size <= @free()
+  require page.span() <= @free()
 
-  @used += page.size / page_size
+  @used += page.span()
   number = @vacant.pop() else {
-    @pages.push([])
+    @pages.push(Page {})
     PageNumber(@pages.size - 1)
   }
 
@@ -109,8 +114,8 @@ pub fn Space.evict(edit self, stays: fn(PageNumber) -> Bool) -> List<(PageNumber
       continue
     }
 
-    page = @pages[number].take()
-    @used -= page.size / page_size
+    page = replace(edit @pages[number], Page {})
+    @used -= page.span()
     @vacant.push(number)
     if number == @open_page { @room = 0 }
     evicted.push((number, page))

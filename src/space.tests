@@ -20,7 +20,7 @@ test "a page keeps its bytes when it changes owner, and its old owner stops allo
   sent = from.allocate(8)
   from.page(sent.page())[3] = 42
 
-  for (number, page) in from.evict(each => each == kept.page()) {
+  for (number, page) in take from.evict(each => each == kept.page()) {
     expect number == sent.page()
     adopted = to.adopt(page)
     expect to.page(adopted)[3] == 42
