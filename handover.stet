@@ -30,14 +30,18 @@ pub unique type Heap {
   collector: Collector = Collector.new(),
 }
 
-// Refers to an object, until its heap next collects. To hold an object for longer, `keep` it. Two
-// current Refs are equal if they refer to the same object.
+// Refers to an object, until its heap next sends or collects. To hold an object for longer, `keep`
+// it. Two current Refs are equal if they refer to the same object.
 pub type Ref { heap: u32, address: Address, epoch: Int }
 
 Ref is Equal
 
 // Keeps an object, and all that it reaches, in its heap until it's given to `release`.
 pub unique type Variable { heap: u32, slot: Size }
+
+// The result of a send. `message` is a Ref in the receiver's heap. The two counts add up to the
+// size of the message's objects, with their headers and padding.
+pub data Delivery { message: Ref, bytes_copied: Size, bytes_handed_over: Size }
 
 // Makes an empty heap, which takes memory only as it fills. Give each heap a different id, such as
 // its worker's number. That's how a Ref that's used with the wrong heap is caught.
@@ -128,4 +132,28 @@ pub fn Heap.release(edit self, take variable: Variable) -> ignorable Ref {
 pub fn Heap.collect(edit self) {
   @collector.compact(edit @space, edit @variables)
   @epoch += 1
+}
+
+// Gives the receiver its own graph of all that `message` reaches. Pages on which this heap's
+// variables reach nothing change owner, or are freed if they hold no part of the message. The
+// message's objects on other pages are copied.
+//
+// If it succeeds, all of this heap's Refs expire, and the receiver's don't. If the receiver lacks
+// room, nothing changes, so you can have it collect and then send the same Ref again.
+pub fn Heap.send(edit self, message: Ref, edit receiver: Heap) -> Delivery fails NoRoom {
+  require @has(message), receiver.id != @id
+
+  // The collector is only scratch memory, which no other method reads.
+  claim if fails {
+    identical(self, Heap { ..old self, collector: @collector })
+      and identical(receiver, old receiver)
+  }
+
+  sent = @collector.send(edit @space, @variables, message.address, edit receiver.space)
+  @epoch += 1
+  Delivery {
+    message: receiver.ref(sent.message),
+    bytes_copied: sent.bytes_copied,
+    bytes_handed_over: sent.bytes_handed_over,
+  }
 }

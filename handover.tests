@@ -128,3 +128,98 @@ test "a variable can't be used with another heap" {
     _ = mine.get(yours.keep(yours.allocate(0, 0)))
   })
 }
+
+test "a fresh result changes owner, and none of it is copied" {
+  var sender = Heap.new(1, 40), receiver = Heap.new(2, 40)
+  delivery = sender.send(sender.make_list(10_000), edit receiver)
+  expect delivery.bytes_copied == 0 and delivery.bytes_handed_over == 160_000
+  expect sender.pages_used() == 0 and receiver.pages_used() == 40
+  expect receiver.read_list(delivery.message) == count_to(10_000)
+}
+
+test "only the part of a fresh result that's on a page with older data is copied" {
+  var sender = Heap.new(1, 50), receiver = Heap.new(2, 50)
+  older = sender.keep(sender.make_list(200))
+  delivery = sender.send(sender.make_list(10_000), edit receiver)
+  expect delivery.bytes_copied == 56 * 16 and sender.pages_used() == 1
+  expect receiver.read_list(delivery.message) == count_to(10_000)
+  expect sender.read_list(sender.get(older)) == count_to(200)
+}
+
+test "what the sender still reaches is copied, and the two sides are then independent" {
+  var sender = Heap.new(1, 8), receiver = Heap.new(2, 8)
+  tail = sender.make_list(512)
+  variable = sender.keep(tail)
+  delivery = sender.send(sender.make_list(256, tail), edit receiver)
+  expect delivery.bytes_copied == 512 * 16 and delivery.bytes_handed_over == 256 * 16
+
+  sender.data(sender.get(variable)).fill(9)
+  sender.set_link(sender.get(variable), 0, none)
+  sender.collect()
+  _ = sender.make_list(1000)
+  expect receiver.read_list(delivery.message) == count_to(256) + count_to(512)
+}
+
+test "sharing and a cycle survive, between a page that's handed over and one that's copied" {
+  var sender = Heap.new(1, 8), receiver = Heap.new(2, 8)
+  _ = sender.keep(sender.allocate(0, 0))
+  on_mixed_page = sender.allocate(2, 0)
+  large = sender.allocate(2, 2 * page_size)
+  for index in 0..2 { sender.set_link(large, index, on_mixed_page) }
+  sender.set_link(on_mixed_page, 0, large)
+  sender.set_link(on_mixed_page, 1, on_mixed_page)
+
+  delivery = sender.send(large, edit receiver)
+  expect delivery.bytes_copied == 16
+  expect receiver.link(delivery.message, 0) is some(small)
+    and receiver.link(delivery.message, 1) == small
+    and receiver.link(small, 0) == delivery.message
+    and receiver.link(small, 1) == small
+}
+
+test "garbage that links to the message doesn't hold it back, and takes none of the receiver's room" {
+  var sender = Heap.new(1, 8), receiver = Heap.new(2, 1)
+  message = sender.make_list(256)
+  _ = sender.make_list(1000, message)
+  expect sender.send(message, edit receiver).bytes_copied == 0
+  expect sender.pages_used() == 0
+}
+
+test "a receiver with no free page takes copies that fit on its last one" {
+  var sender = Heap.new(1, 1), receiver = Heap.new(2, 1)
+  own = receiver.make_list(250)
+  variable = sender.keep(sender.make_list(6))
+  delivery = sender.send(sender.get(variable), edit receiver)
+  expect receiver.read_list(delivery.message) == count_to(6)
+  expect receiver.read_list(own) == count_to(250)
+  expect sender.send(sender.get(variable), edit receiver) fails NoRoom { pages_needed: 1, .. }
+}
+
+test "a refused message can be sent again once the receiver has collected" {
+  var sender = Heap.new(1, 8), receiver = Heap.new(2, 4)
+  garbage = receiver.make_list(1)
+  message = sender.make_list(4 * 256)
+  expect sender.send(message, edit receiver) fails NoRoom { pages_needed: 4, pages_free: 3 }
+  expect sender.pages_used() == 4 and sender.read_list(message) == count_to(1024)
+  expect receiver.pages_used() == 1 and receiver.read_list(garbage) == [0]
+
+  receiver.collect()
+  delivery = sender.send(message, edit receiver)
+  expect receiver.read_list(delivery.message) == count_to(1024)
+}
+
+test "the sender can't use a message that it has sent" {
+  expect panics((mine, yours) => {
+    message = mine.allocate(0, 0)
+    _ = mine.keep(mine.allocate(0, 0))
+    _ = mine.send(message, edit yours)
+    _ = mine.link_count(message)
+  })
+}
+
+test "a message can't go to a heap with the same id, whose Refs would look like the sender's" {
+  expect panics((mine, _) => {
+    var twin = Heap.new(1, 4)
+    _ = mine.send(mine.allocate(0, 0), edit twin)
+  })
+}

@@ -1,8 +1,9 @@
-// Decides what happens to each page when a heap is collected.
+// Decides what happens to each page when a message is sent or a heap is collected.
 
+import ./layout { Address }
 import ./marks { Marks }
 import ./relocation { Relocation }
-import ./space { Space }
+import ./space { Demand, NoRoom, Space }
 import ./variables { Variables }
 
 // This is only scratch memory. It's kept between calls so that a call needn't set up a table for
@@ -11,6 +12,64 @@ pub type Collector { marks: Marks, relocation: Relocation }
 
 pub fn Collector.new() -> Collector {
   Collector { marks: Marks.new(), relocation: Relocation.new() }
+}
+
+pub data Sent { message: Address, bytes_copied: Size, bytes_handed_over: Size }
+
+// Puts what `message` reaches in `to`, and leaves what the variables reach where it is in `from`.
+//
+//     Staying objects   Leaving objects   The page
+//     none              some              changes owner
+//     some              some              stays, and its leaving objects are copied
+//     some              none              stays
+//     none              none              is freed
+pub fn Collector.send(
+  edit self,
+  edit from: Space,
+  variables: Variables,
+  message: Address,
+  edit to: Space,
+) -> Sent fails NoRoom {
+  claim if fails { identical(from, old from) and identical(to, old to) }
+
+  @marks.reset(from)
+  _ = @marks.trace(from, variables.roots(), :staying)
+  message_size = @marks.trace(from, [message], :leaving)
+  to.check_room(@demand(from, to))
+
+  @relocation.reset(from)
+  for (number, page) in take from.evict(each => @marks.is_reached(each, :staying)) {
+    if @marks.is_reached(number, :leaving) { @relocation.hand_over(number, page, edit to) }
+  }
+
+  var bytes_copied: Size = 0
+  for number in from.occupied {
+    bytes_copied += @relocation.copy_out(@marks, number, from.page(number), edit to)
+  }
+
+  @relocation.mend_links(@marks, edit to)
+  Sent {
+    message: @relocation.new_address(@marks, message),
+    bytes_copied,
+    bytes_handed_over: message_size - bytes_copied,
+  }
+}
+
+// The room that the leaving objects need in `to`. How tightly copies pack depends on their order,
+// so this has to visit them in the same order as `send` does.
+fn Collector.demand(self, from: Space, to: Space) -> Demand {
+  var demand = to.demand()
+  for number in from.occupied {
+    if @marks.is_reached(number, :staying) {
+      @marks.reached(number, :leaving).each(object => {
+        demand.add_object(layout.shape_at(from.page(number), object).size())
+      })
+    } else if @marks.is_reached(number, :leaving) {
+      demand.add_page(from.pages[number])
+    }
+  }
+
+  demand
 }
 
 // Packs what the variables reach into a new space, and drops the rest.
