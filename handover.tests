@@ -1,5 +1,7 @@
+import random { Rng }
 import sim
 import tasks
+import ./tests/model { Graph }
 
 test "an object starts empty, and keeps the links and data that it's given" {
   var heap = Heap.new(1, 8)
@@ -222,4 +224,189 @@ test "a message can't go to a heap with the same id, whose Refs would look like 
     var twin = Heap.new(1, 4)
     _ = mine.send(mine.allocate(0, 0), edit twin)
   })
+}
+
+// The rest of this file runs real heaps beside the plain version.
+
+type Worker {
+  heap: Heap,
+  graph: Graph = Graph {},
+  variables: List<Variable> = [],
+  // The model's object for each variable.
+  roots: List<Int> = [],
+  // Every object that the worker has a current Ref to, by its position in the model.
+  known: Map<Int, Ref> = Map(),
+}
+
+// Walks the heap and the model together, from the variables and from what's known, and expects the
+// same graph: the same contents, and one real object for each of the model's.
+fn Worker.compare(edit self) {
+  var pending = @known.map((id, object) => (id, object)), addresses = Set<Address>()
+  for index, variable in @variables { pending.push((@roots[index], @heap.get(variable))) }
+  @known = Map()
+  while pending.pop() is some((id, object)) {
+    if @known.get(id) is some(earlier) {
+      expect earlier == object
+      continue
+    }
+
+    expect not addresses.has(object.address)
+    addresses.add(object.address)
+    @known[id] = object
+
+    node = @graph.nodes[id]
+    expect @heap.data(object) == node.bytes and @heap.link_count(object) == node.links.size
+    for index, link in node.links {
+      target = @heap.link(object, index)
+      expect (target is none) == (link is none)
+      if link is some(next_id) and target is some(next) { pending.push((next_id, next)) }
+    }
+  }
+}
+
+// Recent objects are picked more often, so that some pages come to hold only one message.
+fn Worker.pick(self, edit rng: Rng) -> Int? {
+  ids = @known.keys().sorted()
+  rng.choice(if rng.below(4) == 0 { ids[..] } else { ids.last_items(4) })
+}
+
+fn Worker.link(edit self, edit rng: Rng, from: Int, to: Int?) {
+  link_count = @graph.nodes[from].links.size
+  if link_count == 0 { return }
+  index = rng.below(link_count)
+  @graph.nodes[from].links[index] = to
+  @heap.set_link(@known[from], index, to.map(id => @known[id]))
+}
+
+fn Worker.add_object(edit self, edit rng: Rng) {
+  (links, size) = match rng.below(24) {
+    0 => (rng.below(3), page_size - 24 + rng.below(24))
+    1 => (1000 + rng.below(100), rng.below(9))
+    2..=9 => (rng.below(5), rng.below(1500))
+    else => (rng.below(4), rng.below(20))
+  }
+
+  object = @heap.allocate(links, size) catch _ { return @collect() }
+  expect @heap.data(object).all(byte => byte == 0)
+  start = rng.below(256)
+  bytes = List.filled_by(size, index => u8.wrap(start + index))
+  @heap.data(object).copy_from(bytes)
+
+  id = @graph.allocate(links, bytes)
+  @known[id] = object
+  for _ in 0..4 { @link(edit rng, id, @pick(edit rng)) }
+}
+
+fn Worker.collect(edit self) {
+  @heap.collect()
+  @known = Map()
+  @compare()
+
+  // Each page but the last was closed by an object that didn't fit, so they're half full on
+  // average.
+  live_bytes = @known.keys().sum(id => @graph.nodes[id].size())
+  expect @heap.pages_used() <= (2 * live_bytes).ceil_div(page_size)
+}
+
+// Makes one random change to the worker's own heap.
+fn Worker.work(edit self, edit rng: Rng) {
+  id = @pick(edit rng) else return @add_object(edit rng)
+  match rng.below(30) {
+    0..=4 => @link(edit rng, id, if rng.below(5) == 0 { none } else { @pick(edit rng) })
+    5 | 6 => {
+      @variables.push(@heap.keep(@known[id]))
+      @roots.push(id)
+    }
+    7 | 8 if @roots.size > 0 => {
+      slot = rng.below(@roots.size)
+      expect @heap.release(@variables.remove(slot)) == @known[@roots.remove(slot)]
+    }
+    9 if @roots.size > 0 => {
+      slot = rng.below(@roots.size)
+      @heap.set(@variables[slot], @known[id])
+      @roots[slot] = id
+    }
+    else => @add_object(edit rng)
+  }
+}
+
+// The pages that these objects are on, with how much of the capacity each one takes.
+fn Worker.pages_under(self, ids: Set<Int>) -> Map<Int, Int> {
+  var spans = Map<Int, Int>()
+  for id in ids {
+    spans[@known[id].address.page()] = @graph.nodes[id].size().ceil_div(page_size)
+  }
+
+  spans
+}
+
+// Sends a message, and expects all that the spec says of a send. Returns none if it's refused.
+fn Worker.send(edit self, message: Int, edit receiver: Worker) -> Delivery? {
+  kept = @graph.reachable(@roots)
+  sent = @graph.reachable([message])
+  kept_pages = @pages_under(kept)
+  var whole_pages = 0, mixed_pages = 0, copied = 0, handed_over = 0
+  for page, span in @pages_under(sent) {
+    if kept_pages.has(page) { mixed_pages += span } else { whole_pages += span }
+  }
+
+  for id in sent {
+    size = @graph.nodes[id].size()
+    if kept_pages.has(@known[id].address.page()) { copied += size } else { handed_over += size }
+  }
+
+  used_before = @heap.pages_used()
+  free_before = receiver.heap.pages_free()
+  delivery = @heap.send(@known[message], edit receiver.heap) catch refusal {
+    expect free_before == refusal.pages_free < refusal.pages_needed <= whole_pages + mixed_pages
+    expect @heap.pages_used() == used_before and receiver.heap.pages_free() == free_before
+    @compare()
+    receiver.compare()
+    return none
+  }
+
+  expect delivery.bytes_copied == copied and delivery.bytes_handed_over == handed_over
+  expect whole_pages <= free_before - receiver.heap.pages_free() <= whole_pages + mixed_pages
+  expect @heap.pages_used() == kept_pages.values().sum()
+
+  receiver.known[@graph.send(message, edit receiver.graph)] = delivery.message
+  receiver.compare()
+
+  known_before = replace(edit @known, Map())
+  @compare()
+  expect kept.all(id => @known[id].address == known_before[id].address)
+  delivery
+}
+
+test "three workers that trade messages agree with the plain version" (seed: u32) {
+  var rng = random.new(seed)
+  var workers = List.filled_by(3, id => Worker { heap: Heap.new(u32(id), 2 + rng.below(20)) })
+  for _ in 0..30 {
+    from = rng.below(3)
+    for _ in 0..rng.below(25) { workers[from].work(edit rng) }
+    if rng.below(8) == 0 { workers[from].collect() }
+
+    message = workers[from].pick(edit rng) else continue
+    workers.edit_two(from, (from + 1 + rng.below(2)) % 3, (sender, receiver) => {
+      _ = sender.send(message, edit receiver)
+    })
+  }
+}
+
+// Returns the pages that the receiver has after a random send, or none if the send was refused.
+// Whatever its capacity, the receiver starts with one page that's partly full.
+fn pages_after_send(seed: u32, capacity: Capacity) -> Size? {
+  var rng = random.new(seed)
+  var sender = Worker { heap: Heap.new(1, 200) }, receiver = Worker { heap: Heap.new(2, capacity) }
+  _ = receiver.heap.allocate(0, rng.below(page_size - 8))
+  for _ in 0..60 { sender.work(edit rng) }
+
+  _ = try sender.send(sender.pick(edit rng) else panic("it has made objects"), edit receiver)
+  receiver.heap.pages_used()
+}
+
+test "a send succeeds with exactly enough room, and is refused with a page less" (seed: u32) {
+  needed = pages_after_send(seed, 200) else panic("the receiver is as large as the sender")
+  expect pages_after_send(seed, Capacity(needed)) == needed
+  if needed > 1 { expect pages_after_send(seed, Capacity(needed - 1)) is none }
 }
