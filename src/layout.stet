@@ -87,6 +87,8 @@ fn Shape.data_offset(self) -> Size { header_size + Int(@link_count) * link_size 
 // The functions below take a page's bytes, and the word at which one of its objects starts.
 
 pub fn shape_at(page: [u8], object: Word) -> Shape {
+  require object * word_size + header_size <= page.size
+
   start = object * word_size
   Shape { link_count: page.load_le32(start), data_size: page.load_le32(start + 4) }
 }
@@ -98,6 +100,8 @@ pub fn write_shape(edit page: [u8], object: Word, shape: Shape) {
 }
 
 pub fn link_at(page: [u8], object: Word, index: u32) -> Link {
+  require link_offset(object, index) + link_size <= page.size
+
   Link(page.load_le32(link_offset(object, index)))
 }
 
