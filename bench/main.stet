@@ -1,0 +1,47 @@
+// Times the sending of large messages, both when the sender is done with them and when it keeps
+// them, which makes the send a full copy.
+
+import ../handover { Heap }
+import ./shapes { Shape }
+
+const count = 10_000_000
+const capacity = 1 << 20
+const small_sends = 100_000
+
+fn timed<R>(label: Str, work: fn() -> R fails handover.NoRoom) -> R {
+  start = Clock.monotonic()
+  answer = work()
+  Console.print("  {label.pad_end(24)}{"{(Clock.monotonic() - start).ms()}".pad_start(6)} ms")
+  answer
+}
+
+fn time_shape(shape: Shape) {
+  Console.print("a {shape.name} of {count.with_commas()} objects")
+  var sender = Heap.new(1, capacity), receiver = Heap.new(2, capacity)
+  variable = sender.keep(timed("build", () => shape.build(edit sender, count)))
+  _ = timed("collect", () => sender.collect())
+  _ = timed("send and keep", () => sender.send(sender.get(variable), edit receiver))
+
+  message = sender.release(variable)
+  delivery = timed("send", () => sender.send(message, edit receiver))
+  Console.print("  {delivery.bytes_handed_over.with_commas()} bytes were handed over")
+}
+
+// A heap that was once large shouldn't be slow for ever after.
+fn time_small_sends() {
+  Console.print("{small_sends.with_commas()} lists of 10 objects, after a large one")
+  var sender = Heap.new(1, capacity), receiver = Heap.new(2, capacity)
+  large = Shape.list.build(edit sender, count)
+  _ = sender.keep(sender.allocate(0, 0))
+  _ = sender.send(large, edit receiver)
+  timed("build and send", () => {
+    for _ in 0..small_sends {
+      _ = sender.send(Shape.list.build(edit sender, 10), edit receiver)
+    }
+  })
+}
+
+fn main() {
+  for shape in Shape.all { time_shape(shape) }
+  time_small_sends()
+}
