@@ -1,2 +1,85 @@
 # handover
-Sends linked data from one worker's heap to another's, by handing over the pages that the sender no longer needs and copying only the rest.
+Sends linked data from one worker's heap to another's, by handing over the pages that the sender no longer needs and copying only the rest. The receiver gets an independent graph with the same contents, sharing and cycles.
+
+Add the package with `stet add PATH/TO/THIS/FOLDER local/handover`, and then:
+
+```stet
+import local/handover { Heap }
+
+fn main() {
+  var worker = Heap.new(id: 1, capacity: 1000), coordinator = Heap.new(id: 2, capacity: 1000)
+
+  // The worker goes on using this object, so it keeps it in a variable.
+  settings = worker.keep(worker.allocate(links: 0, bytes: 8))
+
+  // This is a list of 100,000 numbers that ends at the settings.
+  var list = worker.get(settings)
+  for number in 0..100_000 {
+    cell = worker.allocate(links: 1, bytes: 4)
+    worker.data(cell).store_le32(0, u32(number))
+    worker.set_link(cell, 0, list)
+    list = cell
+  }
+
+  delivery = worker.send(list, edit coordinator)
+  Console.print("{coordinator.data(delivery.message).load_le32(0)}")  // 99999
+  Console.print("{delivery.bytes_copied} {delivery.bytes_handed_over}")  // 4096 1595920
+}
+```
+
+demo/main.stet has workers that run in parallel. Build it with `stet build demo/main.stet -o tmp/demo`, and run `tmp/demo`.
+
+## Using it
+| Call | What it does |
+|-|-|
+| `Heap.new(id, capacity)` | Makes a heap that may hold `capacity` pages of 4,096 bytes. Give each heap a different id. |
+| `allocate(links, bytes)` | Makes an object with empty links and zeroed data, and returns a `Ref` to it. |
+| `link(object, i)`, `set_link(object, i, target)`, `link_count(object)` | Read and write its links. |
+| `data(object)` | Returns its bytes, which you can change in place. |
+| `keep(object)` | Returns a `Variable`, which keeps the object and all that it reaches. |
+| `get(variable)`, `set(variable, object)`, `release(variable)` | Read, change and end a variable. One that's never released keeps its object for as long as the heap lasts. |
+| `send(message, edit receiver)` | Returns the receiver's Ref to the message, with `bytes_copied` and `bytes_handed_over`. |
+| `collect()` | Frees what no variable reaches, and packs the rest together. |
+| `pages_used()`, `pages_free()`, `has(object)` | Say how full the heap is, and whether a Ref can be used with it. |
+
+- **Only variables keep objects.** All of a heap's Refs expire when it sends or collects, so `keep` what you'll need afterward, including a message that you've received. Receiving and allocating expire nothing.
+- **Release a result before you send it.** Whatever a variable still reaches is copied.
+- **A heap never collects by itself.** `allocate` and `send` fail with `NoRoom { pages_needed, pages_free }`, and change nothing. Collect the full heap and try again. Room is counted in pages, so even a tiny message can take a whole one until the receiver collects.
+- **Misuse panics:** an expired Ref, another heap's Ref or variable, a link index that's out of range, or a send between heaps with the same id. Heaps are told apart only by their ids.
+- **Heaps share nothing,** so workers can use theirs in parallel. A send needs both heaps for as long as it runs.
+
+An object takes 8 bytes, plus 4 for each link, plus its data, rounded up to a multiple of 8. One that's larger than a page gets whole pages to itself. Addresses have 32 bits, so a heap holds just under 32 GiB at most.
+
+## How a send works
+It marks what the sender's variables reach in one color, and what the message reaches in another. If the receiver has room, each of the sender's pages then goes one of four ways.
+
+| The variables reach | The message reaches | The page |
+|-|-|-|
+| nothing on it | something | changes owner, and isn't copied |
+| something | something | stays, and the message's objects on it are copied |
+| something | nothing | stays |
+| nothing | nothing | is freed |
+
+A link within a page doesn't name the page, so only the links between pages have to be rewritten. A result that was built in one go shares only its first and last pages with other data, so at most two pages of it are copied, along with any older objects that it links to.
+
+A send's time grows with the message and with the sender's live data, since both are traced. The marks take about 7% of the most that the heap has held, outside its capacity, and a call takes 4 more bytes for each object that it copies. bench/main.stet times messages of 10 million objects. On one virtual machine:
+
+| Message | Handed over | Kept, and so copied |
+|-|-:|-:|
+| A list, 160 MB | 0.08 s | 0.5 s |
+| A binary tree, 240 MB | 0.2 s | 1.0 s |
+| A random graph, 240 MB | 1.2 s | 4.5 s |
+
+## What's proved, and what's tested
+**Proved:**
+- A send that's refused leaves the receiver exactly as it was, and the sender too, apart from its scratch marks. An allocation that's refused changes nothing.
+- A link's encoding reads back as the address that it was made from, and a link within a page leads to the same place on it under any page number.
+
+**Checked on every call:** a heap's count of pages never passes its capacity, and the misuses above panic. The compiler also ensures that a page is never duplicated, so it has one owner.
+
+**Only tested:** all the rest, including the tracing and the moving. Random runs of three workers are compared with a plain deep copy (tests/model.tests), to check that:
+- a message keeps its contents, sharing and cycles, and neither heap's links lead to the other's objects;
+- what the variables reach survives a send or a collection, and a page changes owner only if they reach nothing on it;
+- the byte counts are exact, and a send is refused only if it doesn't fit.
+
+test/large.stet sends messages of two million objects.
