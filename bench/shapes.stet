@@ -37,6 +37,8 @@ fn build_tree(edit heap: Heap, from: Int, to: Int) -> Ref? {
   if from == to { return none }
   middle = (from + to) / 2
   node = add_node(edit heap, 2, middle)
+
+  // allow(may-not-terminate): each call has at most half of the range.
   heap.set_link(node, 0, build_tree(edit heap, from, middle))
   heap.set_link(node, 1, build_tree(edit heap, middle + 1, to))
   node
