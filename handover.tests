@@ -2,6 +2,7 @@ import random { Rng }
 import sim
 import tasks
 import ./tests/model { Graph }
+import ./tests/paging { Paging }
 
 test "an object starts empty, and keeps the links and data that it's given" {
   var heap = Heap.new(1, 8)
@@ -231,6 +232,7 @@ test "a message can't go to a heap with the same id, whose Refs would look like 
 type Worker {
   heap: Heap,
   graph: Graph = Graph {},
+  paging: Paging = Paging {},
   variables: List<Variable> = [],
   // The model's object for each variable.
   roots: List<Int> = [],
@@ -243,6 +245,7 @@ type Worker {
 fn Worker.compare(edit self) {
   var pending = @known.map((id, object) => (id, object)), addresses = Set<Address>()
   for index, variable in @variables { pending.push((@roots[index], @heap.get(variable))) }
+  expect @heap.pages_used() == @paging.used()
   @known = Map()
   while pending.pop() is some((id, object)) {
     if @known.get(id) is some(earlier) {
@@ -273,7 +276,10 @@ fn Worker.pick(self, edit rng: Rng) -> Int? {
 fn Worker.link(edit self, edit rng: Rng, from: Int, to: Int?) {
   link_count = @graph.nodes[from].links.size
   if link_count == 0 { return }
-  index = rng.below(link_count)
+  @set_link(from, rng.below(link_count), to)
+}
+
+fn Worker.set_link(edit self, from: Int, index: Int, to: Int?) {
   @graph.nodes[from].links[index] = to
   @heap.set_link(@known[from], index, to.map(id => @known[id]))
 }
@@ -286,19 +292,62 @@ fn Worker.add_object(edit self, edit rng: Rng) {
     else => (rng.below(4), rng.below(20))
   }
 
-  object = @heap.allocate(links, size) catch _ { return @collect() }
+  id = @allocate(edit rng, links, size) catch _ { return @collect() }
+  for _ in 0..4 { @link(edit rng, id, @pick(edit rng)) }
+}
+
+fn Worker.allocate(edit self, edit rng: Rng, links: Count, size: Count) -> Int {
+  object = @heap.allocate(links, size)
   expect @heap.data(object).all(byte => byte == 0)
   start = rng.below(256)
   bytes = List.filled_by(size, index => u8.wrap(start + index))
   @heap.data(object).copy_from(bytes)
 
   id = @graph.allocate(links, bytes)
+  @paging.place(id, @graph.nodes[id].size())
   @known[id] = object
-  for _ in 0..4 { @link(edit rng, id, @pick(edit rng)) }
+  id
+}
+
+// Builds a result of many small objects in one go, as a list, a tree or a graph with cycles. Some
+// of them are garbage, and some link to older objects. Returns its root.
+fn Worker.add_result(edit self, edit rng: Rng) -> Int {
+  older = @known.keys()
+  (width, has_cycles) = (1 + rng.below(2), rng.below(3) == 0)
+  var ids = List<Int>()
+  for _ in 0..1 + rng.below(250) {
+    if rng.below(5) == 0 {
+      _ = @allocate(edit rng, 0, if rng.below(40) == 0 { 5000 } else { 8 })
+    }
+
+    ids.push(
+      @allocate(edit rng, width + rng.below(if rng.below(9) == 0 { 6 } else { 3 }), rng.below(90))
+    )
+  }
+
+  if rng.below(2) == 0 { ids.reverse() }
+  for position, id in ids {
+    for index in 0..@graph.nodes[id].links.size {
+      target = if index < width {
+        ids.get(position * width + index + 1)
+      } else if rng.below(30) == 0 {
+        rng.choice(older)
+      } else if has_cycles {
+        rng.choice(ids)
+      } else {
+        none
+      }
+
+      @set_link(id, index, target)
+    }
+  }
+
+  ids[0]
 }
 
 fn Worker.collect(edit self) {
   @heap.collect()
+  @paging.collect(@graph, @graph.reachable(@roots))
   @known = Map()
   @compare()
 
@@ -308,15 +357,17 @@ fn Worker.collect(edit self) {
   expect @heap.pages_used() <= (2 * live_bytes).ceil_div(page_size)
 }
 
+fn Worker.keep(edit self, id: Int) {
+  @variables.push(@heap.keep(@known[id]))
+  @roots.push(id)
+}
+
 // Makes one random change to the worker's own heap.
 fn Worker.work(edit self, edit rng: Rng) {
   id = @pick(edit rng) else return @add_object(edit rng)
   match rng.below(30) {
     0..=4 => @link(edit rng, id, if rng.below(5) == 0 { none } else { @pick(edit rng) })
-    5 | 6 => {
-      @variables.push(@heap.keep(@known[id]))
-      @roots.push(id)
-    }
+    5 | 6 => @keep(id)
     7 | 8 if @roots.size > 0 => {
       slot = rng.below(@roots.size)
       expect @heap.release(@variables.remove(slot)) == @known[@roots.remove(slot)]
@@ -340,6 +391,12 @@ fn Worker.pages_under(self, ids: Set<Int>) -> Map<Int, Int> {
   spans
 }
 
+fn Worker.pages_needed(self, kept: Set<Int>, sent: Set<Int>, receiver: Paging) -> Int {
+  var from = copy @paging, to = copy receiver
+  from.send(@graph, kept, Map.of(sent.keys(), id => (id, id)), edit to)
+  to.used() - receiver.used()
+}
+
 // Sends a message, and expects all that the spec says of a send. Returns none if it's refused.
 fn Worker.send(edit self, message: Int, edit receiver: Worker) -> Delivery? {
   kept = @graph.reachable(@roots)
@@ -359,6 +416,7 @@ fn Worker.send(edit self, message: Int, edit receiver: Worker) -> Delivery? {
   free_before = receiver.heap.pages_free()
   delivery = @heap.send(@known[message], edit receiver.heap) catch refusal {
     expect free_before == refusal.pages_free < refusal.pages_needed <= whole_pages + mixed_pages
+    expect refusal.pages_needed == @pages_needed(kept, sent, receiver.paging)
     expect @heap.pages_used() == used_before and receiver.heap.pages_free() == free_before
     @compare()
     receiver.compare()
@@ -369,7 +427,9 @@ fn Worker.send(edit self, message: Int, edit receiver: Worker) -> Delivery? {
   expect whole_pages <= free_before - receiver.heap.pages_free() <= whole_pages + mixed_pages
   expect @heap.pages_used() == kept_pages.values().sum()
 
-  receiver.known[@graph.send(message, edit receiver.graph)] = delivery.message
+  copies = @graph.send(message, edit receiver.graph)
+  @paging.send(@graph, kept, copies, edit receiver.paging)
+  receiver.known[copies[message]] = delivery.message
   receiver.compare()
 
   known_before = replace(edit @known, Map())
@@ -393,12 +453,36 @@ test "three workers that trade messages agree with the plain version" (seed: u32
   }
 }
 
+// Many of these sends come with no change to what the sender keeps, or with only a small one.
+test "workers that trade whole results agree with the plain version" (seed: u32) {
+  var rng = random.new(seed)
+  var workers = List.filled_by(2, id => Worker { heap: Heap.new(u32(id), 8 + rng.below(40)) })
+  for _ in 0..12 {
+    from = rng.below(2)
+    for _ in 0..rng.below(3) { workers[from].work(edit rng) }
+    result = workers[from].add_result(edit rng) catch _ {
+      workers[from].collect()
+      continue
+    }
+
+    if rng.below(4) == 0 { workers[from].keep(result) }
+    if rng.below(4) == 0 { workers[from].work(edit rng) }
+    if not workers[from].known.has(result) { continue }
+    workers.edit_two(from, 1 - from, (sender, receiver) => {
+      if sender.send(result, edit receiver) is none {
+        receiver.collect()
+        _ = sender.send(result, edit receiver)
+      }
+    })
+  }
+}
+
 // Returns the pages that the receiver has after a random send, or none if the send was refused.
 // Whatever its capacity, the receiver starts with one page that's partly full.
 fn pages_after_send(seed: u32, capacity: Capacity) -> Size? {
   var rng = random.new(seed)
   var sender = Worker { heap: Heap.new(1, 200) }, receiver = Worker { heap: Heap.new(2, capacity) }
-  _ = receiver.heap.allocate(0, rng.below(page_size - 8))
+  _ = receiver.allocate(edit rng, 0, rng.below(page_size - 8))
   for _ in 0..60 { sender.work(edit rng) }
 
   _ = try sender.send(sender.pick(edit rng) else panic("it has made objects"), edit receiver)

@@ -24,7 +24,8 @@ pub fn Graph.reachable(self, roots: [Int]) -> Set<Int> {
   found
 }
 
-pub fn Graph.send(self, message: Int, edit receiver: Graph) -> Int {
+// Returns the receiver's id for each of the message's objects.
+pub fn Graph.send(self, message: Int, edit receiver: Graph) -> Map<Int, Int> {
   var copies = Map<Int, Int>()
   for id in @reachable([message]) {
     copies[id] = receiver.allocate(@nodes[id].links.size, @nodes[id].bytes)
@@ -34,7 +35,7 @@ pub fn Graph.send(self, message: Int, edit receiver: Graph) -> Int {
     receiver.nodes[duplicate].links = @nodes[id].links.map(link => link.map(to => copies[to]))
   }
 
-  copies[message]
+  copies
 }
 
 test "a deep copy keeps cycles and sharing, and leaves out what isn't reached" {
@@ -47,7 +48,7 @@ test "a deep copy keeps cycles and sharing, and leaves out what isn't reached" {
   }
 
   var receiver = Graph {}
-  expect sender.send(1, edit receiver) == 0
+  expect sender.send(1, edit receiver) == Map.of_pairs([(1, 0), (2, 1)])
   expect receiver.nodes
     == [Node { links: [1, none, 1], bytes: [8] }, Node { links: [0], bytes: [9] }]
 }

@@ -1,0 +1,61 @@
+// A plain version of how a heap fills its pages, which decides every count that a caller can see.
+// It has no addresses or marks. Objects are known by their positions in a Graph.
+
+import ./model { Graph }
+
+const page_size = 4096
+
+pub data Page { objects: List<Int>, span: Int = 1, room: Int = 0 }
+
+// The pages are in the order that the heap got them. At most one has any room.
+pub data Paging { pages: List<Page> = [] }
+
+pub fn Paging.used(self) -> Int { @pages.sum(page => page.span) }
+
+pub fn Paging.place(edit self, id: Int, size: Int) {
+  if size > page_size {
+    @pages.push(Page { objects: [id], span: size.ceil_div(page_size) })
+  } else if edit @pages.first_where(page => page.room >= size) is some(page) {
+    page.objects.push(id)
+    page.room -= size
+  } else {
+    for edit page in @pages { page.room = 0 }
+    @pages.push(Page { objects: [id], room: page_size - size })
+  }
+}
+
+pub fn Paging.collect(edit self, graph: Graph, kept: Set<Int>) {
+  for id in @pages.take().flat_map(page => page.objects) {
+    if kept.has(id) { @place(id, graph.nodes[id].size()) }
+  }
+}
+
+// `copies` has the receiver's id for each of the message's objects. Whole pages arrive first, and
+// then the objects that have to be copied.
+pub fn Paging.send(
+  edit self,
+  graph: Graph,
+  kept: Set<Int>,
+  copies: Map<Int, Int>,
+  edit receiver: Paging,
+) {
+  for page in take @pages.take() {
+    sent = page.objects.filter_map(id => copies.get(id))
+    if page.objects.any(id => kept.has(id)) {
+      @pages.push(page)
+    } else if not sent.is_empty() {
+      receiver.pages.push(Page { objects: sent, span: page.span })
+    }
+  }
+
+  for id in @pages.flat_map(page => page.objects) {
+    if copies.get(id) is some(duplicate) { receiver.place(duplicate, graph.nodes[id].size()) }
+  }
+}
+
+test "a page that's been left behind isn't filled later" {
+  var paging = Paging {}
+  for id, size in [4000, 5000, 96, 4000, 200, 96] { paging.place(id, size) }
+  expect paging.pages.map(page => page.objects) == [[0, 2], [1], [3], [4, 5]]
+  expect paging.used() == 5
+}
