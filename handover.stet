@@ -88,6 +88,7 @@ pub fn Heap.set_link(edit self, object: Ref, index: Int, target: Ref?) {
   require @has(object), 0 <= index < @link_count(object)
   require if target is some(other) { @has(other) }
 
+  @collector.staying.note_write(object.address)
   page = object.address.page()
   link = if target is some(other) { layout.link_to(other.address, page) } else { layout.no_link }
   layout.write_link(edit @space.page(page), object.address.word(), u32(index), link)
@@ -143,7 +144,7 @@ pub fn Heap.collect(edit self) {
 pub fn Heap.send(edit self, message: Ref, edit receiver: Heap) -> Delivery fails NoRoom {
   require @has(message), receiver.id != @id
 
-  // The collector is only scratch memory, which no other method reads.
+  // The collector has only marks and scratch memory.
   claim if fails {
     identical(self, Heap { ..old self, collector: @collector })
       and identical(receiver, old receiver)

@@ -4,14 +4,16 @@ import ./layout { Address }
 import ./marks { Marks }
 import ./relocation { Relocation }
 import ./space { Demand, NoRoom, Space }
+import ./staying { Staying }
 import ./variables { Variables }
 
-// This is only scratch memory. It's kept between calls so that a call needn't set up a table for
-// every page number that the heap has ever used.
-pub type Collector { marks: Marks, relocation: Relocation }
+// The two colors, and scratch memory. An object that's shared between a message and its sender gets
+// both colors. All this is kept between calls, so that a call needn't set up a table for every page
+// number that the heap has ever used.
+pub type Collector { pub staying: Staying, leaving: Marks, relocation: Relocation }
 
 pub fn Collector.new() -> Collector {
-  Collector { marks: Marks.new(), relocation: Relocation.new() }
+  Collector { staying: Staying.new(), leaving: Marks.new(), relocation: Relocation.new() }
 }
 
 pub data Sent { message: Address, bytes_copied: Size, bytes_handed_over: Size }
@@ -32,24 +34,24 @@ pub fn Collector.send(
 ) -> Sent fails NoRoom {
   claim if fails { identical(from, old from) and identical(to, old to) }
 
-  @marks.reset(from)
-  _ = @marks.trace(from, variables.roots(), :staying)
-  message_size = @marks.trace(from, [message], :leaving)
+  @staying.update(from, variables)
+  @leaving.clear(from)
+  message_size = @leaving.trace(from, [message])
   to.check_room(@demand(from, to))
 
   @relocation.reset(from)
-  for (number, page) in take from.evict(each => @marks.is_reached(each, :staying)) {
-    if @marks.is_reached(number, :leaving) { @relocation.hand_over(number, page, edit to) }
+  for (number, page) in take from.evict(each => @staying.marks.is_reached(each)) {
+    if @leaving.is_reached(number) { @relocation.hand_over(number, page, edit to) }
   }
 
   var bytes_copied: Size = 0
   for number in from.occupied {
-    bytes_copied += @relocation.copy_out(@marks, number, from.page(number), edit to)
+    bytes_copied += @relocation.copy_out(@leaving, number, from.page(number), edit to)
   }
 
-  @relocation.mend_links(@marks, edit to)
+  @relocation.mend_links(@leaving, edit to)
   Sent {
-    message: @relocation.new_address(@marks, message),
+    message: @relocation.new_address(@leaving, message),
     bytes_copied,
     bytes_handed_over: message_size - bytes_copied,
   }
@@ -60,11 +62,11 @@ pub fn Collector.send(
 fn Collector.demand(self, from: Space, to: Space) -> Demand {
   var demand = to.demand()
   for number in from.occupied {
-    if @marks.is_reached(number, :staying) {
-      @marks.reached(number, :leaving).each(object => {
+    if @staying.marks.is_reached(number) {
+      @leaving.reached(number).each(object => {
         demand.add_object(layout.shape_at(from.page(number), object).size())
       })
-    } else if @marks.is_reached(number, :leaving) {
+    } else if @leaving.is_reached(number) {
       demand.add_page(from.pages[number])
     }
   }
@@ -77,21 +79,22 @@ fn Collector.demand(self, from: Space, to: Space) -> Demand {
 // It can't run out of room: one page's objects fit on one page, so each old page starts at most one
 // new one. An old page is freed as soon as it's been copied.
 pub fn Collector.compact(edit self, edit space: Space, edit variables: Variables) {
-  @marks.reset(space)
-  _ = @marks.trace(space, variables.roots(), :leaving)
+  @staying = Staying.new()
+  @leaving.clear(space)
+  _ = @leaving.trace(space, variables.roots())
 
   var packed = Space.new(space.capacity)
   @relocation.reset(space)
   for (number, page) in take space.evict(_ => false) {
-    if not @marks.is_reached(number, :leaving) { continue }
+    if not @leaving.is_reached(number) { continue }
     if page.span() > 1 {
       @relocation.hand_over(number, page, edit packed)
     } else {
-      _ = @relocation.copy_out(@marks, number, page.bytes, edit packed)
+      _ = @relocation.copy_out(@leaving, number, page.bytes, edit packed)
     }
   }
 
-  @relocation.mend_links(@marks, edit packed)
-  variables.forward(object => @relocation.new_address(@marks, object))
+  @relocation.mend_links(@leaving, edit packed)
+  variables.forward(object => @relocation.new_address(@leaving, object))
   space = packed
 }

@@ -1,4 +1,4 @@
-// Finds the objects that can be reached from some roots, and marks them in one of two colors.
+// Finds the objects that can be reached from some roots, and marks them. Each Marks is one color.
 //
 // The marks are kept beside the pages, so tracing never writes to a heap. It works a page at a
 // time: a link to another page only adds to that page's waiting objects, which are scanned together
@@ -8,11 +8,8 @@ import ./layout { Address, PageNumber, Word, page_words }
 import ./space { Space }
 import ./word_set { WordSet }
 
-// An object that's shared between a message and its sender gets both colors.
-pub type Color = staying | leaving
-
 type PageMarks {
-  reached: [WordSet; 2] = [WordSet.new(); 2],
+  reached: WordSet = WordSet.new(),
   with_far_links: WordSet = WordSet.new(),
   // These are marked but not yet scanned. A page is in the queue exactly when it has some.
   waiting: WordSet = WordSet.new(),
@@ -22,43 +19,42 @@ pub type Marks { pages: List<PageMarks> = [], queue: Deque<PageNumber> = Deque()
 
 pub fn Marks.new() -> Marks { Marks {} }
 
-// Prepares to trace `space`. Marks for page numbers that aren't in use are never read, so the time
-// that this takes doesn't depend on how large the heap once was.
-pub fn Marks.reset(edit self, space: Space) {
+// Unmarks the pages that `space` has. Marks for other page numbers are never read, so the time that
+// this takes doesn't depend on how large the heap once was.
+pub fn Marks.clear(edit self, space: Space) {
   @pages.grow_to(space.pages.size, PageMarks {})
   for number in space.occupied { @pages[number] = PageMarks {} }
 }
 
-// The objects on a page that have this color.
-pub fn Marks.reached(self, page: PageNumber, color: Color) -> read WordSet {
-  @pages[page].reached[Int(color)]
-}
+pub fn Marks.has(self, object: Address) -> Bool { @reached(object.page()).has(object.word()) }
 
-pub fn Marks.is_reached(self, page: PageNumber, color: Color) -> Bool {
-  not @reached(page, color).is_empty()
-}
+// The marked objects on a page.
+pub fn Marks.reached(self, page: PageNumber) -> read WordSet { @pages[page].reached }
+
+pub fn Marks.is_reached(self, page: PageNumber) -> Bool { not @reached(page).is_empty() }
 
 // The marked objects on a page that link to some other page.
 pub fn Marks.with_far_links(self, page: PageNumber) -> read WordSet { @pages[page].with_far_links }
 
-// Colors everything that the roots reach, and returns the total size of the objects that didn't
-// have that color yet.
-pub fn Marks.trace(edit self, space: Space, roots: [Address], color: Color) -> Size {
-  for root in roots { @enqueue(root, color) }
+// Marks everything that the roots reach, and returns the total size of the objects that weren't
+// marked yet.
+pub fn Marks.trace(edit self, space: Space, roots: [Address]) -> Size {
+  @pages.grow_to(space.pages.size, PageMarks {})
+  for root in roots { @enqueue(root) }
 
   // An object is pushed only as it's marked, so one page's objects always fit.
   var stack: [Word; page_words] = [0; page_words], total = 0
   while @queue.pop_front() is some(number) {
-    total += @scan_page(space.page(number), number, color, edit stack)
+    total += @scan_page(space.page(number), number, edit stack)
   }
 
   total
 }
 
-inline fn Marks.enqueue(edit self, object: Address, color: Color) {
+inline fn Marks.enqueue(edit self, object: Address) {
   edit page = @pages[object.page()]
-  if page.reached[Int(color)].has(object.word()) { return }
-  page.reached[Int(color)].add(object.word())
+  if page.reached.has(object.word()) { return }
+  page.reached.add(object.word())
   if page.waiting.is_empty() { @queue.push_back(object.page()) }
   page.waiting.add(object.word())
 }
@@ -68,7 +64,6 @@ fn Marks.scan_page(
   edit self,
   page: [u8],
   number: PageNumber,
-  color: Color,
   edit stack: [Word; page_words],
 ) -> Size {
   var depth = 0, total = 0
@@ -87,9 +82,9 @@ fn Marks.scan_page(
       target = link.target(number) else continue
       if link.is_far() {
         @pages[number].with_far_links.add(object)
-        @enqueue(target, color)
-      } else if not @pages[number].reached[Int(color)].has(target.word()) {
-        @pages[number].reached[Int(color)].add(target.word())
+        @enqueue(target)
+      } else if not @pages[number].reached.has(target.word()) {
+        @pages[number].reached.add(target.word())
         stack[depth] = target.word()
         depth += 1
       }

@@ -16,10 +16,10 @@ fn reachable(edges: [(Node, Node)], roots: [Node]) -> Set<Node> {
   found
 }
 
-test "each color marks just what its roots reach" (
+test "the marks are on just what the roots reach" (
   edges: List<(Node, Node)>,
-  staying: List<Node>,
-  leaving: List<Node>,
+  first_roots: List<Node>,
+  later_roots: List<Node>,
 ) {
   var space = Space.new(2), marks = Marks.new()
   nodes = List.filled_by(8, _ => space.allocate(node_shape.size()))
@@ -34,20 +34,18 @@ test "each color marks just what its roots reach" (
   }
 
   // An earlier trace mustn't leave anything behind.
-  marks.reset(space)
-  _ = marks.trace(space, nodes, :staying)
-  marks.reset(space)
+  _ = marks.trace(space, nodes)
+  marks.clear(space)
 
-  for (roots, color) in [(staying, Color.staying), (leaving, Color.leaving)] {
+  var total = 0
+  for roots in [first_roots, first_roots + later_roots] {
     expected = reachable(edges, roots)
-    size = marks.trace(space, roots.map(root => nodes[root]), color)
-    expect size == expected.size * node_shape.size()
-    for index, node in nodes {
-      expect marks.reached(node.page(), color).has(node.word()) == expected.has(index)
-    }
+    total += marks.trace(space, roots.map(root => nodes[root]))
+    expect total == expected.size * node_shape.size()
+    for index, node in nodes { expect marks.has(node) == expected.has(index) }
   }
 
-  marked = reachable(edges, staying + leaving)
+  marked = reachable(edges, first_roots + later_roots)
   for index, node in nodes {
     links_far = edges.any(((from, to)) => from == index and nodes[to].page() != node.page())
     is_listed = marks.with_far_links(node.page()).has(node.word())
@@ -58,6 +56,5 @@ test "each color marks just what its roots reach" (
 test "every object of a full page can be waiting at once" {
   var space = Space.new(1), marks = Marks.new()
   roots = List.filled_by(page_words, _ => space.allocate(8))
-  marks.reset(space)
-  expect marks.trace(space, roots, :leaving) == layout.page_size
+  expect marks.trace(space, roots) == layout.page_size
 }

@@ -46,7 +46,7 @@ pub fn Relocation.copy_out(
   @sources.push(number)
 
   var total = 0
-  marks.reached(number, :leaving).each(object => {
+  marks.reached(number).each(object => {
     size = layout.shape_at(page, object).size()
     address = to.allocate(size)
     to.page(address.page())[address.word() * word_size..][..size]
@@ -62,7 +62,7 @@ pub fn Relocation.copy_out(
 pub fn Relocation.new_address(self, marks: Marks, object: Address) -> Address {
   match @destinations[object.page()] {
     :whole(number) => address_of(number, object.word())
-    :copied(first) => @copies[first + marks.reached(object.page(), :leaving).rank(object.word())]
+    :copied(first) => @copies[first + marks.reached(object.page()).rank(object.word())]
   }
 }
 
@@ -76,7 +76,7 @@ pub fn Relocation.mend_links(self, marks: Marks, edit to: Space) {
       })
       :copied(first) => {
         var next = first
-        marks.reached(source, :leaving).each(_ => {
+        marks.reached(source).each(_ => {
           @mend_object(marks, source, @copies[next], edit to)
           next += 1
         })

@@ -29,6 +29,15 @@ pub fn Variables.remove(edit self, slot: Size) {
 
 pub fn Variables.roots(self) -> List<Address> { @slots.filter_map(object => object) }
 
+// Whether every variable in `earlier` is still here, and holds the same object.
+pub fn Variables.extends(self, earlier: Variables) -> Bool {
+  for slot, object in earlier.slots {
+    if object is not none and object != @slots[slot] { return false }
+  }
+
+  true
+}
+
 // Updates every variable after its object has moved.
 pub fn Variables.forward(edit self, new_address: fn(Address) -> Address) {
   for edit slot in @slots { slot = slot.map(object => new_address(object)) }

@@ -1,0 +1,55 @@
+import ./layout { Shape }
+
+// Three objects with one link each, of which the first links to the second.
+fn three_objects(edit space: Space) -> List<Address> {
+  shape = Shape { link_count: 1, data_size: 0 }
+  objects = List.filled_by(3, _ => space.allocate(shape.size()))
+  for object in objects {
+    layout.write_shape(edit space.page(object.page()), object.word(), shape)
+  }
+
+  point(edit space, objects[0], objects[1])
+  objects
+}
+
+fn point(edit space: Space, from: Address, to: Address) {
+  layout.write_link(edit space.page(from.page()), from.word(), 0, layout.link_to(to, from.page()))
+}
+
+fn Staying.marked(self, objects: [Address]) -> List<Bool> { objects.map(each => @marks.has(each)) }
+
+test "the marks follow the variables as they're added, changed and removed" {
+  var space = Space.new(1), variables = Variables.new(), staying = Staying.new()
+  objects = three_objects(edit space)
+  first = variables.add(objects[0])
+  staying.update(space, variables)
+  expect staying.marked(objects) == [true, true, false]
+
+  second = variables.add(objects[2])
+  staying.update(space, variables)
+  expect staying.marked(objects) == [true, true, true]
+
+  variables.get(first) = objects[1]
+  staying.update(space, variables)
+  expect staying.marked(objects) == [false, true, true]
+
+  variables.remove(second)
+  staying.update(space, variables)
+  expect staying.marked(objects) == [false, true, false]
+}
+
+test "only a write to a marked object's link has the marks made again" {
+  var space = Space.new(1), variables = Variables.new(), staying = Staying.new()
+  objects = three_objects(edit space)
+  _ = variables.add(objects[0])
+  staying.update(space, variables)
+
+  point(edit space, objects[2], objects[0])
+  staying.note_write(objects[2])
+  expect not staying.is_stale
+
+  point(edit space, objects[0], objects[2])
+  staying.note_write(objects[0])
+  staying.update(space, variables)
+  expect staying.marked(objects) == [true, false, true] and not staying.is_stale
+}
