@@ -79,9 +79,7 @@ pub fn Heap.link_count(self, object: Ref) -> Count {
 pub fn Heap.link(self, object: Ref, index: Int) -> Ref? {
   require @has(object), 0 <= index < @link_count(object)
 
-  page = object.address.page()
-  link = layout.link_at(@space.page(page), object.address.word(), u32(index))
-  @ref(try link.target(page))
+  @ref(try @space.link(object.address, u32(index)))
 }
 
 pub fn Heap.set_link(edit self, object: Ref, index: Int, target: Ref?) {
@@ -89,9 +87,7 @@ pub fn Heap.set_link(edit self, object: Ref, index: Int, target: Ref?) {
   require if target is some(other) { @has(other) }
 
   @collector.staying.note_write(object.address)
-  page = object.address.page()
-  link = if target is some(other) { layout.link_to(other.address, page) } else { layout.no_link }
-  layout.write_link(edit @space.page(page), object.address.word(), u32(index), link)
+  @space.set_link(object.address, u32(index), target.map(other => other.address))
 }
 
 // Returns the object's data itself and not a copy, so `heap.data(object).store_le64(0, n)` changes

@@ -180,6 +180,17 @@ test "sharing and a cycle survive, between a page that's handed over and one tha
     and receiver.link(small, 1) == small
 }
 
+test "a message's links are right however far apart its pages are" {
+  gap = each(0, 1, 40)
+  var sender = Heap.new(1, 50), receiver = Heap.new(2, 50)
+  _ = receiver.make_list(each(1, 1000))
+  tail = sender.make_list(256)
+  for _ in 0..gap { _ = sender.make_list(256) }
+  delivery = sender.send(sender.make_list(512, tail), edit receiver)
+  expect delivery.bytes_copied == 0
+  expect receiver.read_list(delivery.message) == count_to(512) + count_to(256)
+}
+
 test "garbage that links to the message doesn't hold it back, and takes none of the receiver's room" {
   var sender = Heap.new(1, 8), receiver = Heap.new(2, 1)
   message = sender.make_list(256)

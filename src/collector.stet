@@ -36,20 +36,36 @@ pub fn Collector.send(
 
   @staying.update(from, variables)
   @leaving.clear(from)
-  message_size = @leaving.trace(from, [message])
+
+  // These objects change owner with their pages, but link to some that have to be copied.
+  var bordering = List<Address>()
+  message_size = @leaving.trace(from, [message], (holder, target) => {
+    if @staying.has_page(target.page()) and not @staying.has_page(holder.page()) {
+      if bordering.last() != holder { bordering.push(holder) }
+    }
+  })
+
   to.check_room(@demand(from, to))
 
+  var leaving_pages = from.evict(each => @staying.has_page(each))
+  leaving_pages.retain(((number, _)) => @leaving.is_reached(number))
+  to.line_up(leaving_pages.map(((number, _)) => number))
   @relocation.reset(from)
-  for (number, page) in take from.evict(each => @staying.marks.is_reached(each)) {
-    if @leaving.is_reached(number) { @relocation.hand_over(number, page, edit to) }
-  }
+  for (number, page) in take leaving_pages { @relocation.hand_over(number, page, edit to) }
 
   var bytes_copied: Size = 0
   for number in from.occupied {
+    if not @leaving.is_reached(number) { continue }
     bytes_copied += @relocation.copy_out(@leaving, number, from.page(number), edit to)
   }
 
-  @relocation.mend_links(@leaving, edit to)
+  @relocation.mend_copies(@leaving, edit to)
+  if @relocation.kept_formation() {
+    for object in bordering { @relocation.mend(@leaving, object, edit to) }
+  } else {
+    @relocation.mend_whole_pages(@leaving, edit to)
+  }
+
   Sent {
     message: @relocation.new_address(@leaving, message),
     bytes_copied,
@@ -62,7 +78,7 @@ pub fn Collector.send(
 fn Collector.demand(self, from: Space, to: Space) -> Demand {
   var demand = to.demand()
   for number in from.occupied {
-    if @staying.marks.is_reached(number) {
+    if @staying.has_page(number) {
       @leaving.reached(number).each(object => {
         demand.add_object(layout.shape_at(from.page(number), object).size())
       })
@@ -81,7 +97,7 @@ fn Collector.demand(self, from: Space, to: Space) -> Demand {
 pub fn Collector.compact(edit self, edit space: Space, edit variables: Variables) {
   @staying = Staying.new()
   @leaving.clear(space)
-  _ = @leaving.trace(space, variables.roots())
+  _ = @leaving.trace(space, variables.roots(), (_, _) => {})
 
   var packed = Space.new(space.capacity)
   @relocation.reset(space)
@@ -94,7 +110,8 @@ pub fn Collector.compact(edit self, edit space: Space, edit variables: Variables
     }
   }
 
-  @relocation.mend_links(@leaving, edit packed)
+  @relocation.mend_copies(@leaving, edit packed)
+  @relocation.mend_whole_pages(@leaving, edit packed)
   variables.forward(object => @relocation.new_address(@leaving, object))
   space = packed
 }

@@ -11,9 +11,7 @@ pub const page_size = page_words * word_size
 const header_size = 8
 const link_size = 4
 
-// A link uses page number 0 for no object, and 1 for the page that the link itself is on. A link
-// within a page is then still right when the page gets a new number in another heap.
-const same_page = 1
+// The numbers below this aren't used.
 pub const first_page = 2
 
 // An address has 32 bits, and 9 of them choose the word.
@@ -38,38 +36,37 @@ pub fn Address.page(self) -> PageNumber { Int(self) / page_words }
 
 pub fn Address.word(self) -> Word { Int(self) % page_words }
 
-// An address, or none, in the form that's stored in an object.
+// An address, or none, in the form that's stored in an object. It's the distance in words from the
+// second word of the object that holds it, modulo 2^32. So a link is still right when its two ends
+// move by the same distance, as a message's pages usually do when they get new numbers.
 pub type Link = distinct u32
 
-// This is all zero bits, so an object on a fresh page starts with empty links.
+// No object starts at the holder's second word, since its links are there. This is all zero bits,
+// so an object on a fresh page starts with empty links.
 pub const no_link = Link(0)
 
-// Returns the link to `target` that an object on the page `holder` stores.
-pub fn link_to(target: Address, holder: PageNumber) -> Link {
-  if target.page() == holder {
-    Link(same_page * page_words + target.word())
-  } else {
-    Link(u32(target))
-  }
+// Returns the link to `target` that the object `holder` stores.
+pub fn link_to(target: Address, holder: Address) -> Link { Link(u32(target) -% u32(holder) -% 1) }
+
+// Returns where the link leads, if it's stored in the object `holder`.
+pub fn Link.target(self, holder: Address) -> Address? {
+  if self == no_link { none } else { Address(u32(holder) +% u32(self) +% 1) }
 }
 
-// Whether the link leads to another page, and so has to be rewritten if its own page changes owner.
-pub fn Link.is_far(self) -> Bool { Int(self) >= first_page * page_words }
-
-// Returns where the link leads, if it's stored on the page `holder`.
-pub fn Link.target(self, holder: PageNumber) -> Address? {
-  if self == no_link { return none }
-  if @is_far() { Address(u32(self)) } else { address_of(holder, Int(self) % page_words) }
-}
-
-pub proof fn link_reads_back(target: Address, holder: PageNumber) {
-  require target.page() >= first_page
+pub proof fn link_reads_back(target: Address, holder: Address) {
+  require u32(target) != u32(holder) +% 1
 
   claim link_to(target, holder).target(holder) == target
 }
 
-pub proof fn near_link_follows_its_page(before: PageNumber, after: PageNumber, word: Word) {
-  claim link_to(address_of(before, word), before).target(after) == address_of(after, word)
+pub proof fn link_survives_a_shift(target: Address, holder: Address, shift: Int) {
+  require 0 <= target.page() + shift < page_number_limit
+  require 0 <= holder.page() + shift < page_number_limit
+
+  claim link_to(target, holder) == link_to(
+    address_of(target.page() + shift, target.word()),
+    address_of(holder.page() + shift, holder.word()),
+  )
 }
 
 // What an object's header says.

@@ -18,9 +18,10 @@ test "an object's parts don't overlap each other or its neighbors" {
   expect page[..8].all(byte => byte == 0) and page[27..].all(byte => byte == 0)
 }
 
-test "only a link to another page is far" {
-  target = address_of(each(first_page, page_number_limit - 1), each(0, page_words - 1))
-  expect link_to(target, 7).is_far() and link_to(target, 7).target(7) == target
-  expect not link_to(target, target.page()).is_far()
-  expect not no_link.is_far() and no_link.target(7) is none
+test "a link can lead from any object to any other, or to itself" {
+  pages = [first_page, page_number_limit - 1]
+  holder = address_of(pages[each(0..2)], each(0, page_words - 2))
+  target = address_of(pages[each(0..2)], each(0, 2, page_words - 2))
+  expect link_to(target, holder).target(holder) == target
+  expect no_link.target(holder) is none
 }

@@ -10,7 +10,6 @@ import ./word_set { WordSet }
 
 type PageMarks {
   reached: WordSet = WordSet.new(),
-  with_far_links: WordSet = WordSet.new(),
   // These are marked but not yet scanned. A page is in the queue exactly when it has some.
   waiting: WordSet = WordSet.new(),
 }
@@ -33,19 +32,23 @@ pub fn Marks.reached(self, page: PageNumber) -> read WordSet { @pages[page].reac
 
 pub fn Marks.is_reached(self, page: PageNumber) -> Bool { not @reached(page).is_empty() }
 
-// The marked objects on a page that link to some other page.
-pub fn Marks.with_far_links(self, page: PageNumber) -> read WordSet { @pages[page].with_far_links }
-
 // Marks everything that the roots reach, and returns the total size of the objects that weren't
 // marked yet.
-pub fn Marks.trace(edit self, space: Space, roots: [Address]) -> Size {
+//
+// `on_link` is given the holder and the target of each of those objects' links.
+pub fn Marks.trace(
+  edit self,
+  space: Space,
+  roots: [Address],
+  on_link: fn(Address, Address),
+) -> Size {
   @pages.grow_to(space.pages.size, PageMarks {})
   for root in roots { @enqueue(root) }
 
   // An object is pushed only as it's marked, so one page's objects always fit.
   var stack: [Word; page_words] = [0; page_words], total = 0
   while @queue.pop_front() is some(number) {
-    total += @scan_page(space.page(number), number, edit stack)
+    total += @scan_page(space.page(number), number, edit stack, on_link)
   }
 
   total
@@ -65,6 +68,7 @@ fn Marks.scan_page(
   page: [u8],
   number: PageNumber,
   edit stack: [Word; page_words],
+  on_link: fn(Address, Address),
 ) -> Size {
   var depth = 0, total = 0
   replace(edit @pages[number].waiting, WordSet.new()).each(object => {
@@ -78,10 +82,10 @@ fn Marks.scan_page(
     shape = layout.shape_at(page, object)
     total += shape.size()
     for index in 0..shape.link_count {
-      link = layout.link_at(page, object, index)
-      target = link.target(number) else continue
-      if link.is_far() {
-        @pages[number].with_far_links.add(object)
+      holder = layout.address_of(number, object)
+      target = layout.link_at(page, object, index).target(holder) else continue
+      on_link(holder, target)
+      if target.page() != number {
         @enqueue(target)
       } else if not @pages[number].reached.has(target.word()) {
         @pages[number].reached.add(target.word())

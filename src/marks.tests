@@ -2,7 +2,7 @@ import ./layout { Shape }
 
 type Node = Int where 0 <= it < 8
 
-// Five of these fill a page, so eight nodes have both near and far links.
+// Five of these fill a page, so eight nodes have links within a page and between pages.
 const node_shape = Shape { link_count: 8, data_size: 776 }
 
 fn reachable(edges: [(Node, Node)], roots: [Node]) -> Set<Node> {
@@ -27,34 +27,27 @@ test "the marks are on just what the roots reach" (
     layout.write_shape(edit space.page(node.page()), node.word(), node_shape)
   }
 
-  for (from, to) in edges {
-    holder = nodes[from].page()
-    link = layout.link_to(nodes[to], holder)
-    layout.write_link(edit space.page(holder), nodes[from].word(), u32(to), link)
-  }
+  for (from, to) in edges { space.set_link(nodes[from], u32(to), nodes[to]) }
 
   // An earlier trace mustn't leave anything behind.
-  _ = marks.trace(space, nodes)
+  _ = marks.trace(space, nodes, (_, _) => {})
   marks.clear(space)
 
-  var total = 0
+  var total = 0, links = Set<(Address, Address)>()
   for roots in [first_roots, first_roots + later_roots] {
     expected = reachable(edges, roots)
-    total += marks.trace(space, roots.map(root => nodes[root]))
+    total += marks.trace(space, roots.map(root => nodes[root]), (from, to) => links.add((from, to)))
     expect total == expected.size * node_shape.size()
     for index, node in nodes { expect marks.has(node) == expected.has(index) }
   }
 
   marked = reachable(edges, first_roots + later_roots)
-  for index, node in nodes {
-    links_far = edges.any(((from, to)) => from == index and nodes[to].page() != node.page())
-    is_listed = marks.with_far_links(node.page()).has(node.word())
-    expect is_listed == (marked.has(index) and links_far)
-  }
+  expected_links = edges.filter(((from, _)) => marked.has(from))
+  expect links == Set.of(expected_links.map(((from, to)) => (nodes[from], nodes[to])))
 }
 
 test "every object of a full page can be waiting at once" {
   var space = Space.new(1), marks = Marks.new()
   roots = List.filled_by(page_words, _ => space.allocate(8))
-  expect marks.trace(space, roots) == layout.page_size
+  expect marks.trace(space, roots, (_, _) => {}) == layout.page_size
 }

@@ -12,9 +12,10 @@ import ./space { Page, Space }
 type Destination = whole(PageNumber) | copied(Size)
 
 pub type Relocation {
-  // This is indexed by old page number. Only the entries for `sources` are current.
+  // This is indexed by old page number. Only the entries for the pages below are current.
   destinations: List<Destination> = [],
-  sources: List<PageNumber> = [],
+  handed_over: List<PageNumber> = [],
+  copied_out: List<PageNumber> = [],
   copies: List<Address> = [],
 }
 
@@ -23,14 +24,15 @@ pub fn Relocation.new() -> Relocation { Relocation {} }
 // Prepares to take objects out of `from`.
 pub fn Relocation.reset(edit self, from: Space) {
   @destinations.grow_to(from.pages.size, :whole(0))
-  @sources.clear()
+  @handed_over.clear()
+  @copied_out.clear()
   @copies = []
 }
 
 // Gives a whole page to `to`. The number is the one that it had before.
 pub fn Relocation.hand_over(edit self, number: PageNumber, take page: Page, edit to: Space) {
   @destinations[number] = :whole(to.adopt(page))
-  @sources.push(number)
+  @handed_over.push(number)
 }
 
 // Copies a page's leaving objects to `to`, in order, and returns their size. The page isn't needed
@@ -43,7 +45,7 @@ pub fn Relocation.copy_out(
   edit to: Space,
 ) -> Size {
   @destinations[number] = :copied(@copies.size)
-  @sources.push(number)
+  @copied_out.push(number)
 
   var total = 0
   marks.reached(number).each(object => {
@@ -66,31 +68,50 @@ pub fn Relocation.new_address(self, marks: Marks, object: Address) -> Address {
   }
 }
 
-// Call this once, after all the leaving objects are in `to`. Their links are still the old ones.
-pub fn Relocation.mend_links(self, marks: Marks, edit to: Space) {
-  for source in @sources {
-    match @destinations[source] {
-      // Links within the page are still right, so most of its objects needn't be touched.
-      :whole(number) => marks.with_far_links(source).each(object => {
-        @mend_object(marks, source, address_of(number, object), edit to)
-      })
-      :copied(first) => {
-        var next = first
-        marks.reached(source).each(_ => {
-          @mend_object(marks, source, @copies[next], edit to)
-          next += 1
-        })
-      }
-    }
+// Whether every page that went whole had its number changed by the same amount. The links among
+// those pages are then still right.
+pub fn Relocation.kept_formation(self) -> Bool {
+  @handed_over.all(old_number => @shift(old_number) == @shift(@handed_over[0]))
+}
+
+fn Relocation.shift(self, old_number: PageNumber) -> Int {
+  :whole(number) = @destinations[old_number] else panic("this page went whole")
+  number - old_number
+}
+
+// The functions below rewrite old links, once all the leaving objects are in `to`. No object may be
+// mended twice.
+
+pub fn Relocation.mend_copies(self, marks: Marks, edit to: Space) {
+  var next = 0
+  for source in @copied_out {
+    marks.reached(source).each(word => {
+      @mend_at(marks, address_of(source, word), @copies[next], edit to)
+      next += 1
+    })
   }
 }
 
-// `object` is the new address of an object that was on the page `source`.
-fn Relocation.mend_object(self, marks: Marks, source: PageNumber, object: Address, edit to: Space) {
-  edit page = to.page(object.page())
-  for index in 0..layout.shape_at(page, object.word()).link_count {
-    target = layout.link_at(page, object.word(), index).target(source) else continue
-    link = layout.link_to(@new_address(marks, target), object.page())
-    layout.write_link(edit page, object.word(), index, link)
+pub fn Relocation.mend_whole_pages(self, marks: Marks, edit to: Space) {
+  for source in @handed_over {
+    marks.reached(source).each(word => @mend(marks, address_of(source, word), edit to))
+  }
+}
+
+// Mends the object that was at `before`.
+pub fn Relocation.mend(self, marks: Marks, before: Address, edit to: Space) {
+  @mend_at(marks, before, @new_address(marks, before), edit to)
+}
+
+fn Relocation.mend_at(self, marks: Marks, before: Address, now: Address, edit to: Space) {
+  edit page = to.page(now.page())
+  for index in 0..layout.shape_at(page, now.word()).link_count {
+    target = layout.link_at(page, now.word(), index).target(before) else continue
+    layout.write_link(
+      edit page,
+      now.word(),
+      index,
+      layout.link_to(@new_address(marks, target), now),
+    )
   }
 }

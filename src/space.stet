@@ -23,6 +23,7 @@ pub type Space {
   // This is indexed by page number, and has an empty page for a number that isn't in use.
   pub readonly pages: List<Page>,
   pub readonly occupied: List<PageNumber> = [],
+  // The last of these is the next to be used.
   vacant: List<PageNumber> = [],
   open_page: PageNumber = 0,
   room: Room = 0,
@@ -48,6 +49,15 @@ pub fn Space.page(self, number: PageNumber) -> edit [u8] { @pages[number].bytes[
 
 pub fn Space.shape(self, object: Address) -> Shape {
   layout.shape_at(@page(object.page()), object.word())
+}
+
+pub fn Space.link(self, object: Address, index: u32) -> Address? {
+  layout.link_at(@page(object.page()), object.word(), index).target(object)
+}
+
+pub fn Space.set_link(edit self, object: Address, index: u32, target: Address?) {
+  link = if target is some(other) { layout.link_to(other, object) } else { layout.no_link }
+  layout.write_link(edit @page(object.page()), object.word(), index, link)
 }
 
 // Adds up the pages that a run of `allocate` and `adopt` calls would take, without making them.
@@ -105,6 +115,25 @@ pub fn Space.adopt(edit self, take page: Page) -> PageNumber {
   number
 }
 
+// Arranges for the next pages that are adopted to get numbers as far apart as these, in this order.
+// That takes new numbers, so it's skipped if more than half of all numbers would then be vacant.
+pub fn Space.line_up(edit self, numbers: [PageNumber]) {
+  lowest = numbers.min() else return
+  highest = numbers.max() else return
+  start = @pages.size
+  end = start + (highest - lowest + 1)
+  if end > min(2 * (@occupied.size + numbers.size), page_number_limit) { return }
+
+  var is_gap = List.filled(end - start, true)
+  for number in numbers { is_gap[number - lowest] = false }
+  for offset in reverse 0..is_gap.size {
+    @pages.push(Page {})
+    if is_gap[offset] { @vacant.push(start + offset) }
+  }
+
+  for number in reverse numbers { @vacant.push(start + (number - lowest)) }
+}
+
 // Gives up each page for which `stays` is false, and returns them with the numbers that they had.
 pub fn Space.evict(edit self, stays: fn(PageNumber) -> Bool) -> List<(PageNumber, Page)> {
   var evicted = List<(PageNumber, Page)>()
@@ -116,10 +145,11 @@ pub fn Space.evict(edit self, stays: fn(PageNumber) -> Bool) -> List<(PageNumber
 
     page = replace(edit @pages[number], Page {})
     @used -= page.span()
-    @vacant.push(number)
     if number == @open_page { @room = 0 }
     evicted.push((number, page))
   }
 
+  // They'll be used again in the same order, which keeps a run of numbers together.
+  for (number, _) in reverse evicted { @vacant.push(number) }
   evicted
 }

@@ -30,6 +30,30 @@ test "a page keeps its bytes when it changes owner, and its old owner stops allo
   expect from.allocate(8) == sent and from.page(sent.page()).all(byte => byte == 0)
 }
 
+fn Space.adopt_blank(edit self, count: Size) -> List<PageNumber> {
+  List.filled_by(count, _ => @adopt(Page { bytes: List.filled(page_size, u8(0)) }))
+}
+
+test "pages that are lined up keep their distances, and the gaps are filled later" {
+  var space = Space.new(20)
+  expect space.adopt_blank(3) == [2, 3, 4]
+  space.line_up([70, 74, 71])
+  expect space.adopt_blank(6) == [5, 9, 6, 7, 8, 10]
+}
+
+test "pages that are far apart aren't lined up, so numbers never run far ahead of pages" {
+  var space = Space.new(20)
+  space.line_up([70, 7000])
+  expect space.adopt_blank(2) == [2, 3] and space.pages.size == 4
+}
+
+test "the numbers of evicted pages are used again in order" {
+  var space = Space.new(20)
+  _ = space.adopt_blank(4)
+  _ = space.evict(number => number == 2)
+  expect space.adopt_blank(4) == [3, 4, 5, 6]
+}
+
 type Words = Int where 1 <= it <= 1100
 
 test "a demand foretells exactly the pages that its objects take" (

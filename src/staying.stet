@@ -1,25 +1,31 @@
 // What a heap's variables reach. These marks last from one send to the next, so a worker whose
 // long-lived data keeps its shape has it traced only once.
 
-import ./layout { Address }
+import ./layout { Address, PageNumber }
 import ./marks { Marks }
 import ./space { Space }
 import ./variables { Variables }
 
 pub type Staying {
-  pub readonly marks: Marks = Marks.new(),
+  marks: Marks = Marks.new(),
   // The variables as they were when the marks were last brought up to date.
   traced_from: Variables = Variables.new(),
-  // No marked object is at this address or above, which rules out most new ones at a glance.
-  pub readonly end: Int = 0,
+  // Whether each page has a marked object. This ends at the last one that does, which rules out
+  // most new objects at a glance.
+  is_page_marked: List<Bool> = [],
   is_stale: Bool = false,
 }
 
 pub fn Staying.new() -> Staying { Staying {} }
 
+// Whether the variables reached anything on this page at the last update.
+pub inline fn Staying.has_page(self, number: PageNumber) -> Bool {
+  number < @is_page_marked.size and @is_page_marked[number]
+}
+
 // Call this whenever one of an object's links is written.
 pub inline fn Staying.note_write(edit self, object: Address) {
-  if Int(object) < @end and @marks.has(object) { @is_stale = true }
+  if @has_page(object.page()) and @marks.has(object) { @is_stale = true }
 }
 
 // Marks exactly what the variables reach now.
@@ -28,12 +34,18 @@ pub inline fn Staying.note_write(edit self, object: Address) {
 // written, and no variable has let go of its object, all that was marked is still reached.
 pub fn Staying.update(edit self, space: Space, variables: Variables) {
   if @is_stale or not variables.extends(@traced_from) { @marks.clear(space) }
-  _ = @marks.trace(space, variables.roots())
+  _ = @marks.trace(space, variables.roots(), (_, _) => {})
   @traced_from = variables
   @is_stale = false
 
-  @end = 0
+  var end = 0
   for number in space.occupied {
-    if @marks.is_reached(number) { @end = max(@end, (number + 1) * layout.page_words) }
+    if @marks.is_reached(number) { end = max(end, number + 1) }
+  }
+
+  @is_page_marked.truncate(end)
+  @is_page_marked.grow_to(end, false)
+  for number in space.occupied {
+    if number < end { @is_page_marked[number] = @marks.is_reached(number) }
   }
 }

@@ -8,12 +8,8 @@ fn three_objects(edit space: Space) -> List<Address> {
     layout.write_shape(edit space.page(object.page()), object.word(), shape)
   }
 
-  point(edit space, objects[0], objects[1])
+  space.set_link(objects[0], 0, objects[1])
   objects
-}
-
-fn point(edit space: Space, from: Address, to: Address) {
-  layout.write_link(edit space.page(from.page()), from.word(), 0, layout.link_to(to, from.page()))
 }
 
 fn Staying.marked(self, objects: [Address]) -> List<Bool> { objects.map(each => @marks.has(each)) }
@@ -44,11 +40,11 @@ test "only a write to a marked object's link has the marks made again" {
   _ = variables.add(objects[0])
   staying.update(space, variables)
 
-  point(edit space, objects[2], objects[0])
+  space.set_link(objects[2], 0, objects[0])
   staying.note_write(objects[2])
   expect not staying.is_stale
 
-  point(edit space, objects[0], objects[2])
+  space.set_link(objects[0], 0, objects[2])
   staying.note_write(objects[0])
   staying.update(space, variables)
   expect staying.marked(objects) == [true, false, true] and not staying.is_stale
