@@ -10,6 +10,10 @@ pub const page_size = page_words * word_size
 
 const header_size = 8
 const link_size = 4
+const few_links = 3
+
+// The most links that fit on a page that isn't large.
+pub const page_links = (page_size - header_size) / link_size
 
 // The numbers below this aren't used.
 pub const first_page = 2
@@ -52,6 +56,10 @@ pub fn link_to(target: Address, holder: Address) -> Link { Link(u32(target) -% u
 pub fn Link.target(self, holder: Address) -> Address? {
   if self == no_link { none } else { Address(u32(holder) +% u32(self) +% 1) }
 }
+
+// Returns the target's distance in words from the start of the holder's page, modulo 2^32. That's
+// less than `page_words` just if they're on the same page. The link mustn't be empty.
+pub fn Link.offset(self, holder: Word) -> u32 { u32(self) +% u32(holder + 1) }
 
 pub proof fn link_reads_back(target: Address, holder: Address) {
   require u32(target) != u32(holder) +% 1
@@ -100,6 +108,26 @@ pub fn link_at(page: [u8], object: Word, index: u32) -> Link {
   require link_offset(object, index) + link_size <= page.size
 
   Link(page.load_le32(link_offset(object, index)))
+}
+
+// Visits the index and value of each of an object's links that isn't empty.
+//
+// Where objects differ in their number of links, the end of a loop over them can't be predicted. So
+// if there are only a few, this reads a fixed number and treats those past the last as empty.
+pub inline fn each_link(page: [u8], object: Word, shape: Shape, visit: fn(u32, Link)) {
+  if shape.link_count <= few_links and link_offset(object, few_links) <= page.size {
+    for index in 0..few_links {
+      // This is all ones if the object has such a link, and otherwise zero.
+      mask = u32.wrap((index - Int(shape.link_count)) >> 32)
+      link = Link(u32(link_at(page, object, u32(index))) & mask)
+      if link != no_link { visit(u32(index), link) }
+    }
+  } else {
+    for index in 0..shape.link_count {
+      link = link_at(page, object, index)
+      if link != no_link { visit(index, link) }
+    }
+  }
 }
 
 pub fn write_link(edit page: [u8], object: Word, index: u32, link: Link) {

@@ -25,3 +25,14 @@ test "a link can lead from any object to any other, or to itself" {
   expect link_to(target, holder).target(holder) == target
   expect no_link.target(holder) is none
 }
+
+test "an object's data isn't taken for links, even at the end of a page" {
+  shape = Shape { link_count: u32(each(0..6)), data_size: each(0, 12) }
+  var page = List.filled(page_size, u8(7)), visited = List<u32>()
+  object = each(0, page_words - shape.size() / word_size)
+  if shape.link_count > 1 { write_link(edit page, object, 1, no_link) }
+
+  each_link(page, object, shape, (index, _) => visited.push(index))
+  expect visited
+    == List.filled_by(shape.link_count, index => u32(index)).filter(index => index != 1)
+}

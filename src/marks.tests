@@ -1,4 +1,4 @@
-import ./layout { Shape }
+import ./layout { Shape, page_words }
 
 type Node = Int where 0 <= it < 8
 
@@ -42,7 +42,8 @@ test "the marks are on just what the roots reach" (
   }
 
   marked = reachable(edges, first_roots + later_roots)
-  expected_links = edges.filter(((from, _)) => marked.has(from))
+  expected_links =
+    edges.filter(((from, to)) => marked.has(from) and nodes[from].page() != nodes[to].page())
   expect links == Set.of(expected_links.map(((from, to)) => (nodes[from], nodes[to])))
 }
 
@@ -50,4 +51,16 @@ test "every object of a full page can be waiting at once" {
   var space = Space.new(1), marks = Marks.new()
   roots = List.filled_by(page_words, _ => space.allocate(8))
   expect marks.trace(space, roots, (_, _) => {}) == layout.page_size
+}
+
+test "a page can be full of links to other pages, and so can a large one" {
+  link_count = each(layout.page_links, layout.page_links + 1)
+  shape = Shape { link_count: u32(link_count), data_size: 0 }
+  var space = Space.new(5), marks = Marks.new(), far_links = 0
+  array = space.allocate(shape.size())
+  layout.write_shape(edit space.page(array.page()), array.word(), shape)
+  for index in 0..shape.link_count { space.set_link(array, index, space.allocate(8)) }
+
+  size = marks.trace(space, [array], (_, _) => { far_links += 1 })
+  expect size == shape.size() + 8 * link_count and far_links == link_count
 }

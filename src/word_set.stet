@@ -20,6 +20,19 @@ pub fn WordSet.is_empty(self) -> Bool {
   bits == 0
 }
 
+// The lowest or the highest of the words that `other` lacks.
+pub inline fn WordSet.next_not_in(self, other: WordSet, lowest: Bool) -> Word? {
+  var nonempty: u8 = 0
+  for index in 0..lane_count {
+    nonempty |= u8((@lanes[index] & ~other.lanes[index]) != 0) << index
+  }
+
+  if nonempty == 0 { return none }
+  index = if lowest { nonempty.trailing_zeros() } else { 7 - nonempty.leading_zeros() }
+  bits = @lanes[index] & ~other.lanes[index]
+  index * 64 + (if lowest { bits.trailing_zeros() } else { 63 - bits.leading_zeros() })
+}
+
 // Visits the words in rising order.
 pub inline fn WordSet.each(self, visit: fn(Word)) {
   for index, lane in @lanes {

@@ -10,3 +10,16 @@ test "it agrees with a sorted list" (words: List<Word>) {
     expect set.rank(word) == sorted.count(other => other < word)
   }
 }
+
+test "the next word that another set lacks is found from either end" (
+  words: List<Word>,
+  others: List<Word>,
+) {
+  var set = WordSet.new(), other = WordSet.new()
+  for word in words { set.add(word) }
+  for word in others + words[..words.size / 2] { other.add(word) }
+
+  lacking = words.filter(word => not other.has(word))
+  expect set.next_not_in(other, lowest: true) == lacking.min()
+  expect set.next_not_in(other, lowest: false) == lacking.max()
+}
