@@ -60,14 +60,7 @@ fn Heap.ref(self, address: Address) -> Ref { Ref { heap: @id, address, epoch: @e
 pub fn Heap.allocate(edit self, links: Count, bytes: Count) -> Ref fails NoRoom {
   claim if fails { identical(self, old self) }
 
-  shape = Shape { link_count: u32(links), data_size: u32(bytes) }
-  var demand = @space.demand()
-  demand.add_object(shape.size())
-  @space.check_room(demand)
-
-  address = @space.allocate(shape.size())
-  layout.write_shape(edit @space.page(address.page()), address.word(), shape)
-  @ref(address)
+  @ref(@space.add_object(Shape { link_count: u32(links), data_size: u32(bytes) }))
 }
 
 pub fn Heap.link_count(self, object: Ref) -> Count {

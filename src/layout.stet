@@ -99,9 +99,7 @@ pub fn shape_at(page: [u8], object: Word) -> Shape {
 }
 
 pub fn write_shape(edit page: [u8], object: Word, shape: Shape) {
-  start = object * word_size
-  page.store_le32(start, shape.link_count)
-  page.store_le32(start + 4, shape.data_size)
+  page.store_le64(object * word_size, u64(shape.link_count) | (u64(shape.data_size) << 32))
 }
 
 pub fn link_at(page: [u8], object: Word, index: u32) -> Link {

@@ -1,5 +1,6 @@
 // The pages that one heap owns, and the allocator that fills them.
 
+import hint
 import ./layout { Address, PageNumber, Shape, address_of, first_page, page_number_limit, page_size }
 
 // A number of pages. The limit, just under 32 GiB, is what a 32-bit address can reach.
@@ -27,6 +28,9 @@ pub type Space {
   vacant: List<PageNumber> = [],
   open_page: PageNumber = 0,
   room: Room = 0,
+  // This is empty, but has the memory for the next open page, so that it can be in the cache by the
+  // time that it's cleared.
+  spare: List<u8> = [],
 }
   claim @used <= @capacity
 
@@ -84,20 +88,51 @@ pub fn Space.check_room(self, demand: Demand) fails NoRoom {
   }
 }
 
+// Makes an object with empty links and zeroed data.
+pub inline fn Space.add_object(edit self, shape: Shape) -> Address fails NoRoom {
+  claim if fails { identical(self, old self) }
+
+  size = shape.size()
+  if size > @room { @check_room_for(size) }
+  object = @allocate(size)
+  layout.write_shape(edit @page(object.page()), object.word(), shape)
+  object
+}
+
+fn Space.check_room_for(self, size: Size) fails NoRoom {
+  hint.no_inline()
+  var demand = @demand()
+  demand.add_object(size)
+  @check_room(demand)
+}
+
 // Returns the address of `size` bytes that are all zero. The caller has to check for room first.
-pub fn Space.allocate(edit self, size: Size) -> Address {
+pub inline fn Space.allocate(edit self, size: Size) -> Address {
   require size > 0 and size % layout.word_size == 0
 
   if size > @room {
-    number = @adopt(Page { bytes: List.filled(size.round_up(page_size), u8(0)) })
-    if size > page_size { return address_of(number, 0) }
-    @open_page = number
-    @room = page_size
+    hint.cold_path()
+    return @allocate_on_new_page(size)
   }
 
-  address = address_of(@open_page, (page_size - @room) / layout.word_size)
+  offset = page_size - @room
   @room -= size
-  address
+  @spare.prefetch(offset)
+  address_of(@open_page, offset / layout.word_size)
+}
+
+fn Space.allocate_on_new_page(edit self, size: Size) -> Address {
+  hint.no_inline()
+  if size > page_size {
+    return address_of(@adopt(Page { bytes: List.filled(size.round_up(page_size), u8(0)) }), 0)
+  }
+
+  var bytes = @spare.take()
+  bytes.grow_to(page_size, 0)
+  @spare.reserve_exact(page_size)
+  @open_page = @adopt(Page { bytes })
+  @room = page_size - size
+  address_of(@open_page, 0)
 }
 
 // Takes ownership of a page, and returns its number here. The caller has to check for room first.

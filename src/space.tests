@@ -30,6 +30,14 @@ test "a page keeps its bytes when it changes owner, and its old owner stops allo
   expect from.allocate(8) == sent and from.page(sent.page()).all(byte => byte == 0)
 }
 
+test "an object that's refused takes nothing, and one that fits has its header" {
+  var space = Space.new(1)
+  shape = Shape { link_count: 3, data_size: 4000 }
+  expect space.shape(space.add_object(shape)) == shape
+  expect space.add_object(shape) fails NoRoom { pages_needed: 1, pages_free: 0 }
+  expect space.add_object(Shape { link_count: 0, data_size: 0 }) == address_of(first_page, 503)
+}
+
 fn Space.adopt_blank(edit self, count: Size) -> List<PageNumber> {
   List.filled_by(count, _ => @adopt(Page { bytes: List.filled(page_size, u8(0)) }))
 }
