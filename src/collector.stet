@@ -56,18 +56,24 @@ pub fn Collector.send(
   var bytes_copied: Size = 0
   for number in from.occupied {
     if not @leaving.is_reached(number) { continue }
-    bytes_copied += @relocation.copy_out(@leaving, number, from.page(number), edit to)
+    bytes_copied += @relocation.copy_out(
+      number,
+      from.page(number),
+      @leaving.reached(number),
+      edit to,
+      from.page_or_empty(number + 1),
+    )
   }
 
-  @relocation.mend_copies(@leaving, edit to)
+  @relocation.mend_copies(edit to)
   if @relocation.kept_formation() {
-    for object in bordering { @relocation.mend(@leaving, object, edit to) }
+    for object in bordering { @relocation.mend(object, edit to) }
   } else {
     @relocation.mend_whole_pages(@leaving, edit to)
   }
 
   Sent {
-    message: @relocation.new_address(@leaving, message),
+    message: @relocation.new_address(message),
     bytes_copied,
     bytes_handed_over: message_size - bytes_copied,
   }
@@ -101,17 +107,20 @@ pub fn Collector.compact(edit self, edit space: Space, edit variables: Variables
 
   var packed = Space.new(space.capacity)
   @relocation.reset(space)
-  for (number, page) in take space.evict(_ => false) {
-    if not @leaving.is_reached(number) { continue }
+  var pages = space.evict(_ => false)
+  pages.retain(((number, _)) => @leaving.is_reached(number))
+  pages.reverse()
+  while pages.pop() is some((number, page)) {
     if page.span() > 1 {
       @relocation.hand_over(number, page, edit packed)
     } else {
-      _ = @relocation.copy_out(@leaving, number, page.bytes, edit packed)
+      ahead = if pages.last() is some((_, next)) { next.bytes[..] } else { page.bytes[..] }
+      _ = @relocation.copy_out(number, page.bytes, @leaving.reached(number), edit packed, ahead)
     }
   }
 
-  @relocation.mend_copies(@leaving, edit packed)
+  @relocation.mend_copies(edit packed)
   @relocation.mend_whole_pages(@leaving, edit packed)
-  variables.forward(object => @relocation.new_address(@leaving, object))
+  variables.forward(object => @relocation.new_address(object))
   space = packed
 }

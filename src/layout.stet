@@ -108,24 +108,48 @@ pub fn link_at(page: [u8], object: Word, index: u32) -> Link {
   Link(page.load_le32(link_offset(object, index)))
 }
 
-// Visits the index and value of each of an object's links that isn't empty.
-//
-// Where objects differ in their number of links, the end of a loop over them can't be predicted. So
-// if there are only a few, this reads a fixed number and treats those past the last as empty.
-pub inline fn each_link(page: [u8], object: Word, shape: Shape, visit: fn(u32, Link)) {
-  if shape.link_count <= few_links and link_offset(object, few_links) <= page.size {
+// Visits each of an object's links that isn't empty.
+pub inline fn each_link(page: [u8], object: Word, shape: Shape, visit: fn(Link)) {
+  if has_few_links(page, object, shape) {
     for index in 0..few_links {
-      // This is all ones if the object has such a link, and otherwise zero.
-      mask = u32.wrap((index - Int(shape.link_count)) >> 32)
-      link = Link(u32(link_at(page, object, u32(index))) & mask)
-      if link != no_link { visit(u32(index), link) }
+      link = link_or_empty(page, object, shape, index)
+      if link != no_link { visit(link) }
     }
   } else {
     for index in 0..shape.link_count {
       link = link_at(page, object, index)
-      if link != no_link { visit(index, link) }
+      if link != no_link { visit(link) }
     }
   }
+}
+
+// Replaces each of an object's links that isn't empty.
+pub inline fn change_links(edit page: [u8], object: Word, change: fn(Link) -> Link) {
+  shape = shape_at(page, object)
+  if has_few_links(page, object, shape) {
+    for index in 0..few_links {
+      link = link_or_empty(page, object, shape, index)
+      if link != no_link { write_link(edit page, object, u32(index), change(link)) }
+    }
+  } else {
+    for index in 0..shape.link_count {
+      link = link_at(page, object, index)
+      if link != no_link { write_link(edit page, object, index, change(link)) }
+    }
+  }
+}
+
+// Where objects differ in their number of links, the end of a loop over them can't be predicted. So
+// if there are only a few, it's faster to read a fixed number and treat those past the last as
+// empty.
+inline fn has_few_links(page: [u8], object: Word, shape: Shape) -> Bool {
+  shape.link_count <= few_links and link_offset(object, few_links) <= page.size
+}
+
+inline fn link_or_empty(page: [u8], object: Word, shape: Shape, index: Int) -> Link {
+  // This is all ones if the object has such a link, and otherwise zero. An `if` would be a branch.
+  mask = u32.wrap((index - Int(shape.link_count)) >> 32)
+  Link(u32(link_at(page, object, u32(index))) & mask)
 }
 
 pub fn write_link(edit page: [u8], object: Word, index: u32, link: Link) {

@@ -28,11 +28,23 @@ test "a link can lead from any object to any other, or to itself" {
 
 test "an object's data isn't taken for links, even at the end of a page" {
   shape = Shape { link_count: u32(each(0..6)), data_size: each(0, 12) }
-  var page = List.filled(page_size, u8(7)), visited = List<u32>()
+  var page = List.filled(page_size, u8(7)), visited = List<Link>()
   object = each(0, page_words - shape.size() / word_size)
-  if shape.link_count > 1 { write_link(edit page, object, 1, no_link) }
+  write_shape(edit page, object, shape)
+  links = List.filled_by(shape.link_count, index => if index == 1 {
+    no_link
+  } else {
+    Link(u32(index + 1))
+  })
 
-  each_link(page, object, shape, (index, _) => visited.push(index))
-  expect visited
-    == List.filled_by(shape.link_count, index => u32(index)).filter(index => index != 1)
+  var expected = copy page
+  for index, link in links {
+    write_link(edit page, object, u32(index), link)
+    write_link(edit expected, object, u32(index), Link(u32(link) * 2))
+  }
+
+  each_link(page, object, shape, link => visited.push(link))
+  expect visited == links.filter(link => link != no_link)
+  change_links(edit page, object, link => Link(u32(link) * 2))
+  expect page == expected
 }

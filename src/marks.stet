@@ -76,7 +76,7 @@ simd fn Marks.scan_page(
     return @scan_large_object(space, address_of(number, 0), on_far_link)
   }
 
-  ahead = if space.pages.get(number + direction.step) is some(next) { next.bytes[..] } else { page }
+  ahead = space.page_or_empty(number + direction.step)
   total = scan.run(page, waiting, edit @reached[number], direction, ahead)
   scan.each_far_link(number, (holder, target) => {
     on_far_link(holder, target)

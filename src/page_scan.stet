@@ -52,7 +52,7 @@ pub simd fn PageScan.run(
       ahead.prefetch(object * word_size)
       shape = layout.shape_at(page, object)
       total += shape.size()
-      layout.each_link(page, object, shape, (_, link) => {
+      layout.each_link(page, object, shape, link => {
         offset = link.offset(object)
         if offset >= page_words {
           @far_links[far_count] = FarLink { holder: u32(object), offset }

@@ -15,6 +15,9 @@ pub unique type Page { pub bytes: List<u8> = [] }
 // How much of a heap's capacity the page takes.
 pub fn Page.span(self) -> Size { @bytes.size / page_size }
 
+// Most objects are no larger than this many bytes.
+const short_copy = 64
+
 // The bytes that are left on the page that new objects go on.
 type Room = Int where 0 <= it <= page_size
 
@@ -50,6 +53,11 @@ pub fn Space.free(self) -> Size { @capacity - @used }
 
 // The bytes of a page that's in use.
 pub fn Space.page(self, number: PageNumber) -> edit [u8] { @pages[number].bytes[..] }
+
+// The same for any number, which is all that a prefetch needs.
+pub fn Space.page_or_empty(self, number: Int) -> [u8] {
+  if @pages.get(number) is some(page) { page.bytes } else { [] }
+}
 
 pub fn Space.shape(self, object: Address) -> Shape {
   layout.shape_at(@page(object.page()), object.word())
@@ -133,6 +141,22 @@ fn Space.allocate_on_new_page(edit self, size: Size) -> Address {
   @open_page = @adopt(Page { bytes })
   @room = page_size - size
   address_of(@open_page, 0)
+}
+
+// Makes an object from the first `size` bytes of `source`. The caller has to check for room first.
+pub inline fn Space.add_copy(edit self, source: [u8], size: Size) -> Address {
+  object = @allocate(size)
+  edit target = @page(object.page())[object.word() * layout.word_size..]
+
+  // Copying a fixed amount takes no call or branch. What it spills into the room is cleared again.
+  if size <= short_copy and source.size >= short_copy and target.size >= 2 * short_copy {
+    target[..short_copy].copy_from(source[..short_copy])
+    target[size..][..short_copy].fill(0)
+  } else {
+    target[..size].copy_from(source[..size])
+  }
+
+  object
 }
 
 // Takes ownership of a page, and returns its number here. The caller has to check for room first.

@@ -62,6 +62,23 @@ test "the numbers of evicted pages are used again in order" {
   expect space.adopt_blank(4) == [3, 4, 5, 6]
 }
 
+type FewWords = Int where 1 <= it <= 10
+
+test "copies are exact, and leave the rest of their page zero" (
+  first: Words,
+  sizes: List<FewWords>,
+) {
+  trailing = each(0, 120)
+  source = List.filled_by(200, index => u8(index + 1))
+  var space = Space.new(100_000)
+  _ = space.allocate(first * 8)
+  for words in sizes {
+    object = space.add_copy(source[..words * 8 + trailing], words * 8)
+    bytes = space.page(object.page())[object.word() * 8..]
+    expect bytes[..words * 8] == source[..words * 8] and bytes[words * 8..].all(byte => byte == 0)
+  }
+}
+
 type Words = Int where 1 <= it <= 1100
 
 test "a demand foretells exactly the pages that its objects take" (

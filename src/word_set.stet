@@ -44,9 +44,20 @@ pub inline fn WordSet.each(self, visit: fn(Word)) {
   }
 }
 
-// How many of the set's words come before this one.
-pub fn WordSet.rank(self, word: Word) -> Size {
-  var count = (@lanes[word / 64] & (bit_of(word) - 1)).count_ones()
-  for lane in @lanes[..word / 64] { count += lane.count_ones() }
-  count
+// A set whose words have consecutive numbers, in rising order.
+pub type NumberedSet { pub readonly words: WordSet, lane_starts: [u32; lane_count] }
+
+pub fn WordSet.numbered_from(self, first: Size) -> NumberedSet {
+  var lane_starts = [u32(0); lane_count], next = first
+  for index, lane in @lanes {
+    lane_starts[index] = u32(next)
+    next += lane.count_ones()
+  }
+
+  NumberedSet { words: self, lane_starts }
+}
+
+// The number of one of the set's words.
+pub inline fn NumberedSet.number(self, word: Word) -> Size {
+  Int(@lane_starts[word / 64]) + (@words.lanes[word / 64] & (bit_of(word) - 1)).count_ones()
 }

@@ -7,7 +7,7 @@ test "it agrees with a sorted list" (words: List<Word>) {
   expect visited == sorted and set.is_empty() == words.is_empty()
   for word in 0..page_words {
     expect set.has(word) == words.has(word)
-    expect set.rank(word) == sorted.count(other => other < word)
+    expect set.numbered_from(1000).number(word) == 1000 + sorted.count(other => other < word)
   }
 }
 
