@@ -1,9 +1,9 @@
 // Decides what happens to each page when a message is sent or a heap is collected.
 
-import ./layout { Address }
+import ./layout { Address, PageNumber }
 import ./marks { Marks }
 import ./relocation { Relocation }
-import ./space { Demand, NoRoom, Space }
+import ./space { Demand, Fate, NoRoom, Space }
 import ./staying { Staying }
 import ./variables { Variables }
 
@@ -18,13 +18,13 @@ pub fn Collector.new() -> Collector {
 
 pub data Sent { message: Address, bytes_copied: Size, bytes_handed_over: Size }
 
+// If a page stays, any leaving objects on it are copied.
+fn Collector.fate(self, number: PageNumber) -> Fate {
+  if @staying.has_page(number) { return :stays }
+  if @leaving.is_reached(number) { :leaves } else { :freed }
+}
+
 // Puts what `message` reaches in `to`, and leaves what the variables reach where it is in `from`.
-//
-//     Staying objects   Leaving objects   The page
-//     none              some              changes owner
-//     some              some              stays, and its leaving objects are copied
-//     some              none              stays
-//     none              none              is freed
 pub fn Collector.send(
   edit self,
   edit from: Space,
@@ -47,8 +47,7 @@ pub fn Collector.send(
 
   to.check_room(@demand(from, to))
 
-  var leaving_pages = from.evict(each => @staying.has_page(each))
-  leaving_pages.retain(((number, _)) => @leaving.is_reached(number))
+  leaving_pages = from.evict(number => @fate(number))
   to.line_up(leaving_pages.map(((number, _)) => number))
   @relocation.reset(from)
   for (number, page) in take leaving_pages { @relocation.hand_over(number, page, edit to) }
@@ -84,12 +83,12 @@ pub fn Collector.send(
 fn Collector.demand(self, from: Space, to: Space) -> Demand {
   var demand = to.demand()
   for number in from.occupied {
-    if @staying.has_page(number) {
-      @leaving.reached(number).each(object => {
+    match @fate(number) {
+      :stays => @leaving.reached(number).each(object => {
         demand.add_object(layout.shape_at(from.page(number), object).size())
       })
-    } else if @leaving.is_reached(number) {
-      demand.add_page(from.pages[number])
+      :leaves => demand.add_page(from.pages[number])
+      :freed => {}
     }
   }
 
@@ -101,26 +100,27 @@ fn Collector.demand(self, from: Space, to: Space) -> Demand {
 // It can't run out of room: one page's objects fit on one page, so each old page starts at most one
 // new one. An old page is freed as soon as it's been copied.
 pub fn Collector.compact(edit self, edit space: Space, edit variables: Variables) {
-  @staying = Staying.new()
-  @leaving.clear(space)
-  _ = @leaving.trace(space, variables.roots(), (_, _) => {})
+  // Every object is about to move, and the tables would be sized for the heap as it was. So a
+  // collection has its own, which are freed when it ends.
+  self = Collector.new()
+  var marks = Marks.new(), relocation = Relocation.new(), packed = Space.new(space.capacity)
+  _ = marks.trace(space, variables.roots(), (_, _) => {})
 
-  var packed = Space.new(space.capacity)
-  @relocation.reset(space)
-  var pages = space.evict(_ => false)
-  pages.retain(((number, _)) => @leaving.is_reached(number))
+  // The garbage is freed first, so that what follows can use its memory.
+  var pages = space.evict(number => if marks.is_reached(number) { :leaves } else { :freed })
+  relocation.reset(space)
   pages.reverse()
   while pages.pop() is some((number, page)) {
     if page.span() > 1 {
-      @relocation.hand_over(number, page, edit packed)
+      relocation.hand_over(number, page, edit packed)
     } else {
       ahead = if pages.last() is some((_, next)) { next.bytes[..] } else { page.bytes[..] }
-      _ = @relocation.copy_out(number, page.bytes, @leaving.reached(number), edit packed, ahead)
+      _ = relocation.copy_out(number, page.bytes, marks.reached(number), edit packed, ahead)
     }
   }
 
-  @relocation.mend_copies(edit packed)
-  @relocation.mend_whole_pages(@leaving, edit packed)
-  variables.forward(object => @relocation.new_address(object))
+  relocation.mend_copies(edit packed)
+  relocation.mend_whole_pages(marks, edit packed)
+  variables.forward(object => relocation.new_address(object))
   space = packed
 }

@@ -193,22 +193,33 @@ pub fn Space.line_up(edit self, numbers: [PageNumber]) {
   for number in reverse numbers { @vacant.push(start + (number - lowest)) }
 }
 
-// Gives up each page for which `stays` is false, and returns them with the numbers that they had.
-pub fn Space.evict(edit self, stays: fn(PageNumber) -> Bool) -> List<(PageNumber, Page)> {
-  var evicted = List<(PageNumber, Page)>()
-  for number in @occupied.take() {
-    if stays(number) {
-      @occupied.push(number)
+// What `evict` does with a page.
+pub type Fate = stays | leaves | freed
+
+// Gives up each page that doesn't stay, and returns those that leave, with the numbers that they
+// had.
+pub fn Space.evict(edit self, fate_of: fn(PageNumber) -> Fate) -> List<(PageNumber, Page)> {
+  var leaving = List<(PageNumber, Page)>(), kept = 0
+  first_vacated = @vacant.size
+  for index in 0..@occupied.size {
+    number = @occupied[index]
+    fate = fate_of(number)
+    if fate is :stays {
+      @occupied[kept] = number
+      kept += 1
       continue
     }
 
     page = replace(edit @pages[number], Page {})
     @used -= page.span()
+    @vacant.push(number)
     if number == @open_page { @room = 0 }
-    evicted.push((number, page))
+    if fate is :leaves { leaving.push((number, page)) }
   }
 
-  // They'll be used again in the same order, which keeps a run of numbers together.
-  for (number, _) in reverse evicted { @vacant.push(number) }
-  evicted
+  @occupied.truncate(kept)
+
+  // The numbers will be used again in the same order, which keeps a run of them together.
+  @vacant[first_vacated..].reverse()
+  leaving
 }

@@ -20,7 +20,11 @@ test "a page keeps its bytes when it changes owner, and its old owner stops allo
   sent = from.allocate(8)
   from.page(sent.page())[3] = 42
 
-  for (number, page) in take from.evict(each => each == kept.page()) {
+  for (number, page) in take from.evict(each => if each == kept.page() {
+    :stays
+  } else {
+    :leaves
+  }) {
     expect number == sent.page()
     adopted = to.adopt(page)
     expect to.page(adopted)[3] == 42
@@ -58,7 +62,7 @@ test "pages that are far apart aren't lined up, so numbers never run far ahead o
 test "the numbers of evicted pages are used again in order" {
   var space = Space.new(20)
   _ = space.adopt_blank(4)
-  _ = space.evict(number => number == 2)
+  _ = space.evict(number => if number == 2 { :stays } else { :freed })
   expect space.adopt_blank(4) == [3, 4, 5, 6]
 }
 
