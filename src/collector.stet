@@ -1,5 +1,6 @@
 // Decides what happens to each page when a message is sent or a heap is collected.
 
+import ./agenda { Agenda }
 import ./layout { Address, PageNumber }
 import ./marks { Marks }
 import ./relocation { Relocation }
@@ -10,10 +11,15 @@ import ./variables { Variables }
 // The two colors, and scratch memory. An object that's shared between a message and its sender gets
 // both colors. All this is kept between calls, so that a call needn't set up a table for every page
 // number that the heap has ever used.
-pub type Collector { pub staying: Staying, leaving: Marks, relocation: Relocation }
+pub type Collector { pub staying: Staying, leaving: Marks, agenda: Agenda, relocation: Relocation }
 
 pub fn Collector.new() -> Collector {
-  Collector { staying: Staying.new(), leaving: Marks.new(), relocation: Relocation.new() }
+  Collector {
+    staying: Staying.new(),
+    leaving: Marks.new(),
+    agenda: Agenda.new(),
+    relocation: Relocation.new(),
+  }
 }
 
 pub data Sent { message: Address, bytes_copied: Size, bytes_handed_over: Size }
@@ -34,12 +40,12 @@ pub fn Collector.send(
 ) -> Sent fails NoRoom {
   claim if fails { identical(from, old from) and identical(to, old to) }
 
-  @staying.update(from, variables)
+  @staying.update(from, variables, edit @agenda)
   @leaving.clear(from)
 
   // These objects change owner with their pages, but link to some that have to be copied.
   var bordering = List<Address>()
-  message_size = @leaving.trace(from, [message], (holder, target) => {
+  message_size = @leaving.trace(from, [message], edit @agenda, (holder, target) => {
     if @staying.has_page(target.page()) and not @staying.has_page(holder.page()) {
       if bordering.last() != holder { bordering.push(holder) }
     }
@@ -103,11 +109,12 @@ pub fn Collector.compact(edit self, edit space: Space, edit variables: Variables
   // Every object is about to move, and the tables would be sized for the heap as it was. So a
   // collection has its own, which are freed when it ends.
   self = Collector.new()
-  var marks = Marks.new(), relocation = Relocation.new(), packed = Space.new(space.capacity)
-  _ = marks.trace(space, variables.roots(), (_, _) => {})
+  var marks = Marks.new(), agenda = Agenda.new()
+  _ = marks.trace(space, variables.roots(), edit agenda, (_, _) => {})
 
   // The garbage is freed first, so that what follows can use its memory.
   var pages = space.evict(number => if marks.is_reached(number) { :leaves } else { :freed })
+  var relocation = Relocation.new(), packed = Space.new(space.capacity)
   relocation.reset(space)
   pages.reverse()
   while pages.pop() is some((number, page)) {

@@ -11,15 +11,11 @@ import ./page_scan { Direction, PageScan }
 import ./space { Space }
 import ./word_set { WordSet }
 
-// The agenda is empty between traces.
-pub type Marks { reached: List<WordSet> = [], agenda: Agenda = Agenda.new() }
+pub type Marks { reached: List<WordSet> = [] }
 
 pub fn Marks.new() -> Marks { Marks {} }
 
-fn Marks.cover(edit self, space: Space) {
-  @reached.grow_to(space.pages.size, WordSet.new())
-  @agenda.cover(space.pages.size)
-}
+fn Marks.cover(edit self, space: Space) { @reached.grow_to(space.pages.size, WordSet.new()) }
 
 // Unmarks the pages that `space` has. Marks for other page numbers are never read, so the time that
 // this takes doesn't depend on how large the heap once was.
@@ -38,23 +34,26 @@ pub fn Marks.is_reached(self, page: PageNumber) -> Bool { not @reached[page].is_
 // Marks everything that the roots reach, and returns the total size of the objects that weren't
 // marked yet.
 //
-// `on_far_link` is given the holder and the target of each link from those to another page.
+// `agenda` is scratch memory, and is left empty. `on_far_link` is given the holder and the target
+// of each link from a newly marked object to another page.
 pub fn Marks.trace(
   edit self,
   space: Space,
   roots: [Address],
+  edit agenda: Agenda,
   on_far_link: fn(Address, Address),
 ) -> Size {
   @cover(space)
-  for root in roots { @agenda.add(root) }
+  agenda.cover(space.pages.size)
+  for root in roots { agenda.add(root) }
 
   var scan = PageScan.new(), total = 0
-  while @agenda.next_page() is some(first) {
+  while agenda.next_page() is some(first) {
     var number = first, direction = Direction.up
-    while @agenda.has_page(number) {
-      total += @scan_page(space, number, direction, edit scan, on_far_link)
-      if not @agenda.has_page(number + direction.step) { direction = direction.opposite() }
-      if @agenda.has_page(number + direction.step) { number += direction.step }
+    while agenda.has_page(number) {
+      total += @scan_page(space, number, direction, edit agenda, edit scan, on_far_link)
+      if not agenda.has_page(number + direction.step) { direction = direction.opposite() }
+      if agenda.has_page(number + direction.step) { number += direction.step }
     }
   }
 
@@ -67,20 +66,21 @@ simd fn Marks.scan_page(
   space: Space,
   number: PageNumber,
   direction: Direction,
+  edit agenda: Agenda,
   edit scan: PageScan,
   on_far_link: fn(Address, Address),
 ) -> Size {
-  waiting = @agenda.take_page(number)
+  waiting = agenda.take_page(number)
   page = space.page(number)
   if page.size > page_size {
-    return @scan_large_object(space, address_of(number, 0), on_far_link)
+    return @scan_large_object(space, address_of(number, 0), edit agenda, on_far_link)
   }
 
   ahead = space.page_or_empty(number + direction.step)
   total = scan.run(page, waiting, edit @reached[number], direction, ahead)
   scan.each_far_link(number, (holder, target) => {
     on_far_link(holder, target)
-    @agenda.add(target)
+    agenda.add(target)
   })
 
   total
@@ -90,6 +90,7 @@ fn Marks.scan_large_object(
   edit self,
   space: Space,
   object: Address,
+  edit agenda: Agenda,
   on_far_link: fn(Address, Address),
 ) -> Size {
   if @has(object) { return 0 }
@@ -100,7 +101,7 @@ fn Marks.scan_large_object(
     target = space.link(object, index) else continue
     if target == object { continue }
     on_far_link(object, target)
-    @agenda.add(target)
+    agenda.add(target)
   }
 
   shape.size()

@@ -1,6 +1,7 @@
 // What a heap's variables reach. These marks last from one send to the next, so a worker whose
 // long-lived data keeps its shape has it traced only once.
 
+import ./agenda { Agenda }
 import ./layout { Address, PageNumber }
 import ./marks { Marks }
 import ./space { Space }
@@ -32,9 +33,10 @@ pub inline fn Staying.note_write(edit self, object: Address) {
 //
 // A path from a variable passes only through marked objects. So if none of those has had a link
 // written, and no variable has let go of its object, all that was marked is still reached.
-pub fn Staying.update(edit self, space: Space, variables: Variables) {
+pub fn Staying.update(edit self, space: Space, variables: Variables, edit agenda: Agenda) {
+  if not @is_stale and variables == @traced_from { return }
   if @is_stale or not variables.extends(@traced_from) { @marks.clear(space) }
-  _ = @marks.trace(space, variables.roots(), (_, _) => {})
+  _ = @marks.trace(space, variables.roots(), edit agenda, (_, _) => {})
   @traced_from = variables
   @is_stale = false
 

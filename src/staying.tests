@@ -16,29 +16,31 @@ fn Staying.marked(self, objects: [Address]) -> List<Bool> { objects.map(each => 
 
 test "the marks follow the variables as they're added, changed and removed" {
   var space = Space.new(1), variables = Variables.new(), staying = Staying.new()
+  var agenda = Agenda.new()
   objects = three_objects(edit space)
   first = variables.add(objects[0])
-  staying.update(space, variables)
+  staying.update(space, variables, edit agenda)
   expect staying.marked(objects) == [true, true, false]
 
   second = variables.add(objects[2])
-  staying.update(space, variables)
+  staying.update(space, variables, edit agenda)
   expect staying.marked(objects) == [true, true, true]
 
   variables.get(first) = objects[1]
-  staying.update(space, variables)
+  staying.update(space, variables, edit agenda)
   expect staying.marked(objects) == [false, true, true]
 
   variables.remove(second)
-  staying.update(space, variables)
+  staying.update(space, variables, edit agenda)
   expect staying.marked(objects) == [false, true, false]
 }
 
 test "only a write to a marked object's link has the marks made again" {
   var space = Space.new(1), variables = Variables.new(), staying = Staying.new()
+  var agenda = Agenda.new()
   objects = three_objects(edit space)
   _ = variables.add(objects[0])
-  staying.update(space, variables)
+  staying.update(space, variables, edit agenda)
 
   space.set_link(objects[2], 0, objects[0])
   staying.note_write(objects[2])
@@ -46,6 +48,6 @@ test "only a write to a marked object's link has the marks made again" {
 
   space.set_link(objects[0], 0, objects[2])
   staying.note_write(objects[0])
-  staying.update(space, variables)
+  staying.update(space, variables, edit agenda)
   expect staying.marked(objects) == [true, false, true] and not staying.is_stale
 }
