@@ -163,6 +163,29 @@ test "what the sender still reaches is copied, and the two sides are then indepe
   expect receiver.read_list(delivery.message) == count_to(256) + count_to(512)
 }
 
+test "a send sees what's been linked to or cut from the kept data since the last one" {
+  var sender = Heap.new(1, 8), receiver = Heap.new(2, 8)
+  variable = sender.keep(sender.allocate(1, page_size - 12))
+  expect sender.send(sender.make_list(256), edit receiver).bytes_copied == 0
+
+  list = sender.make_list(256)
+  sender.set_link(sender.get(variable), 0, list)
+  expect sender.send(list, edit receiver).bytes_copied == page_size
+
+  kept = sender.link(sender.get(variable), 0) else panic("it was linked")
+  expect sender.read_list(kept) == count_to(256)
+  sender.set_link(sender.get(variable), 0, none)
+  expect sender.send(kept, edit receiver).bytes_copied == 0 and sender.pages_used() == 1
+}
+
+test "a refused send doesn't hide a later change to the variables" {
+  var sender = Heap.new(1, 8), full = Heap.new(2, 0), receiver = Heap.new(3, 8)
+  message = sender.make_list(256)
+  variable = sender.keep(message)
+  expect sender.send(message, edit full) fails NoRoom { pages_needed: 1, .. }
+  expect sender.send(sender.release(variable), edit receiver).bytes_copied == 0
+}
+
 test "sharing and a cycle survive, between a page that's handed over and one that's copied" {
   var sender = Heap.new(1, 8), receiver = Heap.new(2, 8)
   _ = sender.keep(sender.allocate(0, 0))
