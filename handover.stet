@@ -133,7 +133,7 @@ pub fn Heap.collect(edit self) {
 pub fn Heap.send(edit self, message: Ref, edit receiver: Heap) -> Delivery fails NoRoom {
   require @has(message), receiver.id != @id
 
-  // The collector has only marks and scratch memory.
+  // The collector has only scratch memory and marks, which a refused send may bring up to date.
   claim if fails {
     identical(self, Heap { ..old self, collector: @collector })
       and identical(receiver, old receiver)

@@ -15,7 +15,8 @@ const few_links = 3
 // The most links that fit on a page that isn't large.
 pub const page_links = (page_size - header_size) / link_size
 
-// The numbers below this aren't used.
+// The numbers below this are reserved. The largest capacity that callers are promised allows for
+// it.
 pub const first_page = 2
 
 // An address has 32 bits, and 9 of them choose the word.
@@ -65,6 +66,17 @@ pub proof fn link_reads_back(target: Address, holder: Address) {
   require u32(target) != u32(holder) +% 1
 
   claim link_to(target, holder).target(holder) == target
+}
+
+// Tracing reads a link by its offset, and everything else by its target.
+pub proof fn offset_agrees_with_target(link: Link, holder: Address) {
+  require link != no_link
+
+  spec offset = link.offset(holder.word())
+  spec target = Address(u32(address_of(holder.page(), 0)) +% offset)
+
+  claim link.target(holder) == target
+  claim (offset < page_words) == (target.page() == holder.page())
 }
 
 pub proof fn link_survives_a_shift(target: Address, holder: Address, shift: Int) {
