@@ -1,7 +1,6 @@
 // The objects that a trace has yet to look at, by page. Some may be marked already, since it's
 // cheaper to find that out for a whole page at once.
 
-import hint
 import ./layout { Address, PageNumber }
 import ./word_set { WordSet }
 
@@ -29,7 +28,6 @@ pub inline fn Agenda.add(edit self, object: Address) {
 }
 
 fn Agenda.enqueue(edit self, number: PageNumber) {
-  hint.no_inline()
   if @statuses[number] is :idle { @queue.push_back(number) }
   @statuses[number] = :queued
 }

@@ -1,6 +1,5 @@
 // The pages that one heap owns, and the allocator that fills them.
 
-import hint
 import ./layout { Address, PageNumber, Shape, address_of, first_page, page_number_limit, page_size }
 
 // A number of pages. The limit, just under 32 GiB, is what a 32-bit address can reach.
@@ -108,7 +107,6 @@ pub inline fn Space.add_object(edit self, shape: Shape) -> Address fails NoRoom 
 }
 
 fn Space.check_room_for(self, size: Size) fails NoRoom {
-  hint.no_inline()
   var demand = @demand()
   demand.add_object(size)
   @check_room(demand)
@@ -118,11 +116,7 @@ fn Space.check_room_for(self, size: Size) fails NoRoom {
 pub inline fn Space.allocate(edit self, size: Size) -> Address {
   require size > 0 and size % layout.word_size == 0
 
-  if size > @room {
-    hint.cold_path()
-    return @allocate_on_new_page(size)
-  }
-
+  if size > @room { return @allocate_on_new_page(size) }
   offset = page_size - @room
   @room -= size
   @spare.prefetch(offset)
@@ -130,7 +124,6 @@ pub inline fn Space.allocate(edit self, size: Size) -> Address {
 }
 
 fn Space.allocate_on_new_page(edit self, size: Size) -> Address {
-  hint.no_inline()
   if size > page_size {
     return address_of(@adopt(Page { bytes: List.filled(size.round_up(page_size), u8(0)) }), 0)
   }
