@@ -122,6 +122,8 @@ pub fn link_at(page: [u8], object: Word, index: u32) -> Link {
 
 // Visits each of an object's links that isn't empty.
 pub inline fn each_link(page: [u8], object: Word, shape: Shape, visit: fn(Link)) {
+  require link_offset(object, shape.link_count) <= page.size
+
   if has_few_links(page, object, shape) {
     for index in 0..few_links {
       link = link_or_empty(page, object, shape, index)
@@ -137,6 +139,9 @@ pub inline fn each_link(page: [u8], object: Word, shape: Shape, visit: fn(Link))
 
 // Replaces each of an object's links that isn't empty.
 pub inline fn change_links(edit page: [u8], object: Word, change: fn(Link) -> Link) {
+  require object * word_size + header_size <= page.size
+  require link_offset(object, shape_at(page, object).link_count) <= page.size
+
   shape = shape_at(page, object)
   if has_few_links(page, object, shape) {
     for index in 0..few_links {
