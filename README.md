@@ -60,26 +60,35 @@ It marks what the sender's variables reach in one color, and what the message re
 | something | nothing | stays |
 | nothing | nothing | is freed |
 
-A link within a page doesn't name the page, so only the links between pages have to be rewritten. A result that was built in one go shares only its first and last pages with other data, so at most two pages of it are copied, along with any older objects that it links to.
+A result that was built in one go shares only its first and last pages with other data, so at most two pages of it are copied, along with any older objects that it links to.
 
-A send's time grows with the message and with the sender's live data, since both are traced. The marks take about 7% of the most that the heap has held, outside its capacity, and a call takes 4 more bytes for each object that it copies. bench/main.stet times messages of 10 million objects. On one virtual machine:
+A link is stored as a distance, and the receiver gives a message's pages numbers that are as far apart as the sender's were. So the only links that have to be rewritten are those to and from copied objects. If the pages are too far apart for that, every object's links are rewritten.
+
+## Time and memory
+A send traces the message, and looks at the marks of each page that the sender holds. What the variables reach is traced at the first send, and its marks are then kept. They're made again after a collection, after `set_link` on one of those objects, or after a variable that was there at the last send is released or changed. Changing an object's data doesn't affect them.
+
+A sender's marks take about 5% of the most that it has held, outside its capacity, or up to twice that if it receives messages too. A collection needs about 4% while it runs, and a call takes 4 more bytes for each object that it copies. A heap that has allocated also holds the memory for its next page.
+
+bench/load.stet has four workers send 48 million objects, or 2.2 GB, to a coordinator. On one virtual machine it takes 2.1 s and 335 MiB. Of that, 0.3 s is sending, 0.15 s is collecting, and the rest is building and reading the results. bench/main.stet times messages of 10 million objects:
 
 | Message | Handed over | Kept, and so copied |
 |-|-:|-:|
-| A list, 160 MB | 0.08 s | 0.5 s |
-| A binary tree, 240 MB | 0.2 s | 1.0 s |
-| A random graph, 240 MB | 1.2 s | 4.5 s |
+| A list, 160 MB | 0.03 s | 0.16 s |
+| A binary tree, 240 MB | 0.03 s | 0.16 s |
+| A random graph, 240 MB | 0.55 s | 2.0 s |
+
+bench/unusual.stet times tiny messages, scattered ones, and kept data that changes before every send.
 
 ## What's proved, and what's tested
 **Proved:**
-- A send that's refused leaves the receiver exactly as it was, and the sender too, apart from its scratch marks. An allocation that's refused changes nothing.
-- A link's encoding reads back as the address that it was made from, and a link within a page leads to the same place on it under any page number.
+- A send that's refused leaves the receiver exactly as it was, and the sender's objects, pages and variables too. It may update the sender's marks, and that later sends aren't affected is only tested. An allocation that's refused changes nothing.
+- A link's encoding reads back as the address that it was made from, unless that's the second word of the link's own object, where no object starts. It stays the same when the pages at both its ends are renumbered by the same amount.
 
 **Checked on every call:** a heap's count of pages never passes its capacity, and the misuses above panic. The compiler also ensures that a page is never duplicated, so it has one owner.
 
-**Only tested:** all the rest, including the tracing and the moving. Random runs of three workers are compared with a plain deep copy (tests/model.tests), to check that:
+**Only tested:** all the rest, including the tracing, the keeping of marks between sends, and the moving. Random runs of several workers are compared with a plain deep copy (tests/model.tests) and a plain way of filling pages (tests/paging.tests), to check that:
 - a message keeps its contents, sharing and cycles, and neither heap's links lead to the other's objects;
 - what the variables reach survives a send or a collection, and a page changes owner only if they reach nothing on it;
-- the byte counts are exact, and a send is refused only if it doesn't fit.
+- the counts of bytes and pages are exact, and a send is refused only if it doesn't fit.
 
 test/large.stet sends messages of two million objects.
