@@ -57,6 +57,70 @@ test "a link's index can't reach into the object's header or data" {
   expect panics((mine, _) => mine.set_link(mine.allocate(1, 8), index, none))
 }
 
+test "a link can't be read from an object's header or data" {
+  index = each(-1, 0, 1)
+  expect panics((mine, _) => { _ = mine.link(mine.allocate(1, 8), index) }) == (index != 0)
+}
+
+// The ways that a caller can come by a Ref, and the calls that take one.
+type Origin = current | other_heap | before_send | before_collection
+type RefUse = link_count | link | link_from | link_to | read_data | write_data | keep | set | send
+
+// Each of these has the address of an object that `mine` keeps, so that nothing but the check of
+// the Ref can panic.
+fn ref_from(origin: Origin, edit mine: Heap, edit yours: Heap) -> Ref {
+  object = mine.allocate(1, 8)
+  _ = mine.keep(object)
+  match origin {
+    :current => {}
+    :other_heap => return yours.allocate(1, 8)
+    :before_send => _ = mine.send(object, edit yours)
+    :before_collection => mine.collect()
+  }
+
+  object
+}
+
+test "every call that takes a Ref panics unless it's current and this heap's" {
+  (origin, use) = (each(Origin.all), each(RefUse.all))
+  has_panicked = panics((mine, yours) => {
+    object = ref_from(origin, edit mine, edit yours)
+    fresh = mine.allocate(1, 8)
+    match use {
+      :link_count => _ = mine.link_count(object)
+      :link => _ = mine.link(object, 0)
+      :link_from => mine.set_link(object, 0, fresh)
+      :link_to => mine.set_link(fresh, 0, object)
+      :read_data => _ = mine.data(object)[0]
+      :write_data => mine.data(object).fill(1)
+      :keep => _ = mine.keep(object)
+      :set => mine.set(mine.keep(fresh), object)
+      :send => _ = mine.send(object, edit yours)
+    }
+  })
+
+  expect has_panicked == (origin is not :current)
+}
+
+type VariableUse = get | set | release
+
+test "every call that takes a Variable panics unless it's this heap's" {
+  (is_mine, use) = (each(true, false), each(VariableUse.all))
+  has_panicked = panics((mine, yours) => {
+    // These have the same slot, so that nothing but the check of the heap can panic.
+    own = mine.keep(mine.allocate(0, 0))
+    foreign = yours.keep(yours.allocate(0, 0))
+    variable = if is_mine { take own } else { take foreign }
+    match use {
+      :get => _ = mine.get(variable)
+      :set => mine.set(variable, mine.allocate(0, 0))
+      :release => mine.release(variable)
+    }
+  })
+
+  expect has_panicked == (not is_mine)
+}
+
 // Builds a list of `count` cells of 16 bytes each, which hold 0, 1, 2 and so on.
 fn Heap.make_list(edit self, count: Int, tail: Ref? = none) -> Ref {
   var head = tail
