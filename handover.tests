@@ -278,6 +278,53 @@ test "a message's links are right however far apart its pages are" {
   expect receiver.read_list(delivery.message) == count_to(512) + count_to(256)
 }
 
+// The next two tests are of savings that README.md promises, and that no answer shows.
+
+// This does what no caller can: it changes a link behind the collector's back, and sees whether a
+// send notices.
+test "the kept data isn't traced again until one of its links is written" {
+  var sender = Heap.new(1, 8), receiver = Heap.new(2, 8)
+  kept = sender.keep(sender.allocate(1, page_size - 12))
+  _ = sender.send(sender.make_list(256), edit receiver)
+
+  message = sender.make_list(256)
+  sender.space.set_link(sender.get(kept).address, 0, message.address)
+  change = each(Change.all)
+  match change {
+    :nothing => {}
+    :data => sender.data(sender.get(kept)).fill(1)
+    :new_variable => _ = sender.keep(sender.allocate(0, 0))
+    :passing_variable => sender.release(sender.keep(message))
+    :received_message => _ = receiver.send(receiver.make_list(1), edit sender)
+    :kept_link => sender.set_link(sender.get(kept), 0, message)
+  }
+
+  is_traced = sender.send(message, edit receiver).bytes_copied > 0
+  expect is_traced == (change is :kept_link)
+}
+
+type Change = nothing | data | new_variable | passing_variable | received_message | kept_link
+
+test "a message's pages stay as far apart as they were, so its links needn't be rewritten" {
+  var sender = Heap.new(1, 8), receiver = Heap.new(2, 8)
+  tail = sender.make_list(256)
+  _ = sender.make_list(256)
+  head = sender.make_list(2 * 256, tail)
+  before = sender.stored_links(head)
+  expect receiver.stored_links(sender.send(head, edit receiver).message) == before
+}
+
+// The links of a list's cells, in the form that they have in memory.
+fn Heap.stored_links(self, head: Ref) -> List<layout.Link> {
+  var links = List<layout.Link>(), next: Ref? = head
+  while next is some(cell) {
+    links.push(layout.link_at(@space.page(cell.address.page()), cell.address.word(), 0))
+    next = @link(cell, 0)
+  }
+
+  links
+}
+
 test "garbage that links to the message doesn't hold it back, and takes none of the receiver's room" {
   var sender = Heap.new(1, 8), receiver = Heap.new(2, 1)
   message = sender.make_list(256)
