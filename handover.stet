@@ -58,7 +58,14 @@ fn Heap.ref(self, address: Address) -> Ref { Ref { heap: @id, address, epoch: @e
 
 // Makes an object whose links are all none, and whose data is all zero.
 pub fn Heap.allocate(edit self, links: Count, bytes: Count) -> Ref fails NoRoom {
-  claim if fails { identical(self, old self) }
+  spec needed = space.pages_for(old @space.room, (8 + 4 * links + bytes + 7) / 8 * 8)
+
+  claim fails == (needed > (old self).pages_free())
+  claim if fails {
+    identical(self, old self)
+  } else {
+    @pages_used() == (old self).pages_used() + needed
+  }
 
   @ref(@space.add_object(Shape { link_count: u32(links), data_size: u32(bytes) }))
 }

@@ -34,6 +34,8 @@ pub fn Relocation.reset(edit self, from: Space) {
 
 // Gives a whole page to `to`. The number is the one that it had before.
 pub fn Relocation.hand_over(edit self, number: PageNumber, take page: Page, edit to: Space) {
+  proved require page.span() > 0
+
   @destinations[number] = :whole(u32(to.adopt(page)))
   @whole_pages.push(number)
 }

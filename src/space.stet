@@ -29,12 +29,29 @@ pub type Space {
   // The last of these is the next to be used.
   vacant: List<PageNumber> = [],
   open_page: PageNumber = 0,
-  room: Room = 0,
+  pub readonly room: Room = 0,
   // This is empty, but has the memory for the next open page, so that it can be in the cache by the
   // time that it's cleared.
   spare: List<u8> = [],
 }
-  claim @used <= @capacity
+  // The count is of the memory that the pages really have, and never passes the capacity.
+  claim @used == @pages.sum(page => page.span()) and @used <= @capacity
+  // Every page number fits in an address, and is either reserved, occupied or vacant.
+  claim @pages.size == first_page + @occupied.size + @vacant.size <= page_number_limit
+  claim @occupied.size == @pages.count(page => page.span() > 0)
+  claim are_distinct(@occupied) and are_distinct(@vacant)
+  claim every number in @occupied { number < @pages.size and @pages[number].span() > 0 }
+  claim every number in @vacant { number < @pages.size and @pages[number].bytes.size == 0 }
+  claim every number, page in @pages { page.bytes.size == 0 or @occupied.has(number) }
+  claim @room % layout.word_size == 0
+  claim @room == 0 or (@open_page < @pages.size and @pages[@open_page].bytes.size == page_size)
+  claim @spare.size == 0
+
+pub spec fn are_distinct(numbers: [PageNumber]) -> Bool {
+  every j in 0..numbers.size {
+    every i in 0..j { numbers[i] != numbers[j] }
+  }
+}
 
 pub data NoRoom { pages_needed: Size, pages_free: Size }
 
@@ -71,12 +88,24 @@ pub fn Space.set_link(edit self, object: Address, index: u32, target: Address?) 
   layout.write_link(edit @page(object.page()), object.word(), index, link)
 }
 
+// The pages that a new object takes, if the open page has this much room.
+pub spec fn pages_for(room: Int, size: Int) -> Int {
+  if size <= room { 0 } else { (size + page_size - 1) / page_size }
+}
+
+// The room that it leaves. A large object doesn't close the open page.
+pub spec fn room_after(room: Int, size: Int) -> Int {
+  if size <= room { room - size } else if size <= page_size { page_size - size } else { room }
+}
+
 // Adds up the pages that a run of `allocate` and `adopt` calls would take, without making them.
-pub type Demand { pub readonly pages: Size, room: Room }
+pub type Demand { pub readonly pages: Size, pub readonly room: Room }
 
 pub fn Space.demand(self) -> Demand { Demand { pages: 0, room: @room } }
 
 pub fn Demand.add_object(edit self, size: Size) {
+  claim @pages == old @pages + pages_for(old @room, size) and @room == room_after(old @room, size)
+
   if size <= @room {
     @room -= size
   } else {
@@ -97,7 +126,10 @@ pub fn Space.check_room(self, demand: Demand) fails NoRoom {
 
 // Makes an object with empty links and zeroed data.
 pub inline fn Space.add_object(edit self, shape: Shape) -> Address fails NoRoom {
-  claim if fails { identical(self, old self) }
+  spec needed = pages_for(old @room, shape.size())
+
+  claim fails == (needed > (old self).free())
+  claim if fails { identical(self, old self) } else { @used == old @used + needed }
 
   size = shape.size()
   if size > @room { @check_room_for(size) }
@@ -115,6 +147,7 @@ fn Space.check_room_for(self, size: Size) fails NoRoom {
 // Returns the address of `size` bytes that are all zero. The caller has to check for room first.
 pub inline fn Space.allocate(edit self, size: Size) -> Address {
   require size > 0 and size % layout.word_size == 0
+  claim @used == old @used + pages_for(old @room, size) and @room == room_after(old @room, size)
 
   if size > @room { return @allocate_on_new_page(size) }
   offset = page_size - @room
@@ -124,6 +157,8 @@ pub inline fn Space.allocate(edit self, size: Size) -> Address {
 }
 
 fn Space.allocate_on_new_page(edit self, size: Size) -> Address {
+  proved require size > 0 and size % layout.word_size == 0
+
   if size > page_size {
     return address_of(@adopt(Page { bytes: List.filled(size.round_up(page_size), u8(0)) }), 0)
   }
@@ -155,7 +190,10 @@ pub inline fn Space.add_copy(edit self, source: [u8], size: Size) -> Address {
 // Takes ownership of a page, and returns its number here. The caller has to check for room first.
 pub fn Space.adopt(edit self, take page: Page) -> PageNumber {
   require page.span() <= @free()
+  proved require page.span() > 0
+  claim never panics
 
+  proof sum_le(@pages, other => Int(other.span() > 0), other => other.span())
   @used += page.span()
   number = @vacant.pop() else {
     @pages.push(Page {})
@@ -170,6 +208,8 @@ pub fn Space.adopt(edit self, take page: Page) -> PageNumber {
 // Arranges for the next pages that are adopted to get numbers as far apart as these, in this order.
 // That takes new numbers, so it's skipped if more than half of all numbers would then be vacant.
 pub fn Space.line_up(edit self, numbers: [PageNumber]) {
+  proved require are_distinct(numbers)
+
   lowest = numbers.min() else return
   highest = numbers.max() else return
   start = @pages.size
@@ -177,13 +217,46 @@ pub fn Space.line_up(edit self, numbers: [PageNumber]) {
   if end > min(2 * (@occupied.size + numbers.size), page_number_limit) { return }
 
   var is_gap = List.filled(end - start, true)
-  for number in numbers { is_gap[number - lowest] = false }
+  for done, number in numbers {
+    invariant is_gap.size == end - start
+    invariant every i, gap in is_gap { gap == (not numbers[..done].has(lowest + i)) }
+    invariant is_gap.count(gap => gap) == is_gap.size - done
+
+    is_gap[number - lowest] = false
+  }
+
   for offset in reverse 0..is_gap.size {
+    invariant @pages.size == end - offset
+    invariant every n, page in @pages {
+      if n < start { identical(page, (old @pages)[n]) } else { page.bytes.size == 0 }
+    }
+
+    invariant @used == @pages.sum(page => page.span())
+    invariant @occupied.size == @pages.count(page => page.span() > 0)
+    invariant @vacant.size == old @vacant.size + is_gap[offset..].count(gap => gap)
+    invariant are_distinct(@vacant)
+    invariant every n in @vacant {
+      if n < start {
+        @pages[n].bytes.size == 0
+      } else {
+        start + offset <= n < end and is_gap[n - start]
+      }
+    }
+
     @pages.push(Page {})
     if is_gap[offset] { @vacant.push(start + offset) }
   }
 
-  for number in reverse numbers { @vacant.push(start + (number - lowest)) }
+  for left, number in reverse numbers {
+    invariant @vacant.size == old @vacant.size + is_gap.size - left
+    invariant are_distinct(@vacant)
+    invariant every n in @vacant { n < end and @pages[n].bytes.size == 0 }
+    invariant every n in @vacant {
+      every i in 0..left { n != start + (numbers[i] - lowest) }
+    }
+
+    @vacant.push(start + (number - lowest))
+  }
 }
 
 // What `evict` does with a page.
@@ -192,9 +265,44 @@ pub type Fate = stays | leaves | freed
 // Gives up each page that doesn't stay, and returns those that leave, with the numbers that they
 // had.
 pub fn Space.evict(edit self, fate_of: fn(PageNumber) -> Fate) -> List<(PageNumber, Page)> {
+  spec all = old @occupied
+
+  claim @occupied == all.filter(number => fate_of(number) is :stays)
+  claim result.map(((number, _)) => number) == all.filter(number => fate_of(number) is :leaves)
+  claim are_distinct(result.map(((number, _)) => number))
+  claim every (_, page) in result { page.span() > 0 }
+
   var leaving = List<(PageNumber, Page)>(), kept = 0
   first_vacated = @vacant.size
   for index in 0..@occupied.size {
+    invariant @occupied.size == all.size and 0 <= kept <= index and @pages.size == old @pages.size
+    invariant every i in index..all.size { @occupied[i] == all[i] }
+    invariant @occupied[..kept] == all[..index].filter(n => fate_of(n) is :stays)
+    invariant leaving.map(((n, _)) => n) == all[..index].filter(n => fate_of(n) is :leaves)
+    invariant every (n, page) in leaving {
+      n < @pages.size
+        and identical(page, (old @pages)[n])
+        and page.span() > 0
+        and @pages[n].bytes.size == 0
+    }
+
+    invariant are_distinct(leaving.map(((n, _)) => n))
+    invariant every n, page in @pages {
+      if all[..index].has(n) and fate_of(n) is not :stays {
+        page.bytes.size == 0
+      } else {
+        identical(page, (old @pages)[n])
+      }
+    }
+
+    invariant @used == @pages.sum(page => page.span()) and @used <= old @used
+    invariant kept + all.size - index == @pages.count(page => page.span() > 0)
+    invariant @vacant.size == first_vacated + index - kept and are_distinct(@vacant)
+    invariant every n in @vacant { n < @pages.size and @pages[n].bytes.size == 0 }
+    invariant are_distinct(@occupied[..kept])
+    invariant every n in all[..index] { @pages[n].bytes.size == 0 or @occupied[..kept].has(n) }
+    invariant @room == 0 or (@room == old @room and @pages[@open_page].bytes.size == page_size)
+
     number = @occupied[index]
     fate = fate_of(number)
     if fate is :stays {
