@@ -90,9 +90,9 @@ fn Collector.demand(self, from: Space, to: Space) -> Demand {
   var demand = to.demand()
   for number in from.occupied {
     match @fate(number) {
-      :stays => @leaving.reached(number).each(object => {
+      :stays => for object in @leaving.reached(number).rising() {
         demand.add_object(layout.shape_at(from.page(number), object).size())
-      })
+      }
       :leaves => demand.add_page(from.pages[number])
       :freed => {}
     }

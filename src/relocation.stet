@@ -54,12 +54,12 @@ pub simd fn Relocation.copy_out(
   @copied_pages.push(CopiedPage { source: number, objects: objects.numbered_from(@copies.size) })
 
   var total = 0
-  objects.each(object => {
+  for object in objects.rising() {
     ahead.prefetch(object * word_size)
     size = layout.shape_at(page, object).size()
     @copies.push(to.add_copy(page[object * word_size..], size))
     total += size
-  })
+  }
 
   total
 }
@@ -88,16 +88,16 @@ fn Relocation.shift(self, source: PageNumber) -> Int {
 pub simd fn Relocation.mend_copies(self, edit to: Space) {
   var next = 0
   for page in @copied_pages {
-    page.objects.words.each(word => {
+    for word in page.objects.words.rising() {
       @mend_at(address_of(page.source, word), @copies[next], edit to)
       next += 1
-    })
+    }
   }
 }
 
 pub simd fn Relocation.mend_whole_pages(self, marks: Marks, edit to: Space) {
   for source in @whole_pages {
-    marks.reached(source).each(word => @mend(address_of(source, word), edit to))
+    for word in marks.reached(source).rising() { @mend(address_of(source, word), edit to) }
   }
 }
 
