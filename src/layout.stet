@@ -4,6 +4,8 @@
 //
 //     link count (4 bytes) | data size (4 bytes) | links (4 bytes each) | data, padded to a word
 
+part proofs/layout
+
 pub const word_size = 8
 pub const page_words = 512
 pub const page_size = page_words * word_size
@@ -95,27 +97,90 @@ pub data Shape { link_count: u32, data_size: u32 }
 // The bytes that the object takes up, with its header and padding.
 pub fn Shape.size(self) -> Size {
   claim result % word_size == 0 and result >= word_size
+  claim result == (8 + 4 * @link_count + @data_size + 7) / 8 * 8
 
   (@data_offset() + @data_size).round_up(word_size)
 }
 
 fn Shape.data_offset(self) -> Size { header_size + Int(@link_count) * link_size }
 
+// An object as claims see it. Its links are in their stored form.
+pub spec data Node { links: List<Link>, data: List<u8> }
+
+pub spec fn Node.size(self) -> Int { (8 + 4 * @links.size + @data.size + 7) / 8 * 8 }
+
+pub spec fn is_blank(node: Node) -> Bool {
+  (every link in node.links { link == no_link }) and every byte in node.data { byte == 0 }
+}
+
+// The object that starts at this word. If that isn't where one starts, it's nonsense.
+pub spec fn node_at(page: [u8], object: Int) -> Node {
+  opaque
+
+  start = object * 8
+  count = Int(number_at(page, start))
+  Node {
+    links: range_list(0, count).map(index => Link(number_at(page, start + 8 + 4 * index))),
+    data: range_list(0, number_at(page, start + 4))
+      .map(at => page.get(start + 8 + 4 * count + at) else 0),
+  }
+}
+
+spec fn number_at(page: [u8], at: Int) -> u32 {
+  if 0 <= at and at + 4 <= page.size {
+    u32(
+      Int(page[at])
+        + 0x100 * Int(page[at + 1])
+        + 0x1_0000 * Int(page[at + 2])
+        + 0x100_0000 * Int(page[at + 3])
+    )
+  } else {
+    0
+  }
+}
+
+// The position just past the object's last byte.
+pub spec fn end_of(page: [u8], object: Int) -> Int { object * 8 + node_at(page, object).size() }
+
+pub spec fn is_same_outside(before: [u8], after: [u8], from: Int, to: Int) -> Bool {
+  after.size == before.size
+    and every at in 0..before.size { from <= at < to or after[at] == before[at] }
+}
+
+// Nothing has changed but this object's links or data.
+pub spec fn is_rewritten(before: [u8], after: [u8], object: Int) -> Bool {
+  is_same_outside(before, after, object * 8, end_of(before, object))
+    and node_at(after, object).links.size == node_at(before, object).links.size
+    and node_at(after, object).data.size == node_at(before, object).data.size
+}
+
 // The functions below take a page's bytes, and the word at which one of its objects starts.
 
 pub fn shape_at(page: [u8], object: Word) -> Shape {
   require object * word_size + header_size <= page.size
+
+  spec node = node_at(page, object)
+
+  claim result.link_count == node.links.size and result.data_size == node.data.size
 
   start = object * word_size
   Shape { link_count: page.load_le32(start), data_size: page.load_le32(start + 4) }
 }
 
 pub fn write_shape(edit page: [u8], object: Word, shape: Shape) {
+  spec start = object * word_size
+
+  claim is_same_outside(old page, page, start, start + header_size)
+  claim node_at(page, object).links.size == shape.link_count
+    and node_at(page, object).data.size == shape.data_size
+  claim if every at in start..page.size { (old page)[at] == 0 } { is_blank(node_at(page, object)) }
+
   page.store_le64(object * word_size, u64(shape.link_count) | (u64(shape.data_size) << 32))
 }
 
 pub fn link_at(page: [u8], object: Word, index: u32) -> Link {
   require link_offset(object, index) + link_size <= page.size
+  claim if node_at(page, object).links.get(index) is some(link) { result == link }
 
   Link(page.load_le32(link_offset(object, index)))
 }
@@ -142,14 +207,33 @@ pub inline fn change_links(edit page: [u8], object: Word, change: fn(Link) -> Li
   require object * word_size + header_size <= page.size
   require link_offset(object, shape_at(page, object).link_count) <= page.size
 
+  spec before = node_at(old page, object)
+
+  claim is_rewritten(old page, page, object) and node_at(page, object).data == before.data
+  claim every index, link in before.links {
+    node_at(page, object).links[index] == if link == no_link { no_link } else { change(link) }
+  }
+
   shape = shape_at(page, object)
   if has_few_links(page, object, shape) {
     for index in 0..few_links {
+      invariant is_rewritten(old page, page, object) and node_at(page, object).data == before.data
+      invariant every i, was in before.links {
+        node_at(page, object).links[i]
+          == if i >= index or was == no_link { was } else { change(was) }
+      }
+
       link = link_or_empty(page, object, shape, index)
       if link != no_link { write_link(edit page, object, u32(index), change(link)) }
     }
   } else {
     for index in 0..shape.link_count {
+      invariant is_rewritten(old page, page, object) and node_at(page, object).data == before.data
+      invariant every i, was in before.links {
+        node_at(page, object).links[i]
+          == if i >= index or was == no_link { was } else { change(was) }
+      }
+
       link = link_at(page, object, index)
       if link != no_link { write_link(edit page, object, index, change(link)) }
     }
@@ -164,12 +248,24 @@ inline fn has_few_links(page: [u8], object: Word, shape: Shape) -> Bool {
 }
 
 inline fn link_or_empty(page: [u8], object: Word, shape: Shape, index: Int) -> Link {
+  claim if 0 <= index < 1 << 32 and shape.link_count == node_at(page, object).links.size {
+    result == (node_at(page, object).links.get(index) else no_link)
+  }
+
   // This is all ones if the object has such a link, and otherwise zero. An `if` would be a branch.
   mask = u32.wrap((index - Int(shape.link_count)) >> 32)
   Link(u32(link_at(page, object, u32(index))) & mask)
 }
 
 pub fn write_link(edit page: [u8], object: Word, index: u32, link: Link) {
+  spec before = node_at(old page, object)
+
+  claim if index < before.links.size {
+    is_rewritten(old page, page, object)
+      and node_at(page, object).links == before.links.with_item_at(index, link)
+      and node_at(page, object).data == before.data
+  }
+
   page.store_le32(link_offset(object, index), u32(link))
 }
 

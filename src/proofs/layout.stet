@@ -1,0 +1,31 @@
+// An object depends on its own bytes and no others.
+
+part of layout
+
+// An object is the same wherever its bytes are.
+pub proof fn same_bytes_same_node(page: [u8], object: Word, other_page: [u8], other: Word) {
+  spec size = node_at(page, object).size()
+
+  require end_of(page, object) <= page.size, other * word_size + size <= other_page.size
+  require every at in 0..size {
+    other_page[other * word_size + at] == page[object * word_size + at]
+  }
+
+  claim node_at(other_page, other) == node_at(page, object)
+
+  prove every at in 0..size - 3 {
+    number_at(other_page, other * word_size + at) == number_at(page, object * word_size + at)
+  }
+
+  prove node_at(other_page, other).links == node_at(page, object).links
+  prove node_at(other_page, other).data == node_at(page, object).data
+}
+
+pub proof fn write_spares_node(before: [u8], after: [u8], from: Int, to: Int, object: Word) {
+  require is_same_outside(before, after, from, to), end_of(before, object) <= before.size
+  require end_of(before, object) <= from or to <= object * word_size
+
+  claim node_at(after, object) == node_at(before, object)
+
+  same_bytes_same_node(before, object, after, object)
+}
