@@ -1,6 +1,11 @@
 // The pages that one heap owns, and the allocator that fills them.
 
-import ./layout { Address, PageNumber, Shape, address_of, first_page, page_number_limit, page_size }
+part proofs/space
+
+import ./layout {
+  Address, Node, PageNumber, Shape, address_of, end_of, first_page, is_same_outside, node_at,
+  page_number_limit, page_size, page_words,
+}
 
 // A number of pages. The limit, just under 32 GiB, is what a 32-bit address can reach.
 pub type Capacity = Int where 0 <= it <= page_number_limit - first_page
@@ -9,7 +14,41 @@ pub type Capacity = Int where 0 <= it <= page_number_limit - first_page
 // that's larger than `page_size` has a large page to itself, which counts as several.
 //
 // It's unique so that no edit can copy a page by accident, or leave it with two owners.
-pub unique type Page { pub bytes: List<u8> = [] }
+pub unique type Page {
+  pub bytes: List<u8> = [],
+  // The words at which objects were made, even if they're garbage now.
+  pub readonly objects: ProofOnly<SpecSet<Int>> = proof_only(SpecSet()),
+}
+
+// The page's objects lie inside it and don't overlap. A large page has only one.
+pub spec fn Page.is_laid_out(self) -> Bool {
+  opaque
+
+  @bytes.size % page_size == 0
+    and (every word: Int {
+      if @objects.has(word) {
+        0 <= word < page_words
+          and end_of(@bytes, word) <= @bytes.size
+          and (@bytes.size == page_size or word == 0)
+      }
+    })
+    and every word: Int {
+      every later: Int {
+        if @objects.has(word) and @objects.has(later) and word < later {
+          end_of(@bytes, word) <= later * 8
+        }
+      }
+    }
+}
+
+spec fn Page.is_unused(self) -> Bool { @bytes.size == 0 and @objects.is_empty() }
+
+// From this byte on, the page has no objects and is all zero.
+spec fn Page.is_blank_from(self, start: Int) -> Bool {
+  (every word: Int {
+    if @objects.has(word) { end_of(@bytes, word) <= start }
+  }) and every at in max(start, 0)..@bytes.size { @bytes[at] == 0 }
+}
 
 // How much of a heap's capacity the page takes.
 pub fn Page.span(self) -> Size { @bytes.size / page_size }
@@ -53,6 +92,57 @@ pub spec fn are_distinct(numbers: [PageNumber]) -> Bool {
   }
 }
 
+// Whether an object starts at this address.
+pub spec fn Space.has(self, object: Address) -> Bool {
+  opaque
+
+  @pages.get(object.page()) is some(page) and page.objects.has(object.word())
+}
+
+pub spec fn Space.node(self, object: Address) -> Node {
+  opaque
+
+  node_at(if @pages.get(object.page()) is some(page) { page.bytes } else { [] }, object.word())
+}
+
+// Where one of an object's links leads.
+pub spec fn Space.target(self, object: Address, index: Int) -> Address? {
+  if @node(object).links.get(index) is some(link) { link.target(object) } else { none }
+}
+
+// This can't be a claim on the type, since a write to an address where no object starts breaks it.
+pub spec fn Space.is_laid_out(self) -> Bool {
+  opaque
+
+  (every page in @pages { page.is_laid_out() })
+    and (@room == 0 or @pages[@open_page].is_blank_from(page_size - @room))
+}
+
+// Every object of `before` is still here, unchanged.
+pub spec fn Space.extends(self, before: Space) -> Bool {
+  every object: Address {
+    if before.has(object) { @has(object) and @node(object) == before.node(object) }
+  }
+}
+
+// The same, but for the links and data of one object.
+pub spec fn Space.differs_only_in(self, before: Space, changed: Address) -> Bool {
+  every object: Address {
+    if before.has(object) {
+      @has(object) and (object == changed or @node(object) == before.node(object))
+    }
+  }
+}
+
+// No count or page number has changed.
+pub spec fn Space.has_same_pages(self, before: Space) -> Bool {
+  @capacity == before.capacity
+    and @used == before.used
+    and @room == before.room
+    and @occupied == before.occupied
+    and @pages.size == before.pages.size
+}
+
 pub data NoRoom { pages_needed: Size, pages_free: Size }
 
 NoRoom is Shown {
@@ -62,6 +152,11 @@ NoRoom is Shown {
 }
 
 pub fn Space.new(capacity: Capacity) -> Space {
+  claim result.is_laid_out()
+    and result.capacity == capacity
+    and result.used == 0
+    and result.room == 0
+
   Space { capacity, pages: List.filled_by(first_page, _ => Page {}) }
 }
 
@@ -76,16 +171,44 @@ pub fn Space.page_or_empty(self, number: Int) -> [u8] {
 }
 
 pub fn Space.shape(self, object: Address) -> Shape {
+  claim result.link_count == @node(object).links.size
+    and result.data_size == @node(object).data.size
+
   layout.shape_at(@page(object.page()), object.word())
 }
 
 pub fn Space.link(self, object: Address, index: u32) -> Address? {
+  claim if index < @node(object).links.size { result == @target(object, index) }
+
   layout.link_at(@page(object.page()), object.word(), index).target(object)
 }
 
 pub fn Space.set_link(edit self, object: Address, index: u32, target: Address?) {
+  spec before = old self
+  spec was = before.node(object)
+  spec is_valid = before.is_laid_out()
+    and before.has(object)
+    and index < was.links.size
+    and (if target is some(other) { before.has(other) })
+
+  claim @has_same_pages(before)
+  claim if is_valid { @is_laid_out() and @differs_only_in(before, object) }
+  claim if is_valid {
+    @node(object).data == was.data and @node(object).links.size == was.links.size
+  }
+
+  claim if is_valid {
+    every i in 0..was.links.size {
+      @target(object, i) == if i == index { target } else { before.target(object, i) }
+    }
+  }
+
   link = if target is some(other) { layout.link_to(other, object) } else { layout.no_link }
   layout.write_link(edit @page(object.page()), object.word(), index, link)
+  proof if is_valid {
+    rewriting_is_local(before, self, object)
+    if target is some(other) { link_reads_back(before, object, other) }
+  }
 }
 
 // The pages that a new object takes, if the open page has this much room.
@@ -130,12 +253,32 @@ pub inline fn Space.add_object(edit self, shape: Shape) -> Address fails NoRoom 
 
   claim fails == (needed > (old self).free())
   claim if fails { identical(self, old self) } else { @used == old @used + needed }
+  claim @capacity == old @capacity
+  claim if succeeds and (old self).is_laid_out() {
+    @has_added(old self, result)
+      and layout.is_blank(@node(result))
+      and @node(result).links.size == shape.link_count
+      and @node(result).data.size == shape.data_size
+  }
 
   size = shape.size()
   if size > @room { @check_room_for(size) }
   object = @allocate(size)
+  spec reserved = self
   layout.write_shape(edit @page(object.page()), object.word(), shape)
+  @note_object(object)
+  proof if (old self).is_laid_out() { filling_is_local(reserved, self, object, size) }
   object
+}
+
+pub spec fn Space.has_added(self, before: Space, object: Address) -> Bool {
+  @is_laid_out() and @extends(before) and @has(object) and not before.has(object)
+}
+
+// Only proofs see what this does.
+inline fn Space.note_object(edit self, object: Address) {
+  edit page = @pages[object.page()]
+  page.objects = proof_only(page.objects.with_key(object.word()))
 }
 
 fn Space.check_room_for(self, size: Size) fails NoRoom {
@@ -148,6 +291,10 @@ fn Space.check_room_for(self, size: Size) fails NoRoom {
 pub inline fn Space.allocate(edit self, size: Size) -> Address {
   require size > 0 and size % layout.word_size == 0
   claim @used == old @used + pages_for(old @room, size) and @room == room_after(old @room, size)
+  claim @capacity == old @capacity
+  claim if (old self).is_laid_out() {
+    @is_laid_out() and @extends(old self) and @has_reserved(result, size)
+  }
 
   if size > @room { return @allocate_on_new_page(size) }
   offset = page_size - @room
@@ -158,6 +305,12 @@ pub inline fn Space.allocate(edit self, size: Size) -> Address {
 
 fn Space.allocate_on_new_page(edit self, size: Size) -> Address {
   proved require size > 0 and size % layout.word_size == 0
+  proved require size > @room
+  claim @used == old @used + pages_for(old @room, size) and @room == room_after(old @room, size)
+  claim @capacity == old @capacity
+  claim if (old self).is_laid_out() {
+    @is_laid_out() and @extends(old self) and @has_reserved(result, size)
+  }
 
   if size > page_size {
     return address_of(@adopt(Page { bytes: List.filled(size.round_up(page_size), u8(0)) }), 0)
@@ -173,7 +326,16 @@ fn Space.allocate_on_new_page(edit self, size: Size) -> Address {
 
 // Makes an object from the first `size` bytes of `source`. The caller has to check for room first.
 pub inline fn Space.add_copy(edit self, source: [u8], size: Size) -> Address {
+  spec is_valid = (old self).is_laid_out() and size == node_at(source, 0).size()
+
+  claim @used == old @used + pages_for(old @room, size) and @room == room_after(old @room, size)
+  claim @capacity == old @capacity
+  claim if is_valid {
+    @has_added(old self, result) and @node(result) == node_at(source, 0)
+  }
+
   object = @allocate(size)
+  spec reserved = self
   edit target = @page(object.page())[object.word() * layout.word_size..]
 
   // Copying a fixed amount takes no call or branch. What it spills into the room is cleared again.
@@ -184,6 +346,12 @@ pub inline fn Space.add_copy(edit self, source: [u8], size: Size) -> Address {
     target[..size].copy_from(source[..size])
   }
 
+  @note_object(object)
+  proof if is_valid {
+    layout.same_bytes_same_node(source, 0, @pages[object.page()].bytes, object.word())
+    filling_is_local(reserved, self, object, size)
+  }
+
   object
 }
 
@@ -192,6 +360,14 @@ pub fn Space.adopt(edit self, take page: Page) -> PageNumber {
   require page.span() <= @free()
   proved require page.span() > 0
   claim never panics
+  claim @used == old @used + page.span() and @room == old @room and @capacity == old @capacity
+  claim @open_page == old @open_page and result < @pages.size and identical(@pages[result], page)
+  claim if (old @pages).get(result) is some(was) { was.bytes.size == 0 }
+  claim if (old self).is_laid_out() and page.is_laid_out() {
+    @is_laid_out()
+      and @extends(old self)
+      and every word in 0..page_words { not (old self).has(address_of(result, word)) }
+  }
 
   proof sum_le(@pages, other => Int(other.span() > 0), other => other.span())
   @used += page.span()
@@ -209,6 +385,8 @@ pub fn Space.adopt(edit self, take page: Page) -> PageNumber {
 // That takes new numbers, so it's skipped if more than half of all numbers would then be vacant.
 pub fn Space.line_up(edit self, numbers: [PageNumber]) {
   proved require are_distinct(numbers)
+  claim @used == old @used and @room == old @room and @capacity == old @capacity
+  claim if (old self).is_laid_out() { @is_laid_out() and @extends(old self) }
 
   lowest = numbers.min() else return
   highest = numbers.max() else return
@@ -228,7 +406,7 @@ pub fn Space.line_up(edit self, numbers: [PageNumber]) {
   for offset in reverse 0..is_gap.size {
     invariant @pages.size == end - offset
     invariant every n, page in @pages {
-      if n < start { identical(page, (old @pages)[n]) } else { page.bytes.size == 0 }
+      if n < start { identical(page, (old @pages)[n]) } else { page.is_unused() }
     }
 
     invariant @used == @pages.sum(page => page.span())
@@ -270,7 +448,10 @@ pub fn Space.evict(edit self, fate_of: fn(PageNumber) -> Fate) -> List<(PageNumb
   claim @occupied == all.filter(number => fate_of(number) is :stays)
   claim result.map(((number, _)) => number) == all.filter(number => fate_of(number) is :leaves)
   claim are_distinct(result.map(((number, _)) => number))
-  claim every (_, page) in result { page.span() > 0 }
+  claim every (number, page) in result { page.span() > 0 and identical(page, (old @pages)[number]) }
+  claim @capacity == old @capacity and @pages.size == old @pages.size
+  claim every number in @occupied { identical(@pages[number], (old @pages)[number]) }
+  claim if (old self).is_laid_out() { @is_laid_out() }
 
   var leaving = List<(PageNumber, Page)>(), kept = 0
   first_vacated = @vacant.size
@@ -289,7 +470,7 @@ pub fn Space.evict(edit self, fate_of: fn(PageNumber) -> Fate) -> List<(PageNumb
     invariant are_distinct(leaving.map(((n, _)) => n))
     invariant every n, page in @pages {
       if all[..index].has(n) and fate_of(n) is not :stays {
-        page.bytes.size == 0
+        page.is_unused()
       } else {
         identical(page, (old @pages)[n])
       }

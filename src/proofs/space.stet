@@ -1,0 +1,101 @@
+// Writing one object, or adding one, leaves the others alone.
+
+part of space
+
+// The page's objects are in order, and `size` zero bytes after them are set aside for another.
+spec fn Space.has_reserved(self, object: Address, size: Int) -> Bool {
+  page = @pages.get(object.page()) else return false
+  start = object.word() * 8
+  start + size <= page.bytes.size
+    and page.is_blank_from(start)
+    and (page.bytes.size == page_size or start == 0)
+    and (@room == 0 or @open_page != object.page() or start + size + @room == page_size)
+}
+
+spec fn Space.differs_only_on(self, before: Space, number: PageNumber) -> Bool {
+  number < @pages.size == before.pages.size
+    and @room == before.room
+    and @open_page == before.open_page
+    and every other, page in before.pages { other == number or identical(@pages[other], page) }
+}
+
+proof fn filling_is_local(before: Space, after: Space, object: Address, size: Int) {
+  require before.is_laid_out(),
+    before.has_reserved(object, size),
+    after.differs_only_on(before, object.page())
+
+  spec was = before.pages[object.page()]
+  spec now = after.pages[object.page()]
+  spec start = object.word() * 8
+
+  require is_same_outside(was.bytes, now.bytes, start, start + size)
+  require node_at(now.bytes, object.word()).size() == size
+  require every word: Int {
+    now.objects.has(word) == (word == object.word() or was.objects.has(word))
+  }
+
+  claim after.is_laid_out() and after.extends(before)
+  claim after.has(object) and not before.has(object)
+
+  prove was.is_laid_out()
+  prove every word in 0..page_words {
+    if was.objects.has(word) { node_at(now.bytes, word) == node_at(was.bytes, word) }
+  } by {
+    layout.write_spares_node(was.bytes, now.bytes, start, start + size, word)
+  }
+
+  prove now.is_laid_out()
+}
+
+// Whether `after` has no change but to the links and data of this object, byte for byte.
+pub spec fn Space.has_rewritten(self, before: Space, object: Address) -> Bool {
+  @differs_only_on(before, object.page())
+    and identical(@pages[object.page()].objects, before.pages[object.page()].objects)
+    and layout.is_rewritten(
+      before.pages[object.page()].bytes,
+      @pages[object.page()].bytes,
+      object.word(),
+    )
+}
+
+pub proof fn rewriting_is_local(before: Space, after: Space, object: Address) {
+  require before.is_laid_out(), before.has(object), after.has_rewritten(before, object)
+
+  claim after.is_laid_out() and after.differs_only_in(before, object)
+
+  was = before.pages[object.page()]
+  now = after.pages[object.page()]
+  prove was.is_laid_out()
+  prove every word in 0..page_words {
+    if was.objects.has(word) and word != object.word() {
+      node_at(now.bytes, word) == node_at(was.bytes, word)
+    }
+  } by {
+    layout.write_spares_node(
+      was.bytes,
+      now.bytes,
+      object.word() * 8,
+      end_of(was.bytes, object.word()),
+      word,
+    )
+  }
+
+  prove end_of(now.bytes, object.word()) == end_of(was.bytes, object.word())
+  prove now.is_laid_out()
+}
+
+// The one address that a link can't lead to is inside the link's own object.
+pub proof fn link_reads_back(space: Space, holder: Address, target: Address) {
+  require space.is_laid_out(),
+    space.has(holder),
+    space.has(target),
+    space.node(holder).links.size > 0
+
+  claim layout.link_to(target, holder).target(holder) == target
+
+  prove space.pages[holder.page()].is_laid_out()
+  prove holder.word() < page_words - 1
+  prove u32(target) != u32(holder) +% 1
+
+  layout.link_reads_back(target, holder)
+}
