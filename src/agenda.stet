@@ -1,7 +1,7 @@
 // The objects that a trace has yet to look at, by page. Some may be marked already, since it's
 // cheaper to find that out for a whole page at once.
 
-import ./layout { Address, PageNumber }
+import ./layout { Address, PageNumber, address_of, page_words }
 import ./word_set { WordSet }
 
 // A page that's `swept` had its objects taken before its turn came, and is still in the queue. No
@@ -13,18 +13,48 @@ pub type Agenda {
   statuses: List<Status> = [],
   queue: Deque<PageNumber> = Deque(),
 }
+  // No waiting object can be overlooked: its page is in the queue.
+  claim @waiting.size == @statuses.size
+  claim every number, status in @statuses {
+    status is :idle or any queued in @queue.items() { queued == number }
+  }
+  claim every number, words in @waiting {
+    every word in 0..page_words {
+      if words.contains(word) { @statuses[number] is :queued }
+    }
+  }
 
-pub fn Agenda.new() -> Agenda { Agenda {} }
+pub spec fn Agenda.contains(self, object: Address) -> Bool {
+  opaque
+
+  @waiting.get(object.page()) is some(words) and words.contains(object.word())
+}
+
+pub spec fn Agenda.is_empty(self) -> Bool {
+  every object: Address { not @contains(object) }
+}
+
+pub fn Agenda.new() -> Agenda {
+  claim result.is_empty()
+
+  Agenda {}
+}
 
 // Makes room for the page numbers below `end`.
 pub fn Agenda.cover(edit self, end: Size) {
+  claim every object: Address { @contains(object) == (old self).contains(object) }
+
   @waiting.grow_to(end, WordSet.new())
   @statuses.grow_to(end, :idle)
 }
 
 pub inline fn Agenda.add(edit self, object: Address) {
-  @waiting[object.page()].add(object.word())
+  claim every other: Address {
+    @contains(other) == (other == object or (old self).contains(other))
+  }
+
   if @statuses[object.page()] is not :queued { @enqueue(object.page()) }
+  @waiting[object.page()].add(object.word())
 }
 
 fn Agenda.enqueue(edit self, number: PageNumber) {
@@ -38,6 +68,13 @@ pub fn Agenda.has_page(self, number: Int) -> Bool { @statuses.get(number) == :qu
 // Removes a page's waiting objects, whether or not it's next in the queue.
 pub fn Agenda.take_page(edit self, number: PageNumber) -> WordSet {
   require @has_page(number)
+  claim every word in 0..page_words {
+    result.contains(word) == (old self).contains(address_of(number, word))
+  }
+
+  claim every object: Address {
+    @contains(object) == (object.page() != number and (old self).contains(object))
+  }
 
   @statuses[number] = :swept
   replace(edit @waiting[number], WordSet.new())
@@ -45,7 +82,21 @@ pub fn Agenda.take_page(edit self, number: PageNumber) -> WordSet {
 
 // The first page in the queue that has waiting objects.
 pub fn Agenda.next_page(edit self) -> PageNumber? {
+  claim every object: Address { @contains(object) == (old self).contains(object) }
+  claim if result is none { @is_empty() }
+
   while @queue.first() is some(number) {
+    invariant @waiting.size == @statuses.size
+    invariant every n, status in @statuses {
+      status is :idle or any queued in @queue.items() { queued == n }
+    }
+
+    invariant every n, words in @waiting {
+      every word in 0..page_words {
+        if words.contains(word) { @statuses[n] is :queued }
+      }
+    }
+
     if @has_page(number) { return number }
     @statuses[number] = :idle
     _ = @queue.pop_front()

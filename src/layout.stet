@@ -185,20 +185,14 @@ pub fn link_at(page: [u8], object: Word, index: u32) -> Link {
   Link(page.load_le32(link_offset(object, index)))
 }
 
-// Visits each of an object's links that isn't empty.
-pub inline fn each_link(page: [u8], object: Word, shape: Shape, visit: fn(Link)) {
+// Visits an object's links in order, with their indexes. A few empty ones may follow the last.
+pub inline fn each_link(page: [u8], object: Word, shape: Shape, visit: fn(Int, Link)) {
   require link_offset(object, shape.link_count) <= page.size
 
   if has_few_links(page, object, shape) {
-    for index in 0..few_links {
-      link = link_or_empty(page, object, shape, index)
-      if link != no_link { visit(link) }
-    }
+    for index in 0..few_links { visit(index, link_or_empty(page, object, shape, index)) }
   } else {
-    for index in 0..shape.link_count {
-      link = link_at(page, object, index)
-      if link != no_link { visit(link) }
-    }
+    for index in 0..shape.link_count { visit(index, link_at(page, object, index)) }
   }
 }
 

@@ -43,8 +43,8 @@ test "an object's data isn't taken for links, even at the end of a page" {
     write_link(edit expected, object, u32(index), Link(u32(link) * 2))
   }
 
-  each_link(page, object, shape, link => visited.push(link))
-  expect visited == links.filter(link => link != no_link)
+  each_link(page, object, shape, (_, link) => visited.push(link))
+  expect visited[..links.size] == links and visited[links.size..].all(link => link == no_link)
   change_links(edit page, object, link => Link(u32(link) * 2))
   expect page == expected
 }

@@ -77,7 +77,7 @@ simd fn Marks.scan_page(
   }
 
   ahead = space.page_or_empty(number + direction.step)
-  total = scan.run(page, waiting, edit @reached[number], direction, ahead)
+  total = scan.run(page, waiting, edit @reached[number], direction, ahead, proof_only([]))
   scan.each_far_link(number, (holder, target) => {
     on_far_link(holder, target)
     agenda.add(target)

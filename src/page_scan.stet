@@ -1,7 +1,9 @@
 // Marks objects within one page, and lists their links to other pages. This is tracing's inner
 // loop.
 
-import ./layout { Address, PageNumber, Word, address_of, page_size, page_words, word_size }
+import ./layout {
+  Address, PageNumber, Word, address_of, no_link, node_at, page_size, page_words, word_size,
+}
 import ./word_set { WordSet }
 
 // The way that a sweep is going through the addresses.
@@ -15,7 +17,47 @@ pub fn Direction.opposite(self) -> Direction {
 }
 
 // `offset` is the target's distance in words from the start of the holder's page, modulo 2^32.
-type FarLink { holder: u32 = 0, offset: u32 = 0 }
+pub data FarLink { holder: u32 = 0, offset: u32 = 0 }
+
+// Whether one of the object's links leads this many words from the start of its page.
+pub spec fn has_link(page: [u8], object: Int, offset: u32) -> Bool {
+  opaque
+
+  0 <= object < page_words and any link in node_at(page, object).links {
+    link != no_link and link.offset(Word(object)) == offset
+  }
+}
+
+// Whether no link within the page leads out of a set of its objects.
+pub spec fn is_closed_in_page(page: [u8], members: [Bool]) -> Bool {
+  members.size == page_words and every word in 0..page_words {
+    every offset: u32 {
+      if members[word] and offset < page_words and has_link(page, word, offset) { members[offset] }
+    }
+  }
+}
+
+// Whether each object's links are next to each other.
+pub spec fn is_grouped(links: [FarLink]) -> Bool {
+  opaque
+
+  every k in 0..links.size {
+    every j in 0..k {
+      every i in 0..j {
+        if links[i].holder == links[k].holder { links[j].holder == links[k].holder }
+      }
+    }
+  }
+}
+
+// The link's target is marked if it's on this page, and listed if it isn't.
+pub spec fn is_followed(reached: WordSet, far_links: [FarLink], object: Word, offset: u32) -> Bool {
+  if offset < page_words {
+    reached.contains(offset)
+  } else {
+    far_links.has(FarLink { holder: u32(object), offset })
+  }
+}
 
 // An object is scanned only once, so these can't overflow.
 pub type PageScan {
@@ -23,6 +65,9 @@ pub type PageScan {
   far_links: [FarLink; layout.page_links] = [FarLink {}; layout.page_links],
   far_count: Size = 0,
 }
+
+// The links to other pages that the last run found.
+pub fn PageScan.found(self) -> [FarLink] { @far_links[..@far_count] }
 
 pub fn PageScan.new() -> PageScan { PageScan {} }
 
@@ -38,21 +83,126 @@ pub simd fn PageScan.run(
   edit reached: WordSet,
   direction: Direction,
   ahead: [u8],
+  bound: ProofOnly<[Bool]>,
 ) -> Size {
   require page.size == page_size
 
+  spec before = old reached
+  spec is_bounded = is_closed_in_page(page, bound) and every word in 0..page_words {
+    if waiting.contains(word) { bound[word] }
+  }
+
+  claim @far_count <= layout.page_links
+  claim every word in 0..page_words {
+    if before.contains(word) or waiting.contains(word) { reached.contains(word) }
+  }
+
+  // Nothing is missed.
+  claim every word in 0..page_words {
+    every offset: u32 {
+      if reached.contains(word) and not before.contains(word) and has_link(page, word, offset) {
+        is_followed(reached, @far_links[..@far_count], word, offset)
+      }
+    }
+  }
+
+  // Nothing is made up.
+  claim if is_bounded {
+    every word in 0..page_words {
+      if reached.contains(word) { before.contains(word) or bound[word] }
+    }
+  }
+
+  claim every link in @far_links[..@far_count] {
+    reached.contains(link.holder)
+      and not before.contains(link.holder)
+      and link.offset >= page_words
+      and has_link(page, link.holder, link.offset)
+  }
+
+  claim is_grouped(@far_links[..@far_count])
+
+  spec var scanned = SpecSet<Int>()
   var total = 0, far_count = 0
   while waiting.next_not_in(reached, direction is :up) is some(start) {
+    invariant 0 <= far_count <= layout.page_links
+    invariant if is_bounded {
+      every word in 0..page_words {
+        if reached.contains(word) { before.contains(word) or bound[word] }
+      }
+    }
+
+    invariant have_been_followed(page, scanned, reached, @far_links[..far_count])
+    invariant is_grouped(@far_links[..far_count])
+    invariant are_marked(reached, before, scanned, [], none, none)
+    invariant every link in @far_links[..far_count] {
+      scanned.has(link.holder)
+        and link.offset >= page_words
+        and has_link(page, link.holder, link.offset)
+    }
+
     reached.add(start)
 
     // The first new object that's found skips the stack, so a list never touches it.
     var next: Word = start, depth = 0
     loop {
+      invariant 0 <= far_count <= layout.page_links
+      invariant if is_bounded {
+        every word in 0..page_words {
+          if reached.contains(word) { before.contains(word) or bound[word] }
+        }
+      }
+
+      invariant have_been_followed(page, scanned, reached, @far_links[..far_count])
+      invariant is_grouped(@far_links[..far_count])
+      invariant 0 <= depth <= page_words
+      invariant are_marked(reached, before, scanned, @stack[..depth], next, none)
+      invariant every link in @far_links[..far_count] {
+        scanned.has(link.holder)
+          and link.offset >= page_words
+          and has_link(page, link.holder, link.offset)
+      }
+
       object = next
       ahead.prefetch(object * word_size)
       shape = layout.shape_at(page, object)
       total += shape.size()
-      layout.each_link(page, object, shape, link => {
+      spec links = node_at(page, object).links
+      layout.each_link(page, object, shape, (_index, link) => {
+        invariant 0 <= far_count <= layout.page_links
+        invariant if is_bounded {
+          every word in 0..page_words {
+            if reached.contains(word) { before.contains(word) or bound[word] }
+          }
+        }
+
+        invariant have_been_followed(page, scanned, reached, @far_links[..far_count])
+        invariant is_grouped(@far_links[..far_count])
+        invariant 0 <= depth <= page_words
+        invariant are_marked(
+          reached,
+          before,
+          scanned,
+          @stack[..depth],
+          object,
+          if next == object { none } else { next },
+        )
+        invariant every far in @far_links[..far_count] {
+          far.offset >= page_words
+            and has_link(page, far.holder, far.offset)
+            and (scanned.has(far.holder)
+              or (far.holder == object and @far_links[far_count - 1].holder == object))
+        }
+
+        invariant every i, earlier in links {
+          if i < _index and earlier != no_link {
+            is_followed(reached, @far_links[..far_count], object, earlier.offset(object))
+          }
+        }
+
+        prove link == (links.get(_index) else no_link)
+        if link == no_link { return }
+        prove has_link(page, object, link.offset(object))
         offset = link.offset(object)
         if offset >= page_words {
           @far_links[far_count] = FarLink { holder: u32(object), offset }
@@ -68,6 +218,19 @@ pub simd fn PageScan.run(
         }
       })
 
+      prove every earlier in links {
+        if earlier != no_link {
+          is_followed(reached, @far_links[..far_count], object, earlier.offset(object))
+        }
+      }
+
+      prove every offset: u32 {
+        if has_link(page, object, offset) {
+          is_followed(reached, @far_links[..far_count], object, offset)
+        }
+      }
+
+      spec scanned = scanned.with_key(object)
       if next != object { continue }
       if depth == 0 { break }
       depth -= 1
@@ -84,4 +247,45 @@ pub inline fn PageScan.each_far_link(self, page: PageNumber, visit: fn(Address, 
   for link in @far_links[..@far_count] {
     visit(address_of(page, link.holder), Address(u32(address_of(page, 0)) +% link.offset))
   }
+}
+
+spec fn have_been_followed(
+  page: [u8],
+  objects: SpecSet<Int>,
+  reached: WordSet,
+  far_links: [FarLink],
+) -> Bool {
+  every word in 0..page_words {
+    every offset: u32 {
+      if objects.has(word) and has_link(page, word, offset) {
+        is_followed(reached, far_links, word, offset)
+      }
+    }
+  }
+}
+
+// Each marked object is in just one of these places, so none is scanned twice or forgotten.
+spec fn are_marked(
+  reached: WordSet,
+  before: WordSet,
+  scanned: SpecSet<Int>,
+  stack: [u16],
+  current: Word?,
+  next: Word?,
+) -> Bool {
+  (every word: Int {
+    if scanned.has(word) { 0 <= word < page_words }
+  })
+    and (every word in stack { word < page_words })
+    and (every j in 0..stack.size {
+      every i in 0..j { stack[i] != stack[j] }
+    })
+    and every word in 0..page_words {
+      Int(reached.contains(word))
+        == Int(before.contains(word))
+          + Int(scanned.has(word))
+          + Int(stack.has(u16(word)))
+          + Int(current == word)
+          + Int(next == word)
+    }
 }
