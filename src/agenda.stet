@@ -19,9 +19,7 @@ pub type Agenda {
     status is :idle or any queued in @queue.items() { queued == number }
   }
   claim every number, words in @waiting {
-    every word in 0..page_words {
-      if words.contains(word) { @statuses[number] is :queued }
-    }
+    (@statuses[number] is :queued) == any word in 0..page_words { words.contains(word) }
   }
 
 pub spec fn Agenda.contains(self, object: Address) -> Bool {
@@ -53,13 +51,15 @@ pub inline fn Agenda.add(edit self, object: Address) {
     @contains(other) == (other == object or (old self).contains(other))
   }
 
-  if @statuses[object.page()] is not :queued { @enqueue(object.page()) }
   @waiting[object.page()].add(object.word())
+  edit status = @statuses[object.page()]
+  if status is not :queued { enqueue(object.page(), edit status, edit @queue) }
+  prove @waiting[object.page()].contains(object.word())
 }
 
-fn Agenda.enqueue(edit self, number: PageNumber) {
-  if @statuses[number] is :idle { @queue.push_back(number) }
-  @statuses[number] = :queued
+fn enqueue(number: PageNumber, edit status: Status, edit queue: Deque<PageNumber>) {
+  if status is :idle { queue.push_back(number) }
+  status = :queued
 }
 
 // Whether any objects are waiting on this page. The number may be out of range.
@@ -68,6 +68,7 @@ pub fn Agenda.has_page(self, number: Int) -> Bool { @statuses.get(number) == :qu
 // Removes a page's waiting objects, whether or not it's next in the queue.
 pub fn Agenda.take_page(edit self, number: PageNumber) -> WordSet {
   require @has_page(number)
+  claim any word in 0..page_words { result.contains(word) }
   claim every word in 0..page_words {
     result.contains(word) == (old self).contains(address_of(number, word))
   }
@@ -92,9 +93,7 @@ pub fn Agenda.next_page(edit self) -> PageNumber? {
     }
 
     invariant every n, words in @waiting {
-      every word in 0..page_words {
-        if words.contains(word) { @statuses[n] is :queued }
-      }
+      (@statuses[n] is :queued) == any word in 0..page_words { words.contains(word) }
     }
 
     if @has_page(number) { return number }

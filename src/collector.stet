@@ -1,6 +1,7 @@
 // Decides what happens to each page when a message is sent or a heap is collected.
 
 import ./agenda { Agenda }
+import ./border { Border }
 import ./layout { Address, PageNumber }
 import ./marks { Marks }
 import ./relocation { Relocation }
@@ -43,14 +44,8 @@ pub fn Collector.send(
   @staying.update(from, variables, edit @agenda)
   @leaving.clear(from)
 
-  // These objects change owner with their pages, but link to some that have to be copied.
-  var bordering = List<Address>()
-  message_size = @leaving.trace(from, [message], edit @agenda, (holder, target) => {
-    if @staying.has_page(target.page()) and not @staying.has_page(holder.page()) {
-      if bordering.last() != holder { bordering.push(holder) }
-    }
-  })
-
+  var border = @staying.border()
+  message_size = @leaving.trace(from, [message], edit @agenda, edit border)
   to.check_room(@demand(from, to))
 
   leaving_pages = from.evict(number => @fate(number))
@@ -72,7 +67,7 @@ pub fn Collector.send(
 
   @relocation.mend_copies(edit to)
   if @relocation.kept_formation() {
-    for object in bordering { @relocation.mend(object, edit to) }
+    for object in border.objects { @relocation.mend(object, edit to) }
   } else {
     @relocation.mend_whole_pages(@leaving, edit to)
   }
@@ -109,8 +104,8 @@ pub fn Collector.compact(edit self, edit space: Space, edit variables: Variables
   // Every object is about to move, and the tables would be sized for the heap as it was. So a
   // collection has its own, which are freed when it ends.
   self = Collector.new()
-  var marks = Marks.new(), agenda = Agenda.new()
-  _ = marks.trace(space, variables.roots(), edit agenda, (_, _) => {})
+  var marks = Marks.new(), agenda = Agenda.new(), border = Border.new([])
+  _ = marks.trace(space, variables.roots(), edit agenda, edit border)
 
   // The garbage is freed first, so that what follows can use its memory.
   var pages = space.evict(number => if marks.is_reached(number) { :leaves } else { :freed })

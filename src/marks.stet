@@ -5,56 +5,171 @@
 // later. From each page it goes on to a neighbor if it can. Data that was built in one go is then
 // read in one sweep, up or down, which is several times faster than following its links.
 
+part proofs/marks
+
 import ./agenda { Agenda }
-import ./layout { Address, PageNumber, address_of, page_size }
-import ./page_scan { Direction, PageScan }
+import ./border { Border }
+import ./layout { Address, PageNumber, address_of, no_link, node_at, page_size, page_words }
+import ./page_scan { Direction, FarLink, PageScan, at_offset, has_link }
+import ./reach { links_to, reaches }
 import ./space { Space }
 import ./word_set { WordSet }
 
 pub type Marks { reached: List<WordSet> = [] }
 
-pub fn Marks.new() -> Marks { Marks {} }
+pub spec fn Marks.contains(self, object: Address) -> Bool {
+  opaque
 
-fn Marks.cover(edit self, space: Space) { @reached.grow_to(space.pages.size, WordSet.new()) }
+  @reached.get(object.page()) is some(words) and words.contains(object.word())
+}
+
+pub spec fn Marks.has_gained(self, start: Marks, object: Address) -> Bool {
+  @contains(object) and not start.contains(object)
+}
+
+pub fn Marks.new() -> Marks {
+  claim every object: Address { not result.contains(object) }
+
+  Marks {}
+}
+
+fn Marks.cover(edit self, space: Space) {
+  claim every object: Address { @contains(object) == (old self).contains(object) }
+
+  @reached.grow_to(space.pages.size, WordSet.new())
+}
 
 // Unmarks the pages that `space` has. Marks for other page numbers are never read, so the time that
 // this takes doesn't depend on how large the heap once was.
 pub fn Marks.clear(edit self, space: Space) {
+  claim every object: Address {
+    @contains(object) == ((old self).contains(object) and not space.occupied.has(object.page()))
+  }
+
   @cover(space)
-  for number in space.occupied { @reached[number] = WordSet.new() }
+  for done, number in space.occupied {
+    invariant every object: Address {
+      @contains(object)
+        == ((old self).contains(object) and not space.occupied[..done].has(object.page()))
+    }
+
+    @reached[number] = WordSet.new()
+  }
 }
 
-pub fn Marks.has(self, object: Address) -> Bool { @reached[object.page()].has(object.word()) }
+pub fn Marks.has(self, object: Address) -> Bool {
+  claim result == @contains(object)
+
+  @reached[object.page()].has(object.word())
+}
 
 // The marked objects on a page.
-pub fn Marks.reached(self, page: PageNumber) -> read WordSet { @reached[page] }
+pub fn Marks.reached(self, page: PageNumber) -> read WordSet {
+  claim every word in 0..page_words { result.contains(word) == @contains(address_of(page, word)) }
 
-pub fn Marks.is_reached(self, page: PageNumber) -> Bool { not @reached[page].is_empty() }
+  @reached[page]
+}
+
+pub fn Marks.is_reached(self, page: PageNumber) -> Bool {
+  claim result == @has_any_on(page)
+
+  words = @reached[page]
+  prove every word in 0..page_words { words.contains(word) == @contains(address_of(page, word)) }
+
+  not words.is_empty()
+}
+
+pub spec fn Marks.has_any_on(self, page: Int) -> Bool {
+  opaque
+
+  any object: Address { object.page() == page and @contains(object) }
+}
+
+pub spec fn can_trace(space: Space, roots: [Address]) -> Bool {
+  space.is_laid_out() and every object: Address {
+    if reaches(space, roots, object) { space.has(object) }
+  }
+}
+
+// The border lists each newly marked object that links across it, once.
+pub spec fn Marks.has_listed(self, space: Space, start: Marks, border: Border) -> Bool {
+  border.has_no_repeats() and every object: Address {
+    border.objects.has(object)
+      == (@has_gained(start, object) and border.is_crossed_by(space, object))
+  }
+}
 
 // Marks everything that the roots reach, and returns the total size of the objects that weren't
 // marked yet.
 //
-// `agenda` is scratch memory, and is left empty. `on_far_link` is given the holder and the target
-// of each link from a newly marked object to another page.
+// `agenda` is scratch memory, and is left empty. `border` is told of each link from a newly marked
+// object to another page.
 pub fn Marks.trace(
   edit self,
   space: Space,
   roots: [Address],
   edit agenda: Agenda,
-  on_far_link: fn(Address, Address),
+  edit border: Border,
 ) -> Size {
+  spec start = old self
+  spec is_valid =
+    can_trace(space, roots) and (old agenda).is_empty() and (old border).objects.size == 0
+
+  // Marks that are there already have to be those of a finished trace.
+  spec is_finished =
+    reach.is_closed(space, object => start.contains(object) and reaches(space, roots, object))
+
+  claim agenda.is_empty() and border.is_page_inside == old border.is_page_inside
+  claim if is_valid and is_finished {
+    every object: Address {
+      @contains(object) == (start.contains(object) or reaches(space, roots, object))
+    }
+  }
+
+  claim if is_valid { @has_listed(space, start, border) }
+
+  proof reach.reach_is_closed(space, roots)
   @cover(space)
   agenda.cover(space.pages.size)
-  for root in roots { agenda.add(root) }
+  for done, root in roots {
+    invariant if is_valid {
+      every object: Address { agenda.contains(object) == roots[..done].has(object) }
+    }
+
+    agenda.add(root)
+  }
 
   var scan = PageScan.new(), total = 0
   while agenda.next_page() is some(first) {
+    invariant border.is_page_inside == old border.is_page_inside
+    invariant if is_valid { @is_midway(space, roots, start, agenda, border) }
+
     var number = first, direction = Direction.up
     while agenda.has_page(number) {
-      total += @scan_page(space, number, direction, edit agenda, edit scan, on_far_link)
+      invariant border.is_page_inside == old border.is_page_inside
+      invariant if is_valid { @is_midway(space, roots, start, agenda, border) }
+
+      total += @scan_page(
+        space,
+        number,
+        direction,
+        edit agenda,
+        edit scan,
+        edit border,
+        proof_only(roots),
+        proof_only(start),
+      )
       if not agenda.has_page(number + direction.step) { direction = direction.opposite() }
       if agenda.has_page(number + direction.step) { number += direction.step }
     }
+  }
+
+  proof if is_valid and is_finished {
+    reach.reach_is_least(
+      space,
+      roots,
+      object => @contains(object) and reaches(space, roots, object),
+    )
   }
 
   total
@@ -68,22 +183,170 @@ simd fn Marks.scan_page(
   direction: Direction,
   edit agenda: Agenda,
   edit scan: PageScan,
-  on_far_link: fn(Address, Address),
+  edit border: Border,
+  roots: ProofOnly<List<Address>>,
+  start: ProofOnly<Marks>,
 ) -> Size {
+  spec is_valid = (old self).is_midway(space, roots, start, old agenda, old border)
+
+  claim border.is_page_inside == old border.is_page_inside
+  claim if is_valid { @is_midway(space, roots, start, agenda, border) }
+
+  proof reach.reach_is_closed(space, roots)
   waiting = agenda.take_page(number)
   page = space.page(number)
   if page.size > page_size {
-    return @scan_large_object(space, address_of(number, 0), edit agenda, on_far_link)
+    // Only one object starts on a large page.
+    prove if is_valid {
+      every object: Address {
+        if object.page() == number and (old agenda).contains(object) {
+          object == address_of(number, 0)
+        }
+      }
+    }
+
+    prove if is_valid { (old agenda).contains(address_of(number, 0)) }
+    return @scan_large_object(space, address_of(number, 0), edit agenda, edit border)
   }
 
   ahead = space.page_or_empty(number + direction.step)
-  total = scan.run(page, waiting, edit @reached[number], direction, ahead, proof_only([]))
-  scan.each_far_link(number, (holder, target) => {
-    on_far_link(holder, target)
-    agenda.add(target)
-  })
+  spec bound =
+    range_list(0, page_words).map(word => reaches(space, roots, address_of(number, word)))
+  proof offsets_are_addresses(space, number)
+  prove page_scan.is_closed_in_page(page, bound)
+  total = scan.run(page, waiting, edit @reached[number], direction, ahead, proof_only(bound))
+  spec found = scan.far_links[..scan.far_count]
+  prove every object: Address {
+    if object.page() != number { @contains(object) == (old self).contains(object) }
+  }
+
+  prove every object: Address {
+    if object.page() == number {
+      @contains(object) == @reached[number].contains(object.word())
+        and (old self).contains(object) == (old @reached)[number].contains(object.word())
+    }
+  }
+
+  prove every link in found {
+    @has_gained(old self, link.source(number))
+      and links_to(space, link.source(number), at_offset(number, link.offset))
+  }
+
+  prove every holder: Address {
+    every target: Address {
+      if @has_gained(old self, holder) and links_to(space, holder, target) {
+        if target.page() == number {
+          @contains(target)
+        } else {
+          found.has(FarLink { holder: u32(holder.word()), offset: offset_of(number, target) })
+        }
+      }
+    }
+  }
+
+  follow_far_links(scan.found(), number, edit agenda, edit border)
+  proof if is_valid {
+    prove every word in 0..page_words {
+      if waiting.contains(word) { bound[word] }
+    }
+
+    prove every object: Address {
+      if @has_gained(old self, object) {
+        object.page() == number and bound[object.word()] and reaches(space, roots, object)
+      }
+    }
+
+    prove every object: Address {
+      if agenda.contains(object) { reaches(space, roots, object) }
+    }
+
+    prove every object: Address {
+      if (old self).contains(object) { @contains(object) }
+    }
+
+    prove every object: Address {
+      if (old agenda).contains(object) { @contains(object) or agenda.contains(object) }
+    }
+
+    prove every holder: Address {
+      every target: Address {
+        if @has_gained(old self, holder) and links_to(space, holder, target) {
+          @contains(target) or agenda.contains(target)
+        }
+      }
+    }
+
+    prove border.has_no_repeats()
+    prove every object: Address {
+      border.objects.has(object)
+        == ((old border).objects.has(object)
+          or (@has_gained(old self, object) and border.is_crossed_by(space, object)))
+    }
+
+    prove @has_listed(space, start, border)
+  }
 
   total
+}
+
+inline fn follow_far_links(
+  links: [FarLink],
+  page: PageNumber,
+  edit agenda: Agenda,
+  edit border: Border,
+) {
+  proved require every link in links { link.holder < page_words }
+
+  spec was = old border
+  spec is_new = page_scan.is_grouped(links)
+    and was.has_no_repeats()
+    and every link in links { not was.objects.has(link.source(page)) }
+
+  claim border.is_page_inside == was.is_page_inside
+  claim every object: Address {
+    agenda.contains(object)
+      == ((old agenda).contains(object)
+        or any link in links { at_offset(page, link.offset) == object })
+  }
+
+  claim every object: Address {
+    border.objects.has(object)
+      == (was.objects.has(object) or any link in links {
+        link.source(page) == object and was.is_crossed(object, at_offset(page, link.offset))
+      })
+  }
+
+  claim if is_new { border.has_no_repeats() }
+
+  for done, link in links {
+    invariant border.is_page_inside == was.is_page_inside
+    invariant every object: Address {
+      agenda.contains(object)
+        == ((old agenda).contains(object)
+          or any i in 0..done { at_offset(page, links[i].offset) == object })
+    }
+
+    invariant every object: Address {
+      border.objects.has(object)
+        == (was.objects.has(object) or any i in 0..done {
+          links[i].source(page) == object
+            and was.is_crossed(object, at_offset(page, links[i].offset))
+        })
+    }
+
+    invariant if is_new { border.has_no_repeats() }
+    invariant if is_new {
+      every i in done..links.size {
+        if border.objects.has(links[i].source(page)) {
+          border.objects.last() == links[i].source(page)
+        }
+      }
+    }
+
+    target = at_offset(page, link.offset)
+    border.note_link(link.source(page), target)
+    agenda.add(target)
+  }
 }
 
 fn Marks.scan_large_object(
@@ -91,16 +354,54 @@ fn Marks.scan_large_object(
   space: Space,
   object: Address,
   edit agenda: Agenda,
-  on_far_link: fn(Address, Address),
+  edit border: Border,
 ) -> Size {
+  spec was = old border
+  spec is_new = not (old self).contains(object)
+
+  claim border.is_page_inside == was.is_page_inside
+  claim every other: Address {
+    @contains(other) == (other == object or (old self).contains(other))
+  }
+
+  claim every other: Address {
+    agenda.contains(other)
+      == ((old agenda).contains(other)
+        or (is_new and other != object and links_to(space, object, other)))
+  }
+
+  claim if is_new and was.is_crossed_by(space, object) and not was.objects.has(object) {
+    border.objects == was.objects + [object]
+  }
+
+  claim if not (is_new and was.is_crossed_by(space, object)) { border.objects == was.objects }
+
   if @has(object) { return 0 }
   @reached[object.page()].add(object.word())
 
   shape = space.shape(object)
   for index in 0..shape.link_count {
+    spec has_crossed = any i in 0..index {
+      space.target(object, i) is some(other) and was.is_crossed(object, other)
+    }
+
+    invariant border.is_page_inside == was.is_page_inside
+    invariant every other: Address {
+      agenda.contains(other)
+        == ((old agenda).contains(other)
+          or (other != object and any i in 0..index { space.target(object, i) == other }))
+    }
+
+    invariant border.objects
+      == if has_crossed and was.objects.last() != object {
+        was.objects + [object]
+      } else {
+        was.objects
+      }
+
     target = space.link(object, index) else continue
     if target == object { continue }
-    on_far_link(object, target)
+    border.note_link(object, target)
     agenda.add(target)
   }
 

@@ -30,42 +30,46 @@ test "the marks are on just what the roots reach" (
   for (from, to) in edges { space.set_link(nodes[from], u32(to), nodes[to]) }
 
   // An earlier trace mustn't leave anything behind.
-  _ = marks.trace(space, nodes, edit agenda, (_, _) => {})
+  var no_border = Border.new([])
+  _ = marks.trace(space, nodes, edit agenda, edit no_border)
   marks.clear(space)
 
-  var total = 0, links = Set<(Address, Address)>()
+  inside = nodes[each(0, 7)].page()
+  is_page_inside = List.filled_by(inside + 1, number => number == inside)
+  var total = 0, border = Border.new(is_page_inside)
   for roots in [first_roots, first_roots + later_roots] {
     expected = reachable(edges, roots)
-    total += marks.trace(
-      space,
-      roots.map(root => nodes[root]),
-      edit agenda,
-      (from, to) => links.add((from, to)),
-    )
+    total += marks.trace(space, roots.map(root => nodes[root]), edit agenda, edit border)
     expect total == expected.size * node_shape.size()
     for index, node in nodes { expect marks.has(node) == expected.has(index) }
   }
 
   marked = reachable(edges, first_roots + later_roots)
-  expected_links =
-    edges.filter(((from, to)) => marked.has(from) and nodes[from].page() != nodes[to].page())
-  expect links == Set.of(expected_links.map(((from, to)) => (nodes[from], nodes[to])))
+  crossing = edges.filter(((from, to)) => {
+    marked.has(from) and nodes[from].page() != inside and nodes[to].page() == inside
+  })
+
+  holders = Set.of(crossing.map(((from, _)) => nodes[from]))
+  expect Set.of(border.objects) == holders and border.objects.size == holders.size
 }
 
 test "every object of a full page can be waiting at once" {
   var space = Space.new(1), marks = Marks.new(), agenda = Agenda.new()
   roots = List.filled_by(page_words, _ => space.allocate(8))
-  expect marks.trace(space, roots, edit agenda, (_, _) => {}) == layout.page_size
+  var border = Border.new([])
+  expect marks.trace(space, roots, edit agenda, edit border) == layout.page_size
 }
 
 test "a page can be full of links to other pages, and so can a large one" {
   link_count = each(layout.page_links, layout.page_links + 1)
   shape = Shape { link_count: u32(link_count), data_size: 0 }
-  var space = Space.new(5), marks = Marks.new(), agenda = Agenda.new(), far_links = 0
+  var space = Space.new(5), marks = Marks.new(), agenda = Agenda.new()
   array = space.allocate(shape.size())
   layout.write_shape(edit space.page(array.page()), array.word(), shape)
   for index in 0..shape.link_count { space.set_link(array, index, space.allocate(8)) }
 
-  size = marks.trace(space, [array], edit agenda, (_, _) => { far_links += 1 })
-  expect size == shape.size() + 8 * link_count and far_links == link_count
+  is_page_inside = List.filled_by(space.pages.size, number => number != array.page())
+  var border = Border.new(is_page_inside)
+  size = marks.trace(space, [array], edit agenda, edit border)
+  expect size == shape.size() + 8 * link_count and border.objects == [array]
 }

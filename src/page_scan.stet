@@ -19,6 +19,9 @@ pub fn Direction.opposite(self) -> Direction {
 // `offset` is the target's distance in words from the start of the holder's page, modulo 2^32.
 pub data FarLink { holder: u32 = 0, offset: u32 = 0 }
 
+// The address of the object that holds the link.
+pub inline fn FarLink.source(self, page: PageNumber) -> Address { address_of(page, @holder) }
+
 // Whether one of the object's links leads this many words from the start of its page.
 pub spec fn has_link(page: [u8], object: Int, offset: u32) -> Bool {
   opaque
@@ -62,8 +65,8 @@ pub spec fn is_followed(reached: WordSet, far_links: [FarLink], object: Word, of
 // An object is scanned only once, so these can't overflow.
 pub type PageScan {
   stack: [u16; page_words] = [0; page_words],
-  far_links: [FarLink; layout.page_links] = [FarLink {}; layout.page_links],
-  far_count: Size = 0,
+  pub readonly far_links: [FarLink; layout.page_links] = [FarLink {}; layout.page_links],
+  pub readonly far_count: Size = 0,
 }
 
 // The links to other pages that the last run found.
@@ -242,11 +245,9 @@ pub simd fn PageScan.run(
   total
 }
 
-// Visits the holder and the target of each link to another page that the last run found.
-pub inline fn PageScan.each_far_link(self, page: PageNumber, visit: fn(Address, Address)) {
-  for link in @far_links[..@far_count] {
-    visit(address_of(page, link.holder), Address(u32(address_of(page, 0)) +% link.offset))
-  }
+// The address that's this many words from the start of a page, modulo 2^32.
+pub inline fn at_offset(page: PageNumber, offset: u32) -> Address {
+  Address(u32(address_of(page, 0)) +% offset)
 }
 
 spec fn have_been_followed(

@@ -2,6 +2,7 @@
 // long-lived data keeps its shape has it traced only once.
 
 import ./agenda { Agenda }
+import ./border { Border }
 import ./layout { Address, PageNumber }
 import ./marks { Marks }
 import ./space { Space }
@@ -24,6 +25,9 @@ pub inline fn Staying.has_page(self, number: PageNumber) -> Bool {
   number < @is_page_marked.size and @is_page_marked[number]
 }
 
+// The border around those pages.
+pub fn Staying.border(self) -> Border { Border.new(@is_page_marked) }
+
 // Call this whenever one of an object's links is written.
 pub inline fn Staying.note_write(edit self, object: Address) {
   if @has_page(object.page()) and @marks.has(object) { @is_stale = true }
@@ -36,7 +40,8 @@ pub inline fn Staying.note_write(edit self, object: Address) {
 pub fn Staying.update(edit self, space: Space, variables: Variables, edit agenda: Agenda) {
   if not @is_stale and variables == @traced_from { return }
   if @is_stale or not variables.extends(@traced_from) { @marks.clear(space) }
-  _ = @marks.trace(space, variables.roots(), edit agenda, (_, _) => {})
+  var border = Border.new([])
+  _ = @marks.trace(space, variables.roots(), edit agenda, edit border)
   @traced_from = variables
   @is_stale = false
 

@@ -1,0 +1,36 @@
+// Lists the objects that link into some pages from outside them. In a send, those are the objects
+// that change owner with their pages, but link to some that have to be copied.
+
+import ./layout { Address, PageNumber }
+import ./reach { links_to }
+import ./space { Space }
+
+pub type Border { pub readonly is_page_inside: [Bool], pub readonly objects: List<Address> = [] }
+
+// Pages past the end of the list are outside.
+pub fn Border.new(is_page_inside: [Bool]) -> Border { Border { is_page_inside } }
+
+pub inline fn Border.encloses(self, number: PageNumber) -> Bool {
+  number < @is_page_inside.size and @is_page_inside[number]
+}
+
+pub inline fn Border.is_crossed(self, holder: Address, target: Address) -> Bool {
+  @encloses(target.page()) and not @encloses(holder.page())
+}
+
+// Give this each object's links one after another, so that no object is listed twice.
+pub inline fn Border.note_link(edit self, holder: Address, target: Address) {
+  if @is_crossed(holder, target) and @objects.last() != holder { @objects.push(holder) }
+}
+
+pub spec fn Border.is_crossed_by(self, space: Space, holder: Address) -> Bool {
+  any target: Address {
+    links_to(space, holder, target) and @is_crossed(holder, target)
+  }
+}
+
+pub spec fn Border.has_no_repeats(self) -> Bool {
+  every j in 0..@objects.size {
+    every i in 0..j { @objects[i] != @objects[j] }
+  }
+}
