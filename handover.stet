@@ -86,7 +86,7 @@ pub fn Heap.set_link(edit self, object: Ref, index: Int, target: Ref?) {
   require @has(object), 0 <= index < @link_count(object)
   require if target is some(other) { @has(other) }
 
-  @collector.staying.note_write(object.address)
+  @collector.staying.note_write(object.address, proof_only(@space))
   @space.set_link(object.address, u32(index), target.map(other => other.address))
 }
 

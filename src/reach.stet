@@ -24,6 +24,12 @@ pub spec fn reaches(space: Space, roots: [Address], object: Address) -> Bool {
   any path: Path { path.leads_to(space, roots, object) }
 }
 
+pub spec fn reaches_page(space: Space, roots: [Address], page: Int) -> Bool {
+  opaque
+
+  any object: Address { object.page() == page and reaches(space, roots, object) }
+}
+
 // There's an object here, and no path of links from it leads to anything but this space's objects.
 // That can be false of garbage, whose targets may have been freed or sent away.
 pub spec fn is_whole(space: Space, object: Address) -> Bool {
@@ -79,10 +85,10 @@ pub proof fn reach_is_least(space: Space, roots: [Address], is_member: fn(Addres
   }
 }
 
-// What's reached depends on nothing but the objects that are reached.
+// What's reached depends on nothing but the links of the objects that are reached.
 pub proof fn reach_is_local(before: Space, after: Space, roots: [Address]) {
   require every object: Address {
-    if reaches(before, roots, object) { after.node(object) == before.node(object) }
+    if reaches(before, roots, object) { after.node(object).links == before.node(object).links }
   }
 
   claim every object: Address {

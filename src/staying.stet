@@ -5,7 +5,8 @@ import ./agenda { Agenda }
 import ./border { Border }
 import ./layout { Address, PageNumber }
 import ./marks { Marks }
-import ./space { Space }
+import ./reach { reaches }
+import ./space { Space, objects_are_on_pages }
 import ./variables { Variables }
 
 pub type Staying {
@@ -18,7 +19,67 @@ pub type Staying {
   is_stale: Bool = false,
 }
 
-pub fn Staying.new() -> Staying { Staying {} }
+// The marks are right for the variables that they were made from, unless they're known to be stale.
+pub spec fn Staying.is_sound(self, space: Space) -> Bool {
+  opaque
+
+  @is_indexed()
+    and (every object: Address {
+      if @contains(object) { space.has(object) }
+    })
+    and (@is_stale or @is_exact(space, @traced_from.held()))
+}
+
+pub spec fn Staying.contains(self, object: Address) -> Bool { @marks.contains(object) }
+
+pub spec fn Staying.is_exact(self, space: Space, roots: [Address]) -> Bool {
+  every object: Address { @contains(object) == reaches(space, roots, object) }
+}
+
+pub spec fn Staying.is_indexed(self) -> Bool {
+  every number: PageNumber { @has_page(number) == @marks.has_any_on(number) }
+}
+
+// Whether the marks would be wrong if this object's links changed.
+pub spec fn Staying.relies_on(self, object: Address) -> Bool { not @is_stale and @contains(object) }
+
+// The marks outlast any change that frees no marked object, and spares the links that they rely on.
+pub proof fn stays_sound(staying: Staying, before: Space, after: Space) {
+  require staying.is_sound(before)
+  require every object: Address {
+    if staying.contains(object) { after.has(object) }
+  }
+
+  require every object: Address {
+    if staying.relies_on(object) { after.node(object).links == before.node(object).links }
+  }
+
+  claim staying.is_sound(after)
+
+  if not staying.is_stale {
+    reach.reach_is_local(before, after, staying.traced_from.held())
+  }
+}
+
+pub proof fn starts_sound(space: Space, staying: Staying) {
+  require staying.is_blank()
+
+  claim staying.is_sound(space)
+
+  reach.reach_is_least(space, staying.traced_from.held(), _ => false)
+}
+
+pub spec fn Staying.is_blank(self) -> Bool {
+  @is_page_marked.size == 0
+    and @traced_from.held().size == 0
+    and every object: Address { not @contains(object) }
+}
+
+pub fn Staying.new() -> Staying {
+  claim result.is_blank()
+
+  Staying {}
+}
 
 // Whether the variables reached anything on this page at the last update.
 pub inline fn Staying.has_page(self, number: PageNumber) -> Bool {
@@ -29,7 +90,9 @@ pub inline fn Staying.has_page(self, number: PageNumber) -> Bool {
 pub fn Staying.border(self) -> Border { Border.new(@is_page_marked) }
 
 // Call this whenever one of an object's links is written.
-pub inline fn Staying.note_write(edit self, object: Address) {
+pub inline fn Staying.note_write(edit self, object: Address, space: ProofOnly<Space>) {
+  claim if (old self).is_sound(space) { @is_sound(space) and not @relies_on(object) }
+
   if @has_page(object.page()) and @marks.has(object) { @is_stale = true }
 }
 
@@ -38,21 +101,62 @@ pub inline fn Staying.note_write(edit self, object: Address) {
 // A path from a variable passes only through marked objects. So if none of those has had a link
 // written, and no variable has let go of its object, all that was marked is still reached.
 pub fn Staying.update(edit self, space: Space, variables: Variables, edit agenda: Agenda) {
+  spec roots = variables.held()
+  spec is_valid =
+    (old self).is_sound(space) and marks.can_trace(space, roots) and (old agenda).is_empty()
+
+  claim if is_valid {
+    @is_sound(space) and @is_exact(space, roots) and agenda.is_empty()
+  }
+
+  claim if is_valid {
+    every number: PageNumber {
+      @has_page(number) == reach.reaches_page(space, roots, number)
+    }
+  }
+
+  proof if is_valid { objects_are_on_pages(space) }
   if not @is_stale and variables == @traced_from { return }
   if @is_stale or not variables.extends(@traced_from) { @marks.clear(space) }
+  proof if is_valid {
+    reach.reach_is_closed(space, roots)
+    reach.reach_is_closed(space, @traced_from.held())
+    if every root in @traced_from.held() { roots.has(root) } {
+      reach.reach_is_least(space, @traced_from.held(), object => reaches(space, roots, object))
+    }
+
+    prove every object: Address {
+      if @contains(object) { reaches(space, roots, object) }
+    }
+
+    prove reach.is_closed(space, object => @contains(object))
+  }
+
   var border = Border.new([])
   _ = @marks.trace(space, variables.roots(), edit agenda, edit border)
   @traced_from = variables
   @is_stale = false
 
   var end = 0
-  for number in space.occupied {
+  for done, number in space.occupied {
+    invariant every n in space.occupied[..done] {
+      if @marks.has_any_on(n) { n < end }
+    }
+
     if @marks.is_reached(number) { end = max(end, number + 1) }
   }
 
   @is_page_marked.truncate(end)
   @is_page_marked.grow_to(end, false)
-  for number in space.occupied {
+  for done, number in space.occupied {
+    invariant @is_page_marked.size == end
+    invariant every n in space.occupied[..done] { @has_page(n) == @marks.has_any_on(n) }
+    invariant if is_valid {
+      every n: PageNumber {
+        if @has_page(n) { space.occupied.has(n) }
+      }
+    }
+
     if number < end { @is_page_marked[number] = @marks.is_reached(number) }
   }
 }

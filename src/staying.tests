@@ -43,11 +43,11 @@ test "only a write to a marked object's link has the marks made again" {
   staying.update(space, variables, edit agenda)
 
   space.set_link(objects[2], 0, objects[0])
-  staying.note_write(objects[2])
+  staying.note_write(objects[2], proof_only(space))
   expect not staying.is_stale
 
   space.set_link(objects[0], 0, objects[2])
-  staying.note_write(objects[0])
+  staying.note_write(objects[0], proof_only(space))
   staying.update(space, variables, edit agenda)
   expect staying.marked(objects) == [true, false, true] and not staying.is_stale
 }

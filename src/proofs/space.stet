@@ -99,3 +99,13 @@ pub proof fn link_reads_back(space: Space, holder: Address, target: Address) {
 
   layout.link_reads_back(target, holder)
 }
+
+pub proof fn objects_are_on_pages(space: Space) {
+  require space.is_laid_out()
+
+  claim every object: Address {
+    if space.has(object) { space.occupied.has(object.page()) }
+  } by {
+    prove if space.has(object) { space.pages[object.page()].is_laid_out() }
+  }
+}
