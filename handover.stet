@@ -3,9 +3,13 @@
 
 pub module
 
+part src/proofs/heap
+
 import ./src/collector { Collector }
 import ./src/layout { Address, Shape }
+import ./src/reach { is_whole, reaches }
 import ./src/space { Space }
+import ./src/staying
 import ./src/variables { Variables }
 
 // The bytes in a page, which is the unit of a heap's capacity and of what changes owner.
@@ -43,9 +47,49 @@ pub unique type Variable { heap: u32, slot: Size }
 // size of the message's objects, with their headers and padding.
 pub data Delivery { message: Ref, bytes_copied: Size, bytes_handed_over: Size }
 
+// The claims below start from two conditions: that the heap is sound, and that it holds the Refs
+// that it's given. A new heap is sound, each call keeps it so, and it holds each Ref that it
+// returns until that expires. They can't be claims on the types, since a Ref from another heap with
+// the same id passes `has`.
+
+// Objects don't overlap, the variables reach nothing but objects, and the kept marks are right.
+spec fn Heap.is_sound(self) -> Bool {
+  @space.is_laid_out()
+    and (every root in @variables.held() { is_whole(@space, root) })
+    and @collector.is_sound(@space)
+}
+
+// The Ref is current, and it and every link that can be followed from it lead to this heap's
+// objects.
+spec fn Heap.holds(self, object: Ref) -> Bool { @has(object) and is_whole(@space, object.address) }
+
+// Every Ref that was held still is, and its object is unchanged, apart from the exception.
+spec fn Heap.spares(self, before: Heap, except: Address?) -> Bool {
+  @id == before.id and @epoch == before.epoch and every object: Address {
+    if is_whole(before.space, object) {
+      is_whole(@space, object)
+        and (object == except or @space.node(object) == before.space.node(object))
+    }
+  }
+}
+
+// Nothing has changed but this variable, which now has this object.
+spec fn Heap.has_assigned(self, before: Heap, slot: Size, object: Address?) -> Bool {
+  identical(self, Heap { ..before, variables: @variables }) and every other: Size {
+    @variables.at(other) == if other == slot { object } else { before.variables.at(other) }
+  }
+}
+
 // Makes an empty heap, which takes memory only as it fills. Give each heap a different id, such as
 // its worker's number. That's how a Ref that's used with the wrong heap is caught.
-pub fn Heap.new(id: u32, capacity: Capacity) -> Heap { Heap { id, space: Space.new(capacity) } }
+pub fn Heap.new(id: u32, capacity: Capacity) -> Heap {
+  claim result.is_sound() and result.id == id
+  claim result.pages_used() == 0 and result.pages_free() == capacity
+
+  heap = Heap { id, space: Space.new(capacity) }
+  proof staying.starts_sound(heap.space, heap.collector.staying)
+  heap
+}
 
 pub fn Heap.pages_used(self) -> Size { @space.used }
 
@@ -67,17 +111,45 @@ pub fn Heap.allocate(edit self, links: Count, bytes: Count) -> Ref fails NoRoom 
     @pages_used() == (old self).pages_used() + needed
   }
 
-  @ref(@space.add_object(Shape { link_count: u32(links), data_size: u32(bytes) }))
+  claim identical(@variables, old @variables)
+  claim if succeeds and (old self).is_sound() {
+    node = @space.node(result.address)
+    @is_sound()
+      and @spares(old self, except: none)
+      and @holds(result)
+      and not (old @space).has(result.address)
+      and node.links.size == links
+      and node.data.size == bytes
+      and layout.is_blank(node)
+  }
+
+  object = @space.add_object(Shape { link_count: u32(links), data_size: u32(bytes) })
+  proof if (old self).is_sound() {
+    reach.whole_objects_are_closed(old @space)
+    keeps_sound(old self, self)
+    reach.closed_set_is_whole(@space, other => other == object)
+  }
+
+  @ref(object)
 }
 
 pub fn Heap.link_count(self, object: Ref) -> Count {
   require @has(object)
+  claim result == @space.node(object.address).links.size
 
   @space.shape(object.address).link_count
 }
 
 pub fn Heap.link(self, object: Ref, index: Int) -> Ref? {
   require @has(object), 0 <= index < @link_count(object)
+  claim @space.target(object.address, index)
+    == if result is some(target) { target.address } else { none }
+  claim if @holds(object) and result is some(target) { @holds(target) }
+
+  proof reach.whole_objects_are_closed(@space)
+  prove if @space.target(object.address, index) is some(target) {
+    reach.links_to(@space, object.address, target)
+  }
 
   @ref(try @space.link(object.address, u32(index)))
 }
@@ -86,8 +158,33 @@ pub fn Heap.set_link(edit self, object: Ref, index: Int, target: Ref?) {
   require @has(object), 0 <= index < @link_count(object)
   require if target is some(other) { @has(other) }
 
+  spec before = old self
+  spec was = before.space.node(object.address)
+  spec is_valid = before.is_sound()
+    and before.holds(object)
+    and (if target is some(other) { before.holds(other) })
+
+  claim identical(@variables, before.variables) and @pages_used() == before.pages_used()
+  claim if is_valid { @is_sound() and @spares(before, except: object.address) }
+  claim if is_valid {
+    now = @space.node(object.address)
+    now.data == was.data and now.links.size == was.links.size and every i in 0..was.links.size {
+      @space.target(object.address, i)
+        == if i == index {
+          target.map(other => other.address)
+        } else {
+          before.space.target(object.address, i)
+        }
+    }
+  }
+
+  proof reach.whole_objects_are_closed(@space)
   @collector.staying.note_write(object.address, proof_only(@space))
   @space.set_link(object.address, u32(index), target.map(other => other.address))
+  proof if is_valid {
+    reach.closed_set_is_whole(@space, other => is_whole(before.space, other))
+    staying.stays_sound(@collector.staying, before.space, @space)
+  }
 }
 
 // Returns the object's data itself and not a copy, so `heap.data(object).store_le64(0, n)` changes
@@ -100,6 +197,9 @@ pub fn Heap.data(self, object: Ref) -> edit [u8] {
 
 pub fn Heap.keep(edit self, object: Ref) -> Variable {
   require @has(object)
+  claim result.heap == @id and (old @variables).at(result.slot) is none
+  claim @has_assigned(old self, result.slot, object.address)
+  claim if (old self).is_sound() and (old self).holds(object) { @is_sound() }
 
   Variable { heap: @id, slot: @variables.add(object.address) }
 }
@@ -107,18 +207,26 @@ pub fn Heap.keep(edit self, object: Ref) -> Variable {
 // Returns a current Ref to the variable's object.
 pub fn Heap.get(self, variable: Variable) -> Ref {
   require variable.heap == @id
+  claim @variables.at(variable.slot) == result.address
+  claim if @is_sound() { @holds(result) }
 
   @ref(@variables.get(variable.slot))
 }
 
 pub fn Heap.set(edit self, variable: Variable, object: Ref) {
   require variable.heap == @id, @has(object)
+  claim @has_assigned(old self, variable.slot, object.address)
+  claim if (old self).is_sound() and (old self).holds(object) { @is_sound() }
 
   @variables.get(variable.slot) = object.address
 }
 
 // Ends a variable, and returns a current Ref to the object that it held.
 pub fn Heap.release(edit self, take variable: Variable) -> ignorable Ref {
+  claim (old @variables).at(variable.slot) == result.address
+  claim @has_assigned(old self, variable.slot, none)
+  claim if (old self).is_sound() { @is_sound() and @holds(result) }
+
   object = @get(variable)
   @variables.remove(variable.slot)
   object

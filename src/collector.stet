@@ -14,7 +14,15 @@ import ./variables { Variables }
 // number that the heap has ever used.
 pub type Collector { pub staying: Staying, leaving: Marks, agenda: Agenda, relocation: Relocation }
 
+pub spec fn Collector.is_sound(self, space: Space) -> Bool {
+  @staying.is_sound(space) and @agenda.is_empty()
+}
+
+pub spec fn Collector.is_blank(self) -> Bool { @staying.is_blank() and @agenda.is_empty() }
+
 pub fn Collector.new() -> Collector {
+  claim result.is_blank()
+
   Collector {
     staying: Staying.new(),
     leaving: Marks.new(),

@@ -23,6 +23,12 @@ pub type Staying {
 pub spec fn Staying.is_sound(self, space: Space) -> Bool {
   opaque
 
+  claim if result {
+    every object: Address {
+      if @contains(object) { space.has(object) }
+    }
+  }
+
   @is_indexed()
     and (every object: Address {
       if @contains(object) { space.has(object) }

@@ -29,3 +29,15 @@ pub proof fn write_spares_node(before: [u8], after: [u8], from: Int, to: Int, ob
 
   same_bytes_same_node(before, object, after, object)
 }
+
+pub proof fn data_write_spares_links(before: [u8], after: [u8], object: Word, bytes: [u8]) {
+  spec was = node_at(before, object)
+  spec start = object * 8 + 8 + 4 * was.links.size
+
+  require bytes.size == was.data.size, start + bytes.size <= before.size
+  require is_same_outside(before, after, start, start + bytes.size),
+    after[start..start + bytes.size] == bytes
+
+  claim is_rewritten(before, after, object)
+  claim node_at(after, object).links == was.links and node_at(after, object).data == bytes
+}
