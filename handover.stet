@@ -7,6 +7,7 @@ part src/proofs/heap
 
 import ./src/collector { Collector }
 import ./src/layout { Address, Shape }
+import ./src/plan { Plan }
 import ./src/reach { is_whole, reaches }
 import ./src/space { Space }
 import ./src/staying
@@ -235,6 +236,13 @@ pub fn Heap.release(edit self, take variable: Variable) -> ignorable Ref {
 // Frees every object that the variables don't reach, and packs the rest together. All of this
 // heap's Refs expire.
 pub fn Heap.collect(edit self) {
+  spec before = old self
+  spec kept = before.variables.held()
+
+  claim @space.capacity == before.space.capacity
+  claim if before.is_sound() { @pages_used() <= before.pages_used() }
+
+  proof if before.is_sound() { reach.whole_roots_reach_objects(@space, kept) }
   @collector.compact(edit @space, edit @variables)
   @epoch += 1
 }
@@ -248,13 +256,57 @@ pub fn Heap.collect(edit self) {
 pub fn Heap.send(edit self, message: Ref, edit receiver: Heap) -> Delivery fails NoRoom {
   require @has(message), receiver.id != @id
 
-  // The collector has only scratch memory and marks, which a refused send may bring up to date.
-  claim if fails {
-    identical(self, Heap { ..old self, collector: @collector })
-      and identical(receiver, old receiver)
+  spec before = old self
+  spec kept = before.variables.held()
+  spec plan = Plan { from: before.space, kept, message: message.address }
+  spec needed = plan.pages_needed(old receiver.space)
+  spec is_valid = before.is_sound() and (old receiver).is_sound() and before.holds(message)
+
+  // It's refused just if the receiver lacks room, and otherwise takes exactly that room.
+  claim if is_valid { fails == (needed > (old receiver).pages_free()) }
+  claim if is_valid and fails refusal {
+    refusal.pages_needed == needed and refusal.pages_free == receiver.pages_free()
   }
 
+  claim if is_valid and succeeds {
+    receiver.pages_used() == (old receiver).pages_used() + needed
+  }
+
+  // A refused send may bring the collector's marks up to date. No claim here depends on what they
+  // are, so long as the heap is sound, and it stays so.
+  claim if fails {
+    identical(self, Heap { ..before, collector: @collector }) and identical(receiver, old receiver)
+  }
+
+  claim if is_valid { @is_sound() }
+
+  // What the variables reach is unchanged, and the sender keeps just the pages that it's on.
+  claim identical(@variables, before.variables)
+  claim if is_valid {
+    every object: Address {
+      if reaches(before.space, kept, object) {
+        @space.has(object) and @space.node(object) == before.space.node(object)
+      }
+    }
+  }
+
+  claim if is_valid and succeeds { @space.occupied == plan.kept_pages() }
+
+  // The count is of the message's objects on those pages.
+  claim if is_valid and succeeds { result.bytes_copied == plan.copied_sizes().sum() }
+
+  claim @id == before.id and @space.capacity == before.space.capacity
+  claim if succeeds { @epoch > before.epoch }
+  claim identical(receiver, Heap { ..old receiver, space: receiver.space })
+    and receiver.space.capacity == old receiver.space.capacity
+
+  proof if is_valid { reach.whole_roots_reach_objects(@space, kept) }
   sent = @collector.send(edit @space, @variables, message.address, edit receiver.space)
+  proof if is_valid {
+    reach.reach_is_closed(before.space, kept)
+    reach.closed_set_is_whole(@space, object => reaches(before.space, kept, object))
+  }
+
   @epoch += 1
   Delivery {
     message: receiver.ref(sent.message),

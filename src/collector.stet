@@ -1,13 +1,18 @@
 // Decides what happens to each page when a message is sent or a heap is collected.
 
+part proofs/collector
+
 import ./agenda { Agenda }
 import ./border { Border }
-import ./layout { Address, PageNumber }
-import ./marks { Marks }
-import ./relocation { Relocation }
-import ./space { Demand, Fate, NoRoom, Space }
+import ./layout { Address, PageNumber, Word, address_of, page_words }
+import ./marks { Marks, can_trace }
+import ./plan { Plan, sizes_from, sizes_on }
+import ./reach { reaches, reaches_page }
+import ./relocation { Move, Relocation, marked_words_are_objects, starts_to_carry }
+import ./space { Demand, Fate, NoRoom, Page, Space, pages_for_all, room_after_all, sizes_of }
 import ./staying { Staying }
 import ./variables { Variables }
+import ./word_set { WordSet }
 
 // The two colors, and scratch memory. An object that's shared between a message and its sender gets
 // both colors. All this is kept between calls, so that a call needn't set up a table for every page
@@ -35,6 +40,9 @@ pub data Sent { message: Address, bytes_copied: Size, bytes_handed_over: Size }
 
 // If a page stays, any leaving objects on it are copied.
 fn Collector.fate(self, number: PageNumber) -> Fate {
+  claim (result is :stays) == @staying.has_page(number)
+  claim (result is :leaves) == (not @staying.has_page(number) and @leaving.has_any_on(number))
+
   if @staying.has_page(number) { return :stays }
   if @leaving.is_reached(number) { :leaves } else { :freed }
 }
@@ -47,31 +55,58 @@ pub fn Collector.send(
   message: Address,
   edit to: Space,
 ) -> Sent fails NoRoom {
+  spec plan = Plan { from: old from, kept: variables.held(), message }
+  spec is_sound = (old self).is_sound(old from) and can_trace(old from, plan.kept)
+  spec move = Move { from: old from, roots: [message], to: old to, is_sound }
+  spec is_valid = move.is_valid()
+
   claim if fails { identical(from, old from) and identical(to, old to) }
+  claim from.capacity == old from.capacity and to.capacity == old to.capacity
+  claim if is_valid { fails == (plan.pages_needed(old to) > (old to).free()) }
+  claim if is_valid and fails refusal {
+    refusal.pages_needed == plan.pages_needed(old to) and refusal.pages_free == to.free()
+  }
+
+  claim if is_valid { @is_sound(from) }
+  claim if is_valid and succeeds {
+    to.used == old to.used + plan.pages_needed(old to)
+      and result.bytes_copied == plan.copied_sizes().sum()
+  }
+
+  claim if is_valid and succeeds { from.is_laid_out() and from.occupied == plan.kept_pages() }
+  claim if is_valid and succeeds {
+    every object: Address {
+      if reaches(old from, plan.kept, object) {
+        from.has(object) and from.node(object) == (old from).node(object)
+      }
+    }
+  }
 
   @staying.update(from, variables, edit @agenda)
   @leaving.clear(from)
-
   var border = @staying.border()
-  message_size = @leaving.trace(from, [message], edit @agenda, edit border)
-  to.check_room(@demand(from, to))
-
-  leaving_pages = from.evict(number => @fate(number))
-  to.line_up(leaving_pages.map(((number, _)) => number))
-  @relocation.reset(from)
-  for (number, page) in take leaving_pages { @relocation.hand_over(number, page, edit to) }
-
-  var bytes_copied: Size = 0
-  for number in from.occupied {
-    if not @leaving.is_reached(number) { continue }
-    bytes_copied += @relocation.copy_out(
-      number,
-      from.page(number),
-      @leaving.reached(number),
-      edit to,
-      from.page_or_empty(number + 1),
-    )
+  spec cleared = @leaving
+  proof if is_valid { space.objects_are_on_pages(from) }
+  prove if is_valid {
+    every object: Address {
+      if reaches(from, [message], object) { not cleared.contains(object) }
+    }
   }
+
+  message_size = @leaving.trace(from, [message], edit @agenda, edit border)
+  prove if is_valid { @follows(plan) }
+
+  to.check_room(@demand(from, to, proof_only(plan)))
+
+  leaving_pages = @evict(edit from, proof_only(plan))
+  proof if is_valid {
+    kept_pages_keep_objects(plan, from)
+    staying.stays_sound(@staying, old from, from)
+  }
+
+  @relocation.reset(from)
+  hand_over_pages(edit @relocation, leaving_pages, edit to, proof_only(move))
+  bytes_copied = copy_from_kept_pages(edit @relocation, from, @leaving, edit to, proof_only(move))
 
   @relocation.mend_copies(edit to)
   if @relocation.kept_formation() {
@@ -87,14 +122,181 @@ pub fn Collector.send(
   }
 }
 
+// Takes from the sender each page that doesn't stay, and returns those that leave.
+fn Collector.evict(self, edit from: Space, plan: ProofOnly<Plan>) -> List<(PageNumber, Page)> {
+  spec numbers = result.map(((number, _)) => number)
+  spec is_valid = identical(plan.from, old from) and @follows(plan)
+
+  claim from.capacity == old from.capacity and (if (old from).is_laid_out() { from.is_laid_out() })
+  claim space.are_distinct(numbers) and every number in from.occupied { not numbers.has(number) }
+  claim every (number, page) in result {
+    page.span() > 0 and number < old from.pages.size and identical((old from.pages)[number], page)
+  }
+
+  claim every number in from.occupied {
+    number < old from.pages.size and identical((old from.pages)[number], from.pages[number])
+  }
+
+  claim if is_valid {
+    from.occupied == plan.kept_pages() and numbers == plan.given_pages()
+  }
+
+  claim if is_valid {
+    result.sum(((_, page)) => page.span()) == plan.given_pages().sum(number => plan.span(number))
+  }
+
+  pages = from.evict(number => @fate(number))
+  proof if is_valid {
+    marks_give_pages(self, plan)
+    filter_same(old from.occupied, number => @fate(number) is :stays, number => plan.keeps(number))
+    filter_same(old from.occupied, number => @fate(number) is :leaves, number => plan.gives(number))
+    spans_agree(plan, pages)
+  }
+
+  pages
+}
+
+fn hand_over_pages(
+  edit relocation: Relocation,
+  take pages: List<(PageNumber, Page)>,
+  edit to: Space,
+  move: ProofOnly<Move>,
+) {
+  spec all = old pages
+  spec numbers = all.map(((number, _)) => number)
+  spec span = all.sum(((_, page)) => page.span())
+
+  proved require relocation.is_empty() and space.are_distinct(numbers)
+  proved require every (_, page) in all { page.span() > 0 }
+  proved require if move.is_valid() { identical(to, move.to) and span <= to.free() }
+  proved require if move.is_valid() {
+    every (number, page) in all { move.is_page(number, page) }
+  }
+
+  claim relocation.whole_pages == numbers
+  claim every number: PageNumber { relocation.has_page(number) == numbers.has(number) }
+  claim to.used == old to.used + span and to.room == old to.room and to.capacity == old to.capacity
+  claim if move.is_valid() { relocation.has_carried(move, to) }
+
+  to.line_up(pages.map(((number, _)) => number))
+  proof if move.is_valid() { starts_to_carry(relocation, move, to) }
+  for done, (number, page) in take pages {
+    invariant relocation.whole_pages == numbers[..done]
+    invariant every n: PageNumber { relocation.has_page(n) == numbers[..done].has(n) }
+    invariant to.used == old to.used + all[..done].sum(((_, each)) => each.span())
+    invariant to.room == old to.room and to.capacity == old to.capacity
+    invariant if move.is_valid() { relocation.has_carried(move, to) }
+
+    prove all[..done + 1].sum(((_, each)) => each.span()) <= span
+    relocation.hand_over(number, page, edit to, move)
+  }
+}
+
+// Copies the leaving objects from the pages that `from` still has, and returns their size.
+fn copy_from_kept_pages(
+  edit relocation: Relocation,
+  from: Space,
+  leaving: Marks,
+  edit to: Space,
+  move: ProofOnly<Move>,
+) -> Size {
+  spec sizes = sizes_from(move.from, move.roots, from.occupied)
+
+  proved require every number in from.occupied { not relocation.has_page(number) }
+  proved require if move.is_valid() {
+    relocation.has_carried(move, to) and pages_for_all(to.room, sizes) <= to.free()
+  }
+
+  proved require if move.is_valid() {
+    every number in from.occupied {
+      move.is_page(number, from.pages[number]) and move.is_marked_on(leaving, number)
+    }
+  }
+
+  claim relocation.whole_pages == old relocation.whole_pages and to.capacity == old to.capacity
+  claim every number: PageNumber {
+    relocation.has_page(number)
+      == ((old relocation).has_page(number)
+        or (from.occupied.has(number) and leaving.has_any_on(number)))
+  }
+
+  claim if move.is_valid() { relocation.has_carried(move, to) }
+  claim if move.is_valid() {
+    result == sizes.sum() and to.used == old to.used + pages_for_all(old to.room, sizes)
+  }
+
+  var bytes_copied: Size = 0
+  for done, number in from.occupied {
+    spec copied = sizes_from(move.from, move.roots, from.occupied[..done])
+
+    invariant relocation.whole_pages == old relocation.whole_pages
+      and to.capacity == old to.capacity
+    invariant every n: PageNumber {
+      relocation.has_page(n)
+        == ((old relocation).has_page(n)
+          or (from.occupied[..done].has(n) and leaving.has_any_on(n)))
+    }
+
+    invariant if move.is_valid() { relocation.has_carried(move, to) }
+    invariant if move.is_valid() {
+      bytes_copied == copied.sum()
+        and to.used == old to.used + pages_for_all(old to.room, copied)
+        and to.room == room_after_all(old to.room, copied)
+    }
+
+    proof next_page_adds_up(move.from, move.roots, from.occupied, done, old to.room)
+    if not leaving.is_reached(number) {
+      proof if move.is_valid() { unmarked_page_has_no_sizes(move, leaving, number) }
+      continue
+    }
+
+    objects = leaving.reached(number)
+    proof if move.is_valid() { marks_give_sizes(move.from, move.roots, number, objects) }
+    bytes_copied += relocation.copy_out(
+      number,
+      from.page(number),
+      objects,
+      edit to,
+      from.page_or_empty(number + 1),
+      move,
+    )
+  }
+
+  bytes_copied
+}
+
 // The room that the leaving objects need in `to`. How tightly copies pack depends on their order,
 // so this has to visit them in the same order as `send` does.
-fn Collector.demand(self, from: Space, to: Space) -> Demand {
+fn Collector.demand(self, from: Space, to: Space, plan: ProofOnly<Plan>) -> Demand {
+  spec is_valid = identical(plan.from, from) and @follows(plan)
+
+  claim if is_valid { result.pages == plan.pages_needed(to) }
+
+  proof if is_valid { marks_give_pages(self, plan) }
   var demand = to.demand()
-  for number in from.occupied {
+  for done, number in from.occupied {
+    spec kept = from.occupied[..done].filter(n => plan.keeps(n))
+    spec given = from.occupied[..done].filter(n => plan.gives(n))
+    spec copied = sizes_from(from, [plan.message], kept)
+
+    invariant if is_valid {
+      demand.pages == given.sum(n => plan.span(n)) + pages_for_all(to.room, copied)
+    }
+
+    invariant if is_valid { demand.room == room_after_all(to.room, copied) }
+
     match @fate(number) {
-      :stays => for object in @leaving.reached(number).rising() {
-        demand.add_object(layout.shape_at(from.page(number), object).size())
+      :stays => {
+        objects = @leaving.reached(number)
+        proof if is_valid {
+          marks_give_sizes(from, [plan.message], number, objects)
+          next_page_adds_up(from, [plan.message], kept + [number], kept.size, to.room)
+          prove (kept + [number])[..kept.size] == kept
+          prove (kept + [number])[..kept.size + 1]
+            == from.occupied[..done + 1].filter(n => plan.keeps(n))
+        }
+
+        demand.add_objects(from.page(number), objects)
       }
       :leaves => demand.add_page(from.pages[number])
       :freed => {}
@@ -109,6 +311,13 @@ fn Collector.demand(self, from: Space, to: Space) -> Demand {
 // It can't run out of room: one page's objects fit on one page, so each old page starts at most one
 // new one. An old page is freed as soon as it's been copied.
 pub fn Collector.compact(edit self, edit space: Space, edit variables: Variables) {
+  spec from = old space
+  spec roots = (old variables).held()
+  spec is_valid = can_trace(from, roots)
+
+  claim @is_blank() and space.capacity == from.capacity
+  claim if is_valid { space.used <= from.used }
+
   // Every object is about to move, and the tables would be sized for the heap as it was. So a
   // collection has its own, which are freed when it ends.
   self = Collector.new()
@@ -116,21 +325,72 @@ pub fn Collector.compact(edit self, edit space: Space, edit variables: Variables
   _ = marks.trace(space, variables.roots(), edit agenda, edit border)
 
   // The garbage is freed first, so that what follows can use its memory.
-  var pages = space.evict(number => if marks.is_reached(number) { :leaves } else { :freed })
+  pages = space.evict(number => if marks.is_reached(number) { :leaves } else { :freed })
   var relocation = Relocation.new(), packed = Space.new(space.capacity)
   relocation.reset(space)
-  pages.reverse()
-  while pages.pop() is some((number, page)) {
-    if page.span() > 1 {
-      relocation.hand_over(number, page, edit packed)
-    } else {
-      ahead = if pages.last() is some((_, next)) { next.bytes[..] } else { page.bytes[..] }
-      _ = relocation.copy_out(number, page.bytes, marks.reached(number), edit packed, ahead)
-    }
-  }
+  spec move = Move { from, roots, to: packed, is_sound: true }
+  pack(edit relocation, pages, marks, edit packed, proof_only(move))
 
   relocation.mend_copies(edit packed)
   relocation.mend_whole_pages(marks, edit packed)
   variables.forward(object => relocation.new_address(object))
   space = packed
+}
+
+// Takes the marked objects on these pages to `to`. Large pages go whole.
+fn pack(
+  edit relocation: Relocation,
+  take pages: List<(PageNumber, Page)>,
+  marks: Marks,
+  edit to: Space,
+  move: ProofOnly<Move>,
+) {
+  spec all = old pages
+  spec numbers = all.map(((number, _)) => number)
+  spec span = all.sum(((_, page)) => page.span())
+
+  proved require relocation.is_empty() and space.are_distinct(numbers)
+  proved require every (_, page) in all { page.span() > 0 }
+  proved require if move.is_valid() { identical(to, move.to) and span <= to.free() }
+  proved require if move.is_valid() {
+    every (number, page) in all {
+      move.is_page(number, page) and move.is_marked_on(marks, number)
+    }
+  }
+
+  claim every number: PageNumber { relocation.has_page(number) == numbers.has(number) }
+  claim to.capacity == old to.capacity
+  claim if move.is_valid() {
+    relocation.has_carried(move, to) and to.used <= old to.used + span
+  }
+
+  proof if move.is_valid() { starts_to_carry(relocation, move, to) }
+  pages.reverse()
+  while pages.pop() is some((number, page)) {
+    spec done = all.size - pages.size
+
+    invariant 0 <= done and every i, entry in pages { identical(entry, all[all.size - 1 - i]) }
+    invariant every n: PageNumber { relocation.has_page(n) == numbers[..done].has(n) }
+    invariant to.capacity == old to.capacity
+    invariant if move.is_valid() { relocation.has_carried(move, to) }
+    invariant if move.is_valid() {
+      to.used <= old to.used + all[..done].sum(((_, each)) => each.span())
+    }
+
+    spec at = all.size - pages.size - 1
+    prove identical((number, page), all[at]) and numbers[at] == number
+    prove all[..at + 1].sum(((_, each)) => each.span()) <= span
+    if page.span() > 1 {
+      relocation.hand_over(number, page, edit to, move)
+    } else {
+      ahead = if pages.last() is some((_, next)) { next.bytes[..] } else { page.bytes[..] }
+      objects = marks.reached(number)
+      proof if move.is_valid() {
+        marked_words_are_objects(move, number, objects)
+        space.one_page_takes_one(page, objects, to.room)
+      }
+
+      _ = relocation.copy_out(number, page.bytes, objects, edit to, ahead, move)
+    }
+  }
 }

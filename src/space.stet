@@ -6,6 +6,7 @@ import ./layout {
   Address, Node, PageNumber, Shape, address_of, end_of, first_page, is_same_outside, node_at,
   page_number_limit, page_size, page_words,
 }
+import ./word_set { WordSet }
 
 // A number of pages. The limit, just under 32 GiB, is what a 32-bit address can reach.
 pub type Capacity = Int where 0 <= it <= page_number_limit - first_page
@@ -221,6 +222,29 @@ pub spec fn room_after(room: Int, size: Int) -> Int {
   if size <= room { room - size } else if size <= page_size { page_size - size } else { room }
 }
 
+// The same two for a run of objects.
+pub spec fn pages_for_all(room: Int, sizes: [Int]) -> Int {
+  opaque
+
+  claim result >= 0
+
+  last = sizes.last() else return 0
+  earlier = sizes[..sizes.size - 1]
+  pages_for_all(room, earlier) + max(pages_for(room_after_all(room, earlier), last), 0)
+}
+
+pub spec fn room_after_all(room: Int, sizes: [Int]) -> Int {
+  opaque
+
+  last = sizes.last() else return room
+  room_after(room_after_all(room, sizes[..sizes.size - 1]), last)
+}
+
+// The sizes of some of a page's objects, in order.
+pub spec fn sizes_of(page: [u8], objects: WordSet) -> [Int] {
+  objects.words().map(word => node_at(page, word).size())
+}
+
 // Adds up the pages that a run of `allocate` and `adopt` calls would take, without making them.
 pub type Demand { pub readonly pages: Size, pub readonly room: Room }
 
@@ -237,10 +261,33 @@ pub fn Demand.add_object(edit self, size: Size) {
   }
 }
 
+pub fn Demand.add_objects(edit self, page: [u8], objects: WordSet) {
+  spec sizes = sizes_of(page, objects)
+
+  claim @pages == old @pages + pages_for_all(old @room, sizes)
+    and @room == room_after_all(old @room, sizes)
+
+  spec var done = 0
+  for object in objects.rising() {
+    invariant _rest.set == objects and done == _rest.done() <= sizes.size
+    invariant @pages == old @pages + pages_for_all(old @room, sizes[..done])
+      and @room == room_after_all(old @room, sizes[..done])
+
+    prove objects.words()[done] == object and sizes[..done + 1][..done] == sizes[..done]
+    @add_object(layout.shape_at(page, object).size())
+    spec done += 1
+  }
+
+  prove sizes[..done] == sizes
+}
+
 pub fn Demand.add_page(edit self, page: Page) { @pages += page.span() }
 
 pub fn Space.check_room(self, demand: Demand) fails NoRoom {
   claim fails == (@used + demand.pages > @capacity)
+  claim if fails refusal {
+    refusal.pages_needed == demand.pages and refusal.pages_free == @free()
+  }
 
   if demand.pages > @free() {
     fail NoRoom { pages_needed: demand.pages, pages_free: @free() }
@@ -452,6 +499,7 @@ pub fn Space.evict(edit self, fate_of: fn(PageNumber) -> Fate) -> List<(PageNumb
   claim @capacity == old @capacity and @pages.size == old @pages.size
   claim every number in @occupied { identical(@pages[number], (old @pages)[number]) }
   claim if (old self).is_laid_out() { @is_laid_out() }
+  claim @used + result.sum(((_, page)) => page.span()) <= old @used
 
   var leaving = List<(PageNumber, Page)>(), kept = 0
   first_vacated = @vacant.size
@@ -476,7 +524,8 @@ pub fn Space.evict(edit self, fate_of: fn(PageNumber) -> Fate) -> List<(PageNumb
       }
     }
 
-    invariant @used == @pages.sum(page => page.span()) and @used <= old @used
+    invariant @used == @pages.sum(page => page.span())
+    invariant @used + leaving.sum(((_, page)) => page.span()) <= old @used
     invariant kept + all.size - index == @pages.count(page => page.span() > 0)
     invariant @vacant.size == first_vacated + index - kept and are_distinct(@vacant)
     invariant every n in @vacant { n < @pages.size and @pages[n].bytes.size == 0 }

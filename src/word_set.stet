@@ -31,6 +31,7 @@ pub spec fn WordSet.words(self) -> [Int] {
   opaque
 
   claim result.size == @rank(page_words)
+  claim every i in 1..result.size { result[i - 1] < result[i] }
   claim every i, word in result { @contains(word) and @rank(word) == i }
   claim every word in 0..page_words {
     if @contains(word) { result.get(@rank(word)) == word }
@@ -41,12 +42,21 @@ pub spec fn WordSet.words(self) -> [Int] {
   range_list(0, page_words).filter(word => @contains(word))
 }
 
+pub proof fn words_are(set: WordSet, is_member: fn(Int) -> Bool) {
+  require every word in 0..page_words { set.contains(word) == is_member(word) }
+
+  claim set.words() == range_list(0, page_words).filter(is_member)
+
+  filter_same(range_list(0, page_words), word => set.contains(word), is_member)
+}
+
 proof fn lists_by_rank(set: WordSet, end: Int) {
   require end >= 0
 
   spec words = range_list(0, end).filter(word => set.contains(word))
 
   claim words.size == set.rank(end)
+  claim every i in 1..words.size { words[i - 1] < words[i] }
   claim every i, word in words { set.contains(word) and set.rank(word) == i }
   claim every word in 0..end {
     if set.contains(word) { words.get(set.rank(word)) == word }

@@ -109,3 +109,48 @@ pub proof fn objects_are_on_pages(space: Space) {
     prove if space.has(object) { space.pages[object.page()].is_laid_out() }
   }
 }
+
+pub proof fn runs_add_up(room: Int, first: [Int], second: [Int]) {
+  spec between = room_after_all(room, first)
+
+  claim pages_for_all(room, first + second)
+    == pages_for_all(room, first) + pages_for_all(between, second)
+  claim room_after_all(room, first + second) == room_after_all(between, second)
+
+  if second.size > 0 {
+    runs_add_up(room, first, second[..second.size - 1])
+    prove (first + second)[..first.size + second.size - 1] == first + second[..second.size - 1]
+  }
+}
+
+// However much room there is, objects that came from one page start at most one new one.
+pub proof fn one_page_takes_one(page: Page, objects: WordSet, room: Int) {
+  require page.is_laid_out(), page.span() == 1, room >= 0
+  require every word in objects.words() { page.objects.has(word) }
+
+  claim pages_for_all(room, sizes_of(page.bytes, objects)) <= 1
+
+  sizes_end_by(page, objects.words())
+  small_run_takes_one(room, sizes_of(page.bytes, objects))
+}
+
+proof fn sizes_end_by(page: Page, words: [Int]) {
+  require page.is_laid_out(), every word in words { page.objects.has(word) }
+  require every i in 1..words.size { words[i - 1] < words[i] }
+
+  claim words.map(word => node_at(page.bytes, word).size()).sum()
+    <= if words.last() is some(last) { end_of(page.bytes, last) } else { 0 }
+
+  if words.size > 0 { sizes_end_by(page, words[..words.size - 1]) }
+}
+
+proof fn small_run_takes_one(room: Int, sizes: [Int]) {
+  require room >= 0, sizes.sum() <= page_size, every size in sizes { size > 0 }
+
+  claim pages_for_all(room, sizes) <= 1 and room_after_all(room, sizes) >= 0
+  claim if pages_for_all(room, sizes) == 1 {
+    room_after_all(room, sizes) >= page_size - sizes.sum()
+  }
+
+  if sizes.size > 0 { small_run_takes_one(room, sizes[..sizes.size - 1]) }
+}

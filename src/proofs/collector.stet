@@ -1,0 +1,98 @@
+// How the marks give the answers that a Plan asks for.
+
+part of collector
+
+// Both colors are on just what the plan says is reached.
+spec fn Collector.follows(self, plan: Plan) -> Bool {
+  opaque
+
+  (every number: PageNumber { @staying.has_page(number) == plan.keeps(number) })
+    and every object: Address {
+      if plan.from.occupied.has(object.page()) {
+        @leaving.contains(object) == reaches(plan.from, [plan.message], object)
+      }
+    }
+}
+
+proof fn marks_give_pages(collector: Collector, plan: Plan) {
+  require collector.follows(plan)
+
+  claim every number in plan.from.occupied {
+    collector.leaving.has_any_on(number) == reaches_page(plan.from, [plan.message], number)
+  }
+}
+
+proof fn marks_give_sizes(from: Space, roots: [Address], number: PageNumber, objects: WordSet) {
+  require number < from.pages.size
+  require every word in 0..page_words {
+    objects.contains(word) == reaches(from, roots, address_of(number, word))
+  }
+
+  claim sizes_of(from.pages[number].bytes, objects) == sizes_on(from, roots, number)
+
+  word_set.words_are(
+    objects,
+    word => 0 <= word < page_words and reaches(from, roots, address_of(number, Word(word))),
+  )
+}
+
+proof fn unmarked_page_has_no_sizes(move: Move, marks: Marks, number: PageNumber) {
+  require move.is_marked_on(marks, number), not marks.has_any_on(number)
+
+  claim sizes_on(move.from, move.roots, number).size == 0
+
+  prove every word in 0..page_words { not marks.contains(address_of(number, word)) }
+}
+
+// The pages that the copies take only grow as more pages are copied.
+proof fn next_page_adds_up(
+  from: Space,
+  roots: [Address],
+  numbers: [PageNumber],
+  done: Int,
+  room: Int,
+) {
+  require 0 <= done < numbers.size
+
+  spec earlier = sizes_from(from, roots, numbers[..done])
+  spec sizes = sizes_on(from, roots, numbers[done])
+  spec both = sizes_from(from, roots, numbers[..done + 1])
+
+  claim both == earlier + sizes
+  claim pages_for_all(room, both)
+    == pages_for_all(room, earlier) + pages_for_all(room_after_all(room, earlier), sizes)
+  claim room_after_all(room, both) == room_after_all(room_after_all(room, earlier), sizes)
+  claim pages_for_all(room, both) <= pages_for_all(room, sizes_from(from, roots, numbers))
+
+  later = sizes_from(from, roots, numbers[done + 1..])
+  prove both == earlier + sizes
+  prove sizes_from(from, roots, numbers) == both + later
+  space.runs_add_up(room, earlier, sizes)
+  space.runs_add_up(room, both, later)
+}
+
+proof fn spans_agree(plan: Plan, pages: [(PageNumber, Page)]) {
+  require every (number, page) in pages { page.span() == plan.span(number) }
+
+  claim pages.sum(((_, page)) => page.span())
+    == pages.map(((number, _)) => number).sum(number => plan.span(number))
+}
+
+proof fn kept_pages_keep_objects(plan: Plan, from: Space) {
+  require can_trace(plan.from, plan.kept), from.occupied == plan.kept_pages()
+  require every number in from.occupied {
+    number < plan.from.pages.size and identical(plan.from.pages[number], from.pages[number])
+  }
+
+  claim every object: Address {
+    if reaches(plan.from, plan.kept, object) {
+      from.has(object) and from.node(object) == plan.from.node(object)
+    }
+  } by {
+    space.objects_are_on_pages(plan.from)
+    if reaches(plan.from, plan.kept, object) {
+      prove plan.keeps(object.page()) and plan.from.occupied.has(object.page())
+      prove from.occupied.has(object.page())
+    }
+  }
+}
