@@ -8,7 +8,8 @@ part src/proofs/heap
 import ./src/collector { Collector }
 import ./src/layout { Address, Shape }
 import ./src/plan { Plan }
-import ./src/reach { is_whole, reaches }
+import ./src/reach { is_copy, is_whole, reaches }
+import ./src/relocation { Relocation }
 import ./src/space { Space }
 import ./src/staying
 import ./src/variables { Variables }
@@ -239,12 +240,34 @@ pub fn Heap.collect(edit self) {
   spec before = old self
   spec kept = before.variables.held()
 
-  claim @space.capacity == before.space.capacity
-  claim if before.is_sound() { @pages_used() <= before.pages_used() }
+  claim @id == before.id and @epoch > before.epoch and @space.capacity == before.space.capacity
+  claim if before.is_sound() { @is_sound() and @pages_used() <= before.pages_used() }
+  claim if before.is_sound() {
+    any relocation: Relocation { @has_moved(before, relocation) }
+  }
 
   proof if before.is_sound() { reach.whole_roots_reach_objects(@space, kept) }
-  @collector.compact(edit @space, edit @variables)
+  relocation = @collector.compact(edit @space, edit @variables)
   @epoch += 1
+  proof if before.is_sound() {
+    prove @has_moved(before, relocation)
+    reach.reach_is_closed(before.space, kept)
+    reach.copy_is_whole(before.space, kept, @space, object => relocation.forwarded(object))
+    staying.starts_sound(@space, @collector.staying)
+  }
+}
+
+// All that the variables reached has an exact copy, and each variable has its own object's.
+spec fn Heap.has_moved(self, before: Heap, relocation: Relocation) -> Bool {
+  is_copy(before.space, before.variables.held(), @space, object => relocation.forwarded(object))
+    and every slot: Size {
+      @variables.at(slot)
+        == if before.variables.at(slot) is some(object) {
+          relocation.forwarded(object)
+        } else {
+          none
+        }
+    }
 }
 
 // Gives the receiver its own graph of all that `message` reaches. Pages on which this heap's
@@ -261,6 +284,28 @@ pub fn Heap.send(edit self, message: Ref, edit receiver: Heap) -> Delivery fails
   spec plan = Plan { from: before.space, kept, message: message.address }
   spec needed = plan.pages_needed(old receiver.space)
   spec is_valid = before.is_sound() and (old receiver).is_sound() and before.holds(message)
+
+  // The message arrives with its exact contents, sharing and cycles.
+  claim if is_valid and succeeds {
+    is_copy(before.space, [message.address], receiver.space, object => @place_of(object))
+      and result.message.address == @place_of(message.address)
+  }
+
+  // Its objects are new to the receiver, its links lead to none but the receiver's, and what the
+  // receiver had is unchanged.
+  claim if is_valid and succeeds {
+    every object: Address {
+      if reaches(before.space, [message.address], object) {
+        not (old receiver.space).has(@place_of(object))
+      }
+    }
+  }
+
+  claim if is_valid and succeeds {
+    receiver.is_sound()
+      and receiver.holds(result.message)
+      and receiver.spares(old receiver, except: none)
+  }
 
   // It's refused just if the receiver lacks room, and otherwise takes exactly that room.
   claim if is_valid { fails == (needed > (old receiver).pages_free()) }
@@ -305,6 +350,15 @@ pub fn Heap.send(edit self, message: Ref, edit receiver: Heap) -> Delivery fails
   proof if is_valid {
     reach.reach_is_closed(before.space, kept)
     reach.closed_set_is_whole(@space, object => reaches(before.space, kept, object))
+    reach.reach_is_closed(before.space, [message.address])
+    reach.copy_is_whole(
+      before.space,
+      [message.address],
+      receiver.space,
+      object => @place_of(object),
+    )
+    reach.whole_objects_are_closed(old receiver.space)
+    keeps_sound(old receiver, receiver)
   }
 
   @epoch += 1
@@ -314,3 +368,6 @@ pub fn Heap.send(edit self, message: Ref, edit receiver: Heap) -> Delivery fails
     bytes_handed_over: sent.bytes_handed_over,
   }
 }
+
+// Where the last send put one of its message's objects.
+spec fn Heap.place_of(self, object: Address) -> Address { @collector.relocation.forwarded(object) }

@@ -8,8 +8,12 @@ import ./layout { Address, PageNumber, Word, address_of, page_words }
 import ./marks { Marks, can_trace }
 import ./plan { Plan, sizes_from, sizes_on }
 import ./reach { reaches, reaches_page }
-import ./relocation { Move, Relocation, marked_words_are_objects, starts_to_carry }
-import ./space { Demand, Fate, NoRoom, Page, Space, pages_for_all, room_after_all, sizes_of }
+import ./relocation {
+  Move, Relocation, marked_words_are_objects, new_addresses_are_known, starts_to_carry,
+}
+import ./space {
+  Demand, Fate, NoRoom, Page, Space, objects_are_on_pages, pages_for_all, room_after_all, sizes_of,
+}
 import ./staying { Staying }
 import ./variables { Variables }
 import ./word_set { WordSet }
@@ -17,7 +21,12 @@ import ./word_set { WordSet }
 // The two colors, and scratch memory. An object that's shared between a message and its sender gets
 // both colors. All this is kept between calls, so that a call needn't set up a table for every page
 // number that the heap has ever used.
-pub type Collector { pub staying: Staying, leaving: Marks, agenda: Agenda, relocation: Relocation }
+pub type Collector {
+  pub staying: Staying,
+  leaving: Marks,
+  agenda: Agenda,
+  pub readonly relocation: Relocation,
+}
 
 pub spec fn Collector.is_sound(self, space: Space) -> Bool {
   @staying.is_sound(space) and @agenda.is_empty()
@@ -82,6 +91,10 @@ pub fn Collector.send(
     }
   }
 
+  claim if is_valid and succeeds {
+    @relocation.has_finished(move, to) and result.message == @relocation.forwarded(message)
+  }
+
   @staying.update(from, variables, edit @agenda)
   @leaving.clear(from)
   var border = @staying.border()
@@ -108,12 +121,8 @@ pub fn Collector.send(
   hand_over_pages(edit @relocation, leaving_pages, edit to, proof_only(move))
   bytes_copied = copy_from_kept_pages(edit @relocation, from, @leaving, edit to, proof_only(move))
 
-  @relocation.mend_copies(edit to)
-  if @relocation.kept_formation() {
-    for object in border.objects { @relocation.mend(object, edit to) }
-  } else {
-    @relocation.mend_whole_pages(@leaving, edit to)
-  }
+  proof if is_valid { is_ready_to_mend(self, plan, move, to, border, cleared) }
+  @relocation.mend_needed(@leaving, border.objects, edit to, proof_only(move))
 
   Sent {
     message: @relocation.new_address(message),
@@ -310,13 +319,27 @@ fn Collector.demand(self, from: Space, to: Space, plan: ProofOnly<Plan>) -> Dema
 //
 // It can't run out of room: one page's objects fit on one page, so each old page starts at most one
 // new one. An old page is freed as soon as it's been copied.
-pub fn Collector.compact(edit self, edit space: Space, edit variables: Variables) {
+pub fn Collector.compact(
+  edit self,
+  edit space: Space,
+  edit variables: Variables,
+) -> ignorable ProofOnly<Relocation> {
   spec from = old space
   spec roots = (old variables).held()
   spec is_valid = can_trace(from, roots)
 
   claim @is_blank() and space.capacity == from.capacity
-  claim if is_valid { space.used <= from.used }
+  claim if is_valid { space.is_laid_out() and space.used <= from.used }
+  claim if is_valid {
+    reach.is_copy(from, roots, space, object => result.forwarded(object))
+  }
+
+  claim if is_valid {
+    every slot: Size {
+      variables.at(slot)
+        == if (old variables).at(slot) is some(object) { result.forwarded(object) } else { none }
+    }
+  }
 
   // Every object is about to move, and the tables would be sized for the heap as it was. So a
   // collection has its own, which are freed when it ends.
@@ -331,10 +354,23 @@ pub fn Collector.compact(edit self, edit space: Space, edit variables: Variables
   spec move = Move { from, roots, to: packed, is_sound: true }
   pack(edit relocation, pages, marks, edit packed, proof_only(move))
 
-  relocation.mend_copies(edit packed)
-  relocation.mend_whole_pages(marks, edit packed)
+  proof if is_valid {
+    objects_are_on_pages(from)
+    prove every object: Address {
+      if move.takes(object) {
+        marks.has_any_on(object.page()) and from.occupied.has(object.page())
+      }
+    }
+
+    prove relocation.is_ready(move, packed, marks)
+    reach.reach_is_closed(from, roots)
+    new_addresses_are_known(relocation, move, packed)
+  }
+
+  relocation.mend_all(marks, edit packed, proof_only(move))
   variables.forward(object => relocation.new_address(object))
   space = packed
+  proof_only(relocation)
 }
 
 // Takes the marked objects on these pages to `to`. Large pages go whole.

@@ -49,6 +49,38 @@ pub spec fn is_closed(space: Space, is_member: fn(Address) -> Bool) -> Bool {
   }
 }
 
+// `to` has what the roots reach in `from`, with its exact contents, sharing and cycles: each object
+// has a place of its own, with the same data, and links that lead to the places of its targets.
+pub spec fn is_copy(
+  from: Space,
+  roots: [Address],
+  to: Space,
+  place_of: fn(Address) -> Address,
+) -> Bool {
+  (every object: Address {
+    if reaches(from, roots, object) {
+      was = from.node(object)
+      now = to.node(place_of(object))
+      to.has(place_of(object))
+        and now.data == was.data
+        and now.links.size == was.links.size
+        and every index in 0..was.links.size {
+          to.target(place_of(object), index)
+            == if from.target(object, index) is some(target) { place_of(target) } else { none }
+        }
+    }
+  })
+    and every one: Address {
+      every other: Address {
+        if reaches(from, roots, one)
+            and reaches(from, roots, other)
+            and place_of(one) == place_of(other) {
+          one == other
+        }
+      }
+    }
+}
+
 pub proof fn reach_is_closed(space: Space, roots: [Address]) {
   claim every root in roots { reaches(space, roots, root) } by {
     prove Path { objects: [root] }.leads_to(space, roots, root)
@@ -140,4 +172,33 @@ pub proof fn whole_roots_reach_objects(space: Space, roots: [Address]) {
 
   whole_objects_are_closed(space)
   reach_is_least(space, roots, object => is_whole(space, object))
+}
+
+// No link leads out of a copy.
+pub proof fn copy_is_whole(
+  from: Space,
+  roots: [Address],
+  to: Space,
+  place_of: fn(Address) -> Address,
+) {
+  require is_copy(from, roots, to, place_of)
+
+  claim every object: Address {
+    if reaches(from, roots, object) { is_whole(to, place_of(object)) }
+  }
+
+  reach_is_closed(from, roots)
+  prove every object: Address {
+    every target: Address {
+      if reaches(from, roots, object) and links_to(to, place_of(object), target) {
+        any source: Address {
+          links_to(from, object, source) and place_of(source) == target
+        }
+      }
+    }
+  }
+
+  closed_set_is_whole(to, place => any object: Address {
+    reaches(from, roots, object) and place_of(object) == place
+  })
 }

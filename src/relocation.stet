@@ -137,6 +137,41 @@ pub spec fn Relocation.has_carried(self, move: Move, to: Space) -> Bool {
   }
 }
 
+// Every object has its place, so links can be mended.
+pub spec fn Relocation.can_mend(self, move: Move, to: Space) -> Bool {
+  @has_placed(move, to) and every object: Address {
+    if move.takes(object) { @has_page(object.page()) }
+  }
+}
+
+// An object as it is in `to`.
+pub spec fn Relocation.arrived(self, to: Space, object: Address) -> Node {
+  to.node(@forwarded(object))
+}
+
+// An object as it should be once it's mended.
+pub spec fn Relocation.mended(self, move: Move, object: Address) -> Node {
+  opaque
+
+  was = move.from.node(object)
+  Node { links: was.links.map(link => @mended_link(link, object)), data: was.data }
+}
+
+spec fn Relocation.mended_link(self, link: Link, holder: Address) -> Link {
+  target = link.target(holder) else return layout.no_link
+  layout.link_to(@forwarded(target), @forwarded(holder))
+}
+
+// `to` has an exact copy in new places, and what was there before is unchanged.
+pub spec fn Relocation.has_finished(self, move: Move, to: Space) -> Bool {
+  reach.is_copy(move.from, move.roots, to, object => @forwarded(object))
+    and to.is_laid_out()
+    and to.extends(move.to)
+    and every object: Address {
+      if move.takes(object) { not move.to.has(@forwarded(object)) }
+    }
+}
+
 pub spec fn Relocation.is_empty(self) -> Bool { @whole_pages.size == 0 and @copied_pages.size == 0 }
 
 pub fn Relocation.new() -> Relocation { Relocation {} }
@@ -323,7 +358,16 @@ pub inline fn Relocation.new_address(self, object: Address) -> Address {
 // Whether every page that went whole had its number changed by the same amount. The links among
 // those pages are then still right.
 pub fn Relocation.kept_formation(self) -> Bool {
+  claim if result { @is_in_formation() }
+
   @whole_pages.all(source => @shift(source) == @shift(@whole_pages[0]))
+}
+
+spec fn Relocation.is_in_formation(self) -> Bool {
+  every source in @whole_pages {
+    @forwarded(address_of(source, 0)).page() - source
+      == @forwarded(address_of(@whole_pages[0], 0)).page() - @whole_pages[0]
+  }
 }
 
 fn Relocation.shift(self, source: PageNumber) -> Int {
@@ -333,30 +377,252 @@ fn Relocation.shift(self, source: PageNumber) -> Int {
 // The functions below rewrite old links, once all the leaving objects are in `to`. No object may be
 // mended twice.
 
-pub simd fn Relocation.mend_copies(self, edit to: Space) {
+// Mends as few objects as it can. `bordering` has those that went with their pages, but link to
+// some that were copied.
+pub fn Relocation.mend_needed(
+  self,
+  marks: Marks,
+  bordering: [Address],
+  edit to: Space,
+  move: ProofOnly<Move>,
+) {
+  spec is_valid = @is_ready(move, old to, marks) and @is_border(move, bordering)
+
+  claim to.has_same_pages(old to)
+  claim if is_valid { @has_finished(move, to) }
+
+  if not @kept_formation() { return @mend_all(marks, edit to, move) }
+  @mend_copies(edit to, move)
+  for done, object in bordering {
+    invariant to.has_same_pages(old to)
+    invariant if is_valid { @can_mend(move, to) }
+    invariant if is_valid {
+      every other: Address {
+        if move.takes(other) {
+          @arrived(to, other)
+            == if @has_copied(other) or bordering[..done].has(other) {
+              @mended(move, other)
+            } else {
+              move.from.node(other)
+            }
+        }
+      }
+    }
+
+    @mend(object, edit to, move)
+  }
+
+  proof if is_valid {
+    prove every object: Address {
+      if move.takes(object) and not @has_copied(object) and not bordering.has(object) {
+        @mended(move, object) == move.from.node(object)
+      }
+    } by {
+      if move.takes(object) and not @has_copied(object) and not bordering.has(object) {
+        formation_needs_no_mending(self, move, object)
+      }
+    }
+
+    mended_is_finished(self, move, to)
+  }
+}
+
+// Every object has been carried, and the marks say which are on the pages that went whole.
+pub spec fn Relocation.is_ready(self, move: Move, to: Space, marks: Marks) -> Bool {
+  @has_carried(move, to)
+    and (every object: Address {
+      if move.takes(object) { @has_page(object.page()) }
+    })
+    and every number in @whole_pages { move.is_marked_on(marks, number) }
+}
+
+pub spec fn Relocation.is_border(self, move: Move, objects: [Address]) -> Bool {
+  (every j in 0..objects.size {
+    every i in 0..j { objects[i] != objects[j] }
+  })
+    and (every object in objects { move.takes(object) and @whole_pages.has(object.page()) })
+    and every holder: Address {
+      every target: Address {
+        if move.takes(holder)
+            and @whole_pages.has(holder.page())
+            and links_to(move.from, holder, target) {
+          @whole_pages.has(target.page()) or objects.has(holder)
+        }
+      }
+    }
+}
+
+pub fn Relocation.mend_all(self, marks: Marks, edit to: Space, move: ProofOnly<Move>) {
+  spec is_valid = @is_ready(move, old to, marks)
+
+  claim to.has_same_pages(old to)
+  claim if is_valid { @has_finished(move, to) }
+
+  @mend_copies(edit to, move)
+  @mend_whole_pages(marks, edit to, move)
+  proof if is_valid { mended_is_finished(self, move, to) }
+}
+
+simd fn Relocation.mend_copies(self, edit to: Space, move: ProofOnly<Move>) {
+  spec is_valid = @has_carried(move, old to) and @can_mend(move, old to)
+
+  claim to.has_same_pages(old to)
+  claim if is_valid { @can_mend(move, to) }
+  claim if is_valid {
+    every object: Address {
+      if move.takes(object) {
+        @arrived(to, object)
+          == if @has_copied(object) { @mended(move, object) } else { move.from.node(object) }
+      }
+    }
+  }
+
+  proof if is_valid { copies_are_numbered(self) }
   var next = 0
-  for page in @copied_pages {
+  for done, page in @copied_pages {
+    invariant next == if done == 0 { 0 } else { @copied_pages[done - 1].end() }
+    invariant to.has_same_pages(old to)
+    invariant if is_valid { @has_mended_copies(move, to, next) }
+
     for word in page.objects.words.rising() {
-      @mend_at(address_of(page.source, word), @copies[next], edit to)
+      invariant _rest.set == page.objects.words and next == page.objects.first() + _rest.done()
+      invariant to.has_same_pages(old to)
+      invariant if is_valid { @has_mended_copies(move, to, next) }
+
+      spec object = address_of(page.source, word)
+      prove page.objects.words.contains(word)
+        and page.objects.words.rank(word) == next - page.objects.first()
+      prove @has_copied(object) and @position(object) == next
+      prove if is_valid { move.takes(object) }
+      @mend_at(address_of(page.source, word), @copies[next], edit to, move)
       next += 1
     }
   }
 }
 
-pub simd fn Relocation.mend_whole_pages(self, marks: Marks, edit to: Space) {
-  for source in @whole_pages {
-    for word in marks.reached(source).rising() { @mend(address_of(source, word), edit to) }
+simd fn Relocation.mend_whole_pages(self, marks: Marks, edit to: Space, move: ProofOnly<Move>) {
+  spec is_valid = @can_mend(move, old to)
+    and (every number in @whole_pages { move.is_marked_on(marks, number) })
+    and every object: Address {
+      if move.takes(object) {
+        @arrived(old to, object)
+          == if @has_copied(object) { @mended(move, object) } else { move.from.node(object) }
+      }
+    }
+
+  claim to.has_same_pages(old to)
+  claim if is_valid {
+    @can_mend(move, to) and every object: Address {
+      if move.takes(object) { @arrived(to, object) == @mended(move, object) }
+    }
+  }
+
+  for done, source in @whole_pages {
+    invariant to.has_same_pages(old to)
+    invariant if is_valid { @can_mend(move, to) }
+    invariant if is_valid {
+      every object: Address {
+        if move.takes(object) {
+          @arrived(to, object)
+            == if @has_copied(object) or @whole_pages[..done].has(object.page()) {
+              @mended(move, object)
+            } else {
+              move.from.node(object)
+            }
+        }
+      }
+    }
+
+    objects = marks.reached(source)
+    spec before = to
+    for word in objects.rising() {
+      invariant _rest.set == objects and to.has_same_pages(old to)
+      invariant if is_valid { @can_mend(move, to) }
+      invariant if is_valid {
+        every object: Address {
+          if move.takes(object) {
+            @arrived(to, object)
+              == if object.page() == source and objects.rank(object.word()) < _rest.done() {
+                @mended(move, object)
+              } else {
+                @arrived(before, object)
+              }
+          }
+        }
+      }
+
+      prove if is_valid {
+        move.takes(address_of(source, word)) and not @has_copied(address_of(source, word))
+      }
+
+      prove if is_valid {
+        every object: Address {
+          if move.takes(object) and object.page() == source {
+            objects.contains(object.word())
+              and objects.words()[objects.rank(object.word())] == object.word()
+          }
+        }
+      }
+
+      @mend(address_of(source, word), edit to, move)
+    }
+
+    prove if is_valid {
+      every object: Address {
+        if move.takes(object) and object.page() == source {
+          objects.contains(object.word()) and objects.rank(object.word()) < objects.words().size
+        }
+      }
+    }
   }
 }
 
 // Mends the object that was at `before`.
-pub inline fn Relocation.mend(self, before: Address, edit to: Space) {
-  @mend_at(before, @new_address(before), edit to)
+inline fn Relocation.mend(self, before: Address, edit to: Space, move: ProofOnly<Move>) {
+  @mend_at(before, @new_address(before), edit to, move)
 }
 
-inline fn Relocation.mend_at(self, before: Address, now: Address, edit to: Space) {
+inline fn Relocation.mend_at(
+  self,
+  before: Address,
+  now: Address,
+  edit to: Space,
+  move: ProofOnly<Move>,
+) {
+  spec is_valid = @can_mend(move, old to)
+    and move.takes(before)
+    and now == @forwarded(before)
+    and @arrived(old to, before) == move.from.node(before)
+
+  claim to.has_same_pages(old to)
+  claim if is_valid {
+    @can_mend(move, to) and @arrived(to, before) == @mended(move, before)
+  }
+
+  claim if is_valid {
+    every other: Address {
+      if move.takes(other) and other != before { @arrived(to, other) == @arrived(old to, other) }
+    }
+  }
+
   layout.change_links(edit to.page(now.page()), now.word(), link => {
     target = link.target(before) else panic("empty links are skipped")
     layout.link_to(@new_address(target), now)
   })
+
+  proof if is_valid {
+    space.rewriting_is_local(old to, to, now)
+    reach.reach_is_closed(move.from, move.roots)
+    new_addresses_are_known(self, move, old to)
+    prove every i, link in move.from.node(before).links {
+      if link.target(before) is some(target) {
+        move.from.target(before, i) == target
+          and links_to(move.from, before, target)
+          and move.takes(target)
+      }
+    }
+
+    prove to.node(now).links == @mended(move, before).links
+    stays_placed(self, move, old to, to, before)
+  }
 }

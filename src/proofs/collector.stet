@@ -96,3 +96,53 @@ proof fn kept_pages_keep_objects(plan: Plan, from: Space) {
     }
   }
 }
+
+proof fn is_ready_to_mend(
+  collector: Collector,
+  plan: Plan,
+  move: Move,
+  to: Space,
+  border: Border,
+  cleared: Marks,
+) {
+  spec relocation = collector.relocation
+
+  require move.is_valid(),
+    identical(move.from, plan.from),
+    move.roots == [plan.message],
+    collector.follows(plan)
+  require relocation.has_carried(move, to), relocation.whole_pages == plan.given_pages()
+  require every number in plan.given_pages() { relocation.has_page(number) }
+  require every number in plan.kept_pages() {
+    if collector.leaving.has_any_on(number) { relocation.has_page(number) }
+  }
+
+  require every number: PageNumber { border.encloses(number) == plan.keeps(number) }
+  require collector.leaving.has_listed(plan.from, cleared, border)
+  require every object: Address {
+    collector.leaving.has_gained(cleared, object) == move.takes(object)
+  }
+
+  claim relocation.is_ready(move, to, collector.leaving)
+    and relocation.is_border(move, border.objects)
+
+  objects_are_on_pages(plan.from)
+  reach.reach_is_closed(plan.from, move.roots)
+  prove every object: Address {
+    if move.takes(object) {
+      plan.from.occupied.has(object.page())
+        and reaches_page(plan.from, [plan.message], object.page())
+        and collector.leaving.has_any_on(object.page())
+    }
+  }
+
+  prove every object: Address {
+    if move.takes(object) {
+      relocation.whole_pages.has(object.page()) == (not plan.keeps(object.page()))
+    }
+  }
+
+  prove every object: Address {
+    if move.takes(object) and plan.keeps(object.page()) { plan.kept_pages().has(object.page()) }
+  }
+}

@@ -77,3 +77,134 @@ pub proof fn marked_words_are_objects(move: Move, number: PageNumber, objects: W
     prove move.from.has(address_of(number, Word(word)))
   }
 }
+
+proof fn stays_placed(
+  relocation: Relocation,
+  move: Move,
+  before: Space,
+  to: Space,
+  object: Address,
+) {
+  require relocation.can_mend(move, before), move.takes(object), to.is_laid_out()
+  require to.differs_only_in(before, relocation.forwarded(object))
+
+  claim relocation.has_placed(move, to)
+  claim every other: Address {
+    if move.takes(other) and other != object {
+      relocation.arrived(to, other) == relocation.arrived(before, other)
+    }
+  }
+}
+
+// Where a copied object is in `copies`.
+spec fn Relocation.position(self, object: Address) -> Int {
+  opaque
+
+  destination = @destinations.get(object.page()) else return 0
+  :copied(index) = destination else return 0
+  page = @copied_pages.get(index) else return 0
+  page.objects.first() + page.objects.words.rank(object.word())
+}
+
+// The copies before this position are mended, and no other object is.
+spec fn Relocation.has_mended_copies(self, move: Move, to: Space, end: Int) -> Bool {
+  @can_mend(move, to) and every object: Address {
+    if move.takes(object) {
+      @arrived(to, object)
+        == if @has_copied(object) and @position(object) < end {
+          @mended(move, object)
+        } else {
+          move.from.node(object)
+        }
+    }
+  }
+}
+
+proof fn copies_are_numbered(relocation: Relocation) {
+  claim every object: Address {
+    if relocation.has_copied(object) {
+      relocation.copies.get(relocation.position(object)) == relocation.forwarded(object)
+    }
+  }
+}
+
+proof fn formation_needs_no_mending(relocation: Relocation, move: Move, object: Address) {
+  require relocation.is_in_formation(), relocation.whole_pages.has(object.page())
+  require every target: Address {
+    if links_to(move.from, object, target) { relocation.whole_pages.has(target.page()) }
+  }
+
+  spec links = move.from.node(object).links
+
+  claim relocation.mended(move, object) == move.from.node(object)
+
+  prove every i in 0..links.size { relocation.mended_link(links[i], object) == links[i] } by {
+    if move.from.target(object, i) is some(target) {
+      prove links_to(move.from, object, target)
+      shift = relocation.forwarded(object).page() - object.page()
+      prove relocation.forwarded(object).page()
+        == relocation.forwarded(address_of(object.page(), 0)).page()
+      prove relocation.forwarded(target).page()
+        == relocation.forwarded(address_of(target.page(), 0)).page()
+      prove relocation.forwarded(target).page() == target.page() + shift
+      prove relocation.forwarded(object) == address_of(object.page() + shift, object.word())
+      prove relocation.forwarded(target) == address_of(target.page() + shift, target.word())
+      layout.link_survives_a_shift(target, object, shift)
+    }
+  }
+
+  prove relocation.mended(move, object).links == links
+}
+
+proof fn mended_is_finished(relocation: Relocation, move: Move, to: Space) {
+  require relocation.can_mend(move, to)
+  require every object: Address {
+    if move.takes(object) {
+      relocation.arrived(to, object) == relocation.mended(move, object)
+    }
+  }
+
+  claim relocation.has_finished(move, to)
+
+  reach.reach_is_closed(move.from, move.roots)
+  prove every object: Address {
+    if move.takes(object) {
+      every index in 0..move.from.node(object).links.size {
+        to.target(relocation.forwarded(object), index)
+          == if move.from.target(object, index) is some(target) {
+            relocation.forwarded(target)
+          } else {
+            none
+          }
+      }
+    }
+  } by {
+    if move.takes(object) {
+      prove every index in 0..move.from.node(object).links.size {
+        to.target(relocation.forwarded(object), index)
+          == if move.from.target(object, index) is some(target) {
+            relocation.forwarded(target)
+          } else {
+            none
+          }
+      } by {
+        if move.from.target(object, index) is some(target) {
+          prove links_to(move.from, object, target)
+          space.link_reads_back(to, relocation.forwarded(object), relocation.forwarded(target))
+        }
+      }
+    }
+  }
+}
+
+pub proof fn new_addresses_are_known(relocation: Relocation, move: Move, to: Space) {
+  require relocation.can_mend(move, to)
+
+  claim every object: Address {
+    if move.takes(object) { relocation.new_address(object) returns _ }
+  } by {
+    if move.takes(object) {
+      prove relocation.whole_pages.has(object.page()) or relocation.has_copied(object)
+    }
+  }
+}
