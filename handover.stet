@@ -106,6 +106,7 @@ fn Heap.ref(self, address: Address) -> Ref { Ref { heap: @id, address, epoch: @e
 pub fn Heap.allocate(edit self, links: Count, bytes: Count) -> Ref fails NoRoom {
   spec needed = space.pages_for(old @space.room, (8 + 4 * links + bytes + 7) / 8 * 8)
 
+  claim never panics
   claim fails == (needed > (old self).pages_free())
   claim if fails {
     identical(self, old self)

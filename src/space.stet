@@ -299,6 +299,7 @@ pub inline fn Space.add_object(edit self, shape: Shape) -> Address fails NoRoom 
   spec needed = pages_for(old @room, shape.size())
 
   claim fails == (needed > (old self).free())
+  claim never panics
   claim if fails { identical(self, old self) } else { @used == old @used + needed }
   claim @capacity == old @capacity
   claim if succeeds and (old self).is_laid_out() {
@@ -432,6 +433,7 @@ pub fn Space.adopt(edit self, take page: Page) -> PageNumber {
 // That takes new numbers, so it's skipped if more than half of all numbers would then be vacant.
 pub fn Space.line_up(edit self, numbers: [PageNumber]) {
   proved require are_distinct(numbers)
+  claim never panics
   claim @used == old @used and @room == old @room and @capacity == old @capacity
   claim if (old self).is_laid_out() { @is_laid_out() and @extends(old self) }
 
