@@ -338,8 +338,12 @@ pub fn Heap.send(edit self, message: Ref, edit receiver: Heap) -> Delivery fails
 
   claim if is_valid and succeeds { @space.occupied == plan.kept_pages() }
 
-  // The count is of the message's objects on those pages.
+  // The message's objects on those pages are copied, and its other pages go whole.
   claim if is_valid and succeeds { result.bytes_copied == plan.copied_sizes().sum() }
+  claim if is_valid and succeeds { @collector.relocation.whole_pages == plan.given_pages() }
+  claim if is_valid and succeeds {
+    result.bytes_copied + result.bytes_handed_over == plan.message_size()
+  }
 
   claim @id == before.id and @space.capacity == before.space.capacity
   claim if succeeds { @epoch > before.epoch }

@@ -82,6 +82,11 @@ pub fn Collector.send(
       and result.bytes_copied == plan.copied_sizes().sum()
   }
 
+  claim if is_valid and succeeds {
+    result.bytes_copied + result.bytes_handed_over == plan.message_size()
+      and @relocation.whole_pages == plan.given_pages()
+  }
+
   claim if is_valid and succeeds { from.is_laid_out() and from.occupied == plan.kept_pages() }
   claim if is_valid and succeeds {
     every object: Address {
@@ -108,6 +113,7 @@ pub fn Collector.send(
 
   message_size = @leaving.trace(from, [message], edit @agenda, edit border)
   prove if is_valid { @follows(plan) }
+  proof if is_valid { marks_give_size(self, plan, cleared) }
 
   to.check_room(@demand(from, to, proof_only(plan)))
 

@@ -9,7 +9,7 @@ part proofs/marks
 
 import ./agenda { Agenda }
 import ./border { Border }
-import ./layout { Address, PageNumber, address_of, no_link, node_at, page_size, page_words }
+import ./layout { Address, PageNumber, Word, address_of, no_link, node_at, page_size, page_words }
 import ./page_scan { Direction, FarLink, PageScan, at_offset, has_link }
 import ./reach { links_to, reaches }
 import ./space { Space }
@@ -85,6 +85,23 @@ pub spec fn Marks.has_any_on(self, page: Int) -> Bool {
   any object: Address { object.page() == page and @contains(object) }
 }
 
+// The total size of the marked objects on one page, and on all of them.
+pub spec fn Marks.size_on(self, space: Space, page: PageNumber) -> Int {
+  opaque
+
+  range_list(0, page_words).sum(word => @size_at(space, address_of(page, Word(word))))
+}
+
+pub spec fn Marks.size_at(self, space: Space, object: Address) -> Int {
+  if @contains(object) { space.node(object).size() } else { 0 }
+}
+
+pub spec fn Marks.size(self, space: Space) -> Int {
+  opaque
+
+  space.occupied.sum(number => @size_on(space, number))
+}
+
 pub spec fn can_trace(space: Space, roots: [Address]) -> Bool {
   space.is_laid_out() and every object: Address {
     if reaches(space, roots, object) { space.has(object) }
@@ -127,9 +144,11 @@ pub fn Marks.trace(
   }
 
   claim if is_valid { @has_listed(space, start, border) }
+  claim if is_valid { result == @size(space) - start.size(space) }
 
   proof reach.reach_is_closed(space, roots)
   @cover(space)
+  proof same_marks_same_size(start, self, space)
   agenda.cover(space.pages.size)
   for done, root in roots {
     invariant if is_valid {
@@ -142,12 +161,17 @@ pub fn Marks.trace(
   var scan = PageScan.new(), total = 0
   while agenda.next_page() is some(first) {
     invariant border.is_page_inside == old border.is_page_inside
-    invariant if is_valid { @is_midway(space, roots, start, agenda, border) }
+    invariant if is_valid {
+      @is_midway(space, roots, start, agenda, border) and total == @size(space) - start.size(space)
+    }
 
     var number = first, direction = Direction.up
     while agenda.has_page(number) {
       invariant border.is_page_inside == old border.is_page_inside
-      invariant if is_valid { @is_midway(space, roots, start, agenda, border) }
+      invariant if is_valid {
+        @is_midway(space, roots, start, agenda, border)
+          and total == @size(space) - start.size(space)
+      }
 
       total += @scan_page(
         space,
@@ -191,6 +215,7 @@ simd fn Marks.scan_page(
 
   claim border.is_page_inside == old border.is_page_inside
   claim if is_valid { @is_midway(space, roots, start, agenda, border) }
+  claim if is_valid { result == @size(space) - (old self).size(space) }
 
   proof reach.reach_is_closed(space, roots)
   waiting = agenda.take_page(number)
@@ -206,7 +231,12 @@ simd fn Marks.scan_page(
     }
 
     prove if is_valid { (old agenda).contains(address_of(number, 0)) }
-    return @scan_large_object(space, address_of(number, 0), edit agenda, edit border)
+    size = @scan_large_object(space, address_of(number, 0), edit agenda, edit border)
+    proof if is_valid {
+      one_mark_adds_its_size(old self, self, space, address_of(number, 0))
+    }
+
+    return size
   }
 
   ahead = space.page_or_empty(number + direction.step)
@@ -284,6 +314,9 @@ simd fn Marks.scan_page(
     }
 
     prove @has_listed(space, start, border)
+    sizes_agree(old self, space, number, (old @reached)[number])
+    sizes_agree(self, space, number, @reached[number])
+    size_changes_on_one_page(old self, self, space, number)
   }
 
   total
@@ -359,6 +392,7 @@ fn Marks.scan_large_object(
   spec was = old border
   spec is_new = not (old self).contains(object)
 
+  claim result == if is_new { space.node(object).size() } else { 0 }
   claim border.is_page_inside == was.is_page_inside
   claim every other: Address {
     @contains(other) == (other == object or (old self).contains(other))

@@ -1,6 +1,8 @@
 // Marks objects within one page, and lists their links to other pages. This is tracing's inner
 // loop.
 
+part proofs/page_scan
+
 import ./layout {
   Address, PageNumber, Word, address_of, no_link, node_at, page_size, page_words, word_size,
 }
@@ -62,6 +64,14 @@ pub spec fn is_followed(reached: WordSet, far_links: [FarLink], object: Word, of
   }
 }
 
+// The total size of some of a page's objects.
+pub spec fn size_of(page: [u8], objects: WordSet) -> Int {
+  opaque
+
+  range_list(0, page_words)
+    .sum(word => if objects.contains(word) { node_at(page, word).size() } else { 0 })
+}
+
 // An object is scanned only once, so these can't overflow.
 pub type PageScan {
   stack: [u16; page_words] = [0; page_words],
@@ -69,16 +79,18 @@ pub type PageScan {
   pub readonly far_count: Size = 0,
 }
 
+pub fn PageScan.new() -> PageScan { PageScan {} }
+
 // The links to other pages that the last run found.
 pub fn PageScan.found(self) -> [FarLink] { @far_links[..@far_count] }
-
-pub fn PageScan.new() -> PageScan { PageScan {} }
 
 // Adds the waiting objects to `reached`, with all that they reach within the page, and returns the
 // size of those that are new. The page mustn't be a large one.
 //
 // Meanwhile it prefetches `ahead`, the page that's likely to be next. Doing that a little for each
 // object is faster than all at once, and wastes little on a page that has few objects to scan.
+//
+// Only proofs see `bound`, which is a set of words that the scan is claimed to stay within.
 pub simd fn PageScan.run(
   edit self,
   page: [u8],
@@ -124,25 +136,15 @@ pub simd fn PageScan.run(
   }
 
   claim is_grouped(@far_links[..@far_count])
+  claim result == size_of(page, reached) - size_of(page, before)
 
+  spec task = Task { page, before, bound, is_bounded }
   spec var scanned = SpecSet<Int>()
   var total = 0, far_count = 0
   while waiting.next_not_in(reached, direction is :up) is some(start) {
-    invariant 0 <= far_count <= layout.page_links
-    invariant if is_bounded {
-      every word in 0..page_words {
-        if reached.contains(word) { before.contains(word) or bound[word] }
-      }
-    }
-
-    invariant have_been_followed(page, scanned, reached, @far_links[..far_count])
-    invariant is_grouped(@far_links[..far_count])
-    invariant are_marked(reached, before, scanned, [], none, none)
-    invariant every link in @far_links[..far_count] {
-      scanned.has(link.holder)
-        and link.offset >= page_words
-        and has_link(page, link.holder, link.offset)
-    }
+    invariant 0 <= far_count <= layout.page_links and total == task.size(scanned)
+    invariant task.is_right(scanned, reached, @far_links[..far_count], none)
+    invariant task.accounts_for(scanned, reached, [], none, none)
 
     reached.add(start)
 
@@ -150,63 +152,27 @@ pub simd fn PageScan.run(
     var next: Word = start, depth = 0
     loop {
       invariant 0 <= far_count <= layout.page_links
-      invariant if is_bounded {
-        every word in 0..page_words {
-          if reached.contains(word) { before.contains(word) or bound[word] }
-        }
-      }
-
-      invariant have_been_followed(page, scanned, reached, @far_links[..far_count])
-      invariant is_grouped(@far_links[..far_count])
-      invariant 0 <= depth <= page_words
-      invariant are_marked(reached, before, scanned, @stack[..depth], next, none)
-      invariant every link in @far_links[..far_count] {
-        scanned.has(link.holder)
-          and link.offset >= page_words
-          and has_link(page, link.holder, link.offset)
-      }
+        and 0 <= depth <= page_words
+        and total == task.size(scanned)
+      invariant task.is_right(scanned, reached, @far_links[..far_count], none)
+      invariant task.accounts_for(scanned, reached, @stack[..depth], next, none)
 
       object = next
       ahead.prefetch(object * word_size)
       shape = layout.shape_at(page, object)
       total += shape.size()
-      spec links = node_at(page, object).links
       layout.each_link(page, object, shape, (_index, link) => {
-        invariant 0 <= far_count <= layout.page_links
-        invariant if is_bounded {
-          every word in 0..page_words {
-            if reached.contains(word) { before.contains(word) or bound[word] }
-          }
-        }
+        spec found = if next == object { none } else { some(next) }
 
-        invariant have_been_followed(page, scanned, reached, @far_links[..far_count])
-        invariant is_grouped(@far_links[..far_count])
-        invariant 0 <= depth <= page_words
-        invariant are_marked(
-          reached,
-          before,
-          scanned,
-          @stack[..depth],
-          object,
-          if next == object { none } else { next },
-        )
-        invariant every far in @far_links[..far_count] {
-          far.offset >= page_words
-            and has_link(page, far.holder, far.offset)
-            and (scanned.has(far.holder)
-              or (far.holder == object and @far_links[far_count - 1].holder == object))
-        }
+        invariant 0 <= far_count <= layout.page_links and 0 <= depth <= page_words
+        invariant task.is_right(scanned, reached, @far_links[..far_count], object)
+        invariant task.accounts_for(scanned, reached, @stack[..depth], object, found)
+        invariant has_followed(page, reached, @far_links[..far_count], object, _index)
 
-        invariant every i, earlier in links {
-          if i < _index and earlier != no_link {
-            is_followed(reached, @far_links[..far_count], object, earlier.offset(object))
-          }
-        }
-
-        prove link == (links.get(_index) else no_link)
+        prove link == (node_at(page, object).links.get(_index) else no_link)
         if link == no_link { return }
-        prove has_link(page, object, link.offset(object))
         offset = link.offset(object)
+        prove has_link(page, object, offset)
         if offset >= page_words {
           @far_links[far_count] = FarLink { holder: u32(object), offset }
           far_count += 1
@@ -221,18 +187,7 @@ pub simd fn PageScan.run(
         }
       })
 
-      prove every earlier in links {
-        if earlier != no_link {
-          is_followed(reached, @far_links[..far_count], object, earlier.offset(object))
-        }
-      }
-
-      prove every offset: u32 {
-        if has_link(page, object, offset) {
-          is_followed(reached, @far_links[..far_count], object, offset)
-        }
-      }
-
+      proof finishes_object(task, scanned, reached, @far_links[..far_count], object)
       spec scanned = scanned.with_key(object)
       if next != object { continue }
       if depth == 0 { break }
@@ -241,6 +196,7 @@ pub simd fn PageScan.run(
     }
   }
 
+  proof scanned_size_is_new(task, scanned, reached)
   @far_count = far_count
   total
 }
@@ -248,45 +204,4 @@ pub simd fn PageScan.run(
 // The address that's this many words from the start of a page, modulo 2^32.
 pub inline fn at_offset(page: PageNumber, offset: u32) -> Address {
   Address(u32(address_of(page, 0)) +% offset)
-}
-
-spec fn have_been_followed(
-  page: [u8],
-  objects: SpecSet<Int>,
-  reached: WordSet,
-  far_links: [FarLink],
-) -> Bool {
-  every word in 0..page_words {
-    every offset: u32 {
-      if objects.has(word) and has_link(page, word, offset) {
-        is_followed(reached, far_links, word, offset)
-      }
-    }
-  }
-}
-
-// Each marked object is in just one of these places, so none is scanned twice or forgotten.
-spec fn are_marked(
-  reached: WordSet,
-  before: WordSet,
-  scanned: SpecSet<Int>,
-  stack: [u16],
-  current: Word?,
-  next: Word?,
-) -> Bool {
-  (every word: Int {
-    if scanned.has(word) { 0 <= word < page_words }
-  })
-    and (every word in stack { word < page_words })
-    and (every j in 0..stack.size {
-      every i in 0..j { stack[i] != stack[j] }
-    })
-    and every word in 0..page_words {
-      Int(reached.contains(word))
-        == Int(before.contains(word))
-          + Int(scanned.has(word))
-          + Int(stack.has(u16(word)))
-          + Int(current == word)
-          + Int(next == word)
-    }
 }

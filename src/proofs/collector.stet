@@ -146,3 +146,35 @@ proof fn is_ready_to_mend(
     if move.takes(object) and plan.keeps(object.page()) { plan.kept_pages().has(object.page()) }
   }
 }
+
+proof fn marks_give_size(collector: Collector, plan: Plan, cleared: Marks) {
+  require collector.follows(plan)
+  require every object: Address {
+    if plan.from.occupied.has(object.page()) { not cleared.contains(object) }
+  }
+
+  claim collector.leaving.size(plan.from) == plan.message_size() and cleared.size(plan.from) == 0
+
+  prove every number in plan.from.occupied { cleared.size_on(plan.from, number) == 0 }
+  prove every number in plan.from.occupied {
+    collector.leaving.size_on(plan.from, number)
+      == sizes_on(plan.from, [plan.message], number).sum()
+  } by {
+    marks_give_size_on(collector.leaving, plan.from, [plan.message], number)
+  }
+
+  sizes_add_up(plan.from, [plan.message], plan.from.occupied)
+}
+
+proof fn marks_give_size_on(marks: Marks, from: Space, roots: [Address], number: PageNumber) {
+  require every object: Address {
+    if object.page() == number { marks.contains(object) == reaches(from, roots, object) }
+  }
+
+  claim marks.size_on(from, number) == sizes_on(from, roots, number).sum()
+}
+
+proof fn sizes_add_up(from: Space, roots: [Address], numbers: [PageNumber]) {
+  claim sizes_from(from, roots, numbers).sum()
+    == numbers.sum(number => sizes_on(from, roots, number).sum())
+}

@@ -67,3 +67,76 @@ proof fn offsets_are_addresses(space: Space, number: PageNumber) {
 spec fn offset_of(page: PageNumber, target: Address) -> u32 {
   u32(target) -% u32(address_of(page, 0))
 }
+
+proof fn same_marks_same_size_on(before: Marks, after: Marks, space: Space, page: PageNumber) {
+  require every object: Address {
+    if object.page() == page { after.contains(object) == before.contains(object) }
+  }
+
+  claim after.size_on(space, page) == before.size_on(space, page)
+}
+
+proof fn same_marks_same_size(before: Marks, after: Marks, space: Space) {
+  require every object: Address { after.contains(object) == before.contains(object) }
+
+  claim after.size(space) == before.size(space)
+
+  prove every number in space.occupied {
+    after.size_on(space, number) == before.size_on(space, number)
+  } by {
+    same_marks_same_size_on(before, after, space, number)
+  }
+}
+
+proof fn size_changes_on_one_page(before: Marks, after: Marks, space: Space, page: PageNumber) {
+  require page < space.pages.size, space.pages[page].bytes.size > 0
+  require every object: Address {
+    object.page() == page or after.contains(object) == before.contains(object)
+  }
+
+  claim after.size(space) - before.size(space)
+    == after.size_on(space, page) - before.size_on(space, page)
+
+  prove every number in space.occupied {
+    number == page or after.size_on(space, number) == before.size_on(space, number)
+  } by {
+    if number != page { same_marks_same_size_on(before, after, space, number) }
+  }
+
+  if space.occupied.find(page) is some(at) {
+    sum_differs_at(
+      space.occupied,
+      at,
+      number => before.size_on(space, number),
+      number => after.size_on(space, number),
+    )
+  }
+}
+
+proof fn one_mark_adds_its_size(before: Marks, after: Marks, space: Space, object: Address) {
+  require object.page() < space.pages.size, space.pages[object.page()].bytes.size > 0
+  require every other: Address {
+    after.contains(other) == (other == object or before.contains(other))
+  }
+
+  claim after.size(space) - before.size(space)
+    == if before.contains(object) { 0 } else { space.node(object).size() }
+
+  page = object.page()
+  size_changes_on_one_page(before, after, space, page)
+  sum_differs_at(
+    range_list(0, page_words),
+    object.word(),
+    word => before.size_at(space, address_of(page, Word(word))),
+    word => after.size_at(space, address_of(page, Word(word))),
+  )
+}
+
+proof fn sizes_agree(marks: Marks, space: Space, page: PageNumber, objects: WordSet) {
+  require page < space.pages.size
+  require every word in 0..page_words {
+    objects.contains(word) == marks.contains(address_of(page, word))
+  }
+
+  claim marks.size_on(space, page) == page_scan.size_of(space.pages[page].bytes, objects)
+}
