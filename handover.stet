@@ -7,7 +7,7 @@ part src/proofs/heap
 
 import ./src/collector { Collector }
 import ./src/layout { Address, Shape }
-import ./src/plan { Plan }
+import ./src/plan { Plan, needs_no_more_than_is_used }
 import ./src/reach { is_copy, is_whole, reaches }
 import ./src/relocation { Relocation }
 import ./src/space { Space }
@@ -318,6 +318,10 @@ pub fn Heap.send(edit self, message: Ref, edit receiver: Heap) -> Delivery fails
     receiver.pages_used() == (old receiver).pages_used() + needed
   }
 
+  // However the room is worked out, a receiver that could hold the sender's whole heap never
+  // refuses.
+  claim if is_valid and (old receiver).pages_free() >= before.pages_used() { succeeds }
+
   // A refused send may bring the collector's marks up to date. No claim here depends on what they
   // are, so long as the heap is sound, and it stays so.
   claim if fails {
@@ -350,7 +354,11 @@ pub fn Heap.send(edit self, message: Ref, edit receiver: Heap) -> Delivery fails
   claim identical(receiver, Heap { ..old receiver, space: receiver.space })
     and receiver.space.capacity == old receiver.space.capacity
 
-  proof if is_valid { reach.whole_roots_reach_objects(@space, kept) }
+  proof if is_valid {
+    reach.whole_roots_reach_objects(@space, kept)
+    needs_no_more_than_is_used(plan, receiver.space)
+  }
+
   sent = @collector.send(edit @space, @variables, message.address, edit receiver.space)
   proof if is_valid {
     reach.reach_is_closed(before.space, kept)

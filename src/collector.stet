@@ -429,7 +429,7 @@ fn pack(
       objects = marks.reached(number)
       proof if move.is_valid() {
         marked_words_are_objects(move, number, objects)
-        space.one_page_takes_one(page, objects, to.room)
+        space.objects_take_no_more(page, objects.words(), to.room)
       }
 
       _ = relocation.copy_out(number, page.bytes, objects, edit to, ahead, move)

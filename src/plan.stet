@@ -1,9 +1,12 @@
 // What a send has to do with each page, in terms of what's reached. This is all proof code, and
 // knows nothing of marks.
 
+part proofs/plan
+
 import ./layout { Address, PageNumber, Word, address_of, page_words }
+import ./marks { can_trace }
 import ./reach { reaches, reaches_page }
-import ./space { Space, pages_for_all }
+import ./space { Space, pages_for_all, room_after_all }
 
 // `kept` is what the sender's variables hold.
 pub spec data Plan { from: Space, kept: List<Address>, message: Address }
@@ -40,12 +43,24 @@ pub spec fn Plan.copied_sizes(self) -> [Int] { sizes_from(@from, [@message], @ke
 
 pub spec fn Plan.message_size(self) -> Int { sizes_from(@from, [@message], @from.occupied).sum() }
 
-pub spec fn Plan.span(self, number: PageNumber) -> Int {
-  if @from.pages.get(number) is some(page) { page.span() } else { 0 }
+pub spec fn Plan.span(self, number: PageNumber) -> Int { span_of(@from, number) }
+
+spec fn span_of(space: Space, number: PageNumber) -> Int {
+  if space.pages.get(number) is some(page) { page.span() } else { 0 }
 }
 
 // The receiver has to have room for the given pages, and for the copies, which start on its open
 // page.
 pub spec fn Plan.pages_needed(self, to: Space) -> Int {
   @given_pages().sum(number => @span(number)) + pages_for_all(to.room, @copied_sizes())
+}
+
+pub proof fn needs_no_more_than_is_used(plan: Plan, to: Space) {
+  require can_trace(plan.from, [plan.message])
+
+  claim plan.pages_needed(to) <= plan.from.used
+
+  copies_take_no_more(plan.from, [plan.message], plan.kept_pages(), to.room)
+  fates_are_apart(plan, plan.from.occupied)
+  spans_are_within_use(plan.from)
 }

@@ -1,7 +1,8 @@
-// `Heap.data` lends a place, and so can't have claims. These functions have them instead.
+// Functions that nothing calls, and that are here for their claims.
 
 part of handover
 
+// `Heap.data` lends a place, and so can't have claims. This and the next have them instead.
 fn Heap.read_data(self, object: Ref) -> List<u8> {
   require @has(object)
   claim result == @space.node(object.address).data
@@ -35,6 +36,37 @@ fn Heap.write_data(edit self, object: Ref, bytes: [u8]) {
     space.rewriting_is_local(before.space, @space, object.address)
     keeps_sound(before, self)
   }
+}
+
+// The claims of one call are enough to meet the conditions of the next. This has each kind of call
+// that changes a heap, and its claim has no condition.
+fn round_trip(bytes: [u8]) -> Bool fails NoRoom {
+  require bytes.size <= 100
+  claim succeeds and result
+
+  var sender = Heap.new(1, 2), receiver = Heap.new(2, 2)
+  shared_object = sender.allocate(0, bytes.size)
+  sender.write_data(shared_object, bytes)
+  kept = sender.keep(shared_object)
+  message = sender.allocate(1, 0)
+  sender.set_link(message, 0, shared_object)
+
+  spec sent = sender.space
+  proof reach.whole_objects_are_closed(sent)
+  proof reach.reach_is_closed(sent, sender.variables.held())
+  proof reach.reach_is_closed(sent, [message.address])
+  prove sent.target(message.address, 0) == shared_object.address
+    and reach.links_to(sent, message.address, shared_object.address)
+  prove sent.node(shared_object.address).data == bytes
+  arrived = sender.send(message, edit receiver).message
+
+  duplicate = receiver.link(arrived, 0) else return false
+  prove receiver.space.node(duplicate.address).data == bytes
+  variable = receiver.keep(duplicate)
+  proof reach.reach_is_closed(receiver.space, receiver.variables.held())
+  receiver.collect()
+  receiver.read_data(receiver.release(variable)) == bytes
+    and sender.read_data(sender.get(kept)) == bytes
 }
 
 // A heap stays sound if no object is lost and no link changes.

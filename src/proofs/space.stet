@@ -123,15 +123,25 @@ pub proof fn runs_add_up(room: Int, first: [Int], second: [Int]) {
   }
 }
 
-// However much room there is, objects that came from one page start at most one new one.
-pub proof fn one_page_takes_one(page: Page, objects: WordSet, room: Int) {
-  require page.is_laid_out(), page.span() == 1, room >= 0
-  require every word in objects.words() { page.objects.has(word) }
+// However much room there is, a page's objects take no more new pages than it counts for.
+pub proof fn objects_take_no_more(page: Page, words: [Int], room: Int) {
+  require page.is_laid_out(), room >= 0, every word in words { page.objects.has(word) }
+  require every i in 1..words.size { words[i - 1] < words[i] }
 
-  claim pages_for_all(room, sizes_of(page.bytes, objects)) <= 1
+  spec sizes = words.map(word => node_at(page.bytes, word).size())
 
-  sizes_end_by(page, objects.words())
-  small_run_takes_one(room, sizes_of(page.bytes, objects))
+  claim pages_for_all(room, sizes) <= page.span() and room_after_all(room, sizes) >= 0
+
+  if page.bytes.size == page_size {
+    sizes_end_by(page, words)
+    small_run_takes_one(room, sizes)
+  } else if words.size > 0 {
+    prove words[0] == 0 and words.size == 1 by {
+      prove if words.size > 1 { words[0] < words[1] }
+    }
+
+    prove sizes[..0].size == 0 and sizes[0] <= page.bytes.size
+  }
 }
 
 proof fn sizes_end_by(page: Page, words: [Int]) {

@@ -1,0 +1,74 @@
+// No page's part of a message takes more room than the page did.
+
+part of plan
+
+proof fn copies_take_no_more(from: Space, roots: [Address], numbers: [PageNumber], room: Int) {
+  require can_trace(from, roots), room >= 0, every number in numbers { number < from.pages.size }
+
+  spec sizes = sizes_from(from, roots, numbers)
+
+  claim pages_for_all(room, sizes) <= numbers.sum(number => span_of(from, number))
+  claim room_after_all(room, sizes) >= 0
+
+  if numbers.last() is some(last) {
+    earlier = numbers[..numbers.size - 1]
+    copies_take_no_more(from, roots, earlier, room)
+    prove sizes == sizes_from(from, roots, earlier) + sizes_on(from, roots, last)
+    space.runs_add_up(room, sizes_from(from, roots, earlier), sizes_on(from, roots, last))
+    one_page_takes_no_more(
+      from,
+      roots,
+      last,
+      room_after_all(room, sizes_from(from, roots, earlier)),
+    )
+  }
+}
+
+proof fn one_page_takes_no_more(from: Space, roots: [Address], number: PageNumber, room: Int) {
+  require can_trace(from, roots), room >= 0, number < from.pages.size
+
+  spec sizes = sizes_on(from, roots, number)
+
+  claim pages_for_all(room, sizes) <= span_of(from, number) and room_after_all(room, sizes) >= 0
+
+  page = from.pages[number]
+  words =
+    range_list(0, page_words).filter(word => reaches(from, roots, address_of(number, Word(word))))
+  prove page.is_laid_out()
+  prove every word in words { page.objects.has(word) } by {
+    prove from.has(address_of(number, Word(word)))
+  }
+
+  prove every i in 1..words.size { words[i - 1] < words[i] }
+  prove sizes == words.map(word => layout.node_at(page.bytes, word).size())
+  space.objects_take_no_more(page, words, room)
+}
+
+proof fn distinct_items_sum_to_less(items: [Int], indexes: [PageNumber]) {
+  require space.are_distinct(indexes), every index in indexes { index < items.size }
+  require every item in items { item >= 0 }
+  decreases indexes.size
+
+  claim indexes.sum(index => items.get(index) else 0) <= items.sum()
+
+  if indexes.last() is some(last) {
+    earlier = indexes[..indexes.size - 1]
+    rest = items.with_item_at(last, 0)
+    distinct_items_sum_to_less(rest, earlier)
+    sum_same(earlier, index => items.get(index) else 0, index => rest.get(index) else 0)
+  }
+}
+
+proof fn spans_are_within_use(space: Space) {
+  claim space.occupied.sum(number => span_of(space, number)) <= space.used
+
+  spans = space.pages.map(page => Int(page.span()))
+  distinct_items_sum_to_less(spans, space.occupied)
+  sum_same(space.occupied, number => span_of(space, number), number => spans.get(number) else 0)
+}
+
+proof fn fates_are_apart(plan: Plan, numbers: [PageNumber]) {
+  claim numbers.filter(number => plan.gives(number)).sum(number => plan.span(number))
+      + numbers.filter(number => plan.keeps(number)).sum(number => span_of(plan.from, number))
+    <= numbers.sum(number => span_of(plan.from, number))
+}
