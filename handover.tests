@@ -622,6 +622,28 @@ test "workers that trade whole results agree with the plain version" (seed: u32)
   }
 }
 
+test "whatever a heap has been through, at most two pages of a fresh result are copied" (
+  seed: u32,
+) {
+  var rng = random.new(seed)
+  var sender = Worker { heap: Heap.new(1, 300) }, other = Worker { heap: Heap.new(2, 300) }
+  var receiver = Heap.new(3, 300)
+  for _ in 0..rng.below(4) {
+    for _ in 0..rng.below(30) { sender.work(edit rng) }
+    if rng.below(3) == 0 { sender.collect() }
+    if sender.pick(edit rng) is some(id) { _ = sender.send(id, edit other) }
+  }
+
+  // The sender keeps the objects just before and just after the result.
+  sender.keep(sender.allocate(edit rng, 0, rng.below(100)))
+  count = 1 + rng.below(3000)
+  result = sender.heap.make_list(count)
+  _ = sender.heap.keep(sender.heap.allocate(0, 0))
+  delivery = sender.heap.send(result, edit receiver)
+  expect delivery.bytes_copied < 2 * page_size
+  expect receiver.read_list(delivery.message) == count_to(count)
+}
+
 // Returns the pages that the receiver has after a random send, or none if the send was refused.
 // Whatever its capacity, the receiver starts with one page that's partly full.
 fn pages_after_send(seed: u32, capacity: Capacity) -> Size? {
