@@ -150,9 +150,6 @@ pub fn Heap.link(self, object: Ref, index: Int) -> Ref? {
   claim if @holds(object) and result is some(target) { @holds(target) }
 
   proof reach.whole_objects_are_closed(@space)
-  prove if @space.target(object.address, index) is some(target) {
-    reach.links_to(@space, object.address, target)
-  }
 
   @ref(try @space.link(object.address, u32(index)))
 }

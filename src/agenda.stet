@@ -54,7 +54,6 @@ pub inline fn Agenda.add(edit self, object: Address) {
   @waiting[object.page()].add(object.word())
   edit status = @statuses[object.page()]
   if status is not :queued { enqueue(object.page(), edit status, edit @queue) }
-  prove @waiting[object.page()].contains(object.word())
 }
 
 fn enqueue(number: PageNumber, edit status: Status, edit queue: Deque<PageNumber>) {
@@ -87,15 +86,6 @@ pub fn Agenda.next_page(edit self) -> PageNumber? {
   claim if result is none { @is_empty() }
 
   while @queue.first() is some(number) {
-    invariant @waiting.size == @statuses.size
-    invariant every n, status in @statuses {
-      status is :idle or any queued in @queue.items() { queued == n }
-    }
-
-    invariant every n, words in @waiting {
-      (@statuses[n] is :queued) == any word in 0..page_words { words.contains(word) }
-    }
-
     if @has_page(number) { return number }
     @statuses[number] = :idle
     _ = @queue.pop_front()

@@ -197,12 +197,8 @@ fn hand_over_pages(
   proof if move.is_valid() { starts_to_carry(relocation, move, to) }
   for done, (number, page) in take pages {
     invariant relocation.whole_pages == numbers[..done]
-    invariant every n: PageNumber { relocation.has_page(n) == numbers[..done].has(n) }
     invariant to.used == old to.used + all[..done].sum(((_, each)) => each.span())
-    invariant to.room == old to.room and to.capacity == old to.capacity
-    invariant if move.is_valid() { relocation.has_carried(move, to) }
 
-    prove all[..done + 1].sum(((_, each)) => each.span()) <= span
     relocation.hand_over(number, page, edit to, move)
   }
 }
@@ -244,15 +240,12 @@ fn copy_from_kept_pages(
   for done, number in from.occupied {
     spec copied = sizes_from(move.from, move.roots, from.occupied[..done])
 
-    invariant relocation.whole_pages == old relocation.whole_pages
-      and to.capacity == old to.capacity
     invariant every n: PageNumber {
       relocation.has_page(n)
         == ((old relocation).has_page(n)
           or (from.occupied[..done].has(n) and leaving.has_any_on(n)))
     }
 
-    invariant if move.is_valid() { relocation.has_carried(move, to) }
     invariant if move.is_valid() {
       bytes_copied == copied.sum()
         and to.used == old to.used + pages_for_all(old to.room, copied)
@@ -411,17 +404,13 @@ fn pack(
   while pages.pop() is some((number, page)) {
     spec done = all.size - pages.size
 
-    invariant 0 <= done and every i, entry in pages { identical(entry, all[all.size - 1 - i]) }
     invariant every n: PageNumber { relocation.has_page(n) == numbers[..done].has(n) }
-    invariant to.capacity == old to.capacity
-    invariant if move.is_valid() { relocation.has_carried(move, to) }
     invariant if move.is_valid() {
       to.used <= old to.used + all[..done].sum(((_, each)) => each.span())
     }
 
     spec at = all.size - pages.size - 1
     prove identical((number, page), all[at]) and numbers[at] == number
-    prove all[..at + 1].sum(((_, each)) => each.span()) <= span
     if page.span() > 1 {
       relocation.hand_over(number, page, edit to, move)
     } else {

@@ -211,7 +211,6 @@ pub inline fn change_links(edit page: [u8], object: Word, change: fn(Link) -> Li
   shape = shape_at(page, object)
   if has_few_links(page, object, shape) {
     for index in 0..few_links {
-      invariant is_rewritten(old page, page, object) and node_at(page, object).data == before.data
       invariant every i, was in before.links {
         node_at(page, object).links[i]
           == if i >= index or was == no_link { was } else { change(was) }

@@ -160,14 +160,12 @@ pub fn Marks.trace(
 
   var scan = PageScan.new(), total = 0
   while agenda.next_page() is some(first) {
-    invariant border.is_page_inside == old border.is_page_inside
     invariant if is_valid {
       @is_midway(space, roots, start, agenda, border) and total == @size(space) - start.size(space)
     }
 
     var number = first, direction = Direction.up
     while agenda.has_page(number) {
-      invariant border.is_page_inside == old border.is_page_inside
       invariant if is_valid {
         @is_midway(space, roots, start, agenda, border)
           and total == @size(space) - start.size(space)
@@ -230,7 +228,6 @@ simd fn Marks.scan_page(
       }
     }
 
-    prove if is_valid { (old agenda).contains(address_of(number, 0)) }
     size = @scan_large_object(space, address_of(number, 0), edit agenda, edit border)
     proof if is_valid {
       one_mark_adds_its_size(old self, self, space, address_of(number, 0))
@@ -243,7 +240,6 @@ simd fn Marks.scan_page(
   spec bound =
     range_list(0, page_words).map(word => reaches(space, roots, address_of(number, word)))
   proof offsets_are_addresses(space, number)
-  prove page_scan.is_closed_in_page(page, bound)
   total = scan.run(page, waiting, edit @reached[number], direction, ahead, proof_only(bound))
   spec found = scan.far_links[..scan.far_count]
   prove every object: Address {
@@ -276,10 +272,6 @@ simd fn Marks.scan_page(
 
   follow_far_links(scan.found(), number, edit agenda, edit border)
   proof if is_valid {
-    prove every word in 0..page_words {
-      if waiting.contains(word) { bound[word] }
-    }
-
     prove every object: Address {
       if @has_gained(old self, object) {
         object.page() == number and bound[object.word()] and reaches(space, roots, object)
@@ -290,14 +282,6 @@ simd fn Marks.scan_page(
       if agenda.contains(object) { reaches(space, roots, object) }
     }
 
-    prove every object: Address {
-      if (old self).contains(object) { @contains(object) }
-    }
-
-    prove every object: Address {
-      if (old agenda).contains(object) { @contains(object) or agenda.contains(object) }
-    }
-
     prove every holder: Address {
       every target: Address {
         if @has_gained(old self, holder) and links_to(space, holder, target) {
@@ -306,7 +290,6 @@ simd fn Marks.scan_page(
       }
     }
 
-    prove border.has_no_repeats()
     prove every object: Address {
       border.objects.has(object)
         == ((old border).objects.has(object)
@@ -352,13 +335,6 @@ inline fn follow_far_links(
   claim if is_new { border.has_no_repeats() }
 
   for done, link in links {
-    invariant border.is_page_inside == was.is_page_inside
-    invariant every object: Address {
-      agenda.contains(object)
-        == ((old agenda).contains(object)
-          or any i in 0..done { at_offset(page, links[i].offset) == object })
-    }
-
     invariant every object: Address {
       border.objects.has(object)
         == (was.objects.has(object) or any i in 0..done {
@@ -367,7 +343,6 @@ inline fn follow_far_links(
         })
     }
 
-    invariant if is_new { border.has_no_repeats() }
     invariant if is_new {
       every i in done..links.size {
         if border.objects.has(links[i].source(page)) {
@@ -417,13 +392,6 @@ fn Marks.scan_large_object(
   for index in 0..shape.link_count {
     spec has_crossed = any i in 0..index {
       space.target(object, i) is some(other) and was.is_crossed(object, other)
-    }
-
-    invariant border.is_page_inside == was.is_page_inside
-    invariant every other: Address {
-      agenda.contains(other)
-        == ((old agenda).contains(other)
-          or (other != object and any i in 0..index { space.target(object, i) == other }))
     }
 
     invariant border.objects

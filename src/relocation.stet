@@ -227,10 +227,6 @@ pub fn Relocation.hand_over(
       }
     }
 
-    prove every object: Address {
-      if object.page() == number { not @has_copied(object) }
-    }
-
     carries_a_page(old self, self, move, old to, to, number)
   }
 }
@@ -394,7 +390,6 @@ pub fn Relocation.mend_needed(
   if not @kept_formation() { return @mend_all(marks, edit to, move) }
   @mend_copies(edit to, move)
   for done, object in bordering {
-    invariant to.has_same_pages(old to)
     invariant if is_valid { @can_mend(move, to) }
     invariant if is_valid {
       every other: Address {
@@ -481,19 +476,14 @@ simd fn Relocation.mend_copies(self, edit to: Space, move: ProofOnly<Move>) {
   var next = 0
   for done, page in @copied_pages {
     invariant next == if done == 0 { 0 } else { @copied_pages[done - 1].end() }
-    invariant to.has_same_pages(old to)
     invariant if is_valid { @has_mended_copies(move, to, next) }
 
     for word in page.objects.words.rising() {
       invariant _rest.set == page.objects.words and next == page.objects.first() + _rest.done()
-      invariant to.has_same_pages(old to)
       invariant if is_valid { @has_mended_copies(move, to, next) }
 
       spec object = address_of(page.source, word)
-      prove page.objects.words.contains(word)
-        and page.objects.words.rank(word) == next - page.objects.first()
       prove @has_copied(object) and @position(object) == next
-      prove if is_valid { move.takes(object) }
       @mend_at(address_of(page.source, word), @copies[next], edit to, move)
       next += 1
     }
@@ -518,8 +508,6 @@ simd fn Relocation.mend_whole_pages(self, marks: Marks, edit to: Space, move: Pr
   }
 
   for done, source in @whole_pages {
-    invariant to.has_same_pages(old to)
-    invariant if is_valid { @can_mend(move, to) }
     invariant if is_valid {
       every object: Address {
         if move.takes(object) {
@@ -536,7 +524,6 @@ simd fn Relocation.mend_whole_pages(self, marks: Marks, edit to: Space, move: Pr
     objects = marks.reached(source)
     spec before = to
     for word in objects.rising() {
-      invariant _rest.set == objects and to.has_same_pages(old to)
       invariant if is_valid { @can_mend(move, to) }
       invariant if is_valid {
         every object: Address {
@@ -547,19 +534,6 @@ simd fn Relocation.mend_whole_pages(self, marks: Marks, edit to: Space, move: Pr
               } else {
                 @arrived(before, object)
               }
-          }
-        }
-      }
-
-      prove if is_valid {
-        move.takes(address_of(source, word)) and not @has_copied(address_of(source, word))
-      }
-
-      prove if is_valid {
-        every object: Address {
-          if move.takes(object) and object.page() == source {
-            objects.contains(object.word())
-              and objects.words()[objects.rank(object.word())] == object.word()
           }
         }
       }

@@ -273,12 +273,9 @@ pub fn Demand.add_objects(edit self, page: [u8], objects: WordSet) {
     invariant @pages == old @pages + pages_for_all(old @room, sizes[..done])
       and @room == room_after_all(old @room, sizes[..done])
 
-    prove objects.words()[done] == object and sizes[..done + 1][..done] == sizes[..done]
     @add_object(layout.shape_at(page, object).size())
     spec done += 1
   }
-
-  prove sizes[..done] == sizes
 }
 
 pub fn Demand.add_page(edit self, page: Page) { @pages += page.span() }

@@ -71,8 +71,6 @@ pub proof fn starts_sound(space: Space, staying: Staying) {
   require staying.is_blank()
 
   claim staying.is_sound(space)
-
-  reach.reach_is_least(space, staying.traced_from.held(), _ => false)
 }
 
 pub spec fn Staying.is_blank(self) -> Bool {
@@ -130,12 +128,6 @@ pub fn Staying.update(edit self, space: Space, variables: Variables, edit agenda
     if every root in @traced_from.held() { roots.has(root) } {
       reach.reach_is_least(space, @traced_from.held(), object => reaches(space, roots, object))
     }
-
-    prove every object: Address {
-      if @contains(object) { reaches(space, roots, object) }
-    }
-
-    prove reach.is_closed(space, object => @contains(object))
   }
 
   var border = Border.new([])
@@ -155,7 +147,6 @@ pub fn Staying.update(edit self, space: Space, variables: Variables, edit agenda
   @is_page_marked.truncate(end)
   @is_page_marked.grow_to(end, false)
   for done, number in space.occupied {
-    invariant @is_page_marked.size == end
     invariant every n in space.occupied[..done] { @has_page(n) == @marks.has_any_on(n) }
     invariant if is_valid {
       every n: PageNumber {

@@ -112,10 +112,8 @@ pub inline fn WordSet.next_not_in(self, other: WordSet, lowest: Bool) -> Word? {
   if nonempty == 0 { return none }
   index = if lowest { nonempty.trailing_zeros() } else { 7 - nonempty.leading_zeros() }
   bits = @lanes[index] & ~other.lanes[index]
-  prove bits != 0
   bit = if lowest { bits.trailing_zeros() } else { 63 - bits.leading_zeros() }
   proof end_bits(bits)
-  proof bit_of_difference(@lanes[index], other.lanes[index], bit)
   index * 64 + bit
 }
 
@@ -154,10 +152,6 @@ pub Words is Iterator {
 
     while @bits == 0 {
       invariant @set.rank(@position) == done
-      invariant @index * 64 <= @position <= @index * 64 + 64
-      invariant every bit in 0..64 {
-        has_bit(@bits, bit) == (@index * 64 + bit >= @position and @set.contains(@index * 64 + bit))
-      }
 
       proof gap_keeps_rank(@set, @position, @index * 64 + 64)
       if @index == lane_count - 1 { return none }
@@ -179,10 +173,6 @@ proof fn end_bits(bits: u64) {
   require bits != 0
 
   claim has_bit(bits, bits.trailing_zeros()) and has_bit(bits, 63 - bits.leading_zeros())
-}
-
-proof fn bit_of_difference(bits: u64, other: u64, index: Int) {
-  claim has_bit(bits & ~other, index) == (has_bit(bits, index) and not has_bit(other, index))
 }
 
 proof fn lowest_bit(bits: u64) {

@@ -40,8 +40,6 @@ proof fn unmarked_page_has_no_sizes(move: Move, marks: Marks, number: PageNumber
   require move.is_marked_on(marks, number), not marks.has_any_on(number)
 
   claim sizes_on(move.from, move.roots, number).size == 0
-
-  prove every word in 0..page_words { not marks.contains(address_of(number, word)) }
 }
 
 // The pages that the copies take only grow as more pages are copied.
@@ -65,8 +63,6 @@ proof fn next_page_adds_up(
   claim pages_for_all(room, both) <= pages_for_all(room, sizes_from(from, roots, numbers))
 
   later = sizes_from(from, roots, numbers[done + 1..])
-  prove both == earlier + sizes
-  prove sizes_from(from, roots, numbers) == both + later
   space.runs_add_up(room, earlier, sizes)
   space.runs_add_up(room, both, later)
 }
@@ -90,10 +86,6 @@ proof fn kept_pages_keep_objects(plan: Plan, from: Space) {
     }
   } by {
     space.objects_are_on_pages(plan.from)
-    if reaches(plan.from, plan.kept, object) {
-      prove plan.keeps(object.page()) and plan.from.occupied.has(object.page())
-      prove from.occupied.has(object.page())
-    }
   }
 }
 

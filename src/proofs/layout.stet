@@ -12,13 +12,6 @@ pub proof fn same_bytes_same_node(page: [u8], object: Word, other_page: [u8], ot
   }
 
   claim node_at(other_page, other) == node_at(page, object)
-
-  prove every at in 0..size - 3 {
-    number_at(other_page, other * word_size + at) == number_at(page, object * word_size + at)
-  }
-
-  prove node_at(other_page, other).links == node_at(page, object).links
-  prove node_at(other_page, other).data == node_at(page, object).data
 }
 
 pub proof fn write_spares_node(before: [u8], after: [u8], from: Int, to: Int, object: Word) {
@@ -26,8 +19,6 @@ pub proof fn write_spares_node(before: [u8], after: [u8], from: Int, to: Int, ob
   require end_of(before, object) <= from or to <= object * word_size
 
   claim node_at(after, object) == node_at(before, object)
-
-  same_bytes_same_node(before, object, after, object)
 }
 
 pub proof fn data_write_spares_links(before: [u8], after: [u8], object: Word, bytes: [u8]) {

@@ -41,17 +41,6 @@ proof fn offsets_are_addresses(space: Space, number: PageNumber) {
       has_link(page, word, offset)
         == links_to(space, address_of(number, word), at_offset(number, offset))
     }
-  } by {
-    prove space.node(address_of(number, word)) == node_at(page, word)
-    prove every link in node_at(page, word).links {
-      if link != no_link {
-        link.target(address_of(number, word)) == at_offset(number, link.offset(word))
-      }
-    } by {
-      if link != no_link {
-        layout.offset_agrees_with_target(link, address_of(number, word))
-      }
-    }
   }
 
   claim every holder: Address {

@@ -13,7 +13,6 @@ proof fn copies_take_no_more(from: Space, roots: [Address], numbers: [PageNumber
   if numbers.last() is some(last) {
     earlier = numbers[..numbers.size - 1]
     copies_take_no_more(from, roots, earlier, room)
-    prove sizes == sizes_from(from, roots, earlier) + sizes_on(from, roots, last)
     space.runs_add_up(room, sizes_from(from, roots, earlier), sizes_on(from, roots, last))
     one_page_takes_no_more(
       from,
@@ -55,7 +54,6 @@ proof fn distinct_items_sum_to_less(items: [Int], indexes: [PageNumber]) {
     earlier = indexes[..indexes.size - 1]
     rest = items.with_item_at(last, 0)
     distinct_items_sum_to_less(rest, earlier)
-    sum_same(earlier, index => items.get(index) else 0, index => rest.get(index) else 0)
   }
 }
 
@@ -64,7 +62,6 @@ proof fn spans_are_within_use(space: Space) {
 
   spans = space.pages.map(page => Int(page.span()))
   distinct_items_sum_to_less(spans, space.occupied)
-  sum_same(space.occupied, number => span_of(space, number), number => spans.get(number) else 0)
 }
 
 proof fn fates_are_apart(plan: Plan, numbers: [PageNumber]) {

@@ -2,7 +2,7 @@
 
 part of space
 
-// The page's objects are in order, and `size` zero bytes after them are set aside for another.
+// After the last of a page's objects, `size` zero bytes are set aside for another.
 spec fn Space.has_reserved(self, object: Address, size: Int) -> Bool {
   page = @pages.get(object.page()) else return false
   start = object.word() * 8
@@ -47,7 +47,7 @@ proof fn filling_is_local(before: Space, after: Space, object: Address, size: In
   prove now.is_laid_out()
 }
 
-// Whether `after` has no change but to the links and data of this object, byte for byte.
+// Byte for byte, nothing has changed but this object's links and data.
 pub spec fn Space.has_rewritten(self, before: Space, object: Address) -> Bool {
   @differs_only_on(before, object.page())
     and identical(@pages[object.page()].objects, before.pages[object.page()].objects)
@@ -80,7 +80,6 @@ pub proof fn rewriting_is_local(before: Space, after: Space, object: Address) {
     )
   }
 
-  prove end_of(now.bytes, object.word()) == end_of(was.bytes, object.word())
   prove now.is_laid_out()
 }
 
@@ -93,10 +92,6 @@ pub proof fn link_reads_back(space: Space, holder: Address, target: Address) {
 
   claim layout.link_to(target, holder).target(holder) == target
 
-  prove space.pages[holder.page()].is_laid_out()
-  prove holder.word() < page_words - 1
-  prove u32(target) != u32(holder) +% 1
-
   layout.link_reads_back(target, holder)
 }
 
@@ -105,8 +100,6 @@ pub proof fn objects_are_on_pages(space: Space) {
 
   claim every object: Address {
     if space.has(object) { space.occupied.has(object.page()) }
-  } by {
-    prove if space.has(object) { space.pages[object.page()].is_laid_out() }
   }
 }
 
@@ -117,10 +110,7 @@ pub proof fn runs_add_up(room: Int, first: [Int], second: [Int]) {
     == pages_for_all(room, first) + pages_for_all(between, second)
   claim room_after_all(room, first + second) == room_after_all(between, second)
 
-  if second.size > 0 {
-    runs_add_up(room, first, second[..second.size - 1])
-    prove (first + second)[..first.size + second.size - 1] == first + second[..second.size - 1]
-  }
+  if second.size > 0 { runs_add_up(room, first, second[..second.size - 1]) }
 }
 
 // However much room there is, a page's objects take no more new pages than it counts for.
@@ -135,12 +125,6 @@ pub proof fn objects_take_no_more(page: Page, words: [Int], room: Int) {
   if page.bytes.size == page_size {
     sizes_end_by(page, words)
     small_run_takes_one(room, sizes)
-  } else if words.size > 0 {
-    prove words[0] == 0 and words.size == 1 by {
-      prove if words.size > 1 { words[0] < words[1] }
-    }
-
-    prove sizes[..0].size == 0 and sizes[0] <= page.bytes.size
   }
 }
 
