@@ -35,6 +35,7 @@ pub unique type Heap {
   variables: Variables = Variables.new(),
   collector: Collector = Collector.new(),
 }
+  claim every method except [data] { @id == old @id and @space.capacity == old @space.capacity }
 
 // Refers to an object, until its heap next sends or collects. To hold an object for longer, `keep`
 // it. Two current Refs are equal if they refer to the same object.
@@ -95,7 +96,11 @@ pub fn Heap.new(id: u32, capacity: Capacity) -> Heap {
 
 pub fn Heap.pages_used(self) -> Size { @space.used }
 
-pub fn Heap.pages_free(self) -> Size { @space.free() }
+pub fn Heap.pages_free(self) -> Size {
+  claim @pages_used() + result == @space.capacity
+
+  @space.free()
+}
 
 // Whether the Ref is this heap's, and hasn't expired. Every other method panics if it's not so.
 pub fn Heap.has(self, object: Ref) -> Bool { object.heap == @id and object.epoch == @epoch }
@@ -150,7 +155,6 @@ pub fn Heap.link(self, object: Ref, index: Int) -> Ref? {
   claim if @holds(object) and result is some(target) { @holds(target) }
 
   proof reach.whole_objects_are_closed(@space)
-
   @ref(try @space.link(object.address, u32(index)))
 }
 
@@ -238,7 +242,7 @@ pub fn Heap.collect(edit self) {
   spec before = old self
   spec kept = before.variables.held()
 
-  claim @id == before.id and @epoch > before.epoch and @space.capacity == before.space.capacity
+  claim @epoch > before.epoch
   claim if before.is_sound() { @is_sound() and @pages_used() <= before.pages_used() }
   claim if before.is_sound() {
     any relocation: Relocation { @has_moved(before, relocation) }
@@ -346,7 +350,6 @@ pub fn Heap.send(edit self, message: Ref, edit receiver: Heap) -> Delivery fails
     result.bytes_copied + result.bytes_handed_over == plan.message_size()
   }
 
-  claim @id == before.id and @space.capacity == before.space.capacity
   claim if succeeds { @epoch > before.epoch }
   claim identical(receiver, Heap { ..old receiver, space: receiver.space })
     and receiver.space.capacity == old receiver.space.capacity

@@ -312,6 +312,7 @@ test "a message's pages stay as far apart as they were, so its links needn't be 
   head = sender.make_list(2 * 256, tail)
   before = sender.stored_links(head)
   expect receiver.stored_links(sender.send(head, edit receiver).message) == before
+  expect sender.collector.relocation.kept_formation()
 }
 
 // The links of a list's cells, in the form that they have in memory.

@@ -354,7 +354,7 @@ pub inline fn Relocation.new_address(self, object: Address) -> Address {
 // Whether every page that went whole had its number changed by the same amount. The links among
 // those pages are then still right.
 pub fn Relocation.kept_formation(self) -> Bool {
-  claim if result { @is_in_formation() }
+  claim result == @is_in_formation()
 
   @whole_pages.all(source => @shift(source) == @shift(@whole_pages[0]))
 }
@@ -386,6 +386,7 @@ pub fn Relocation.mend_needed(
 
   claim to.has_same_pages(old to)
   claim if is_valid { @has_finished(move, to) }
+  claim if @is_in_formation() { Relocation.mend_whole_pages never called }
 
   if not @kept_formation() { return @mend_all(marks, edit to, move) }
   @mend_copies(edit to, move)
