@@ -80,15 +80,28 @@ bench/load.stet has four workers send 48 million objects, or 2.2 GB, to a coordi
 bench/unusual.stet times tiny messages, scattered ones, and kept data that changes before every send.
 
 ## What's proved, and what's tested
-**Proved:**
-- A send that's refused leaves the receiver exactly as it was, and the sender's objects, pages and variables too. It may update the sender's marks, and that later sends aren't affected is only tested. An allocation that's refused changes nothing.
-- A link's encoding reads back as the address that it was made from, unless that's the second word of the link's own object, where no object starts. It stays the same when the pages at both its ends are renumbered by the same amount.
+**Proved,** of the code that runs, for any sequence of calls. The claims are in handover.stet, and src/reach.stet and src/plan.stet define their terms without any marks.
+- A message arrives with its exact contents, sharing and cycles, in objects that are new to the receiver. What the receiver had is unchanged.
+- Every link that you can follow from a current Ref or a variable leads to an object in that same heap.
+- What your variables reach is unchanged after a send, and has the same contents, sharing and cycles after a collection. A send leaves you just the pages that they reach something on. That covers the marks that are kept between sends.
+- A send is refused just if the receiver has fewer free pages than it needs, and otherwise takes exactly that many. It never needs more than the sender has in use.
+- A refused send leaves the receiver exactly as it was, and the sender's objects, pages, variables and Refs too. It may update the sender's marks, and all of this still holds for later sends.
+- `bytes_copied` is exactly the size of the message's objects on the pages that you keep. Its other pages go whole, and the two counts add up to its size.
+- A heap never holds more pages than its capacity, and its page numbers always fit in an address. A send or a collection has room for each of its steps, and a collection never leaves more pages in use than it found.
+- An allocation is refused just if the object doesn't fit, and then changes nothing. It never panics, and a new object is empty.
+- A link or data reads back as it was written. Writing one, or allocating, changes no other object.
 
-**Checked on every call:** a heap's count of pages never passes its capacity, and the misuses above panic. The compiler also ensures that a page is never duplicated, so it has one owner.
+**Where the proofs stop:**
+- They take it that no Ref is used with another heap that has the same id. Nothing catches that, and it can corrupt the heap.
+- They're about calls that return. Apart from allocating, no call is proved to end, or to pass all of its run-time checks, such as those on indexes. Running out of the machine's memory isn't covered.
+- `data` lends its bytes, and so can't have claims. Those are on functions in src/proofs/heap.stet that read them all and overwrite them all through it.
 
-**Only tested:** all the rest, including the tracing, the keeping of marks between sends, and the moving. Random runs of several workers are compared with a plain deep copy (tests/model.tests) and a plain way of filling pages (tests/paging.tests), to check that:
-- a message keeps its contents, sharing and cycles, and neither heap's links lead to the other's objects;
-- what the variables reach survives a send or a collection, and a page changes owner only if they reach nothing on it;
-- the counts of bytes and pages are exact, and a send is refused only if it doesn't fit.
+**Checked on every call:** the misuses above panic, and a test tries each one with each call. The compiler also ensures that a page is never duplicated, so it has one owner.
 
-test/large.stet sends messages of two million objects.
+**Only tested:**
+- Sends and collections finish without a panic. Random runs of several workers are compared with a plain deep copy (tests/model.tests) and a plain way of filling pages (tests/paging.tests), and test/large.stet sends messages of two million objects.
+- A collection frees what no variable reaches, and packs the rest.
+- At most two pages of a fresh result are copied.
+- The savings: the kept data isn't traced again until it has to be, and a message's pages are lined up so that the links among them aren't rewritten.
+
+Times and memory are only measured.
