@@ -128,4 +128,13 @@ proof fn sizes_agree(marks: Marks, space: Space, page: PageNumber, objects: Word
   }
 
   claim marks.size_on(space, page) == page_scan.size_of(space.pages[page].bytes, objects)
+
+  // Without these steps the search only just succeeds here, and can fail in an importer's project.
+  bytes = space.pages[page].bytes
+  prove every word in 0..page_words { space.node(address_of(page, word)) == node_at(bytes, word) }
+  sum_same(
+    range_list(0, page_words),
+    word => marks.size_at(space, address_of(page, Word(word))),
+    word => if objects.contains(word) { node_at(bytes, word).size() } else { 0 },
+  )
 }
