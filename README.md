@@ -104,4 +104,4 @@ bench/unusual.stet times tiny messages, scattered ones, and kept data that chang
 - At most two pages of a fresh result are copied.
 - The savings: the kept data isn't traced again until it has to be, and a message's pages are lined up so that the links among them aren't rewritten.
 
-Times and memory are only measured.
+Times and memory are only measured. A program that imports the package proves some of these claims again, which adds about half a minute to its first `stet prove`.
