@@ -1,34 +1,102 @@
-// Checks that a heap isn't slowed by what it used to hold, by timing it beside a new one.
+// Checks that no call is slowed by what a heap used to hold. For each way of having been large, it
+// times each kind of work beside a heap that never was.
 
-import ../handover { Heap, Variable }
+import ../bench/shapes { Shape }
+import ../handover { Heap, Ref, page_size }
 
 const capacity = 1 << 19
 
 // The two heaps should take the same time, so this only has to allow for noise.
 const allowed_ratio = 3
 
-fn time_sends(edit heap: Heap) -> Duration {
+type Past = variables | traced_variables | pages | kept_data | received_data
+
+// Makes the heap large, and then small again, so that it holds just one object in one variable.
+fn Past.live_through(self, edit heap: Heap) {
+  var peer = Heap.new(0, capacity)
+  match self {
+    :variables | :traced_variables => {
+      variables = List.filled_by(200_000, _ => heap.keep(heap.allocate(0, 8)))
+      if self is :traced_variables { _ = heap.send(heap.allocate(0, 8), edit peer) }
+      keep_one(edit heap)
+      for variable in take variables { heap.release(variable) }
+      heap.collect()
+    }
+    :pages => {
+      keep_one(edit heap)
+      for _ in 0..1 << 18 { _ = whole_page(edit heap) }
+
+      // The last page goes by itself, so that its number is the next to be used.
+      last = heap.keep(whole_page(edit heap))
+      _ = heap.send(heap.get(last), edit peer)
+      _ = heap.send(heap.release(last), edit peer)
+    }
+    :kept_data => {
+      keep_one(edit heap)
+      tree = heap.keep(Shape.tree.build(edit heap, 1_000_000))
+      _ = heap.send(heap.get(tree), edit peer)
+      _ = heap.send(heap.release(tree), edit peer)
+    }
+    :received_data => {
+      keep_one(edit heap)
+      delivery = peer.send(Shape.list.build(edit peer, 1_000_000), edit heap)
+      _ = heap.send(delivery.message, edit peer)
+    }
+  }
+}
+
+fn whole_page(edit heap: Heap) -> Ref { heap.allocate(0, page_size - 8) }
+
+fn keep_one(edit heap: Heap) { _ = heap.keep(whole_page(edit heap)) }
+
+// Collecting comes last, since it would hide some of a heap's past from the others.
+type Work = send | send_and_release | refused_send | receive | collect
+
+fn Work.run(self, edit heap: Heap, edit peer: Heap) {
+  match self {
+    :send => _ = heap.send(heap.allocate(0, 8), edit peer)
+    :send_and_release => {
+      variable = heap.keep(heap.allocate(0, 8))
+      _ = heap.send(heap.get(variable), edit peer)
+      _ = heap.send(heap.release(variable), edit peer)
+    }
+    :refused_send => {
+      var full = Heap.new(3, 0)
+      message = heap.allocate(0, 8)
+      _ = heap.send(message, edit full) catch _ { heap.send(message, edit peer) }
+    }
+    :receive => _ = heap.send(peer.send(peer.allocate(0, 8), edit heap).message, edit peer)
+    :collect => heap.collect()
+  }
+}
+
+fn Work.time(self, edit heap: Heap) -> Duration {
   var peer = Heap.new(0, capacity)
   start = Clock.monotonic()
-  for _ in 0..100 { _ = heap.send(heap.allocate(0, 8), edit peer) }
+  for _ in 0..20 { @run(edit heap, edit peer) }
   Clock.monotonic() - start
 }
 
 fn main() -> u8 {
-  var fresh = Heap.new(1, capacity), veteran = Heap.new(2, capacity)
-  var variables = List<Variable>()
-  for _ in 0..200_000 { variables.push(veteran.keep(veteran.allocate(0, 8))) }
-  for variable in take variables { veteran.release(variable) }
-  veteran.collect()
+  var is_slowed = false
+  for past in Past.all {
+    var fresh = Heap.new(1, capacity), veteran = Heap.new(2, capacity)
+    keep_one(edit fresh)
+    past.live_through(edit veteran)
+    for work in Work.all {
+      // The best of many short turns is much the same however busy the machine is.
+      var expected = 1h, actual = 1h
+      for _ in 0..200 {
+        expected = min(expected, work.time(edit fresh))
+        actual = min(actual, work.time(edit veteran))
+      }
 
-  // The best of many short turns is much the same however busy the machine is.
-  var expected = 1h, actual = 1h
-  for _ in 0..50 {
-    expected = min(expected, time_sends(edit fresh))
-    actual = min(actual, time_sends(edit veteran))
+      if actual > expected * allowed_ratio {
+        Log.line("after {past.name}, {work.name} takes {actual} and not {expected}")
+        is_slowed = true
+      }
+    }
   }
 
-  if actual <= expected * allowed_ratio { return 0 }
-  Log.line("after releasing its variables, a heap's sends take {actual} and not {expected}")
-  1
+  u8(is_slowed)
 }
