@@ -295,6 +295,11 @@ test "the kept data isn't traced again until one of its links is written" {
     :data => sender.data(sender.get(kept)).fill(1)
     :new_variable => _ = sender.keep(sender.allocate(0, 0))
     :passing_variable => sender.release(sender.keep(message))
+    :overlapping_variables => {
+      older = sender.keep(message)
+      _ = sender.keep(sender.allocate(0, 0))
+      sender.release(older)
+    }
     :received_message => _ = receiver.send(receiver.make_list(1), edit sender)
     :kept_link => sender.set_link(sender.get(kept), 0, message)
   }
@@ -303,7 +308,14 @@ test "the kept data isn't traced again until one of its links is written" {
   expect is_traced == (change is :kept_link)
 }
 
-type Change = nothing | data | new_variable | passing_variable | received_message | kept_link
+type Change =
+  | nothing
+  | data
+  | new_variable
+  | passing_variable
+  | overlapping_variables
+  | received_message
+  | kept_link
 
 test "a message's pages stay as far apart as they were, so its links needn't be rewritten" {
   var sender = Heap.new(1, 8), receiver = Heap.new(2, 8)

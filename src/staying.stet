@@ -11,8 +11,8 @@ import ./variables { Variables }
 
 pub type Staying {
   marks: Marks = Marks.new(),
-  // The variables as they were when the marks were last brought up to date.
-  traced_from: Variables = Variables.new(),
+  // What the variables held when the marks were last brought up to date.
+  traced_from: List<Address> = [],
   // Whether each page has a marked object. This ends at the last one that does, which rules out
   // most new objects at a glance.
   is_page_marked: List<Bool> = [],
@@ -33,7 +33,7 @@ pub spec fn Staying.is_sound(self, space: Space) -> Bool {
     and (every object: Address {
       if @contains(object) { space.has(object) }
     })
-    and (@is_stale or @is_exact(space, @traced_from.held()))
+    and (@is_stale or @is_exact(space, @traced_from))
 }
 
 pub spec fn Staying.contains(self, object: Address) -> Bool { @marks.contains(object) }
@@ -62,9 +62,7 @@ pub proof fn stays_sound(staying: Staying, before: Space, after: Space) {
 
   claim staying.is_sound(after)
 
-  if not staying.is_stale {
-    reach.reach_is_local(before, after, staying.traced_from.held())
-  }
+  if not staying.is_stale { reach.reach_is_local(before, after, staying.traced_from) }
 }
 
 pub proof fn starts_sound(space: Space, staying: Staying) {
@@ -75,7 +73,7 @@ pub proof fn starts_sound(space: Space, staying: Staying) {
 
 pub spec fn Staying.is_blank(self) -> Bool {
   @is_page_marked.size == 0
-    and @traced_from.held().size == 0
+    and @traced_from.size == 0
     and every object: Address { not @contains(object) }
 }
 
@@ -120,19 +118,20 @@ pub fn Staying.update(edit self, space: Space, variables: Variables, edit agenda
   }
 
   proof if is_valid { objects_are_on_pages(space) }
-  if not @is_stale and variables == @traced_from { return }
-  if @is_stale or not variables.extends(@traced_from) { @marks.clear(space) }
+  held = variables.roots()
+  if not @is_stale and held == @traced_from { return }
+  if @is_stale or held.first_items(@traced_from.size) != @traced_from { @marks.clear(space) }
   proof if is_valid {
     reach.reach_is_closed(space, roots)
-    reach.reach_is_closed(space, @traced_from.held())
-    if every root in @traced_from.held() { roots.has(root) } {
-      reach.reach_is_least(space, @traced_from.held(), object => reaches(space, roots, object))
+    reach.reach_is_closed(space, @traced_from)
+    if every root in @traced_from { roots.has(root) } {
+      reach.reach_is_least(space, @traced_from, object => reaches(space, roots, object))
     }
   }
 
   var border = Border.new([])
-  _ = @marks.trace(space, variables.roots(), edit agenda, edit border)
-  @traced_from = variables
+  _ = @marks.trace(space, held, edit agenda, edit border)
+  @traced_from = held
   @is_stale = false
 
   var end = 0

@@ -2,17 +2,23 @@
 
 import ./layout { Address }
 
-pub type Variables { slots: List<Address?> = [], vacant: List<Size> = [] }
+// A variable is known by its slot, which never changes. The objects are packed together, so that a
+// released variable takes no time in a send or a collection. An IdMap would do, but in a
+// development build each change to one checks all of its ids.
+pub type Variables {
+  objects: List<Address> = [],
+  // The slot of each object, and then the vacant slots.
+  slots: List<Size> = [],
+  // Where each slot is in `slots`.
+  positions: List<Size> = [],
+}
+  claim @objects.size <= @slots.size == @positions.size
   // No two variables can be given the same slot.
-  claim every slot in @vacant { slot < @slots.size and @slots[slot] is none }
-  claim every j in 0..@vacant.size {
-    every i in 0..j { @vacant[i] != @vacant[j] }
-  }
+  claim every position, slot in @slots { @positions.get(slot) == position }
+  claim every slot, position in @positions { @slots.get(position) == slot }
 
 // The object in a slot, if that's in use.
-pub spec fn Variables.at(self, slot: Int) -> Address? {
-  if 0 <= slot < @slots.size { @slots[slot] } else { none }
-}
+pub spec fn Variables.at(self, slot: Int) -> Address? { @objects.get(try @positions.get(slot)) }
 
 // The objects that the variables hold.
 pub spec fn Variables.held(self) -> [Address] {
@@ -26,7 +32,7 @@ pub spec fn Variables.held(self) -> [Address] {
     if @at(slot) is some(object) { result.has(object) }
   }
 
-  @slots.filter_map(object => object)
+  @objects
 }
 
 pub fn Variables.new() -> Variables {
@@ -42,17 +48,19 @@ pub fn Variables.add(edit self, object: Address) -> Size {
     @at(slot) == if slot == result { object } else { (old self).at(slot) }
   }
 
-  slot = @vacant.pop() else {
-    @slots.push(none)
-    Size(@slots.size - 1)
+  position = @objects.size
+  if position == @slots.size {
+    @slots.push(position)
+    @positions.push(position)
   }
 
-  @slots[slot] = object
-  slot
+  @objects.push(object)
+  @slots[position]
 }
 
 pub fn Variables.get(self, slot: Size) -> edit Address {
-  edit object = @slots[slot] else panic("a Variable can't be used once it's released")
+  edit object =
+    @objects.get(@positions[slot]) else panic("a Variable can't be used once it's released")
   object
 }
 
@@ -62,27 +70,17 @@ pub fn Variables.remove(edit self, slot: Size) {
     @at(other) == if other == slot { none } else { (old self).at(other) }
   }
 
-  @slots[slot] = none
-  @vacant.push(slot)
+  position = @positions[slot]
+  _ = @objects.swap_remove(position)
+  @positions.swap(slot, @slots[@objects.size])
+  @slots.swap(position, @objects.size)
 }
 
-pub fn Variables.roots(self) -> List<Address> {
+// A new variable's object goes at the end, and releasing a variable moves none of those before it.
+pub fn Variables.roots(self) -> [Address] {
   claim result == @held()
 
-  @slots.filter_map(object => object)
-}
-
-// Whether every variable in `earlier` is still here, and holds the same object.
-pub fn Variables.extends(self, earlier: Variables) -> Bool {
-  claim if result {
-    every object in earlier.held() { @held().has(object) }
-  }
-
-  for slot, object in earlier.slots {
-    if object is not none and object != @slots[slot] { return false }
-  }
-
-  true
+  @objects
 }
 
 // Updates every variable after its object has moved.
@@ -91,5 +89,5 @@ pub fn Variables.forward(edit self, new_address: fn(Address) -> Address) {
     @at(slot) == if (old self).at(slot) is some(object) { new_address(object) } else { none }
   }
 
-  for edit slot in @slots { slot = slot.map(object => new_address(object)) }
+  for edit object in @objects { object = new_address(object) }
 }
