@@ -13,8 +13,8 @@ pub type Staying {
   marks: Marks = Marks.new(),
   // What the variables held when the marks were last brought up to date.
   traced_from: List<Address> = [],
-  // Whether each page has a marked object. This ends at the last one that does, which rules out
-  // most new objects at a glance.
+  // Whether each page has a marked object. This ends at the last one that ever has, which rules out
+  // most new objects at a glance. If it shrank, a later send could have to fill it all in again.
   is_page_marked: List<Bool> = [],
   is_stale: Bool = false,
 }
@@ -143,7 +143,6 @@ pub fn Staying.update(edit self, space: Space, variables: Variables, edit agenda
     if @marks.is_reached(number) { end = max(end, number + 1) }
   }
 
-  @is_page_marked.truncate(end)
   @is_page_marked.grow_to(end, false)
   for done, number in space.occupied {
     invariant every n in space.occupied[..done] { @has_page(n) == @marks.has_any_on(n) }
@@ -153,6 +152,6 @@ pub fn Staying.update(edit self, space: Space, variables: Variables, edit agenda
       }
     }
 
-    if number < end { @is_page_marked[number] = @marks.is_reached(number) }
+    if number < @is_page_marked.size { @is_page_marked[number] = @marks.is_reached(number) }
   }
 }
