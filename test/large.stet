@@ -48,10 +48,29 @@ fn round_trip(name: Str, build: fn(edit Heap) -> Ref fails handover.NoRoom) {
   check(fingerprint(receiver, kept, count) == expected, "{name}: it survives a collection")
 }
 
+// A send's counts would be the same if it copied the pages that it hands over, so this goes by
+// time.
+fn hand_over_without_copying() {
+  var sender = Heap.new(1, capacity), receiver = Heap.new(2, capacity)
+  var message = sender.allocate(0, 64 << 20), handing_over = 1h
+  for _ in 0..10 {
+    start = Clock.monotonic()
+    there = sender.send(message, edit receiver)
+    message = receiver.send(there.message, edit sender).message
+    handing_over = min(handing_over, Clock.monotonic() - start)
+  }
+
+  _ = sender.keep(message)
+  start = Clock.monotonic()
+  _ = sender.send(message, edit receiver)
+  check(handing_over * 100 < Clock.monotonic() - start, "handing over is far faster than copying")
+}
+
 fn main() {
   for shape in Shape.all {
     round_trip(shape.name, heap => shape.build(edit heap, count))
   }
 
   round_trip("array", build_array)
+  hand_over_without_copying()
 }
