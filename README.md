@@ -32,7 +32,7 @@ demo/main.stet has workers that run in parallel. Build it with `stet build demo/
 ## Using it
 | Call | What it does |
 |-|-|
-| `Heap.new(id, capacity)` | Makes a heap that may hold `capacity` pages of 4,096 bytes. Give each heap a different id. |
+| `Heap.new(id, capacity)` | Makes a heap that may hold `capacity` pages of 4,096 bytes. Give each heap an id that no other has had, even one that it replaces. |
 | `allocate(links, bytes)` | Makes an object with empty links and zeroed data, and returns a `Ref` to it. |
 | `link(object, i)`, `set_link(object, i, target)`, `link_count(object)` | Read and write its links. |
 | `data(object)` | Returns its bytes, which you can change in place. |
@@ -44,7 +44,8 @@ demo/main.stet has workers that run in parallel. Build it with `stet build demo/
 
 - **Only variables keep objects.** All of a heap's Refs expire when it sends or collects, so `keep` what you'll need afterward, including a message that you've received. Receiving and allocating expire nothing.
 - **Release a result before you send it.** Whatever a variable still reaches is copied.
-- **A heap never collects by itself.** `allocate` and `send` fail with `NoRoom { pages_needed, pages_free }`, and change nothing. Collect the full heap and try again. Room is counted in pages, so even a tiny message can take a whole one until the receiver collects.
+- **A heap never collects by itself.** `allocate` and `send` fail with `NoRoom { pages_needed, pages_free }`, and change nothing. Collect the full heap and try again. Room is counted in pages, so even a tiny message can take a whole one until the receiver collects. If an empty receiver refuses a message that's scattered among garbage, `keep` the message and collect the sender, which packs it.
+- **Send a batch of results as one message.** Each release has the next send trace all that's still kept, so releasing and sending them one by one takes quadratic time: about 12 s for 20,000 small results.
 - **Misuse panics:** an expired Ref, another heap's Ref or variable, a link index that's out of range, or a send between heaps with the same id. Heaps are told apart only by their ids.
 - **Heaps share nothing,** so workers can use theirs in parallel. A send needs both heaps for as long as it runs.
 
@@ -60,14 +61,14 @@ It marks what the sender's variables reach in one color, and what the message re
 | something | nothing | stays |
 | nothing | nothing | is freed |
 
-A result that was built in one go shares only its first and last pages with other data, so at most two pages of it are copied, along with any older objects that it links to.
+A result that was built in one go shares only its first and last pages with other data, so at most two pages of it are copied, along with any older objects that it links to. But an object that you make along the way and keep, such as a cache entry, holds back its whole page. With one on every page, the whole result is copied.
 
 A link is stored as a distance, and the receiver gives a message's pages numbers that are as far apart as the sender's were. So the only links that have to be rewritten are those to and from copied objects. If the pages are too far apart for that, every object's links are rewritten.
 
 ## Time and memory
-A send traces the message, and looks at the marks of each page that the sender holds. What the variables reach is traced at the first send, and its marks are then kept. They're made again after a collection, after `set_link` on one of those objects, or after a variable that was there at the last send is released or changed. Changing an object's data doesn't affect them.
+A send traces the message, and looks at each of the sender's variables, and at the marks of each page that it holds. What the variables reach is traced at the first send, and its marks are then kept. They're made again after a collection, after `set_link` on one of those objects, or after a variable that was there at the last send is released or changed. Changing an object's data doesn't affect them.
 
-A sender's marks take about 5% of the most that it has held, outside its capacity, or up to twice that if it receives messages too. A collection needs about 4% while it runs, and a call takes 4 more bytes for each object that it copies. A heap that has allocated also holds the memory for its next page.
+A sender's marks take about 5% of the most that it has held, outside its capacity, or up to twice that if it receives messages too. A collection needs about 4% while it runs, and a call takes 4 more bytes for each object that it copies. A heap that has allocated also holds the memory for its next page. Variables take about 24 bytes each, for the most that it has had at once.
 
 bench/load.stet has four workers send 48 million objects, or 2.2 GB, to a coordinator. On one virtual machine it takes 2.1 s and 335 MiB. Of that, 0.3 s is sending, 0.15 s is collecting, and the rest is building and reading the results. bench/main.stet times messages of 10 million objects:
 
@@ -86,22 +87,24 @@ bench/unusual.stet times tiny messages, scattered ones, and kept data that chang
 - What your variables reach is unchanged after a send, and has the same contents, sharing and cycles after a collection. A send leaves you just the pages that they reach something on. That covers the marks that are kept between sends.
 - A send is refused just if the receiver has fewer free pages than it needs, and otherwise takes exactly that many. It never needs more than the sender has in use.
 - A refused send leaves the receiver exactly as it was, and the sender's objects, pages, variables and Refs too. It may update the sender's marks, and all of this still holds for later sends.
-- `bytes_copied` is exactly the size of the message's objects on the pages that you keep. Its other pages go whole, and the two counts add up to its size.
+- `bytes_copied` is exactly the size of the message's objects on the pages that you keep. The receiver gets its other pages, and the two counts add up to its size.
 - A heap never holds more pages than its capacity, and its page numbers always fit in an address. A send or a collection has room for each of its steps, and a collection never leaves more pages in use than it found.
 - An allocation is refused just if the object doesn't fit, and then changes nothing. It never panics, and a new object is empty.
 - A link or data reads back as it was written. Writing one, or allocating, changes no other object.
 
 **Where the proofs stop:**
-- They take it that no Ref is used with another heap that has the same id. Nothing catches that, and it can corrupt the heap.
+- They take it that no Ref or variable is used with another heap that has the same id. Nothing catches that, and it can read, overwrite or free the wrong object.
 - They're about calls that return. Apart from allocating, no call is proved to end, or to pass all of its run-time checks, such as those on indexes. Running out of the machine's memory isn't covered.
 - `data` lends its bytes, and so can't have claims. Those are on functions in src/proofs/heap.stet that read them all and overwrite them all through it.
 
-**Checked on every call:** the misuses above panic, and a test tries each one with each call. The compiler also ensures that a page is never duplicated, so it has one owner.
+**Checked on every call:** the misuses above panic, and a test tries each one with each call. The compiler also ensures that a page has one owner.
 
 **Only tested:**
 - Sends and collections finish without a panic. Random runs of several workers are compared with a plain deep copy (tests/model.tests) and a plain way of filling pages (tests/paging.tests), and test/large.stet sends messages of two million objects.
 - A collection frees what no variable reaches, and packs the rest.
-- At most two pages of a fresh result are copied.
+- At most two pages of a result that was built in one go are copied.
+- Handing a page over doesn't copy its bytes (test/large.stet).
+- Sends and collections aren't slowed by the variables or pages that a heap used to have (test/history.stet).
 - The savings: the kept data isn't traced again until it has to be, and a message's pages are lined up so that the links among them aren't rewritten.
 
-Times and memory are only measured. A program that imports the package proves some of these claims again, which adds about half a minute to its first `stet prove`.
+Other times, and memory, are only measured. A program that imports the package proves some of these claims again, which adds about half a minute to its first `stet prove`.

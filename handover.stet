@@ -83,8 +83,9 @@ spec fn Heap.has_assigned(self, before: Heap, slot: Size, object: Address?) -> B
   }
 }
 
-// Makes an empty heap, which takes memory only as it fills. Give each heap a different id, such as
-// its worker's number. That's how a Ref that's used with the wrong heap is caught.
+// Makes an empty heap, which takes memory only as it fills. Give each heap an id that no other has
+// had, even one that it replaces. That's how a Ref or a Variable that's used with the wrong heap is
+// caught.
 pub fn Heap.new(id: u32, capacity: Capacity) -> Heap {
   claim result.is_sound() and result.id == id
   claim result.pages_used() == 0 and result.pages_free() == capacity
