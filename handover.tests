@@ -2,7 +2,7 @@ import random { Rng }
 import sim
 import tasks
 import ./tests/model { Graph }
-import ./tests/paging { Paging }
+import ./tests/paging { Counts, Paging }
 
 test "an object starts empty, and keeps the links and data that it's given" {
   var heap = Heap.new(1, 8)
@@ -549,10 +549,15 @@ fn Worker.pages_under(self, ids: Set<Int>) -> Map<Int, Int> {
   spans
 }
 
-fn Worker.pages_needed(self, kept: Set<Int>, sent: Set<Int>, receiver: Paging) -> Int {
-  var from = copy @paging, to = copy receiver
-  from.send(@graph, kept, Map.of(sent.keys(), id => (id, id)), edit to)
-  to.used() - receiver.used()
+type Option { way: paging.Way, pages_needed: Int, counts: Counts }
+
+// What each way that's tried would do in the plain version, in order.
+fn Worker.options(self, kept: Set<Int>, sent: Set<Int>, receiver: Paging) -> List<Option> {
+  paging.Way.all.map(way => {
+    var from = copy @paging, to = copy receiver
+    counts = from.send(way, @graph, kept, Map.of(sent.keys(), id => (id, id)), edit to)
+    Option { way, pages_needed: to.used() - receiver.used(), counts }
+  })
 }
 
 // Sends a message, and expects all that the spec says of a send. Returns none if it's refused.
@@ -560,33 +565,29 @@ fn Worker.send(edit self, message: Int, edit receiver: Worker) -> Delivery? {
   kept = @graph.reachable(@roots)
   sent = @graph.reachable([message])
   kept_pages = @pages_under(kept)
-  var whole_pages = 0, mixed_pages = 0, copied = 0, handed_over = 0
-  for page, span in @pages_under(sent) {
-    if kept_pages.has(page) { mixed_pages += span } else { whole_pages += span }
-  }
-
-  for id in sent {
-    size = @graph.nodes[id].size()
-    if kept_pages.has(@known[id].address.page()) { copied += size } else { handed_over += size }
-  }
+  message_pages = @pages_under(sent).values().sum()
+  options = @options(kept, sent, receiver.paging)
 
   used_before = @heap.pages_used()
   free_before = receiver.heap.pages_free()
   delivery = @heap.send(@known[message], edit receiver.heap) catch refusal {
-    expect free_before == refusal.pages_free < refusal.pages_needed <= whole_pages + mixed_pages
-    expect refusal.pages_needed == @pages_needed(kept, sent, receiver.paging)
+    expect free_before == refusal.pages_free < refusal.pages_needed <= message_pages
+    expect refusal.pages_needed == options.map(option => option.pages_needed).min()
     expect @heap.pages_used() == used_before and receiver.heap.pages_free() == free_before
     @compare()
     receiver.compare()
     return none
   }
 
-  expect delivery.bytes_copied == copied and delivery.bytes_handed_over == handed_over
-  expect whole_pages <= free_before - receiver.heap.pages_free() <= whole_pages + mixed_pages
+  chosen = options.first_where(option => option.pages_needed <= free_before)
+    else panic("the send should have been refused")
+  expect chosen.counts
+    == Counts { copied: delivery.bytes_copied, handed_over: delivery.bytes_handed_over }
+  expect free_before - receiver.heap.pages_free() == chosen.pages_needed <= message_pages
   expect @heap.pages_used() == kept_pages.values().sum()
 
   copies = @graph.send(message, edit receiver.graph)
-  @paging.send(@graph, kept, copies, edit receiver.paging)
+  _ = @paging.send(chosen.way, @graph, kept, copies, edit receiver.paging)
   receiver.known[copies[message]] = delivery.message
   receiver.compare()
 
@@ -657,20 +658,29 @@ test "whatever a heap has been through, at most two pages of a fresh result are 
   expect receiver.read_list(delivery.message) == count_to(count)
 }
 
-// Returns the pages that the receiver has after a random send, or none if the send was refused.
-// Whatever its capacity, the receiver starts with one page that's partly full.
-fn pages_after_send(seed: u32, capacity: Capacity) -> Size? {
+// Makes a random send to a receiver that starts with one page that's partly full. Returns the pages
+// that it then has, or none if the send was refused.
+fn pages_after_send(seed: u32, capacity: Capacity, is_kept: Bool = false) -> Size? {
   var rng = random.new(seed)
   var sender = Worker { heap: Heap.new(1, 200) }, receiver = Worker { heap: Heap.new(2, capacity) }
   _ = receiver.allocate(edit rng, 0, rng.below(page_size - 8))
   for _ in 0..60 { sender.work(edit rng) }
 
-  _ = try sender.send(sender.pick(edit rng) else panic("it has made objects"), edit receiver)
+  message = sender.pick(edit rng) else panic("it has made objects")
+  if is_kept { sender.keep(message) }
+  _ = try sender.send(message, edit receiver)
   receiver.heap.pages_used()
 }
 
-test "a send succeeds with exactly enough room, and is refused with a page less" (seed: u32) {
+test "a send succeeds with exactly enough room, and is refused if no way needs less" (seed: u32) {
   needed = pages_after_send(seed, 200) else panic("the receiver is as large as the sender")
+  packed = pages_after_send(seed, 200, is_kept: true) else panic("so is this one")
   expect pages_after_send(seed, Capacity(needed)) == needed
-  if needed > 1 { expect pages_after_send(seed, Capacity(needed - 1)) is none }
+  least = min(needed, packed)
+  if least > 1 { expect pages_after_send(seed, Capacity(least - 1)) is none }
+}
+
+test "a receiver that would take a message that's kept takes it when it isn't" (seed: u32) {
+  packed = pages_after_send(seed, 200, is_kept: true) else panic("the receiver is large enough")
+  expect pages_after_send(seed, Capacity(packed)) is not none
 }

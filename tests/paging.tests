@@ -30,28 +30,41 @@ pub fn Paging.collect(edit self, graph: Graph, kept: Set<Int>) {
   }
 }
 
+// The ways that a send can go, in the order that they're tried.
+pub type Way = mixed_pages_stay | packed_copy
+
+pub data Counts { copied: Int = 0, handed_over: Int = 0 }
+
 // `copies` has the receiver's id for each of the message's objects. Whole pages arrive first, and
 // then the objects that have to be copied.
 pub fn Paging.send(
   edit self,
+  way: Way,
   graph: Graph,
   kept: Set<Int>,
   copies: Map<Int, Int>,
   edit receiver: Paging,
-) {
+) -> Counts {
+  var counts = Counts {}, to_copy = List<Int>()
   for page in take @pages.take() {
-    sent = page.objects.filter_map(id => copies.get(id))
-    if page.objects.any(id => kept.has(id)) {
-      @pages.push(page)
+    sent = page.objects.filter(id => copies.has(id))
+    stays = page.objects.any(id => kept.has(id))
+    if stays or way is :packed_copy {
+      to_copy.extend(sent)
     } else if not sent.is_empty() {
-      receiver.pages.push(Page { objects: sent, span: page.span })
+      receiver.pages.push(Page { objects: sent.map(id => copies[id]), span: page.span })
+      counts.handed_over += size_of(graph, sent)
     }
+
+    if stays { @pages.push(page) }
   }
 
-  for id in @pages.flat_map(page => page.objects) {
-    if copies.get(id) is some(duplicate) { receiver.place(duplicate, graph.nodes[id].size()) }
-  }
+  for id in to_copy { receiver.place(copies[id], graph.nodes[id].size()) }
+  counts.copied = size_of(graph, to_copy)
+  counts
 }
+
+fn size_of(graph: Graph, ids: [Int]) -> Int { ids.sum(id => graph.nodes[id].size()) }
 
 test "a page that's been left behind isn't filled later" {
   var paging = Paging {}
