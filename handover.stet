@@ -275,17 +275,19 @@ spec fn Heap.has_moved(self, before: Heap, relocation: Relocation) -> Bool {
 
 // Gives the receiver its own graph of all that `message` reaches. Pages on which this heap's
 // variables reach nothing change owner, or are freed if they hold no part of the message. The
-// message's objects on other pages are copied.
+// message's objects on other pages are copied. If the receiver lacks room for that, it gets a
+// packed copy of the whole message.
 //
-// If it succeeds, all of this heap's Refs expire, and the receiver's don't. If the receiver lacks
-// room, nothing changes, so you can have it collect and then send the same Ref again.
+// If it succeeds, all of this heap's Refs expire, and the receiver's don't. If even a copy doesn't
+// fit, nothing changes, so you can have the receiver collect and then send the same Ref again.
 pub fn Heap.send(edit self, message: Ref, edit receiver: Heap) -> Delivery fails NoRoom {
   require @has(message), receiver.id != @id
 
   spec before = old self
   spec kept = before.variables.held()
   spec plan = Plan { from: before.space, kept, message: message.address }
-  spec needed = plan.pages_needed(old receiver.space)
+  spec way = plan.way(old receiver.space)
+  spec least_needed = plan.least_pages_needed(old receiver.space)
   spec is_valid = before.is_sound() and (old receiver).is_sound() and before.holds(message)
 
   // The message arrives with its exact contents, sharing and cycles.
@@ -310,14 +312,15 @@ pub fn Heap.send(edit self, message: Ref, edit receiver: Heap) -> Delivery fails
       and receiver.spares(old receiver, except: none)
   }
 
-  // It's refused just if the receiver lacks room, and otherwise takes exactly that room.
-  claim if is_valid { fails == (needed > (old receiver).pages_free()) }
+  // It's refused just if no way fits, and otherwise takes exactly the room of the first that does.
+  claim if is_valid { fails == (least_needed > (old receiver).pages_free()) }
   claim if is_valid and fails refusal {
-    refusal.pages_needed == needed and refusal.pages_free == receiver.pages_free()
+    refusal.pages_needed == least_needed and refusal.pages_free == receiver.pages_free()
   }
 
   claim if is_valid and succeeds {
-    receiver.pages_used() == (old receiver).pages_used() + needed
+    receiver.pages_used()
+      == (old receiver).pages_used() + plan.pages_needed(way, old receiver.space)
   }
 
   // However the room is worked out, a receiver that could hold the sender's whole heap never
@@ -344,9 +347,9 @@ pub fn Heap.send(edit self, message: Ref, edit receiver: Heap) -> Delivery fails
 
   claim if is_valid and succeeds { @space.occupied == plan.kept_pages() }
 
-  // The message's objects on those pages are copied, and its other pages go whole.
-  claim if is_valid and succeeds { result.bytes_copied == plan.copied_sizes().sum() }
-  claim if is_valid and succeeds { @collector.relocation.whole_pages == plan.given_pages() }
+  // Each of the message's pages either goes whole, or has its objects copied.
+  claim if is_valid and succeeds { result.bytes_copied == plan.copied_sizes(way).sum() }
+  claim if is_valid and succeeds { @collector.relocation.whole_pages == plan.given_pages(way) }
   claim if is_valid and succeeds {
     result.bytes_copied + result.bytes_handed_over == plan.message_size()
   }
@@ -357,7 +360,7 @@ pub fn Heap.send(edit self, message: Ref, edit receiver: Heap) -> Delivery fails
 
   proof if is_valid {
     reach.whole_roots_reach_objects(@space, kept)
-    needs_no_more_than_is_used(plan, receiver.space)
+    needs_no_more_than_is_used(plan, way, receiver.space)
   }
 
   sent = @collector.send(edit @space, @variables, message.address, edit receiver.space)

@@ -16,6 +16,7 @@ import ./space {
 }
 import ./staying { Staying }
 import ./variables { Variables }
+import ./way { Way }
 import ./word_set { WordSet }
 
 // The two colors, and scratch memory. An object that's shared between a message and its sender gets
@@ -47,13 +48,14 @@ pub fn Collector.new() -> Collector {
 
 pub data Sent { message: Address, bytes_copied: Size, bytes_handed_over: Size }
 
-// If a page stays, any leaving objects on it are copied.
-fn Collector.fate(self, number: PageNumber) -> Fate {
+// Unless a page leaves, any leaving objects on it are copied.
+fn Collector.fate(self, way: Way, number: PageNumber) -> Fate {
   claim (result is :stays) == @staying.has_page(number)
-  claim (result is :leaves) == (not @staying.has_page(number) and @leaving.has_any_on(number))
+  claim (result is :leaves)
+    == (way is not :packed_copy and not @staying.has_page(number) and @leaving.has_any_on(number))
 
   if @staying.has_page(number) { return :stays }
-  if @leaving.is_reached(number) { :leaves } else { :freed }
+  if way is not :packed_copy and @leaving.is_reached(number) { :leaves } else { :freed }
 }
 
 // Puts what `message` reaches in `to`, and leaves what the variables reach where it is in `from`.
@@ -68,23 +70,24 @@ pub fn Collector.send(
   spec is_sound = (old self).is_sound(old from) and can_trace(old from, plan.kept)
   spec move = Move { from: old from, roots: [message], to: old to, is_sound }
   spec is_valid = move.is_valid()
+  spec planned = plan.way(old to)
 
   claim if fails { identical(from, old from) and identical(to, old to) }
   claim from.capacity == old from.capacity and to.capacity == old to.capacity
-  claim if is_valid { fails == (plan.pages_needed(old to) > (old to).free()) }
+  claim if is_valid { fails == (plan.least_pages_needed(old to) > (old to).free()) }
   claim if is_valid and fails refusal {
-    refusal.pages_needed == plan.pages_needed(old to) and refusal.pages_free == to.free()
+    refusal.pages_needed == plan.least_pages_needed(old to) and refusal.pages_free == to.free()
   }
 
   claim if is_valid { @is_sound(from) }
   claim if is_valid and succeeds {
-    to.used == old to.used + plan.pages_needed(old to)
-      and result.bytes_copied == plan.copied_sizes().sum()
+    to.used == old to.used + plan.pages_needed(planned, old to)
+      and result.bytes_copied == plan.copied_sizes(planned).sum()
   }
 
   claim if is_valid and succeeds {
     result.bytes_copied + result.bytes_handed_over == plan.message_size()
-      and @relocation.whole_pages == plan.given_pages()
+      and @relocation.whole_pages == plan.given_pages(planned)
   }
 
   claim if is_valid and succeeds { from.is_laid_out() and from.occupied == plan.kept_pages() }
@@ -115,20 +118,23 @@ pub fn Collector.send(
   prove if is_valid { @follows(plan) }
   proof if is_valid { marks_give_size(self, plan, cleared) }
 
-  to.check_room(@demand(from, to, proof_only(plan)))
+  way = @choose_way(from, to, proof_only(plan))
+  bytes_copied = match way {
+    :mixed_pages_stay => {
+      pages = @evict(way, edit from, proof_only(plan))
+      deliver(edit @relocation, pages, from, @leaving, border.objects, edit to, proof_only(move))
+    }
+    :packed_copy => {
+      size = deliver(edit @relocation, [], from, @leaving, [], edit to, proof_only(move))
+      _ = @evict(way, edit from, proof_only(plan))
+      size
+    }
+  }
 
-  leaving_pages = @evict(edit from, proof_only(plan))
   proof if is_valid {
     kept_pages_keep_objects(plan, from)
     staying.stays_sound(@staying, old from, from)
   }
-
-  @relocation.reset(from)
-  hand_over_pages(edit @relocation, leaving_pages, edit to, proof_only(move))
-  bytes_copied = copy_from_kept_pages(edit @relocation, from, @leaving, edit to, proof_only(move))
-
-  proof if is_valid { is_ready_to_mend(self, plan, move, to, border, cleared) }
-  @relocation.mend_needed(@leaving, border.objects, edit to, proof_only(move))
 
   Sent {
     message: @relocation.new_address(message),
@@ -138,7 +144,12 @@ pub fn Collector.send(
 }
 
 // Takes from the sender each page that doesn't stay, and returns those that leave.
-fn Collector.evict(self, edit from: Space, plan: ProofOnly<Plan>) -> List<(PageNumber, Page)> {
+fn Collector.evict(
+  self,
+  way: Way,
+  edit from: Space,
+  plan: ProofOnly<Plan>,
+) -> List<(PageNumber, Page)> {
   spec numbers = result.map(((number, _)) => number)
   spec is_valid = identical(plan.from, old from) and @follows(plan)
 
@@ -153,22 +164,48 @@ fn Collector.evict(self, edit from: Space, plan: ProofOnly<Plan>) -> List<(PageN
   }
 
   claim if is_valid {
-    from.occupied == plan.kept_pages() and numbers == plan.given_pages()
+    from.occupied == plan.kept_pages() and numbers == plan.given_pages(way)
   }
 
   claim if is_valid {
-    result.sum(((_, page)) => page.span()) == plan.given_pages().sum(number => plan.span(number))
+    result.sum(((_, page)) => page.span()) == plan.given_pages(way).sum(number => plan.span(number))
   }
 
-  pages = from.evict(number => @fate(number))
+  pages = from.evict(number => @fate(way, number))
   proof if is_valid {
     marks_give_pages(self, plan)
-    filter_same(old from.occupied, number => @fate(number) is :stays, number => plan.keeps(number))
-    filter_same(old from.occupied, number => @fate(number) is :leaves, number => plan.gives(number))
+    filter_same(
+      old from.occupied,
+      number => @fate(way, number) is :stays,
+      number => plan.keeps(number),
+    )
+    filter_same(
+      old from.occupied,
+      number => @fate(way, number) is :leaves,
+      number => plan.gives(way, number),
+    )
     spans_agree(plan, pages)
   }
 
   pages
+}
+
+// Gives `to` these pages, and a copy of the leaving objects on those that `from` still has. Returns
+// the size of the copies.
+fn deliver(
+  edit relocation: Relocation,
+  take pages: List<(PageNumber, Page)>,
+  from: Space,
+  leaving: Marks,
+  bordering: [Address],
+  edit to: Space,
+  move: ProofOnly<Move>,
+) -> Size {
+  relocation.reset(from)
+  hand_over_pages(edit relocation, pages, edit to, move)
+  bytes_copied = copy_from_kept_pages(edit relocation, from, leaving, edit to, move)
+  relocation.mend_needed(leaving, bordering, edit to, move)
+  bytes_copied
 }
 
 fn hand_over_pages(
@@ -273,18 +310,34 @@ fn copy_from_kept_pages(
   bytes_copied
 }
 
-// The room that the leaving objects need in `to`. How tightly copies pack depends on their order,
-// so this has to visit them in the same order as `send` does.
-fn Collector.demand(self, from: Space, to: Space, plan: ProofOnly<Plan>) -> Demand {
+fn Collector.choose_way(self, from: Space, to: Space, plan: ProofOnly<Plan>) -> Way fails NoRoom {
   spec is_valid = identical(plan.from, from) and @follows(plan)
 
-  claim if is_valid { result.pages == plan.pages_needed(to) }
+  claim if is_valid { fails == (plan.least_pages_needed(to) > to.free()) }
+  claim if is_valid and succeeds { result == plan.way(to) }
+  claim if is_valid and fails refusal {
+    refusal.pages_needed == plan.least_pages_needed(to) and refusal.pages_free == to.free()
+  }
+
+  staying = @demand(:mixed_pages_stay, from, to, plan)
+  if staying.pages <= to.free() { return :mixed_pages_stay }
+  packed = @demand(:packed_copy, from, to, plan)
+  if packed.pages <= to.free() { return :packed_copy }
+  fail NoRoom { pages_needed: min(staying.pages, packed.pages), pages_free: to.free() }
+}
+
+// The room that the leaving objects need in `to`. How tightly copies pack depends on their order,
+// so this has to visit them in the same order as `deliver` does.
+fn Collector.demand(self, way: Way, from: Space, to: Space, plan: ProofOnly<Plan>) -> Demand {
+  spec is_valid = identical(plan.from, from) and @follows(plan)
+
+  claim if is_valid { result.pages == plan.pages_needed(way, to) }
 
   proof if is_valid { marks_give_pages(self, plan) }
   var demand = to.demand()
   for done, number in from.occupied {
-    spec kept = from.occupied[..done].filter(n => plan.keeps(n))
-    spec given = from.occupied[..done].filter(n => plan.gives(n))
+    spec kept = from.occupied[..done].filter(n => plan.copies_from(way, n))
+    spec given = from.occupied[..done].filter(n => plan.gives(way, n))
     spec copied = sizes_from(from, [plan.message], kept)
 
     invariant if is_valid {
@@ -293,21 +346,20 @@ fn Collector.demand(self, from: Space, to: Space, plan: ProofOnly<Plan>) -> Dema
 
     invariant if is_valid { demand.room == room_after_all(to.room, copied) }
 
-    match @fate(number) {
-      :stays => {
-        objects = @leaving.reached(number)
-        proof if is_valid {
-          marks_give_sizes(from, [plan.message], number, objects)
-          next_page_adds_up(from, [plan.message], kept + [number], kept.size, to.room)
-          prove (kept + [number])[..kept.size] == kept
-          prove (kept + [number])[..kept.size + 1]
-            == from.occupied[..done + 1].filter(n => plan.keeps(n))
-        }
-
-        demand.add_objects(from.page(number), objects)
+    if not @leaving.is_reached(number) { continue }
+    if @fate(way, number) is :leaves {
+      demand.add_page(from.pages[number])
+    } else {
+      objects = @leaving.reached(number)
+      proof if is_valid {
+        marks_give_sizes(from, [plan.message], number, objects)
+        next_page_adds_up(from, [plan.message], kept + [number], kept.size, to.room)
+        prove (kept + [number])[..kept.size] == kept
+        prove (kept + [number])[..kept.size + 1]
+          == from.occupied[..done + 1].filter(n => plan.copies_from(way, n))
       }
-      :leaves => demand.add_page(from.pages[number])
-      :freed => {}
+
+      demand.add_objects(from.page(number), objects)
     }
   }
 

@@ -7,22 +7,32 @@ import ./layout { Address, PageNumber, Word, address_of, page_words }
 import ./marks { can_trace }
 import ./reach { reaches, reaches_page }
 import ./space { Space, pages_for_all, room_after_all }
+import ./way { Way }
 
 // `kept` is what the sender's variables hold.
 pub spec data Plan { from: Space, kept: List<Address>, message: Address }
 
 pub spec fn Plan.keeps(self, number: PageNumber) -> Bool { reaches_page(@from, @kept, number) }
 
-pub spec fn Plan.gives(self, number: PageNumber) -> Bool {
-  not @keeps(number) and reaches_page(@from, [@message], number)
+pub spec fn Plan.gives(self, way: Way, number: PageNumber) -> Bool {
+  not @copies_from(way, number) and reaches_page(@from, [@message], number)
+}
+
+// Whether the message's objects on this page are copied, if there are any.
+pub spec fn Plan.copies_from(self, way: Way, number: PageNumber) -> Bool {
+  way is :packed_copy or @keeps(number)
 }
 
 pub spec fn Plan.kept_pages(self) -> [PageNumber] {
   @from.occupied.filter(number => @keeps(number))
 }
 
-pub spec fn Plan.given_pages(self) -> [PageNumber] {
-  @from.occupied.filter(number => @gives(number))
+pub spec fn Plan.given_pages(self, way: Way) -> [PageNumber] {
+  @from.occupied.filter(number => @gives(way, number))
+}
+
+pub spec fn Plan.copied_pages(self, way: Way) -> [PageNumber] {
+  @from.occupied.filter(number => @copies_from(way, number))
 }
 
 // The sizes of the objects that the roots reach on one page, in order.
@@ -38,8 +48,10 @@ pub spec fn sizes_from(space: Space, roots: [Address], numbers: [PageNumber]) ->
   numbers.flat_map(number => sizes_on(space, roots, number))
 }
 
-// The sizes of the objects that are copied: those of the message, on pages that the sender keeps.
-pub spec fn Plan.copied_sizes(self) -> [Int] { sizes_from(@from, [@message], @kept_pages()) }
+// The sizes of the objects that are copied to the receiver.
+pub spec fn Plan.copied_sizes(self, way: Way) -> [Int] {
+  sizes_from(@from, [@message], @copied_pages(way))
+}
 
 pub spec fn Plan.message_size(self) -> Int { sizes_from(@from, [@message], @from.occupied).sum() }
 
@@ -51,16 +63,25 @@ spec fn span_of(space: Space, number: PageNumber) -> Int {
 
 // The receiver has to have room for the given pages, and for the copies, which start on its open
 // page.
-pub spec fn Plan.pages_needed(self, to: Space) -> Int {
-  @given_pages().sum(number => @span(number)) + pages_for_all(to.room, @copied_sizes())
+pub spec fn Plan.pages_needed(self, way: Way, to: Space) -> Int {
+  @given_pages(way).sum(number => @span(number)) + pages_for_all(to.room, @copied_sizes(way))
 }
 
-pub proof fn needs_no_more_than_is_used(plan: Plan, to: Space) {
+pub spec fn Plan.least_pages_needed(self, to: Space) -> Int {
+  min(@pages_needed(:mixed_pages_stay, to), @pages_needed(:packed_copy, to))
+}
+
+// The first way that fits, if any does.
+pub spec fn Plan.way(self, to: Space) -> Way {
+  if @pages_needed(:mixed_pages_stay, to) <= to.free() { :mixed_pages_stay } else { :packed_copy }
+}
+
+pub proof fn needs_no_more_than_is_used(plan: Plan, way: Way, to: Space) {
   require can_trace(plan.from, [plan.message])
 
-  claim plan.pages_needed(to) <= plan.from.used
+  claim plan.pages_needed(way, to) <= plan.from.used
 
-  copies_take_no_more(plan.from, [plan.message], plan.kept_pages(), to.room)
-  fates_are_apart(plan, plan.from.occupied)
+  copies_take_no_more(plan.from, [plan.message], plan.copied_pages(way), to.room)
+  fates_are_apart(plan, way, plan.from.occupied)
   spans_are_within_use(plan.from)
 }

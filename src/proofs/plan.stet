@@ -64,8 +64,10 @@ proof fn spans_are_within_use(space: Space) {
   distinct_items_sum_to_less(spans, space.occupied)
 }
 
-proof fn fates_are_apart(plan: Plan, numbers: [PageNumber]) {
-  claim numbers.filter(number => plan.gives(number)).sum(number => plan.span(number))
-      + numbers.filter(number => plan.keeps(number)).sum(number => span_of(plan.from, number))
+proof fn fates_are_apart(plan: Plan, way: Way, numbers: [PageNumber]) {
+  spec given = numbers.filter(number => plan.gives(way, number))
+  spec copied = numbers.filter(number => plan.copies_from(way, number))
+
+  claim given.sum(number => plan.span(number)) + copied.sum(number => span_of(plan.from, number))
     <= numbers.sum(number => span_of(plan.from, number))
 }
