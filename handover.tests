@@ -553,18 +553,20 @@ type Option { way: paging.Way, pages_needed: Int, counts: Counts }
 
 // What each way that's tried would do in the plain version, in order.
 fn Worker.options(self, kept: Set<Int>, sent: Set<Int>, receiver: Paging) -> List<Option> {
-  paging.Way.all.map(way => {
+  var options = paging.Way.all.map(way => {
     var from = copy @paging, to = copy receiver
     counts = from.send(way, @graph, kept, Map.of(sent.keys(), id => (id, id)), edit to)
     Option { way, pages_needed: to.used() - receiver.used(), counts }
   })
+
+  if options[1].counts.copied - options[0].counts.copied <= 8192 { _ = options.remove(0) }
+  options
 }
 
 // Sends a message, and expects all that the spec says of a send. Returns none if it's refused.
 fn Worker.send(edit self, message: Int, edit receiver: Worker) -> Delivery? {
   kept = @graph.reachable(@roots)
   sent = @graph.reachable([message])
-  kept_pages = @pages_under(kept)
   message_pages = @pages_under(sent).values().sum()
   options = @options(kept, sent, receiver.paging)
 
@@ -581,10 +583,9 @@ fn Worker.send(edit self, message: Int, edit receiver: Worker) -> Delivery? {
 
   chosen = options.first_where(option => option.pages_needed <= free_before)
     else panic("the send should have been refused")
-  expect chosen.counts
-    == Counts { copied: delivery.bytes_copied, handed_over: delivery.bytes_handed_over }
+  expect delivery.bytes_copied == chosen.counts.copied
+  expect delivery.bytes_handed_over == chosen.counts.handed_over
   expect free_before - receiver.heap.pages_free() == chosen.pages_needed <= message_pages
-  expect @heap.pages_used() == kept_pages.values().sum()
 
   copies = @graph.send(message, edit receiver.graph)
   _ = @paging.send(chosen.way, @graph, kept, copies, edit receiver.paging)
@@ -593,7 +594,11 @@ fn Worker.send(edit self, message: Int, edit receiver: Worker) -> Delivery? {
 
   known_before = replace(edit @known, Map())
   @compare()
-  expect kept.all(id => @known[id].address == known_before[id].address)
+  expect @heap.pages_used() == @pages_under(kept).values().sum() <= used_before
+  if chosen.way is not :smaller_side_moves {
+    expect kept.all(id => @known[id].address == known_before[id].address)
+  }
+
   delivery
 }
 
@@ -634,6 +639,83 @@ test "workers that trade whole results agree with the plain version" (seed: u32)
       }
     })
   }
+}
+
+// Builds a chain of several pages, and makes about one in `rarity` of its objects for the worker to
+// keep. The two kinds link to each other now and then, and to older objects. Returns the chain.
+fn Worker.add_mixed_result(edit self, edit rng: Rng, rarity: Int) -> Int {
+  older = @known.keys()
+  var chain: List<Int> = [@allocate(edit rng, 0, 8)], own = List<Int>()
+  (garbage, has_cycles) = (rng.below(3) * rng.below(200), rng.below(4) == 0)
+  for _ in 0..rng.below(200) {
+    if garbage > 0 { _ = @allocate(edit rng, 0, rng.below(garbage)) }
+    id = @allocate(
+      edit rng,
+      2 + rng.below(3),
+      if rng.below(150) == 0 { 5000 } else { rng.below(400) },
+    )
+    if rng.below(rarity) > 0 {
+      @set_link(id, 0, chain.last())
+      if rng.below(30) == 0 {
+        @set_link(id, 1, rng.choice(if rng.below(2) == 0 { own } else { older }))
+      }
+
+      chain.push(id)
+      continue
+    }
+
+    // It's kept by a variable, by an older object, or by the next of its kind.
+    @set_link(id, 0, own.last())
+    if rng.below(10) == 0 { @set_link(id, 1, rng.choice(chain.first_items(4))) }
+    if rng.below(10) == 0 { @keep(id) }
+    if rng.below(10) == 0 and rng.choice(@roots) is some(root) { @link(edit rng, root, id) }
+    own.push(id)
+  }
+
+  if own.last() is some(last) { @keep(last) }
+  if has_cycles {
+    for ids in [chain, own] {
+      if rng.choice(ids) is some(id) and @graph.nodes[id].links.size > 0 {
+        @set_link(id, 1, rng.choice(ids))
+      }
+    }
+  }
+
+  chain[chain.size - 1]
+}
+
+// These sends go each of the three ways, and some are refused. The kept marks outlast most of them.
+test "workers that keep objects from among their results agree with the plain version" (seed: u32) {
+  var rng = random.new(seed)
+  var workers = List.filled_by(2, id => Worker { heap: Heap.new(u32(id), 15 + rng.below(30)) })
+  for _ in 0..8 {
+    from = rng.below(2)
+    if rng.below(3) == 0 { workers[from].work(edit rng) }
+    result = workers[from].add_mixed_result(edit rng, 2 + rng.below(20)) catch _ {
+      workers[from].collect()
+      continue
+    }
+
+    workers.edit_two(from, 1 - from, (sender, receiver) => {
+      if sender.send(result, edit receiver) is none {
+        receiver.collect()
+        _ = sender.send(result, edit receiver)
+      }
+
+      if rng.below(2) == 0 and sender.pick(edit rng) is some(id) {
+        _ = sender.send(id, edit receiver)
+      }
+    })
+  }
+}
+
+test "however a result is mixed with what's kept, little more than that is copied" (seed: u32) {
+  var rng = random.new(seed)
+  var sender = Worker { heap: Heap.new(1, 300) }, receiver = Heap.new(2, 300)
+  for _ in 0..rng.below(10) { sender.work(edit rng) }
+  result = sender.add_mixed_result(edit rng, 2 + rng.below(50))
+  kept = sender.graph.reachable(sender.roots).keys().sum(id => sender.graph.nodes[id].size())
+  expect sender.heap.send(sender.known[result], edit receiver).bytes_copied <= kept + 8192
 }
 
 test "whatever a heap has been through, at most two pages of a fresh result are copied" (

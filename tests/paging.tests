@@ -31,12 +31,12 @@ pub fn Paging.collect(edit self, graph: Graph, kept: Set<Int>) {
 }
 
 // The ways that a send can go, in the order that they're tried.
-pub type Way = mixed_pages_stay | packed_copy
+pub type Way = smaller_side_moves | mixed_pages_stay | packed_copy
 
-pub data Counts { copied: Int = 0, handed_over: Int = 0 }
+pub data Counts { copied: Int = 0, moved: Int = 0, handed_over: Int = 0 }
 
 // `copies` has the receiver's id for each of the message's objects. Whole pages arrive first, and
-// then the objects that have to be copied.
+// then the objects that have to be copied. The sender's objects that move are placed like new ones.
 pub fn Paging.send(
   edit self,
   way: Way,
@@ -45,10 +45,12 @@ pub fn Paging.send(
   copies: Map<Int, Int>,
   edit receiver: Paging,
 ) -> Counts {
-  var counts = Counts {}, to_copy = List<Int>()
+  var counts = Counts {}, to_copy = List<Int>(), to_move = List<Int>()
   for page in take @pages.take() {
     sent = page.objects.filter(id => copies.has(id))
-    stays = page.objects.any(id => kept.has(id))
+    own = page.objects.filter(id => kept.has(id))
+    moves = way is :smaller_side_moves and size_of(graph, own) < size_of(graph, sent)
+    stays = not own.is_empty() and not moves
     if stays or way is :packed_copy {
       to_copy.extend(sent)
     } else if not sent.is_empty() {
@@ -56,11 +58,13 @@ pub fn Paging.send(
       counts.handed_over += size_of(graph, sent)
     }
 
-    if stays { @pages.push(page) }
+    if stays { @pages.push(page) } else { to_move.extend(own) }
   }
 
   for id in to_copy { receiver.place(copies[id], graph.nodes[id].size()) }
-  counts.copied = size_of(graph, to_copy)
+  for id in to_move { @place(id, graph.nodes[id].size()) }
+  counts.moved = size_of(graph, to_move)
+  counts.copied = size_of(graph, to_copy) + counts.moved
   counts
 }
 
