@@ -46,9 +46,18 @@ Ref is Equal
 // Keeps an object, and all that it reaches, in its heap until it's given to `release`.
 pub unique type Variable { heap: u32, slot: Size }
 
-// The result of a send. `message` is a Ref in the receiver's heap. The two counts add up to the
-// size of the message's objects, with their headers and padding.
-pub data Delivery { message: Ref, bytes_copied: Size, bytes_handed_over: Size }
+// The result of a send. The counts include headers and padding. Copied, less moved, plus handed
+// over, is the size of the message's objects.
+pub data Delivery {
+  // This is a Ref in the receiver's heap.
+  message: Ref,
+  // All that the send copied, for either side.
+  bytes_copied: Size,
+  // How much of that was the sender's objects being moved off pages that changed owner.
+  bytes_moved: Size,
+  // The message's objects on the pages that changed owner.
+  bytes_handed_over: Size,
+}
 
 // The claims below start from two conditions: that the heap is sound, and that it holds the Refs
 // that it's given. A new heap is sound, each call keeps it so, and it holds each Ref that it
@@ -275,11 +284,16 @@ spec fn Heap.has_moved(self, before: Heap, relocation: Relocation) -> Bool {
 
 // Gives the receiver its own graph of all that `message` reaches. Pages on which this heap's
 // variables reach nothing change owner, or are freed if they hold no part of the message. The
-// message's objects on other pages are copied. If the receiver lacks room for that, it gets a
-// packed copy of the whole message.
+// pages that both reach go the first of these ways that the receiver has room for:
 //
-// If it succeeds, all of this heap's Refs expire, and the receiver's don't. If even a copy doesn't
-// fit, nothing changes, so you can have the receiver collect and then send the same Ref again.
+// 1. Where the variables reach fewer bytes of a page than the message does, their objects are moved
+//    to another of this heap's pages, and the page changes owner. The rest go as in 2. This is only
+//    tried if it copies over 8,192 bytes fewer than 2.
+// 2. They stay, and the message's objects on them are copied.
+// 3. The whole message is copied, and no page at all changes owner.
+//
+// If it succeeds, all of this heap's Refs expire, and the receiver's don't. If none of the ways
+// fits, nothing changes, so you can have the receiver collect and then send the same Ref again.
 pub fn Heap.send(edit self, message: Ref, edit receiver: Heap) -> Delivery fails NoRoom {
   require @has(message), receiver.id != @id
 
@@ -335,9 +349,21 @@ pub fn Heap.send(edit self, message: Ref, edit receiver: Heap) -> Delivery fails
 
   claim if is_valid { @is_sound() }
 
-  // What the variables reach is unchanged, and the sender keeps just the pages that it's on.
-  claim identical(@variables, before.variables)
-  claim if is_valid {
+  // What the variables reach has the same contents, sharing and cycles. It's on each page that the
+  // sender still has, and those are no more than before.
+  claim if is_valid and succeeds and way is :smaller_side_moves {
+    @has_moved(before, @collector.moved)
+  }
+
+  claim if is_valid and succeeds {
+    every number in @space.occupied { reach.reaches_page(@space, @variables.held(), number) }
+  }
+
+  claim if is_valid { @pages_used() <= before.pages_used() }
+
+  // In the other two ways, it doesn't even move.
+  claim if is_valid and way is not :smaller_side_moves { identical(@variables, before.variables) }
+  claim if is_valid and way is not :smaller_side_moves {
     every object: Address {
       if reaches(before.space, kept, object) {
         @space.has(object) and @space.node(object) == before.space.node(object)
@@ -345,13 +371,16 @@ pub fn Heap.send(edit self, message: Ref, edit receiver: Heap) -> Delivery fails
     }
   }
 
-  claim if is_valid and succeeds { @space.occupied == plan.kept_pages() }
+  claim if is_valid and succeeds and way is not :smaller_side_moves {
+    @space.occupied == plan.kept_pages(way)
+  }
 
   // Each of the message's pages either goes whole, or has its objects copied.
-  claim if is_valid and succeeds { result.bytes_copied == plan.copied_sizes(way).sum() }
+  claim if is_valid and succeeds { result.bytes_copied == plan.bytes_copied(way) }
+  claim if is_valid and succeeds { result.bytes_moved == plan.moved_sizes(way).sum() }
   claim if is_valid and succeeds { @collector.relocation.whole_pages == plan.given_pages(way) }
   claim if is_valid and succeeds {
-    result.bytes_copied + result.bytes_handed_over == plan.message_size()
+    result.bytes_copied - result.bytes_moved + result.bytes_handed_over == plan.message_size()
   }
 
   claim if succeeds { @epoch > before.epoch }
@@ -363,7 +392,7 @@ pub fn Heap.send(edit self, message: Ref, edit receiver: Heap) -> Delivery fails
     needs_no_more_than_is_used(plan, way, receiver.space)
   }
 
-  sent = @collector.send(edit @space, @variables, message.address, edit receiver.space)
+  sent = @collector.send(edit @space, edit @variables, message.address, edit receiver.space)
   proof if is_valid {
     reach.reach_is_closed(before.space, kept)
     reach.closed_set_is_whole(@space, object => reaches(before.space, kept, object))
@@ -382,6 +411,7 @@ pub fn Heap.send(edit self, message: Ref, edit receiver: Heap) -> Delivery fails
   Delivery {
     message: receiver.ref(sent.message),
     bytes_copied: sent.bytes_copied,
+    bytes_moved: sent.bytes_moved,
     bytes_handed_over: sent.bytes_handed_over,
   }
 }

@@ -583,8 +583,12 @@ fn Worker.send(edit self, message: Int, edit receiver: Worker) -> Delivery? {
 
   chosen = options.first_where(option => option.pages_needed <= free_before)
     else panic("the send should have been refused")
-  expect delivery.bytes_copied == chosen.counts.copied
-  expect delivery.bytes_handed_over == chosen.counts.handed_over
+  expect chosen.counts == Counts {
+    copied: delivery.bytes_copied,
+    moved: delivery.bytes_moved,
+    handed_over: delivery.bytes_handed_over,
+  }
+
   expect free_before - receiver.heap.pages_free() == chosen.pages_needed <= message_pages
 
   copies = @graph.send(message, edit receiver.graph)

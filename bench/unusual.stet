@@ -17,7 +17,7 @@ fn time_case(label: Str, work: fn(edit Heap, edit Heap) -> Int fails handover.No
 
 fn send(edit sender: Heap, message: Ref, edit receiver: Heap) -> Int {
   delivery = sender.send(message, edit receiver)
-  delivery.bytes_copied + delivery.bytes_handed_over
+  delivery.bytes_copied - delivery.bytes_moved + delivery.bytes_handed_over
 }
 
 fn repeat(times: Int, work: fn() -> Int fails handover.NoRoom) -> Int {

@@ -4,7 +4,7 @@ part proofs/collector
 
 import ./agenda { Agenda }
 import ./border { Border }
-import ./layout { Address, PageNumber, Word, address_of, page_words }
+import ./layout { Address, PageNumber, Word, address_of, page_size, page_words }
 import ./marks { Marks, can_trace }
 import ./plan { Plan, sizes_from, sizes_on }
 import ./reach { reaches, reaches_page }
@@ -15,6 +15,7 @@ import ./space {
   Demand, Fate, NoRoom, Page, Space, objects_are_on_pages, pages_for_all, room_after_all, sizes_of,
 }
 import ./staying { Staying }
+import ./survivors
 import ./variables { Variables }
 import ./way { Way }
 import ./word_set { WordSet }
@@ -27,6 +28,8 @@ pub type Collector {
   leaving: Marks,
   agenda: Agenda,
   pub readonly relocation: Relocation,
+  // Where the sender's own objects went, in the last send that moved any.
+  pub readonly moved: Relocation,
 }
 
 pub spec fn Collector.is_sound(self, space: Space) -> Bool {
@@ -43,30 +46,34 @@ pub fn Collector.new() -> Collector {
     leaving: Marks.new(),
     agenda: Agenda.new(),
     relocation: Relocation.new(),
+    moved: Relocation.new(),
   }
 }
 
-pub data Sent { message: Address, bytes_copied: Size, bytes_handed_over: Size }
+pub data Sent { message: Address, bytes_copied: Size, bytes_moved: Size, bytes_handed_over: Size }
+
+// A way to send, and the pages that it moves the sender's objects from.
+type Choice { way: Way, lopsided: Set<PageNumber> = Set() }
+
+// Moving the sender's objects takes a pass over all that it keeps, so it has to save more than
+// this many bytes of copying. A result that was built in one go never does.
+const negligible_saving = 2 * page_size
 
 // Unless a page leaves, any leaving objects on it are copied.
-fn Collector.fate(self, way: Way, number: PageNumber) -> Fate {
-  claim (result is :stays) == @staying.has_page(number)
-  claim (result is :leaves)
-    == (way is not :packed_copy and not @staying.has_page(number) and @leaving.has_any_on(number))
-
-  if @staying.has_page(number) { return :stays }
-  if way is not :packed_copy and @leaving.is_reached(number) { :leaves } else { :freed }
+fn Collector.fate(self, choice: Choice, number: PageNumber) -> Fate {
+  if @staying.has_page(number) and not choice.lopsided.has(number) { return :stays }
+  if choice.way is not :packed_copy and @leaving.is_reached(number) { :leaves } else { :freed }
 }
 
-// Puts what `message` reaches in `to`, and leaves what the variables reach where it is in `from`.
+// Puts what `message` reaches in `to`, and leaves what the variables reach in `from`.
 pub fn Collector.send(
   edit self,
   edit from: Space,
-  variables: Variables,
+  edit variables: Variables,
   message: Address,
   edit to: Space,
 ) -> Sent fails NoRoom {
-  spec plan = Plan { from: old from, kept: variables.held(), message }
+  spec plan = Plan { from: old from, kept: (old variables).held(), message }
   spec is_sound = (old self).is_sound(old from) and can_trace(old from, plan.kept)
   spec move = Move { from: old from, roots: [message], to: old to, is_sound }
   spec is_valid = move.is_valid()
@@ -82,16 +89,17 @@ pub fn Collector.send(
   claim if is_valid { @is_sound(from) }
   claim if is_valid and succeeds {
     to.used == old to.used + plan.pages_needed(planned, old to)
-      and result.bytes_copied == plan.copied_sizes(planned).sum()
+      and result.bytes_copied == plan.bytes_copied(planned)
+      and result.bytes_moved == plan.moved_sizes(planned).sum()
   }
 
   claim if is_valid and succeeds {
-    result.bytes_copied + result.bytes_handed_over == plan.message_size()
+    result.bytes_copied - result.bytes_moved + result.bytes_handed_over == plan.message_size()
       and @relocation.whole_pages == plan.given_pages(planned)
   }
 
-  claim if is_valid and succeeds { from.is_laid_out() and from.occupied == plan.kept_pages() }
-  claim if is_valid and succeeds {
+  claim if is_valid and succeeds { from.is_laid_out() }
+  claim if is_valid and succeeds and planned is not :smaller_side_moves {
     every object: Address {
       if reaches(old from, plan.kept, object) {
         from.has(object) and from.node(object) == (old from).node(object)
@@ -118,38 +126,71 @@ pub fn Collector.send(
   prove if is_valid { @follows(plan) }
   proof if is_valid { marks_give_size(self, plan, cleared) }
 
-  way = @choose_way(from, to, proof_only(plan))
-  bytes_copied = match way {
+  choice = @choose(from, to, proof_only(plan))
+  var bytes_moved: Size = 0
+  bytes_delivered = match choice.way {
+    :smaller_side_moves => {
+      spec own = Move { from, roots: plan.kept, to: Space.new(0), is_sound }
+      lopsided = choice.lopsided.keys()
+      bordering = border.objects + @leaving.objects_on(lopsided)
+      pages = @evict(choice, edit from, proof_only(plan))
+      kept_pages = copy from.occupied
+      bytes_moved = survivors.move_out(edit @moved, pages, @staying, edit from, proof_only(own))
+      size = deliver(
+        edit @relocation,
+        pages,
+        from,
+        kept_pages,
+        @leaving,
+        bordering,
+        edit to,
+        proof_only(move),
+      )
+      survivors.follow(@moved, lopsided, edit @staying, edit from, edit variables, proof_only(own))
+      size
+    }
     :mixed_pages_stay => {
-      pages = @evict(way, edit from, proof_only(plan))
-      deliver(edit @relocation, pages, from, @leaving, border.objects, edit to, proof_only(move))
+      pages = @evict(choice, edit from, proof_only(plan))
+      deliver(
+        edit @relocation,
+        pages,
+        from,
+        from.occupied,
+        @leaving,
+        border.objects,
+        edit to,
+        proof_only(move),
+      )
     }
     :packed_copy => {
-      size = deliver(edit @relocation, [], from, @leaving, [], edit to, proof_only(move))
-      _ = @evict(way, edit from, proof_only(plan))
+      size =
+        deliver(edit @relocation, [], from, from.occupied, @leaving, [], edit to, proof_only(move))
+      _ = @evict(choice, edit from, proof_only(plan))
       size
     }
   }
 
-  proof if is_valid {
-    kept_pages_keep_objects(plan, from)
+  proof if is_valid and choice.way is not :smaller_side_moves {
+    kept_pages_keep_objects(plan, choice.way, from)
     staying.stays_sound(@staying, old from, from)
   }
 
   Sent {
     message: @relocation.new_address(message),
-    bytes_copied,
-    bytes_handed_over: message_size - bytes_copied,
+    bytes_copied: bytes_delivered + bytes_moved,
+    bytes_moved,
+    bytes_handed_over: message_size - bytes_delivered,
   }
 }
 
 // Takes from the sender each page that doesn't stay, and returns those that leave.
 fn Collector.evict(
   self,
-  way: Way,
+  choice: Choice,
   edit from: Space,
   plan: ProofOnly<Plan>,
 ) -> List<(PageNumber, Page)> {
+  spec way = choice.way
   spec numbers = result.map(((number, _)) => number)
   spec is_valid = identical(plan.from, old from) and @follows(plan)
 
@@ -164,24 +205,24 @@ fn Collector.evict(
   }
 
   claim if is_valid {
-    from.occupied == plan.kept_pages() and numbers == plan.given_pages(way)
+    from.occupied == plan.kept_pages(way) and numbers == plan.given_pages(way)
   }
 
   claim if is_valid {
     result.sum(((_, page)) => page.span()) == plan.given_pages(way).sum(number => plan.span(number))
   }
 
-  pages = from.evict(number => @fate(way, number))
+  pages = from.evict(number => @fate(choice, number))
   proof if is_valid {
     marks_give_pages(self, plan)
     filter_same(
       old from.occupied,
-      number => @fate(way, number) is :stays,
-      number => plan.keeps(number),
+      number => @fate(choice, number) is :stays,
+      number => plan.stays(way, number),
     )
     filter_same(
       old from.occupied,
-      number => @fate(way, number) is :leaves,
+      number => @fate(choice, number) is :leaves,
       number => plan.gives(way, number),
     )
     spans_agree(plan, pages)
@@ -190,12 +231,13 @@ fn Collector.evict(
   pages
 }
 
-// Gives `to` these pages, and a copy of the leaving objects on those that `from` still has. Returns
-// the size of the copies.
+// Gives `to` these pages, and a copy of the leaving objects on the pages of `from` that have
+// these numbers. Returns the size of the copies.
 fn deliver(
   edit relocation: Relocation,
   take pages: List<(PageNumber, Page)>,
   from: Space,
+  numbers: [PageNumber],
   leaving: Marks,
   bordering: [Address],
   edit to: Space,
@@ -203,7 +245,7 @@ fn deliver(
 ) -> Size {
   relocation.reset(from)
   hand_over_pages(edit relocation, pages, edit to, move)
-  bytes_copied = copy_from_kept_pages(edit relocation, from, leaving, edit to, move)
+  bytes_copied = copy_from_pages(edit relocation, from, numbers, leaving, edit to, move)
   relocation.mend_needed(leaving, bordering, edit to, move)
   bytes_copied
 }
@@ -240,23 +282,24 @@ fn hand_over_pages(
   }
 }
 
-// Copies the leaving objects from the pages that `from` still has, and returns their size.
-fn copy_from_kept_pages(
+// Copies the leaving objects from these pages of `from`, and returns their size.
+fn copy_from_pages(
   edit relocation: Relocation,
   from: Space,
+  numbers: [PageNumber],
   leaving: Marks,
   edit to: Space,
   move: ProofOnly<Move>,
 ) -> Size {
-  spec sizes = sizes_from(move.from, move.roots, from.occupied)
+  spec sizes = sizes_from(move.from, move.roots, numbers)
 
-  proved require every number in from.occupied { not relocation.has_page(number) }
+  proved require every number in numbers { not relocation.has_page(number) }
   proved require if move.is_valid() {
     relocation.has_carried(move, to) and pages_for_all(to.room, sizes) <= to.free()
   }
 
   proved require if move.is_valid() {
-    every number in from.occupied {
+    every number in numbers {
       move.is_page(number, from.pages[number]) and move.is_marked_on(leaving, number)
     }
   }
@@ -264,8 +307,7 @@ fn copy_from_kept_pages(
   claim relocation.whole_pages == old relocation.whole_pages and to.capacity == old to.capacity
   claim every number: PageNumber {
     relocation.has_page(number)
-      == ((old relocation).has_page(number)
-        or (from.occupied.has(number) and leaving.has_any_on(number)))
+      == ((old relocation).has_page(number) or (numbers.has(number) and leaving.has_any_on(number)))
   }
 
   claim if move.is_valid() { relocation.has_carried(move, to) }
@@ -274,13 +316,12 @@ fn copy_from_kept_pages(
   }
 
   var bytes_copied: Size = 0
-  for done, number in from.occupied {
-    spec copied = sizes_from(move.from, move.roots, from.occupied[..done])
+  for done, number in numbers {
+    spec copied = sizes_from(move.from, move.roots, numbers[..done])
 
     invariant every n: PageNumber {
       relocation.has_page(n)
-        == ((old relocation).has_page(n)
-          or (from.occupied[..done].has(n) and leaving.has_any_on(n)))
+        == ((old relocation).has_page(n) or (numbers[..done].has(n) and leaving.has_any_on(n)))
     }
 
     invariant if move.is_valid() {
@@ -289,7 +330,7 @@ fn copy_from_kept_pages(
         and to.room == room_after_all(old to.room, copied)
     }
 
-    proof next_page_adds_up(move.from, move.roots, from.occupied, done, old to.room)
+    proof next_page_adds_up(move.from, move.roots, numbers, done, old to.room)
     if not leaving.is_reached(number) {
       proof if move.is_valid() { unmarked_page_has_no_sizes(move, leaving, number) }
       continue
@@ -310,25 +351,63 @@ fn copy_from_kept_pages(
   bytes_copied
 }
 
-fn Collector.choose_way(self, from: Space, to: Space, plan: ProofOnly<Plan>) -> Way fails NoRoom {
+fn Collector.choose(self, from: Space, to: Space, plan: ProofOnly<Plan>) -> Choice fails NoRoom {
   spec is_valid = identical(plan.from, from) and @follows(plan)
 
   claim if is_valid { fails == (plan.least_pages_needed(to) > to.free()) }
-  claim if is_valid and succeeds { result == plan.way(to) }
+  claim if is_valid and succeeds { result.way == plan.way(to) }
   claim if is_valid and fails refusal {
     refusal.pages_needed == plan.least_pages_needed(to) and refusal.pages_free == to.free()
   }
 
-  staying = @demand(:mixed_pages_stay, from, to, plan)
-  if staying.pages <= to.free() { return :mixed_pages_stay }
-  packed = @demand(:packed_copy, from, to, plan)
-  if packed.pages <= to.free() { return :packed_copy }
-  fail NoRoom { pages_needed: min(staying.pages, packed.pages), pages_free: to.free() }
+  usual = Choice { way: :mixed_pages_stay }
+  demand = @demand(usual, from, to, plan)
+  var least = demand.pages
+  if demand.bytes > negligible_saving and @lopsided_pages(from) is some(lopsided) {
+    moving = Choice { way: :smaller_side_moves, lopsided }
+    needed = @demand(moving, from, to, plan).pages
+    if needed <= to.free() { return moving }
+    least = min(least, needed)
+  }
+
+  if demand.pages <= to.free() { return usual }
+  packing = Choice { way: :packed_copy }
+  needed = @demand(packing, from, to, plan).pages
+  if needed <= to.free() { return packing }
+  fail NoRoom { pages_needed: min(least, needed), pages_free: to.free() }
+}
+
+// Returns none unless it's worth moving the sender's objects off them.
+fn Collector.lopsided_pages(self, from: Space) -> Set<PageNumber>? {
+  var pages = Set<PageNumber>(), total = 0
+  for number in from.occupied {
+    if not (@staying.has_page(number) and @leaving.is_reached(number)) { continue }
+    saving = excess(from.page(number), @leaving.reached(number), @staying.marks.reached(number))
+    if saving > 0 { pages.add(number) }
+    total += saving
+  }
+
+  if total > negligible_saving { pages } else { none }
+}
+
+// How much larger some of a page's objects are than others, if they are. It reads as few headers as
+// it can, since most sends that call it go on to move nothing.
+fn excess(page: [u8], objects: WordSet, others: WordSet) -> Size {
+  if objects.next_not_in(others, lowest: true) is none { return 0 }
+  var left = 0
+  for object in objects.rising() { left += layout.shape_at(page, object).size() }
+  for other in others.rising() {
+    left -= layout.shape_at(page, other).size()
+    if left <= 0 { return 0 }
+  }
+
+  left
 }
 
 // The room that the leaving objects need in `to`. How tightly copies pack depends on their order,
 // so this has to visit them in the same order as `deliver` does.
-fn Collector.demand(self, way: Way, from: Space, to: Space, plan: ProofOnly<Plan>) -> Demand {
+fn Collector.demand(self, choice: Choice, from: Space, to: Space, plan: ProofOnly<Plan>) -> Demand {
+  spec way = choice.way
   spec is_valid = identical(plan.from, from) and @follows(plan)
 
   claim if is_valid { result.pages == plan.pages_needed(way, to) }
@@ -347,7 +426,7 @@ fn Collector.demand(self, way: Way, from: Space, to: Space, plan: ProofOnly<Plan
     invariant if is_valid { demand.room == room_after_all(to.room, copied) }
 
     if not @leaving.is_reached(number) { continue }
-    if @fate(way, number) is :leaves {
+    if @fate(choice, number) is :leaves {
       demand.add_page(from.pages[number])
     } else {
       objects = @leaving.reached(number)

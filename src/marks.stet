@@ -57,6 +57,23 @@ pub fn Marks.clear(edit self, space: Space) {
   }
 }
 
+pub fn Marks.clear_page(edit self, number: PageNumber) {
+  claim every object: Address {
+    @contains(object) == ((old self).contains(object) and object.page() != number)
+  }
+
+  @reached[number] = WordSet.new()
+}
+
+pub fn Marks.add(edit self, object: Address) {
+  claim every other: Address {
+    @contains(other) == (other == object or (old self).contains(other))
+  }
+
+  @reached.grow_to(object.page() + 1, WordSet.new())
+  @reached[object.page()].add(object.word())
+}
+
 pub fn Marks.has(self, object: Address) -> Bool {
   claim result == @contains(object)
 
@@ -68,6 +85,16 @@ pub fn Marks.reached(self, page: PageNumber) -> read WordSet {
   claim every word in 0..page_words { result.contains(word) == @contains(address_of(page, word)) }
 
   @reached[page]
+}
+
+// Lists the marked objects on these pages.
+pub fn Marks.objects_on(self, numbers: [PageNumber]) -> List<Address> {
+  var objects = List<Address>()
+  for number in numbers {
+    for word in @reached(number).rising() { objects.push(address_of(number, word)) }
+  }
+
+  objects
 }
 
 pub fn Marks.is_reached(self, page: PageNumber) -> Bool {

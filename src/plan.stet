@@ -14,17 +14,40 @@ pub spec data Plan { from: Space, kept: List<Address>, message: Address }
 
 pub spec fn Plan.keeps(self, number: PageNumber) -> Bool { reaches_page(@from, @kept, number) }
 
+// How much larger the message's side of a mixed page is than the sender's, if it is.
+pub spec fn Plan.saving_on(self, number: PageNumber) -> Int {
+  opaque
+
+  claim result >= 0 and (result == 0 or @keeps(number))
+
+  if not @keeps(number) { return 0 }
+  max(sizes_on(@from, [@message], number).sum() - sizes_on(@from, @kept, number).sum(), 0)
+}
+
+// Whether the sender's objects are moved off this page.
+pub spec fn Plan.moves_from(self, way: Way, number: PageNumber) -> Bool {
+  way is :smaller_side_moves and @saving_on(number) > 0
+}
+
+pub spec fn Plan.stays(self, way: Way, number: PageNumber) -> Bool {
+  @keeps(number) and not @moves_from(way, number)
+}
+
 pub spec fn Plan.gives(self, way: Way, number: PageNumber) -> Bool {
   not @copies_from(way, number) and reaches_page(@from, [@message], number)
 }
 
 // Whether the message's objects on this page are copied, if there are any.
 pub spec fn Plan.copies_from(self, way: Way, number: PageNumber) -> Bool {
-  way is :packed_copy or @keeps(number)
+  way is :packed_copy or @stays(way, number)
 }
 
-pub spec fn Plan.kept_pages(self) -> [PageNumber] {
-  @from.occupied.filter(number => @keeps(number))
+pub spec fn Plan.kept_pages(self, way: Way) -> [PageNumber] {
+  @from.occupied.filter(number => @stays(way, number))
+}
+
+pub spec fn Plan.cleared_pages(self, way: Way) -> [PageNumber] {
+  @from.occupied.filter(number => @moves_from(way, number))
 }
 
 pub spec fn Plan.given_pages(self, way: Way) -> [PageNumber] {
@@ -53,6 +76,15 @@ pub spec fn Plan.copied_sizes(self, way: Way) -> [Int] {
   sizes_from(@from, [@message], @copied_pages(way))
 }
 
+// The sizes of the sender's objects that are moved.
+pub spec fn Plan.moved_sizes(self, way: Way) -> [Int] {
+  sizes_from(@from, @kept, @cleared_pages(way))
+}
+
+pub spec fn Plan.bytes_copied(self, way: Way) -> Int {
+  @copied_sizes(way).sum() + @moved_sizes(way).sum()
+}
+
 pub spec fn Plan.message_size(self) -> Int { sizes_from(@from, [@message], @from.occupied).sum() }
 
 pub spec fn Plan.span(self, number: PageNumber) -> Int { span_of(@from, number) }
@@ -67,13 +99,25 @@ pub spec fn Plan.pages_needed(self, way: Way, to: Space) -> Int {
   @given_pages(way).sum(number => @span(number)) + pages_for_all(to.room, @copied_sizes(way))
 }
 
-pub spec fn Plan.least_pages_needed(self, to: Space) -> Int {
-  min(@pages_needed(:mixed_pages_stay, to), @pages_needed(:packed_copy, to))
+pub spec fn Plan.tries_moving(self) -> Bool {
+  @bytes_copied(:mixed_pages_stay) - @bytes_copied(:smaller_side_moves) > 8192
 }
 
-// The first way that fits, if any does.
+// The least that any way that's tried needs.
+pub spec fn Plan.least_pages_needed(self, to: Space) -> Int {
+  least = min(@pages_needed(:mixed_pages_stay, to), @pages_needed(:packed_copy, to))
+  if @tries_moving() { min(least, @pages_needed(:smaller_side_moves, to)) } else { least }
+}
+
+// The first way that's tried and fits, if any does.
 pub spec fn Plan.way(self, to: Space) -> Way {
-  if @pages_needed(:mixed_pages_stay, to) <= to.free() { :mixed_pages_stay } else { :packed_copy }
+  if @tries_moving() and @pages_needed(:smaller_side_moves, to) <= to.free() {
+    :smaller_side_moves
+  } else if @pages_needed(:mixed_pages_stay, to) <= to.free() {
+    :mixed_pages_stay
+  } else {
+    :packed_copy
+  }
 }
 
 pub proof fn needs_no_more_than_is_used(plan: Plan, way: Way, to: Space) {

@@ -231,6 +231,12 @@ pub fn Relocation.hand_over(
   }
 }
 
+// For a relocation within one space, has a page stay where it is. It counts as going whole.
+pub fn Relocation.leave(edit self, number: PageNumber) {
+  @destinations[number] = :whole(u32(number))
+  @whole_pages.push(number)
+}
+
 // Copies some of a page's objects to `to`, in order, and returns their size. The page isn't needed
 // after this. Meanwhile it prefetches `ahead`, the page that's likely to be next.
 pub simd fn Relocation.copy_out(

@@ -246,13 +246,16 @@ pub spec fn sizes_of(page: [u8], objects: WordSet) -> [Int] {
 }
 
 // Adds up the pages that a run of `allocate` and `adopt` calls would take, without making them.
-pub type Demand { pub readonly pages: Size, pub readonly room: Room }
+// `bytes` is the size of the objects that would be allocated.
+pub type Demand { pub readonly pages: Size, pub readonly room: Room, pub readonly bytes: Size = 0 }
 
 pub fn Space.demand(self) -> Demand { Demand { pages: 0, room: @room } }
 
 pub fn Demand.add_object(edit self, size: Size) {
   claim @pages == old @pages + pages_for(old @room, size) and @room == room_after(old @room, size)
+  claim @bytes == old @bytes + size
 
+  @bytes += size
   if size <= @room {
     @room -= size
   } else {
@@ -266,6 +269,7 @@ pub fn Demand.add_objects(edit self, page: [u8], objects: WordSet) {
 
   claim @pages == old @pages + pages_for_all(old @room, sizes)
     and @room == room_after_all(old @room, sizes)
+  claim @bytes == old @bytes + sizes.sum()
 
   spec var done = 0
   for object in objects.rising() {

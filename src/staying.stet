@@ -10,7 +10,7 @@ import ./space { Space, objects_are_on_pages }
 import ./variables { Variables }
 
 pub type Staying {
-  marks: Marks = Marks.new(),
+  pub readonly marks: Marks = Marks.new(),
   // What the variables held when the marks were last brought up to date.
   traced_from: List<Address> = [],
   // Whether each page has a marked object. This ends at the last one that ever has, which rules out
@@ -154,4 +154,29 @@ pub fn Staying.update(edit self, space: Space, variables: Variables, edit agenda
 
     if number < @is_page_marked.size { @is_page_marked[number] = @marks.is_reached(number) }
   }
+}
+
+// Has the marks follow the objects on these pages, which have moved, so that the next send needn't
+// trace them. Call this once the links and the variables lead to the new addresses.
+pub fn Staying.forward(
+  edit self,
+  numbers: [PageNumber],
+  variables: Variables,
+  new_address: fn(Address) -> Address,
+) {
+  // Every old mark goes first, since the objects' new pages may have the same numbers.
+  objects = @marks.objects_on(numbers)
+  for number in numbers {
+    @marks.clear_page(number)
+    @is_page_marked[number] = false
+  }
+
+  for object in objects { @mark(new_address(object)) }
+  @traced_from = variables.roots()
+}
+
+fn Staying.mark(edit self, object: Address) {
+  @marks.add(object)
+  @is_page_marked.grow_to(object.page() + 1, false)
+  @is_page_marked[object.page()] = true
 }

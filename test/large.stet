@@ -39,7 +39,7 @@ fn round_trip(name: Str, build: fn(edit Heap) -> Ref fails handover.NoRoom) {
 
   variable = receiver.keep(there.message)
   back = receiver.send(there.message, edit sender)
-  size = there.bytes_copied + there.bytes_handed_over
+  size = there.bytes_copied - there.bytes_moved + there.bytes_handed_over
   check(back.bytes_copied == size, "{name}: all that's kept is copied")
   check(fingerprint(sender, back.message, count) == expected, "{name}: its copy arrives")
 

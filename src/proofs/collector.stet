@@ -74,8 +74,8 @@ proof fn spans_agree(plan: Plan, pages: [(PageNumber, Page)]) {
     == pages.map(((number, _)) => number).sum(number => plan.span(number))
 }
 
-proof fn kept_pages_keep_objects(plan: Plan, from: Space) {
-  require can_trace(plan.from, plan.kept), from.occupied == plan.kept_pages()
+proof fn kept_pages_keep_objects(plan: Plan, way: Way, from: Space) {
+  require can_trace(plan.from, plan.kept), from.occupied == plan.kept_pages(way)
   require every number in from.occupied {
     number < plan.from.pages.size and identical(plan.from.pages[number], from.pages[number])
   }
@@ -106,7 +106,7 @@ proof fn is_ready_to_mend(
   require relocation.has_carried(move, to),
     relocation.whole_pages == plan.given_pages(:mixed_pages_stay)
   require every number in plan.given_pages(:mixed_pages_stay) { relocation.has_page(number) }
-  require every number in plan.kept_pages() {
+  require every number in plan.kept_pages(:mixed_pages_stay) {
     if collector.leaving.has_any_on(number) { relocation.has_page(number) }
   }
 
@@ -136,7 +136,9 @@ proof fn is_ready_to_mend(
   }
 
   prove every object: Address {
-    if move.takes(object) and plan.keeps(object.page()) { plan.kept_pages().has(object.page()) }
+    if move.takes(object) and plan.keeps(object.page()) {
+      plan.kept_pages(:mixed_pages_stay).has(object.page())
+    }
   }
 }
 
