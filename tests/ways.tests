@@ -1,7 +1,7 @@
 // Examples of the ways that a send can go. A cell is part of the message, and an entry is part of
 // what the sender keeps. Each has a number, and links to the previous one of its own kind.
 
-import ../handover { Capacity, Count, Heap, NoRoom, Ref, Variable }
+import ../handover { Capacity, Count, Delivery, Heap, NoRoom, Ref, Variable }
 
 const ample = 10_000
 
@@ -58,15 +58,127 @@ fn Sender.message(self) -> Ref { @newest_cell else panic("there's a cell") }
 
 fn Sender.newest_entry(self) -> Ref { @heap.get(@cache else panic("there's an entry")) }
 
+// Copied, moved and handed over.
+fn counts(delivery: Delivery) -> (Int, Int, Int) {
+  (delivery.bytes_copied, delivery.bytes_moved, delivery.bytes_handed_over)
+}
+
 test "a fresh result changes owner, though a cache entry was made on each of its pages" {
   var sender = Sender { heap: Heap.new(1, Capacity(each(ample, 3946))) }
   var receiver = Heap.new(2, ample)
   sender.add_rounds(10_000, cells: 100)
   delivery = sender.heap.send(sender.message(), edit receiver)
-  expect delivery.bytes_copied == 160_000 and delivery.bytes_handed_over == 16_000_000
+  expect counts(delivery) == (160_000, 160_000, 16_000_000)
   expect receiver.pages_used() == 3946 and sender.heap.pages_used() == 40
   expect length(receiver, delivery.message) == 1_000_000
   expect length(sender.heap, sender.newest_entry()) == 10_000
+}
+
+test "entries that were moved are still known to be kept at the next send" {
+  var sender = Sender {}, receiver = Heap.new(2, ample), third = Heap.new(3, ample)
+  sender.add_rounds(10_000, cells: 100)
+  _ = sender.heap.send(sender.message(), edit receiver)
+  delivery = sender.heap.send(sender.newest_entry(), edit third)
+  expect counts(delivery) == (160_000, 0, 0)
+  expect length(third, delivery.message) == 10_000
+  expect length(sender.heap, sender.newest_entry()) == 10_000
+}
+
+test "a shared object that's moved ends up in both heaps" {
+  var sender = Sender {}, receiver = Heap.new(2, ample)
+  for _ in 0..100 {
+    sender.add_entries(1)
+    for _ in 0..100 {
+      cell = sender.heap.allocate(2, 4)
+      sender.heap.set_link(cell, 0, sender.newest_cell)
+      sender.heap.set_link(cell, 1, sender.newest_entry())
+      sender.newest_cell = cell
+    }
+  }
+
+  delivery = sender.heap.send(sender.message(), edit receiver)
+  expect counts(delivery) == (1600, 1600, 241_600)
+
+  newest = receiver.link(delivery.message, 1) else panic("a cell has an entry")
+  var next: Ref? = delivery.message, entry: Ref? = newest
+  for _ in 0..100 {
+    for _ in 0..100 {
+      cell = next else panic("the list ends early")
+      expect receiver.link(cell, 1) == entry
+      next = receiver.link(cell, 0)
+    }
+
+    entry = receiver.link(entry else panic("the entries end early"), 0)
+  }
+
+  expect next is none and entry is none
+  expect length(receiver, newest) == 100 and length(sender.heap, sender.newest_entry()) == 100
+
+  receiver.data(newest).fill(1)
+  expect sender.heap.data(sender.newest_entry()).load_le32(0) == 99
+  sender.heap.data(sender.newest_entry()).fill(2)
+  expect receiver.data(newest) == [1; 4]
+}
+
+test "nothing is moved unless that saves more than 8,192 bytes" {
+  (cells, expected) = each((5, (8240, 0, 0)), (6, (48, 48, 8256)))
+  var sender = Sender {}, receiver = Heap.new(2, ample)
+  sender.add_rounds(2, cells: 255)
+  sender.add_rounds(1, cells)
+  delivery = sender.heap.send(sender.message(), edit receiver)
+  expect counts(delivery) == expected
+  expect length(receiver, delivery.message) == 510 + cells
+  expect length(sender.heap, sender.newest_entry()) == 3
+}
+
+test "a page stays if the sender's side is as large as the message's" {
+  var sender = Sender {}, receiver = Heap.new(2, ample)
+  sender.add_rounds(3, cells: 255)
+  sender.add_rounds(128, cells: 1)
+  sender.add_cells(1)
+  sender.add_entries(255)
+  delivery = sender.heap.send(sender.message(), edit receiver)
+  expect counts(delivery) == (2112, 48, 12_240) and receiver.pages_used() == 4
+  expect length(receiver, delivery.message) == 894
+  expect length(sender.heap, sender.newest_entry()) == 386
+}
+
+// Each of its first 1,000 pages has two cells and an entry, and the last is full of cells.
+fn sparse_sender() -> Sender {
+  var sender = Sender {}
+  for _ in 0..1000 {
+    sender.add_rounds(1, cells: 2)
+    sender.add_garbage(4040)
+  }
+
+  sender.add_cells(256)
+  sender
+}
+
+test "nothing is moved unless the receiver has room for the pages" {
+  (capacity, used, expected) =
+    each((1001, 1001, (16_000, 16_000, 36_096)), (1000, 9, (32_000, 0, 4096)))
+  var sender = sparse_sender(), receiver = Heap.new(2, Capacity(capacity))
+  delivery = sender.heap.send(sender.message(), edit receiver)
+  expect counts(delivery) == expected and receiver.pages_used() == used
+  expect length(receiver, delivery.message) == 2256
+  expect length(sender.heap, sender.newest_entry()) == 1000
+}
+
+test "a send that's refused moves nothing, and the same Ref can be sent again" {
+  var sender = sparse_sender(), small = Heap.new(2, 8), receiver = Heap.new(3, 1001)
+  entry = sender.newest_entry()
+  expect sender.heap.send(sender.message(), edit small) fails NoRoom {
+    pages_needed: 9,
+    pages_free: 8,
+  }
+
+  expect sender.heap.pages_used() == 1001 and small.pages_used() == 0
+  expect sender.newest_entry() == entry and length(sender.heap, entry) == 1000
+
+  delivery = sender.heap.send(sender.message(), edit receiver)
+  expect counts(delivery) == (16_000, 16_000, 36_096) and receiver.pages_free() == 0
+  expect length(receiver, delivery.message) == 2256
 }
 
 // Each of its 1,000 pages has one cell.
@@ -83,7 +195,7 @@ fn scattered_sender() -> Sender {
 test "a scattered message is packed for a receiver that has no room for its pages" {
   var sender = scattered_sender(), receiver = Heap.new(2, Capacity(each(999, 100, 4)))
   delivery = sender.heap.send(sender.message(), edit receiver)
-  expect delivery.bytes_copied == 16_000 and delivery.bytes_handed_over == 0
+  expect counts(delivery) == (16_000, 0, 0)
   expect receiver.pages_used() == 4 and sender.heap.pages_used() == 0
   expect length(receiver, delivery.message) == 1000
 }
@@ -91,7 +203,7 @@ test "a scattered message is packed for a receiver that has no room for its page
 test "a scattered message's pages change owner if the receiver has room for them" {
   var sender = scattered_sender(), receiver = Heap.new(2, 1000)
   delivery = sender.heap.send(sender.message(), edit receiver)
-  expect delivery.bytes_copied == 0 and delivery.bytes_handed_over == 16_000
+  expect counts(delivery) == (0, 0, 16_000)
   expect receiver.pages_free() == 0 and length(receiver, delivery.message) == 1000
 }
 
@@ -104,4 +216,12 @@ test "a scattered message that's refused asks only for the room of a packed copy
 
   expect sender.heap.pages_used() == 1000 and receiver.pages_used() == 0
   expect length(sender.heap, sender.message()) == 1000
+}
+
+test "README.md's example moves nothing" {
+  var sender = Sender {}, receiver = Heap.new(2, 1000)
+  settings = sender.heap.keep(sender.heap.allocate(links: 0, bytes: 8))
+  sender.newest_cell = sender.heap.get(settings)
+  sender.add_cells(100_000)
+  expect counts(sender.heap.send(sender.message(), edit receiver)) == (4096, 0, 1_595_920)
 }
