@@ -132,9 +132,11 @@ pub fn Collector.send(
     :smaller_side_moves => {
       spec own = Move { from, roots: plan.kept, to: Space.new(0), is_sound }
       lopsided = choice.lopsided.keys()
-      bordering = border.objects + @leaving.objects_on(lopsided)
+      bordering =
+        border.objects + @leaving.linking(from, lopsided, number => @fate(choice, number) is :stays)
       pages = @evict(choice, edit from, proof_only(plan))
       kept_pages = copy from.occupied
+      holders = @staying.marks.linking(from, kept_pages, number => choice.lopsided.has(number))
       bytes_moved = survivors.move_out(edit @moved, pages, @staying, edit from, proof_only(own))
       size = deliver(
         edit @relocation,
@@ -146,7 +148,15 @@ pub fn Collector.send(
         edit to,
         proof_only(move),
       )
-      survivors.follow(@moved, lopsided, edit @staying, edit from, edit variables, proof_only(own))
+      survivors.follow(
+        @moved,
+        lopsided,
+        holders,
+        edit @staying,
+        edit from,
+        edit variables,
+        proof_only(own),
+      )
       size
     }
     :mixed_pages_stay => {
@@ -361,59 +371,42 @@ fn Collector.choose(self, from: Space, to: Space, plan: ProofOnly<Plan>) -> Choi
   }
 
   usual = Choice { way: :mixed_pages_stay }
-  demand = @demand(usual, from, to, plan)
-  var least = demand.pages
-  if demand.bytes > negligible_saving and @lopsided_pages(from) is some(lopsided) {
-    moving = Choice { way: :smaller_side_moves, lopsided }
-    needed = @demand(moving, from, to, plan).pages
+  forecast = @forecast(usual, from, to, plan)
+  var least = forecast.pages
+  if forecast.saving > negligible_saving {
+    moving = Choice { way: :smaller_side_moves, lopsided: Set.of(forecast.lopsided) }
+    needed = @forecast(moving, from, to, plan).pages
     if needed <= to.free() { return moving }
     least = min(least, needed)
   }
 
-  if demand.pages <= to.free() { return usual }
+  if forecast.pages <= to.free() { return usual }
   packing = Choice { way: :packed_copy }
-  needed = @demand(packing, from, to, plan).pages
+  needed = @forecast(packing, from, to, plan).pages
   if needed <= to.free() { return packing }
   fail NoRoom { pages_needed: min(least, needed), pages_free: to.free() }
 }
 
-// Returns none unless it's worth moving the sender's objects off them.
-fn Collector.lopsided_pages(self, from: Space) -> Set<PageNumber>? {
-  var pages = Set<PageNumber>(), total = 0
-  for number in from.occupied {
-    if not (@staying.has_page(number) and @leaving.is_reached(number)) { continue }
-    saving = excess(from.page(number), @leaving.reached(number), @staying.marks.reached(number))
-    if saving > 0 { pages.add(number) }
-    total += saving
-  }
+// The pages that a way needs in the receiver. For `:mixed_pages_stay`, it also has the lopsided
+// pages, and the bytes of copying that moving the sender's objects off them would save.
+type Forecast { pages: Size, lopsided: List<PageNumber>, saving: Size }
 
-  if total > negligible_saving { pages } else { none }
-}
-
-// How much larger some of a page's objects are than others, if they are. It reads as few headers as
-// it can, since most sends that call it go on to move nothing.
-fn excess(page: [u8], objects: WordSet, others: WordSet) -> Size {
-  if objects.next_not_in(others, lowest: true) is none { return 0 }
-  var left = 0
-  for object in objects.rising() { left += layout.shape_at(page, object).size() }
-  for other in others.rising() {
-    left -= layout.shape_at(page, other).size()
-    if left <= 0 { return 0 }
-  }
-
-  left
-}
-
-// The room that the leaving objects need in `to`. How tightly copies pack depends on their order,
-// so this has to visit them in the same order as `deliver` does.
-fn Collector.demand(self, choice: Choice, from: Space, to: Space, plan: ProofOnly<Plan>) -> Demand {
+// How tightly copies pack depends on their order, so this has to visit them in the same order as
+// `deliver` does. It weighs each mixed page as it goes, while that's in the cache.
+simd fn Collector.forecast(
+  self,
+  choice: Choice,
+  from: Space,
+  to: Space,
+  plan: ProofOnly<Plan>,
+) -> Forecast {
   spec way = choice.way
   spec is_valid = identical(plan.from, from) and @follows(plan)
 
   claim if is_valid { result.pages == plan.pages_needed(way, to) }
 
   proof if is_valid { marks_give_pages(self, plan) }
-  var demand = to.demand()
+  var demand = to.demand(), lopsided = List<PageNumber>(), saving: Size = 0
   for done, number in from.occupied {
     spec kept = from.occupied[..done].filter(n => plan.copies_from(way, n))
     spec given = from.occupied[..done].filter(n => plan.gives(way, n))
@@ -438,11 +431,29 @@ fn Collector.demand(self, choice: Choice, from: Space, to: Space, plan: ProofOnl
           == from.occupied[..done + 1].filter(n => plan.copies_from(way, n))
       }
 
-      demand.add_objects(from.page(number), objects)
+      size = demand.add_objects(from.page(number), objects, from.page_or_empty(number + 1))
+      if choice.way is :mixed_pages_stay {
+        bytes = excess(from.page(number), objects, size, @staying.marks.reached(number))
+        if bytes > 0 { lopsided.push(number) }
+        saving += bytes
+      }
     }
   }
 
-  demand
+  Forecast { pages: demand.pages, lopsided, saving }
+}
+
+// How much larger some of a page's objects are than the others, if they are. `size` is theirs. This
+// reads as few headers as it can, since most sends go on to move nothing.
+inline fn excess(page: [u8], objects: WordSet, size: Size, others: WordSet) -> Size {
+  if objects.next_not_in(others, lowest: true) is none { return 0 }
+  var left: Int = size
+  for other in others.rising() {
+    left -= layout.shape_at(page, other).size()
+    if left <= 0 { return 0 }
+  }
+
+  left
 }
 
 // Packs what the variables reach into a new space, and drops the rest.

@@ -97,6 +97,36 @@ pub fn Marks.objects_on(self, numbers: [PageNumber]) -> List<Address> {
   objects
 }
 
+// Lists the marked objects on these pages that link to another page for which `is_wanted` holds.
+pub simd fn Marks.linking(
+  self,
+  space: Space,
+  numbers: [PageNumber],
+  is_wanted: fn(PageNumber) -> Bool,
+) -> List<Address> {
+  var holders = List<Address>()
+  for number in numbers {
+    page = space.page(number)
+    ahead = space.page_or_empty(number + 1)
+    for word in @reached(number).rising() {
+      ahead.prefetch(word * layout.word_size)
+      object = address_of(number, word)
+      if links_out(page, object, is_wanted) { holders.push(object) }
+    }
+  }
+
+  holders
+}
+
+inline fn links_out(page: [u8], object: Address, is_wanted: fn(PageNumber) -> Bool) -> Bool {
+  for index in 0..layout.shape_at(page, object.word()).link_count {
+    target = layout.link_at(page, object.word(), index).target(object) else continue
+    if target.page() != object.page() and is_wanted(target.page()) { return true }
+  }
+
+  false
+}
+
 pub fn Marks.is_reached(self, page: PageNumber) -> Bool {
   claim result == @has_any_on(page)
 

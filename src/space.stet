@@ -246,16 +246,13 @@ pub spec fn sizes_of(page: [u8], objects: WordSet) -> [Int] {
 }
 
 // Adds up the pages that a run of `allocate` and `adopt` calls would take, without making them.
-// `bytes` is the size of the objects that would be allocated.
-pub type Demand { pub readonly pages: Size, pub readonly room: Room, pub readonly bytes: Size = 0 }
+pub type Demand { pub readonly pages: Size, pub readonly room: Room }
 
 pub fn Space.demand(self) -> Demand { Demand { pages: 0, room: @room } }
 
 pub fn Demand.add_object(edit self, size: Size) {
   claim @pages == old @pages + pages_for(old @room, size) and @room == room_after(old @room, size)
-  claim @bytes == old @bytes + size
 
-  @bytes += size
   if size <= @room {
     @room -= size
   } else {
@@ -264,22 +261,30 @@ pub fn Demand.add_object(edit self, size: Size) {
   }
 }
 
-pub fn Demand.add_objects(edit self, page: [u8], objects: WordSet) {
+// Returns their size. Meanwhile it prefetches `ahead`, the page that's likely to be next.
+pub inline fn Demand.add_objects(edit self, page: [u8], objects: WordSet, ahead: [u8]) -> Size {
   spec sizes = sizes_of(page, objects)
 
   claim @pages == old @pages + pages_for_all(old @room, sizes)
     and @room == room_after_all(old @room, sizes)
-  claim @bytes == old @bytes + sizes.sum()
+  claim result == sizes.sum()
 
+  var total: Size = 0
   spec var done = 0
   for object in objects.rising() {
     invariant _rest.set == objects and done == _rest.done() <= sizes.size
+    invariant total == sizes[..done].sum()
     invariant @pages == old @pages + pages_for_all(old @room, sizes[..done])
       and @room == room_after_all(old @room, sizes[..done])
 
-    @add_object(layout.shape_at(page, object).size())
+    ahead.prefetch(object * layout.word_size)
+    size = layout.shape_at(page, object).size()
+    @add_object(size)
+    total += size
     spec done += 1
   }
+
+  total
 }
 
 pub fn Demand.add_page(edit self, page: Page) { @pages += page.span() }

@@ -3,7 +3,7 @@
 // This takes two steps, and the message has to be delivered between them. The first needs the pages
 // before they go, and the second rewrites links in objects that the message may share.
 
-import ./layout { PageNumber }
+import ./layout { Address, PageNumber }
 import ./relocation { Move, Relocation }
 import ./space { Page, Space }
 import ./staying { Staying }
@@ -31,17 +31,18 @@ pub fn move_out(
   total
 }
 
-// Has the links, the variables and the marks follow the objects that were on these pages. Any kept
-// object might link to one, so this visits them all.
+// Has the links, the variables and the marks follow the objects that were on these pages.
+// `holders` are the objects on other pages that link to them.
 pub fn follow(
   relocation: Relocation,
   numbers: [PageNumber],
+  holders: [Address],
   edit staying: Staying,
   edit space: Space,
   edit variables: Variables,
   move: ProofOnly<Move>,
 ) {
-  relocation.mend_all(staying.marks, edit space, move)
+  relocation.mend_needed(staying.marks, holders, edit space, move)
   variables.forward(object => relocation.new_address(object))
   staying.forward(numbers, variables, object => relocation.new_address(object))
 }
