@@ -7,7 +7,7 @@ part src/proofs/heap
 
 import ./src/collector { Collector }
 import ./src/layout { Address, Shape }
-import ./src/plan { Plan, needs_no_more_than_is_used }
+import ./src/plan { Plan, moving_copies_no_more_than_is_kept, needs_no_more_than_is_used }
 import ./src/reach { is_copy, is_whole, reaches }
 import ./src/relocation { Relocation }
 import ./src/space { Space }
@@ -271,15 +271,7 @@ pub fn Heap.collect(edit self) {
 
 // All that the variables reached has an exact copy, and each variable has its own object's.
 spec fn Heap.has_moved(self, before: Heap, relocation: Relocation) -> Bool {
-  is_copy(before.space, before.variables.held(), @space, object => relocation.forwarded(object))
-    and every slot: Size {
-      @variables.at(slot)
-        == if before.variables.at(slot) is some(object) {
-          relocation.forwarded(object)
-        } else {
-          none
-        }
-    }
+  relocation.has_moved(before.space, before.variables, @space, @variables)
 }
 
 // Gives the receiver its own graph of all that `message` reaches. Pages on which this heap's
@@ -341,6 +333,11 @@ pub fn Heap.send(edit self, message: Ref, edit receiver: Heap) -> Delivery fails
   // refuses.
   claim if is_valid and (old receiver).pages_free() >= before.pages_used() { succeeds }
 
+  // Nor is a large message copied for such a receiver on account of a little that's kept among it.
+  claim if is_valid and (old receiver).pages_free() >= before.pages_used() and succeeds {
+    result.bytes_copied <= plan.kept_size() + 8192
+  }
+
   // A refused send may bring the collector's marks up to date. No claim here depends on what they
   // are, so long as the heap is sound, and it stays so.
   claim if fails {
@@ -389,13 +386,20 @@ pub fn Heap.send(edit self, message: Ref, edit receiver: Heap) -> Delivery fails
 
   proof if is_valid {
     reach.whole_roots_reach_objects(@space, kept)
-    needs_no_more_than_is_used(plan, way, receiver.space)
+    needs_no_more_than_is_used(plan, :smaller_side_moves, receiver.space)
+    needs_no_more_than_is_used(plan, :mixed_pages_stay, receiver.space)
+    moving_copies_no_more_than_is_kept(plan)
   }
 
   sent = @collector.send(edit @space, edit @variables, message.address, edit receiver.space)
   proof if is_valid {
     reach.reach_is_closed(before.space, kept)
-    reach.closed_set_is_whole(@space, object => reaches(before.space, kept, object))
+    if way is :smaller_side_moves {
+      reach.copy_is_whole(before.space, kept, @space, object => @collector.moved.forwarded(object))
+    } else {
+      reach.closed_set_is_whole(@space, object => reaches(before.space, kept, object))
+    }
+
     reach.reach_is_closed(before.space, [message.address])
     reach.copy_is_whole(
       before.space,

@@ -6,10 +6,15 @@ import ./agenda { Agenda }
 import ./border { Border }
 import ./layout { Address, PageNumber, Word, address_of, page_size, page_words }
 import ./marks { Marks, can_trace }
-import ./plan { Plan, sizes_from, sizes_on }
+import ./page_scan
+import ./plan {
+  Plan, next_page_adds_up, other_ways_move_nothing, savings_add_up, sides_are_reached, sizes_add_up,
+  sizes_from, sizes_on,
+}
 import ./reach { reaches, reaches_page }
 import ./relocation {
-  Move, Relocation, marked_words_are_objects, new_addresses_are_known, starts_to_carry,
+  Move, Relocation, marked_words_are_objects, marks_give_sizes, new_addresses_are_known,
+  page_is_intact, starts_to_carry,
 }
 import ./space {
   Demand, Fate, NoRoom, Page, Space, objects_are_on_pages, pages_for_all, room_after_all, sizes_of,
@@ -59,9 +64,17 @@ type Choice { way: Way, lopsided: Set<PageNumber> = Set() }
 // this many bytes of copying. A result that was built in one go never does.
 const negligible_saving = 2 * page_size
 
+fn Collector.stays(self, choice: Choice, number: PageNumber) -> Bool {
+  @staying.has_page(number) and not choice.lopsided.has(number)
+}
+
 // Unless a page leaves, any leaving objects on it are copied.
 fn Collector.fate(self, choice: Choice, number: PageNumber) -> Fate {
-  if @staying.has_page(number) and not choice.lopsided.has(number) { return :stays }
+  claim (result is :stays) == @stays(choice, number)
+  claim (result is :leaves)
+    == (result is not :stays and choice.way is not :packed_copy and @leaving.has_any_on(number))
+
+  if @stays(choice, number) { return :stays }
   if choice.way is not :packed_copy and @leaving.is_reached(number) { :leaves } else { :freed }
 }
 
@@ -79,7 +92,10 @@ pub fn Collector.send(
   spec is_valid = move.is_valid()
   spec planned = plan.way(old to)
 
-  claim if fails { identical(from, old from) and identical(to, old to) }
+  claim if fails {
+    identical(from, old from) and identical(variables, old variables) and identical(to, old to)
+  }
+
   claim from.capacity == old from.capacity and to.capacity == old to.capacity
   claim if is_valid { fails == (plan.least_pages_needed(old to) > (old to).free()) }
   claim if is_valid and fails refusal {
@@ -98,12 +114,12 @@ pub fn Collector.send(
       and @relocation.whole_pages == plan.given_pages(planned)
   }
 
-  claim if is_valid and succeeds { from.is_laid_out() }
-  claim if is_valid and succeeds and planned is not :smaller_side_moves {
-    every object: Address {
-      if reaches(old from, plan.kept, object) {
-        from.has(object) and from.node(object) == (old from).node(object)
-      }
+  claim if is_valid and succeeds { plan.has_tidied(from, variables.held()) }
+  claim if is_valid and succeeds {
+    if planned is :smaller_side_moves {
+      @moved.has_moved(old from, old variables, from, variables)
+    } else {
+      plan.has_kept(planned, from) and identical(variables, old variables)
     }
   }
 
@@ -127,70 +143,135 @@ pub fn Collector.send(
   proof if is_valid { marks_give_size(self, plan, cleared) }
 
   choice = @choose(from, to, proof_only(plan))
-  var bytes_moved: Size = 0
-  bytes_delivered = match choice.way {
-    :smaller_side_moves => {
-      spec own = Move { from, roots: plan.kept, to: Space.new(0), is_sound }
-      lopsided = choice.lopsided.keys()
-      bordering =
-        border.objects + @leaving.linking(from, lopsided, number => @fate(choice, number) is :stays)
-      pages = @evict(choice, edit from, proof_only(plan))
-      kept_pages = copy from.occupied
-      holders = @staying.marks.linking(from, kept_pages, number => choice.lopsided.has(number))
-      bytes_moved = survivors.move_out(edit @moved, pages, @staying, edit from, proof_only(own))
-      size = deliver(
-        edit @relocation,
-        pages,
-        from,
-        kept_pages,
-        @leaving,
-        bordering,
-        edit to,
-        proof_only(move),
-      )
-      survivors.follow(
-        @moved,
-        lopsided,
-        holders,
-        edit @staying,
-        edit from,
-        edit variables,
-        proof_only(own),
-      )
-      size
-    }
-    :mixed_pages_stay => {
-      pages = @evict(choice, edit from, proof_only(plan))
-      deliver(
-        edit @relocation,
-        pages,
-        from,
-        from.occupied,
-        @leaving,
-        border.objects,
-        edit to,
-        proof_only(move),
-      )
-    }
-    :packed_copy => {
-      size =
-        deliver(edit @relocation, [], from, from.occupied, @leaving, [], edit to, proof_only(move))
-      _ = @evict(choice, edit from, proof_only(plan))
-      size
-    }
+  spec task = Task { plan, way: choice.way, move }
+  proof if is_valid { is_ready_to_send(self, task, border, cleared) }
+  (bytes_delivered, bytes_moved) = if choice.way is :smaller_side_moves {
+    @send_and_move(choice, border.objects, edit from, edit variables, edit to, proof_only(task))
+  } else {
+    (@send_in_place(choice, border.objects, edit from, edit to, proof_only(task)), 0)
   }
 
-  proof if is_valid and choice.way is not :smaller_side_moves {
-    kept_pages_keep_objects(plan, choice.way, from)
-    staying.stays_sound(@staying, old from, from)
-  }
-
+  proof if choice.way is not :smaller_side_moves { other_ways_move_nothing(plan, choice.way) }
   Sent {
     message: @relocation.new_address(message),
     bytes_copied: bytes_delivered + bytes_moved,
     bytes_moved,
     bytes_handed_over: message_size - bytes_delivered,
   }
+}
+
+// Sends in either of the ways that move nothing of the sender's, and returns the bytes copied.
+// `bordering` has the leaving objects that link to a kept page from one that isn't.
+fn Collector.send_in_place(
+  edit self,
+  choice: Choice,
+  bordering: [Address],
+  edit from: Space,
+  edit to: Space,
+  task: ProofOnly<Task>,
+) -> Size {
+  spec plan = task.plan
+  spec is_valid = task.move.is_valid()
+
+  proved require choice.way is not :smaller_side_moves
+  proved require if is_valid { @can_send(choice, task, bordering, from, to) }
+  claim from.capacity == old from.capacity and to.capacity == old to.capacity
+  claim if is_valid {
+    task.is_delivered(@relocation, to, result) and @is_sound(from)
+  }
+
+  claim if is_valid {
+    plan.has_kept(task.way, from) and plan.has_tidied(from, plan.kept)
+  }
+
+  var size: Size = 0
+  if choice.way is :packed_copy {
+    proof if is_valid { all_is_copied(task) }
+    size = deliver(edit @relocation, [], from, from.occupied, @leaving, [], edit to, task)
+    _ = @evict(choice, edit from, proof_only(plan))
+  } else {
+    pages = @evict(choice, edit from, proof_only(plan))
+    proof if is_valid {
+      staying_pages_are_intact(task, from)
+      message_has_border(task, bordering, [])
+    }
+
+    size = deliver(edit @relocation, pages, from, from.occupied, @leaving, bordering, edit to, task)
+  }
+
+  proof if is_valid {
+    kept_pages_keep_objects(plan, task.way, from)
+    staying.stays_sound(@staying, old from, from)
+  }
+
+  size
+}
+
+// The same for the way that does. Returns the bytes copied to `to`, and those moved within `from`.
+fn Collector.send_and_move(
+  edit self,
+  choice: Choice,
+  bordering: [Address],
+  edit from: Space,
+  edit variables: Variables,
+  edit to: Space,
+  task: ProofOnly<Task>,
+) -> (Size, Size) {
+  spec plan = task.plan
+  spec is_valid = task.move.is_valid()
+
+  proved require choice.way is :smaller_side_moves
+  proved require if is_valid {
+    @can_send(choice, task, bordering, from, to) and variables.held() == plan.kept
+  }
+
+  claim from.capacity == old from.capacity and to.capacity == old to.capacity
+  claim if is_valid {
+    task.is_delivered(@relocation, to, result.0) and @is_sound(from)
+  }
+
+  claim if is_valid { result.1 == plan.moved_sizes(task.way).sum() }
+  claim if is_valid {
+    @moved.has_moved(old from, old variables, from, variables)
+      and plan.has_tidied(from, variables.held())
+  }
+
+  spec own = Move { from: plan.from, roots: plan.kept, to: Space.new(0), is_sound: is_valid }
+  lopsided = choice.lopsided.keys()
+  kept_pages = from.occupied.filter(number => @stays(choice, number))
+  proof if is_valid { marks_give_fates(self, choice, plan) }
+  prove every number: PageNumber { lopsided.has(number) == choice.lopsided.has(number) }
+
+  // These are the links that change, other than those of objects that are copied or moved. Any kept
+  // object might link to one that moves, so they all have to be read.
+  inward = @leaving.linking(from, lopsided, number => @stays(choice, number))
+  outward = @staying.marks.linking(from, kept_pages, number => not @stays(choice, number))
+  proof if is_valid {
+    message_goes_or_is_copied(task)
+    kept_pages_stay_or_go(plan, task.way)
+    reach.reach_is_closed(from, plan.kept)
+    reach.reach_is_closed(from, task.move.roots)
+    message_has_border(task, bordering, inward)
+    kept_data_has_border(plan, task.way, own, outward)
+  }
+
+  pages = @evict(choice, edit from, proof_only(plan))
+  spec evicted = from
+  proof if is_valid { staying_pages_are_intact(task, from) }
+  moved = survivors.move_out(edit @moved, pages, @staying, edit from, proof_only(own))
+  size =
+    deliver(edit @relocation, pages, from, kept_pages, @leaving, bordering + inward, edit to, task)
+  proof if is_valid { is_ready_to_follow(self, task, own, lopsided, evicted, from) }
+  survivors.follow(
+    @moved,
+    lopsided,
+    outward,
+    edit @staying,
+    edit from,
+    edit variables,
+    proof_only(own),
+  )
+  (size, moved)
 }
 
 // Takes from the sender each page that doesn't stay, and returns those that leave.
@@ -202,9 +283,10 @@ fn Collector.evict(
 ) -> List<(PageNumber, Page)> {
   spec way = choice.way
   spec numbers = result.map(((number, _)) => number)
-  spec is_valid = identical(plan.from, old from) and @follows(plan)
+  spec is_valid = identical(plan.from, old from) and @follows(plan) and choice.follows(plan)
 
   claim from.capacity == old from.capacity and (if (old from).is_laid_out() { from.is_laid_out() })
+  claim from.used + result.sum(((_, page)) => page.span()) <= old from.used
   claim space.are_distinct(numbers) and every number in from.occupied { not numbers.has(number) }
   claim every (number, page) in result {
     page.span() > 0 and number < old from.pages.size and identical((old from.pages)[number], page)
@@ -218,13 +300,9 @@ fn Collector.evict(
     from.occupied == plan.kept_pages(way) and numbers == plan.given_pages(way)
   }
 
-  claim if is_valid {
-    result.sum(((_, page)) => page.span()) == plan.given_pages(way).sum(number => plan.span(number))
-  }
-
   pages = from.evict(number => @fate(choice, number))
   proof if is_valid {
-    marks_give_pages(self, plan)
+    marks_give_fates(self, choice, plan)
     filter_same(
       old from.occupied,
       number => @fate(choice, number) is :stays,
@@ -235,7 +313,6 @@ fn Collector.evict(
       number => @fate(choice, number) is :leaves,
       number => plan.gives(way, number),
     )
-    spans_agree(plan, pages)
   }
 
   pages
@@ -251,12 +328,33 @@ fn deliver(
   leaving: Marks,
   bordering: [Address],
   edit to: Space,
-  move: ProofOnly<Move>,
+  task: ProofOnly<Task>,
 ) -> Size {
+  spec plan = task.plan
+  spec move = task.move
+  spec given = (old pages).map(((number, _)) => number)
+
+  proved require space.are_distinct(given) and space.are_distinct(numbers)
+  proved require every number in numbers { not given.has(number) }
+  proved require every (_, page) in pages { page.span() > 0 }
+  proved require if move.is_valid() {
+    task.can_deliver(leaving, to)
+      and given == plan.given_pages(task.way)
+      and numbers == plan.copied_pages(task.way)
+      and (every (number, page) in pages { move.is_page(number, page) })
+      and task.is_intact_in(from)
+      and move.is_border(given, bordering)
+  }
+
+  claim to.capacity == old to.capacity
+  claim if move.is_valid() { task.is_delivered(relocation, to, result) }
+
+  proof if move.is_valid() { spans_agree(plan, pages) }
   relocation.reset(from)
-  hand_over_pages(edit relocation, pages, edit to, move)
-  bytes_copied = copy_from_pages(edit relocation, from, numbers, leaving, edit to, move)
-  relocation.mend_needed(leaving, bordering, edit to, move)
+  hand_over_pages(edit relocation, pages, edit to, proof_only(move))
+  bytes_copied = copy_from_pages(edit relocation, from, numbers, leaving, edit to, proof_only(move))
+  proof if move.is_valid() { is_ready_to_mend(relocation, leaving, task, to) }
+  relocation.mend_needed(leaving, bordering, edit to, proof_only(move))
   bytes_copied
 }
 
@@ -303,15 +401,20 @@ fn copy_from_pages(
 ) -> Size {
   spec sizes = sizes_from(move.from, move.roots, numbers)
 
+  proved require space.are_distinct(numbers)
   proved require every number in numbers { not relocation.has_page(number) }
   proved require if move.is_valid() {
     relocation.has_carried(move, to) and pages_for_all(to.room, sizes) <= to.free()
   }
 
   proved require if move.is_valid() {
-    every number in numbers {
-      move.is_page(number, from.pages[number]) and move.is_marked_on(leaving, number)
-    }
+    from.is_laid_out()
+      and (every number in numbers { move.is_marked_on(leaving, number) })
+      and every object: Address {
+        if move.takes(object) and numbers.has(object.page()) {
+          from.has(object) and from.node(object) == move.from.node(object)
+        }
+      }
   }
 
   claim relocation.whole_pages == old relocation.whole_pages and to.capacity == old to.capacity
@@ -347,10 +450,15 @@ fn copy_from_pages(
     }
 
     objects = leaving.reached(number)
-    proof if move.is_valid() { marks_give_sizes(move.from, move.roots, number, objects) }
+    page = from.page(number)
+    proof if move.is_valid() {
+      page_is_intact(move, from, number)
+      marks_give_sizes(move, number, page, objects)
+    }
+
     bytes_copied += relocation.copy_out(
       number,
-      from.page(number),
+      page,
       objects,
       edit to,
       from.page_or_empty(number + 1),
@@ -365,11 +473,12 @@ fn Collector.choose(self, from: Space, to: Space, plan: ProofOnly<Plan>) -> Choi
   spec is_valid = identical(plan.from, from) and @follows(plan)
 
   claim if is_valid { fails == (plan.least_pages_needed(to) > to.free()) }
-  claim if is_valid and succeeds { result.way == plan.way(to) }
+  claim if is_valid and succeeds { result.way == plan.way(to) and result.follows(plan) }
   claim if is_valid and fails refusal {
     refusal.pages_needed == plan.least_pages_needed(to) and refusal.pages_free == to.free()
   }
 
+  proof savings_add_up(plan)
   usual = Choice { way: :mixed_pages_stay }
   forecast = @forecast(usual, from, to, plan)
   var least = forecast.pages
@@ -401,11 +510,16 @@ simd fn Collector.forecast(
   plan: ProofOnly<Plan>,
 ) -> Forecast {
   spec way = choice.way
-  spec is_valid = identical(plan.from, from) and @follows(plan)
+  spec is_valid = identical(plan.from, from) and @follows(plan) and choice.follows(plan)
+  spec is_weighing = is_valid and way is :mixed_pages_stay
 
   claim if is_valid { result.pages == plan.pages_needed(way, to) }
+  claim if is_weighing {
+    result.lopsided == from.occupied.filter(number => plan.saving_on(number) > 0)
+      and result.saving == from.occupied.sum(number => plan.saving_on(number))
+  }
 
-  proof if is_valid { marks_give_pages(self, plan) }
+  proof if is_valid { marks_give_fates(self, choice, plan) }
   var demand = to.demand(), lopsided = List<PageNumber>(), saving: Size = 0
   for done, number in from.occupied {
     spec kept = from.occupied[..done].filter(n => plan.copies_from(way, n))
@@ -417,14 +531,20 @@ simd fn Collector.forecast(
     }
 
     invariant if is_valid { demand.room == room_after_all(to.room, copied) }
+    invariant if is_weighing {
+      lopsided == from.occupied[..done].filter(n => plan.saving_on(n) > 0)
+        and saving == from.occupied[..done].sum(n => plan.saving_on(n))
+    }
 
+    proof sides_are_reached(from, [plan.message], number)
+    proof sides_are_reached(from, plan.kept, number)
     if not @leaving.is_reached(number) { continue }
     if @fate(choice, number) is :leaves {
       demand.add_page(from.pages[number])
     } else {
       objects = @leaving.reached(number)
       proof if is_valid {
-        marks_give_sizes(from, [plan.message], number, objects)
+        marks_give_side(from, [plan.message], number, objects)
         next_page_adds_up(from, [plan.message], kept + [number], kept.size, to.room)
         prove (kept + [number])[..kept.size] == kept
         prove (kept + [number])[..kept.size + 1]
@@ -433,7 +553,10 @@ simd fn Collector.forecast(
 
       size = demand.add_objects(from.page(number), objects, from.page_or_empty(number + 1))
       if choice.way is :mixed_pages_stay {
-        bytes = excess(from.page(number), objects, size, @staying.marks.reached(number))
+        others = @staying.marks.reached(number)
+        proof if is_valid { marks_give_side(from, plan.kept, number, others) }
+        bytes = excess(from.page(number), objects, size, others)
+        prove if is_valid { bytes == plan.saving_on(number) }
         if bytes > 0 { lopsided.push(number) }
         saving += bytes
       }
@@ -446,9 +569,21 @@ simd fn Collector.forecast(
 // How much larger some of a page's objects are than the others, if they are. `size` is theirs. This
 // reads as few headers as it can, since most sends go on to move nothing.
 inline fn excess(page: [u8], objects: WordSet, size: Size, others: WordSet) -> Size {
-  if objects.next_not_in(others, lowest: true) is none { return 0 }
+  spec sizes = sizes_of(page, others)
+
+  proved require size == sizes_of(page, objects).sum()
+  claim result == max(size - sizes.sum(), 0)
+
+  if objects.next_not_in(others, lowest: true) is none {
+    proof subset_is_no_larger(page, objects, others)
+    return 0
+  }
+
   var left: Int = size
   for other in others.rising() {
+    invariant _rest.set == others and _rest.done() <= sizes.size
+    invariant left == size - sizes[.._rest.done()].sum() >= 0
+
     left -= layout.shape_at(page, other).size()
     if left <= 0 { return 0 }
   }
@@ -559,6 +694,7 @@ fn pack(
       ahead = if pages.last() is some((_, next)) { next.bytes[..] } else { page.bytes[..] }
       objects = marks.reached(number)
       proof if move.is_valid() {
+        page_is_intact(move, move.from, number)
         marked_words_are_objects(move, number, objects)
         space.objects_take_no_more(page, objects.words(), to.room)
       }

@@ -11,8 +11,8 @@ import ./agenda { Agenda }
 import ./border { Border }
 import ./layout { Address, PageNumber, Word, address_of, no_link, node_at, page_size, page_words }
 import ./page_scan { Direction, FarLink, PageScan, at_offset, has_link }
-import ./reach { links_to, reaches }
-import ./space { Space }
+import ./reach { are_different, links_to, reaches }
+import ./space { Space, are_distinct }
 import ./word_set { WordSet }
 
 pub type Marks { reached: List<WordSet> = [] }
@@ -89,9 +89,26 @@ pub fn Marks.reached(self, page: PageNumber) -> read WordSet {
 
 // Lists the marked objects on these pages.
 pub fn Marks.objects_on(self, numbers: [PageNumber]) -> List<Address> {
+  claim every object: Address {
+    result.has(object) == (numbers.has(object.page()) and @contains(object))
+  }
+
   var objects = List<Address>()
-  for number in numbers {
-    for word in @reached(number).rising() { objects.push(address_of(number, word)) }
+  for done, number in numbers {
+    invariant every object: Address {
+      objects.has(object) == (numbers[..done].has(object.page()) and @contains(object))
+    }
+
+    words = @reached(number)
+    spec before = objects
+    for word in words.rising() {
+      invariant _rest.set == words
+      invariant every object: Address {
+        objects.has(object) == (before.has(object) or is_among(object, number, words, _rest.done()))
+      }
+
+      objects.push(address_of(number, word))
+    }
   }
 
   objects
@@ -104,22 +121,82 @@ pub simd fn Marks.linking(
   numbers: [PageNumber],
   is_wanted: fn(PageNumber) -> Bool,
 ) -> List<Address> {
+  proved require are_distinct(numbers)
+  claim are_different(result)
+  claim every object in result { numbers.has(object.page()) and @contains(object) }
+  claim every object: Address {
+    if numbers.has(object.page())
+        and @contains(object)
+        and links_to_wanted(space, object, is_wanted) {
+      result.has(object)
+    }
+  }
+
   var holders = List<Address>()
-  for number in numbers {
+  for done, number in numbers {
+    invariant are_different(holders)
+    invariant every object in holders { numbers[..done].has(object.page()) and @contains(object) }
+    invariant every object: Address {
+      if numbers[..done].has(object.page())
+          and @contains(object)
+          and links_to_wanted(space, object, is_wanted) {
+        holders.has(object)
+      }
+    }
+
     page = space.page(number)
     ahead = space.page_or_empty(number + 1)
-    for word in @reached(number).rising() {
+    words = @reached(number)
+    for word in words.rising() {
+      invariant _rest.set == words and are_different(holders)
+      invariant every object in holders {
+        (numbers[..done].has(object.page()) and @contains(object))
+          or is_among(object, number, words, _rest.done())
+      }
+
+      invariant every object: Address {
+        if ((numbers[..done].has(object.page()) and @contains(object))
+              or is_among(object, number, words, _rest.done()))
+            and links_to_wanted(space, object, is_wanted) {
+          holders.has(object)
+        }
+      }
+
       ahead.prefetch(word * layout.word_size)
-      object = address_of(number, word)
-      if links_out(page, object, is_wanted) { holders.push(object) }
+      holder = address_of(number, word)
+      if links_out(page, holder, is_wanted, proof_only(space)) { holders.push(holder) }
     }
   }
 
   holders
 }
 
-inline fn links_out(page: [u8], object: Address, is_wanted: fn(PageNumber) -> Bool) -> Bool {
+pub spec fn links_to_wanted(
+  space: Space,
+  holder: Address,
+  is_wanted: fn(PageNumber) -> Bool,
+) -> Bool {
+  any target: Address {
+    links_to(space, holder, target) and target.page() != holder.page() and is_wanted(target.page())
+  }
+}
+
+inline fn links_out(
+  page: [u8],
+  object: Address,
+  is_wanted: fn(PageNumber) -> Bool,
+  space: ProofOnly<Space>,
+) -> Bool {
+  proved require space.node(object) == node_at(page, object.word())
+  claim if links_to_wanted(space, object, is_wanted) { result }
+
   for index in 0..layout.shape_at(page, object.word()).link_count {
+    invariant every i in 0..index {
+      if space.target(object, i) is some(other) {
+        other.page() == object.page() or not is_wanted(other.page())
+      }
+    }
+
     target = layout.link_at(page, object.word(), index).target(object) else continue
     if target.page() != object.page() and is_wanted(target.page()) { return true }
   }

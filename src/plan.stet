@@ -46,10 +46,6 @@ pub spec fn Plan.kept_pages(self, way: Way) -> [PageNumber] {
   @from.occupied.filter(number => @stays(way, number))
 }
 
-pub spec fn Plan.cleared_pages(self, way: Way) -> [PageNumber] {
-  @from.occupied.filter(number => @moves_from(way, number))
-}
-
 pub spec fn Plan.given_pages(self, way: Way) -> [PageNumber] {
   @from.occupied.filter(number => @gives(way, number))
 }
@@ -76,9 +72,9 @@ pub spec fn Plan.copied_sizes(self, way: Way) -> [Int] {
   sizes_from(@from, [@message], @copied_pages(way))
 }
 
-// The sizes of the sender's objects that are moved.
+// The sizes of the sender's objects that are moved, which are those on pages that change owner.
 pub spec fn Plan.moved_sizes(self, way: Way) -> [Int] {
-  sizes_from(@from, @kept, @cleared_pages(way))
+  sizes_from(@from, @kept, @given_pages(way))
 }
 
 pub spec fn Plan.bytes_copied(self, way: Way) -> Int {
@@ -86,6 +82,8 @@ pub spec fn Plan.bytes_copied(self, way: Way) -> Int {
 }
 
 pub spec fn Plan.message_size(self) -> Int { sizes_from(@from, [@message], @from.occupied).sum() }
+
+pub spec fn Plan.kept_size(self) -> Int { sizes_from(@from, @kept, @from.occupied).sum() }
 
 pub spec fn Plan.span(self, number: PageNumber) -> Int { span_of(@from, number) }
 
@@ -120,6 +118,22 @@ pub spec fn Plan.way(self, to: Space) -> Way {
   }
 }
 
+// The sender has no more pages than it had, and its variables reach something on each.
+pub spec fn Plan.has_tidied(self, space: Space, roots: [Address]) -> Bool {
+  space.is_laid_out()
+    and space.used <= @from.used
+    and every number in space.occupied { reaches_page(space, roots, number) }
+}
+
+// What the variables reach is unchanged, and where it was.
+pub spec fn Plan.has_kept(self, way: Way, space: Space) -> Bool {
+  space.occupied == @kept_pages(way) and every object: Address {
+    if reaches(@from, @kept, object) {
+      space.has(object) and space.node(object) == @from.node(object)
+    }
+  }
+}
+
 pub proof fn needs_no_more_than_is_used(plan: Plan, way: Way, to: Space) {
   require can_trace(plan.from, [plan.message])
 
@@ -128,4 +142,55 @@ pub proof fn needs_no_more_than_is_used(plan: Plan, way: Way, to: Space) {
   copies_take_no_more(plan.from, [plan.message], plan.copied_pages(way), to.room)
   fates_are_apart(plan, way, plan.from.occupied)
   spans_are_within_use(plan.from)
+}
+
+pub proof fn savings_add_up(plan: Plan) {
+  claim plan.bytes_copied(:mixed_pages_stay) - plan.bytes_copied(:smaller_side_moves)
+    == plan.from.occupied.sum(number => plan.saving_on(number))
+
+  costs_add_up(plan, :mixed_pages_stay, plan.from.occupied)
+  costs_add_up(plan, :smaller_side_moves, plan.from.occupied)
+  prove every number in plan.from.occupied {
+    plan.cost_on(:mixed_pages_stay, number) - plan.cost_on(:smaller_side_moves, number)
+      == plan.saving_on(number)
+  } by {
+    sides_are_reached(plan.from, plan.kept, number)
+    sides_are_reached(plan.from, [plan.message], number)
+  }
+}
+
+pub proof fn moving_copies_no_more_than_is_kept(plan: Plan) {
+  claim plan.bytes_copied(:smaller_side_moves) <= plan.kept_size()
+
+  costs_add_up(plan, :smaller_side_moves, plan.from.occupied)
+  sizes_add_up(plan.from, plan.kept, plan.from.occupied)
+  prove every number in plan.from.occupied {
+    plan.cost_on(:smaller_side_moves, number) <= sizes_on(plan.from, plan.kept, number).sum()
+  } by {
+    sides_are_reached(plan.from, plan.kept, number)
+  }
+
+  sum_le(
+    plan.from.occupied,
+    number => plan.cost_on(:smaller_side_moves, number),
+    number => sizes_on(plan.from, plan.kept, number).sum(),
+  )
+}
+
+pub proof fn other_ways_move_nothing(plan: Plan, way: Way) {
+  require way is not :smaller_side_moves
+
+  claim plan.moved_sizes(way).sum() == 0
+
+  sizes_add_up(plan.from, plan.kept, plan.given_pages(way))
+  prove every number in plan.given_pages(way) {
+    sizes_on(plan.from, plan.kept, number).sum() == 0
+  } by {
+    sides_are_reached(plan.from, plan.kept, number)
+  }
+}
+
+pub proof fn sides_are_reached(space: Space, roots: [Address], number: PageNumber) {
+  claim sizes_on(space, roots, number).sum() >= 0
+  claim reaches_page(space, roots, number) or sizes_on(space, roots, number).size == 0
 }

@@ -9,6 +9,12 @@ pub spec fn links_to(space: Space, holder: Address, target: Address) -> Bool {
   any index in 0..space.node(holder).links.size { space.target(holder, index) == target }
 }
 
+pub spec fn are_different(objects: [Address]) -> Bool {
+  every j in 0..objects.size {
+    every i in 0..j { objects[i] != objects[j] }
+  }
+}
+
 spec data Path { objects: List<Address> }
 
 spec fn Path.leads_to(self, space: Space, roots: [Address], object: Address) -> Bool {
@@ -199,6 +205,67 @@ pub proof fn copy_is_whole(
   }
 
   closed_set_is_whole(to, place => any object: Address {
+    reaches(from, roots, object) and place_of(object) == place
+  })
+}
+
+// `places` has the place of each root, and nothing else.
+pub spec fn are_places(
+  roots: [Address],
+  places: [Address],
+  place_of: fn(Address) -> Address,
+) -> Bool {
+  (every root in roots { places.has(place_of(root)) }) and every place in places {
+    any root in roots { place_of(root) == place }
+  }
+}
+
+// The roots' places reach the whole copy, and nothing else.
+pub proof fn copy_is_reached(
+  from: Space,
+  roots: [Address],
+  to: Space,
+  places: [Address],
+  place_of: fn(Address) -> Address,
+) {
+  require is_copy(from, roots, to, place_of), are_places(roots, places, place_of)
+
+  claim every object: Address {
+    if reaches(from, roots, object) { reaches(to, places, place_of(object)) }
+  }
+
+  claim every place: Address {
+    if reaches(to, places, place) {
+      any object: Address { reaches(from, roots, object) and place_of(object) == place }
+    }
+  }
+
+  reach_is_closed(from, roots)
+  reach_is_closed(to, places)
+  prove every object: Address {
+    every target: Address {
+      if reaches(from, roots, object) and links_to(from, object, target) {
+        links_to(to, place_of(object), place_of(target))
+      }
+    }
+  }
+
+  reach_is_least(
+    from,
+    roots,
+    object => reaches(from, roots, object) and reaches(to, places, place_of(object)),
+  )
+  prove every object: Address {
+    every target: Address {
+      if reaches(from, roots, object) and links_to(to, place_of(object), target) {
+        any source: Address {
+          links_to(from, object, source) and place_of(source) == target
+        }
+      }
+    }
+  }
+
+  reach_is_least(to, places, place => any object: Address {
     reaches(from, roots, object) and place_of(object) == place
   })
 }

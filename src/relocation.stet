@@ -10,8 +10,10 @@ import ./layout {
   word_size,
 }
 import ./marks { Marks }
+import ./plan
 import ./reach { links_to, reaches }
 import ./space { Page, Space, pages_for_all, room_after_all, sizes_of }
+import ./variables { Variables }
 import ./word_set { NumberedSet, WordSet }
 
 // A page that went whole has a new number. One that didn't has a position in `copied_pages`.
@@ -55,6 +57,34 @@ pub spec fn Move.is_valid(self) -> Bool {
 
 pub spec fn Move.is_page(self, number: PageNumber, page: Page) -> Bool {
   number < @from.pages.size and identical(@from.pages[number], page)
+}
+
+// These bytes have the objects to be taken from this page, as they were.
+pub spec fn Move.is_intact(self, number: PageNumber, page: [u8]) -> Bool {
+  opaque
+
+  every word in 0..page_words {
+    if @takes(address_of(number, word)) {
+      node_at(page, word) == @from.node(address_of(number, word))
+        and layout.end_of(page, word) <= page.size
+    }
+  }
+}
+
+// These pages went whole, and the others had their objects copied. Each object on the first kind
+// that links to the second is listed, once.
+pub spec fn Move.is_border(self, whole_pages: [PageNumber], objects: [Address]) -> Bool {
+  opaque
+
+  reach.are_different(objects)
+    and (every object in objects { @takes(object) and whole_pages.has(object.page()) })
+    and every holder: Address {
+      every target: Address {
+        if @takes(holder) and whole_pages.has(holder.page()) and links_to(@from, holder, target) {
+          whole_pages.has(target.page()) or objects.has(holder)
+        }
+      }
+    }
 }
 
 // On this page, the marks are on just the objects to be taken.
@@ -128,7 +158,16 @@ pub spec fn Relocation.has_taken(self, move: Move, object: Address) -> Bool {
   move.takes(object) and @has_page(object.page())
 }
 
-// The same, and they're as they were, with their links not yet mended.
+// Whether one of those objects is now on this page.
+pub spec fn Relocation.lands_on(self, move: Move, number: PageNumber) -> Bool {
+  opaque
+
+  any object: Address {
+    @has_taken(move, object) and @forwarded(object).page() == number
+  }
+}
+
+// They're placed, and as they were, with their links not yet mended.
 pub spec fn Relocation.has_carried(self, move: Move, to: Space) -> Bool {
   opaque
 
@@ -170,6 +209,19 @@ pub spec fn Relocation.has_finished(self, move: Move, to: Space) -> Bool {
     and every object: Address {
       if move.takes(object) { not move.to.has(@forwarded(object)) }
     }
+}
+
+// All that the variables reached has an exact copy, and each variable has its own object's.
+pub spec fn Relocation.has_moved(
+  self,
+  from: Space,
+  before: Variables,
+  to: Space,
+  after: Variables,
+) -> Bool {
+  reach.is_copy(from, before.held(), to, object => @forwarded(object)) and every slot: Size {
+    after.at(slot) == if before.at(slot) is some(object) { @forwarded(object) } else { none }
+  }
 }
 
 pub spec fn Relocation.is_empty(self) -> Bool { @whole_pages.size == 0 and @copied_pages.size == 0 }
@@ -231,10 +283,47 @@ pub fn Relocation.hand_over(
   }
 }
 
-// For a relocation within one space, has a page stay where it is. It counts as going whole.
-pub fn Relocation.leave(edit self, number: PageNumber) {
-  @destinations[number] = :whole(u32(number))
-  @whole_pages.push(number)
+// Begins a relocation within one space, in which the pages that it still has stay where they are.
+// They count as going whole.
+pub fn Relocation.leave_pages(edit self, space: Space, move: ProofOnly<Move>) {
+  proved require @is_empty()
+
+  spec is_valid = move.is_valid()
+    and space.is_laid_out()
+    and (every object: Address { not move.to.has(object) })
+    and every number in space.occupied { move.is_page(number, space.pages[number]) }
+
+  claim @whole_pages == space.occupied
+  claim every number: PageNumber { @has_page(number) == space.occupied.has(number) }
+  claim every object: Address {
+    if space.occupied.has(object.page()) { @forwarded(object) == object }
+  }
+
+  claim if is_valid { @has_carried(move, space) }
+
+  for done, number in space.occupied {
+    invariant @whole_pages == space.occupied[..done]
+      and @copied_pages.size == 0
+      and @copies.size == 0
+    invariant every n in @whole_pages { @destinations.get(n) is some(:whole(same)) and same == n }
+
+    @destinations[number] = :whole(u32(number))
+    @whole_pages.push(number)
+  }
+
+  prove every object: Address {
+    if space.occupied.has(object.page()) { @forwarded(object) == object }
+  }
+
+  proof if is_valid {
+    prove every object: Address {
+      if @has_taken(move, object) {
+        space.has(object) and space.node(object) == move.from.node(object)
+      }
+    }
+
+    prove @has_placed(move, space)
+  }
 }
 
 // Copies some of a page's objects to `to`, in order, and returns their size. The page isn't needed
@@ -254,8 +343,7 @@ pub simd fn Relocation.copy_out(
   proved require if move.is_valid() { pages_for_all(to.room, sizes) <= to.free() }
 
   spec is_valid = (old self).has_carried(move, old to)
-    and move.from.pages.get(number) is some(source)
-    and source.bytes == page
+    and move.is_intact(number, page)
     and every word in 0..page_words {
       objects.contains(word) == move.takes(address_of(number, word))
     }
@@ -268,14 +356,26 @@ pub simd fn Relocation.copy_out(
 
   claim to.used == old to.used + pages_for_all(old to.room, sizes)
   claim to.room == room_after_all(old to.room, sizes) and to.capacity == old to.capacity
-  claim if is_valid { @has_carried(move, to) }
+  claim if is_valid { @has_carried(move, to) and to.extends(old to) }
+  claim if is_valid {
+    every object: Address {
+      if (old self).has_taken(move, object) { @forwarded(object) == (old self).forwarded(object) }
+    }
+  }
+
+  claim if is_valid {
+    every other in to.occupied { (old to).occupied.has(other) or @lands_on(move, other) }
+  }
 
   @destinations[number] = :copied(u32(@copied_pages.size))
   @copied_pages.push(CopiedPage { source: number, objects: objects.numbered_from(@copies.size) })
 
   spec first = old @copies.size
   spec words = objects.words()
-  proof if is_valid { marked_words_are_objects(move, number, objects) }
+  prove if is_valid {
+    every word in words { layout.end_of(page, word) <= page.size }
+  }
+
   var total = 0
   for object in objects.rising() {
     spec done = _rest.done()
@@ -287,6 +387,10 @@ pub simd fn Relocation.copy_out(
       and to.capacity == old to.capacity
     invariant @copies.size == first + done and @copies[..first] == old @copies
     invariant if is_valid { to.is_laid_out() and to.extends(old to) }
+    invariant every other in to.occupied {
+      (old to).occupied.has(other) or any i in first..@copies.size { @copies[i].page() == other }
+    }
+
     invariant if is_valid {
       every i in first..@copies.size {
         to.has(@copies[i])
@@ -342,6 +446,10 @@ pub simd fn Relocation.copy_out(
     }
 
     carries_a_page(old self, self, move, old to, to, number)
+    prove every i in first..@copies.size { @lands_on(move, @copies[i].page()) } by {
+      object = address_of(number, Word(words[i - first]))
+      prove @has_taken(move, object) and @forwarded(object) == @copies[i]
+    }
   }
 
   total
@@ -388,7 +496,7 @@ pub fn Relocation.mend_needed(
   edit to: Space,
   move: ProofOnly<Move>,
 ) {
-  spec is_valid = @is_ready(move, old to, marks) and @is_border(move, bordering)
+  spec is_valid = @is_ready(move, old to, marks) and move.is_border(@whole_pages, bordering)
 
   claim to.has_same_pages(old to)
   claim if is_valid { @has_finished(move, to) }
@@ -436,22 +544,6 @@ pub spec fn Relocation.is_ready(self, move: Move, to: Space, marks: Marks) -> Bo
       if move.takes(object) { @has_page(object.page()) }
     })
     and every number in @whole_pages { move.is_marked_on(marks, number) }
-}
-
-pub spec fn Relocation.is_border(self, move: Move, objects: [Address]) -> Bool {
-  (every j in 0..objects.size {
-    every i in 0..j { objects[i] != objects[j] }
-  })
-    and (every object in objects { move.takes(object) and @whole_pages.has(object.page()) })
-    and every holder: Address {
-      every target: Address {
-        if move.takes(holder)
-            and @whole_pages.has(holder.page())
-            and links_to(move.from, holder, target) {
-          @whole_pages.has(target.page()) or objects.has(holder)
-        }
-      }
-    }
 }
 
 pub fn Relocation.mend_all(self, marks: Marks, edit to: Space, move: ProofOnly<Move>) {

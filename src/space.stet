@@ -135,6 +135,11 @@ pub spec fn Space.differs_only_in(self, before: Space, changed: Address) -> Bool
   }
 }
 
+// If a page is in use that wasn't before, it's this one.
+pub spec fn Space.has_gained_only(self, before: Space, number: PageNumber) -> Bool {
+  @occupied == before.occupied or @occupied == before.occupied + [number]
+}
+
 // No count or page number has changed.
 pub spec fn Space.has_same_pages(self, before: Space) -> Bool {
   @capacity == before.capacity
@@ -157,6 +162,7 @@ pub fn Space.new(capacity: Capacity) -> Space {
     and result.capacity == capacity
     and result.used == 0
     and result.room == 0
+  claim every object: Address { not result.has(object) }
 
   Space { capacity, pages: List.filled_by(first_page, _ => Page {}) }
 }
@@ -345,7 +351,7 @@ fn Space.check_room_for(self, size: Size) fails NoRoom {
 pub inline fn Space.allocate(edit self, size: Size) -> Address {
   require size > 0 and size % layout.word_size == 0
   claim @used == old @used + pages_for(old @room, size) and @room == room_after(old @room, size)
-  claim @capacity == old @capacity
+  claim @capacity == old @capacity and @has_gained_only(old self, result.page())
   claim if (old self).is_laid_out() {
     @is_laid_out() and @extends(old self) and @has_reserved(result, size)
   }
@@ -361,7 +367,7 @@ fn Space.allocate_on_new_page(edit self, size: Size) -> Address {
   proved require size > 0 and size % layout.word_size == 0
   proved require size > @room
   claim @used == old @used + pages_for(old @room, size) and @room == room_after(old @room, size)
-  claim @capacity == old @capacity
+  claim @capacity == old @capacity and @has_gained_only(old self, result.page())
   claim if (old self).is_laid_out() {
     @is_laid_out() and @extends(old self) and @has_reserved(result, size)
   }
@@ -383,7 +389,7 @@ pub inline fn Space.add_copy(edit self, source: [u8], size: Size) -> Address {
   spec is_valid = (old self).is_laid_out() and size == node_at(source, 0).size()
 
   claim @used == old @used + pages_for(old @room, size) and @room == room_after(old @room, size)
-  claim @capacity == old @capacity
+  claim @capacity == old @capacity and @has_gained_only(old self, result.page())
   claim if is_valid {
     @has_added(old self, result) and @node(result) == node_at(source, 0)
   }
@@ -416,6 +422,7 @@ pub fn Space.adopt(edit self, take page: Page) -> PageNumber {
   claim never panics
   claim @used == old @used + page.span() and @room == old @room and @capacity == old @capacity
   claim @open_page == old @open_page and result < @pages.size and identical(@pages[result], page)
+  claim @occupied == old @occupied + [result]
   claim if (old @pages).get(result) is some(was) { was.bytes.size == 0 }
   claim if (old self).is_laid_out() and page.is_laid_out() {
     @is_laid_out()

@@ -6,6 +6,7 @@ import ./border { Border }
 import ./layout { Address, PageNumber }
 import ./marks { Marks }
 import ./reach { reaches }
+import ./relocation { Move, Relocation }
 import ./space { Space, objects_are_on_pages }
 import ./variables { Variables }
 
@@ -161,21 +162,83 @@ pub fn Staying.update(edit self, space: Space, variables: Variables, edit agenda
 pub fn Staying.forward(
   edit self,
   numbers: [PageNumber],
+  relocation: Relocation,
   variables: Variables,
-  new_address: fn(Address) -> Address,
+  space: ProofOnly<Space>,
+  move: ProofOnly<Move>,
 ) {
+  spec is_valid = (old self).is_indexed()
+    and (old self).is_exact(move.from, move.roots)
+    and relocation.has_finished(move, space)
+    and reach.are_places(move.roots, variables.held(), object => relocation.forwarded(object))
+    and every object: Address {
+      if move.takes(object) and not numbers.has(object.page()) {
+        relocation.forwarded(object) == object
+      }
+    }
+
+  claim if is_valid { @is_sound(space) }
+
   // Every old mark goes first, since the objects' new pages may have the same numbers.
   objects = @marks.objects_on(numbers)
-  for number in numbers {
-    @marks.clear_page(number)
-    @is_page_marked[number] = false
+  for done, number in numbers {
+    invariant if is_valid { @is_indexed() }
+    invariant every object: Address {
+      @contains(object) == ((old self).contains(object) and not numbers[..done].has(object.page()))
+    }
+
+    @unmark_page(number)
   }
 
-  for object in objects { @mark(new_address(object)) }
+  spec unmoved = self
+  for done, object in objects {
+    invariant if is_valid { @is_indexed() }
+    invariant every place: Address {
+      @contains(place)
+        == (unmoved.contains(place)
+          or any i in 0..done { relocation.forwarded(objects[i]) == place })
+    }
+
+    @mark(relocation.new_address(object))
+  }
+
   @traced_from = variables.roots()
+  proof if is_valid {
+    reach.copy_is_reached(
+      move.from,
+      move.roots,
+      space,
+      @traced_from,
+      object => relocation.forwarded(object),
+    )
+    prove every object: Address {
+      if move.takes(object) { @contains(relocation.forwarded(object)) }
+    }
+
+    prove every place: Address {
+      if @contains(place) { space.has(place) and reaches(space, @traced_from, place) }
+    }
+
+    prove @is_exact(space, @traced_from)
+  }
+}
+
+fn Staying.unmark_page(edit self, number: PageNumber) {
+  claim if (old self).is_indexed() { @is_indexed() }
+  claim every object: Address {
+    @contains(object) == ((old self).contains(object) and object.page() != number)
+  }
+
+  @marks.clear_page(number)
+  @is_page_marked[number] = false
 }
 
 fn Staying.mark(edit self, object: Address) {
+  claim if (old self).is_indexed() { @is_indexed() }
+  claim every other: Address {
+    @contains(other) == (other == object or (old self).contains(other))
+  }
+
   @marks.add(object)
   @is_page_marked.grow_to(object.page() + 1, false)
   @is_page_marked[object.page()] = true

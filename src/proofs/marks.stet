@@ -138,3 +138,8 @@ proof fn sizes_agree(marks: Marks, space: Space, page: PageNumber, objects: Word
     word => if objects.contains(word) { node_at(bytes, word).size() } else { 0 },
   )
 }
+
+// The object is one of the first `count` of these words on this page.
+spec fn is_among(object: Address, number: PageNumber, words: WordSet, count: Int) -> Bool {
+  object.page() == number and words.contains(object.word()) and words.rank(object.word()) < count
+}

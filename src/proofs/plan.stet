@@ -1,4 +1,4 @@
-// No page's part of a message takes more room than the page did.
+// No page's part of a message takes more room than the page did, and the pages' costs add up.
 
 part of plan
 
@@ -70,4 +70,57 @@ proof fn fates_are_apart(plan: Plan, way: Way, numbers: [PageNumber]) {
 
   claim given.sum(number => plan.span(number)) + copied.sum(number => span_of(plan.from, number))
     <= numbers.sum(number => span_of(plan.from, number))
+}
+
+pub proof fn sizes_add_up(from: Space, roots: [Address], numbers: [PageNumber]) {
+  claim sizes_from(from, roots, numbers).sum()
+    == numbers.sum(number => sizes_on(from, roots, number).sum())
+}
+
+// The pages that the copies take only grow as more pages are copied.
+pub proof fn next_page_adds_up(
+  from: Space,
+  roots: [Address],
+  numbers: [PageNumber],
+  done: Int,
+  room: Int,
+) {
+  require 0 <= done < numbers.size
+
+  spec earlier = sizes_from(from, roots, numbers[..done])
+  spec sizes = sizes_on(from, roots, numbers[done])
+  spec both = sizes_from(from, roots, numbers[..done + 1])
+
+  claim both == earlier + sizes
+  claim pages_for_all(room, both)
+    == pages_for_all(room, earlier) + pages_for_all(room_after_all(room, earlier), sizes)
+  claim room_after_all(room, both) == room_after_all(room_after_all(room, earlier), sizes)
+  claim pages_for_all(room, both) <= pages_for_all(room, sizes_from(from, roots, numbers))
+
+  later = sizes_from(from, roots, numbers[done + 1..])
+  space.runs_add_up(room, earlier, sizes)
+  space.runs_add_up(room, both, later)
+}
+
+// The bytes that are copied from one page, for either side.
+spec fn Plan.cost_on(self, way: Way, number: PageNumber) -> Int {
+  if @copies_from(way, number) {
+    sizes_on(@from, [@message], number).sum()
+  } else if @gives(way, number) {
+    sizes_on(@from, @kept, number).sum()
+  } else {
+    0
+  }
+}
+
+proof fn costs_add_up(plan: Plan, way: Way, numbers: [PageNumber]) {
+  spec copied = numbers.filter(number => plan.copies_from(way, number))
+  spec given = numbers.filter(number => plan.gives(way, number))
+
+  claim sizes_from(plan.from, [plan.message], copied).sum()
+      + sizes_from(plan.from, plan.kept, given).sum()
+    == numbers.sum(number => plan.cost_on(way, number))
+
+  sizes_add_up(plan.from, [plan.message], copied)
+  sizes_add_up(plan.from, plan.kept, given)
 }
