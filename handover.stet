@@ -262,7 +262,6 @@ pub fn Heap.collect(edit self) {
   relocation = @collector.compact(edit @space, edit @variables)
   @epoch += 1
   proof if before.is_sound() {
-    prove @has_moved(before, relocation)
     reach.reach_is_closed(before.space, kept)
     reach.copy_is_whole(before.space, kept, @space, object => relocation.forwarded(object))
     staying.starts_sound(@space, @collector.staying)

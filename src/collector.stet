@@ -132,11 +132,6 @@ pub fn Collector.send(
   var border = @staying.border()
   spec cleared = @leaving
   proof if is_valid { space.objects_are_on_pages(from) }
-  prove if is_valid {
-    every object: Address {
-      if reaches(from, [message], object) { not cleared.contains(object) }
-    }
-  }
 
   message_size = @leaving.trace(from, [message], edit @agenda, edit border)
   prove if is_valid { @follows(plan) }

@@ -94,15 +94,10 @@ pub fn Marks.objects_on(self, numbers: [PageNumber]) -> List<Address> {
   }
 
   var objects = List<Address>()
-  for done, number in numbers {
-    invariant every object: Address {
-      objects.has(object) == (numbers[..done].has(object.page()) and @contains(object))
-    }
-
+  for number in numbers {
     words = @reached(number)
     spec before = objects
     for word in words.rising() {
-      invariant _rest.set == words
       invariant every object: Address {
         objects.has(object) == (before.has(object) or is_among(object, number, words, _rest.done()))
       }
@@ -148,7 +143,6 @@ pub simd fn Marks.linking(
     ahead = space.page_or_empty(number + 1)
     words = @reached(number)
     for word in words.rising() {
-      invariant _rest.set == words and are_different(holders)
       invariant every object in holders {
         (numbers[..done].has(object.page()) and @contains(object))
           or is_among(object, number, words, _rest.done())
@@ -191,12 +185,6 @@ inline fn links_out(
   claim if links_to_wanted(space, object, is_wanted) { result }
 
   for index in 0..layout.shape_at(page, object.word()).link_count {
-    invariant every i in 0..index {
-      if space.target(object, i) is some(other) {
-        other.page() == object.page() or not is_wanted(other.page())
-      }
-    }
-
     target = layout.link_at(page, object.word(), index).target(object) else continue
     if target.page() != object.page() and is_wanted(target.page()) { return true }
   }

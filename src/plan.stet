@@ -169,12 +169,6 @@ pub proof fn moving_copies_no_more_than_is_kept(plan: Plan) {
   } by {
     sides_are_reached(plan.from, plan.kept, number)
   }
-
-  sum_le(
-    plan.from.occupied,
-    number => plan.cost_on(:smaller_side_moves, number),
-    number => sizes_on(plan.from, plan.kept, number).sum(),
-  )
 }
 
 pub proof fn other_ways_move_nothing(plan: Plan, way: Way) {

@@ -242,6 +242,8 @@ pub proof fn copy_is_reached(
 
   reach_is_closed(from, roots)
   reach_is_closed(to, places)
+
+  // Each link has a copy, so each path does.
   prove every object: Address {
     every target: Address {
       if reaches(from, roots, object) and links_to(from, object, target) {
@@ -255,15 +257,6 @@ pub proof fn copy_is_reached(
     roots,
     object => reaches(from, roots, object) and reaches(to, places, place_of(object)),
   )
-  prove every object: Address {
-    every target: Address {
-      if reaches(from, roots, object) and links_to(to, place_of(object), target) {
-        any source: Address {
-          links_to(from, object, source) and place_of(source) == target
-        }
-      }
-    }
-  }
 
   reach_is_least(to, places, place => any object: Address {
     reaches(from, roots, object) and place_of(object) == place

@@ -266,7 +266,6 @@ pub fn Relocation.hand_over(
   @whole_pages.push(number)
   proof if is_valid {
     prove (old page).is_laid_out()
-    prove every object: Address { @has_copied(object) == (old self).has_copied(object) }
     prove every object: Address {
       if (old self).has_page(object.page()) { @forwarded(object) == (old self).forwarded(object) }
     }
@@ -372,15 +371,11 @@ pub simd fn Relocation.copy_out(
 
   spec first = old @copies.size
   spec words = objects.words()
-  prove if is_valid {
-    every word in words { layout.end_of(page, word) <= page.size }
-  }
 
   var total = 0
   for object in objects.rising() {
     spec done = _rest.done()
 
-    invariant _rest.set == objects and 0 <= done <= words.size
     invariant total == sizes[..done].sum()
     invariant to.used == old to.used + pages_for_all(old to.room, sizes[..done])
     invariant to.room == room_after_all(old to.room, sizes[..done])

@@ -182,7 +182,6 @@ pub fn Staying.forward(
   // Every old mark goes first, since the objects' new pages may have the same numbers.
   objects = @marks.objects_on(numbers)
   for done, number in numbers {
-    invariant if is_valid { @is_indexed() }
     invariant every object: Address {
       @contains(object) == ((old self).contains(object) and not numbers[..done].has(object.page()))
     }
@@ -218,8 +217,6 @@ pub fn Staying.forward(
     prove every place: Address {
       if @contains(place) { space.has(place) and reaches(space, @traced_from, place) }
     }
-
-    prove @is_exact(space, @traced_from)
   }
 }
 

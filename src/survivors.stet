@@ -62,12 +62,12 @@ pub fn move_out(
 
   var total: Size = 0
   for done, (number, page) in pages {
-    invariant space.capacity == before.capacity and relocation.whole_pages == before.occupied
     invariant every n: PageNumber {
       relocation.has_page(n)
         == (before.occupied.has(n) or (numbers[..done].has(n) and staying.has_page(n)))
     }
 
+    // Copying onto the open page spares what's there, which the message may still need.
     invariant if move.is_valid() { has_moved_out(relocation, move, before, space) }
     invariant if move.is_valid() {
       total == sizes_from(move.from, move.roots, numbers[..done]).sum()
@@ -75,7 +75,6 @@ pub fn move_out(
     }
 
     prove numbers[done] == number
-    proof plan.next_page_adds_up(move.from, move.roots, numbers, done, 0)
     proof plan.sides_are_reached(move.from, move.roots, number)
     if not staying.has_page(number) { continue }
     objects = staying.marks.reached(number)
@@ -86,13 +85,7 @@ pub fn move_out(
       objects_take_no_more(page, objects.words(), space.room)
     }
 
-    spec was = relocation
     total += relocation.copy_out(number, page.bytes, objects, edit space, [], move)
-    prove if move.is_valid() {
-      every n: PageNumber {
-        if was.lands_on(move, n) { relocation.lands_on(move, n) }
-      }
-    }
   }
 
   total
@@ -144,8 +137,6 @@ pub fn follow(
   relocation.mend_needed(staying.marks, holders, edit space, move)
   variables.forward(object => relocation.new_address(object))
   proof if is_valid {
-    prove relocation.has_moved(move.from, old variables, space, variables)
-    prove reach.are_places(move.roots, variables.held(), object => relocation.forwarded(object))
     reach.copy_is_reached(
       move.from,
       move.roots,

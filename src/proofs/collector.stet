@@ -111,12 +111,6 @@ proof fn marks_give_fates(collector: Collector, choice: Choice, plan: Plan) {
 
   claim plan.from.occupied.filter(number => collector.stays(choice, number))
     == plan.kept_pages(choice.way)
-
-  filter_same(
-    plan.from.occupied,
-    number => collector.stays(choice, number),
-    number => plan.stays(choice.way, number),
-  )
 }
 
 // Each of the message's objects either goes with its page or is copied.
@@ -134,12 +128,6 @@ proof fn message_goes_or_is_copied(task: Task) {
   }
 
   objects_are_on_pages(task.plan.from)
-  prove every object: Address {
-    if task.move.takes(object) {
-      task.plan.from.occupied.has(object.page())
-        and reaches_page(task.plan.from, [task.plan.message], object.page())
-    }
-  }
 }
 
 // Each kept object's page either stays or changes owner, and none is freed.
@@ -176,12 +164,6 @@ proof fn staying_pages_are_intact(task: Task, from: Space) {
   require every number in from.occupied { task.move.is_page(number, from.pages[number]) }
 
   claim from.occupied == plan.copied_pages(task.way) and task.is_intact_in(from)
-
-  filter_same(
-    plan.from.occupied,
-    number => plan.stays(task.way, number),
-    number => plan.copies_from(task.way, number),
-  )
 }
 
 // `inward` has the objects that link to a page that stays from one that's lopsided.
@@ -262,11 +244,6 @@ proof fn is_ready_to_follow(
   claim survivors.can_follow(moved, own, lopsided, collector.staying, from)
 
   kept_pages_stay_or_go(plan, task.way)
-  prove every object: Address {
-    if own.takes(object) { moved.has_page(object.page()) }
-  }
-
-  prove moved.is_ready(own, from, collector.staying.marks)
 }
 
 proof fn subset_is_no_larger(page: [u8], objects: WordSet, others: WordSet) {
@@ -278,7 +255,6 @@ proof fn subset_is_no_larger(page: [u8], objects: WordSet, others: WordSet) {
 
   prove sizes_of(page, objects).sum() == page_scan.size_of(page, objects)
   prove sizes_of(page, others).sum() == page_scan.size_of(page, others)
-  prove page_scan.size_of(page, objects) <= page_scan.size_of(page, others)
 }
 
 proof fn marks_give_side(from: Space, roots: [Address], number: PageNumber, objects: WordSet) {
@@ -319,7 +295,6 @@ proof fn kept_pages_keep_objects(plan: Plan, way: Way, from: Space) {
   claim every number in from.occupied { reaches_page(from, plan.kept, number) }
 
   kept_pages_stay_or_go(plan, way)
-  prove plan.has_kept(way, from)
   reach.reach_is_local(plan.from, from, plan.kept)
 }
 
@@ -337,9 +312,6 @@ proof fn is_ready_to_mend(relocation: Relocation, leaving: Marks, task: Task, to
   claim relocation.is_ready(task.move, to, leaving)
 
   message_goes_or_is_copied(task)
-  prove every object: Address {
-    if task.move.takes(object) { leaving.has_any_on(object.page()) }
-  }
 }
 
 proof fn marks_give_size(collector: Collector, plan: Plan, cleared: Marks) {

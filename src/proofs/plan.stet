@@ -121,6 +121,7 @@ proof fn costs_add_up(plan: Plan, way: Way, numbers: [PageNumber]) {
       + sizes_from(plan.from, plan.kept, given).sum()
     == numbers.sum(number => plan.cost_on(way, number))
 
+  // Each side's total is a sum over its pages.
   sizes_add_up(plan.from, [plan.message], copied)
   sizes_add_up(plan.from, plan.kept, given)
 }

@@ -139,8 +139,6 @@ proof fn formation_needs_no_mending(relocation: Relocation, move: Move, object: 
   prove every i in 0..links.size { relocation.mended_link(links[i], object) == links[i] } by {
     if move.from.target(object, i) is some(target) {
       prove links_to(move.from, object, target)
-      prove relocation.forwarded(object).page()
-        == relocation.forwarded(address_of(object.page(), 0)).page()
 
       // Both ends moved by the same number of pages, and a link is only their distance.
       prove relocation.forwarded(target).page() - target.page()
@@ -208,17 +206,6 @@ pub proof fn page_is_intact(move: Move, space: Space, number: PageNumber) {
   }
 
   claim move.is_intact(number, space.pages[number].bytes)
-
-  page = space.pages[number]
-  prove page.is_laid_out()
-  prove every word in 0..page_words {
-    if move.takes(address_of(number, word)) {
-      page.objects.has(word)
-        and node_at(page.bytes, word) == move.from.node(address_of(number, word))
-    }
-  } by {
-    prove space.has(address_of(number, word))
-  }
 }
 
 pub proof fn marks_give_sizes(move: Move, number: PageNumber, page: [u8], objects: WordSet) {

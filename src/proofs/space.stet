@@ -79,8 +79,6 @@ pub proof fn rewriting_is_local(before: Space, after: Space, object: Address) {
       word,
     )
   }
-
-  prove now.is_laid_out()
 }
 
 // The one address that a link can't lead to is inside the link's own object.
