@@ -278,7 +278,7 @@ test "a message's links are right however far apart its pages are" {
   expect receiver.read_list(delivery.message) == count_to(512) + count_to(256)
 }
 
-// The next two tests are of savings that README.md promises, and that no answer shows.
+// The next four tests are of savings that README.md promises, and that no answer shows.
 
 // This does what no caller can: it changes a link behind the collector's back, and sees whether a
 // send notices.
@@ -316,6 +316,35 @@ type Change =
   | overlapping_variables
   | received_message
   | kept_link
+
+// Builds a list of 3 pages, each of which also has one object that's kept.
+fn Heap.make_lopsided_list(edit self) -> Ref {
+  var head: Ref? = none
+  for _ in 0..3 {
+    head = @make_list(255, head)
+    _ = @keep(@make_list(1))
+  }
+
+  head else panic("the list isn't empty")
+}
+
+test "the kept data isn't traced again just because some of it was moved" {
+  var sender = Heap.new(1, 8), receiver = Heap.new(2, 8)
+  kept = sender.keep(sender.allocate(1, page_size - 12))
+  expect sender.send(sender.make_lopsided_list(), edit receiver).bytes_moved == 48
+
+  message = sender.allocate(0, page_size - 8)
+  sender.space.set_link(sender.get(kept).address, 0, message.address)
+  expect sender.send(message, edit receiver).bytes_copied == 0
+}
+
+test "pages that the sender's objects were moved off are lined up like any others" {
+  var sender = Heap.new(1, 8), receiver = Heap.new(2, 8)
+  head = sender.make_lopsided_list()
+  before = sender.stored_links(head)
+  delivery = sender.send(head, edit receiver)
+  expect delivery.bytes_moved == 48 and receiver.stored_links(delivery.message) == before
+}
 
 test "a message's pages stay as far apart as they were, so its links needn't be rewritten" {
   var sender = Heap.new(1, 8), receiver = Heap.new(2, 8)

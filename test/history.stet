@@ -9,7 +9,7 @@ const capacity = 1 << 19
 // The two heaps should take the same time, so this only has to allow for noise.
 const allowed_ratio = 3
 
-type Past = variables | traced_variables | pages | kept_data | received_data
+type Past = variables | traced_variables | pages | kept_data | received_data | moved_data
 
 // Makes the heap large, and then small again, so that it holds just one object in one variable.
 fn Past.live_through(self, edit heap: Heap) {
@@ -42,6 +42,10 @@ fn Past.live_through(self, edit heap: Heap) {
       delivery = peer.send(Shape.list.build(edit peer, 1_000_000), edit heap)
       _ = heap.send(delivery.message, edit peer)
     }
+    :moved_data => {
+      keep_one(edit heap)
+      send_and_move(edit heap, edit peer, pages: 50_000)
+    }
   }
 }
 
@@ -49,8 +53,23 @@ fn whole_page(edit heap: Heap) -> Ref { heap.allocate(0, page_size - 8) }
 
 fn keep_one(edit heap: Heap) { _ = heap.keep(whole_page(edit heap)) }
 
+// Sends a list whose pages each have an entry that has to be moved, and then drops the entries.
+fn send_and_move(edit heap: Heap, edit peer: Heap, pages: Int) {
+  var cell = whole_page(edit heap), entry = whole_page(edit heap)
+  for _ in 0..pages {
+    (next_cell, next_entry) = (heap.allocate(1, page_size - 28), heap.allocate(1, 4))
+    heap.set_link(next_cell, 0, cell)
+    heap.set_link(next_entry, 0, entry)
+    (cell, entry) = (next_cell, next_entry)
+  }
+
+  entries = heap.keep(entry)
+  if heap.send(cell, edit peer).bytes_moved != 16 * pages { panic("the entries weren't moved") }
+  _ = heap.send(heap.release(entries), edit peer)
+}
+
 // Collecting comes last, since it would hide some of a heap's past from the others.
-type Work = send | send_and_release | refused_send | receive | collect
+type Work = send | send_and_release | send_and_move | packed_send | refused_send | receive | collect
 
 fn Work.run(self, edit heap: Heap, edit peer: Heap) {
   match self {
@@ -59,6 +78,14 @@ fn Work.run(self, edit heap: Heap, edit peer: Heap) {
       variable = heap.keep(heap.allocate(0, 8))
       _ = heap.send(heap.get(variable), edit peer)
       _ = heap.send(heap.release(variable), edit peer)
+    }
+    :send_and_move => send_and_move(edit heap, edit peer, pages: 3)
+    :packed_send => {
+      var small = Heap.new(3, 1)
+      (message, _, other) =
+        (heap.allocate(1, 0), heap.allocate(0, page_size - 24), heap.allocate(0, 0))
+      heap.set_link(message, 0, other)
+      if heap.send(message, edit small).bytes_copied != 24 { panic("the message wasn't packed") }
     }
     :refused_send => {
       var full = Heap.new(3, 0)

@@ -48,6 +48,50 @@ fn round_trip(name: Str, build: fn(edit Heap) -> Ref fails handover.NoRoom) {
   check(fingerprint(receiver, kept, count) == expected, "{name}: it survives a collection")
 }
 
+// Builds a list, with one entry of a kept list after every 100 cells. The sender is then full.
+fn move_entries() {
+  entry_count = count / 100
+  var sender = Heap.new(1, ((count + entry_count) * 16).ceil_div(page_size))
+  var receiver = Heap.new(2, capacity), cell: Ref? = none, entry: Ref? = none
+  for number in 0..count {
+    cell = add_to_list(edit sender, number, cell)
+    if number % 100 == 0 { entry = add_to_list(edit sender, number / 100, entry) }
+  }
+
+  (some(message), some(newest)) = (cell, entry) else panic("the lists aren't empty")
+  cache = sender.keep(newest)
+  expected = (fingerprint(sender, message, count), fingerprint(sender, newest, entry_count))
+  delivery = sender.send(message, edit receiver)
+  check(delivery.bytes_moved == entry_count * 16, "entries: they're moved")
+  check(delivery.bytes_copied == delivery.bytes_moved, "entries: nothing else is copied")
+  check(sender.pages_used() == (entry_count * 16).ceil_div(page_size), "entries: they're packed")
+  check(fingerprint(receiver, delivery.message, count) == expected.0, "entries: the list arrives")
+  check(fingerprint(sender, sender.get(cache), entry_count) == expected.1, "entries: they survive")
+}
+
+// Builds a list among garbage, for a receiver that has just the room for its cells.
+fn pack_scattered_list() {
+  var sender = Heap.new(1, capacity), receiver = Heap.new(2, (count * 16).ceil_div(page_size))
+  var cell: Ref? = none
+  for number in 0..count {
+    cell = add_to_list(edit sender, number, cell)
+    _ = sender.allocate(0, 40)
+  }
+
+  message = cell else panic("the list isn't empty")
+  expected = fingerprint(sender, message, count)
+  delivery = sender.send(message, edit receiver)
+  check(delivery.bytes_copied == count * 16 and sender.pages_used() == 0, "scattered: it's packed")
+  check(fingerprint(receiver, delivery.message, count) == expected, "scattered: it arrives")
+}
+
+fn add_to_list(edit heap: Heap, number: Int, previous: Ref?) -> Ref {
+  object = heap.allocate(1, 4)
+  heap.data(object).store_le32(0, u32(number))
+  heap.set_link(object, 0, previous)
+  object
+}
+
 // A send's counts would be the same if it copied the pages that it hands over, so this goes by
 // time.
 fn hand_over_without_copying() {
@@ -72,5 +116,7 @@ fn main() {
   }
 
   round_trip("array", build_array)
+  move_entries()
+  pack_scattered_list()
   hand_over_without_copying()
 }
