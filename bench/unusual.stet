@@ -26,6 +26,24 @@ fn repeat(times: Int, work: fn() -> Int fails handover.NoRoom) -> Int {
   total
 }
 
+// Builds a list, and keeps another that has one entry for every 100 of its cells.
+fn list_among_entries(edit heap: Heap, entries: Int) -> Ref {
+  var cell = heap.allocate(1, 4), entry = heap.allocate(1, 4)
+  for _ in 0..entries {
+    for _ in 0..100 { cell = link_to(edit heap, cell) }
+    entry = link_to(edit heap, entry)
+  }
+
+  _ = heap.keep(entry)
+  cell
+}
+
+fn link_to(edit heap: Heap, previous: Ref) -> Ref {
+  object = heap.allocate(1, 4)
+  heap.set_link(object, 0, previous)
+  object
+}
+
 fn main() {
   time_case("new heaps, for one object each", (_, _) => repeat(200_000, () => {
     var sender = Heap.new(1, 1), receiver = Heap.new(2, 1)
@@ -74,6 +92,15 @@ fn main() {
     }
 
     send(edit sender, head, edit receiver)
+  })
+
+  time_case("a list with kept entries on each of its pages", (sender, receiver) => {
+    send(edit sender, list_among_entries(edit sender, 100_000), edit receiver)
+  })
+
+  time_case("100 small ones, beside a million kept objects", (sender, receiver) => {
+    _ = sender.keep(Shape.tree.build(edit sender, 1_000_000))
+    repeat(100, () => send(edit sender, list_among_entries(edit sender, 20), edit receiver))
   })
 
   time_case("large arrays of objects with eight links", (sender, receiver) => repeat(20, () => {
