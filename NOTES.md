@@ -1,8 +1,7 @@
 # Notes
 
 ## Open questions
-- **Should the package tell heaps apart by itself?** Here the caller chooses the ids. If a restarted worker's new heap has its old id, an old Ref or Variable silently reads, overwrites or frees some other object. A random id would catch that, but `Heap.new` would then use a port, and couldn't be called in a parallel loop.
-- **Is it all right that sending kept results one by one takes quadratic time?** Here each send after a release traces all that's still kept, as SPEC.md describes. That's 3 s for 10,000 small results, and 12 s for 20,000. Avoiding it would take a call that sends several messages at once, or copying more than rule 5 allows.
+None.
 
 ## Rules that must always hold
 1. My message arrives with its exact contents, sharing and cycles.

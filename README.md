@@ -38,37 +38,44 @@ demo/main.stet has workers that run in parallel. Build it with `stet build demo/
 | `data(object)` | Returns its bytes, which you can change in place. |
 | `keep(object)` | Returns a `Variable`, which keeps the object and all that it reaches. |
 | `get(variable)`, `set(variable, object)`, `release(variable)` | Read, change and end a variable. One that's never released keeps its object for as long as the heap lasts. |
-| `send(message, edit receiver)` | Returns the receiver's Ref to the message, with `bytes_copied` and `bytes_handed_over`. |
+| `send(message, edit receiver)` | Returns the receiver's Ref to the message, with `bytes_copied`, `bytes_moved` and `bytes_handed_over`. |
 | `collect()` | Frees what no variable reaches, and packs the rest together. |
 | `pages_used()`, `pages_free()`, `has(object)` | Say how full the heap is, and whether a Ref can be used with it. |
 
 - **Only variables keep objects.** All of a heap's Refs expire when it sends or collects, so `keep` what you'll need afterward, including a message that you've received. Receiving and allocating expire nothing.
 - **Release a result before you send it.** Whatever a variable still reaches is copied.
-- **A heap never collects by itself.** `allocate` and `send` fail with `NoRoom { pages_needed, pages_free }`, and change nothing. Collect the full heap and try again. Room is counted in pages, so even a tiny message can take a whole one until the receiver collects. If an empty receiver refuses a message that's scattered among garbage, `keep` the message and collect the sender, which packs it.
+- **A heap never collects by itself.** `allocate` and `send` fail with `NoRoom { pages_needed, pages_free }`, and change nothing. Collect the full heap and try again. Room is counted in pages, so even a tiny message can take a whole one until the receiver collects.
 - **Send a batch of results as one message.** Each release has the next send trace all that's still kept, so releasing and sending them one by one takes quadratic time: about 12 s for 20,000 small results.
-- **Misuse panics:** an expired Ref, another heap's Ref or variable, a link index that's out of range, or a send between heaps with the same id. Heaps are told apart only by their ids.
+- **Misuse panics:** an expired Ref, another heap's Ref or variable, a link index that's out of range, or a send between heaps with the same id. Heaps are told apart only by their ids, which you choose so that heaps can be made in a parallel loop. A heap that reuses an id accepts the old one's Refs and variables.
 - **Heaps share nothing,** so workers can use theirs in parallel. A send needs both heaps for as long as it runs.
 
 An object takes 8 bytes, plus 4 for each link, plus its data, rounded up to a multiple of 8. One that's larger than a page gets whole pages to itself. Addresses have 32 bits, so a heap holds just under 32 GiB at most.
 
 ## How a send works
-It marks what the sender's variables reach in one color, and what the message reaches in another. If the receiver has room, each of the sender's pages then goes one of four ways.
+It marks what the sender's variables reach in one color, and what the message reaches in another. A page is *mixed* if both reach something on it. Its two sides are the sizes of the objects that each reaches there, and a shared object counts on both. The send then takes the first of these ways that the receiver has room for.
 
-| The variables reach | The message reaches | The page |
-|-|-|-|
-| nothing on it | something | changes owner, and isn't copied |
-| something | something | stays, and the message's objects on it are copied |
-| something | nothing | stays |
-| nothing | nothing | is freed |
+| A page on which | 1. The smaller side moves | 2. Mixed pages stay | 3. A packed copy |
+|-|-|-|-|
+| only the message reaches something | changes owner | changes owner | is copied from, and freed |
+| both do, and the sender's side is smaller | has the sender's objects moved out, and changes owner | is copied from, and stays | is copied from, and stays |
+| both do, and it isn't | is copied from, and stays | is copied from, and stays | is copied from, and stays |
+| only the variables do | stays | stays | stays |
+| neither does | is freed | is freed | is freed |
 
-A result that was built in one go shares only its first and last pages with other data, so at most two pages of it are copied, along with any older objects that it links to. But an object that you make along the way and keep, such as a cache entry, holds back its whole page. With one on every page, the whole result is copied.
+Only the message's objects are copied from a page. Objects that are moved out are packed together in the sender, where its next new objects would go, and a shared one ends up in both heaps. That works even if the sender has no free page. The first way is only tried if it copies over 8,192 bytes fewer than the second. If no way fits, `pages_needed` is the least that any that was tried needs.
 
-A link is stored as a distance, and the receiver gives a message's pages numbers that are as far apart as the sender's were. So the only links that have to be rewritten are those to and from copied objects. If the pages are too far apart for that, every object's links are rewritten.
+`bytes_copied` counts every byte that the send copied, for either side, and `bytes_moved` says how many of those were the sender's objects being moved out. `bytes_handed_over` is the size of the message's objects on the pages that changed owner.
+
+A result that was built in one go shares only its first and last pages with other data, so at most two pages of it are copied, along with any older objects that it links to. If you make and keep small objects along the way, such as cache entries, they're moved and the result is still handed over. With a 16-byte entry after every 100 cells of a 16 MB list, a send copies 160 KB.
+
+A link is stored as a distance, and the receiver gives a message's pages numbers that are as far apart as the sender's were. So the only links that have to be rewritten are those to and from objects that are copied or moved. If the pages are too far apart for that, every object's links are rewritten.
 
 ## Time and memory
-A send traces the message, and looks at each of the sender's variables, and at the marks of each page that it holds. What the variables reach is traced at the first send, and its marks are then kept. They're made again after a collection, after `set_link` on one of those objects, or after a variable that was there at the last send is released or changed. Changing an object's data doesn't affect them.
+A send traces the message, and looks at each of the sender's variables, and at the marks of each page that it holds. What the variables reach is traced at the first send, and its marks are then kept. They're made again after a collection, after `set_link` on one of those objects, or after a variable that was there at the last send is released or changed. Changing an object's data doesn't affect them, and they follow objects that are moved.
 
-A sender's marks take about 5% of the most that it has held, outside its capacity, or up to twice that if it receives messages too. A collection needs about 4% while it runs, and a call takes 4 more bytes for each object that it copies. A heap that has allocated also holds the memory for its next page. Variables take about 24 bytes each, for the most that it has had at once.
+A send that moves any of the sender's objects also reads the links of all that it keeps, to find those that lead to them. That takes about 4 ms for a million kept objects, however small the message is.
+
+A sender's marks take about 5% of the most that it has held, outside its capacity, or up to twice that if it receives messages too. A collection needs about 4% while it runs, and a call takes 4 more bytes for each object that it copies, or 8 for one that it moves. A heap that has allocated also holds the memory for its next page. Variables take about 24 bytes each, for the most that it has had at once.
 
 bench/load.stet has four workers send 48 million objects, or 2.2 GB, to a coordinator. On one virtual machine it takes 2.1 s and 335 MiB. Of that, 0.3 s is sending, 0.15 s is collecting, and the rest is building and reading the results. bench/main.stet times messages of 10 million objects:
 
@@ -78,16 +85,17 @@ bench/load.stet has four workers send 48 million objects, or 2.2 GB, to a coordi
 | A binary tree, 240 MB | 0.03 s | 0.16 s |
 | A random graph, 240 MB | 0.55 s | 2.0 s |
 
-bench/unusual.stet times tiny messages, scattered ones, and kept data that changes before every send.
+bench/unusual.stet times tiny messages, scattered ones, ones with kept objects among them, and kept data that changes before every send.
 
 ## What's proved, and what's tested
 **Proved,** of the code that runs, for any sequence of calls. The claims are in handover.stet, and src/reach.stet and src/plan.stet define their terms without any marks.
 - A message arrives with its exact contents, sharing and cycles, in objects that are new to the receiver. What the receiver had is unchanged.
 - Every link that you can follow from a current Ref or a variable leads to an object in that same heap.
-- What your variables reach is unchanged after a send, and has the same contents, sharing and cycles after a collection. A send leaves you just the pages that they reach something on. That covers the marks that are kept between sends.
-- A send is refused just if the receiver has fewer free pages than it needs, and otherwise takes exactly that many. It never needs more than the sender has in use.
+- What your variables reach has the same contents, sharing and cycles after a send or a collection, even if it was moved. A send leaves you just the pages that they reach something on, and no more than you had in use. That covers the marks that are kept between sends.
+- A send goes the first of the three ways that's tried and fits, and takes exactly the room that that way needs. It's refused just if none fits, and then asks for the least that any that was tried needs. A receiver with as many free pages as the sender has in use never refuses.
 - A refused send leaves the receiver exactly as it was, and the sender's objects, pages, variables and Refs too. It may update the sender's marks, and all of this still holds for later sends.
-- `bytes_copied` is exactly the size of the message's objects on the pages that you keep. The receiver gets its other pages, and the two counts add up to its size.
+- `bytes_moved` is exactly the size of your objects on the pages that the receiver gets, and `bytes_copied` is that plus the size of the message's objects on other pages. Copied, less moved, plus handed over, is the message's size.
+- If the receiver has as many free pages as you have in use, `bytes_copied` is at most 8,192 more than the size of all that your variables reach, however that's mixed with the message.
 - A heap never holds more pages than its capacity, and its page numbers always fit in an address. A send or a collection has room for each of its steps, and a collection never leaves more pages in use than it found.
 - An allocation is refused just if the object doesn't fit, and then changes nothing. It never panics, and a new object is empty.
 - A link or data reads back as it was written. Writing one, or allocating, changes no other object.
@@ -102,9 +110,10 @@ bench/unusual.stet times tiny messages, scattered ones, and kept data that chang
 **Only tested:**
 - Sends and collections finish without a panic. Random runs of several workers are compared with a plain deep copy (tests/model.tests) and a plain way of filling pages (tests/paging.tests), and test/large.stet sends messages of two million objects.
 - A collection frees what no variable reaches, and packs the rest.
-- At most two pages of a result that was built in one go are copied.
+- The objects that a send moves are packed together.
+- At most two pages of a result that was built in one go are copied, if the receiver has room for its pages.
 - Handing a page over doesn't copy its bytes (test/large.stet).
 - Sends and collections aren't slowed by the variables or pages that a heap used to have (test/history.stet).
 - The savings: the kept data isn't traced again until it has to be, and a message's pages are lined up so that the links among them aren't rewritten.
 
-Other times, and memory, are only measured. A program that imports the package proves some of these claims again, which adds about half a minute to its first `stet prove`.
+Other times, and memory, are only measured. A program that imports the package proves some of these claims again, which adds about a minute to its first `stet prove`.

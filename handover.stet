@@ -332,7 +332,7 @@ pub fn Heap.send(edit self, message: Ref, edit receiver: Heap) -> Delivery fails
   // refuses.
   claim if is_valid and (old receiver).pages_free() >= before.pages_used() { succeeds }
 
-  // Nor is a large message copied for such a receiver on account of a little that's kept among it.
+  // For such a receiver, a little that's kept among a large message never has all of it copied.
   claim if is_valid and (old receiver).pages_free() >= before.pages_used() and succeeds {
     result.bytes_copied <= plan.kept_size() + 8192
   }

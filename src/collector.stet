@@ -132,7 +132,6 @@ pub fn Collector.send(
   var border = @staying.border()
   spec cleared = @leaving
   proof if is_valid { space.objects_are_on_pages(from) }
-
   message_size = @leaving.trace(from, [message], edit @agenda, edit border)
   prove if is_valid { @follows(plan) }
   proof if is_valid { marks_give_size(self, plan, cleared) }
@@ -464,6 +463,7 @@ fn copy_from_pages(
   bytes_copied
 }
 
+// The first way that's tried and that `to` has room for.
 fn Collector.choose(self, from: Space, to: Space, plan: ProofOnly<Plan>) -> Choice fails NoRoom {
   spec is_valid = identical(plan.from, from) and @follows(plan)
 

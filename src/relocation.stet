@@ -1,4 +1,5 @@
-// Takes the objects that are marked as leaving to another space, and then mends their links.
+// Takes the objects that are marked as leaving to another space, or to other pages of their own,
+// and then mends their links.
 //
 // Each page either goes whole or has its objects copied. New addresses are kept in a side table and
 // not in the old objects, since the sender may still be using those.
@@ -71,8 +72,8 @@ pub spec fn Move.is_intact(self, number: PageNumber, page: [u8]) -> Bool {
   }
 }
 
-// These pages went whole, and the others had their objects copied. Each object on the first kind
-// that links to the second is listed, once.
+// `objects` has each object that links out of the pages that go whole. It may have others from
+// those pages, but none twice.
 pub spec fn Move.is_border(self, whole_pages: [PageNumber], objects: [Address]) -> Bool {
   opaque
 
