@@ -253,8 +253,15 @@ proof fn subset_is_no_larger(page: [u8], objects: WordSet, others: WordSet) {
 
   claim sizes_of(page, objects).sum() <= sizes_of(page, others).sum()
 
-  prove sizes_of(page, objects).sum() == page_scan.size_of(page, objects)
-  prove sizes_of(page, others).sum() == page_scan.size_of(page, others)
+  sizes_sum_by_word(page, objects)
+  sizes_sum_by_word(page, others)
+}
+
+// Without this as a lemma of its own, the search takes many times as long.
+proof fn sizes_sum_by_word(page: [u8], objects: WordSet) {
+  claim sizes_of(page, objects).sum() == page_scan.size_of(page, objects)
+
+  word_set.words_are(objects, word => objects.contains(word))
 }
 
 proof fn marks_give_side(from: Space, roots: [Address], number: PageNumber, objects: WordSet) {
