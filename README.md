@@ -116,4 +116,4 @@ bench/unusual.stet times tiny messages, scattered ones, ones with kept objects a
 - Sends and collections aren't slowed by the variables or pages that a heap used to have (test/history.stet).
 - The savings: the kept data isn't traced again until it has to be, and a message's pages are lined up so that the links among them aren't rewritten.
 
-Other times, and memory, are only measured. A program that imports the package proves some of these claims again, which adds about a minute to its first `stet prove`.
+Other times, and memory, are only measured. A program that imports the package proves some of these claims again, which adds about 40 s to its first `stet prove`.
