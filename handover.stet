@@ -290,7 +290,7 @@ pub fn Heap.send(edit self, message: Ref, edit receiver: Heap) -> Delivery fails
 
   spec before = old self
   spec kept = before.variables.held()
-  spec plan = Plan { from: before.space, kept, message: message.address }
+  spec plan = Plan { from: before.space, kept, messages: [message.address] }
   spec way = plan.way(old receiver.space)
   spec least_needed = plan.least_pages_needed(old receiver.space)
   spec is_valid = before.is_sound() and (old receiver).is_sound() and before.holds(message)
@@ -390,7 +390,7 @@ pub fn Heap.send(edit self, message: Ref, edit receiver: Heap) -> Delivery fails
     moving_copies_no_more_than_is_kept(plan)
   }
 
-  sent = @collector.send(edit @space, edit @variables, message.address, edit receiver.space)
+  sent = @collector.send(edit @space, edit @variables, [message.address], edit receiver.space)
   proof if is_valid {
     reach.reach_is_closed(before.space, kept)
     if way is :smaller_side_moves {
@@ -412,7 +412,7 @@ pub fn Heap.send(edit self, message: Ref, edit receiver: Heap) -> Delivery fails
 
   @epoch += 1
   Delivery {
-    message: receiver.ref(sent.message),
+    message: receiver.ref(@collector.relocation.new_address(message.address)),
     bytes_copied: sent.bytes_copied,
     bytes_moved: sent.bytes_moved,
     bytes_handed_over: sent.bytes_handed_over,

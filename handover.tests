@@ -620,7 +620,7 @@ fn Worker.send(edit self, message: Int, edit receiver: Worker) -> Delivery? {
 
   expect free_before - receiver.heap.pages_free() == chosen.pages_needed <= message_pages
 
-  copies = @graph.send(message, edit receiver.graph)
+  copies = @graph.send([message], edit receiver.graph)
   _ = @paging.send(chosen.way, @graph, kept, copies, edit receiver.paging)
   receiver.known[copies[message]] = delivery.message
   receiver.compare()

@@ -55,7 +55,7 @@ pub fn Collector.new() -> Collector {
   }
 }
 
-pub data Sent { message: Address, bytes_copied: Size, bytes_moved: Size, bytes_handed_over: Size }
+pub data Sent { bytes_copied: Size, bytes_moved: Size, bytes_handed_over: Size }
 
 // A way to send, and the pages that it moves the sender's objects from.
 type Choice { way: Way, lopsided: Set<PageNumber> = Set() }
@@ -78,17 +78,18 @@ fn Collector.fate(self, choice: Choice, number: PageNumber) -> Fate {
   if choice.way is not :packed_copy and @leaving.is_reached(number) { :leaves } else { :freed }
 }
 
-// Puts what `message` reaches in `to`, and leaves what the variables reach in `from`.
+// Puts what the messages reach in `to`, and leaves what the variables reach in `from`. `relocation`
+// then says where each message is.
 pub fn Collector.send(
   edit self,
   edit from: Space,
   edit variables: Variables,
-  message: Address,
+  messages: [Address],
   edit to: Space,
 ) -> Sent fails NoRoom {
-  spec plan = Plan { from: old from, kept: (old variables).held(), message }
+  spec plan = Plan { from: old from, kept: (old variables).held(), messages }
   spec is_sound = (old self).is_sound(old from) and can_trace(old from, plan.kept)
-  spec move = Move { from: old from, roots: [message], to: old to, is_sound }
+  spec move = Move { from: old from, roots: messages, to: old to, is_sound }
   spec is_valid = move.is_valid()
   spec planned = plan.way(old to)
 
@@ -123,16 +124,14 @@ pub fn Collector.send(
     }
   }
 
-  claim if is_valid and succeeds {
-    @relocation.has_finished(move, to) and result.message == @relocation.forwarded(message)
-  }
+  claim if is_valid and succeeds { @relocation.has_finished(move, to) }
 
   @staying.update(from, variables, edit @agenda)
   @leaving.clear(from)
   var border = @staying.border()
   spec cleared = @leaving
   proof if is_valid { space.objects_are_on_pages(from) }
-  message_size = @leaving.trace(from, [message], edit @agenda, edit border)
+  message_size = @leaving.trace(from, messages, edit @agenda, edit border)
   prove if is_valid { @follows(plan) }
   proof if is_valid { marks_give_size(self, plan, cleared) }
 
@@ -147,7 +146,6 @@ pub fn Collector.send(
 
   proof if choice.way is not :smaller_side_moves { other_ways_move_nothing(plan, choice.way) }
   Sent {
-    message: @relocation.new_address(message),
     bytes_copied: bytes_delivered + bytes_moved,
     bytes_moved,
     bytes_handed_over: message_size - bytes_delivered,
@@ -519,7 +517,7 @@ simd fn Collector.forecast(
   for done, number in from.occupied {
     spec kept = from.occupied[..done].filter(n => plan.copies_from(way, n))
     spec given = from.occupied[..done].filter(n => plan.gives(way, n))
-    spec copied = sizes_from(from, [plan.message], kept)
+    spec copied = sizes_from(from, plan.messages, kept)
 
     invariant if is_valid {
       demand.pages == given.sum(n => plan.span(n)) + pages_for_all(to.room, copied)
@@ -531,7 +529,7 @@ simd fn Collector.forecast(
         and saving == from.occupied[..done].sum(n => plan.saving_on(n))
     }
 
-    proof sides_are_reached(from, [plan.message], number)
+    proof sides_are_reached(from, plan.messages, number)
     proof sides_are_reached(from, plan.kept, number)
     if not @leaving.is_reached(number) { continue }
     if @fate(choice, number) is :leaves {
@@ -539,8 +537,8 @@ simd fn Collector.forecast(
     } else {
       objects = @leaving.reached(number)
       proof if is_valid {
-        marks_give_side(from, [plan.message], number, objects)
-        next_page_adds_up(from, [plan.message], kept + [number], kept.size, to.room)
+        marks_give_side(from, plan.messages, number, objects)
+        next_page_adds_up(from, plan.messages, kept + [number], kept.size, to.room)
         prove (kept + [number])[..kept.size] == kept
         prove (kept + [number])[..kept.size + 1]
           == from.occupied[..done + 1].filter(n => plan.copies_from(way, n))

@@ -9,8 +9,8 @@ import ./reach { reaches, reaches_page }
 import ./space { Space, pages_for_all, room_after_all }
 import ./way { Way }
 
-// `kept` is what the sender's variables hold.
-pub spec data Plan { from: Space, kept: List<Address>, message: Address }
+// `kept` is what the sender's variables hold. "The message" is all that `messages` reach.
+pub spec data Plan { from: Space, kept: List<Address>, messages: List<Address> }
 
 pub spec fn Plan.keeps(self, number: PageNumber) -> Bool { reaches_page(@from, @kept, number) }
 
@@ -21,7 +21,7 @@ pub spec fn Plan.saving_on(self, number: PageNumber) -> Int {
   claim result >= 0 and (result == 0 or @keeps(number))
 
   if not @keeps(number) { return 0 }
-  max(sizes_on(@from, [@message], number).sum() - sizes_on(@from, @kept, number).sum(), 0)
+  max(sizes_on(@from, @messages, number).sum() - sizes_on(@from, @kept, number).sum(), 0)
 }
 
 // Whether the sender's objects are moved off this page.
@@ -34,7 +34,7 @@ pub spec fn Plan.stays(self, way: Way, number: PageNumber) -> Bool {
 }
 
 pub spec fn Plan.gives(self, way: Way, number: PageNumber) -> Bool {
-  not @copies_from(way, number) and reaches_page(@from, [@message], number)
+  not @copies_from(way, number) and reaches_page(@from, @messages, number)
 }
 
 // Whether the message's objects on this page are copied, if there are any.
@@ -69,7 +69,7 @@ pub spec fn sizes_from(space: Space, roots: [Address], numbers: [PageNumber]) ->
 
 // The sizes of the objects that are copied to the receiver.
 pub spec fn Plan.copied_sizes(self, way: Way) -> [Int] {
-  sizes_from(@from, [@message], @copied_pages(way))
+  sizes_from(@from, @messages, @copied_pages(way))
 }
 
 // The sizes of the sender's objects that are moved, which are those on pages that change owner.
@@ -81,7 +81,7 @@ pub spec fn Plan.bytes_copied(self, way: Way) -> Int {
   @copied_sizes(way).sum() + @moved_sizes(way).sum()
 }
 
-pub spec fn Plan.message_size(self) -> Int { sizes_from(@from, [@message], @from.occupied).sum() }
+pub spec fn Plan.message_size(self) -> Int { sizes_from(@from, @messages, @from.occupied).sum() }
 
 pub spec fn Plan.kept_size(self) -> Int { sizes_from(@from, @kept, @from.occupied).sum() }
 
@@ -135,11 +135,11 @@ pub spec fn Plan.has_kept(self, way: Way, space: Space) -> Bool {
 }
 
 pub proof fn needs_no_more_than_is_used(plan: Plan, way: Way, to: Space) {
-  require can_trace(plan.from, [plan.message])
+  require can_trace(plan.from, plan.messages)
 
   claim plan.pages_needed(way, to) <= plan.from.used
 
-  copies_take_no_more(plan.from, [plan.message], plan.copied_pages(way), to.room)
+  copies_take_no_more(plan.from, plan.messages, plan.copied_pages(way), to.room)
   fates_are_apart(plan, way, plan.from.occupied)
   spans_are_within_use(plan.from)
 }
@@ -155,7 +155,7 @@ pub proof fn savings_add_up(plan: Plan) {
       == plan.saving_on(number)
   } by {
     sides_are_reached(plan.from, plan.kept, number)
-    sides_are_reached(plan.from, [plan.message], number)
+    sides_are_reached(plan.from, plan.messages, number)
   }
 }
 

@@ -24,10 +24,10 @@ pub fn Graph.reachable(self, roots: [Int]) -> Set<Int> {
   found
 }
 
-// Returns the receiver's id for each of the message's objects.
-pub fn Graph.send(self, message: Int, edit receiver: Graph) -> Map<Int, Int> {
+// Returns the receiver's id for each object that the messages reach.
+pub fn Graph.send(self, messages: [Int], edit receiver: Graph) -> Map<Int, Int> {
   var copies = Map<Int, Int>()
-  for id in @reachable([message]) {
+  for id in @reachable(messages) {
     copies[id] = receiver.allocate(@nodes[id].links.size, @nodes[id].bytes)
   }
 
@@ -48,7 +48,7 @@ test "a deep copy keeps cycles and sharing, and leaves out what isn't reached" {
   }
 
   var receiver = Graph {}
-  expect sender.send(1, edit receiver) == Map.of_pairs([(1, 0), (2, 1)])
+  expect sender.send([1], edit receiver) == Map.of_pairs([(1, 0), (2, 1)])
   expect receiver.nodes
     == [Node { links: [1, none, 1], bytes: [8] }, Node { links: [0], bytes: [9] }]
 }

@@ -105,7 +105,7 @@ pub proof fn next_page_adds_up(
 // The bytes that are copied from one page, for either side.
 spec fn Plan.cost_on(self, way: Way, number: PageNumber) -> Int {
   if @copies_from(way, number) {
-    sizes_on(@from, [@message], number).sum()
+    sizes_on(@from, @messages, number).sum()
   } else if @gives(way, number) {
     sizes_on(@from, @kept, number).sum()
   } else {
@@ -117,11 +117,11 @@ proof fn costs_add_up(plan: Plan, way: Way, numbers: [PageNumber]) {
   spec copied = numbers.filter(number => plan.copies_from(way, number))
   spec given = numbers.filter(number => plan.gives(way, number))
 
-  claim sizes_from(plan.from, [plan.message], copied).sum()
+  claim sizes_from(plan.from, plan.messages, copied).sum()
       + sizes_from(plan.from, plan.kept, given).sum()
     == numbers.sum(number => plan.cost_on(way, number))
 
   // Each side's total is a sum over its pages.
-  sizes_add_up(plan.from, [plan.message], copied)
+  sizes_add_up(plan.from, plan.messages, copied)
   sizes_add_up(plan.from, plan.kept, given)
 }
