@@ -5,6 +5,7 @@ pub module
 
 part src/proofs/heap
 
+import ./src/cargo { Cargo }
 import ./src/collector { Collector }
 import ./src/layout { Address, Shape }
 import ./src/plan { Plan, moving_copies_no_more_than_is_kept, needs_no_more_than_is_used }
@@ -37,8 +38,8 @@ pub unique type Heap {
 }
   claim every method except [data] { @id == old @id and @space.capacity == old @space.capacity }
 
-// Refers to an object, until its heap next sends or collects. To hold an object for longer, `keep`
-// it. Two current Refs are equal if they refer to the same object.
+// Refers to an object, until its heap next sends, posts or collects. To hold an object for longer,
+// `keep` it. Two current Refs are equal if they refer to the same object.
 pub type Ref { heap: u32, address: Address, epoch: Int }
 
 Ref is Equal
@@ -58,6 +59,19 @@ pub data Delivery {
   // The message's objects on the pages that changed owner.
   bytes_handed_over: Size,
 }
+
+// Messages that have been posted. It belongs to no heap, and frees its pages if it's dropped. Its
+// three counts are those of its post, and mean the same as a Delivery's.
+pub unique type Parcel {
+  pub readonly bytes_copied: Size,
+  pub readonly bytes_moved: Size,
+  pub readonly bytes_handed_over: Size,
+  // How many Refs were posted.
+  pub readonly ref_count: Size,
+  cargo: Cargo,
+}
+
+pub fn Parcel.pages_used(self) -> Size { @cargo.space.used }
 
 // The claims below start from two conditions: that the heap is sound, and that it holds the Refs
 // that it's given. A new heap is sound, each call keeps it so, and it holds each Ref that it
@@ -416,6 +430,32 @@ pub fn Heap.send(edit self, message: Ref, edit receiver: Heap) -> Delivery fails
     bytes_copied: sent.bytes_copied,
     bytes_moved: sent.bytes_moved,
     bytes_handed_over: sent.bytes_handed_over,
+  }
+}
+
+// Makes a parcel of all that the messages reach, for any heap to receive later. For this heap, it's
+// just like sending them to an empty one that has ample room, so all of its Refs expire.
+pub fn Heap.post(edit self, messages: [Ref]) -> Parcel {
+  require messages.all(message => @has(message))
+
+  roots = messages.map(message => message.address)
+  var packed = Space.new(space.max_capacity)
+  sent = @collector.send(edit @space, edit @variables, roots, edit packed) catch _ {
+    panic("no heap holds more than a parcel can")
+  }
+
+  packed.drop_spare()
+  @epoch += 1
+  Parcel {
+    bytes_copied: sent.bytes_copied,
+    bytes_moved: sent.bytes_moved,
+    bytes_handed_over: sent.bytes_handed_over,
+    ref_count: messages.size,
+    cargo: Cargo {
+      space: packed,
+      messages: roots.map(root => @collector.relocation.new_address(root)),
+      size: sent.bytes_copied - sent.bytes_moved + sent.bytes_handed_over,
+    },
   }
 }
 

@@ -63,8 +63,19 @@ test "a link can't be read from an object's header or data" {
 }
 
 // The ways that a caller can come by a Ref, and the calls that take one.
-type Origin = current | other_heap | before_send | before_collection
-type RefUse = link_count | link | link_from | link_to | read_data | write_data | keep | set | send
+type Origin = current | other_heap | before_send | before_post | before_collection
+
+type RefUse =
+  | link_count
+  | link
+  | link_from
+  | link_to
+  | read_data
+  | write_data
+  | keep
+  | set
+  | send
+  | post
 
 // Each of these has the address of an object that `mine` keeps, so that nothing but the check of
 // the Ref can panic.
@@ -75,6 +86,7 @@ fn ref_from(origin: Origin, edit mine: Heap, edit yours: Heap) -> Ref {
     :current => {}
     :other_heap => return yours.allocate(1, 8)
     :before_send => _ = mine.send(object, edit yours)
+    :before_post => _ = mine.post([])
     :before_collection => mine.collect()
   }
 
@@ -96,6 +108,7 @@ test "every call that takes a Ref panics unless it's current and this heap's" {
       :keep => _ = mine.keep(object)
       :set => mine.set(mine.keep(fresh), object)
       :send => _ = mine.send(object, edit yours)
+      :post => _ = mine.post([fresh, object])
     }
   })
 

@@ -8,8 +8,11 @@ import ./layout {
 }
 import ./word_set { WordSet }
 
-// A number of pages. The limit, just under 32 GiB, is what a 32-bit address can reach.
-pub type Capacity = Int where 0 <= it <= page_number_limit - first_page
+// This many pages, or just under 32 GiB, is what a 32-bit address can reach.
+pub const max_capacity = page_number_limit - first_page
+
+// A number of pages.
+pub type Capacity = Int where 0 <= it <= max_capacity
 
 // A page is its own block of memory, so that it can change owner without being copied. An object
 // that's larger than `page_size` has a large page to itself, which counts as several.
@@ -383,6 +386,9 @@ fn Space.allocate_on_new_page(edit self, size: Size) -> Address {
   @room = page_size - size
   address_of(@open_page, 0)
 }
+
+// Gives back the memory for the next open page, for a space that won't be needing one.
+pub fn Space.drop_spare(edit self) { @spare = [] }
 
 // Makes an object from the first `size` bytes of `source`. The caller has to check for room first.
 pub inline fn Space.add_copy(edit self, source: [u8], size: Size) -> Address {

@@ -1,62 +1,7 @@
-// Examples of the ways that a send can go. A cell is part of the message, and an entry is part of
-// what the sender keeps. Each has a number, and links to the previous one of its own kind.
+// Examples of the ways that a send can go.
 
-import ../handover { Capacity, Count, Delivery, Heap, NoRoom, Ref, Variable }
-
-const ample = 10_000
-
-type Sender { heap: Heap = Heap.new(1, ample), newest_cell: Ref? = none, cache: Variable? = none }
-
-fn add_to_list(edit heap: Heap, previous: Ref?) -> Ref {
-  object = heap.allocate(1, 4)
-  number = if previous is some(other) { heap.data(other).load_le32(0) + 1 } else { 0 }
-  heap.data(object).store_le32(0, number)
-  heap.set_link(object, 0, previous)
-  object
-}
-
-// Expects the numbers to count down to 0, and returns how many there are.
-fn length(heap: Heap, head: Ref) -> Int {
-  count = Int(heap.data(head).load_le32(0)) + 1
-  var next: Ref? = head
-  for number in reverse 0..count {
-    object = next else panic("the list ends early")
-    expect heap.data(object).load_le32(0) == number
-    next = heap.link(object, 0)
-  }
-
-  expect next is none
-  count
-}
-
-fn Sender.add_cells(edit self, count: Int) {
-  for _ in 0..count { @newest_cell = add_to_list(edit @heap, @newest_cell) }
-}
-
-// One variable holds the newest entry.
-fn Sender.add_entries(edit self, count: Int) {
-  for _ in 0..count {
-    if @cache is some(variable) {
-      @heap.set(variable, add_to_list(edit @heap, @heap.get(variable)))
-    } else {
-      @cache = @heap.keep(add_to_list(edit @heap, none))
-    }
-  }
-}
-
-// Makes some cells and then an entry, over and over.
-fn Sender.add_rounds(edit self, rounds: Int, cells: Int) {
-  for _ in 0..rounds {
-    @add_cells(cells)
-    @add_entries(1)
-  }
-}
-
-fn Sender.add_garbage(edit self, bytes: Count) { _ = @heap.allocate(0, bytes) }
-
-fn Sender.message(self) -> Ref { @newest_cell else panic("there's a cell") }
-
-fn Sender.newest_entry(self) -> Ref { @heap.get(@cache else panic("there's an entry")) }
+import ../handover { Capacity, Delivery, Heap, NoRoom, Ref }
+import ./lists { Sender, ample, length, scattered_sender }
 
 // Copied, moved and handed over.
 fn counts(delivery: Delivery) -> (Int, Int, Int) {
@@ -179,17 +124,6 @@ test "a send that's refused moves nothing, and the same Ref can be sent again" {
   delivery = sender.heap.send(sender.message(), edit receiver)
   expect counts(delivery) == (16_000, 16_000, 36_096) and receiver.pages_free() == 0
   expect length(receiver, delivery.message) == 2256
-}
-
-// Each of its 1,000 pages has one cell.
-fn scattered_sender() -> Sender {
-  var sender = Sender {}
-  for _ in 0..1000 {
-    sender.add_cells(1)
-    sender.add_garbage(4072)
-  }
-
-  sender
 }
 
 test "a scattered message is packed for a receiver that has no room for its pages" {

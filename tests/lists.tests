@@ -1,0 +1,74 @@
+// Builds the lists that the examples use. A cell is part of the message, and an entry is part of
+// what the sender keeps. Each has a number, and links to the previous one of its own kind.
+
+import ../handover { Count, Heap, Ref, Variable }
+
+pub const ample = 10_000
+
+pub data Sender {
+  heap: Heap = Heap.new(1, ample),
+  newest_cell: Ref? = none,
+  cache: Variable? = none,
+}
+
+pub fn add_to_list(edit heap: Heap, previous: Ref?) -> Ref {
+  object = heap.allocate(1, 4)
+  number = if previous is some(other) { heap.data(other).load_le32(0) + 1 } else { 0 }
+  heap.data(object).store_le32(0, number)
+  heap.set_link(object, 0, previous)
+  object
+}
+
+// Expects the numbers to count down to 0, and returns how many there are.
+pub fn length(heap: Heap, head: Ref) -> Int {
+  count = Int(heap.data(head).load_le32(0)) + 1
+  var next: Ref? = head
+  for number in reverse 0..count {
+    object = next else panic("the list ends early")
+    expect heap.data(object).load_le32(0) == number
+    next = heap.link(object, 0)
+  }
+
+  expect next is none
+  count
+}
+
+pub fn Sender.add_cells(edit self, count: Int) {
+  for _ in 0..count { @newest_cell = add_to_list(edit @heap, @newest_cell) }
+}
+
+// One variable holds the newest entry.
+pub fn Sender.add_entries(edit self, count: Int) {
+  for _ in 0..count {
+    if @cache is some(variable) {
+      @heap.set(variable, add_to_list(edit @heap, @heap.get(variable)))
+    } else {
+      @cache = @heap.keep(add_to_list(edit @heap, none))
+    }
+  }
+}
+
+// Makes some cells and then an entry, over and over.
+pub fn Sender.add_rounds(edit self, rounds: Int, cells: Int) {
+  for _ in 0..rounds {
+    @add_cells(cells)
+    @add_entries(1)
+  }
+}
+
+pub fn Sender.add_garbage(edit self, bytes: Count) { _ = @heap.allocate(0, bytes) }
+
+pub fn Sender.message(self) -> Ref { @newest_cell else panic("there's a cell") }
+
+pub fn Sender.newest_entry(self) -> Ref { @heap.get(@cache else panic("there's an entry")) }
+
+// Each of its 1,000 pages has one cell.
+pub fn scattered_sender() -> Sender {
+  var sender = Sender {}
+  for _ in 0..1000 {
+    sender.add_cells(1)
+    sender.add_garbage(4072)
+  }
+
+  sender
+}
