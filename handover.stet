@@ -68,10 +68,22 @@ pub unique type Parcel {
   pub readonly bytes_handed_over: Size,
   // How many Refs were posted.
   pub readonly ref_count: Size,
-  cargo: Cargo,
+  // This is none once the parcel has been received.
+  cargo: Cargo?,
 }
 
-pub fn Parcel.pages_used(self) -> Size { @cargo.space.used }
+// The pages that it holds, which are none once it's been received.
+pub fn Parcel.pages_used(self) -> Size {
+  if @cargo is some(cargo) { cargo.space.used } else { 0 }
+}
+
+// The result of receiving a parcel. One count is the size of its objects, and the other is 0.
+pub data Receipt {
+  // The receiver's Ref for each one that was posted, in the same order.
+  messages: List<Ref>,
+  bytes_copied: Size,
+  bytes_handed_over: Size,
+}
 
 // The claims below start from two conditions: that the heap is sound, and that it holds the Refs
 // that it's given. A new heap is sound, each call keeps it so, and it holds each Ref that it
@@ -457,6 +469,21 @@ pub fn Heap.post(edit self, messages: [Ref]) -> Parcel {
       size: sent.bytes_copied - sent.bytes_moved + sent.bytes_handed_over,
     },
   }
+}
+
+// Takes a parcel's objects, and uses it up, so that receiving it again panics. None of this heap's
+// Refs expire. If there's no room, nothing changes, and the parcel can be offered again.
+pub fn Heap.receive(edit self, edit parcel: Parcel) -> Receipt fails NoRoom {
+  cargo = parcel.cargo else panic("a parcel can be received only once")
+  relocation = cargo.copy_to(edit @space)
+  receipt = Receipt {
+    messages: cargo.messages.map(message => @ref(relocation.new_address(message))),
+    bytes_copied: cargo.size,
+    bytes_handed_over: 0,
+  }
+
+  parcel.cargo = none
+  receipt
 }
 
 // Where the last send put one of its message's objects.

@@ -427,6 +427,19 @@ test "a message can't go to a heap with the same id, whose Refs would look like 
   })
 }
 
+test "a parcel can't be received twice, even if it's empty or the heap is another" {
+  (count, is_same_heap, times) = (each(0, 1, 300), each(true, false), each(1, 2))
+  has_panicked = panics((mine, yours) => {
+    var parcel = mine.post(List.filled_by(count, _ => mine.allocate(1, 4)))
+    _ = yours.receive(edit parcel)
+    if times == 2 {
+      _ = if is_same_heap { yours.receive(edit parcel) } else { mine.receive(edit parcel) }
+    }
+  })
+
+  expect has_panicked == (times == 2)
+}
+
 // The rest of this file runs real heaps beside the plain version.
 
 type Worker {

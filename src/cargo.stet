@@ -1,7 +1,45 @@
-// The objects in a parcel. They have a space of their own, which no heap's marks or variables know.
+// The objects in a parcel, and how they get from there to a heap.
+//
+// They have a space of their own, and no marks. Those would add to a parcel's memory and to a
+// post's time, so they're made only by a receipt that has to visit each object anyway.
 
+import ./agenda { Agenda }
+import ./border { Border }
+import ./collector { copy_from_pages }
 import ./layout { Address }
-import ./space { Space }
+import ./marks { Marks }
+import ./relocation { Move, Relocation }
+import ./space { Demand, NoRoom, Space }
 
 // `size` is the total of the objects that the messages reach.
 pub data Cargo { space: Space, messages: List<Address>, size: Size }
+
+// Copies the objects to where the next new ones in `to` would go.
+pub fn Cargo.copy_to(self, edit to: Space) -> Relocation fails NoRoom {
+  spec move = Move { from: @space, roots: @messages, to: old to, is_sound: true }
+
+  marks = @mark()
+  to.check_room(@demand(marks, to))
+  var relocation = Relocation.new()
+  relocation.reset(@space)
+  _ = copy_from_pages(edit relocation, @space, @space.occupied, marks, edit to, proof_only(move))
+  relocation.mend_all(marks, edit to, proof_only(move))
+  relocation
+}
+
+fn Cargo.mark(self) -> Marks {
+  var marks = Marks.new(), agenda = Agenda.new(), border = Border.new([])
+  _ = marks.trace(@space, @messages, edit agenda, edit border)
+  marks
+}
+
+// The room that a copy needs. This has to visit the objects in the order that they're copied.
+simd fn Cargo.demand(self, marks: Marks, to: Space) -> Demand {
+  var demand = to.demand()
+  for number in @space.occupied {
+    ahead = @space.page_or_empty(number + 1)
+    _ = demand.add_objects(@space.page(number), marks.reached(number), ahead)
+  }
+
+  demand
+}

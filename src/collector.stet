@@ -383,7 +383,7 @@ fn hand_over_pages(
 }
 
 // Copies the leaving objects from these pages of `from`, and returns their size.
-fn copy_from_pages(
+pub fn copy_from_pages(
   edit relocation: Relocation,
   from: Space,
   numbers: [PageNumber],
