@@ -472,14 +472,20 @@ pub fn Heap.post(edit self, messages: [Ref]) -> Parcel {
 }
 
 // Takes a parcel's objects, and uses it up, so that receiving it again panics. None of this heap's
-// Refs expire. If there's no room, nothing changes, and the parcel can be offered again.
+// Refs expire. It goes the first of these ways that there's room for:
+//
+// 1. Its pages change owner. This isn't tried if its objects total 2,048 bytes or less.
+// 2. Its objects are copied to where this heap's next new ones would go.
+//
+// If neither fits, nothing changes, and the parcel can be offered again or to another heap.
 pub fn Heap.receive(edit self, edit parcel: Parcel) -> Receipt fails NoRoom {
-  cargo = parcel.cargo else panic("a parcel can be received only once")
-  relocation = cargo.copy_to(edit @space)
+  edit cargo = parcel.cargo else panic("a parcel can be received only once")
+  goes_whole = cargo.goes_whole(@space)
+  relocation = if goes_whole { cargo.hand_over(edit @space) } else { cargo.copy_to(edit @space) }
   receipt = Receipt {
     messages: cargo.messages.map(message => @ref(relocation.new_address(message))),
-    bytes_copied: cargo.size,
-    bytes_handed_over: 0,
+    bytes_copied: if goes_whole { 0 } else { cargo.size },
+    bytes_handed_over: if goes_whole { cargo.size } else { 0 },
   }
 
   parcel.cargo = none

@@ -5,7 +5,7 @@
 
 import ./agenda { Agenda }
 import ./border { Border }
-import ./collector { copy_from_pages }
+import ./collector { copy_from_pages, hand_over_pages }
 import ./layout { Address }
 import ./marks { Marks }
 import ./relocation { Move, Relocation }
@@ -13,6 +13,28 @@ import ./space { Demand, NoRoom, Space }
 
 // `size` is the total of the objects that the messages reach.
 pub data Cargo { space: Space, messages: List<Address>, size: Size }
+
+// A parcel of no more than this many bytes is always copied, so that small notes don't take a page
+// each.
+const note_size = 2048
+
+pub fn Cargo.goes_whole(self, to: Space) -> Bool { @size > note_size and @space.used <= to.free() }
+
+// Gives `to` all of the pages. No object is looked at, so long as they can be lined up there.
+pub fn Cargo.hand_over(edit self, edit to: Space) -> Relocation {
+  spec move = Move { from: old @space, roots: @messages, to: old to, is_sound: true }
+
+  marks: Marks? = if to.line_up(@space.occupied) { none } else { @mark() }
+  var relocation = Relocation.new()
+  relocation.reset(@space)
+  hand_over_pages(edit relocation, @space.evict(_ => :leaves), edit to, proof_only(move))
+  if not relocation.kept_formation() {
+    objects = marks else panic("pages that are lined up keep their formation")
+    relocation.mend_all(objects, edit to, proof_only(move))
+  }
+
+  relocation
+}
 
 // Copies the objects to where the next new ones in `to` would go.
 pub fn Cargo.copy_to(self, edit to: Space) -> Relocation fails NoRoom {

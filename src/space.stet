@@ -450,17 +450,18 @@ pub fn Space.adopt(edit self, take page: Page) -> PageNumber {
 
 // Arranges for the next pages that are adopted to get numbers as far apart as these, in this order.
 // That takes new numbers, so it's skipped if more than half of all numbers would then be vacant.
-pub fn Space.line_up(edit self, numbers: [PageNumber]) {
+// Returns false if it's skipped.
+pub fn Space.line_up(edit self, numbers: [PageNumber]) -> ignorable Bool {
   proved require are_distinct(numbers)
   claim never panics
   claim @used == old @used and @room == old @room and @capacity == old @capacity
   claim if (old self).is_laid_out() { @is_laid_out() and @extends(old self) }
 
-  lowest = numbers.min() else return
-  highest = numbers.max() else return
+  lowest = numbers.min() else return true
+  highest = numbers.max() else return true
   start = @pages.size
   end = start + (highest - lowest + 1)
-  if end > min(2 * (@occupied.size + numbers.size), page_number_limit) { return }
+  if end > min(2 * (@occupied.size + numbers.size), page_number_limit) { return false }
 
   var is_gap = List.filled(end - start, true)
   for done, number in numbers {
@@ -503,6 +504,8 @@ pub fn Space.line_up(edit self, numbers: [PageNumber]) {
 
     @vacant.push(start + (number - lowest))
   }
+
+  true
 }
 
 // What `evict` does with a page.

@@ -1,6 +1,6 @@
 // Examples of posting a parcel and receiving it.
 
-import ../handover { Capacity, Heap, NoRoom, Parcel, Receipt }
+import ../handover { Capacity, Heap, NoRoom, Parcel, Receipt, Ref }
 import ./lists { Sender, add_to_list, ample, length, scattered_sender }
 
 // Copied, moved and handed over.
@@ -11,14 +11,48 @@ fn counts(parcel: Parcel) -> (Int, Int, Int) {
 // Copied and handed over.
 fn taken(receipt: Receipt) -> (Int, Int) { (receipt.bytes_copied, receipt.bytes_handed_over) }
 
-test "a post has the counts of a send, and the parcel has the pages that its receiver would" {
-  var poster = Sender {}
+test "a parcel arrives as it was posted, whatever has become of its poster" {
+  var poster = Sender {}, coordinator = Heap.new(2, 1000)
   settings = poster.heap.keep(poster.heap.allocate(links: 0, bytes: 8))
   poster.newest_cell = poster.heap.get(settings)
   poster.add_cells(100_000)
-  parcel = poster.heap.post([poster.message()])
+  var parcel = poster.heap.post([poster.message()])
   expect counts(parcel) == (4096, 0, 1_595_920) and parcel.ref_count == 1
   expect parcel.pages_used() == 391 and poster.heap.pages_used() == 1
+
+  poster.heap.data(poster.heap.get(settings)).fill(0xff)
+  poster.heap.collect()
+  _ = take poster
+
+  receipt = coordinator.receive(edit parcel)
+  expect taken(receipt) == (0, 1_600_016) and coordinator.pages_used() == 391
+  var object = receipt.messages[0]
+  for number in reverse 1..=100_000 {
+    expect coordinator.data(object).load_le32(0) == number
+    object = coordinator.link(object, 0) else panic("the list ends early")
+  }
+
+  expect coordinator.link_count(object) == 0 and coordinator.data(object) == [0; 8]
+}
+
+test "lists that were built side by side change owner together" {
+  var poster = Heap.new(1, ample), receiver = Heap.new(2, ample)
+  var lists = [add_to_list(edit poster, none), add_to_list(edit poster, none)]
+  for _ in 1..500_000 {
+    for edit list in lists { list = add_to_list(edit poster, list) }
+  }
+
+  // The two would otherwise look the same.
+  poster.data(lists[1]).store_le32(0, 7)
+  var parcel = poster.post(lists)
+  expect counts(parcel) == (0, 0, 16_000_000)
+  expect parcel.pages_used() == 3907 and poster.pages_used() == 0
+
+  receipt = receiver.receive(edit parcel)
+  [first, second] = receipt.messages else panic("two were posted")
+  expect taken(receipt) == (0, 16_000_000) and length(receiver, first) == 500_000
+  expect receiver.data(second).load_le32(0) == 7
+  expect receiver.link(second, 0) is some(rest) and length(receiver, rest) == 499_999
 }
 
 test "a full heap can post, and take back a parcel that another has refused" {
@@ -38,15 +72,17 @@ test "a full heap can post, and take back a parcel that another has refused" {
   expect length(poster.heap, poster.newest_entry()) == 10_000
 }
 
-test "a scattered parcel is packed for a heap that has no room for its pages" {
+test "a scattered parcel is packed just for a heap that has no room for its pages" {
   var poster = scattered_sender(), small = Heap.new(2, 3)
   var parcel = poster.heap.post([poster.message()])
   expect counts(parcel) == (0, 0, 16_000) and parcel.pages_used() == 1000
   expect small.receive(edit parcel) fails NoRoom { pages_needed: 4, pages_free: 3 }
 
-  var receiver = Heap.new(3, Capacity(each(4, 999)))
+  (capacity, used, expected) =
+    each((4, 4, (16_000, 0)), (999, 4, (16_000, 0)), (1000, 1000, (0, 16_000)))
+  var receiver = Heap.new(3, Capacity(capacity))
   receipt = receiver.receive(edit parcel)
-  expect taken(receipt) == (16_000, 0) and receiver.pages_used() == 4
+  expect taken(receipt) == expected and receiver.pages_used() == used
   expect length(receiver, receipt.messages[0]) == 1000
   expect parcel.pages_used() == 0 and counts(parcel) == (0, 0, 16_000) and parcel.ref_count == 1
 }
@@ -76,6 +112,18 @@ test "an object that's posted twice, or that several messages reach, arrives onc
   expect length(receiver, first) == 2 and receiver.link(first, 0) == receiver.link(second, 0)
 }
 
+test "a parcel's page changes owner only if it has over 2,048 bytes, and there's room" {
+  (cells, capacity, used, expected) =
+    each((128, ample, 1, (2048, 0)), (129, ample, 2, (0, 2064)), (129, 1, 1, (2064, 0)))
+  var poster = Sender {}, receiver = Heap.new(2, Capacity(capacity))
+  own = add_to_list(edit receiver, none)
+  poster.add_cells(cells)
+  var parcel = poster.heap.post([poster.message()])
+  receipt = receiver.receive(edit parcel)
+  expect taken(receipt) == expected and receiver.pages_used() == used
+  expect length(receiver, receipt.messages[0]) == cells and length(receiver, own) == 1
+}
+
 test "small notes don't take a page each, and can be received in any order" {
   var poster = Heap.new(1, ample), receiver = Heap.new(2, 4)
   var parcels = List.filled_by(1000, number => {
@@ -84,7 +132,7 @@ test "small notes don't take a page each, and can be received in any order" {
     poster.post([cell])
   })
 
-  var notes = List<handover.Ref>()
+  var notes = List<Ref>()
   for number in reverse 0..1000 { notes += receiver.receive(edit parcels[number]).messages }
   expect notes.reversed().map(note => Int(receiver.data(note).load_le32(0)))
     == List.filled_by(1000, number => number)
