@@ -481,9 +481,9 @@ pub fn Heap.post(edit self, messages: [Ref]) -> Parcel {
 pub fn Heap.receive(edit self, edit parcel: Parcel) -> Receipt fails NoRoom {
   edit cargo = parcel.cargo else panic("a parcel can be received only once")
   goes_whole = cargo.goes_whole(@space)
-  relocation = if goes_whole { cargo.hand_over(edit @space) } else { cargo.copy_to(edit @space) }
+  placement = if goes_whole { cargo.hand_over(edit @space) } else { cargo.copy_to(edit @space) }
   receipt = Receipt {
-    messages: cargo.messages.map(message => @ref(relocation.new_address(message))),
+    messages: cargo.messages.map(message => @ref(placement.new_address(message))),
     bytes_copied: if goes_whole { 0 } else { cargo.size },
     bytes_handed_over: if goes_whole { cargo.size } else { 0 },
   }

@@ -6,13 +6,23 @@
 import ./agenda { Agenda }
 import ./border { Border }
 import ./collector { copy_from_pages, hand_over_pages }
-import ./layout { Address }
+import ./layout { Address, address_of }
 import ./marks { Marks }
 import ./relocation { Move, Relocation }
 import ./space { Demand, NoRoom, Space }
 
 // `size` is the total of the objects that the messages reach.
 pub data Cargo { space: Space, messages: List<Address>, size: Size }
+
+// Where the objects went. If they were shifted, each page's number changed by that much.
+pub type Placement = shifted(Int) | relocated(Relocation)
+
+pub fn Placement.new_address(self, object: Address) -> Address {
+  match self {
+    :shifted(shift) => address_of(object.page() + shift, object.word())
+    :relocated(relocation) => relocation.new_address(object)
+  }
+}
 
 // A parcel of no more than this many bytes is always copied, so that small notes don't take a page
 // each.
@@ -21,23 +31,24 @@ const note_size = 2048
 pub fn Cargo.goes_whole(self, to: Space) -> Bool { @size > note_size and @space.used <= to.free() }
 
 // Gives `to` all of the pages. No object is looked at, so long as they can be lined up there.
-pub fn Cargo.hand_over(edit self, edit to: Space) -> Relocation {
+pub fn Cargo.hand_over(edit self, edit to: Space) -> Placement {
   spec move = Move { from: old @space, roots: @messages, to: old to, is_sound: true }
 
-  marks: Marks? = if to.line_up(@space.occupied) { none } else { @mark() }
+  if to.line_up(@space.occupied) is some(shift) {
+    to.annex(replace(edit @space, Space.new(0)), shift)
+    return :shifted(shift)
+  }
+
+  marks = @mark()
   var relocation = Relocation.new()
   relocation.reset(@space)
   hand_over_pages(edit relocation, @space.evict(_ => :leaves), edit to, proof_only(move))
-  if not relocation.kept_formation() {
-    objects = marks else panic("pages that are lined up keep their formation")
-    relocation.mend_all(objects, edit to, proof_only(move))
-  }
-
-  relocation
+  relocation.mend_all(marks, edit to, proof_only(move))
+  :relocated(relocation)
 }
 
 // Copies the objects to where the next new ones in `to` would go.
-pub fn Cargo.copy_to(self, edit to: Space) -> Relocation fails NoRoom {
+pub fn Cargo.copy_to(self, edit to: Space) -> Placement fails NoRoom {
   spec move = Move { from: @space, roots: @messages, to: old to, is_sound: true }
 
   marks = @mark()
@@ -46,7 +57,7 @@ pub fn Cargo.copy_to(self, edit to: Space) -> Relocation fails NoRoom {
   relocation.reset(@space)
   _ = copy_from_pages(edit relocation, @space, @space.occupied, marks, edit to, proof_only(move))
   relocation.mend_all(marks, edit to, proof_only(move))
-  relocation
+  :relocated(relocation)
 }
 
 fn Cargo.mark(self) -> Marks {

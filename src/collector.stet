@@ -343,7 +343,6 @@ fn deliver(
 
   proof if move.is_valid() { spans_agree(plan, pages) }
   relocation.reset(from)
-  to.line_up(pages.map(((number, _)) => number))
   hand_over_pages(edit relocation, pages, edit to, proof_only(move))
   bytes_copied = copy_from_pages(edit relocation, from, numbers, leaving, edit to, proof_only(move))
   proof if move.is_valid() { is_ready_to_mend(relocation, leaving, task, to) }
@@ -351,7 +350,6 @@ fn deliver(
   bytes_copied
 }
 
-// Gives `to` these pages. Line them up first, if their links aren't all to be rewritten.
 pub fn hand_over_pages(
   edit relocation: Relocation,
   take pages: List<(PageNumber, Page)>,
@@ -364,10 +362,7 @@ pub fn hand_over_pages(
 
   proved require relocation.is_empty() and space.are_distinct(numbers)
   proved require every (_, page) in all { page.span() > 0 }
-  proved require if move.is_valid() {
-    to.is_laid_out() and to.extends(move.to) and span <= to.free()
-  }
-
+  proved require if move.is_valid() { identical(to, move.to) and span <= to.free() }
   proved require if move.is_valid() {
     every (number, page) in all { move.is_page(number, page) }
   }
@@ -377,6 +372,7 @@ pub fn hand_over_pages(
   claim to.used == old to.used + span and to.room == old to.room and to.capacity == old to.capacity
   claim if move.is_valid() { relocation.has_carried(move, to) }
 
+  to.line_up(pages.map(((number, _)) => number))
   proof if move.is_valid() { starts_to_carry(relocation, move, to) }
   for done, (number, page) in take pages {
     invariant relocation.whole_pages == numbers[..done]

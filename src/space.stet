@@ -450,19 +450,21 @@ pub fn Space.adopt(edit self, take page: Page) -> PageNumber {
 
 // Arranges for the next pages that are adopted to get numbers as far apart as these, in this order.
 // That takes new numbers, so it's skipped if more than half of all numbers would then be vacant.
-// Returns false if it's skipped.
-pub fn Space.line_up(edit self, numbers: [PageNumber]) -> ignorable Bool {
+// Returns what their numbers will change by, unless it's skipped.
+pub fn Space.line_up(edit self, numbers: [PageNumber]) -> ignorable Int? {
   proved require are_distinct(numbers)
   claim never panics
   claim @used == old @used and @room == old @room and @capacity == old @capacity
   claim if (old self).is_laid_out() { @is_laid_out() and @extends(old self) }
 
-  lowest = numbers.min() else return true
-  highest = numbers.max() else return true
+  lowest = numbers.min() else return 0
+  highest = numbers.max() else return 0
   start = @pages.size
   end = start + (highest - lowest + 1)
-  if end > min(2 * (@occupied.size + numbers.size), page_number_limit) { return false }
+  if end > min(2 * (@occupied.size + numbers.size), page_number_limit) { return none }
 
+  @pages.reserve(end - start)
+  @vacant.reserve(end - start)
   var is_gap = List.filled(end - start, true)
   for done, number in numbers {
     invariant is_gap.size == end - start
@@ -505,7 +507,18 @@ pub fn Space.line_up(edit self, numbers: [PageNumber]) -> ignorable Bool {
     @vacant.push(start + (number - lowest))
   }
 
-  true
+  start - lowest
+}
+
+// Takes all of another space's pages, which have been lined up so that their numbers change by
+// `shift`. The caller has to check for room first.
+pub fn Space.annex(edit self, take other: Space, shift: Int) {
+  var pages = take other.pages
+  @occupied.reserve(other.occupied.size)
+  for number in other.occupied {
+    adopted = @adopt(replace(edit pages[number], Page {}))
+    if adopted != number + shift { panic("the pages weren't lined up") }
+  }
 }
 
 // What `evict` does with a page.
