@@ -291,7 +291,7 @@ test "a message's links are right however far apart its pages are" {
   expect receiver.read_list(delivery.message) == count_to(512) + count_to(256)
 }
 
-// The next four tests are of savings that README.md promises, and that no answer shows.
+// The next five tests are of savings that README.md promises, and that no answer shows.
 
 // This does what no caller can: it changes a link behind the collector's back, and sees whether a
 // send notices.
@@ -367,6 +367,43 @@ test "a message's pages stay as far apart as they were, so its links needn't be 
   before = sender.stored_links(head)
   expect receiver.stored_links(sender.send(head, edit receiver).message) == before
   expect sender.collector.relocation.kept_formation()
+}
+
+test "a heap that passes parcels on can go on lining up new ones" (seed: u32) {
+  var rng = random.new(seed), worker = Heap.new(1, 100), coordinator = Heap.new(2, 100)
+  var lists = Deque<Variable>()
+  for round in 0..12 {
+    // Each list has a gap, which a page of garbage leaves.
+    tail = worker.make_list(2 * 256)
+    _ = worker.make_list(256)
+    head = worker.make_list(256 * (1 + rng.below(4)), tail)
+    before = worker.stored_links(head)
+    var parcel = worker.post([head])
+    worker.collect()
+
+    arrived = coordinator.receive(edit parcel).messages[0]
+    expect coordinator.stored_links(arrived) == before
+    lists.push_back(coordinator.keep(arrived))
+    if round > 0 and lists.pop_front() is some(list) {
+      _ = coordinator.post([coordinator.release(list)])
+    }
+  }
+}
+
+test "a parcel arrives whole in a heap whose vacant numbers are too scattered to line it up" {
+  var worker = Heap.new(1, 100), coordinator = Heap.new(2, 100)
+  for page in 0..80 {
+    list = coordinator.make_list(256)
+    if page % 8 == 0 { _ = coordinator.keep(list) }
+  }
+
+  _ = coordinator.post([])
+  head = worker.make_list(8 * 256)
+  before = worker.stored_links(head)
+  var parcel = worker.post([head])
+  receipt = coordinator.receive(edit parcel)
+  expect receipt.bytes_copied == 0 and coordinator.stored_links(receipt.messages[0]) != before
+  expect coordinator.read_list(receipt.messages[0]) == count_to(8 * 256)
 }
 
 // The links of a list's cells, in the form that they have in memory.

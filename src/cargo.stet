@@ -30,11 +30,17 @@ const note_size = 2048
 
 pub fn Cargo.goes_whole(self, to: Space) -> Bool { @size > note_size and @space.used <= to.free() }
 
+// To line up a parcel's pages, a heap may come to have this many numbers for each of its pages.
+// That's more than for a send, since the alternative is to trace the objects and rewrite their
+// links.
+const spread = 4
+
 // Gives `to` all of the pages. No object is looked at, so long as they can be lined up there.
 pub fn Cargo.hand_over(edit self, edit to: Space) -> Placement {
   spec move = Move { from: old @space, roots: @messages, to: old to, is_sound: true }
 
-  if to.line_up(@space.occupied) is some(shift) {
+  numbers = @space.occupied
+  if (to.line_up_in_vacancy(numbers) else to.line_up(numbers, spread)) is some(shift) {
     to.annex(replace(edit @space, Space.new(0)), shift)
     return :shifted(shift)
   }

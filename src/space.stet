@@ -449,9 +449,9 @@ pub fn Space.adopt(edit self, take page: Page) -> PageNumber {
 }
 
 // Arranges for the next pages that are adopted to get numbers as far apart as these, in this order.
-// That takes new numbers, so it's skipped if more than half of all numbers would then be vacant.
+// That takes new numbers, so it's skipped if there would then be over `spread` for each page.
 // Returns what their numbers will change by, unless it's skipped.
-pub fn Space.line_up(edit self, numbers: [PageNumber]) -> ignorable Int? {
+pub fn Space.line_up(edit self, numbers: [PageNumber], spread: Int = 2) -> ignorable Int? {
   proved require are_distinct(numbers)
   claim never panics
   claim @used == old @used and @room == old @room and @capacity == old @capacity
@@ -461,7 +461,7 @@ pub fn Space.line_up(edit self, numbers: [PageNumber]) -> ignorable Int? {
   highest = numbers.max() else return 0
   start = @pages.size
   end = start + (highest - lowest + 1)
-  if end > min(2 * (@occupied.size + numbers.size), page_number_limit) { return none }
+  if end > min(spread * (@occupied.size + numbers.size), page_number_limit) { return none }
 
   @pages.reserve(end - start)
   @vacant.reserve(end - start)
@@ -508,6 +508,40 @@ pub fn Space.line_up(edit self, numbers: [PageNumber]) -> ignorable Int? {
   }
 
   start - lowest
+}
+
+// `line_up_in_vacancy` looks at up to this many vacant numbers for each in the run that it needs.
+// It starts with few, since the pages that were given up last have usually left such a run.
+const search_depths = [2, 8, 32]
+
+// Does the same with a run of vacant numbers, if there's one among those that were vacated last. It
+// looks no further, so that its time doesn't depend on how large the heap once was.
+pub fn Space.line_up_in_vacancy(edit self, numbers: [PageNumber]) -> Int? {
+  lowest = numbers.min() else return 0
+  highest = numbers.max() else return 0
+  length = highest - lowest + 1
+  for depth in search_depths {
+    edit latest = @vacant[max(@vacant.size - depth * length, 0)..]
+    latest.sort_by_int(number => -number)
+    start = lowest_run(latest, length) else continue
+
+    // The run's gaps, and the numbers outside it, get their turns after all of the pages.
+    var turns = List.filled(length, numbers.size)
+    for turn, number in numbers { turns[number - lowest] = turn }
+    latest.sort_by_int(number => -(turns.get(number - start) else numbers.size))
+    return start - lowest
+  }
+
+  none
+}
+
+// Where the lowest run of consecutive numbers starts. They have to be distinct, and falling.
+fn lowest_run(numbers: [PageNumber], length: Size) -> PageNumber? {
+  for end in reverse length..=numbers.size {
+    if numbers[end - length] - numbers[end - 1] == length - 1 { return numbers[end - 1] }
+  }
+
+  none
 }
 
 // Takes all of another space's pages, which have been lined up so that their numbers change by

@@ -66,6 +66,41 @@ test "the numbers of evicted pages are used again in order" {
   expect space.adopt_blank(4) == [3, 4, 5, 6]
 }
 
+test "pages can be lined up in a run of vacant numbers, whatever order those were vacated in" {
+  var space = Space.new(20)
+  _ = space.adopt_blank(10)
+  for numbers in [[7, 3], [9, 5], [6, 11], [8, 2]] {
+    _ = space.evict(number => if numbers.has(number) { :freed } else { :stays })
+  }
+
+  expect space.line_up_in_vacancy([70, 75]) is none
+  expect space.line_up_in_vacancy([70, 74, 71]) == -65
+  expect space.adopt_blank(3) == [5, 9, 6] and space.pages.size == 12
+}
+
+type FewNumbers = Int where 2 <= it < 14
+
+test "a run of vacant numbers is found if there is one" (
+  kept: Set<FewNumbers>,
+  numbers: Set<FewNumbers>,
+) {
+  var space = Space.new(30)
+  _ = space.adopt_blank(12)
+  _ = space.evict(number => if kept.has(number) { :stays } else { :freed })
+  pages = numbers.keys().first_items(3).map(number => PageNumber(number))
+  (some(lowest), some(highest)) = (pages.min(), pages.max()) else return
+  has_run = List.filled_by(12, index => index + 2).any(start => {
+    end = start + highest - lowest
+    end < 14 and not kept.any(number => start <= number <= end)
+  })
+
+  shift = space.line_up_in_vacancy(pages)
+  expect (shift is not none) == has_run
+  if shift is some(by) {
+    expect space.adopt_blank(pages.size) == pages.map(page => page + by)
+  }
+}
+
 type FewWords = Int where 1 <= it <= 10
 
 test "copies are exact, and leave the rest of their page zero" (
