@@ -688,14 +688,18 @@ fn Worker.send(edit self, message: Int, edit receiver: Worker) -> Delivery? {
   receiver.known[copies[message]] = delivery.message
   receiver.compare()
 
+  @compare_after_sending(chosen.way, kept, used_before)
+  delivery
+}
+
+fn Worker.compare_after_sending(edit self, way: paging.Way, kept: Set<Int>, used_before: Int) {
   known_before = replace(edit @known, Map())
+  expect known_before.all((_, object) => not @heap.has(object))
   @compare()
   expect @heap.pages_used() == @pages_under(kept).values().sum() <= used_before
-  if chosen.way is not :smaller_side_moves {
+  if way is not :smaller_side_moves {
     expect kept.all(id => @known[id].address == known_before[id].address)
   }
-
-  delivery
 }
 
 test "three workers that trade messages agree with the plain version" (seed: u32) {
@@ -861,4 +865,127 @@ test "a send succeeds with exactly enough room, and is refused if no way needs l
 test "a receiver that would take a message that's kept takes it when it isn't" (seed: u32) {
   packed = pages_after_send(seed, 200, is_kept: true) else panic("the receiver is large enough")
   expect pages_after_send(seed, Capacity(packed)) is not none
+}
+
+// A parcel, beside the plain version of an empty heap that was sent the same objects.
+type Mail { parcel: Parcel, graph: Graph, paging: Paging, messages: List<Int> }
+
+// Posts some messages, and expects all that README.md says of a post.
+fn Worker.post(edit self, messages: [Int]) -> Mail {
+  kept = @graph.reachable(@roots)
+  chosen = @options(kept, @graph.reachable(messages), Paging {})[0]
+  used_before = @heap.pages_used()
+  parcel = @heap.post(messages.map(id => @known[id]))
+  expect parcel.pages_used() == chosen.pages_needed and parcel.ref_count == messages.size
+  expect chosen.counts == Counts {
+    copied: parcel.bytes_copied,
+    moved: parcel.bytes_moved,
+    handed_over: parcel.bytes_handed_over,
+  }
+
+  var graph = Graph {}, pages = Paging {}
+  copies = @graph.send(messages, edit graph)
+  _ = @paging.send(chosen.way, @graph, kept, copies, edit pages)
+  @compare_after_sending(chosen.way, kept, used_before)
+  Mail { parcel, graph, paging: pages, messages: messages.map(id => copies[id]) }
+}
+
+// The same for a receipt. Returns false if it's refused.
+fn Worker.receive(edit self, edit mail: Mail) -> Bool {
+  size = mail.graph.nodes.sum(node => node.size())
+  same_ids = Map.of(mail.graph.reachable(mail.messages).keys(), id => (id, id))
+  tried = paging.Taking.all.filter(way => way is :packed_copy or size > 2048)
+  needs = tried.map(way => {
+    var to = copy @paging
+    to.receive(way, mail.paging, mail.graph, same_ids)
+    to.used() - @paging.used()
+  })
+
+  free = @heap.pages_free()
+  receipt = @heap.receive(edit mail.parcel) catch refusal {
+    expect free == refusal.pages_free < refusal.pages_needed and refusal.pages_needed == needs.min()
+    expect mail.parcel.pages_used() == mail.paging.used()
+    @compare()
+    return false
+  }
+
+  way = tried[needs.find_where(need => need <= free) else panic("it should have been refused")]
+  expect (receipt.bytes_copied, receipt.bytes_handed_over)
+    == if way is :packed_copy { (size, 0) } else { (0, size) }
+  expect receipt.messages.size == mail.messages.size
+
+  copies = mail.graph.send(mail.messages, edit @graph)
+  @paging.receive(way, mail.paging, mail.graph, copies)
+  for index, id in mail.messages {
+    expect @known.get_or_insert(copies[id], receipt.messages[index]) == receipt.messages[index]
+  }
+
+  @compare()
+  true
+}
+
+// Makes some objects of one kind or another, and returns up to three messages.
+fn Worker.add_messages(edit self, edit rng: Rng) -> List<Int> {
+  var messages = List<Int>()
+  for _ in 0..rng.below(4) {
+    match rng.below(4) {
+      0 => messages.push(@add_result(edit rng))
+      1 => messages.push(@add_mixed_result(edit rng, 2 + rng.below(20)))
+      2 => messages.push(@allocate(edit rng, 0, rng.below(2100)))
+      else => if @pick(edit rng) is some(id) { messages.push(id) }
+    }
+  }
+
+  messages
+}
+
+// Parcels wait while every heap goes on changing, and are then offered to any of them in any order.
+test "workers that post, receive and send agree with the plain version" (seed: u32) {
+  var rng = random.new(seed), waiting = List<Mail>()
+  var workers = List.filled_by(3, id => Worker { heap: Heap.new(u32(id), 2 + rng.below(40)) })
+  for _ in 0..24 {
+    at = rng.below(3)
+    for _ in 0..rng.below(4) { workers[at].work(edit rng) }
+    match rng.below(8) {
+      0 => if workers[at].pick(edit rng) is some(id) {
+        workers.edit_two(at, (at + 1) % 3, (sender, receiver) => {
+          _ = sender.send(id, edit receiver)
+        })
+      }
+      1..=4 if not waiting.is_empty() => {
+        index = rng.below(waiting.size)
+        if workers[at].receive(edit waiting[index]) { _ = waiting.remove(index) }
+      }
+      else => {
+        messages = workers[at].add_messages(edit rng) catch _ {
+          workers[at].collect()
+          continue
+        }
+
+        waiting.push(workers[at].post(messages))
+      }
+    }
+  }
+
+  // However often it was refused, none has been lost.
+  for edit mail in waiting {
+    var last = Worker { heap: Heap.new(3, Capacity(mail.parcel.pages_used())) }
+    expect last.receive(edit mail)
+  }
+}
+
+// The receiver keeps every eighth page of those that it once had, so most of these parcels can't be
+// lined up.
+test "a heap with scattered pages receives what the plain version does" (seed: u32) {
+  var rng = random.new(seed)
+  var poster = Worker { heap: Heap.new(1, 200) }, receiver = Worker { heap: Heap.new(2, 400) }
+  for page in 0..400 {
+    id = receiver.allocate(edit rng, 0, page_size / 2)
+    if page % 8 == 0 { receiver.keep(id) }
+  }
+
+  _ = receiver.post([])
+  messages = List.filled_by(2, _ => poster.add_mixed_result(edit rng, 2 + rng.below(20)))
+  var mail = poster.post(messages)
+  expect receiver.receive(edit mail)
 }

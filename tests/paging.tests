@@ -68,6 +68,22 @@ pub fn Paging.send(
   counts
 }
 
+// The ways that a parcel can be received, in the order that they're tried.
+pub type Taking = pages_change_owner | packed_copy
+
+// `copies` has this heap's id for each of the parcel's objects.
+pub fn Paging.receive(edit self, way: Taking, parcel: Paging, graph: Graph, copies: Map<Int, Int>) {
+  for page in parcel.pages {
+    match way {
+      :pages_change_owner =>
+        @pages.push(Page { objects: page.objects.map(id => copies[id]), span: page.span })
+      :packed_copy => {
+        for id in page.objects { @place(copies[id], graph.nodes[id].size()) }
+      }
+    }
+  }
+}
+
 fn size_of(graph: Graph, ids: [Int]) -> Int { ids.sum(id => graph.nodes[id].size()) }
 
 test "a page that's been left behind isn't filled later" {
