@@ -448,7 +448,8 @@ pub fn Heap.send(edit self, message: Ref, edit receiver: Heap) -> Delivery fails
 // Makes a parcel of all that the messages reach, for any heap to receive later. For this heap, it's
 // just like sending them to an empty one that has ample room, so all of its Refs expire.
 pub fn Heap.post(edit self, messages: [Ref]) -> Parcel {
-  require messages.all(message => @has(message))
+  // As a `require`, this would give every caller a warning about its loop.
+  if not messages.all(message => @has(message)) { panic("a Ref has expired, or is another heap's") }
 
   roots = messages.map(message => message.address)
   var packed = Space.new(space.max_capacity)

@@ -69,7 +69,16 @@ fn send_and_move(edit heap: Heap, edit peer: Heap, pages: Int) {
 }
 
 // Collecting comes last, since it would hide some of a heap's past from the others.
-type Work = send | send_and_release | send_and_move | packed_send | refused_send | receive | collect
+type Work =
+  | send
+  | send_and_release
+  | send_and_move
+  | packed_send
+  | refused_send
+  | receive
+  | post
+  | receive_parcel
+  | collect
 
 fn Work.run(self, edit heap: Heap, edit peer: Heap) {
   match self {
@@ -93,6 +102,12 @@ fn Work.run(self, edit heap: Heap, edit peer: Heap) {
       _ = heap.send(message, edit full) catch _ { heap.send(message, edit peer) }
     }
     :receive => _ = heap.send(peer.send(peer.allocate(0, 8), edit heap).message, edit peer)
+    :post => _ = heap.post([heap.allocate(0, 8)])
+    :receive_parcel => {
+      var parcel = peer.post([whole_page(edit peer), whole_page(edit peer)])
+      _ = heap.receive(edit parcel)
+      _ = heap.post([])
+    }
     :collect => heap.collect()
   }
 }

@@ -1,0 +1,133 @@
+// Checks what only the built program shows of parcels: that they pass between threads, and how long
+// large ones take. Each time is the best of a few tries, since the machine may be busy.
+
+import ../bench/shapes { Shape }
+import ../handover { Heap, Parcel, Ref, Variable }
+
+const cells = 10_000_000
+const capacity = 1 << 18
+const tries = 5
+
+fn check(holds: Bool, what: Str) {
+  if not holds {
+    Log.line("failed: {what}")
+    panic("a check failed")
+  }
+}
+
+// Whether the list's numbers count down to 0.
+fn is_whole(heap: Heap, list: Ref, count: Int) -> Bool {
+  var next: Ref? = list
+  for number in reverse 0..count {
+    cell = next else return false
+    if heap.data(cell).load_le32(0) != number { return false }
+    next = heap.link(cell, 0)
+  }
+
+  next is none
+}
+
+fn post_many_results() -> Duration {
+  start = Clock.monotonic()
+  var poster = Heap.new(1, capacity), receiver = Heap.new(2, capacity), results = List<Ref>()
+  variables = List.filled_by(20_000, number => {
+    cell = poster.allocate(1, 4)
+    poster.data(cell).store_le32(0, u32(number))
+    poster.keep(cell)
+  })
+
+  for variable in take variables { results.push(poster.release(variable)) }
+  var parcel = poster.post(results)
+  check(parcel.bytes_copied == 0 and parcel.bytes_moved == 0, "many: nothing is copied")
+  check(parcel.bytes_handed_over == 320_000 and parcel.pages_used() == 79, "many: all go together")
+  numbers =
+    receiver.receive(edit parcel).messages.map(cell => Int(receiver.data(cell).load_le32(0)))
+  check(numbers == List.filled_by(20_000, number => number), "many: they arrive in order")
+  Clock.monotonic() - start
+}
+
+type Worker { heap: Heap, list: Ref? = none, parcel: Parcel? = none }
+
+// Returns the time of the posts, which run side by side, and of each receipt.
+fn gather_large_lists() -> (Duration, List<Duration>) {
+  var workers = List.filled_by(4, index => Worker { heap: Heap.new(u32(index + 1), capacity) })
+  workers.parallel_each((_, worker) => { worker.list = Shape.list.build(edit worker.heap, cells) })
+  start = Clock.monotonic()
+  workers.parallel_each((_, worker) => {
+    worker.parcel = worker.heap.post([worker.list else panic("it has been built")])
+  })
+
+  posting = Clock.monotonic() - start
+  var coordinator = Heap.new(0, capacity), lists = List<Variable>(), receiving = List<Duration>()
+  _ = coordinator.keep(coordinator.allocate(1, 4))
+  for edit worker in workers {
+    edit parcel = worker.parcel else panic("it has been posted")
+    before = Clock.monotonic()
+    receipt = coordinator.receive(edit parcel)
+    receiving.push(Clock.monotonic() - before)
+    check(
+      receipt.bytes_copied == 0 and receipt.bytes_handed_over == 16 * cells,
+      "large: handed over",
+    )
+    lists.push(coordinator.keep(receipt.messages[0]))
+  }
+
+  var other = Heap.new(5, capacity)
+  delivery = coordinator.send(coordinator.release(lists.remove(1)), edit other)
+  check(delivery.bytes_copied == 0 and delivery.bytes_moved == 0, "large: sending copies nothing")
+  check(delivery.bytes_handed_over == 16 * cells, "large: it's handed on")
+  coordinator.collect()
+  check(is_whole(other, delivery.message, cells), "large: the list that was sent is whole")
+  check(lists.all(list => is_whole(coordinator, coordinator.get(list), cells)), "large: all whole")
+  (posting, receiving)
+}
+
+// A coordinator in its steady state passes on each list after the next has come. Returns the total
+// time of the posts, and of the receipts.
+fn pass_lists_on() -> (Duration, Duration) {
+  var worker = Heap.new(1, capacity), coordinator = Heap.new(0, capacity)
+  var latest: Variable? = none, posting = 0s, receiving = 0s
+  _ = worker.keep(worker.allocate(1, 4))
+  for round in 0..20 {
+    count = 100_000 * (1 + round * 7 % 10)
+    list = Shape.list.build(edit worker, count)
+    start = Clock.monotonic()
+    var parcel = worker.post([list])
+    posted = Clock.monotonic()
+    arrived = coordinator.receive(edit parcel).messages[0]
+    receiving += Clock.monotonic() - posted
+    posting += posted - start
+    check(is_whole(coordinator, arrived, count), "steady: each list is whole")
+    if replace(edit latest, coordinator.keep(arrived)) is some(older) {
+      _ = coordinator.post([coordinator.release(older)])
+    }
+  }
+
+  (posting, receiving)
+}
+
+fn holds_at_some_try(attempt: fn() -> Bool fails handover.NoRoom) -> Bool {
+  for _ in 0..tries {
+    if attempt() { return true }
+  }
+
+  false
+}
+
+fn main() {
+  check(holds_at_some_try(() => post_many_results() < 100ms), "many: it's quick")
+  check(
+    holds_at_some_try(() => {
+      (posting, receiving) = gather_large_lists()
+      receiving.all(time => time * 10 < posting)
+    }),
+    "large: each receipt takes under a tenth of a post's time",
+  )
+  check(
+    holds_at_some_try(() => {
+      (posting, receiving) = pass_lists_on()
+      receiving * 10 < posting
+    }),
+    "steady: receipts take under a tenth of the posts' time",
+  )
+}
