@@ -1,11 +1,12 @@
-// Three workers search for primes side by side, each in its own heap. Each then sends its list to a
-// coordinator, along with its name, which it goes on using.
+// Three workers search for primes side by side, each in its own heap. Each posts its list as soon
+// as it's done, along with its name, which it goes on using. A coordinator receives the parcels
+// later.
 
-import ../handover { Heap, Ref, Variable }
+import ../handover { Heap, Parcel, Ref, Variable }
 
 const range_size = 100_000
 
-type Worker { heap: Heap, name: Variable, report: Ref? = none }
+type Worker { heap: Heap, name: Variable, outbox: List<Parcel> = [] }
 
 fn Worker.new(id: u32, name: Str) -> Worker {
   var heap = Heap.new(id, capacity: 100)
@@ -37,7 +38,7 @@ fn Worker.search(edit self, from: Int) {
   report = @heap.allocate(links: 2, bytes: 0)
   @heap.set_link(report, 0, @heap.get(@name))
   @heap.set_link(report, 1, primes)
-  @report = report
+  @outbox.push(@heap.post([report]))
 }
 
 fn describe(heap: Heap, report: Ref) -> Text {
@@ -57,11 +58,15 @@ fn main() {
 
   var coordinator = Heap.new(id: 0, capacity: 120)
   for edit worker in workers {
-    report = worker.report.take() else panic("every worker has searched")
-    delivery = worker.heap.send(report, edit coordinator)
-    Console.print(describe(coordinator, delivery.message))
-    Console.print(
-      "  {delivery.bytes_handed_over} bytes handed over, {delivery.bytes_copied} copied"
-    )
+    for edit parcel in worker.outbox {
+      receipt = coordinator.receive(edit parcel)
+      Console.print(describe(coordinator, receipt.messages[0]))
+      Console.print(
+        "  posted: {parcel.bytes_handed_over} bytes handed over, {parcel.bytes_copied} copied"
+      )
+      Console.print(
+        "  received: {receipt.bytes_handed_over} bytes handed over, {receipt.bytes_copied} copied"
+      )
+    }
   }
 }
