@@ -1,5 +1,7 @@
 // Examples of posting a parcel and receiving it.
 
+import queue
+import tasks
 import ../handover { Capacity, Heap, NoRoom, Parcel, Receipt, Ref }
 import ./lists { Sender, add_to_list, ample, length, scattered_sender }
 
@@ -136,4 +138,33 @@ test "small notes don't take a page each, and can be received in any order" {
   for number in reverse 0..1000 { notes += receiver.receive(edit parcels[number]).messages }
   expect notes.reversed().map(note => Int(receiver.data(note).load_le32(0)))
     == List.filled_by(1000, number => number)
+}
+
+shared port Inbox = queue.Queue<Parcel> { handle }
+
+fn inbox(take request: queue.Request<Parcel>) -> queue.Response<Parcel> { Inbox.handle(request) }
+
+fn post_lists(id: u32, lengths: [Int]) {
+  var worker = Heap.new(id, ample)
+  for cells in lengths {
+    var list = add_to_list(edit worker, none)
+    for _ in 1..cells { list = add_to_list(edit worker, list) }
+    expect queue.put(inbox, worker.post([list]))
+  }
+}
+
+test "parcels wait in a queue while their workers go on" with Inbox = queue.Queue<Parcel>.new(2) {
+  var coordinator = Heap.new(0, ample), lists = List<Ref>()
+  _ = tasks.all(
+    () => {
+      while lists.size < 6 and queue.pop(inbox) is :ok(waiting) {
+        var parcel = waiting
+        lists += coordinator.receive(edit parcel).messages
+      }
+    },
+    () => post_lists(1, [1, 300, 1000]),
+    () => post_lists(2, [700, 2, 129]),
+  )
+
+  expect lists.map(list => length(coordinator, list)).sorted() == [1, 2, 129, 300, 700, 1000]
 }
