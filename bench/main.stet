@@ -1,5 +1,5 @@
 // Times the sending of large messages, both when the sender is done with them and when it keeps
-// them, which makes the send a full copy.
+// them, which makes the send a full copy. Then times posting and receiving them.
 
 import ../handover { Heap }
 import ./shapes { Shape }
@@ -11,7 +11,8 @@ const small_sends = 100_000
 fn timed<R>(label: Str, work: fn() -> R fails handover.NoRoom) -> R {
   start = Clock.monotonic()
   answer = work()
-  Console.print("  {label.pad_end(24)}{"{(Clock.monotonic() - start).ms()}".pad_start(6)} ms")
+  milliseconds = (Clock.monotonic() - start).float_seconds() * 1000.0
+  Console.print("  {label.pad_end(24)}{milliseconds.to_fixed(1).pad_start(8)} ms")
   answer
 }
 
@@ -25,6 +26,10 @@ fn time_shape(shape: Shape) {
   message = sender.release(variable)
   delivery = timed("send", () => sender.send(message, edit receiver))
   Console.print("  {delivery.bytes_handed_over.with_commas()} bytes were handed over")
+
+  var parcel = timed("post", () => receiver.post([delivery.message]))
+  var coordinator = Heap.new(3, capacity)
+  _ = timed("receive", () => coordinator.receive(edit parcel))
 }
 
 // A heap that was once large shouldn't be slow for ever after.

@@ -55,6 +55,11 @@ fn main() {
     send(edit sender, sender.allocate(0, 8), edit receiver)
   }))
 
+  time_case("one object at a time, in a parcel", (sender, receiver) => repeat(200_000, () => {
+    var parcel = sender.post([sender.allocate(0, 8)])
+    receiver.receive(edit parcel).bytes_copied
+  }))
+
   time_case("collecting one object", (heap, _) => {
     _ = heap.keep(heap.allocate(0, 8))
     for _ in 0..200_000 { heap.collect() }
