@@ -5,10 +5,13 @@ pub module
 
 part src/proofs/heap
 
-import ./src/cargo { Cargo }
+import ./src/cargo { Cargo, Placement }
 import ./src/collector { Collector }
 import ./src/layout { Address, Shape }
-import ./src/plan { Plan, moving_copies_no_more_than_is_kept, needs_no_more_than_is_used }
+import ./src/plan {
+  Plan, moving_copies_no_more_than_is_kept, needs_no_more_than_is_used,
+  packing_takes_no_more_than_is_used,
+}
 import ./src/reach { is_copy, is_whole, reaches }
 import ./src/relocation { Relocation }
 import ./src/space { Space }
@@ -75,6 +78,10 @@ pub unique type Parcel {
 // The pages that it holds, which are none once it's been received.
 pub fn Parcel.pages_used(self) -> Size {
   if @cargo is some(cargo) { cargo.space.used } else { 0 }
+}
+
+spec fn Parcel.contents(self) -> Cargo {
+  @cargo else Cargo { space: Space.new(0), messages: [], size: 0 }
 }
 
 // The result of receiving a parcel. One count is the size of its objects, and the other is 0.
@@ -448,16 +455,82 @@ pub fn Heap.send(edit self, message: Ref, edit receiver: Heap) -> Delivery fails
 // Makes a parcel of all that the messages reach, for any heap to receive later. For this heap, it's
 // just like sending them to an empty one that has ample room, so all of its Refs expire.
 pub fn Heap.post(edit self, messages: [Ref]) -> Parcel {
+  spec before = old self
+  spec kept = before.variables.held()
+  spec posted = messages.map(message => message.address)
+  spec plan = Plan { from: before.space, kept, messages: posted }
+  spec ample = Space.new(space.max_capacity)
+  spec way = plan.way(ample)
+  spec is_valid = before.is_sound() and every message in messages { before.holds(message) }
+
+  claim every message in messages { before.has(message) }
+  claim @epoch > before.epoch and result.ref_count == messages.size
+
+  // The parcel has the messages in order, with their exact contents, sharing and cycles, and its
+  // links lead to none but its own objects.
+  claim if is_valid {
+    result.cargo is some(cargo)
+      and cargo.is_sound()
+      and is_copy(before.space, posted, cargo.space, object => @place_of(object))
+      and cargo.messages == posted.map(object => @place_of(object))
+      and cargo.size == plan.message_size()
+  }
+
+  // Its pages and counts are those of a send.
+  claim if is_valid {
+    result.pages_used() == plan.pages_needed(way, ample) <= before.pages_used()
+  }
+
+  claim if is_valid {
+    result.bytes_copied == plan.bytes_copied(way)
+      and result.bytes_moved == plan.moved_sizes(way).sum()
+      and result.bytes_copied - result.bytes_moved + result.bytes_handed_over == plan.message_size()
+  }
+
+  claim if is_valid { result.bytes_copied <= plan.kept_size() + 8192 }
+
+  // So is what it leaves in this heap.
+  claim if is_valid { @is_sound() and plan.has_tidied(@space, @variables.held()) }
+  claim if is_valid {
+    if way is :smaller_side_moves {
+      @has_moved(before, @collector.moved)
+    } else {
+      plan.has_kept(way, @space) and identical(@variables, before.variables)
+    }
+  }
+
   // As a `require`, this would give every caller a warning about its loop.
   if not messages.all(message => @has(message)) { panic("a Ref has expired, or is another heap's") }
 
   roots = messages.map(message => message.address)
   var packed = Space.new(space.max_capacity)
+  proof if is_valid {
+    reach.whole_roots_reach_objects(@space, kept)
+    reach.whole_roots_reach_objects(@space, posted)
+    needs_no_more_than_is_used(plan, :smaller_side_moves, ample)
+    needs_no_more_than_is_used(plan, :mixed_pages_stay, ample)
+    moving_copies_no_more_than_is_kept(plan)
+  }
+
   sent = @collector.send(edit @space, edit @variables, roots, edit packed) catch _ {
+    prove not is_valid  // So a post is never refused.
     panic("no heap holds more than a parcel can")
   }
 
   packed.drop_spare()
+  proof if is_valid {
+    reach.reach_is_closed(before.space, kept)
+    if way is :smaller_side_moves {
+      reach.copy_is_whole(before.space, kept, @space, object => @collector.moved.forwarded(object))
+    } else {
+      reach.closed_set_is_whole(@space, object => reaches(before.space, kept, object))
+    }
+
+    reach.reach_is_closed(before.space, posted)
+    reach.copy_is_whole(before.space, posted, packed, object => @place_of(object))
+    reach.whole_roots_reach_objects(packed, posted.map(object => @place_of(object)))
+  }
+
   @epoch += 1
   Parcel {
     bytes_copied: sent.bytes_copied,
@@ -480,9 +553,66 @@ pub fn Heap.post(edit self, messages: [Ref]) -> Parcel {
 //
 // If neither fits, nothing changes, and the parcel can be offered again or to another heap.
 pub fn Heap.receive(edit self, edit parcel: Parcel) -> Receipt fails NoRoom {
+  spec before = old self
+  spec sent = (old parcel).contents()
+  spec changes_owner = sent.size > 2048 and sent.space.used <= before.pages_free()
+  spec needed = if changes_owner { sent.space.used } else { sent.pages_for_copy(before.space) }
+  spec is_valid = before.is_sound() and sent.is_sound()
+
+  // A parcel arrives at most once, and a refusal loses nothing.
+  claim (old parcel).cargo is not none
+  claim if succeeds { identical(parcel, Parcel { ..old parcel, cargo: none }) }
+  claim if fails { identical(self, before) and identical(parcel, old parcel) }
+
+  // The messages arrive in order, with their exact contents, sharing and cycles, in objects that
+  // are new to this heap. Their links lead to none but its own, and what it had is unchanged.
+  claim if is_valid and succeeds {
+    any placement: Placement {
+      sent.has_arrived(before.space, @space, placement)
+        and result.messages.map(message => message.address)
+          == sent.messages.map(object => placement.forwarded(object))
+    }
+  }
+
+  claim if is_valid and succeeds {
+    @is_sound()
+      and @spares(before, except: none)
+      and every message in result.messages { @holds(message) }
+  }
+
+  claim identical(self, Heap { ..before, space: @space })
+
+  // It's refused just if neither way fits, and otherwise takes exactly the room of the first that
+  // does.
+  claim if is_valid { fails == (needed > before.pages_free()) }
+  claim if is_valid and fails refusal {
+    refusal.pages_needed == needed <= parcel.pages_used() and refusal.pages_free == @pages_free()
+  }
+
+  claim if is_valid and succeeds { @pages_used() == before.pages_used() + needed }
+  claim if succeeds {
+    result.bytes_handed_over == (if changes_owner { sent.size } else { 0 })
+      and result.bytes_copied + result.bytes_handed_over == sent.size
+  }
+
+  // However the room is worked out, a heap with as many free pages as the parcel holds never
+  // refuses.
+  claim if is_valid and before.pages_free() >= (old parcel).pages_used() { succeeds }
+
+  proof if is_valid {
+    packing_takes_no_more_than_is_used(sent.space, sent.messages, @space)
+  }
+
   edit cargo = parcel.cargo else panic("a parcel can be received only once")
   goes_whole = cargo.goes_whole(@space)
   placement = if goes_whole { cargo.hand_over(edit @space) } else { cargo.copy_to(edit @space) }
+  proof if is_valid {
+    reach.reach_is_closed(sent.space, sent.messages)
+    reach.copy_is_whole(sent.space, sent.messages, @space, object => placement.forwarded(object))
+    reach.whole_objects_are_closed(before.space)
+    keeps_sound(before, self)
+  }
+
   receipt = Receipt {
     messages: cargo.messages.map(message => @ref(placement.new_address(message))),
     bytes_copied: if goes_whole { 0 } else { cargo.size },
@@ -493,5 +623,5 @@ pub fn Heap.receive(edit self, edit parcel: Parcel) -> Receipt fails NoRoom {
   receipt
 }
 
-// Where the last send put one of its message's objects.
+// Where the last send or post put one of its messages' objects.
 spec fn Heap.place_of(self, object: Address) -> Address { @collector.relocation.forwarded(object) }

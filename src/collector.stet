@@ -362,7 +362,10 @@ pub fn hand_over_pages(
 
   proved require relocation.is_empty() and space.are_distinct(numbers)
   proved require every (_, page) in all { page.span() > 0 }
-  proved require if move.is_valid() { identical(to, move.to) and span <= to.free() }
+  proved require if move.is_valid() {
+    to.is_laid_out() and to.extends(move.to) and span <= to.free()
+  }
+
   proved require if move.is_valid() {
     every (number, page) in all { move.is_page(number, page) }
   }

@@ -87,7 +87,7 @@ pub spec fn Plan.kept_size(self) -> Int { sizes_from(@from, @kept, @from.occupie
 
 pub spec fn Plan.span(self, number: PageNumber) -> Int { span_of(@from, number) }
 
-spec fn span_of(space: Space, number: PageNumber) -> Int {
+pub spec fn span_of(space: Space, number: PageNumber) -> Int {
   if space.pages.get(number) is some(page) { page.span() } else { 0 }
 }
 
@@ -141,7 +141,16 @@ pub proof fn needs_no_more_than_is_used(plan: Plan, way: Way, to: Space) {
 
   copies_take_no_more(plan.from, plan.messages, plan.copied_pages(way), to.room)
   fates_are_apart(plan, way, plan.from.occupied)
-  spans_are_within_use(plan.from)
+  spans_add_up_to_use(plan.from)
+}
+
+pub proof fn packing_takes_no_more_than_is_used(from: Space, roots: [Address], to: Space) {
+  require can_trace(from, roots)
+
+  claim pages_for_all(to.room, sizes_from(from, roots, from.occupied)) <= from.used
+
+  copies_take_no_more(from, roots, from.occupied, to.room)
+  spans_add_up_to_use(from)
 }
 
 pub proof fn savings_add_up(plan: Plan) {

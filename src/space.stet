@@ -388,7 +388,13 @@ fn Space.allocate_on_new_page(edit self, size: Size) -> Address {
 }
 
 // Gives back the memory for the next open page, for a space that won't be needing one.
-pub fn Space.drop_spare(edit self) { @spare = [] }
+pub fn Space.drop_spare(edit self) {
+  claim @has_same_pages(old self)
+    and @is_laid_out() == (old self).is_laid_out()
+    and @extends(old self)
+
+  @spare = []
+}
 
 // Makes an object from the first `size` bytes of `source`. The caller has to check for room first.
 pub inline fn Space.add_copy(edit self, source: [u8], size: Size) -> Address {
@@ -451,7 +457,7 @@ pub fn Space.adopt(edit self, take page: Page) -> PageNumber {
 // Arranges for the next pages that are adopted to get numbers as far apart as these, in this order.
 // That takes new numbers, so it's skipped if there would then be over `spread` for each page.
 // Returns what their numbers will change by, unless it's skipped.
-pub fn Space.line_up(edit self, numbers: [PageNumber], spread: Int = 2) -> ignorable Int? {
+pub fn Space.line_up(edit self, numbers: [PageNumber], spread: u8 = 2) -> ignorable Int? {
   proved require are_distinct(numbers)
   claim never panics
   claim @used == old @used and @room == old @room and @capacity == old @capacity
@@ -461,7 +467,7 @@ pub fn Space.line_up(edit self, numbers: [PageNumber], spread: Int = 2) -> ignor
   highest = numbers.max() else return 0
   start = @pages.size
   end = start + (highest - lowest + 1)
-  if end > min(spread * (@occupied.size + numbers.size), page_number_limit) { return none }
+  if end > min(Int(spread) * (@occupied.size + numbers.size), page_number_limit) { return none }
 
   @pages.reserve(end - start)
   @vacant.reserve(end - start)
@@ -517,6 +523,9 @@ const search_depths = [2, 8, 32]
 // Does the same with a run of vacant numbers, if there's one among those that were vacated last. It
 // looks no further, so that its time doesn't depend on how large the heap once was.
 pub fn Space.line_up_in_vacancy(edit self, numbers: [PageNumber]) -> Int? {
+  claim identical(self, Space { ..old self, vacant: @vacant })
+  claim if (old self).is_laid_out() { @is_laid_out() and @extends(old self) }
+
   lowest = numbers.min() else return 0
   highest = numbers.max() else return 0
   length = highest - lowest + 1
@@ -547,12 +556,69 @@ fn lowest_run(numbers: [PageNumber], length: Size) -> PageNumber? {
 // Takes all of another space's pages, which have been lined up so that their numbers change by
 // `shift`. The caller has to check for room first.
 pub fn Space.annex(edit self, take other: Space, shift: Int) {
+  proved require other.used <= @free()
+  claim @used == old @used + old other.used and @capacity == old @capacity
+  claim if (old self).is_laid_out() and (old other).is_laid_out() {
+    @has_annexed(old self, old other, shift)
+  }
+
+  spec was = other
+  spec is_valid = @is_laid_out() and other.is_laid_out()
   var pages = take other.pages
   @occupied.reserve(other.occupied.size)
-  for number in other.occupied {
+  for done, number in other.occupied {
+    invariant pages.size == was.pages.size and @capacity == old @capacity
+    invariant every n, page in pages {
+      if was.occupied[..done].has(n) { page.is_unused() } else { identical(page, was.pages[n]) }
+    }
+
+    invariant @used + pages.sum(page => page.span()) == old @used + was.used
+    invariant if is_valid { @is_laid_out() and @extends(old self) }
+    invariant if is_valid {
+      every object: Address {
+        if was.has(object) and was.occupied[..done].has(object.page()) {
+          @has_shifted(old self, was, object, shift)
+        }
+      }
+    }
+
     adopted = @adopt(replace(edit pages[number], Page {}))
     if adopted != number + shift { panic("the pages weren't lined up") }
   }
+
+  proof if is_valid { objects_are_on_pages(was) }
+}
+
+// An object's address once its page's number has changed by this much.
+pub spec fn shifted(object: Address, shift: Int) -> Address {
+  number = object.page() + shift
+  if 0 <= number < page_number_limit {
+    address_of(PageNumber(number), object.word())
+  } else {
+    object
+  }
+}
+
+// Each of the other space's objects is here as it was, in a new place, and so is all that was
+// before.
+pub spec fn Space.has_annexed(self, before: Space, other: Space, shift: Int) -> Bool {
+  @is_laid_out() and @extends(before) and every object: Address {
+    if other.has(object) { @has_shifted(before, other, object, shift) }
+  }
+}
+
+pub spec fn Space.has_shifted(
+  self,
+  before: Space,
+  other: Space,
+  object: Address,
+  shift: Int,
+) -> Bool {
+  place = shifted(object, shift)
+  place.page() == object.page() + shift
+    and @has(place)
+    and not before.has(place)
+    and @node(place) == other.node(object)
 }
 
 // What `evict` does with a page.

@@ -264,7 +264,7 @@ proof fn sizes_sum_by_word(page: [u8], objects: WordSet) {
   word_set.words_are(objects, word => objects.contains(word))
 }
 
-proof fn marks_give_side(from: Space, roots: [Address], number: PageNumber, objects: WordSet) {
+pub proof fn marks_give_side(from: Space, roots: [Address], number: PageNumber, objects: WordSet) {
   require number < from.pages.size
   require every word in 0..page_words {
     objects.contains(word) == reaches(from, roots, address_of(number, word))

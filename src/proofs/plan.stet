@@ -43,25 +43,28 @@ proof fn one_page_takes_no_more(from: Space, roots: [Address], number: PageNumbe
   space.objects_take_no_more(page, words, room)
 }
 
-proof fn distinct_items_sum_to_less(items: [Int], indexes: [PageNumber]) {
+proof fn other_items_add_nothing(items: [Int], indexes: [PageNumber]) {
   require space.are_distinct(indexes), every index in indexes { index < items.size }
-  require every item in items { item >= 0 }
+  require every index, item in items {
+    item == 0 or any other in indexes { other == index }
+  }
+
   decreases indexes.size
 
-  claim indexes.sum(index => items.get(index) else 0) <= items.sum()
+  claim indexes.sum(index => items.get(index) else 0) == items.sum()
 
   if indexes.last() is some(last) {
     earlier = indexes[..indexes.size - 1]
     rest = items.with_item_at(last, 0)
-    distinct_items_sum_to_less(rest, earlier)
+    other_items_add_nothing(rest, earlier)
   }
 }
 
-proof fn spans_are_within_use(space: Space) {
-  claim space.occupied.sum(number => span_of(space, number)) <= space.used
+pub proof fn spans_add_up_to_use(space: Space) {
+  claim space.occupied.sum(number => span_of(space, number)) == space.used
 
   spans = space.pages.map(page => Int(page.span()))
-  distinct_items_sum_to_less(spans, space.occupied)
+  other_items_add_nothing(spans, space.occupied)
 }
 
 proof fn fates_are_apart(plan: Plan, way: Way, numbers: [PageNumber]) {
