@@ -66,6 +66,57 @@ fn round_trip(bytes: [u8]) -> Bool fails NoRoom {
     and sender.read_data(sender.get(kept)) == bytes
 }
 
+// What a post claims of its parcel is all that a receipt needs, and their two copies make one. No
+// other call is given the parcel, so none that comes between them can change it.
+fn post_and_receive(edit poster: Heap, messages: [Ref], edit receiver: Heap) -> Receipt
+    fails NoRoom {
+  spec from = old poster.space
+  spec posted = messages.map(message => message.address)
+  spec is_valid = (old poster).is_sound()
+    and (old receiver).is_sound()
+    and every message in messages { (old poster).holds(message) }
+
+  claim if is_valid and (old receiver).pages_free() >= (old poster).pages_used() { succeeds }
+  claim if is_valid and succeeds {
+    any placement: Placement {
+      is_copy(from, posted, receiver.space, object => placement.forwarded(poster.place_of(object)))
+        and result.messages.map(message => message.address)
+          == posted.map(object => placement.forwarded(poster.place_of(object)))
+    }
+  }
+
+  var parcel = poster.post(messages)
+  spec cargo = parcel.contents()
+  receipt = receiver.receive(edit parcel)
+  proof if is_valid {
+    prove every placement: Placement {
+      if is_copy(
+        cargo.space,
+        cargo.messages,
+        receiver.space,
+        object => placement.forwarded(object),
+      ) {
+        is_copy(
+          from,
+          posted,
+          receiver.space,
+          object => placement.forwarded(poster.place_of(object)),
+        )
+      }
+    } by {
+      reach.copy_is_reached(
+        from,
+        posted,
+        cargo.space,
+        cargo.messages,
+        object => poster.place_of(object),
+      )
+    }
+  }
+
+  receipt
+}
+
 // A heap stays sound if no object is lost and no link changes.
 proof fn keeps_sound(before: Heap, after: Heap) {
   require before.is_sound(), after.space.is_laid_out()
