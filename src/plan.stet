@@ -87,7 +87,7 @@ pub spec fn Plan.kept_size(self) -> Int { sizes_from(@from, @kept, @from.occupie
 
 pub spec fn Plan.span(self, number: PageNumber) -> Int { span_of(@from, number) }
 
-pub spec fn span_of(space: Space, number: PageNumber) -> Int {
+spec fn span_of(space: Space, number: PageNumber) -> Int {
   if space.pages.get(number) is some(page) { page.span() } else { 0 }
 }
 
