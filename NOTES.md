@@ -16,3 +16,4 @@ None.
 
 ## Other rules
 - A parcel that's been received holds no pages, and still tells me its post's counts and how many Refs were posted.
+- A packed copy places a parcel's objects in the order that they lie on its pages, as a send's does. With objects of mixed sizes, that order can affect how many pages they need.

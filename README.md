@@ -1,5 +1,5 @@
 # handover
-Sends linked data from one worker's heap to another's, by handing over the pages that the sender no longer needs and copying only the rest. The receiver gets an independent graph with the same contents, sharing and cycles.
+Sends linked data from one worker's heap to another's, by handing over the pages that the sender no longer needs and copying only the rest. The receiver gets an independent graph with the same contents, sharing and cycles. A worker can also post its results as a parcel, for a heap to receive later.
 
 Add the package with `stet add PATH/TO/THIS/FOLDER local/handover`, and then:
 
@@ -27,7 +27,18 @@ fn main() {
 }
 ```
 
-demo/main.stet has workers that run in parallel. Build it with `stet build demo/main.stet -o tmp/demo`, and run `tmp/demo`.
+A send needs both heaps at once. To go on working while the coordinator is busy, post instead:
+
+```stet
+  var parcel = worker.post([list])
+
+  // This can be much later, and the worker may be gone.
+  receipt = coordinator.receive(edit parcel)
+  Console.print("{coordinator.data(receipt.messages[0]).load_le32(0)}")  // 99999
+  Console.print("{receipt.bytes_copied} {receipt.bytes_handed_over}")  // 0 1600016
+```
+
+demo/main.stet has workers that post while they run in parallel. Build it with `stet build demo/main.stet -o tmp/demo`, and run `tmp/demo`.
 
 ## Using it
 | Call | What it does |
@@ -39,15 +50,17 @@ demo/main.stet has workers that run in parallel. Build it with `stet build demo/
 | `keep(object)` | Returns a `Variable`, which keeps the object and all that it reaches. |
 | `get(variable)`, `set(variable, object)`, `release(variable)` | Read, change and end a variable. One that's never released keeps its object for as long as the heap lasts. |
 | `send(message, edit receiver)` | Returns the receiver's Ref to the message, with `bytes_copied`, `bytes_moved` and `bytes_handed_over`. |
+| `post(messages)` | Returns a `Parcel` of all that a list of Refs reaches. It has the same three counts, `ref_count` and `pages_used()`. |
+| `receive(edit parcel)` | Returns `messages`, a Ref for each that was posted and in the same order, with `bytes_copied` and `bytes_handed_over`. |
 | `collect()` | Frees what no variable reaches, and packs the rest together. |
 | `pages_used()`, `pages_free()`, `has(object)` | Say how full the heap is, and whether a Ref can be used with it. |
 
-- **Only variables keep objects.** All of a heap's Refs expire when it sends or collects, so `keep` what you'll need afterward, including a message that you've received. Receiving and allocating expire nothing.
-- **Release a result before you send it.** Whatever a variable still reaches is copied.
-- **A heap never collects by itself.** `allocate` and `send` fail with `NoRoom { pages_needed, pages_free }`, and change nothing. Collect the full heap and try again. Room is counted in pages, so even a tiny message can take a whole one until the receiver collects.
-- **Send a batch of results as one message.** Each release has the next send trace all that's still kept, so releasing and sending them one by one takes quadratic time: about 12 s for 20,000 small results.
-- **Misuse panics:** an expired Ref, another heap's Ref or variable, a link index that's out of range, or a send between heaps with the same id. Heaps are told apart only by their ids, which you choose so that heaps can be made in a parallel loop. A heap that reuses an id accepts the old one's Refs and variables.
-- **Heaps share nothing,** so workers can use theirs in parallel. A send needs both heaps for as long as it runs.
+- **Only variables keep objects.** All of a heap's Refs expire when it sends, posts or collects, so `keep` what you'll need afterward, including a message that you've received. Receiving and allocating expire nothing.
+- **Release a result before you send or post it.** Whatever a variable still reaches is copied.
+- **A heap never collects by itself.** `allocate`, `send` and `receive` fail with `NoRoom { pages_needed, pages_free }`, and change nothing. Collect the full heap and try again. Room is counted in pages, so even a tiny message that's sent can take a whole one until the receiver collects.
+- **Release a batch of results, and post them together.** Each release has the next send or post trace all that's still kept, so releasing and sending them one by one takes quadratic time: about 12 s for 20,000 small results.
+- **Misuse panics:** an expired Ref, another heap's Ref or variable, a link index that's out of range, a send between heaps with the same id, or receiving a parcel twice. Heaps are told apart only by their ids, which you choose so that heaps can be made in a parallel loop. A heap that reuses an id accepts the old one's Refs and variables.
+- **Heaps share nothing,** so workers can use theirs in parallel. A send needs both heaps for as long as it runs, and a post or a receipt needs just one.
 
 An object takes 8 bytes, plus 4 for each link, plus its data, rounded up to a multiple of 8. One that's larger than a page gets whole pages to itself. Addresses have 32 bits, so a heap holds just under 32 GiB at most.
 
@@ -70,25 +83,41 @@ A result that was built in one go shares only its first and last pages with othe
 
 A link is stored as a distance, and the receiver gives a message's pages numbers that are as far apart as the sender's were. So the only links that have to be rewritten are those to and from objects that are copied or moved. If the pages are too far apart for that, every object's links are rewritten.
 
+## How a parcel works
+For the poster, a post is exactly a send to an empty heap with ample room, so it goes the first or second way and is never refused. The parcel holds the pages that that heap would use. The list may repeat a Ref or be empty, and an object that several messages reach is in the parcel once.
+
+A parcel belongs to no heap, and counts against no capacity. It can wait in a list or a queue, pass between threads, and outlive its poster. It can't be copied, its objects can't be read, and dropping it frees them. Any heap may receive it, even the poster, by the first of these ways that it has room for:
+
+1. **The pages change owner.** This needs as many free pages as the parcel holds, and copies nothing. It isn't tried if the objects total 2,048 bytes or less.
+2. **A packed copy.** The objects, and none of the garbage on their pages, are copied to where the heap's next new objects would go.
+
+One of the receipt's counts is the size of the objects, and the other is 0. If neither way fits, `pages_needed` is that of the packed copy, which never needs more than the other. You then still have the parcel, and can offer it again or to another heap.
+
 ## Time and memory
 A send traces the message, and looks at each of the sender's variables, and at the marks of each page that it holds. What the variables reach is traced at the first send, and its marks are then kept. They're made again after a collection, after `set_link` on one of those objects, or after a variable that was there at the last send is released or changed. Changing an object's data doesn't affect them, and they follow objects that are moved.
 
 A send that moves any of the sender's objects also reads the links of all that it keeps, to find those that lead to them. That takes about 4 ms for a million kept objects, however small the message is.
 
-A sender's marks take about 5% of the most that it has held, outside its capacity, or up to twice that if it receives messages too. A collection needs about 4% while it runs, and a call takes 4 more bytes for each object that it copies, or 8 for one that it moves. A heap that has allocated also holds the memory for its next page. Variables take about 24 bytes each, for the most that it has had at once.
+A post costs the same as a send. Taking a parcel's pages costs about 12 ns for each, and a little for each Ref, without reading any object. **A receipt does take time for the objects in these cases:**
+- It makes a packed copy, or is refused. A refusal costs about as much as the post did, so compare `pages_free()` with the parcel's `pages_used()` before you offer a large one over and over.
+- The heap can't give the pages numbers that are as far apart as they are in the parcel, so it traces the objects and rewrites their links. That's when it finds no long enough run among the numbers that it gave up most recently, and new ones would leave it with over four numbers for each page. So it takes a heap that has given up most of its pages in sends or posts, and kept others scattered among them. A collection cures that. It also happens if the heap has no 32-bit addresses left for new numbers, which takes one that has held over 8 GiB.
+
+A parcel takes up to about 7% more memory than its pages, and 4 bytes for each Ref, however large its poster is.
+
+A sender's marks take about 5% of the most that it has held, outside its capacity, or up to twice that if it receives messages too, and four times if it receives parcels. A collection needs about 4% while it runs, and a call takes 4 more bytes for each object that it copies, or 8 for one that it moves. A heap that has allocated also holds the memory for its next page. Variables take about 24 bytes each, for the most that it has had at once.
 
 bench/load.stet has four workers send 48 million objects, or 2.2 GB, to a coordinator. On one virtual machine it takes 2.1 s and 335 MiB. Of that, 0.3 s is sending, 0.15 s is collecting, and the rest is building and reading the results. bench/main.stet times messages of 10 million objects:
 
-| Message | Handed over | Kept, and so copied |
-|-|-:|-:|
-| A list, 160 MB | 0.03 s | 0.16 s |
-| A binary tree, 240 MB | 0.03 s | 0.16 s |
-| A random graph, 240 MB | 0.55 s | 2.0 s |
+| Message | Handed over | Kept, and so copied | Posted | Received |
+|-|-:|-:|-:|-:|
+| A list, 160 MB | 0.04 s | 0.20 s | 0.04 s | 0.0005 s |
+| A binary tree, 240 MB | 0.04 s | 0.22 s | 0.04 s | 0.0003 s |
+| A random graph, 240 MB | 0.60 s | 2.6 s | 0.57 s | 0.0003 s |
 
 bench/unusual.stet times tiny messages, scattered ones, ones with kept objects among them, and kept data that changes before every send.
 
 ## What's proved, and what's tested
-**Proved,** of the code that runs, for any sequence of calls. The claims are in handover.stet, and src/reach.stet and src/plan.stet define their terms without any marks.
+**Proved,** of the code that runs, for any sequence of calls. The claims are in handover.stet, and src/reach.stet, src/plan.stet and src/cargo.stet define their terms without any marks.
 - A message arrives with its exact contents, sharing and cycles, in objects that are new to the receiver. What the receiver had is unchanged.
 - Every link that you can follow from a current Ref or a variable leads to an object in that same heap.
 - What your variables reach has the same contents, sharing and cycles after a send or a collection, even if it was moved. A send leaves you just the pages that they reach something on, and no more than you had in use. That covers the marks that are kept between sends.
@@ -96,7 +125,10 @@ bench/unusual.stet times tiny messages, scattered ones, ones with kept objects a
 - A refused send leaves the receiver exactly as it was, and the sender's objects, pages, variables and Refs too. It may update the sender's marks, and all of this still holds for later sends.
 - `bytes_moved` is exactly the size of your objects on the pages that the receiver gets, and `bytes_copied` is that plus the size of the message's objects on other pages. Copied, less moved, plus handed over, is the message's size.
 - If the receiver has as many free pages as you have in use, `bytes_copied` is at most 8,192 more than the size of all that your variables reach, however that's mixed with the message.
-- A heap never holds more pages than its capacity, and its page numbers always fit in an address. A send or a collection has room for each of its steps, and a collection never leaves more pages in use than it found.
+- A post is never refused. Its counts, the parcel's pages and what it leaves you follow the rules above, for a send to an empty heap with ample room.
+- A parcel's messages arrive in the order posted, with the exact contents, sharing and cycles that they had then, in objects that are new to the receiver. What the receiver had is unchanged, and its Refs stay current. No link that can be followed from a parcel's messages leads out of it.
+- A receipt goes the first of the two ways that's tried and fits, and takes exactly the room that that way needs. Its counts are the size of what was posted, and 0. It's refused just if neither fits, and then the heap and the parcel are exactly as they were. A heap with as many free pages as the parcel holds never refuses.
+- A heap never holds more pages than its capacity, and its page numbers always fit in an address. A send, a post, a receipt or a collection has room for each of its steps, and a collection never leaves more pages in use than it found.
 - An allocation is refused just if the object doesn't fit, and then changes nothing. It never panics, and a new object is empty.
 - A link or data reads back as it was written. Writing one, or allocating, changes no other object.
 
@@ -105,15 +137,16 @@ bench/unusual.stet times tiny messages, scattered ones, ones with kept objects a
 - They're about calls that return. Apart from allocating, no call is proved to end, or to pass all of its run-time checks, such as those on indexes. Running out of the machine's memory isn't covered.
 - `data` lends its bytes, and so can't have claims. Those are on functions in src/proofs/heap.stet that read them all and overwrite them all through it.
 
-**Checked on every call:** the misuses above panic, and a test tries each one with each call. The compiler also ensures that a page has one owner.
+**Checked on every call:** the misuses above panic, and a test tries each one with each call. That's what stops a parcel from arriving twice. A receipt that rewrites no links checks that each page got the number that was meant for it. The compiler also ensures that a page or a parcel has one owner.
 
 **Only tested:**
-- Sends and collections finish without a panic. Random runs of several workers are compared with a plain deep copy (tests/model.tests) and a plain way of filling pages (tests/paging.tests), and test/large.stet sends messages of two million objects.
+- Sends, posts, receipts and collections finish without a panic. Random runs of several workers are compared with a plain deep copy (tests/model.tests) and a plain way of filling pages (tests/paging.tests), test/large.stet sends messages of two million objects, and test/parcels.stet has four threads post ten million each.
 - A collection frees what no variable reaches, and packs the rest.
-- The objects that a send moves are packed together.
+- The objects that a send or a post moves are packed together.
 - At most two pages of a result that was built in one go are copied, if the receiver has room for its pages.
 - Handing a page over doesn't copy its bytes (test/large.stet).
-- Sends and collections aren't slowed by the variables or pages that a heap used to have (test/history.stet).
+- Taking a parcel's pages takes under a tenth of the time of posting a list, even for a heap that keeps passing parcels on (test/parcels.stet).
+- Sends, posts, receipts and collections aren't slowed by the variables or pages that a heap used to have (test/history.stet).
 - The savings: the kept data isn't traced again until it has to be, and a message's pages are lined up so that the links among them aren't rewritten.
 
 Other times, and memory, are only measured. A program that imports the package proves some of these claims again, which adds about 40 s to its first `stet prove`.
