@@ -100,7 +100,7 @@ A send that moves any of the sender's objects also reads the links of all that i
 
 A post costs the same as a send. Taking a parcel's pages costs about 12 ns for each, and a little for each Ref, without reading any object. **A receipt does take time for the objects in these cases:**
 - It makes a packed copy, or is refused. A refusal costs about as much as the post did, so compare `pages_free()` with the parcel's `pages_used()` before you offer a large one over and over.
-- The heap can't give the pages numbers that are as far apart as they are in the parcel, so it traces the objects and rewrites their links. That's when it finds no long enough run among the numbers that it gave up most recently, and new ones would leave it with over four numbers for each page. So it takes a heap that has given up most of its pages in sends or posts, and kept others scattered among them. A collection cures that. It also happens if the heap has no 32-bit addresses left for new numbers, which takes one that has held over 8 GiB.
+- The heap can't give the pages numbers that are as far apart as they are in the parcel, so it traces the objects and rewrites their links. That's when it finds no long enough run among the numbers that it gave up most recently, and new ones would leave it with over four numbers for each page. So it only happens to a heap that has sent, posted or freed many more pages than it holds, and whose vacant numbers are scattered, as when it keeps a page here and there among them. A collection cures that. It also happens if the heap has no 32-bit addresses left for new numbers, which takes one that has held over 8 GiB.
 
 A parcel takes up to about 7% more memory than its pages, and 4 bytes for each Ref, however large its poster is.
 
