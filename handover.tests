@@ -596,7 +596,9 @@ fn Worker.add_result(edit self, edit rng: Rng) -> Int {
 }
 
 fn Worker.collect(edit self) {
+  forecast = @heap.collector.forecast_compaction(@heap.space, @heap.variables)
   @heap.collect()
+  expect forecast.pages == @heap.pages_used() and forecast.room == @heap.space.room
   @paging.collect(@graph, @graph.reachable(@roots))
   @known = Map()
   @compare()

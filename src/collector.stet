@@ -587,6 +587,24 @@ inline fn excess(page: [u8], objects: WordSet, size: Size, others: WordSet) -> S
   left
 }
 
+// The pages that `compact` would leave in use, and the room on the last, without moving anything.
+// This has to place the objects just as `pack` does. It uses the kept marks, since new ones would
+// take time for every page number that the heap has ever used, at each call.
+pub simd fn Collector.forecast_compaction(edit self, space: Space, variables: Variables) -> Demand {
+  @staying.update(space, variables, edit @agenda)
+  var demand = Demand.new()
+  for number in space.occupied.filter(number => @staying.has_page(number)) {
+    if space.pages[number].span() > 1 {
+      demand.add_page(space.pages[number])
+    } else {
+      objects = @staying.marks.reached(number)
+      _ = demand.add_objects(space.page(number), objects, space.page_or_empty(number + 1))
+    }
+  }
+
+  demand
+}
+
 // Packs what the variables reach into a new space, and drops the rest.
 //
 // It can't run out of room: one page's objects fit on one page, so each old page starts at most one

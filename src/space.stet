@@ -257,6 +257,9 @@ pub spec fn sizes_of(page: [u8], objects: WordSet) -> [Int] {
 // Adds up the pages that a run of `allocate` and `adopt` calls would take, without making them.
 pub type Demand { pub readonly pages: Size, pub readonly room: Room }
 
+// This starts from an empty space.
+pub fn Demand.new() -> Demand { Demand { pages: 0, room: 0 } }
+
 pub fn Space.demand(self) -> Demand { Demand { pages: 0, room: @room } }
 
 pub fn Demand.add_object(edit self, size: Size) {
