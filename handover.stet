@@ -90,6 +90,8 @@ pub data Receipt {
   messages: List<Ref>,
   bytes_copied: Size,
   bytes_handed_over: Size,
+  // Whether the heap collected to make room, so that its older Refs have expired.
+  has_collected: Bool = false,
 }
 
 // The claims below start from two conditions: that the heap is sound, and that it holds the Refs
@@ -556,7 +558,7 @@ pub fn Heap.receive(edit self, edit parcel: Parcel) -> Receipt fails NoRoom {
   spec before = old self
   spec sent = (old parcel).contents()
   spec changes_owner = sent.size > 2048 and sent.space.used <= before.pages_free()
-  spec needed = if changes_owner { sent.space.used } else { sent.pages_for_copy(before.space) }
+  spec needed = if changes_owner { sent.space.used } else { sent.pages_for_copy(before.space.room) }
   spec is_valid = before.is_sound() and sent.is_sound()
 
   // A parcel arrives at most once, and a refusal loses nothing.
@@ -621,6 +623,21 @@ pub fn Heap.receive(edit self, edit parcel: Parcel) -> Receipt fails NoRoom {
 
   parcel.cargo = none
   receipt
+}
+
+// The same as `receive`, but if neither way fits, this heap collects first. All of its older Refs
+// then expire, and the receipt says so.
+//
+// If the parcel wouldn't fit even after that, nothing is collected, and it's refused just as
+// `receive` would refuse it.
+pub fn Heap.receive_making_room(edit self, edit parcel: Parcel) -> Receipt fails NoRoom {
+  @receive(edit parcel) catch refusal {
+    cargo = parcel.cargo else panic("a parcel that's refused isn't used up")
+    kept = @collector.forecast_compaction(@space, @variables)
+    if not cargo.fits_beside(kept, @space.capacity) { fail refusal }
+    @collect()
+    Receipt { ..@receive(edit parcel), has_collected: true }
+  }
 }
 
 // Where the last send or post put one of its messages' objects.

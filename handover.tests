@@ -63,7 +63,13 @@ test "a link can't be read from an object's header or data" {
 }
 
 // The ways that a caller can come by a Ref, and the calls that take one.
-type Origin = current | other_heap | before_send | before_post | before_collection
+type Origin =
+  | current
+  | other_heap
+  | before_send
+  | before_post
+  | before_collection
+  | before_making_room
 
 type RefUse =
   | link_count
@@ -88,6 +94,11 @@ fn ref_from(origin: Origin, edit mine: Heap, edit yours: Heap) -> Ref {
     :before_send => _ = mine.send(object, edit yours)
     :before_post => _ = mine.post([])
     :before_collection => mine.collect()
+    :before_making_room => {
+      var parcel = yours.post([yours.allocate(0, page_size - 8)])
+      _ = mine.allocate(0, 2 * page_size)
+      _ = mine.receive_making_room(edit parcel)
+    }
   }
 
   object
@@ -472,6 +483,33 @@ test "a parcel can't be received twice, even if it's empty or the heap is anothe
     if times == 2 {
       _ = if is_same_heap { yours.receive(edit parcel) } else { mine.receive(edit parcel) }
     }
+  })
+
+  expect has_panicked == (times == 2)
+}
+
+test "a parcel that a heap made room for can't be received again, by either call" {
+  (makes_room, times) = (each(true, false), each(1, 2))
+  has_panicked = panics((mine, _) => {
+    var parcel = mine.post([mine.allocate(1, 4)]), full = Heap.new(3, 1)
+    _ = full.keep(full.make_list(1))
+    _ = full.make_list(255)
+    _ = full.receive_making_room(edit parcel)
+    if times == 2 {
+      _ = if makes_room { full.receive_making_room(edit parcel) } else { full.receive(edit parcel) }
+    }
+  })
+
+  expect has_panicked == (times == 2)
+}
+
+test "a heap can't make room for a parcel that's been received in the ordinary way" {
+  (count, times) = (each(0, 1, 300), each(1, 2))
+  has_panicked = panics((mine, yours) => {
+    var parcel = mine.post(List.filled_by(count, _ => mine.allocate(1, 4)))
+    _ = yours.receive(edit parcel)
+    _ = mine.make_list(4 * 256)
+    if times == 2 { _ = mine.receive_making_room(edit parcel) }
   })
 
   expect has_panicked == (times == 2)

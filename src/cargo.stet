@@ -13,7 +13,7 @@ import ./marks { Marks, can_trace }
 import ./plan { sizes_from }
 import ./reach { is_copy, reaches }
 import ./relocation { Move, Relocation, starts_to_carry }
-import ./space { Demand, NoRoom, Page, Space, pages_for_all, room_after_all, shifted }
+import ./space { Capacity, Demand, NoRoom, Page, Space, pages_for_all, room_after_all, shifted }
 
 // `size` is the total of the objects that the messages reach.
 pub data Cargo { space: Space, messages: List<Address>, size: Size }
@@ -21,9 +21,9 @@ pub data Cargo { space: Space, messages: List<Address>, size: Size }
 // No link that can be followed from a message leads anywhere but to the cargo's own objects.
 pub spec fn Cargo.is_sound(self) -> Bool { can_trace(@space, @messages) }
 
-// The new pages that a packed copy takes.
-pub spec fn Cargo.pages_for_copy(self, to: Space) -> Int {
-  pages_for_all(to.room, sizes_from(@space, @messages, @space.occupied))
+// The new pages that a packed copy takes, if the open page has this much room.
+pub spec fn Cargo.pages_for_copy(self, room: Int) -> Int {
+  pages_for_all(room, sizes_from(@space, @messages, @space.occupied))
 }
 
 // `to` has an exact copy in new places, and what it had before is unchanged.
@@ -63,6 +63,12 @@ const note_size = 2048
 
 pub fn Cargo.goes_whole(self, to: Space) -> Bool { @size > note_size and @space.used <= to.free() }
 
+// Whether either way would have room in a space that held just `kept`. A packed copy never needs
+// more than the pages do, so the objects are traced only if there's no room for those.
+pub fn Cargo.fits_beside(self, kept: Demand, capacity: Capacity) -> Bool {
+  kept.pages + @space.used <= capacity or @demand(@mark(), kept).pages <= capacity
+}
+
 // To line up a parcel's pages, a heap may come to have this many numbers for each of its pages.
 // That's more than for a send, since the alternative is to trace the objects and rewrite their
 // links.
@@ -100,7 +106,7 @@ pub fn Cargo.hand_over(edit self, edit to: Space) -> Placement {
 pub fn Cargo.copy_to(self, edit to: Space) -> Placement fails NoRoom {
   spec is_valid = @is_sound() and (old to).is_laid_out()
   spec move = Move { from: @space, roots: @messages, to: old to, is_sound: true }
-  spec needed = @pages_for_copy(old to)
+  spec needed = @pages_for_copy(old to.room)
 
   claim to.capacity == old to.capacity and (if fails { identical(to, old to) })
   claim if is_valid { fails == (needed > (old to).free()) }
@@ -113,7 +119,7 @@ pub fn Cargo.copy_to(self, edit to: Space) -> Placement fails NoRoom {
   }
 
   marks = @mark()
-  to.check_room(@demand(marks, to))
+  to.check_room(@demand(marks, to.demand()))
   var relocation = Relocation.new()
   relocation.reset(@space)
   proof if is_valid { starts_to_carry(relocation, move, to) }
@@ -143,23 +149,23 @@ fn Cargo.mark(self) -> Marks {
   marks
 }
 
-// The room that a copy needs. This has to visit the objects in the order that they're copied.
-simd fn Cargo.demand(self, marks: Marks, to: Space) -> Demand {
-  claim if @is_marked(marks) { result.pages == @pages_for_copy(to) }
+// Adds the room that a copy needs. This has to visit the objects in the order that they're copied.
+simd fn Cargo.demand(self, marks: Marks, start: Demand) -> Demand {
+  claim if @is_marked(marks) { result.pages == start.pages + @pages_for_copy(start.room) }
 
-  var demand = to.demand()
+  var demand = start
   for done, number in @space.occupied {
     spec copied = sizes_from(@space, @messages, @space.occupied[..done])
 
     invariant if @is_marked(marks) {
-      demand.pages == pages_for_all(to.room, copied)
-        and demand.room == room_after_all(to.room, copied)
+      demand.pages == start.pages + pages_for_all(start.room, copied)
+        and demand.room == room_after_all(start.room, copied)
     }
 
     objects = marks.reached(number)
     proof if @is_marked(marks) {
       marks_give_side(@space, @messages, number, objects)
-      plan.next_page_adds_up(@space, @messages, @space.occupied, done, to.room)
+      plan.next_page_adds_up(@space, @messages, @space.occupied, done, start.room)
     }
 
     _ = demand.add_objects(@space.page(number), objects, @space.page_or_empty(number + 1))
