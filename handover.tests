@@ -930,29 +930,52 @@ fn Worker.post(edit self, messages: [Int]) -> Mail {
   Mail { parcel, graph, paging: pages, messages: messages.map(id => copies[id]) }
 }
 
-// The same for a receipt. Returns false if it's refused.
-fn Worker.receive(edit self, edit mail: Mail) -> Bool {
-  size = mail.graph.nodes.sum(node => node.size())
-  same_ids = Map.of(mail.graph.reachable(mail.messages).keys(), id => (id, id))
-  tried = paging.Taking.all.filter(way => way is :packed_copy or size > 2048)
-  needs = tried.map(way => {
-    var to = copy @paging
-    to.receive(way, mail.paging, mail.graph, same_ids)
-    to.used() - @paging.used()
+// Each way that's tried for a parcel, in order, and the pages that it needs in the plain version.
+fn Mail.options(self, receiver: Paging) -> List<(paging.Taking, Int)> {
+  same_ids = Map.of(@graph.reachable(@messages).keys(), id => (id, id))
+  paging.Taking.all.filter(way => way is :packed_copy or @size() > 2048).map(way => {
+    var to = copy receiver
+    to.receive(way, @paging, @graph, same_ids)
+    (way, to.used() - receiver.used())
   })
+}
 
-  free = @heap.pages_free()
-  receipt = @heap.receive(edit mail.parcel) catch refusal {
-    expect free == refusal.pages_free < refusal.pages_needed and refusal.pages_needed == needs.min()
+fn Mail.size(self) -> Int { @graph.nodes.sum(node => node.size()) }
+
+// The first of them that fits.
+fn Mail.way_into(self, receiver: Paging, capacity: Int) -> paging.Taking? {
+  @options(receiver).first_where(((_, needed)) => receiver.used() + needed <= capacity)?.0
+}
+
+// Receives a parcel, and expects all that README.md says of a receipt. Returns false if it's
+// refused.
+fn Worker.receive(edit self, edit mail: Mail, makes_room: Bool = false) -> Bool {
+  (free, capacity) = (@heap.pages_free(), @heap.space.capacity)
+  collects = makes_room and mail.way_into(@paging, capacity) is none
+  var pages = copy @paging
+  if collects { pages.collect(@graph, @graph.reachable(@roots)) }
+  chosen = mail.way_into(pages, capacity)
+
+  receipt = (if makes_room {
+    @heap.receive_making_room(edit mail.parcel)
+  } else {
+    @heap.receive(edit mail.parcel)
+  }) catch refusal {
+    expect chosen is none and free == refusal.pages_free < refusal.pages_needed
+    expect refusal.pages_needed == mail.options(@paging).map(((_, needed)) => needed).min()
     expect mail.parcel.pages_used() == mail.paging.used()
     @compare()
     return false
   }
 
-  way = tried[needs.find_where(need => need <= free) else panic("it should have been refused")]
+  way = chosen else panic("it should have been refused")
   expect (receipt.bytes_copied, receipt.bytes_handed_over)
-    == if way is :packed_copy { (size, 0) } else { (0, size) }
-  expect receipt.messages.size == mail.messages.size
+    == if way is :packed_copy { (mail.size(), 0) } else { (0, mail.size()) }
+  expect receipt.messages.size == mail.messages.size and receipt.has_collected == collects
+  if collects {
+    expect replace(edit @known, Map()).all((_, object) => not @heap.has(object))
+    @paging = pages
+  }
 
   copies = mail.graph.send(mail.messages, edit @graph)
   @paging.receive(way, mail.paging, mail.graph, copies)
@@ -994,7 +1017,9 @@ test "workers that post, receive and send agree with the plain version" (seed: u
       }
       1..=4 if not waiting.is_empty() => {
         index = rng.below(waiting.size)
-        if workers[at].receive(edit waiting[index]) { _ = waiting.remove(index) }
+        if workers[at].receive(edit waiting[index], makes_room: rng.below(2) == 0) {
+          _ = waiting.remove(index)
+        }
       }
       else => {
         messages = workers[at].add_messages(edit rng) catch _ {
@@ -1028,4 +1053,69 @@ test "a heap with scattered pages receives what the plain version does" (seed: u
   messages = List.filled_by(2, _ => poster.add_mixed_result(edit rng, 2 + rng.below(20)))
   var mail = poster.post(messages)
   expect receiver.receive(edit mail)
+}
+
+// Works until the heap is nearly full, so that a parcel often doesn't fit.
+fn Worker.fill(edit self, edit rng: Rng) {
+  for _ in 0..40 {
+    if @heap.pages_free() <= rng.below(3) { return }
+    @work(edit rng)
+    if rng.below(4) == 0 {
+      _ = @add_result(edit rng) catch _ { return }
+    }
+  }
+}
+
+fn random_mail(edit rng: Rng) -> Mail {
+  var poster = Worker { heap: Heap.new(1, 300) }
+  poster.post(poster.add_messages(edit rng))
+}
+
+// Some of these parcels fit, some do after a collection, and some never would. The marks that a
+// refusal or a post leaves are often there for the next.
+test "a coordinator that makes room agrees with the plain version" (seed: u32) {
+  var rng = random.new(seed), coordinator = Worker { heap: Heap.new(2, 1 + rng.below(20)) }
+  for _ in 0..8 {
+    if rng.below(5) == 0 { _ = coordinator.post([]) }
+    coordinator.fill(edit rng)
+    var mail = random_mail(edit rng)
+    _ = coordinator.receive(edit mail, makes_room: true)
+  }
+}
+
+// Whether two heaps have the same bytes on the same pages, and would accept the same Refs.
+fn Heap.is_twin_of(self, other: Heap) -> Bool {
+  @epoch == other.epoch
+    and @variables.roots() == other.variables.roots()
+    and @space.occupied == other.space.occupied
+    and @space.room == other.space.room
+    and @space.occupied.all(number => @space.page(number) == other.space.page(number))
+}
+
+// The same seed gives the same heap and parcel.
+fn full_heap_and_parcel(seed: u32) -> (Heap, Parcel) {
+  var rng = random.new(seed), receiver = Worker { heap: Heap.new(2, 1 + rng.below(20)) }
+  receiver.fill(edit rng)
+  mail = random_mail(edit rng)
+  (take receiver.heap, take mail.parcel)
+}
+
+test "making room is just like collecting by hand, and a refusal changes nothing" (seed: u32) {
+  var (heap, parcel) = full_heap_and_parcel(seed)
+  var (twin, twin_parcel) = full_heap_and_parcel(seed)
+  receipt = heap.receive_making_room(edit parcel) catch refusal {
+    expect twin.receive(edit twin_parcel) fails NoRoom(same) and same == refusal
+    expect heap.is_twin_of(twin)
+    twin.collect()
+    expect twin.receive(edit twin_parcel) fails NoRoom { .. }
+    return
+  }
+
+  if receipt.has_collected {
+    expect twin.receive(edit twin_parcel) fails NoRoom { .. }
+    twin.collect()
+  }
+
+  expect twin.receive(edit twin_parcel) == Receipt { ..receipt, has_collected: false }
+  expect heap.is_twin_of(twin)
 }
