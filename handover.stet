@@ -80,6 +80,11 @@ pub fn Parcel.pages_used(self) -> Size {
   if @cargo is some(cargo) { cargo.space.used } else { 0 }
 }
 
+fn Parcel.unreceived(self) -> edit Cargo {
+  edit cargo = @cargo else panic("a parcel can be received only once")
+  cargo
+}
+
 spec fn Parcel.contents(self) -> Cargo {
   @cargo else Cargo { space: Space.new(0), messages: [], size: 0 }
 }
@@ -605,7 +610,7 @@ pub fn Heap.receive(edit self, edit parcel: Parcel) -> Receipt fails NoRoom {
     packing_takes_no_more_than_is_used(sent.space, sent.messages, @space)
   }
 
-  edit cargo = parcel.cargo else panic("a parcel can be received only once")
+  edit cargo = parcel.unreceived()
   goes_whole = cargo.goes_whole(@space)
   placement = if goes_whole { cargo.hand_over(edit @space) } else { cargo.copy_to(edit @space) }
   proof if is_valid {
@@ -631,13 +636,17 @@ pub fn Heap.receive(edit self, edit parcel: Parcel) -> Receipt fails NoRoom {
 // If the parcel wouldn't fit even after that, nothing is collected, and it's refused just as
 // `receive` would refuse it.
 pub fn Heap.receive_making_room(edit self, edit parcel: Parcel) -> Receipt fails NoRoom {
-  @receive(edit parcel) catch refusal {
-    cargo = parcel.cargo else panic("a parcel that's refused isn't used up")
-    kept = @collector.forecast_compaction(@space, @variables)
-    if not cargo.fits_beside(kept, @space.capacity) { fail refusal }
-    @collect()
-    Receipt { ..@receive(edit parcel), has_collected: true }
+  // A refusal takes time for the parcel's objects, so this doesn't ask for one that it can foresee.
+  if not parcel.unreceived().exceeds(@pages_free(), @space.room) {
+    { return @receive(edit parcel) } catch _ {}
   }
+
+  kept = @collector.forecast_compaction(@space, @variables)
+  has_collected = parcel.unreceived().fits_beside(kept, @space.capacity)
+  if has_collected { @collect() }
+
+  // This refuses unless the heap has collected.
+  Receipt { ..@receive(edit parcel), has_collected }
 }
 
 // Where the last send or post put one of its messages' objects.

@@ -8,7 +8,7 @@ part proofs/cargo
 import ./agenda { Agenda }
 import ./border { Border }
 import ./collector { copy_from_pages, hand_over_pages, marks_give_side }
-import ./layout { Address, PageNumber, address_of, page_number_limit }
+import ./layout { Address, PageNumber, address_of, page_number_limit, page_size }
 import ./marks { Marks, can_trace }
 import ./plan { sizes_from }
 import ./reach { is_copy, reaches }
@@ -63,10 +63,16 @@ const note_size = 2048
 
 pub fn Cargo.goes_whole(self, to: Space) -> Bool { @size > note_size and @space.used <= to.free() }
 
-// Whether either way would have room in a space that held just `kept`. A packed copy never needs
-// more than the pages do, so the objects are traced only if there's no room for those.
+// Whether the objects total more bytes than these free pages and the open page have. If so, neither
+// way fits. If not, the gaps that a copy leaves may still keep it from fitting.
+pub fn Cargo.exceeds(self, free: Int, room: Size) -> Bool { @size > free * page_size + room }
+
+// Whether either way would have room in a space that held just `kept`. The objects are traced only
+// if neither their pages nor their size settles it.
 pub fn Cargo.fits_beside(self, kept: Demand, capacity: Capacity) -> Bool {
-  kept.pages + @space.used <= capacity or @demand(@mark(), kept).pages <= capacity
+  free = capacity - kept.pages
+  if @space.used <= free { return true }
+  not @exceeds(free, kept.room) and @demand(@mark(), kept).pages <= capacity
 }
 
 // To line up a parcel's pages, a heap may come to have this many numbers for each of its pages.

@@ -2,7 +2,7 @@
 // large ones take. Each time is the best of a few tries, since the machine may be busy.
 
 import ../bench/shapes { Shape }
-import ../handover { Heap, Parcel, Ref, Variable }
+import ../handover { Heap, Parcel, Ref, Variable, page_size }
 
 const cells = 10_000_000
 const capacity = 1 << 18
@@ -106,6 +106,26 @@ fn pass_lists_on() -> (Duration, Duration) {
   (posting, receiving)
 }
 
+// A heap with room for one list is asked to make room for two in turn, and keeps neither. Returns
+// the time of a post, and of each receipt.
+fn make_room_for_lists() -> (Duration, List<Duration>) {
+  var worker = Heap.new(1, capacity), posting = 1h, receiving = List<Duration>()
+  var coordinator = Heap.new(0, handover.Capacity((16 * cells).ceil_div(page_size)))
+  for round in 0..2 {
+    list = Shape.list.build(edit worker, cells)
+    start = Clock.monotonic()
+    var parcel = worker.post([list])
+    posted = Clock.monotonic()
+    receipt = coordinator.receive_making_room(edit parcel)
+    receiving.push(Clock.monotonic() - posted)
+    posting = min(posting, posted - start)
+    check(receipt.has_collected == (round == 1), "full: it collects just for the second")
+    check(is_whole(coordinator, receipt.messages[0], cells), "full: each list is whole")
+  }
+
+  (posting, receiving)
+}
+
 fn holds_at_some_try(attempt: fn() -> Bool fails handover.NoRoom) -> Bool {
   for _ in 0..tries {
     if attempt() { return true }
@@ -129,5 +149,14 @@ fn main() {
       receiving * 10 < posting
     }),
     "steady: receipts take under a tenth of the posts' time",
+  )
+
+  // The second receipt frees the first list. Tracing either would take as long as a post.
+  check(
+    holds_at_some_try(() => {
+      (posting, receiving) = make_room_for_lists()
+      receiving[0] * 10 < posting and receiving[1] * 2 < posting
+    }),
+    "full: making room takes no time for a parcel's objects",
   )
 }
