@@ -1,5 +1,6 @@
 // Times the sending of large messages, both when the sender is done with them and when it keeps
-// them, which makes the send a full copy. Then times posting and receiving them.
+// them, which makes the send a full copy. Then times posting and receiving them, and making
+// room for them.
 
 import ../handover { Heap }
 import ./shapes { Shape }
@@ -32,6 +33,16 @@ fn time_shape(shape: Shape) {
   _ = timed("receive", () => coordinator.receive(edit parcel))
 }
 
+// The coordinator has room for two messages, and the second that it holds is garbage.
+fn time_making_room(shape: Shape) {
+  var worker = Heap.new(1, capacity)
+  var parcels = List.filled_by(3, _ => worker.post([shape.build(edit worker, count)]))
+  var coordinator = Heap.new(2, handover.Capacity(2 * parcels[0].pages_used()))
+  _ = coordinator.keep(coordinator.receive(edit parcels[0]).messages[0])
+  _ = timed("with room already", () => coordinator.receive_making_room(edit parcels[1]))
+  _ = timed("make room", () => coordinator.receive_making_room(edit parcels[2]))
+}
+
 // A heap that was once large shouldn't be slow for ever after.
 fn time_small_sends() {
   Console.print("{small_sends.with_commas()} lists of 10 objects, after a large one")
@@ -47,6 +58,10 @@ fn time_small_sends() {
 }
 
 fn main() {
-  for shape in Shape.all { time_shape(shape) }
+  for shape in Shape.all {
+    time_shape(shape)
+    time_making_room(shape)
+  }
+
   time_small_sends()
 }
