@@ -2,7 +2,7 @@
 // times each kind of work beside a heap that never was.
 
 import ../bench/shapes { Shape }
-import ../handover { Heap, Ref, page_size }
+import ../handover { Heap, Parcel, Ref, page_size }
 
 const capacity = 1 << 19
 
@@ -78,9 +78,10 @@ type Work =
   | receive
   | post
   | receive_parcel
+  | refused_parcel
   | collect
 
-fn Work.run(self, edit heap: Heap, edit peer: Heap) {
+fn Work.run(self, edit heap: Heap, edit peer: Heap, edit oversized: Parcel) {
   match self {
     :send => _ = heap.send(heap.allocate(0, 8), edit peer)
     :send_and_release => {
@@ -108,19 +109,30 @@ fn Work.run(self, edit heap: Heap, edit peer: Heap) {
       _ = heap.receive(edit parcel)
       _ = heap.post([])
     }
+    :refused_parcel => {
+      _ = heap.receive_making_room(edit oversized) catch _ { return }
+      panic("the parcel wasn't refused")
+    }
     :collect => heap.collect()
   }
 }
 
-fn Work.time(self, edit heap: Heap) -> Duration {
+fn Work.time(self, edit heap: Heap, edit oversized: Parcel) -> Duration {
   var peer = Heap.new(0, capacity)
   start = Clock.monotonic()
-  for _ in 0..20 { @run(edit heap, edit peer) }
+  for _ in 0..20 { @run(edit heap, edit peer, edit oversized) }
   Clock.monotonic() - start
 }
 
+// Its one object takes all of a heap's capacity, so no heap that keeps anything can make room for
+// it.
+fn oversized_parcel() -> Parcel {
+  var poster = Heap.new(4, capacity)
+  poster.post([poster.allocate(0, capacity * page_size - 8)])
+}
+
 fn main() -> u8 {
-  var is_slowed = false
+  var is_slowed = false, oversized = oversized_parcel()
   for past in Past.all {
     var fresh = Heap.new(1, capacity), veteran = Heap.new(2, capacity)
     keep_one(edit fresh)
@@ -129,8 +141,8 @@ fn main() -> u8 {
       // The best of many short turns is much the same however busy the machine is.
       var expected = 1h, actual = 1h
       for _ in 0..200 {
-        expected = min(expected, work.time(edit fresh))
-        actual = min(actual, work.time(edit veteran))
+        expected = min(expected, work.time(edit fresh, edit oversized))
+        actual = min(actual, work.time(edit veteran, edit oversized))
       }
 
       if actual > expected * allowed_ratio {
