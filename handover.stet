@@ -9,7 +9,7 @@ import ./src/cargo { Cargo, Placement }
 import ./src/collector { Collector }
 import ./src/layout { Address, Shape }
 import ./src/plan {
-  Plan, moving_copies_no_more_than_is_kept, needs_no_more_than_is_used,
+  Packing, Plan, collected, moving_copies_no_more_than_is_kept, needs_no_more_than_is_used,
   packing_takes_no_more_than_is_used,
 }
 import ./src/reach { is_copy, is_whole, reaches }
@@ -294,6 +294,7 @@ pub fn Heap.collect(edit self) {
 
   claim @epoch > before.epoch
   claim if before.is_sound() { @is_sound() and @pages_used() <= before.pages_used() }
+  claim if before.is_sound() { @packing() == collected(before.space, kept) }
   claim if before.is_sound() {
     any relocation: Relocation { @has_moved(before, relocation) }
   }
@@ -307,6 +308,8 @@ pub fn Heap.collect(edit self) {
     staying.starts_sound(@space, @collector.staying)
   }
 }
+
+spec fn Heap.packing(self) -> Packing { Packing { used: @space.used, room: @space.room } }
 
 // All that the variables reached has an exact copy, and each variable has its own object's.
 spec fn Heap.has_moved(self, before: Heap, relocation: Relocation) -> Bool {

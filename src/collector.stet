@@ -8,8 +8,8 @@ import ./layout { Address, PageNumber, Word, address_of, page_size, page_words }
 import ./marks { Marks, can_trace }
 import ./page_scan
 import ./plan {
-  Plan, next_page_adds_up, other_ways_move_nothing, savings_add_up, sides_are_reached, sizes_add_up,
-  sizes_from, sizes_on,
+  Packing, Plan, collected, next_page_adds_up, packing_of, other_ways_move_nothing, savings_add_up,
+  sides_are_reached, sizes_add_up, sizes_from, sizes_on,
 }
 import ./reach { reaches, reaches_page }
 import ./relocation {
@@ -591,13 +591,36 @@ inline fn excess(page: [u8], objects: WordSet, size: Size, others: WordSet) -> S
 // This has to place the objects just as `pack` does. It uses the kept marks, since new ones would
 // take time for every page number that the heap has ever used, at each call.
 pub simd fn Collector.forecast_compaction(edit self, space: Space, variables: Variables) -> Demand {
+  spec roots = variables.held()
+  spec is_valid = (old self).is_sound(space) and can_trace(space, roots)
+
+  claim if is_valid { @is_sound(space) }
+  claim if is_valid {
+    collected(space, roots) == Packing { used: result.pages, room: result.room }
+  }
+
   @staying.update(space, variables, edit @agenda)
+  numbers = space.occupied.filter(number => @staying.has_page(number))
+  proof if is_valid {
+    filter_same(
+      space.occupied,
+      number => @staying.has_page(number),
+      number => reaches_page(space, roots, number),
+    )
+  }
+
   var demand = Demand.new()
-  for number in space.occupied.filter(number => @staying.has_page(number)) {
+  for done, number in numbers {
+    invariant if is_valid {
+      packing_of(space, roots, numbers[..done]) == Packing { used: demand.pages, room: demand.room }
+    }
+
+    prove numbers[..done + 1][..done] == numbers[..done]
     if space.pages[number].span() > 1 {
       demand.add_page(space.pages[number])
     } else {
       objects = @staying.marks.reached(number)
+      proof if is_valid { marks_give_side(space, roots, number, objects) }
       _ = demand.add_objects(space.page(number), objects, space.page_or_empty(number + 1))
     }
   }
@@ -621,6 +644,10 @@ pub fn Collector.compact(
   claim @is_blank() and space.capacity == from.capacity
   claim if is_valid { space.is_laid_out() and space.used <= from.used }
   claim if is_valid {
+    collected(from, roots) == Packing { used: space.used, room: space.room }
+  }
+
+  claim if is_valid {
     reach.is_copy(from, roots, space, object => result.forwarded(object))
   }
 
@@ -639,6 +666,18 @@ pub fn Collector.compact(
 
   // The garbage is freed first, so that what follows can use its memory.
   pages = space.evict(number => if marks.is_reached(number) { :leaves } else { :freed })
+  proof if is_valid {
+    prove every number in from.occupied {
+      marks.has_any_on(number) == reaches_page(from, roots, number)
+    }
+
+    filter_same(
+      from.occupied,
+      number => (if marks.is_reached(number) { Fate.leaves } else { Fate.freed }) is :leaves,
+      number => reaches_page(from, roots, number),
+    )
+  }
+
   var relocation = Relocation.new(), packed = Space.new(space.capacity)
   relocation.reset(space)
   spec move = Move { from, roots, to: packed, is_sound: true }
@@ -676,6 +715,7 @@ fn pack(
   spec span = all.sum(((_, page)) => page.span())
 
   proved require relocation.is_empty() and space.are_distinct(numbers)
+  proved require to.used == 0 and to.room == 0
   proved require every (_, page) in all { page.span() > 0 }
   proved require if move.is_valid() { identical(to, move.to) and span <= to.free() }
   proved require if move.is_valid() {
@@ -690,6 +730,10 @@ fn pack(
     relocation.has_carried(move, to) and to.used <= old to.used + span
   }
 
+  claim if move.is_valid() {
+    packing_of(move.from, move.roots, numbers) == Packing { used: to.used, room: to.room }
+  }
+
   proof if move.is_valid() { starts_to_carry(relocation, move, to) }
   pages.reverse()
   while pages.pop() is some((number, page)) {
@@ -700,7 +744,12 @@ fn pack(
       to.used <= old to.used + all[..done].sum(((_, each)) => each.span())
     }
 
+    invariant if move.is_valid() {
+      packing_of(move.from, move.roots, numbers[..done]) == Packing { used: to.used, room: to.room }
+    }
+
     spec at = all.size - pages.size - 1
+    prove numbers[..at + 1][..at] == numbers[..at]
     prove identical((number, page), all[at]) and numbers[at] == number
     if page.span() > 1 {
       relocation.hand_over(number, page, edit to, move)
@@ -710,6 +759,7 @@ fn pack(
       proof if move.is_valid() {
         page_is_intact(move, move.from, number)
         marked_words_are_objects(move, number, objects)
+        marks_give_sizes(move, number, page.bytes, objects)
         space.objects_take_no_more(page, objects.words(), to.room)
       }
 

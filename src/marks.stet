@@ -33,7 +33,11 @@ pub fn Marks.new() -> Marks {
   Marks {}
 }
 
+// Each of the space's page numbers can be asked about without a panic.
+pub spec fn Marks.covers(self, space: Space) -> Bool { @reached.size >= space.pages.size }
+
 fn Marks.cover(edit self, space: Space) {
+  claim @covers(space)
   claim every object: Address { @contains(object) == (old self).contains(object) }
 
   @reached.grow_to(space.pages.size, WordSet.new())
@@ -265,6 +269,7 @@ pub fn Marks.trace(
     }
   }
 
+  claim @covers(space)
   claim if is_valid { @has_listed(space, start, border) }
   claim if is_valid { result == @size(space) - start.size(space) }
 

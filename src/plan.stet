@@ -1,5 +1,5 @@
-// What a send has to do with each page, in terms of what's reached. This is all proof code, and
-// knows nothing of marks.
+// What a send or a collection has to do with each page, in terms of what's reached. This is all
+// proof code, and knows nothing of marks.
 
 part proofs/plan
 
@@ -131,6 +131,31 @@ pub spec fn Plan.has_kept(self, way: Way, space: Space) -> Bool {
     if reaches(@from, @kept, object) {
       space.has(object) and space.node(object) == @from.node(object)
     }
+  }
+}
+
+// The pages that a space has in use, and the room on its open page.
+pub spec data Packing { used: Int, room: Int }
+
+// What a collection leaves.
+pub spec fn collected(from: Space, roots: [Address]) -> Packing {
+  packing_of(from, roots, from.occupied.filter(number => reaches_page(from, roots, number)))
+}
+
+// The same for just these pages. A large one goes whole, and the others have their objects copied.
+pub spec fn packing_of(from: Space, roots: [Address], numbers: [PageNumber]) -> Packing {
+  opaque
+
+  last = numbers.last() else return Packing { used: 0, room: 0 }
+  earlier = packing_of(from, roots, numbers[..numbers.size - 1])
+  if span_of(from, last) > 1 {
+    return Packing { ..earlier, used: earlier.used + span_of(from, last) }
+  }
+
+  sizes = sizes_on(from, roots, last)
+  Packing {
+    used: earlier.used + pages_for_all(earlier.room, sizes),
+    room: room_after_all(earlier.room, sizes),
   }
 }
 
