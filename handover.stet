@@ -9,8 +9,8 @@ import ./src/cargo { Cargo, Placement }
 import ./src/collector { Collector }
 import ./src/layout { Address, Shape }
 import ./src/plan {
-  Packing, Plan, collected, moving_copies_no_more_than_is_kept, needs_no_more_than_is_used,
-  packing_takes_no_more_than_is_used,
+  Packing, Plan, collected, copy_has_same_size, moving_copies_no_more_than_is_kept,
+  needs_no_more_than_is_used, packing_takes_no_more_than_is_used,
 }
 import ./src/reach { is_copy, is_whole, reaches }
 import ./src/relocation { Relocation }
@@ -486,6 +486,8 @@ pub fn Heap.post(edit self, messages: [Ref]) -> Parcel {
       and cargo.size == plan.message_size()
   }
 
+  claim if is_valid { result.contents().is_sized() }
+
   // Its pages and counts are those of a send.
   claim if is_valid {
     result.pages_used() == plan.pages_needed(way, ample) <= before.pages_used()
@@ -539,6 +541,13 @@ pub fn Heap.post(edit self, messages: [Ref]) -> Parcel {
     reach.reach_is_closed(before.space, posted)
     reach.copy_is_whole(before.space, posted, packed, object => @place_of(object))
     reach.whole_roots_reach_objects(packed, posted.map(object => @place_of(object)))
+    copy_has_same_size(
+      before.space,
+      posted,
+      packed,
+      posted.map(object => @place_of(object)),
+      object => @place_of(object),
+    )
   }
 
   @epoch += 1
@@ -610,7 +619,7 @@ pub fn Heap.receive(edit self, edit parcel: Parcel) -> Receipt fails NoRoom {
   claim if is_valid and before.pages_free() >= (old parcel).pages_used() { succeeds }
 
   proof if is_valid {
-    packing_takes_no_more_than_is_used(sent.space, sent.messages, @space)
+    packing_takes_no_more_than_is_used(sent.space, sent.messages, @space.room)
   }
 
   edit cargo = parcel.unreceived()

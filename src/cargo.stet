@@ -10,7 +10,7 @@ import ./border { Border }
 import ./collector { copy_from_pages, hand_over_pages, marks_give_side }
 import ./layout { Address, PageNumber, address_of, page_number_limit, page_size }
 import ./marks { Marks, can_trace }
-import ./plan { sizes_from }
+import ./plan { packing_takes_no_more_than_is_used, sizes_from }
 import ./reach { is_copy, reaches }
 import ./relocation { Move, Relocation, starts_to_carry }
 import ./space { Capacity, Demand, NoRoom, Page, Space, pages_for_all, room_after_all, shifted }
@@ -20,6 +20,13 @@ pub data Cargo { space: Space, messages: List<Address>, size: Size }
 
 // No link that can be followed from a message leads anywhere but to the cargo's own objects.
 pub spec fn Cargo.is_sound(self) -> Bool { can_trace(@space, @messages) }
+
+// `size` is right, for the objects as they are here.
+pub spec fn Cargo.is_sized(self) -> Bool {
+  opaque
+
+  @size == sizes_from(@space, @messages, @space.occupied).sum()
+}
 
 // The new pages that a packed copy takes, if the open page has this much room.
 pub spec fn Cargo.pages_for_copy(self, room: Int) -> Int {
@@ -65,11 +72,24 @@ pub fn Cargo.goes_whole(self, to: Space) -> Bool { @size > note_size and @space.
 
 // Whether the objects total more bytes than these free pages and the open page have. If so, neither
 // way fits. If not, the gaps that a copy leaves may still keep it from fitting.
-pub fn Cargo.exceeds(self, free: Int, room: Size) -> Bool { @size > free * page_size + room }
+pub fn Cargo.exceeds(self, free: Int, room: Size) -> Bool {
+  claim if result and @is_sized() { @pages_for_copy(room) > free }
+
+  proof space.pages_hold_no_more(room, sizes_from(@space, @messages, @space.occupied))
+  @size > free * page_size + room
+}
 
 // Whether either way would have room in a space that held just `kept`. The objects are traced only
 // if neither their pages nor their size settles it.
 pub fn Cargo.fits_beside(self, kept: Demand, capacity: Capacity) -> Bool {
+  claim if @is_sound() and @is_sized() {
+    result == (kept.pages + @pages_for_copy(kept.room) <= capacity)
+  }
+
+  proof if @is_sound() {
+    packing_takes_no_more_than_is_used(@space, @messages, kept.room)
+  }
+
   free = capacity - kept.pages
   if @space.used <= free { return true }
   not @exceeds(free, kept.room) and @demand(@mark(), kept).pages <= capacity

@@ -169,13 +169,36 @@ pub proof fn needs_no_more_than_is_used(plan: Plan, way: Way, to: Space) {
   spans_add_up_to_use(plan.from)
 }
 
-pub proof fn packing_takes_no_more_than_is_used(from: Space, roots: [Address], to: Space) {
-  require can_trace(from, roots)
+pub proof fn packing_takes_no_more_than_is_used(from: Space, roots: [Address], room: Int) {
+  require can_trace(from, roots), room >= 0
 
-  claim pages_for_all(to.room, sizes_from(from, roots, from.occupied)) <= from.used
+  claim pages_for_all(room, sizes_from(from, roots, from.occupied)) <= from.used
 
-  copies_take_no_more(from, roots, from.occupied, to.room)
+  copies_take_no_more(from, roots, from.occupied, room)
   spans_add_up_to_use(from)
+}
+
+// A copy's objects have the same total size, whatever order they're in.
+pub proof fn copy_has_same_size(
+  from: Space,
+  roots: [Address],
+  to: Space,
+  places: [Address],
+  place_of: fn(Address) -> Address,
+) {
+  require can_trace(from, roots), can_trace(to, places)
+  require reach.is_copy(from, roots, to, place_of), reach.are_places(roots, places, place_of)
+
+  claim sizes_from(to, places, to.occupied).sum() == sizes_from(from, roots, from.occupied).sum()
+
+  originals = objects_from(from, roots, from.occupied)
+  copies = objects_from(to, places, to.occupied)
+  space.objects_are_on_pages(from)
+  space.objects_are_on_pages(to)
+  objects_give_sizes(from, roots, from.occupied)
+  objects_give_sizes(to, places, to.occupied)
+  reach.copy_is_reached(from, roots, to, places, place_of)
+  paired_objects_add_up(from, originals, to, copies, place_of)
 }
 
 pub proof fn savings_add_up(plan: Plan) {

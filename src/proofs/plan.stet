@@ -128,3 +128,72 @@ proof fn costs_add_up(plan: Plan, way: Way, numbers: [PageNumber]) {
   sizes_add_up(plan.from, plan.messages, copied)
   sizes_add_up(plan.from, plan.kept, given)
 }
+
+// The objects whose sizes `sizes_on` and `sizes_from` give.
+spec fn objects_on(from: Space, roots: [Address], number: PageNumber) -> List<Address> {
+  range_list(0, page_words)
+    .filter(word => reaches(from, roots, address_of(number, Word(word))))
+    .map(word => address_of(number, Word(word)))
+}
+
+spec fn objects_from(from: Space, roots: [Address], numbers: [PageNumber]) -> [Address] {
+  opaque
+
+  last = numbers.last() else return []
+  objects_from(from, roots, numbers[..numbers.size - 1]) + objects_on(from, roots, last)
+}
+
+proof fn objects_give_sizes_on(from: Space, roots: [Address], number: PageNumber) {
+  spec objects = objects_on(from, roots, number)
+
+  claim reach.are_different(objects)
+  claim every object: Address {
+    objects.has(object) == (object.page() == number and reaches(from, roots, object))
+  } by {
+    prove address_of(object.page(), object.word()) == object
+    prove range_list(0, page_words)[object.word()] == object.word()
+  }
+
+  claim objects.sum(object => from.node(object).size()) == sizes_on(from, roots, number).sum()
+}
+
+proof fn objects_give_sizes(from: Space, roots: [Address], numbers: [PageNumber]) {
+  require space.are_distinct(numbers)
+
+  spec objects = objects_from(from, roots, numbers)
+
+  claim reach.are_different(objects)
+  claim every object: Address {
+    objects.has(object) == (numbers.has(object.page()) and reaches(from, roots, object))
+  }
+
+  claim objects.sum(object => from.node(object).size()) == sizes_from(from, roots, numbers).sum()
+
+  if numbers.last() is some(last) {
+    objects_give_sizes(from, roots, numbers[..numbers.size - 1])
+    objects_give_sizes_on(from, roots, last)
+  }
+}
+
+// Each original is paired with a copy of the same size, and none of either is left over.
+proof fn paired_objects_add_up(
+  from: Space,
+  originals: [Address],
+  to: Space,
+  copies: [Address],
+  place_of: fn(Address) -> Address,
+) {
+  require reach.are_different(originals.map(object => place_of(object))),
+    reach.are_different(copies)
+  require reach.are_places(originals, copies, place_of)
+  require every object in originals { to.node(place_of(object)).size() == from.node(object).size() }
+
+  decreases originals.size
+
+  claim copies.sum(object => to.node(object).size())
+    == originals.sum(object => from.node(object).size())
+
+  if originals.last() is some(last) and copies.find(place_of(last)) is some(at) {
+    paired_objects_add_up(from, originals[..originals.size - 1], to, copies.without(at), place_of)
+  }
+}

@@ -146,3 +146,13 @@ proof fn small_run_takes_one(room: Int, sizes: [Int]) {
 
   if sizes.size > 0 { small_run_takes_one(room, sizes[..sizes.size - 1]) }
 }
+
+// However objects are placed, they need at least their own size.
+pub proof fn pages_hold_no_more(room: Int, sizes: [Int]) {
+  require room >= 0
+
+  claim room_after_all(room, sizes) >= 0
+  claim sizes.sum() + room_after_all(room, sizes) <= room + pages_for_all(room, sizes) * page_size
+
+  if sizes.size > 0 { pages_hold_no_more(room, sizes[..sizes.size - 1]) }
+}
