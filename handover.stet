@@ -600,6 +600,7 @@ pub fn Heap.receive(edit self, edit parcel: Parcel) -> Receipt fails NoRoom {
   }
 
   claim identical(self, Heap { ..before, space: @space })
+  claim if succeeds { not result.has_collected }
 
   // It's refused just if neither way fits, and otherwise takes exactly the room of the first that
   // does.
@@ -648,6 +649,56 @@ pub fn Heap.receive(edit self, edit parcel: Parcel) -> Receipt fails NoRoom {
 // If the parcel wouldn't fit even after that, nothing is collected, and it's refused just as
 // `receive` would refuse it.
 pub fn Heap.receive_making_room(edit self, edit parcel: Parcel) -> Receipt fails NoRoom {
+  spec before = old self
+  spec sent = (old parcel).contents()
+  spec fits_now = before.has_room(before.packing(), sent)
+  spec fits_later = before.has_room(collected(before.space, before.variables.held()), sent)
+  spec is_valid = before.is_sound() and sent.is_sound() and sent.is_sized()
+
+  // A parcel arrives at most once, and a refusal loses nothing. Like a refused send, it may bring
+  // the collector's marks up to date.
+  claim (old parcel).cargo is not none
+  claim if succeeds { identical(parcel, Parcel { ..old parcel, cargo: none }) }
+  claim if is_valid and fails {
+    identical(self, Heap { ..before, collector: @collector }) and identical(parcel, old parcel)
+  }
+
+  // It collects just if it has to and that's enough. The rest of what it does is claimed by
+  // `make_room_beside_twin`, in src/proofs/heap.stet.
+  claim if is_valid { succeeds == (fits_now or fits_later) }
+  claim if is_valid and succeeds { result.has_collected == (not fits_now) }
+
+  // Older Refs never expire unless the receipt says so, and its own are current.
+  claim if is_valid and succeeds {
+    if result.has_collected { @epoch > before.epoch } else { @spares(before, except: none) }
+  }
+
+  claim if is_valid { @is_sound() }
+  claim if is_valid and succeeds {
+    every message in result.messages { @holds(message) }
+  }
+
+  // However the room is worked out, garbage never keeps out a parcel that a heap with no variables
+  // has the capacity for.
+  claim if is_valid
+      and before.variables.held().size == 0
+      and sent.space.used <= before.space.capacity {
+    succeeds
+  }
+
+  proof if is_valid {
+    reach.whole_roots_reach_objects(@space, @variables.held())
+    packing_takes_no_more_than_is_used(sent.space, sent.messages, @space.room)
+    if @variables.held().size == 0 {
+      reach.reach_is_least(@space, @variables.held(), _ => false)
+      prove every number in @space.occupied {
+        not reach.reaches_page(@space, @variables.held(), number)
+      }
+
+      packing_takes_no_more_than_is_used(sent.space, sent.messages, 0)
+    }
+  }
+
   // A refusal takes time for the parcel's objects, so this doesn't ask for one that it can foresee.
   if not parcel.unreceived().exceeds(@pages_free(), @space.room) {
     { return @receive(edit parcel) } catch _ {}
@@ -659,6 +710,12 @@ pub fn Heap.receive_making_room(edit self, edit parcel: Parcel) -> Receipt fails
 
   // This refuses unless the heap has collected.
   Receipt { ..@receive(edit parcel), has_collected }
+}
+
+// Whether either way would fit if this heap were that full. A packed copy never needs more than the
+// pages do.
+spec fn Heap.has_room(self, packing: Packing, cargo: Cargo) -> Bool {
+  packing.used + cargo.pages_for_copy(packing.room) <= @space.capacity
 }
 
 // Where the last send or post put one of its messages' objects.

@@ -117,6 +117,47 @@ fn post_and_receive(edit poster: Heap, messages: [Ref], edit receiver: Heap) -> 
   receipt
 }
 
+// One heap is asked to make room, and an identical one is given an identical parcel by hand: it
+// tries an ordinary receipt, and collects and tries again if that's refused. Both then end up
+// identical, with the same receipt, or else both are refused.
+fn make_room_beside_twin(
+  edit heap: Heap,
+  edit parcel: Parcel,
+  edit twin: Heap,
+  edit twin_parcel: Parcel,
+) -> ProofOnly<Bool> {
+  spec sent = (old parcel).contents()
+  spec is_valid = identical(old heap, old twin)
+    and identical(old parcel, old twin_parcel)
+    and (old heap).is_sound()
+    and sent.is_sound()
+    and sent.is_sized()
+
+  claim if is_valid { result }
+
+  proof if is_valid {
+    packing_takes_no_more_than_is_used(sent.space, sent.messages, heap.space.room)
+  }
+
+  var has_collected = false
+  by_hand = twin.receive(edit twin_parcel) catch refusal {
+    has_collected = true
+    twin.collect()
+    twin.receive(edit twin_parcel) catch _ {
+      _ = heap.receive_making_room(edit parcel) catch same { return proof_only(same == refusal) }
+      return proof_only(false)
+    }
+  }
+
+  receipt = heap.receive_making_room(edit parcel) catch _ { return proof_only(false) }
+  prove if is_valid { receipt.has_collected == has_collected }
+  proof_only(
+    identical(heap, twin)
+      and identical(parcel, twin_parcel)
+      and receipt == Receipt { ..by_hand, has_collected }
+  )
+}
+
 // A heap stays sound if no object is lost and no link changes.
 proof fn keeps_sound(before: Heap, after: Heap) {
   require before.is_sound(), after.space.is_laid_out()
