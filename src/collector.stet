@@ -601,21 +601,12 @@ pub simd fn Collector.forecast_compaction(edit self, space: Space, variables: Va
 
   @staying.update(space, variables, edit @agenda)
   numbers = space.occupied.filter(number => @staying.has_page(number))
-  proof if is_valid {
-    filter_same(
-      space.occupied,
-      number => @staying.has_page(number),
-      number => reaches_page(space, roots, number),
-    )
-  }
-
   var demand = Demand.new()
   for done, number in numbers {
     invariant if is_valid {
       packing_of(space, roots, numbers[..done]) == Packing { used: demand.pages, room: demand.room }
     }
 
-    prove numbers[..done + 1][..done] == numbers[..done]
     if space.pages[number].span() > 1 {
       demand.add_page(space.pages[number])
     } else {
@@ -749,7 +740,6 @@ fn pack(
     }
 
     spec at = all.size - pages.size - 1
-    prove numbers[..at + 1][..at] == numbers[..at]
     prove identical((number, page), all[at]) and numbers[at] == number
     if page.span() > 1 {
       relocation.hand_over(number, page, edit to, move)
