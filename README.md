@@ -52,12 +52,13 @@ demo/main.stet has workers that post while they run in parallel. Build it with `
 | `send(message, edit receiver)` | Returns the receiver's Ref to the message, with `bytes_copied`, `bytes_moved` and `bytes_handed_over`. |
 | `post(messages)` | Returns a `Parcel` of all that a list of Refs reaches. It has the same three counts, `ref_count` and `pages_used()`. |
 | `receive(edit parcel)` | Returns `messages`, a Ref for each that was posted and in the same order, with `bytes_copied` and `bytes_handed_over`. |
+| `receive_making_room(edit parcel)` | Does the same, but collects first if that's the only way to fit the parcel. The receipt's `has_collected` says whether it did. |
 | `collect()` | Frees what no variable reaches, and packs the rest together. |
 | `pages_used()`, `pages_free()`, `has(object)` | Say how full the heap is, and whether a Ref can be used with it. |
 
-- **Only variables keep objects.** All of a heap's Refs expire when it sends, posts or collects, so `keep` what you'll need afterward, including a message that you've received. Receiving and allocating expire nothing.
+- **Only variables keep objects.** All of a heap's Refs expire when it sends, posts or collects, so `keep` what you'll need afterward, including a message that you've received. Allocating and `receive` expire nothing. If a receipt says `has_collected`, fetch your older objects from their variables again.
 - **Release a result before you send or post it.** Whatever a variable still reaches is copied.
-- **A heap never collects by itself.** `allocate`, `send` and `receive` fail with `NoRoom { pages_needed, pages_free }`, and change nothing. Collect the full heap and try again. Room is counted in pages, so even a tiny message that's sent can take a whole one until the receiver collects.
+- **A heap collects only if you ask.** `allocate`, `send` and `receive` fail with `NoRoom { pages_needed, pages_free }`, and change nothing. Collect the full heap and try again, or for a parcel, call `receive_making_room`. Room is counted in pages, so even a tiny message that's sent can take a whole one until the receiver collects.
 - **Release a batch of results, and post them together.** Each release has the next send or post trace all that's still kept, so releasing and sending them one by one takes quadratic time: about 12 s for 20,000 small results.
 - **Misuse panics:** an expired Ref, another heap's Ref or variable, a link index that's out of range, a send between heaps with the same id, or receiving a parcel twice. Heaps are told apart only by their ids, which you choose so that heaps can be made in a parallel loop. A heap that reuses an id accepts the old one's Refs and variables.
 - **Heaps share nothing,** so workers can use theirs in parallel. A send needs both heaps for as long as it runs, and a post or a receipt needs just one.
@@ -93,6 +94,10 @@ A parcel belongs to no heap, and counts against no capacity. It can wait in a li
 
 One of the receipt's counts is the size of the objects, and the other is 0. If neither way fits, `pages_needed` is that of the packed copy, which never needs more than the other. You then still have the parcel, and can offer it again or to another heap.
 
+`receive_making_room` is an ordinary receipt if either way fits, even if a collection would have saved a packed copy. Otherwise the heap collects, and takes the parcel by the first way that then fits. The receipt's Refs are current, and its counts leave out what the collection moved.
+
+It works out beforehand how much room the collection would leave. **If that wouldn't be enough, it doesn't collect,** and fails with the same `NoRoom` as `receive`. Your Refs are then still current, and you still have the parcel. Collecting by hand won't help, so release something or offer it to another heap.
+
 ## Time and memory
 A send traces the message, and looks at each of the sender's variables, and at the marks of each page that it holds. What the variables reach is traced at the first send, and its marks are then kept. They're made again after a collection, after `set_link` on one of those objects, or after a variable that was there at the last send is released or changed. Changing an object's data doesn't affect them, and they follow objects that are moved.
 
@@ -100,7 +105,10 @@ A send that moves any of the sender's objects also reads the links of all that i
 
 A post costs the same as a send. Taking a parcel's pages costs about 12 ns for each, and a little for each Ref, without reading any object. **A receipt does take time for the objects in these cases:**
 - It makes a packed copy, or is refused. A refusal costs about as much as the post did, so compare `pages_free()` with the parcel's `pages_used()` before you offer a large one over and over.
+- It has to make room, and only the gaps that a packed copy would leave keep the parcel from fitting as the heap is. Finding that out costs a refusal. A parcel whose objects total more than the heap's free bytes is spared it.
 - The heap can't give the pages numbers that are as far apart as they are in the parcel, so it traces the objects and rewrites their links. That's when it finds no long enough run among the numbers that it gave up most recently, and new ones would leave it with over four numbers for each page. So it only happens to a heap that has sent, posted or freed many more pages than it holds, and whose vacant numbers are scattered, as when it keeps a page here and there among them. A collection cures that. It also happens if the heap has no 32-bit addresses left for new numbers, which takes one that has held over 8 GiB.
+
+If there's room, `receive_making_room` costs the same as `receive`. Making room takes about a third longer than `collect()`, since it first traces what's kept to see whether a collection would be enough. It uses the marks that a send keeps, so a heap that refuses has those until it next collects. Each such refusal reads the size of every kept object, and may trace the parcel up to three times.
 
 A parcel takes up to about 7% more memory than its pages, and 4 bytes for each Ref, however large its poster is.
 
@@ -117,7 +125,7 @@ bench/load.stet has four workers send 48 million objects, or 2.2 GB, to a coordi
 bench/unusual.stet times tiny messages, scattered ones, ones with kept objects among them, and kept data that changes before every send.
 
 ## What's proved, and what's tested
-**Proved,** of the code that runs, for any sequence of calls. The claims are in handover.stet, and src/reach.stet, src/plan.stet and src/cargo.stet define their terms without any marks.
+**Proved,** of the code that runs, for any sequence of calls. The claims are in handover.stet and src/proofs/heap.stet, and src/reach.stet, src/plan.stet and src/cargo.stet define their terms without any marks.
 - A message arrives with its exact contents, sharing and cycles, in objects that are new to the receiver. What the receiver had is unchanged.
 - Every link that you can follow from a current Ref or a variable leads to an object in that same heap.
 - What your variables reach has the same contents, sharing and cycles after a send or a collection, even if it was moved. A send leaves you just the pages that they reach something on, and no more than you had in use. That covers the marks that are kept between sends.
@@ -128,6 +136,8 @@ bench/unusual.stet times tiny messages, scattered ones, ones with kept objects a
 - A post is never refused. Its counts, the parcel's pages and what it leaves you follow the rules above, for a send to an empty heap with ample room.
 - A parcel's messages arrive in the order posted, with the exact contents, sharing and cycles that they had then, in objects that are new to the receiver. What the receiver had is unchanged, and its Refs stay current. No link that can be followed from a parcel's messages leads out of it.
 - A receipt goes the first of the two ways that's tried and fits, and takes exactly the room that that way needs. Its counts are the size of what was posted, and 0. It's refused just if neither fits, and then the heap and the parcel are exactly as they were. A heap with as many free pages as the parcel holds never refuses.
+- `receive_making_room` collects just if the parcel fits neither way as the heap is, and would after a collection. Its receipt says whether it did. The heap, the parcel and the receipt are then identical to those of a collection and an ordinary receipt, or of an ordinary receipt alone if it didn't collect.
+- It's refused just if an ordinary receipt would be, both before a collection and after one, and then has the first of those refusals. That leaves the parcel and the heap's objects, pages, variables and Refs as they were, though it may update the marks. A heap with no variables never refuses a parcel whose pages are within its capacity.
 - A heap never holds more pages than its capacity, and its page numbers always fit in an address. A send, a post, a receipt or a collection has room for each of its steps, and a collection never leaves more pages in use than it found.
 - An allocation is refused just if the object doesn't fit, and then changes nothing. It never panics, and a new object is empty.
 - A link or data reads back as it was written. Writing one, or allocating, changes no other object.
@@ -145,7 +155,7 @@ bench/unusual.stet times tiny messages, scattered ones, ones with kept objects a
 - The objects that a send or a post moves are packed together.
 - At most two pages of a result that was built in one go are copied, if the receiver has room for its pages.
 - Handing a page over doesn't copy its bytes (test/large.stet).
-- Taking a parcel's pages takes under a tenth of the time of posting a list, even for a heap that keeps passing parcels on (test/parcels.stet).
+- Taking a parcel's pages takes under a tenth of the time of posting a list, even for a heap that keeps passing parcels on, or that's asked to make room and has it already. It takes under half if the heap first has to free a list of the same size (test/parcels.stet).
 - Sends, posts, receipts and collections aren't slowed by the variables or pages that a heap used to have (test/history.stet).
 - The savings: the kept data isn't traced again until it has to be, and a message's pages are lined up so that the links among them aren't rewritten.
 
