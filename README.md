@@ -125,38 +125,51 @@ bench/load.stet has four workers send 48 million objects, or 2.2 GB, to a coordi
 bench/unusual.stet times tiny messages, scattered ones, ones with kept objects among them, and kept data that changes before every send.
 
 ## What's proved, and what's tested
-**Proved,** of the code that runs, for any sequence of calls. The claims are in handover.stet and src/proofs/heap.stet, and src/reach.stet, src/plan.stet and src/cargo.stet define their terms without any marks.
-- A message arrives with its exact contents, sharing and cycles, in objects that are new to the receiver. What the receiver had is unchanged.
-- Every link that you can follow from a current Ref or a variable leads to an object in that same heap.
-- What your variables reach has the same contents, sharing and cycles after a send or a collection, even if it was moved. A send leaves you just the pages that they reach something on, and no more than you had in use. That covers the marks that are kept between sends.
-- A send goes the first of the three ways that's tried and fits, and takes exactly the room that that way needs. It's refused just if none fits, and then asks for the least that any that was tried needs. A receiver with as many free pages as the sender has in use never refuses.
-- A refused send leaves the receiver exactly as it was, and the sender's objects, pages, variables and Refs too. It may update the sender's marks, and all of this still holds for later sends.
-- `bytes_moved` is exactly the size of your objects on the pages that the receiver gets, and `bytes_copied` is that plus the size of the message's objects on other pages. Copied, less moved, plus handed over, is the message's size.
+**Proved,** of the code that runs, for any sequence of calls. The claims are in handover.stet and src/proofs/heap.stet, and src/reach.stet, src/plan.stet and src/cargo.stet define their terms.
+
+Your data:
+- A message arrives with its exact contents, sharing and cycles, in objects that are new to the receiver. A parcel's messages arrive in the order posted, and as they were then.
+- A send or a `receive` leaves what the receiver had unchanged, and its Refs current.
+- What your variables reach has the same contents, sharing and cycles after a send, a post or a collection, even if it was moved.
+- Every link that you can follow from a current Ref or a variable stays in that heap. None that can be followed from a parcel's messages leads out of the parcel.
+- A new object is empty, and a link or data reads back as it was written. Writing one, or allocating, changes no other object.
+
+Room:
+- A heap never holds more pages than its capacity, and no call runs out of pages or addresses partway.
+- An allocation is refused just if it needs more pages than are free. It never panics.
+- A send or a `receive` goes the first way that's tried and fits, and takes exactly the pages that that way needs. It's refused just if none fits, and `pages_needed` is then the least that any of them needs.
+- A receiver never refuses if it has as many free pages as the sender has in use, or as the parcel holds.
+- A post is never refused. The parcel's pages, its counts and what it leaves you are those of a send to an empty heap with ample room.
+- A send or a post leaves you just the pages that your variables reach something on. A collection leaves just the pages that it takes to pack what they reach, in order. None of them leaves more in use than you had.
+- A refusal changes no object, page, variable, Ref or parcel.
+
+Counts:
+- A send's `bytes_moved` is exactly the size of your objects on the pages that the receiver gets, and `bytes_copied` is that plus the size of the message's objects on other pages. Copied, less moved, plus handed over, is the message's size.
 - If the receiver has as many free pages as you have in use, `bytes_copied` is at most 8,192 more than the size of all that your variables reach, however that's mixed with the message.
-- A post is never refused. Its counts, the parcel's pages and what it leaves you follow the rules above, for a send to an empty heap with ample room.
-- A parcel's messages arrive in the order posted, with the exact contents, sharing and cycles that they had then, in objects that are new to the receiver. What the receiver had is unchanged, and its Refs stay current. No link that can be followed from a parcel's messages leads out of it.
-- A receipt goes the first of the two ways that's tried and fits, and takes exactly the room that that way needs. Its counts are the size of what was posted, and 0. It's refused just if neither fits, and then the heap and the parcel are exactly as they were. A heap with as many free pages as the parcel holds never refuses.
-- `receive_making_room` collects just if the parcel fits neither way as the heap is, and would after a collection. Its receipt says whether it did. The heap, the parcel and the receipt are then identical to those of a collection and an ordinary receipt, or of an ordinary receipt alone if it didn't collect.
-- It's refused just if an ordinary receipt would be, both before a collection and after one, and then has the first of those refusals. That leaves the parcel and the heap's objects, pages, variables and Refs as they were, though it may update the marks. A heap with no variables never refuses a parcel whose pages are within its capacity.
-- A heap never holds more pages than its capacity, and its page numbers always fit in an address. A send, a post, a receipt or a collection has room for each of its steps, and a collection never leaves more pages in use than it found.
-- An allocation is refused just if the object doesn't fit, and then changes nothing. It never panics, and a new object is empty.
-- A link or data reads back as it was written. Writing one, or allocating, changes no other object.
+- A receipt counts the size of the parcel's objects as handed over if the pages changed owner, and otherwise as copied. Its other count is 0.
+
+Making room:
+- `receive_making_room` collects just if the parcel doesn't fit now, and would after a collection. Its receipt says whether it did.
+- If it collects, the outcome is exactly that of `collect()` and then `receive`. If it doesn't, the outcome is that of `receive` alone, whether that's a receipt or a refusal.
+- A heap with no variables always makes room for a parcel whose pages are within its capacity.
 
 **Where the proofs stop:**
-- They take it that no Ref or variable is used with another heap that has the same id. Nothing catches that, and it can read, overwrite or free the wrong object.
-- They're about calls that return. Apart from allocating, no call is proved to end, or to pass all of its run-time checks, such as those on indexes. Running out of the machine's memory isn't covered.
+- They assume that no Ref or variable is used with another heap that has the same id. Nothing catches that, and it can read, overwrite or free the wrong object.
+- They're about calls that return. Apart from allocating, no call is proved to end, or never to panic. Running out of the machine's memory isn't covered.
+- The pages that a call needs depend on the room that earlier calls left on the page that's being filled. That they waste none of it is only tested, so the proofs alone would let a heap fill up too soon.
 - `data` lends its bytes, and so can't have claims. Those are on functions in src/proofs/heap.stet that read them all and overwrite them all through it.
 
-**Checked on every call:** the misuses above panic, and a test tries each one with each call. That's what stops a parcel from arriving twice. A receipt that rewrites no links checks that each page got the number that was meant for it. The compiler also ensures that a page or a parcel has one owner.
+**Checked on every call:** the misuses above panic, and a test tries each one with each call. That's what stops an expired Ref from being used, and a parcel from arriving twice. A receipt that rewrites no links checks that each page got the number that was meant for it. The compiler also ensures that a page or a parcel has one owner.
 
 **Only tested:**
-- Sends, posts, receipts and collections finish without a panic. Random runs of several workers are compared with a plain deep copy (tests/model.tests) and a plain way of filling pages (tests/paging.tests), test/large.stet sends messages of two million objects, and test/parcels.stet has four threads post ten million each.
-- A collection frees what no variable reaches, and packs the rest.
-- The objects that a send or a post moves are packed together.
+- Sends, posts, receipts and collections finish without a panic. Random runs of several workers are compared with a plain deep copy (tests/model.tests), test/large.stet sends messages of two million objects, and test/parcels.stet has four threads post ten million each.
+- From one call to the next, a page goes on being filled until an object doesn't fit on it. The objects that a send or a post moves are packed in the same way (tests/paging.tests).
 - At most two pages of a result that was built in one go are copied, if the receiver has room for its pages.
 - Handing a page over doesn't copy its bytes (test/large.stet).
-- Taking a parcel's pages takes under a tenth of the time of posting a list, even for a heap that keeps passing parcels on, or that's asked to make room and has it already. It takes under half if the heap first has to free a list of the same size (test/parcels.stet).
+- What your variables reach isn't traced again until it has to be.
+- Links among the pages that change owner aren't rewritten, so taking a large list's pages takes under a tenth of the time of posting it. That's under half if the heap first has to free a list of the same size (test/parcels.stet).
 - Sends, posts, receipts and collections aren't slowed by the variables or pages that a heap used to have (test/history.stet).
-- The savings: the kept data isn't traced again until it has to be, and a message's pages are lined up so that the links among them aren't rewritten.
+
+The last two can fail for a heap that has given up its pages in a scattered order, even if it's now empty. Until it collects, a send or a post can take three times as long, and a receipt longer than the post did. REVIEWS.md has an example.
 
 Other times, and memory, are only measured. A program that imports the package proves some of these claims again, which adds about 40 s to its first `stet prove`.
