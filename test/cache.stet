@@ -1,0 +1,101 @@
+// Checks that a cache that grows at the front doesn't slow a worker's posts.
+
+import ../handover { Heap, Ref, Variable }
+
+const capacity = 1 << 18
+const tries = 3
+
+fn check(holds: Bool, what: Str) {
+  if not holds {
+    Log.line("failed: {what}")
+    panic("a check failed")
+  }
+}
+
+// A cell or an entry, whose number is one more than that of the previous one.
+fn add_to_list(edit heap: Heap, previous: Ref?) -> Ref {
+  object = heap.allocate(1, 4)
+  number = if previous is some(other) { heap.data(other).load_le32(0) + 1 } else { 0 }
+  heap.data(object).store_le32(0, number)
+  heap.set_link(object, 0, previous)
+  object
+}
+
+// Whether the list's numbers count down to 0.
+fn is_whole(heap: Heap, list: Ref, count: Int) -> Bool {
+  var next: Ref? = list
+  for number in reverse 0..count {
+    cell = next else return false
+    if heap.data(cell).load_le32(0) != number { return false }
+    next = heap.link(cell, 0)
+  }
+
+  next is none
+}
+
+// Where a worker makes each result's 20 entries.
+type Entries = nowhere | among_cells | after_cells
+
+fn Entries.build_result(self, edit heap: Heap, cache: Variable) -> Ref {
+  var list: Ref? = none
+  for _ in 0..20 {
+    for _ in 0..100 { list = add_to_list(edit heap, list) }
+    if self is :among_cells { add_entry(edit heap, cache) }
+  }
+
+  if self is :after_cells {
+    for _ in 0..20 { add_entry(edit heap, cache) }
+  }
+
+  list else panic("the list isn't empty")
+}
+
+fn add_entry(edit heap: Heap, cache: Variable) {
+  heap.set(cache, add_to_list(edit heap, heap.get(cache)))
+}
+
+// The totals of the posts' counts, and the pages that the worker ends with.
+type Outcome { copied: Int = 0, moved: Int = 0, handed_over: Int = 0, pages: Int = 0 }
+
+fn Entries.post_results(self, count: Int) -> (Outcome, Duration) {
+  var worker = Heap.new(1, capacity), coordinator = Heap.new(2, capacity), outcome = Outcome {}
+  cache = worker.keep(add_to_list(edit worker, none))
+  start = Clock.monotonic()
+  for _ in 0..count {
+    var parcel = worker.post([@build_result(edit worker, cache)])
+    outcome.copied += parcel.bytes_copied
+    outcome.moved += parcel.bytes_moved
+    outcome.handed_over += parcel.bytes_handed_over
+    list = coordinator.receive(edit parcel).messages[0]
+    check(is_whole(coordinator, list, 2000), "each result arrives")
+    _ = coordinator.post([])
+  }
+
+  time = Clock.monotonic() - start
+  entries = if self is :nowhere { 1 } else { 1 + 20 * count }
+  check(is_whole(worker, worker.get(cache), entries), "the entries read back in order")
+  (Outcome { ..outcome, pages: worker.pages_used() }, time)
+}
+
+// It has a few tries, since the machine may be busy.
+fn Entries.is_quick(self, results: Int, expected: Outcome) -> Bool {
+  for _ in 0..tries {
+    (_, plain) = Entries.nowhere.post_results(results)
+    (outcome, time) = @post_results(results)
+    check(outcome == expected, "{@name}: the counts and pages are right")
+    if time < plain * 4 { return true }
+    Log.line("with entries {@name}, {results} results take {time}, against {plain} with none")
+  }
+
+  false
+}
+
+fn main() -> u8 {
+  among = Outcome { copied: 15_288_640, moved: 12_638_304, handed_over: 317_349_664, pages: 1429 }
+  after = Outcome { copied: 20_477_952, moved: 0, handed_over: 139_522_048, pages: 5391 }
+  verdicts = [
+    Entries.among_cells.is_quick(10_000, among),
+    Entries.after_cells.is_quick(5000, after),
+  ]
+  u8(verdicts.has(false))
+}
