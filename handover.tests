@@ -302,7 +302,7 @@ test "a message's links are right however far apart its pages are" {
   expect receiver.read_list(delivery.message) == count_to(512) + count_to(256)
 }
 
-// The next five tests are of savings that README.md promises, and that no answer shows.
+// The next six tests are of savings that README.md promises, and that no answer shows.
 
 // This does what no caller can: it changes a link behind the collector's back, and sees whether a
 // send notices.
@@ -360,6 +360,67 @@ test "the kept data isn't traced again just because some of it was moved" {
   message = sender.allocate(0, page_size - 8)
   sender.space.set_link(sender.get(kept).address, 0, message.address)
   expect sender.send(message, edit receiver).bytes_copied == 0
+}
+
+// Builds a list, and meanwhile puts some runs of new entries in front of what the variables hold.
+fn Heap.make_list_and_entries(edit self, edit rng: Rng, caches: [Variable]) -> Ref {
+  var head = @make_list(1)
+  for _ in 0..rng.below(12) {
+    head = @make_list(1 + rng.below(300), head)
+    at = rng.below(caches.size)
+    count = 1 + rng.below(if rng.below(10) == 0 { 600 } else { 3 })
+    @set(caches[at], @make_list(count, @get(caches[at])))
+  }
+
+  @make_list(1 + rng.below(600), head)
+}
+
+// The oldest entries are given headers that no trace or search could read without a panic.
+test "however new entries are put in front of a cache, its older ones aren't read" (seed: u32) {
+  var rng = random.new(seed), worker = Heap.new(1, 1000), receiver = Heap.new(2, 1000)
+  var caches = List.filled_by(1 + rng.below(4), _ => worker.keep(worker.make_list(600)))
+  oldest = caches.map(cache => worker.last_cell(worker.get(cache)).address)
+  expect worker.post([worker.make_lopsided_list()]).bytes_moved > 0
+
+  worker.write_link_counts(oldest, 0xffff_ffff)
+  for _ in 0..12 {
+    result = worker.make_list_and_entries(edit rng, caches)
+    if rng.below(4) == 0 {
+      var full = Heap.new(3, 0)
+      expect worker.send(result, edit full) fails NoRoom { .. }
+    }
+
+    if rng.below(4) == 0 { _ = worker.keep(worker.make_list(1)) }
+    if rng.below(4) == 0 {
+      caches.push(worker.keep(worker.make_list(1, worker.release(caches.remove(0)))))
+    }
+
+    if rng.below(2) == 0 {
+      _ = worker.post([result])
+    } else {
+      _ = worker.send(result, edit receiver)
+    }
+  }
+
+  worker.write_link_counts(oldest, 1)
+  for cache in caches {
+    expect worker.read_list(worker.get(cache)).last_items(600) == count_to(600)
+  }
+}
+
+fn Heap.last_cell(self, head: Ref) -> Ref {
+  var cell = head
+  while @link(cell, 0) is some(next) { cell = next }
+  cell
+}
+
+fn Heap.write_link_counts(edit self, cells: [Address], link_count: u32) {
+  for cell in cells {
+    layout.write_shape(edit @space.page(cell.page()), cell.word(), Shape {
+      link_count,
+      data_size: 4,
+    })
+  }
 }
 
 test "pages that the sender's objects were moved off are lined up like any others" {
@@ -846,6 +907,46 @@ test "workers that keep objects from among their results agree with the plain ve
         _ = sender.send(id, edit receiver)
       }
     })
+  }
+}
+
+// Makes an entry that links to a variable's object, and has the variable hold it. Its other link
+// leads to an older object, to a newer one or nowhere. Now and then it isn't in front after all.
+fn Worker.add_entry(edit self, edit rng: Rng, slot: Int) {
+  id = @allocate(edit rng, 2, if rng.below(60) == 0 { 5000 } else { rng.below(40) })
+  @set_link(id, 0, if rng.below(60) == 0 { @pick(edit rng) } else { @roots[slot] })
+  match rng.below(4) {
+    0 => @set_link(id, 1, rng.choice(@graph.reachable(@roots).keys()))
+    1 => @set_link(id, 1, @allocate(edit rng, 0, rng.below(300)))
+    else => {}
+  }
+
+  @heap.set(@variables[slot], @known[id])
+  @roots[slot] = id
+}
+
+// Most of these calls move some entries, and most keep the marks that the last one left.
+test "a worker whose caches grow and change agrees with the plain version" (seed: u32) {
+  var rng = random.new(seed), worker = Worker { heap: Heap.new(1, 300) }
+  for _ in 0..1 + rng.below(3) { worker.keep(worker.allocate(edit rng, 1, 4)) }
+  for _ in 0..16 {
+    var result = worker.allocate(edit rng, 0, 0)
+    for _ in 0..rng.below(40) {
+      cell = worker.allocate(edit rng, 1, rng.below(1500))
+      worker.set_link(cell, 0, result)
+      result = cell
+      if rng.below(3) == 0 and worker.roots.size > 0 {
+        worker.add_entry(edit rng, rng.below(worker.roots.size))
+      }
+
+      if rng.below(60) == 0 {
+        var full = Worker { heap: Heap.new(2, 0) }
+        expect worker.send(result, edit full) is none
+      }
+    }
+
+    if rng.below(6) == 0 { worker.work(edit rng) }
+    _ = worker.post([result])
   }
 }
 

@@ -74,6 +74,36 @@ test "a full heap can post, and take back a parcel that another has refused" {
   expect length(poster.heap, poster.newest_entry()) == 10_000
 }
 
+fn post_results(edit worker: Sender, count: Int) {
+  for _ in 0..count {
+    worker.newest_cell = none
+    worker.add_rounds(20, cells: 100)
+    _ = worker.heap.post([worker.message()])
+  }
+}
+
+test "a growing cache keeps a cycle, and is freed once its variable lets go of it" {
+  var worker = Sender {}
+  worker.add_entries(1)
+  post_results(edit worker, 100)
+  var oldest = worker.newest_entry()
+  while worker.heap.link(oldest, 0) is some(entry) { oldest = entry }
+  worker.heap.set_link(oldest, 0, worker.newest_entry())
+  post_results(edit worker, 100)
+
+  var next = worker.newest_entry(), entries = List<Ref>()
+  for number in reverse 0..4001 {
+    expect worker.heap.data(next).load_le32(0) == number
+    entries.push(next)
+    next = worker.heap.link(next, 0) else panic("the entries end in a cycle")
+  }
+
+  expect next == entries[2000]
+  worker.heap.set(worker.cache else panic("there's an entry"), add_to_list(edit worker.heap, none))
+  _ = worker.heap.post([])
+  expect worker.heap.pages_used() == 1
+}
+
 test "a scattered parcel is packed just for a heap that has no room for its pages" {
   var poster = scattered_sender(), small = Heap.new(2, 3)
   var parcel = poster.heap.post([poster.message()])
