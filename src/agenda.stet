@@ -56,6 +56,18 @@ pub inline fn Agenda.add(edit self, object: Address) {
   if status is not :queued { enqueue(object.page(), edit status, edit @queue) }
 }
 
+// Adds the objects that are waiting on one page of another agenda.
+pub fn Agenda.add_page(edit self, other: Agenda, number: PageNumber) {
+  require other.has_page(number)
+  claim every object: Address {
+    @contains(object)
+      == ((object.page() == number and other.contains(object)) or (old self).contains(object))
+  }
+
+  @waiting[number].add_all(other.waiting[number])
+  enqueue(number, edit @statuses[number], edit @queue)
+}
+
 fn enqueue(number: PageNumber, edit status: Status, edit queue: Deque<PageNumber>) {
   if status is :idle { queue.push_back(number) }
   status = :queued

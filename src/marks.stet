@@ -78,6 +78,14 @@ pub fn Marks.add(edit self, object: Address) {
   @reached[object.page()].add(object.word())
 }
 
+pub fn Marks.remove(edit self, object: Address) {
+  claim every other: Address {
+    @contains(other) == (other != object and (old self).contains(other))
+  }
+
+  @reached[object.page()].remove(object.word())
+}
+
 pub fn Marks.has(self, object: Address) -> Bool {
   claim result == @contains(object)
 
@@ -242,11 +250,22 @@ pub spec fn Marks.has_listed(self, space: Space, start: Marks, border: Border) -
   }
 }
 
+// No link leads from a marked object to one that's neither marked nor waiting.
+pub spec fn Marks.can_resume(self, space: Space, agenda: Agenda) -> Bool {
+  every holder: Address {
+    every target: Address {
+      if @contains(holder) and links_to(space, holder, target) {
+        @contains(target) or agenda.contains(target)
+      }
+    }
+  }
+}
+
 // Marks everything that the roots reach, and returns the total size of the objects that weren't
 // marked yet.
 //
-// `agenda` is scratch memory, and is left empty. `border` is told of each link from a newly marked
-// object to another page.
+// `agenda` may start with some of those objects, and is left empty. `border` is told of each link
+// from a newly marked object to another page.
 pub fn Marks.trace(
   edit self,
   space: Space,
@@ -291,7 +310,7 @@ pub fn Marks.trace(
       @is_midway(space, roots, start, agenda, border) and total == @size(space) - start.size(space)
     }
 
-    var number = first, direction = Direction.up
+    var number: PageNumber = first, direction = Direction.up
     while agenda.has_page(number) {
       invariant if is_valid {
         @is_midway(space, roots, start, agenda, border)
@@ -308,8 +327,7 @@ pub fn Marks.trace(
         proof_only(roots),
         proof_only(start),
       )
-      if not agenda.has_page(number + direction.step) { direction = direction.opposite() }
-      if agenda.has_page(number + direction.step) { number += direction.step }
+      sweep_on(agenda, edit number, edit direction)
     }
   }
 
@@ -322,6 +340,49 @@ pub fn Marks.trace(
   }
 
   total
+}
+
+// Marks what the roots reach by way of objects that aren't marked yet. Each object by which it
+// comes to a page for which `is_watched` holds is added to `entrances`.
+pub fn Marks.explore(
+  edit self,
+  space: Space,
+  roots: [Address],
+  is_watched: fn(PageNumber) -> Bool,
+  edit agenda: Agenda,
+  edit entrances: Agenda,
+) {
+  spec start = old self
+
+  @cover(space)
+  agenda.cover(space.pages.size)
+  entrances.cover(space.pages.size)
+  for root in roots { agenda.add(root) }
+
+  var scan = PageScan.new(), border = Border.new([])
+  while agenda.next_page() is some(first) {
+    var number: PageNumber = first, direction = Direction.up
+    while agenda.has_page(number) {
+      if is_watched(number) { entrances.add_page(agenda, number) }
+      _ = @scan_page(
+        space,
+        number,
+        direction,
+        edit agenda,
+        edit scan,
+        edit border,
+        proof_only(roots),
+        proof_only(start),
+      )
+      sweep_on(agenda, edit number, edit direction)
+    }
+  }
+}
+
+// Goes on to a neighboring page, if one has objects waiting.
+inline fn sweep_on(agenda: Agenda, edit number: PageNumber, edit direction: Direction) {
+  if not agenda.has_page(number + direction.step) { direction = direction.opposite() }
+  if agenda.has_page(number + direction.step) { number += direction.step }
 }
 
 // Scans a page's waiting objects and all that they reach within the page, and returns their size.

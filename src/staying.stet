@@ -1,5 +1,5 @@
 // What a heap's variables reach. These marks last from one send to the next, so a worker whose
-// long-lived data keeps its shape has it traced only once.
+// long-lived data keeps its shape, or only grows at the front, has each object traced once.
 
 import ./agenda { Agenda }
 import ./border { Border }
@@ -18,6 +18,8 @@ pub type Staying {
   // most new objects at a glance. If it shrank, a later send could have to fill it all in again.
   is_page_marked: List<Bool> = [],
   is_stale: Bool = false,
+  // Scratch memory for `update`.
+  spare_agenda: Agenda = Agenda.new(),
 }
 
 // The marks are right for the variables that they were made from, unless they're known to be stale.
@@ -102,7 +104,7 @@ pub inline fn Staying.note_write(edit self, object: Address, space: ProofOnly<Sp
 // Marks exactly what the variables reach now.
 //
 // A path from a variable passes only through marked objects. So if none of those has had a link
-// written, and no variable has let go of its object, all that was marked is still reached.
+// written, and each object that a variable has let go of is still reached, all that was marked is.
 pub fn Staying.update(edit self, space: Space, variables: Variables, edit agenda: Agenda) {
   spec roots = variables.held()
   spec is_valid =
@@ -121,39 +123,62 @@ pub fn Staying.update(edit self, space: Space, variables: Variables, edit agenda
   proof if is_valid { objects_are_on_pages(space) }
   held = variables.roots()
   if not @is_stale and held == @traced_from { return }
-  if @is_stale or held.first_items(@traced_from.size) != @traced_from { @marks.clear(space) }
-  proof if is_valid {
-    reach.reach_is_closed(space, roots)
-    reach.reach_is_closed(space, @traced_from)
-    if every root in @traced_from { roots.has(root) } {
-      reach.reach_is_least(space, @traced_from, object => reaches(space, roots, object))
-    }
-  }
+  (dropped, added) = changes(@traced_from, held)
+  has_only_grown = not @is_stale and @finds_again(space, dropped, added, edit agenda)
+  if not has_only_grown { @unmark_old_pages(space) }
 
   var border = Border.new([])
-  _ = @marks.trace(space, held, edit agenda, edit border)
+  _ = @marks.trace(space, if has_only_grown { added[..] } else { held }, edit agenda, edit border)
   @traced_from = held
   @is_stale = false
+  for number in space.occupied {
+    if not @has_page(number) and @marks.is_reached(number) { @mark_page(number) }
+  }
+}
 
-  var end = 0
-  for done, number in space.occupied {
-    invariant every n in space.occupied[..done] {
-      if @marks.has_any_on(n) { n < end }
-    }
-
-    if @marks.is_reached(number) { end = max(end, number + 1) }
+// The objects that were and that are at each position where two lists of roots differ.
+fn changes(before: [Address], after: [Address]) -> (List<Address>, List<Address>) {
+  common = min(before.size, after.size)
+  var dropped = copy before[common..], added = copy after[common..]
+  if before[..common] == after[..common] { return (dropped, added) }
+  for position in 0..common {
+    if before[position] == after[position] { continue }
+    dropped.push(before[position])
+    added.push(after[position])
   }
 
-  @is_page_marked.grow_to(end, false)
-  for done, number in space.occupied {
-    invariant every n in space.occupied[..done] { @has_page(n) == @marks.has_any_on(n) }
-    invariant if is_valid {
-      every n: PageNumber {
-        if @has_page(n) { space.occupied.has(n) }
-      }
-    }
+  (dropped, added)
+}
 
-    if number < @is_page_marked.size { @is_page_marked[number] = @marks.is_reached(number) }
+// Whether the added roots lead to all of the dropped ones, by way of objects that weren't marked.
+//
+// It marks those objects as it goes, and the work isn't wasted if the answer is no. The marks on
+// pages that had none are right either way, and `agenda` is left with all that they link to on the
+// others, so a trace can go on from there.
+fn Staying.finds_again(
+  edit self,
+  space: Space,
+  dropped: [Address],
+  added: [Address],
+  edit agenda: Agenda,
+) -> Bool {
+  if dropped.is_empty() { return true }
+  for object in dropped { @marks.remove(object) }
+  old_pages = Border.new(@is_page_marked)
+  @marks.explore(
+    space,
+    added,
+    number => old_pages.encloses(number),
+    edit @spare_agenda,
+    edit agenda,
+  )
+  dropped.all(object => @marks.has(object))
+}
+
+// Unmarks each page that had marks at the last update.
+fn Staying.unmark_old_pages(edit self, space: Space) {
+  for number in space.occupied {
+    if @has_page(number) { @unmark_page(number) }
   }
 }
 
@@ -237,6 +262,10 @@ fn Staying.mark(edit self, object: Address) {
   }
 
   @marks.add(object)
-  @is_page_marked.grow_to(object.page() + 1, false)
-  @is_page_marked[object.page()] = true
+  @mark_page(object.page())
+}
+
+fn Staying.mark_page(edit self, number: PageNumber) {
+  @is_page_marked.grow_to(number + 1, false)
+  @is_page_marked[number] = true
 }

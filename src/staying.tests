@@ -35,6 +35,24 @@ test "the marks follow the variables as they're added, changed and removed" {
   expect staying.marked(objects) == [false, true, false]
 }
 
+test "a variable's new object is traced to the end, whether or not it leads to the old one" {
+  var space = Space.new(3), variables = Variables.new(), staying = Staying.new()
+  var agenda = Agenda.new()
+  older = three_objects(edit space)
+  slot = variables.add(older[0])
+  staying.update(space, variables, edit agenda)
+
+  // The newer objects are on the same page, or on one that has no marks.
+  if each(true, false) { _ = space.allocate(layout.page_size) }
+  newer = three_objects(edit space)
+  (target, expected) =
+    each((0, [true, true, false]), (1, [false, true, false]), (2, [false, false, true]))
+  space.set_link(newer[1], 0, older[target])
+  variables.get(slot) = newer[0]
+  staying.update(space, variables, edit agenda)
+  expect staying.marked(older) == expected and staying.marked(newer) == [true, true, false]
+}
+
 test "only a write to a marked object's link has the marks made again" {
   var space = Space.new(1), variables = Variables.new(), staying = Staying.new()
   var agenda = Agenda.new()

@@ -87,6 +87,22 @@ pub fn WordSet.add(edit self, word: Word) {
   @lanes[word / 64] |= bit_of(word)
 }
 
+pub fn WordSet.remove(edit self, word: Word) {
+  claim every other in 0..page_words {
+    @contains(other) == (other != word and (old self).contains(other))
+  }
+
+  @lanes[word / 64] &= ~bit_of(word)
+}
+
+pub fn WordSet.add_all(edit self, other: WordSet) {
+  claim every word in 0..page_words {
+    @contains(word) == (other.contains(word) or (old self).contains(word))
+  }
+
+  for index in 0..lane_count { @lanes[index] |= other.lanes[index] }
+}
+
 pub fn WordSet.is_empty(self) -> Bool {
   claim result == every word in 0..page_words { not @contains(word) }
 
