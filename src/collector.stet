@@ -60,7 +60,7 @@ pub data Sent { bytes_copied: Size, bytes_moved: Size, bytes_handed_over: Size }
 // A way to send, and the pages that it moves the sender's objects from.
 type Choice { way: Way, lopsided: Set<PageNumber> = Set() }
 
-// Moving the sender's objects takes a pass over all that it keeps, so it has to save more than
+// Moving the sender's objects can take a pass over all that it keeps, so it has to save more than
 // this many bytes of copying. A result that was built in one go never does.
 const negligible_saving = 2 * page_size
 
@@ -234,10 +234,9 @@ fn Collector.send_and_move(
   proof if is_valid { marks_give_fates(self, choice, plan) }
   prove every number: PageNumber { lopsided.has(number) == choice.lopsided.has(number) }
 
-  // These are the links that change, other than those of objects that are copied or moved. Any kept
-  // object might link to one that moves, so they all have to be read.
+  // These are the links that change, other than those of objects that are copied or moved.
   inward = @leaving.linking(from, lopsided, number => @stays(choice, number))
-  outward = @staying.marks.linking(from, kept_pages, number => not @stays(choice, number))
+  outward = @staying.holders(from, kept_pages, lopsided)
   proof if is_valid {
     message_goes_or_is_copied(task)
     kept_pages_stay_or_go(plan, task.way)

@@ -172,6 +172,9 @@ pub fn Space.new(capacity: Capacity) -> Space {
 
 pub fn Space.free(self) -> Size { @capacity - @used }
 
+// Whether new objects can still go on this page.
+pub fn Space.is_open(self, number: PageNumber) -> Bool { @room > 0 and number == @open_page }
+
 // The bytes of a page that's in use.
 pub fn Space.page(self, number: PageNumber) -> edit [u8] { @pages[number].bytes[..] }
 

@@ -7,6 +7,7 @@ import ./layout { Address, PageNumber }
 import ./marks { Marks }
 import ./reach { reaches }
 import ./relocation { Move, Relocation }
+import ./settled { Settled }
 import ./space { Space, objects_are_on_pages }
 import ./variables { Variables }
 
@@ -18,6 +19,7 @@ pub type Staying {
   // most new objects at a glance. If it shrank, a later send could have to fill it all in again.
   is_page_marked: List<Bool> = [],
   is_stale: Bool = false,
+  settled: Settled = Settled.new(),
   // Scratch memory for `update`.
   spare_agenda: Agenda = Agenda.new(),
 }
@@ -177,9 +179,20 @@ fn Staying.finds_again(
 
 // Unmarks each page that had marks at the last update.
 fn Staying.unmark_old_pages(edit self, space: Space) {
+  @settled.clear(space)
   for number in space.occupied {
     if @has_page(number) { @unmark_page(number) }
   }
+}
+
+// Lists the marked objects on the pages that stay that link to a lopsided one, and maybe others.
+pub fn Staying.holders(
+  edit self,
+  space: Space,
+  staying: [PageNumber],
+  lopsided: [PageNumber],
+) -> List<Address> {
+  @settled.holders(space, @marks, staying, lopsided)
 }
 
 // Has the marks follow the objects on these pages, which have moved, so that the next send needn't

@@ -29,6 +29,26 @@ test "entries that were moved are still known to be kept at the next send" {
   expect length(sender.heap, sender.newest_entry()) == 10_000
 }
 
+// The older object has a page to itself. The first entry is moved until its page is half full.
+test "an older object's link follows an entry that's moved over and over" {
+  var sender = Sender {}, receiver = Heap.new(2, ample)
+  older = sender.heap.keep(sender.heap.allocate(1, 4084))
+  sender.add_entries(1)
+  sender.heap.set_link(sender.heap.get(older), 0, sender.newest_entry())
+  for round in 1..=60 {
+    sender.newest_cell = none
+    sender.add_rounds(4, cells: 255)
+    expect sender.heap.send(sender.message(), edit receiver).bytes_moved > 0
+
+    var oldest = sender.newest_entry()
+    for _ in 0..4 * round {
+      oldest = sender.heap.link(oldest, 0) else panic("the entries end early")
+    }
+
+    expect sender.heap.link(sender.heap.get(older), 0) == oldest
+  }
+}
+
 test "a shared object that's moved ends up in both heaps" {
   var sender = Sender {}, receiver = Heap.new(2, ample)
   for _ in 0..100 {
