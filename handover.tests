@@ -302,7 +302,7 @@ test "a message's links are right however far apart its pages are" {
   expect receiver.read_list(delivery.message) == count_to(512) + count_to(256)
 }
 
-// The next six tests are of savings that README.md promises, and that no answer shows.
+// The next few tests are of savings that README.md promises, and that no answer shows.
 
 // This does what no caller can: it changes a link behind the collector's back, and sees whether a
 // send notices.
@@ -460,6 +460,76 @@ test "a heap that passes parcels on can go on lining up new ones" (seed: u32) {
       _ = coordinator.post([coordinator.release(list)])
     }
   }
+}
+
+// Builds a list in up to three parts, with garbage between them.
+fn Heap.make_list_with_gaps(edit self, edit rng: Rng) -> Ref {
+  var head = @make_list(512 + rng.below(500))
+  for _ in 0..rng.below(3) {
+    _ = @allocate(0, 5000)
+    head = @make_list(256 + rng.below(500), head)
+  }
+
+  head
+}
+
+// The heap makes, receives and is sent objects, and gives them all up in some order.
+fn Heap.live_through_a_past(edit self, edit rng: Rng) {
+  var other = Heap.new(9, 1000), variables = List<Variable>()
+  for _ in 0..rng.below(12) {
+    match rng.below(3) {
+      0 => for _ in 0..rng.below(40) { variables.push(@keep(@allocate(0, page_size - 8))) }
+      1 => {
+        var parcel = other.post([other.make_list_with_gaps(edit rng)])
+        variables.push(@keep(@receive(edit parcel).messages[0]))
+      }
+      else =>
+        variables.push(@keep(other.send(other.make_list_with_gaps(edit rng), edit self).message))
+    }
+
+    if rng.below(3) == 0 { @give_up_some(edit rng, edit variables) }
+  }
+
+  while not variables.is_empty() { @give_up_some(edit rng, edit variables) }
+}
+
+fn Heap.give_up_some(edit self, edit rng: Rng, edit variables: List<Variable>) {
+  rng.shuffle(edit variables)
+  for variable in take variables.split_off(variables.size / 2) { @release(variable) }
+  _ = @post([])
+}
+
+// The heap gets lists in each way that it can, and passes them on. Returns the links of each, as
+// they're stored here and where it goes next.
+fn Heap.links_of_passing_lists(edit self, seed: u32) -> List<List<layout.Link>> {
+  var rng = random.new(seed), links = List<List<layout.Link>>()
+  for _ in 0..4 {
+    var worker = Heap.new(8, 100), next = Heap.new(9, 100)
+    list = match rng.below(3) {
+      0 => @make_list_with_gaps(edit rng)
+      1 => worker.send(worker.make_list_with_gaps(edit rng), edit self).message
+      else => {
+        var parcel = worker.post([worker.make_list_with_gaps(edit rng)])
+        @receive(edit parcel).messages[0]
+      }
+    }
+
+    links.push(@stored_links(list))
+    links.push(next.stored_links(@send(list, edit next).message))
+  }
+
+  links
+}
+
+test "a heap that has given up its pages rewrites no more links than a new one" (seed: u32) {
+  var rng = random.new(seed), heap = Heap.new(1, 1000), fresh = Heap.new(2, 1000)
+  if rng.below(2) == 0 {
+    _ = heap.keep(heap.allocate(0, page_size - 8))
+    _ = fresh.keep(fresh.allocate(0, page_size - 8))
+  }
+
+  heap.live_through_a_past(edit rng)
+  expect heap.links_of_passing_lists(seed) == fresh.links_of_passing_lists(seed)
 }
 
 test "a parcel arrives whole in a heap whose vacant numbers are too scattered to line it up" {
