@@ -109,8 +109,7 @@ pub fn Cargo.hand_over(edit self, edit to: Space) -> Placement {
   claim to.used == old to.used + old @space.used and to.capacity == old to.capacity
   claim if is_valid { (old self).has_arrived(old to, to, result) }
 
-  numbers = @space.occupied
-  if (to.line_up_in_vacancy(numbers) else to.line_up(numbers, spread)) is some(shift) {
+  if to.line_up(@space.occupied, spread) is some(shift) {
     spec lined_up = to
     to.annex(replace(edit @space, Space.new(0)), shift)
     proof if is_valid { shifting_makes_a_copy(old self, lined_up, to, shift) }

@@ -374,13 +374,13 @@ pub fn hand_over_pages(
   claim to.used == old to.used + span and to.room == old to.room and to.capacity == old to.capacity
   claim if move.is_valid() { relocation.has_carried(move, to) }
 
-  to.line_up(pages.map(((number, _)) => number))
+  shift = to.line_up(pages.map(((number, _)) => number))
   proof if move.is_valid() { starts_to_carry(relocation, move, to) }
   for done, (number, page) in take pages {
     invariant relocation.whole_pages == numbers[..done]
     invariant to.used == old to.used + all[..done].sum(((_, each)) => each.span())
 
-    relocation.hand_over(number, page, edit to, move)
+    relocation.hand_over(number, page, shift.map(by => number + by), edit to, move)
   }
 }
 
@@ -741,7 +741,7 @@ fn pack(
     spec at = all.size - pages.size - 1
     prove identical((number, page), all[at]) and numbers[at] == number
     if page.span() > 1 {
-      relocation.hand_over(number, page, edit to, move)
+      relocation.hand_over(number, page, none, edit to, move)
     } else {
       ahead = if pages.last() is some((_, next)) { next.bytes[..] } else { page.bytes[..] }
       objects = marks.reached(number)

@@ -240,11 +240,13 @@ pub fn Relocation.reset(edit self, from: Space) {
   @copies = []
 }
 
-// Gives a whole page to `to`. The number is the one that it had before.
+// Gives a whole page to `to`. `number` is the one that it had before, and `wanted` is the one that
+// was lined up for it.
 pub fn Relocation.hand_over(
   edit self,
   number: PageNumber,
   take page: Page,
+  wanted: Int?,
   edit to: Space,
   move: ProofOnly<Move>,
 ) {
@@ -263,7 +265,7 @@ pub fn Relocation.hand_over(
     and to.capacity == old to.capacity
   claim if is_valid { @has_carried(move, to) }
 
-  @destinations[number] = :whole(u32(to.adopt(page)))
+  @destinations[number] = :whole(u32(to.adopt(page, wanted)))
   @whole_pages.push(number)
   proof if is_valid {
     prove (old page).is_laid_out()

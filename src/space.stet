@@ -69,8 +69,10 @@ pub type Space {
   // This is indexed by page number, and has an empty page for a number that isn't in use.
   pub readonly pages: List<Page>,
   pub readonly occupied: List<PageNumber> = [],
-  // The last of these is the next to be used.
-  vacant: List<PageNumber> = [],
+  // Every number from this one on is vacant.
+  top: Size = first_page,
+  // The search for a vacant number starts here.
+  next_number: Size = first_page,
   open_page: PageNumber = 0,
   pub readonly room: Room = 0,
   // This is empty, but has the memory for the next open page, so that it can be in the cache by the
@@ -80,11 +82,10 @@ pub type Space {
   // The count is of the memory that the pages really have, and never passes the capacity.
   claim @used == @pages.sum(page => page.span()) and @used <= @capacity
   // Every page number fits in an address, and is either reserved, occupied or vacant.
-  claim @pages.size == first_page + @occupied.size + @vacant.size <= page_number_limit
+  claim first_page <= @top <= @pages.size <= page_number_limit and first_page <= @next_number
   claim @occupied.size == @pages.count(page => page.span() > 0)
-  claim are_distinct(@occupied) and are_distinct(@vacant)
-  claim every number in @occupied { number < @pages.size and @pages[number].span() > 0 }
-  claim every number in @vacant { number < @pages.size and @pages[number].bytes.size == 0 }
+  claim are_distinct(@occupied)
+  claim every number in @occupied { first_page <= number < @top and @pages[number].span() > 0 }
   claim every number, page in @pages { page.bytes.size == 0 or @occupied.has(number) }
   claim @room % layout.word_size == 0
   claim @room == 0 or (@open_page < @pages.size and @pages[@open_page].bytes.size == page_size)
@@ -433,8 +434,9 @@ pub inline fn Space.add_copy(edit self, source: [u8], size: Size) -> Address {
   object
 }
 
-// Takes ownership of a page, and returns its number here. The caller has to check for room first.
-pub fn Space.adopt(edit self, take page: Page) -> PageNumber {
+// Takes ownership of a page, and returns its number here, which is the wanted one if that's vacant.
+// The caller has to check for room first.
+pub fn Space.adopt(edit self, take page: Page, wanted: Int? = none) -> PageNumber {
   require page.span() <= @free()
   proved require page.span() > 0
   claim never panics
@@ -448,115 +450,105 @@ pub fn Space.adopt(edit self, take page: Page) -> PageNumber {
       and every word in 0..page_words { not (old self).has(address_of(result, word)) }
   }
 
-  proof sum_le(@pages, other => Int(other.span() > 0), other => other.span())
-  @used += page.span()
-  number = @vacant.pop() else {
-    @pages.push(Page {})
-    PageNumber(@pages.size - 1)
+  number = if wanted is some(given) and @is_vacant(given) {
+    PageNumber(given)
+  } else {
+    @choose_number()
   }
 
+  if number == @pages.size { @pages.push(Page {}) }
+  @used += page.span()
   @pages[number] = page
   @occupied.push(number)
+  @top = max(@top, number + 1)
+  @next_number = number + 1
   number
 }
 
-// Arranges for the next pages that are adopted to get numbers as far apart as these, in this order.
-// That takes new numbers, so it's skipped if there would then be over `spread` for each page.
-// Returns what their numbers will change by, unless it's skipped.
-pub fn Space.line_up(edit self, numbers: [PageNumber], spread: u8 = 2) -> ignorable Int? {
-  proved require are_distinct(numbers)
+// Which numbers a heap gives its pages depends on the pages that it holds, and hardly at all on
+// those that it gave up. It takes them in rising order, so that what's built in one go stays close
+// together, and can be lined up in the next heap.
+
+fn Space.is_vacant(self, number: Int) -> Bool {
+  first_page <= number < @pages.size and @pages[number].bytes.size == 0
+}
+
+// Whether enough numbers below the top are vacant to be worth a search.
+fn Space.is_sparse(self) -> Bool { @top - first_page - @occupied.size > @occupied.size / 8 }
+
+// A vacant number, or the next new one.
+fn Space.choose_number(self) -> PageNumber {
+  proved require @used < @capacity
+  claim never panics
+  claim @is_vacant(result) or result == @pages.size
+
+  if @is_vacant(@next_number) { return @next_number }
+  if @is_sparse() or @top == page_number_limit {
+    for start in [@next_number, first_page] {
+      for number in start..@pages.size {
+        if @is_vacant(number) { return number }
+      }
+    }
+  }
+
+  @top
+}
+
+// Finds vacant numbers that are as far apart as these, and returns what to add to each. It gives up
+// if that would take new numbers, and there would then be over `spread` for each page.
+pub fn Space.line_up(edit self, numbers: [PageNumber], spread: u8 = 2) -> Int? {
   claim never panics
   claim @used == old @used and @room == old @room and @capacity == old @capacity
   claim if (old self).is_laid_out() { @is_laid_out() and @extends(old self) }
-
-  lowest = numbers.min() else return 0
-  highest = numbers.max() else return 0
-  start = @pages.size
-  end = start + (highest - lowest + 1)
-  if end > min(Int(spread) * (@occupied.size + numbers.size), page_number_limit) { return none }
-
-  @pages.reserve(end - start)
-  @vacant.reserve(end - start)
-  var is_gap = List.filled(end - start, true)
-  for done, number in numbers {
-    invariant is_gap.size == end - start
-    invariant every i, gap in is_gap { gap == (not numbers[..done].has(lowest + i)) }
-    invariant is_gap.count(gap => gap) == is_gap.size - done
-
-    is_gap[number - lowest] = false
+  claim if result is some(shift) {
+    every number in numbers { @is_vacant(number + shift) }
   }
-
-  for offset in reverse 0..is_gap.size {
-    invariant @pages.size == end - offset
-    invariant every n, page in @pages {
-      if n < start { identical(page, (old @pages)[n]) } else { page.is_unused() }
-    }
-
-    invariant @used == @pages.sum(page => page.span())
-    invariant @occupied.size == @pages.count(page => page.span() > 0)
-    invariant @vacant.size == old @vacant.size + is_gap[offset..].count(gap => gap)
-    invariant are_distinct(@vacant)
-    invariant every n in @vacant {
-      if n < start {
-        @pages[n].bytes.size == 0
-      } else {
-        start + offset <= n < end and is_gap[n - start]
-      }
-    }
-
-    @pages.push(Page {})
-    if is_gap[offset] { @vacant.push(start + offset) }
-  }
-
-  for left, number in reverse numbers {
-    invariant @vacant.size == old @vacant.size + is_gap.size - left
-    invariant are_distinct(@vacant)
-    invariant every n in @vacant { n < end and @pages[n].bytes.size == 0 }
-    invariant every n in @vacant {
-      every i in 0..left { n != start + (numbers[i] - lowest) }
-    }
-
-    @vacant.push(start + (number - lowest))
-  }
-
-  start - lowest
-}
-
-// `line_up_in_vacancy` looks at up to this many vacant numbers for each in the run that it needs.
-// It starts with few, since the pages that were given up last have usually left such a run.
-const search_depths = [2, 8, 32]
-
-// Does the same with a run of vacant numbers, if there's one among those that were vacated last. It
-// looks no further, so that its time doesn't depend on how large the heap once was.
-pub fn Space.line_up_in_vacancy(edit self, numbers: [PageNumber]) -> Int? {
-  claim identical(self, Space { ..old self, vacant: @vacant })
-  claim if (old self).is_laid_out() { @is_laid_out() and @extends(old self) }
 
   lowest = numbers.min() else return 0
   highest = numbers.max() else return 0
   length = highest - lowest + 1
-  for depth in search_depths {
-    edit latest = @vacant[max(@vacant.size - depth * length, 0)..]
-    latest.sort_by_int(number => -number)
-    start = lowest_run(latest, length) else continue
+  allowed = min(Int(spread) * (@occupied.size + numbers.size), page_number_limit)
+  if length > allowed { return none }
 
-    // The run's gaps, and the numbers outside it, get their turns after all of the pages.
-    var turns = List.filled(length, numbers.size)
-    for turn, number in numbers { turns[number - lowest] = turn }
-    latest.sort_by_int(number => -(turns.get(number - start) else numbers.size))
-    return start - lowest
+  effort = if @is_sparse() { search_effort * numbers.size } else { 0 }
+  start =
+    @find_run(@next_number, length, effort) else @find_run(first_page, length, effort) else @top
+  if start + length > max(allowed, @pages.size) { return none }
+  @cover(start + length)
+  start - lowest
+}
+
+// A search looks at up to this many numbers for each page that's to be lined up, so that its time
+// doesn't depend on how large the heap is or once was.
+const search_effort = 32
+
+// Where the first run of this many vacant numbers starts, from this one on.
+fn Space.find_run(self, from: Size, length: Size, effort: Size) -> Size? {
+  proved require from >= first_page
+  claim never panics
+  claim if result is some(start) {
+    every number in start..start + length { @is_vacant(number) }
+  }
+
+  var start = from, left = effort
+  while left >= length and start + length <= @pages.size {
+    // No run can start at or before the last page that's in the way.
+    last =
+      @pages[start..start + length].find_last_where(page => page.bytes.size > 0) else return start
+    start += last + 1
+    left -= length - last
   }
 
   none
 }
 
-// Where the lowest run of consecutive numbers starts. They have to be distinct, and falling.
-fn lowest_run(numbers: [PageNumber], length: Size) -> PageNumber? {
-  for end in reverse length..=numbers.size {
-    if numbers[end - length] - numbers[end - 1] == length - 1 { return numbers[end - 1] }
-  }
+// Adds vacant numbers, up to `end`.
+fn Space.cover(edit self, end: Size) {
+  proved require end <= page_number_limit
 
-  none
+  if end <= @pages.size { return }
+  @pages.reserve(end - @pages.size)
+  while @pages.size < end { @pages.push(Page {}) }
 }
 
 // Takes all of another space's pages, which have been lined up so that their numbers change by
@@ -588,7 +580,7 @@ pub fn Space.annex(edit self, take other: Space, shift: Int) {
       }
     }
 
-    adopted = @adopt(replace(edit pages[number], Page {}))
+    adopted = @adopt(replace(edit pages[number], Page {}), number + shift)
     if adopted != number + shift { panic("the pages weren't lined up") }
   }
 
@@ -644,8 +636,7 @@ pub fn Space.evict(edit self, fate_of: fn(PageNumber) -> Fate) -> List<(PageNumb
   claim if (old self).is_laid_out() { @is_laid_out() }
   claim @used + result.sum(((_, page)) => page.span()) <= old @used
 
-  var leaving = List<(PageNumber, Page)>(), kept = 0
-  first_vacated = @vacant.size
+  var leaving = List<(PageNumber, Page)>(), kept = 0, top = first_page
   for index in 0..@occupied.size {
     invariant @occupied.size == all.size and 0 <= kept <= index and @pages.size == old @pages.size
     invariant every i in index..all.size { @occupied[i] == all[i] }
@@ -670,8 +661,8 @@ pub fn Space.evict(edit self, fate_of: fn(PageNumber) -> Fate) -> List<(PageNumb
     invariant @used == @pages.sum(page => page.span())
     invariant @used + leaving.sum(((_, page)) => page.span()) <= old @used
     invariant kept + all.size - index == @pages.count(page => page.span() > 0)
-    invariant @vacant.size == first_vacated + index - kept and are_distinct(@vacant)
-    invariant every n in @vacant { n < @pages.size and @pages[n].bytes.size == 0 }
+    invariant first_page <= top <= @pages.size and first_page <= @next_number
+    invariant every n in @occupied[..kept] { n < top }
     invariant are_distinct(@occupied[..kept])
     invariant every n in all[..index] { @pages[n].bytes.size == 0 or @occupied[..kept].has(n) }
     invariant @room == 0 or (@room == old @room and @pages[@open_page].bytes.size == page_size)
@@ -681,19 +672,21 @@ pub fn Space.evict(edit self, fate_of: fn(PageNumber) -> Fate) -> List<(PageNumb
     if fate is :stays {
       @occupied[kept] = number
       kept += 1
+      top = max(top, number + 1)
       continue
     }
 
     page = replace(edit @pages[number], Page {})
     @used -= page.span()
-    @vacant.push(number)
+    @next_number = min(@next_number, number)
     if number == @open_page { @room = 0 }
     if fate is :leaves { leaving.push((number, page)) }
   }
 
   @occupied.truncate(kept)
+  @top = top
 
-  // The numbers will be used again in the same order, which keeps a run of them together.
-  @vacant[first_vacated..].reverse()
+  // To start in one of a few holes would only split the next result.
+  if @next_number > @top or not @is_sparse() { @next_number = @top }
   leaving
 }

@@ -46,17 +46,24 @@ fn Space.adopt_blank(edit self, count: Size) -> List<PageNumber> {
   List.filled_by(count, _ => @adopt(Page { bytes: List.filled(page_size, u8(0)) }))
 }
 
+// Adopts pages that had these numbers, and returns their new ones.
+fn Space.adopt_lined_up(edit self, numbers: [PageNumber]) -> List<PageNumber> {
+  shift = @line_up(numbers)
+  numbers.map(number => {
+    @adopt(Page { bytes: List.filled(page_size, u8(0)) }, shift.map(by => number + by))
+  })
+}
+
 test "pages that are lined up keep their distances, and the gaps are filled later" {
   var space = Space.new(20)
   expect space.adopt_blank(3) == [2, 3, 4]
-  space.line_up([70, 74, 71])
-  expect space.adopt_blank(6) == [5, 9, 6, 7, 8, 10]
+  expect space.adopt_lined_up([70, 74, 71]) == [5, 9, 6]
+  expect space.adopt_blank(3) == [7, 8, 10]
 }
 
 test "pages that are far apart aren't lined up, so numbers never run far ahead of pages" {
   var space = Space.new(20)
-  space.line_up([70, 7000])
-  expect space.adopt_blank(2) == [2, 3] and space.pages.size == 4
+  expect space.adopt_lined_up([70, 7000]) == [2, 3] and space.pages.size == 4
 }
 
 test "the numbers of evicted pages are used again in order" {
@@ -66,6 +73,13 @@ test "the numbers of evicted pages are used again in order" {
   expect space.adopt_blank(4) == [3, 4, 5, 6]
 }
 
+test "a few holes among many pages don't split what's made next" {
+  var space = Space.new(40)
+  _ = space.adopt_blank(30)
+  _ = space.evict(number => if number == 5 { :freed } else { :stays })
+  expect space.adopt_blank(3) == [32, 33, 34]
+}
+
 test "pages can be lined up in a run of vacant numbers, whatever order those were vacated in" {
   var space = Space.new(20)
   _ = space.adopt_blank(10)
@@ -73,9 +87,8 @@ test "pages can be lined up in a run of vacant numbers, whatever order those wer
     _ = space.evict(number => if numbers.has(number) { :freed } else { :stays })
   }
 
-  expect space.line_up_in_vacancy([70, 75]) is none
-  expect space.line_up_in_vacancy([70, 74, 71]) == -65
-  expect space.adopt_blank(3) == [5, 9, 6] and space.pages.size == 12
+  expect space.line_up([70, 75]) is none
+  expect space.adopt_lined_up([70, 74, 71]) == [5, 9, 6] and space.pages.size == 12
 }
 
 type FewNumbers = Int where 2 <= it < 14
@@ -89,15 +102,43 @@ test "a run of vacant numbers is found if there is one" (
   _ = space.evict(number => if kept.has(number) { :stays } else { :freed })
   pages = numbers.keys().first_items(3).map(number => PageNumber(number))
   (some(lowest), some(highest)) = (pages.min(), pages.max()) else return
-  has_run = List.filled_by(12, index => index + 2).any(start => {
+
+  // One hole among eight pages or more isn't looked for.
+  top = (kept.keys().max() else 1) + 1
+  first = if kept.size >= 8 and top - 2 - kept.size == 1 { top } else { 2 }
+  has_run = List.filled_by(12, index => index + first).any(start => {
     end = start + highest - lowest
     end < 14 and not kept.any(number => start <= number <= end)
   })
 
-  shift = space.line_up_in_vacancy(pages)
-  expect (shift is not none) == has_run
-  if shift is some(by) {
-    expect space.adopt_blank(pages.size) == pages.map(page => page + by)
+  shift = space.line_up(pages, spread: 30) else panic("there's room for new numbers")
+  expect pages.all(
+    page => page + shift >= first_page and not kept.any(number => number == page + shift)
+  )
+  expect (space.pages.size == 14) == has_run
+}
+
+type Step =
+  | adopt(FewNumbers)
+  | line_up(Set<FewNumbers>)
+  | keep_every(FewNumbers)
+  | free_every(FewNumbers)
+
+test "whatever pages come and go, a heap has at most a few numbers for each that it has held" (
+  steps: List<Step>,
+) {
+  var space = Space.new(100_000), most = 0
+  for step in steps {
+    match step {
+      :adopt(count) => _ = space.adopt_blank(count)
+      :line_up(numbers) =>
+        _ = space.adopt_lined_up(numbers.keys().map(number => PageNumber(number)))
+      :keep_every(nth) => _ = space.evict(number => if number % nth == 0 { :stays } else { :freed })
+      :free_every(nth) => _ = space.evict(number => if number % nth == 0 { :freed } else { :stays })
+    }
+
+    most = max(most, space.used)
+    expect space.pages.size <= first_page + 2 * most
   }
 }
 
