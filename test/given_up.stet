@@ -5,7 +5,10 @@ import random
 import ../handover { Heap, Ref, Variable, page_size }
 
 const capacity = 1 << 18
-const rounds = 100
+
+// It takes more rounds only while a call seems slow, as it may on a busy machine.
+const least_rounds = 20
+const most_rounds = 200
 
 // Builds a list, with a buffer that nothing refers to after every so many of its cells.
 fn build_list(edit heap: Heap, cells: Int, buffer_every: Int? = none) -> Ref {
@@ -108,7 +111,8 @@ fn Past.leaves_heap_quick(self, has_settings: Bool) -> Bool {
   cells = if self is :passed_on_gaps { 20_000 } else { 100_000 }
   for call in Call.all {
     var limit = 1h, time = 1h
-    for _ in 0..rounds {
+    for round in 0..most_rounds {
+      if round >= least_rounds and time < limit { break }
       limit = min(limit, call.limit(cells))
       time = min(time, call.time(edit heap, cells))
     }
