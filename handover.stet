@@ -287,7 +287,7 @@ pub fn Heap.release(edit self, take variable: Variable) -> ignorable Ref {
 }
 
 // Frees every object that the variables don't reach, and packs the rest together. All of this
-// heap's Refs expire.
+// heap's Refs expire. Whatever it had room for still fits.
 pub fn Heap.collect(edit self) {
   spec before = old self
   spec kept = before.variables.held()
@@ -295,6 +295,7 @@ pub fn Heap.collect(edit self) {
   claim @epoch > before.epoch
   claim if before.is_sound() { @is_sound() and @pages_used() <= before.pages_used() }
   claim if before.is_sound() { @packing() == collected(before.space, kept) }
+  claim if before.is_sound() { @packing().is_as_roomy_as(before.packing()) }
   claim if before.is_sound() {
     any relocation: Relocation { @has_moved(before, relocation) }
   }

@@ -766,7 +766,9 @@ fn Worker.add_result(edit self, edit rng: Rng) -> Int {
 
 fn Worker.collect(edit self) {
   forecast = @heap.collector.forecast_compaction(@heap.space, @heap.variables)
+  free_before = (@heap.pages_free(), @heap.space.room)
   @heap.collect()
+  expect (@heap.pages_free(), @heap.space.room) >= free_before
   expect forecast.pages == @heap.pages_used() and forecast.room == @heap.space.room
   @paging.collect(@graph, @graph.reachable(@roots))
   @known = Map()
@@ -1269,6 +1271,67 @@ fn full_heap_and_parcel(seed: u32) -> (Heap, Parcel) {
   receiver.fill(edit rng)
   mail = random_mail(edit rng)
   (take receiver.heap, take mail.parcel)
+}
+
+// The heap keeps nearly all that it makes and is sent, so a collection seldom frees a page.
+fn crowded_heap(seed: u32) -> Heap {
+  var rng = random.new(seed), sender = Heap.new(2, 100)
+  var heap = Heap.new(1, 2 + rng.below(5))
+  spare_pages = rng.below(2)
+  while heap.pages_free() > spare_pages {
+    object = if rng.below(2) == 0 {
+      heap.allocate(0, rng.below(3000))
+    } else {
+      size = rng.below(3000)
+      message = sender.allocate(1, size)
+      sender.set_link(message, 0, sender.allocate(0, 4060 - size - rng.below(500)))
+      sender.send(message, edit heap).message
+    }
+
+    if rng.below(10) > 0 { _ = heap.keep(object) }
+  }
+
+  heap
+}
+
+type Arrival = made | sent | posted
+
+// Whether the heap has room for objects of these sizes.
+fn Arrival.fits(self, edit heap: Heap, sizes: [Count]) -> Bool {
+  var sender = Heap.new(2, 100), list: Ref? = none
+  for size in sizes {
+    if self is :made {
+      _ = heap.allocate(1, size) catch _ { return false }
+    }
+
+    object = sender.allocate(1, size)
+    sender.set_link(object, 0, list)
+    list = object
+  }
+
+  message = list else return true
+  match self {
+    :made => {}
+    :sent => _ = sender.send(message, edit heap) catch _ { return false }
+    :posted => {
+      var parcel = sender.post([message])
+      _ = heap.receive(edit parcel) catch _ { return false }
+    }
+  }
+
+  true
+}
+
+test "whatever a heap has room for still fits after it collects" (seed: u32) {
+  var rng = random.new(seed), sizes = List<Count>()
+  arrival = each(Arrival.all)
+  loop {
+    sizes.push(Count(rng.below(if rng.below(8) == 0 { 5000 } else { 1000 })))
+    var heap = crowded_heap(seed), collected_heap = crowded_heap(seed)
+    if not arrival.fits(edit heap, sizes) { return }
+    collected_heap.collect()
+    expect arrival.fits(edit collected_heap, sizes)
+  }
 }
 
 test "making room is just like collecting by hand, and a refusal changes nothing" (seed: u32) {

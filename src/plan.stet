@@ -137,6 +137,28 @@ pub spec fn Plan.has_kept(self, way: Way, space: Space) -> Bool {
 // The pages that a space has in use, and the room on its open page.
 pub spec data Packing { used: Int, room: Int }
 
+// A free page is worth more than any room on the open one. `more_room_fits_more` shows that this
+// is the right measure.
+pub spec fn Packing.is_as_roomy_as(self, other: Packing) -> Bool {
+  @used < other.used or (@used == other.used and @room >= other.room)
+}
+
+// The pages in use once objects of these sizes have been made or copied.
+pub spec fn Packing.after(self, sizes: [Int]) -> Packing {
+  Packing { used: @used + pages_for_all(@room, sizes), room: room_after_all(@room, sizes) }
+}
+
+pub proof fn more_room_fits_more(roomy: Packing, other: Packing, sizes: [Int]) {
+  require roomy.is_as_roomy_as(other), every size in sizes { size >= 0 }
+  require 0 <= roomy.room <= layout.page_size, 0 <= other.room <= layout.page_size
+
+  claim roomy.after(sizes).is_as_roomy_as(other.after(sizes))
+  claim 0 <= roomy.after(sizes).room <= layout.page_size
+  claim 0 <= other.after(sizes).room <= layout.page_size
+
+  if sizes.size > 0 { more_room_fits_more(roomy, other, sizes[..sizes.size - 1]) }
+}
+
 // What a collection leaves.
 pub spec fn collected(from: Space, roots: [Address]) -> Packing {
   packing_of(from, roots, from.occupied.filter(number => reaches_page(from, roots, number)))
