@@ -599,7 +599,9 @@ pub simd fn Collector.forecast_compaction(edit self, space: Space, variables: Va
   }
 
   @staying.update(space, variables, edit @agenda)
-  numbers = space.occupied.filter(number => @staying.has_page(number))
+  open = space.open_number()
+  var numbers = space.occupied.filter(number => @staying.has_page(number) and number != open)
+  if open is some(last) and @staying.has_page(last) { numbers.push(last) }
   var demand = Demand.new()
   for done, number in numbers {
     invariant if is_valid {
@@ -621,7 +623,8 @@ pub simd fn Collector.forecast_compaction(edit self, space: Space, variables: Va
 // Packs what the variables reach into a new space, and drops the rest.
 //
 // It can't run out of room: one page's objects fit on one page, so each old page starts at most one
-// new one. An old page is freed as soon as it's been copied.
+// new one. The open page goes last, so either a page is saved, or its objects start a new one that
+// has at least as much room left. An old page is freed as soon as it's been copied.
 pub fn Collector.compact(
   edit self,
   edit space: Space,
@@ -655,7 +658,12 @@ pub fn Collector.compact(
   _ = marks.trace(space, variables.roots(), edit agenda, edit border)
 
   // The garbage is freed first, so that what follows can use its memory.
-  pages = space.evict(number => if marks.is_reached(number) { :leaves } else { :freed })
+  open = space.open_number()
+  var pages = space.evict(number => {
+    if not marks.is_reached(number) { :freed } else if number == open { :stays } else { :leaves }
+  })
+
+  pages.append(space.evict(_ => :leaves))
   proof if is_valid {
     prove every number in from.occupied {
       marks.has_any_on(number) == reaches_page(from, roots, number)

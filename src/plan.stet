@@ -161,7 +161,14 @@ pub proof fn more_room_fits_more(roomy: Packing, other: Packing, sizes: [Int]) {
 
 // What a collection leaves.
 pub spec fn collected(from: Space, roots: [Address]) -> Packing {
-  packing_of(from, roots, from.occupied.filter(number => reaches_page(from, roots, number)))
+  packing_of(from, roots, packing_order(from, roots))
+}
+
+// The pages that the roots reach, in the order that the space got them, but with the open one last.
+pub spec fn packing_order(from: Space, roots: [Address]) -> [PageNumber] {
+  open = from.open_number()
+  closed = from.occupied.filter(number => reaches_page(from, roots, number) and number != open)
+  if open is some(last) and reaches_page(from, roots, last) { closed + [last] } else { closed }
 }
 
 // The same for just these pages. A large one goes whole, and the others have their objects copied.

@@ -43,7 +43,7 @@ pub fn Settled.holders(
   unread =
     staying.filter(number => not @is_fixed(number) or @pages[number] != marks.reached(number))
   for number in unread {
-    if space.is_open(number) { continue }
+    if number == space.open_number() { continue }
     @pages.grow_to(number + 1, none)
     @pages[number] = marks.reached(number)
   }

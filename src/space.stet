@@ -173,8 +173,10 @@ pub fn Space.new(capacity: Capacity) -> Space {
 
 pub fn Space.free(self) -> Size { @capacity - @used }
 
-// Whether new objects can still go on this page.
-pub fn Space.is_open(self, number: PageNumber) -> Bool { @room > 0 and number == @open_page }
+// The page that new objects go on, if it has any room left.
+pub fn Space.open_number(self) -> PageNumber? {
+  if @room > 0 { @open_page } else { none }
+}
 
 // The bytes of a page that's in use.
 pub fn Space.page(self, number: PageNumber) -> edit [u8] { @pages[number].bytes[..] }

@@ -24,7 +24,9 @@ pub fn Paging.place(edit self, id: Int, size: Int) {
   }
 }
 
+// The page that's being filled goes last.
 pub fn Paging.collect(edit self, graph: Graph, kept: Set<Int>) {
+  @pages.sort_by(page => page.room > 0)
   for id in @pages.take().flat_map(page => page.objects) {
     if kept.has(id) { @place(id, graph.nodes[id].size()) }
   }
