@@ -300,7 +300,11 @@ pub fn Heap.collect(edit self) {
     any relocation: Relocation { @has_moved(before, relocation) }
   }
 
-  proof if before.is_sound() { reach.whole_roots_reach_objects(@space, kept) }
+  proof if before.is_sound() {
+    reach.whole_roots_reach_objects(@space, kept)
+    plan.collecting_keeps_room(@space, kept)
+  }
+
   relocation = @collector.compact(edit @space, edit @variables)
   @epoch += 1
   proof if before.is_sound() {

@@ -238,6 +238,7 @@ fn Collector.send_and_move(
   inward = @leaving.linking(from, lopsided, number => @stays(choice, number))
   outward = @staying.holders(from, kept_pages, lopsided)
   proof if is_valid {
+    prove @follows(plan)
     message_goes_or_is_copied(task)
     kept_pages_stay_or_go(plan, task.way)
     reach.reach_is_closed(from, plan.kept)
@@ -659,21 +660,14 @@ pub fn Collector.compact(
 
   // The garbage is freed first, so that what follows can use its memory.
   open = space.open_number()
-  var pages = space.evict(number => {
-    if not marks.is_reached(number) { :freed } else if number == open { :stays } else { :leaves }
-  })
-
+  var pages = space.evict(number => fate_in_collection(marks, open, number))
+  spec closed = pages
+  spec rest = space
   pages.append(space.evict(_ => :leaves))
   proof if is_valid {
-    prove every number in from.occupied {
-      marks.has_any_on(number) == reaches_page(from, roots, number)
-    }
-
-    filter_same(
-      from.occupied,
-      number => (if marks.is_reached(number) { Fate.leaves } else { Fate.freed }) is :leaves,
-      number => reaches_page(from, roots, number),
-    )
+    marks_give_order(marks, from, roots)
+    prove pages.map(((number, _)) => number) == closed.map(((number, _)) => number) + rest.occupied
+    prove pages.map(((number, _)) => number) == plan.packing_order(from, roots)
   }
 
   var relocation = Relocation.new(), packed = Space.new(space.capacity)
@@ -698,6 +692,11 @@ pub fn Collector.compact(
   variables.forward(object => relocation.new_address(object))
   space = packed
   proof_only(relocation)
+}
+
+// The open page stays for now, so that it can go last.
+fn fate_in_collection(marks: Marks, open: PageNumber?, number: PageNumber) -> Fate {
+  if not marks.is_reached(number) { :freed } else if number == open { :stays } else { :leaves }
 }
 
 // Takes the marked objects on these pages to `to`. Large pages go whole.

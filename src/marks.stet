@@ -250,17 +250,6 @@ pub spec fn Marks.has_listed(self, space: Space, start: Marks, border: Border) -
   }
 }
 
-// No link leads from a marked object to one that's neither marked nor waiting.
-pub spec fn Marks.can_resume(self, space: Space, agenda: Agenda) -> Bool {
-  every holder: Address {
-    every target: Address {
-      if @contains(holder) and links_to(space, holder, target) {
-        @contains(target) or agenda.contains(target)
-      }
-    }
-  }
-}
-
 // Marks everything that the roots reach, and returns the total size of the objects that weren't
 // marked yet.
 //
@@ -274,12 +263,22 @@ pub fn Marks.trace(
   edit border: Border,
 ) -> Size {
   spec start = old self
-  spec is_valid =
-    can_trace(space, roots) and (old agenda).is_empty() and (old border).objects.size == 0
+  spec is_valid = can_trace(space, roots)
+    and (old border).objects.size == 0
+    and every object: Address {
+      if (old agenda).contains(object) { reaches(space, roots, object) }
+    }
 
-  // Marks that are there already have to be those of a finished trace.
-  spec is_finished =
-    reach.is_closed(space, object => start.contains(object) and reaches(space, roots, object))
+  // Marks that are there already have to be those of a trace that's finished, but for the agenda.
+  spec is_finished = every holder: Address {
+    every target: Address {
+      if start.contains(holder)
+          and reaches(space, roots, holder)
+          and links_to(space, holder, target) {
+        start.contains(target) or (old agenda).contains(target)
+      }
+    }
+  }
 
   claim agenda.is_empty() and border.is_page_inside == old border.is_page_inside
   claim if is_valid and is_finished {
@@ -298,7 +297,9 @@ pub fn Marks.trace(
   agenda.cover(space.pages.size)
   for done, root in roots {
     invariant if is_valid {
-      every object: Address { agenda.contains(object) == roots[..done].has(object) }
+      every object: Address {
+        agenda.contains(object) == ((old agenda).contains(object) or roots[..done].has(object))
+      }
     }
 
     agenda.add(root)
@@ -310,12 +311,16 @@ pub fn Marks.trace(
       @is_midway(space, roots, start, agenda, border) and total == @size(space) - start.size(space)
     }
 
+    invariant if is_valid { @accounts_for(old agenda, agenda) }
+
     var number: PageNumber = first, direction = Direction.up
     while agenda.has_page(number) {
       invariant if is_valid {
         @is_midway(space, roots, start, agenda, border)
           and total == @size(space) - start.size(space)
       }
+
+      invariant if is_valid { @accounts_for(old agenda, agenda) }
 
       total += @scan_page(
         space,
@@ -353,16 +358,57 @@ pub fn Marks.explore(
   edit entrances: Agenda,
 ) {
   spec start = old self
+  spec is_valid = can_trace(space, roots) and (old agenda).is_empty() and (old entrances).is_empty()
 
+  claim agenda.is_empty()
+  claim if is_valid {
+    every object: Address {
+      (if start.contains(object) { @contains(object) })
+        and (if @has_gained(start, object) or entrances.contains(object) {
+          reaches(space, roots, object)
+        })
+    }
+  }
+
+  claim if is_valid {
+    every holder: Address {
+      every target: Address {
+        if @has_gained(start, holder) and links_to(space, holder, target) {
+          @contains(target)
+            and (if is_watched(target.page()) and target.page() != holder.page() {
+              entrances.contains(target)
+            })
+        }
+      }
+    }
+  }
+
+  proof reach.reach_is_closed(space, roots)
   @cover(space)
   agenda.cover(space.pages.size)
   entrances.cover(space.pages.size)
-  for root in roots { agenda.add(root) }
+  for done, root in roots {
+    invariant if is_valid {
+      every object: Address { agenda.contains(object) == roots[..done].has(object) }
+    }
+
+    agenda.add(root)
+  }
 
   var scan = PageScan.new(), border = Border.new([])
   while agenda.next_page() is some(first) {
+    invariant if is_valid { @is_midway(space, roots, start, agenda, border) }
+    invariant if is_valid {
+      @has_noted(space, roots, start, is_watched, agenda, entrances)
+    }
+
     var number: PageNumber = first, direction = Direction.up
     while agenda.has_page(number) {
+      invariant if is_valid { @is_midway(space, roots, start, agenda, border) }
+      invariant if is_valid {
+        @has_noted(space, roots, start, is_watched, agenda, entrances)
+      }
+
       if is_watched(number) { entrances.add_page(agenda, number) }
       _ = @scan_page(
         space,
@@ -402,6 +448,7 @@ simd fn Marks.scan_page(
   claim border.is_page_inside == old border.is_page_inside
   claim if is_valid { @is_midway(space, roots, start, agenda, border) }
   claim if is_valid { result == @size(space) - (old self).size(space) }
+  claim if is_valid { @has_scanned(old self, space, number, old agenda, agenda) }
 
   proof reach.reach_is_closed(space, roots)
   waiting = agenda.take_page(number)

@@ -166,6 +166,8 @@ pub spec fn collected(from: Space, roots: [Address]) -> Packing {
 
 // The pages that the roots reach, in the order that the space got them, but with the open one last.
 pub spec fn packing_order(from: Space, roots: [Address]) -> [PageNumber] {
+  opaque
+
   open = from.open_number()
   closed = from.occupied.filter(number => reaches_page(from, roots, number) and number != open)
   if open is some(last) and reaches_page(from, roots, last) { closed + [last] } else { closed }
@@ -185,6 +187,22 @@ pub spec fn packing_of(from: Space, roots: [Address], numbers: [PageNumber]) -> 
   Packing {
     used: earlier.used + pages_for_all(earlier.room, sizes),
     room: room_after_all(earlier.room, sizes),
+  }
+}
+
+pub proof fn collecting_keeps_room(from: Space, roots: [Address]) {
+  require can_trace(from, roots)
+
+  claim collected(from, roots).is_as_roomy_as(Packing { used: from.used, room: from.room })
+
+  open = from.open_number()
+  closed = from.occupied.filter(number => reaches_page(from, roots, number) and number != open)
+  packing_takes_no_more(from, roots, closed)
+  spans_add_up_to_use(from)
+  if open is some(last) {
+    others_leave_one_out(from, from.occupied, number => reaches_page(from, roots, number), last)
+    open_page_keeps_room(from, roots, last, packing_of(from, roots, closed).room)
+    prove (closed + [last])[..closed.size] == closed
   }
 }
 

@@ -485,15 +485,26 @@ fn Space.choose_number(self) -> PageNumber {
   claim @is_vacant(result) or result == @pages.size
 
   if @is_vacant(@next_number) { return @next_number }
-  if @is_sparse() or @top == page_number_limit {
-    for start in [@next_number, first_page] {
-      for number in start..@pages.size {
-        if @is_vacant(number) { return number }
-      }
-    }
+  if not @is_sparse() and @top < page_number_limit { return @top }
+  @first_vacant(@next_number) else @first_vacant(first_page) else {
+    proof full_table_is_used(self)
+    @top
+  }
+}
+
+fn Space.first_vacant(self, from: Size) -> PageNumber? {
+  claim never panics
+  claim if result is some(number) {
+    @is_vacant(number)
+  } else {
+    every number in from..@pages.size { not @is_vacant(number) }
   }
 
-  @top
+  for number in from..@pages.size {
+    if @is_vacant(number) { return number }
+  }
+
+  none
 }
 
 // Finds vacant numbers that are as far apart as these, and returns what to add to each. It gives up

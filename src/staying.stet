@@ -5,10 +5,10 @@ import ./agenda { Agenda }
 import ./border { Border }
 import ./layout { Address, PageNumber }
 import ./marks { Marks }
-import ./reach { reaches }
+import ./reach { links_to, reaches }
 import ./relocation { Move, Relocation }
 import ./settled { Settled }
-import ./space { Space, objects_are_on_pages }
+import ./space { Space, are_distinct, objects_are_on_pages }
 import ./variables { Variables }
 
 pub type Staying {
@@ -38,7 +38,16 @@ pub spec fn Staying.is_sound(self, space: Space) -> Bool {
     and (every object: Address {
       if @contains(object) { space.has(object) }
     })
-    and (@is_stale or @is_exact(space, @traced_from))
+    and @settled.is_within(@marks)
+    and @spare_agenda.is_empty()
+    and (@is_stale or (@is_exact(space, @traced_from) and @settled.is_sound(space)))
+}
+
+pub spec fn Staying.is_current(self) -> Bool { not @is_stale }
+
+// The objects on these pages can move without changing a settled object.
+pub spec fn Staying.can_move(self, space: Space, numbers: [PageNumber]) -> Bool {
+  @is_sound(space) and @is_current() and every number in numbers { not @settled.is_fixed(number) }
 }
 
 pub spec fn Staying.contains(self, object: Address) -> Bool { @marks.contains(object) }
@@ -79,6 +88,8 @@ pub proof fn starts_sound(space: Space, staying: Staying) {
 pub spec fn Staying.is_blank(self) -> Bool {
   @is_page_marked.size == 0
     and @traced_from.size == 0
+    and @settled.is_empty()
+    and @spare_agenda.is_empty()
     and every object: Address { not @contains(object) }
 }
 
@@ -113,7 +124,7 @@ pub fn Staying.update(edit self, space: Space, variables: Variables, edit agenda
     (old self).is_sound(space) and marks.can_trace(space, roots) and (old agenda).is_empty()
 
   claim if is_valid {
-    @is_sound(space) and @is_exact(space, roots) and agenda.is_empty()
+    @is_sound(space) and @is_current() and @is_exact(space, roots) and agenda.is_empty()
   }
 
   claim if is_valid {
@@ -126,24 +137,64 @@ pub fn Staying.update(edit self, space: Space, variables: Variables, edit agenda
   held = variables.roots()
   if not @is_stale and held == @traced_from { return }
   (dropped, added) = changes(@traced_from, held)
+  proof if is_valid {
+    reach.reach_is_closed(space, roots)
+    reach.reach_is_closed(space, added)
+    reach.reach_is_closed(space, @traced_from)
+    reach.reach_is_least(space, added, object => reaches(space, roots, object))
+  }
+
   has_only_grown = not @is_stale and @finds_again(space, dropped, added, edit agenda)
+  proof if is_valid and has_only_grown {
+    reach.reach_is_least(space, @traced_from, object => reaches(space, roots, object))
+    reach.reach_is_least(
+      space,
+      roots,
+      object => reaches(space, @traced_from, object) or reaches(space, added, object),
+    )
+  }
+
   if not has_only_grown { @unmark_old_pages(space) }
 
   var border = Border.new([])
   _ = @marks.trace(space, if has_only_grown { added[..] } else { held }, edit agenda, edit border)
+  prove if is_valid { @is_exact(space, roots) }
   @traced_from = held
   @is_stale = false
-  for number in space.occupied {
+  for done, number in space.occupied {
+    invariant every n in space.occupied[..done] {
+      if @marks.has_any_on(n) { @has_page(n) }
+    }
+
+    invariant if is_valid {
+      every n: PageNumber {
+        if @has_page(n) { @marks.has_any_on(n) }
+      }
+    }
+
     if not @has_page(number) and @marks.is_reached(number) { @mark_page(number) }
   }
 }
 
 // The objects that were and that are at each position where two lists of roots differ.
 fn changes(before: [Address], after: [Address]) -> (List<Address>, List<Address>) {
+  claim every root in result.0 { before.has(root) }
+  claim every root in result.1 { after.has(root) }
+  claim every root in before { after.has(root) or result.0.has(root) }
+  claim every root in after { before.has(root) or result.1.has(root) }
+
   common = min(before.size, after.size)
   var dropped = copy before[common..], added = copy after[common..]
   if before[..common] == after[..common] { return (dropped, added) }
   for position in 0..common {
+    invariant every root in dropped { before.has(root) }
+    invariant every root in added { after.has(root) }
+    invariant every i in common..before.size { dropped.has(before[i]) }
+    invariant every i in common..after.size { added.has(after[i]) }
+    invariant every i in 0..position {
+      before[i] == after[i] or (dropped.has(before[i]) and added.has(after[i]))
+    }
+
     if before[position] == after[position] { continue }
     dropped.push(before[position])
     added.push(after[position])
@@ -164,8 +215,50 @@ fn Staying.finds_again(
   added: [Address],
   edit agenda: Agenda,
 ) -> Bool {
+  spec was = old self
+  spec is_valid = was.is_indexed()
+    and reach.is_closed(space, object => was.contains(object))
+    and (every object in dropped { was.contains(object) })
+    and marks.can_trace(space, added)
+    and was.spare_agenda.is_empty()
+    and (old agenda).is_empty()
+
+  claim identical(self, Staying { ..was, marks: @marks, spare_agenda: @spare_agenda })
+  claim if is_valid {
+    @spare_agenda.is_empty() and every object: Address {
+      if @marks.has_gained(was.marks, object) or agenda.contains(object) {
+        reaches(space, added, object)
+      }
+    }
+  }
+
+  claim if is_valid and result {
+    (every object in dropped { reaches(space, added, object) })
+      and reach.is_closed(space, object => @contains(object))
+      and every object: Address {
+        if was.contains(object) { @contains(object) }
+      }
+  }
+
+  claim if is_valid {
+    every holder: Address {
+      every target: Address {
+        if @contains(holder) and not @has_page(holder.page()) and links_to(space, holder, target) {
+          if @has_page(target.page()) { agenda.contains(target) } else { @contains(target) }
+        }
+      }
+    }
+  }
+
   if dropped.is_empty() { return true }
-  for object in dropped { @marks.remove(object) }
+  for done, object in dropped {
+    invariant every other: Address {
+      @contains(other) == (was.contains(other) and not dropped[..done].has(other))
+    }
+
+    @marks.remove(object)
+  }
+
   old_pages = Border.new(@is_page_marked)
   @marks.explore(
     space,
@@ -179,8 +272,34 @@ fn Staying.finds_again(
 
 // Unmarks each page that had marks at the last update.
 fn Staying.unmark_old_pages(edit self, space: Space) {
+  spec was = old self
+
+  claim every number: PageNumber {
+    @has_page(number) == (was.has_page(number) and not space.occupied.has(number))
+  }
+
+  claim every object: Address {
+    @contains(object)
+      == (was.contains(object) and @has_page(object.page()) == was.has_page(object.page()))
+  }
+
+  claim every object: Address {
+    if @settled.contains(object) {
+      was.settled.contains(object) and not space.occupied.has(object.page())
+    }
+  }
+
   @settled.clear(space)
-  for number in space.occupied {
+  for done, number in space.occupied {
+    invariant every n: PageNumber {
+      @has_page(n) == (was.has_page(n) and not space.occupied[..done].has(n))
+    }
+
+    invariant every object: Address {
+      @contains(object)
+        == (was.contains(object) and @has_page(object.page()) == was.has_page(object.page()))
+    }
+
     if @has_page(number) { @unmark_page(number) }
   }
 }
@@ -192,6 +311,16 @@ pub fn Staying.holders(
   staying: [PageNumber],
   lopsided: [PageNumber],
 ) -> List<Address> {
+  spec is_valid = space.is_laid_out()
+    and (old self).is_sound(space)
+    and (old self).is_current()
+    and every number in lopsided { space.occupied.has(number) and not staying.has(number) }
+
+  proved require are_distinct(staying)
+  claim identical(self, Staying { ..old self, settled: @settled })
+  claim if is_valid { @can_move(space, lopsided) }
+
+  proof if is_valid { objects_are_on_pages(space) }
   @settled.holders(space, @marks, staying, lopsided)
 }
 
@@ -205,7 +334,7 @@ pub fn Staying.forward(
   space: ProofOnly<Space>,
   move: ProofOnly<Move>,
 ) {
-  spec is_valid = (old self).is_indexed()
+  spec is_valid = (old self).can_move(move.from, numbers)
     and (old self).is_exact(move.from, move.roots)
     and relocation.has_finished(move, space)
     and reach.are_places(move.roots, variables.held(), object => relocation.forwarded(object))
@@ -255,11 +384,45 @@ pub fn Staying.forward(
     prove every place: Address {
       if @contains(place) { space.has(place) and reaches(space, @traced_from, place) }
     }
+
+    survives_a_move(@settled, relocation, move, space)
+  }
+}
+
+// Nothing on a fixed page has moved, so the settled objects' links lead where they did.
+proof fn survives_a_move(settled: Settled, relocation: Relocation, move: Move, space: Space) {
+  require settled.is_sound(move.from), relocation.has_finished(move, space)
+  require every object: Address {
+    (if settled.contains(object) { move.takes(object) })
+      and (if move.takes(object) and settled.is_fixed(object.page()) {
+        relocation.forwarded(object) == object
+      })
+  }
+
+  claim settled.is_sound(space)
+
+  reach.reach_is_closed(move.from, move.roots)
+  prove every holder: Address {
+    if settled.contains(holder) {
+      every index in 0..space.node(holder).links.size {
+        if space.target(holder, index) is some(target) { settled.is_fixed(target.page()) }
+      }
+    }
+  } by {
+    if settled.contains(holder) {
+      prove every index in 0..move.from.node(holder).links.size {
+        if move.from.target(holder, index) is some(target) { links_to(move.from, holder, target) }
+      }
+    }
   }
 }
 
 fn Staying.unmark_page(edit self, number: PageNumber) {
   claim if (old self).is_indexed() { @is_indexed() }
+  claim every other: PageNumber {
+    @has_page(other) == (other != number and (old self).has_page(other))
+  }
+
   claim every object: Address {
     @contains(object) == ((old self).contains(object) and object.page() != number)
   }

@@ -161,7 +161,7 @@ pub spec fn can_follow(
   opaque
 
   relocation.is_ready(move, space, staying.marks)
-    and staying.is_indexed()
+    and staying.can_move(move.from, numbers)
     and staying.is_exact(move.from, move.roots)
     and (every number in space.occupied { relocation.lands_on(move, number) })
     and every object: Address {

@@ -7,6 +7,7 @@ spec fn Collector.follows(self, plan: Plan) -> Bool {
   opaque
 
   (every number: PageNumber { @staying.has_page(number) == plan.keeps(number) })
+    and @staying.is_current()
     and @staying.is_exact(plan.from, plan.kept)
     and every object: Address {
       if plan.from.occupied.has(object.page()) {
@@ -227,7 +228,7 @@ proof fn is_ready_to_follow(
   spec moved = collector.moved
 
   require can_trace(plan.from, plan.kept), identical(own.from, plan.from), own.roots == plan.kept
-  require collector.staying.is_sound(plan.from),
+  require collector.staying.can_move(plan.from, lopsided),
     collector.follows(plan),
     evicted.occupied == plan.kept_pages(task.way)
   require survivors.has_moved_out(moved, own, evicted, from)
@@ -319,6 +320,39 @@ proof fn is_ready_to_mend(relocation: Relocation, leaving: Marks, task: Task, to
   claim relocation.is_ready(task.move, to, leaving)
 
   message_goes_or_is_copied(task)
+}
+
+proof fn marks_give_order(marks: Marks, from: Space, roots: [Address]) {
+  require marks.covers(from),
+    every object: Address { marks.contains(object) == reaches(from, roots, object) }
+
+  spec open = from.open_number()
+  spec closed = from.occupied.filter(number => fate_in_collection(marks, open, number) is :leaves)
+  spec rest = from.occupied.filter(number => fate_in_collection(marks, open, number) is :stays)
+
+  claim closed + rest == plan.packing_order(from, roots)
+
+  prove every number in from.occupied {
+    marks.has_any_on(number) == reaches_page(from, roots, number)
+  }
+
+  filter_same(
+    from.occupied,
+    number => fate_in_collection(marks, open, number) is :leaves,
+    number => reaches_page(from, roots, number) and number != open,
+  )
+  prove every number in rest { number == open and reaches_page(from, roots, number) }
+  prove space.are_distinct(rest)
+  prove rest.size <= 1 by {
+    if rest.size > 1 { prove rest[0] == rest[1] }
+  }
+
+  if open is some(last) and reaches_page(from, roots, last) {
+    prove from.occupied.has(last) and rest.has(last)
+    prove rest == [last]
+  } else {
+    prove rest.size == 0
+  }
 }
 
 proof fn marks_give_size(collector: Collector, plan: Plan, cleared: Marks) {

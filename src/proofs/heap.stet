@@ -158,6 +158,58 @@ fn make_room_beside_twin(
   )
 }
 
+// Any new objects, any message and any parcel that a heap has room for still fit after it collects.
+// These are the conditions on which `allocate`, `send` and `receive` claim not to refuse.
+fn collect_before_arrivals(
+  edit heap: Heap,
+  sizes: ProofOnly<List<Size>>,
+  send: ProofOnly<Plan>,
+  parcel: ProofOnly<Cargo>,
+) {
+  spec before = old heap
+  spec capacity = before.space.capacity
+  spec made = sizes.map(size => Int(size))
+
+  claim if before.is_sound() and before.packing().after(made).used <= capacity {
+    heap.packing().after(made).used <= capacity
+  }
+
+  claim if before.is_sound() and send.least_pages_needed(before.space) <= before.pages_free() {
+    send.least_pages_needed(heap.space) <= heap.pages_free()
+  }
+
+  claim if before.is_sound() and before.has_room(before.packing(), parcel) {
+    heap.has_room(heap.packing(), parcel)
+  }
+
+  heap.collect()
+  proof if before.is_sound() {
+    (now, was) = (heap.packing(), before.packing())
+    plan.more_room_fits_more(now, was, made)
+    copies_still_fit(now, was, send.from, send.messages, send.copied_pages(:smaller_side_moves))
+    copies_still_fit(now, was, send.from, send.messages, send.copied_pages(:mixed_pages_stay))
+    copies_still_fit(now, was, send.from, send.messages, send.copied_pages(:packed_copy))
+    copies_still_fit(now, was, parcel.space, parcel.messages, parcel.space.occupied)
+  }
+}
+
+proof fn copies_still_fit(
+  now: Packing,
+  was: Packing,
+  from: Space,
+  roots: [Address],
+  numbers: [layout.PageNumber],
+) {
+  require now.is_as_roomy_as(was), 0 <= now.room <= page_size, 0 <= was.room <= page_size
+
+  spec sizes = plan.sizes_from(from, roots, numbers)
+
+  claim now.after(sizes).used <= was.after(sizes).used
+
+  plan.sizes_are_positive(from, roots, numbers)
+  plan.more_room_fits_more(now, was, sizes)
+}
+
 // A heap stays sound if no object is lost and no link changes.
 proof fn keeps_sound(before: Heap, after: Heap) {
   require before.is_sound(), after.space.is_laid_out()

@@ -31,6 +31,64 @@ spec fn Marks.is_midway(
     and @has_listed(space, start, border)
 }
 
+// Each object that was waiting at first is marked, or is still waiting.
+spec fn Marks.accounts_for(self, first: Agenda, agenda: Agenda) -> Bool {
+  every object: Address {
+    if first.contains(object) { @contains(object) or agenda.contains(object) }
+  }
+}
+
+// Only this page has gained marks, and what they link to on other pages is waiting.
+spec fn Marks.has_scanned(
+  self,
+  before: Marks,
+  space: Space,
+  number: PageNumber,
+  was: Agenda,
+  agenda: Agenda,
+) -> Bool {
+  (every object: Address {
+    if object.page() == number {
+      if before.contains(object) or was.contains(object) { @contains(object) }
+    } else {
+      @contains(object) == before.contains(object)
+        and (if was.contains(object) { agenda.contains(object) })
+    }
+  })
+    and every holder: Address {
+      every target: Address {
+        if @has_gained(before, holder) and links_to(space, holder, target) {
+          target.page() == number or agenda.contains(target)
+        }
+      }
+    }
+}
+
+// Each link that leads from a new mark to another page that's watched has been noted, or will be.
+spec fn Marks.has_noted(
+  self,
+  space: Space,
+  roots: [Address],
+  start: Marks,
+  is_watched: fn(PageNumber) -> Bool,
+  agenda: Agenda,
+  entrances: Agenda,
+) -> Bool {
+  (every object: Address {
+    if entrances.contains(object) { reaches(space, roots, object) }
+  })
+    and every holder: Address {
+      every target: Address {
+        if @has_gained(start, holder)
+            and links_to(space, holder, target)
+            and target.page() != holder.page()
+            and is_watched(target.page()) {
+          entrances.contains(target) or agenda.contains(target)
+        }
+      }
+    }
+}
+
 proof fn offsets_are_addresses(space: Space, number: PageNumber) {
   require number < space.pages.size
 

@@ -43,6 +43,59 @@ proof fn one_page_takes_no_more(from: Space, roots: [Address], number: PageNumbe
   space.objects_take_no_more(page, words, room)
 }
 
+proof fn packing_takes_no_more(from: Space, roots: [Address], numbers: [PageNumber]) {
+  require can_trace(from, roots), every number in numbers { number < from.pages.size }
+
+  spec packing = packing_of(from, roots, numbers)
+
+  claim packing.used <= numbers.sum(number => span_of(from, number)) and packing.room >= 0
+
+  if numbers.last() is some(last) {
+    earlier = numbers[..numbers.size - 1]
+    packing_takes_no_more(from, roots, earlier)
+    one_page_takes_no_more(from, roots, last, packing_of(from, roots, earlier).room)
+  }
+}
+
+proof fn others_leave_one_out(
+  from: Space,
+  numbers: [PageNumber],
+  is_wanted: fn(PageNumber) -> Bool,
+  left_out: PageNumber,
+) {
+  spec others = numbers.filter(number => is_wanted(number) and number != left_out)
+
+  claim others.sum(number => span_of(from, number))
+      + (if numbers.has(left_out) { span_of(from, left_out) } else { 0 })
+    <= numbers.sum(number => span_of(from, number))
+
+  if numbers.size > 0 {
+    others_leave_one_out(from, numbers[..numbers.size - 1], is_wanted, left_out)
+  }
+}
+
+// If the open page's objects start a new page, they leave at least as much room as they did.
+proof fn open_page_keeps_room(from: Space, roots: [Address], number: PageNumber, room: Int) {
+  require can_trace(from, roots), room >= 0, from.open_number() == number
+
+  spec sizes = sizes_on(from, roots, number)
+
+  claim from.occupied.has(number) and span_of(from, number) == 1
+  claim pages_for_all(room, sizes) == 0
+    or (pages_for_all(room, sizes) == 1 and room_after_all(room, sizes) >= from.room)
+
+  page = from.pages[number]
+  words =
+    range_list(0, page_words).filter(word => reaches(from, roots, address_of(number, Word(word))))
+  prove every word in words { page.objects.has(word) } by {
+    prove from.has(address_of(number, Word(word)))
+  }
+
+  prove every i in 1..words.size { words[i - 1] < words[i] }
+  prove sizes == words.map(word => layout.node_at(page.bytes, word).size())
+  space.open_objects_leave_room(from, number, words, room)
+}
+
 proof fn other_items_add_nothing(items: [Int], indexes: [PageNumber]) {
   require space.are_distinct(indexes), every index in indexes { index < items.size }
   require every index, item in items {
@@ -73,6 +126,16 @@ proof fn fates_are_apart(plan: Plan, way: Way, numbers: [PageNumber]) {
 
   claim given.sum(number => plan.span(number)) + copied.sum(number => span_of(plan.from, number))
     <= numbers.sum(number => span_of(plan.from, number))
+}
+
+pub proof fn sizes_are_positive(from: Space, roots: [Address], numbers: [PageNumber]) {
+  claim every size in sizes_from(from, roots, numbers) { size > 0 }
+
+  if numbers.last() is some(last) {
+    sizes_are_positive(from, roots, numbers[..numbers.size - 1])
+    next_page_adds_up(from, roots, numbers, numbers.size - 1, 0)
+    prove every size in sizes_on(from, roots, last) { size > 0 }
+  }
 }
 
 pub proof fn sizes_add_up(from: Space, roots: [Address], numbers: [PageNumber]) {

@@ -101,6 +101,17 @@ pub proof fn objects_are_on_pages(space: Space) {
   }
 }
 
+// With no number vacant, each one takes some of the capacity.
+proof fn full_table_is_used(space: Space) {
+  require every number in first_page..space.pages.size { not space.is_vacant(number) }
+
+  claim space.pages.size - first_page <= space.used
+
+  prove every page in space.pages[first_page..] { page.span() >= 1 }
+
+  sum_le(space.pages[first_page..], _ => 1, page => page.span())
+}
+
 pub proof fn runs_add_up(room: Int, first: [Int], second: [Int]) {
   spec between = room_after_all(room, first)
 
@@ -124,6 +135,23 @@ pub proof fn objects_take_no_more(page: Page, words: [Int], room: Int) {
     sizes_end_by(page, words)
     small_run_takes_one(room, sizes)
   }
+}
+
+// The same for the open page, whose objects leave as much room on a new one.
+pub proof fn open_objects_leave_room(space: Space, number: PageNumber, words: [Int], room: Int) {
+  require space.is_laid_out(), space.open_number() == number, room >= 0
+
+  spec page = space.pages[number]
+  spec sizes = words.map(word => node_at(page.bytes, word).size())
+
+  require every word in words { page.objects.has(word) }
+  require every i in 1..words.size { words[i - 1] < words[i] }
+
+  claim pages_for_all(room, sizes) == 0
+    or (pages_for_all(room, sizes) == 1 and room_after_all(room, sizes) >= space.room)
+
+  sizes_end_by(page, words)
+  small_run_takes_one(room, sizes)
 }
 
 proof fn sizes_end_by(page: Page, words: [Int]) {
