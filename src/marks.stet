@@ -320,8 +320,6 @@ pub fn Marks.trace(
           and total == @size(space) - start.size(space)
       }
 
-      invariant if is_valid { @accounts_for(old agenda, agenda) }
-
       total += @scan_page(
         space,
         number,

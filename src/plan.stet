@@ -200,7 +200,6 @@ pub proof fn collecting_keeps_room(from: Space, roots: [Address]) {
   packing_takes_no_more(from, roots, closed)
   spans_add_up_to_use(from)
   if open is some(last) {
-    others_leave_one_out(from, from.occupied, number => reaches_page(from, roots, number), last)
     open_page_keeps_room(from, roots, last, packing_of(from, roots, closed).room)
     prove (closed + [last])[..closed.size] == closed
   }

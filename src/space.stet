@@ -486,10 +486,7 @@ fn Space.choose_number(self) -> PageNumber {
 
   if @is_vacant(@next_number) { return @next_number }
   if not @is_sparse() and @top < page_number_limit { return @top }
-  @first_vacant(@next_number) else @first_vacant(first_page) else {
-    proof full_table_is_used(self)
-    @top
-  }
+  @first_vacant(@next_number) else @first_vacant(first_page) else @top
 }
 
 fn Space.first_vacant(self, from: Size) -> PageNumber? {

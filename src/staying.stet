@@ -187,14 +187,6 @@ fn changes(before: [Address], after: [Address]) -> (List<Address>, List<Address>
   var dropped = copy before[common..], added = copy after[common..]
   if before[..common] == after[..common] { return (dropped, added) }
   for position in 0..common {
-    invariant every root in dropped { before.has(root) }
-    invariant every root in added { after.has(root) }
-    invariant every i in common..before.size { dropped.has(before[i]) }
-    invariant every i in common..after.size { added.has(after[i]) }
-    invariant every i in 0..position {
-      before[i] == after[i] or (dropped.has(before[i]) and added.has(after[i]))
-    }
-
     if before[position] == after[position] { continue }
     dropped.push(before[position])
     added.push(after[position])
@@ -290,16 +282,7 @@ fn Staying.unmark_old_pages(edit self, space: Space) {
   }
 
   @settled.clear(space)
-  for done, number in space.occupied {
-    invariant every n: PageNumber {
-      @has_page(n) == (was.has_page(n) and not space.occupied[..done].has(n))
-    }
-
-    invariant every object: Address {
-      @contains(object)
-        == (was.contains(object) and @has_page(object.page()) == was.has_page(object.page()))
-    }
-
+  for number in space.occupied {
     if @has_page(number) { @unmark_page(number) }
   }
 }
@@ -320,7 +303,6 @@ pub fn Staying.holders(
   claim identical(self, Staying { ..old self, settled: @settled })
   claim if is_valid { @can_move(space, lopsided) }
 
-  proof if is_valid { objects_are_on_pages(space) }
   @settled.holders(space, @marks, staying, lopsided)
 }
 

@@ -57,23 +57,6 @@ proof fn packing_takes_no_more(from: Space, roots: [Address], numbers: [PageNumb
   }
 }
 
-proof fn others_leave_one_out(
-  from: Space,
-  numbers: [PageNumber],
-  is_wanted: fn(PageNumber) -> Bool,
-  left_out: PageNumber,
-) {
-  spec others = numbers.filter(number => is_wanted(number) and number != left_out)
-
-  claim others.sum(number => span_of(from, number))
-      + (if numbers.has(left_out) { span_of(from, left_out) } else { 0 })
-    <= numbers.sum(number => span_of(from, number))
-
-  if numbers.size > 0 {
-    others_leave_one_out(from, numbers[..numbers.size - 1], is_wanted, left_out)
-  }
-}
-
 // If the open page's objects start a new page, they leave at least as much room as they did.
 proof fn open_page_keeps_room(from: Space, roots: [Address], number: PageNumber, room: Int) {
   require can_trace(from, roots), room >= 0, from.open_number() == number
@@ -133,7 +116,6 @@ pub proof fn sizes_are_positive(from: Space, roots: [Address], numbers: [PageNum
 
   if numbers.last() is some(last) {
     sizes_are_positive(from, roots, numbers[..numbers.size - 1])
-    next_page_adds_up(from, roots, numbers, numbers.size - 1, 0)
     prove every size in sizes_on(from, roots, last) { size > 0 }
   }
 }

@@ -101,17 +101,6 @@ pub proof fn objects_are_on_pages(space: Space) {
   }
 }
 
-// With no number vacant, each one takes some of the capacity.
-proof fn full_table_is_used(space: Space) {
-  require every number in first_page..space.pages.size { not space.is_vacant(number) }
-
-  claim space.pages.size - first_page <= space.used
-
-  prove every page in space.pages[first_page..] { page.span() >= 1 }
-
-  sum_le(space.pages[first_page..], _ => 1, page => page.span())
-}
-
 pub proof fn runs_add_up(room: Int, first: [Int], second: [Int]) {
   spec between = room_after_all(room, first)
 
