@@ -71,8 +71,10 @@ pub type Space {
   pub readonly occupied: List<PageNumber> = [],
   // Every number from this one on is vacant.
   top: Size = first_page,
-  // The search for a vacant number starts here.
+  // The searches for one vacant number, and for a run of them, each go on from where they left off,
+  // or from the lowest number that was last given up.
   next_number: Size = first_page,
+  next_run: Size = first_page,
   open_page: PageNumber = 0,
   pub readonly room: Room = 0,
   // This is empty, but has the memory for the next open page, so that it can be in the cache by the
@@ -82,7 +84,8 @@ pub type Space {
   // The count is of the memory that the pages really have, and never passes the capacity.
   claim @used == @pages.sum(page => page.span()) and @used <= @capacity
   // Every page number fits in an address, and is either reserved, occupied or vacant.
-  claim first_page <= @top <= @pages.size <= page_number_limit and first_page <= @next_number
+  claim first_page <= @top <= @pages.size <= page_number_limit
+  claim first_page <= @next_number and first_page <= @next_run
   claim @occupied.size == @pages.count(page => page.span() > 0)
   claim are_distinct(@occupied)
   claim every number in @occupied { first_page <= number < @top and @pages[number].span() > 0 }
@@ -463,13 +466,9 @@ pub fn Space.adopt(edit self, take page: Page, wanted: Int? = none) -> PageNumbe
   @pages[number] = page
   @occupied.push(number)
   @top = max(@top, number + 1)
-  @next_number = number + 1
+  if number != wanted { @next_number = number + 1 }
   number
 }
-
-// Which numbers a heap gives its pages depends on the pages that it holds, and hardly at all on
-// those that it gave up. It takes them in rising order, so that what's built in one go stays close
-// together, and can be lined up in the next heap.
 
 fn Space.is_vacant(self, number: Int) -> Bool {
   first_page <= number < @pages.size and @pages[number].bytes.size == 0
@@ -478,7 +477,8 @@ fn Space.is_vacant(self, number: Int) -> Bool {
 // Whether enough numbers below the top are vacant to be worth a search.
 fn Space.is_sparse(self) -> Bool { @top - first_page - @occupied.size > @occupied.size / 8 }
 
-// A vacant number, or the next new one.
+// A vacant number, or the next new one. They're taken in rising order, whatever order they were
+// given up in, so that what's built in one go stays together and can be lined up in the next heap.
 fn Space.choose_number(self) -> PageNumber {
   proved require @used < @capacity
   claim never panics
@@ -521,10 +521,10 @@ pub fn Space.line_up(edit self, numbers: [PageNumber], spread: u8 = 2) -> Int? {
   if length > allowed { return none }
 
   effort = if @is_sparse() { search_effort * numbers.size } else { 0 }
-  start =
-    @find_run(@next_number, length, effort) else @find_run(first_page, length, effort) else @top
+  start = @find_run(@next_run, length, effort) else @find_run(first_page, length, effort) else @top
   if start + length > max(allowed, @pages.size) { return none }
   @cover(start + length)
+  @next_run = start + length
   start - lowest
 }
 
@@ -647,6 +647,7 @@ pub fn Space.evict(edit self, fate_of: fn(PageNumber) -> Fate) -> List<(PageNumb
   claim @used + result.sum(((_, page)) => page.span()) <= old @used
 
   var leaving = List<(PageNumber, Page)>(), kept = 0, top = first_page
+  var lowest_vacated = page_number_limit
   for index in 0..@occupied.size {
     invariant @occupied.size == all.size and 0 <= kept <= index and @pages.size == old @pages.size
     invariant every i in index..all.size { @occupied[i] == all[i] }
@@ -671,7 +672,7 @@ pub fn Space.evict(edit self, fate_of: fn(PageNumber) -> Fate) -> List<(PageNumb
     invariant @used == @pages.sum(page => page.span())
     invariant @used + leaving.sum(((_, page)) => page.span()) <= old @used
     invariant kept + all.size - index == @pages.count(page => page.span() > 0)
-    invariant first_page <= top <= @pages.size and first_page <= @next_number
+    invariant first_page <= top <= @pages.size and first_page <= lowest_vacated
     invariant every n in @occupied[..kept] { n < top }
     invariant are_distinct(@occupied[..kept])
     invariant every n in all[..index] { @pages[n].bytes.size == 0 or @occupied[..kept].has(n) }
@@ -688,15 +689,18 @@ pub fn Space.evict(edit self, fate_of: fn(PageNumber) -> Fate) -> List<(PageNumb
 
     page = replace(edit @pages[number], Page {})
     @used -= page.span()
-    @next_number = min(@next_number, number)
+    lowest_vacated = min(lowest_vacated, number)
     if number == @open_page { @room = 0 }
     if fate is :leaves { leaving.push((number, page)) }
   }
 
   @occupied.truncate(kept)
   @top = top
+  if lowest_vacated < page_number_limit {
+    // To start in one of a few holes would only split the next result.
+    @next_number = if @is_sparse() { min(lowest_vacated, top) } else { top }
+    @next_run = @next_number
+  }
 
-  // To start in one of a few holes would only split the next result.
-  if @next_number > @top or not @is_sparse() { @next_number = @top }
   leaving
 }

@@ -80,6 +80,15 @@ test "a few holes among many pages don't split what's made next" {
   expect space.adopt_blank(3) == [32, 33, 34]
 }
 
+// If it started again after each parcel, a heap that fills its holes would take quadratic time.
+test "lining pages up doesn't interrupt the search for single numbers" {
+  var space = Space.new(40)
+  _ = space.adopt_blank(10)
+  _ = space.evict(number => if number % 2 == 0 { :freed } else { :stays })
+  expect space.adopt_blank(2) == [2, 4] and space.adopt_lined_up([70, 71]) == [12, 13]
+  expect space.next_number == 5 and space.adopt_blank(2) == [6, 8]
+}
+
 test "pages can be lined up in a run of vacant numbers, whatever order those were vacated in" {
   var space = Space.new(20)
   _ = space.adopt_blank(10)
