@@ -6,7 +6,7 @@ pub module
 part src/proofs/heap
 
 import ./src/cargo { Cargo, Placement }
-import ./src/collector { Collector }
+import ./src/collector { Collector, compact }
 import ./src/layout { Address, Shape }
 import ./src/plan {
   Packing, Plan, collected, copy_has_same_size, moving_copies_no_more_than_is_kept,
@@ -305,7 +305,10 @@ pub fn Heap.collect(edit self) {
     plan.collecting_keeps_room(@space, kept)
   }
 
-  relocation = @collector.compact(edit @space, edit @variables)
+  // Every object is about to move, and the tables would be sized for the heap as it was. So a
+  // collection has its own, which are freed when it ends.
+  @collector = Collector.new()
+  relocation = compact(edit @space, edit @variables)
   @epoch += 1
   proof if before.is_sound() {
     reach.reach_is_closed(before.space, kept)

@@ -626,16 +626,12 @@ pub simd fn Collector.forecast_compaction(edit self, space: Space, variables: Va
 // It can't run out of room: one page's objects fit on one page, so each old page starts at most one
 // new one. The open page goes last, so either a page is saved, or its objects start a new one that
 // has at least as much room left. An old page is freed as soon as it's been copied.
-pub fn Collector.compact(
-  edit self,
-  edit space: Space,
-  edit variables: Variables,
-) -> ignorable ProofOnly<Relocation> {
+pub fn compact(edit space: Space, edit variables: Variables) -> ignorable ProofOnly<Relocation> {
   spec from = old space
   spec roots = (old variables).held()
   spec is_valid = can_trace(from, roots)
 
-  claim @is_blank() and space.capacity == from.capacity
+  claim space.capacity == from.capacity
   claim if is_valid { space.is_laid_out() and space.used <= from.used }
   claim if is_valid {
     collected(from, roots) == Packing { used: space.used, room: space.room }
@@ -652,9 +648,6 @@ pub fn Collector.compact(
     }
   }
 
-  // Every object is about to move, and the tables would be sized for the heap as it was. So a
-  // collection has its own, which are freed when it ends.
-  self = Collector.new()
   var marks = Marks.new(), agenda = Agenda.new(), border = Border.new([])
   _ = marks.trace(space, variables.roots(), edit agenda, edit border)
 
