@@ -53,7 +53,7 @@ demo/main.stet has workers that post while they run in parallel. Build it with `
 | `post(messages)` | Returns a `Parcel` of all that a list of Refs reaches. It has the same three counts, `ref_count` and `pages_used()`. |
 | `receive(edit parcel)` | Returns `messages`, a Ref for each that was posted and in the same order, with `bytes_copied` and `bytes_handed_over`. |
 | `receive_making_room(edit parcel)` | Does the same, but collects first if that's the only way to fit the parcel. The receipt's `has_collected` says whether it did. |
-| `collect()` | Frees what no variable reaches, and packs the rest together. |
+| `collect()` | Frees what no variable reaches, and packs the rest together. Whatever the heap had room for still fits. |
 | `pages_used()`, `pages_free()`, `has(object)` | Say how full the heap is, and whether a Ref can be used with it. |
 
 - **Only variables keep objects.** All of a heap's Refs expire when it sends, posts or collects, so `keep` what you'll need afterward, including a message that you've received. Allocating and `receive` expire nothing. If a receipt says `has_collected`, fetch your older objects from their variables again.
@@ -99,20 +99,26 @@ One of the receipt's counts is the size of the objects, and the other is 0. If n
 It works out beforehand how much room the collection would leave. **If that wouldn't be enough, it doesn't collect,** and fails with the same `NoRoom` as `receive`. Your Refs are then still current, and you still have the parcel. Collecting by hand won't help, so release something or offer it to another heap.
 
 ## Time and memory
-A send traces the message, and looks at each of the sender's variables, and at the marks of each page that it holds. What the variables reach is traced at the first send, and its marks are then kept. They're made again after a collection, after `set_link` on one of those objects, or after a variable that was there at the last send is released or changed. Changing an object's data doesn't affect them, and they follow objects that are moved.
+A send traces the message, and looks at each of the sender's variables, and at the marks of each page that it holds. So **even a tiny send or post takes time for each page that you hold:** nearly 4 ms beside 960 MB.
 
-A send that moves any of the sender's objects also reads the links of all that it keeps, to find those that lead to them. That takes about 4 ms for a million kept objects, however small the message is.
+What the variables reach is traced at the first send, and its marks are then kept. **A cache can grow at the front without being traced again:** link each new entry to what a variable holds, and `set` the variable to the newest. Only the new entries are then traced. All of the marks are made again after a collection, after `set_link` on an object that was kept at the last send, or after a variable lets go of its object in any other way. Changing an object's data doesn't affect them, and they follow objects that are moved.
+
+A send that moves any of the sender's objects also has to find the kept objects that link to them. It reads their links, which takes about 4 ms for a million objects, and remembers what it found. So the first such send reads all that's kept, as does the first after the marks are made again. A later one reads only what's been kept or moved since, and what's on or links to the page that was being filled.
 
 A post costs the same as a send. Taking a parcel's pages costs about 12 ns for each, and a little for each Ref, without reading any object. **A receipt does take time for the objects in these cases:**
 - It makes a packed copy, or is refused. A refusal costs about as much as the post did, so compare `pages_free()` with the parcel's `pages_used()` before you offer a large one over and over.
 - It has to make room, and only the gaps that a packed copy would leave keep the parcel from fitting as the heap is. Finding that out costs a refusal. A parcel whose objects total more than the heap's free bytes is spared it.
-- The heap can't give the pages numbers that are as far apart as they are in the parcel, so it traces the objects and rewrites their links. That's when it finds no long enough run among the numbers that it gave up most recently, and new ones would leave it with over four numbers for each page. So it only happens to a heap that has sent, posted or freed many more pages than it holds, and whose vacant numbers are scattered, as when it keeps a page here and there among them. A collection cures that. It also happens if the heap has no 32-bit addresses left for new numbers, which takes one that has held over 8 GiB.
+- The heap can't give the pages numbers that are as far apart as they are in the parcel, so it traces the objects and rewrites their links. That's when a short search finds no long enough run of vacant numbers, and new ones would leave it with over four numbers for each page. So it only happens to a heap that holds pages scattered among many more that it gave up. It also happens if the heap has no 32-bit addresses left for new numbers, which takes one that has held over 8 GiB.
+
+**A heap that holds pages scattered among those that it gave up** can have its sends and posts slowed too, to about three times as long, and a collection cures both. One that's empty, or holds just the pages that it made first, is as quick as a new one, whatever it gave up and in whatever order.
 
 If there's room, `receive_making_room` costs the same as `receive`. Making room takes about a third longer than `collect()`, since it first traces what's kept to see whether a collection would be enough. It uses the marks that a send keeps, so a heap that refuses has those until it next collects. Each such refusal reads the size of every kept object, and may trace the parcel up to three times.
 
-A parcel takes up to about 7% more memory than its pages, and 4 bytes for each Ref, however large its poster is.
+**A heap that's nearly full of what it keeps collects over and over to make room,** and each collection takes time for all that it keeps. If many receipts say `has_collected`, give it more capacity.
 
-A sender's marks take about 5% of the most that it has held, outside its capacity, or up to twice that if it receives messages too, and four times if it receives parcels. A collection needs about 4% while it runs, and a call takes 4 more bytes for each object that it copies, or 8 for one that it moves. A heap that has allocated also holds the memory for its next page. Variables take about 24 bytes each, for the most that it has had at once.
+A parcel's own memory is about 4% more than its pages, or over 10% more for a parcel of one page, and 4 bytes for each Ref, however large its poster is. But **a parcel that's picked from among garbage can stop the freed memory from going back to the system.** With one of 128 MB, a process still held 1 GB after 30 s.
+
+A sender's marks take about 6% of the most that it has held, outside its capacity, or 10% once it has changed a variable and had objects moved. They take up to twice that if it receives messages too, and four times if it receives parcels. A collection needs about 4% while it runs, and a call takes 4 more bytes for each object that it copies, or 8 for one that it moves. A heap that has allocated also holds the memory for its next page. Variables take about 24 bytes each, for the most that it has had at once.
 
 bench/load.stet has four workers send 48 million objects, or 2.2 GB, to a coordinator. On one virtual machine it takes 2.1 s and 335 MiB. Of that, 0.3 s is sending, 0.15 s is collecting, and the rest is building and reading the results. bench/main.stet times messages of 10 million objects:
 
@@ -140,7 +146,8 @@ Room:
 - A send or a `receive` goes the first way that's tried and fits, and takes exactly the pages that that way needs. It's refused just if none fits, and `pages_needed` is then the least that any of them needs.
 - A receiver never refuses if it has as many free pages as the sender has in use, or as the parcel holds.
 - A post is never refused. The parcel's pages, its counts and what it leaves you are those of a send to an empty heap with ample room.
-- A send or a post leaves you just the pages that your variables reach something on. A collection leaves just the pages that it takes to pack what they reach, in order. None of them leaves more in use than you had.
+- A send or a post leaves you just the pages that your variables reach something on. A collection leaves just the pages that it takes to pack what they reach, in order, with the page that was being filled last. None of them leaves more in use than you had.
+- New objects, a message or a parcel that a heap has room for still fit after it collects.
 - A refusal changes no object, page, variable, Ref or parcel.
 
 Counts:
@@ -166,10 +173,8 @@ Making room:
 - From one call to the next, a page goes on being filled until an object doesn't fit on it. The objects that a send or a post moves are packed in the same way (tests/paging.tests).
 - At most two pages of a result that was built in one go are copied, if the receiver has room for its pages.
 - Handing a page over doesn't copy its bytes (test/large.stet).
-- What your variables reach isn't traced again until it has to be.
+- What your variables reach isn't traced again except as described above, and a growing cache's older entries aren't read. With 20 new entries for each, 10,000 results take under four times as long as with none (test/cache.stet).
 - Links among the pages that change owner aren't rewritten, so taking a large list's pages takes under a tenth of the time of posting it. That's under half if the heap first has to free a list of the same size (test/parcels.stet).
-- Sends, posts, receipts and collections aren't slowed by the variables or pages that a heap used to have (test/history.stet).
-
-The last two can fail for a heap that has given up its pages in a scattered order, even if it's now empty. Until it collects, a send or a post can take three times as long, and a receipt longer than the post did. REVIEWS.md has an example.
+- Sends, posts, receipts and collections aren't slowed by the variables or pages that a heap used to have (test/history.stet and test/given_up.stet), unless it holds pages scattered among those that it gave up.
 
 Other times, and memory, are only measured. A program that imports the package proves some of these claims again, which adds about 40 s to its first `stet prove`.
