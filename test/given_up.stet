@@ -5,10 +5,11 @@ import random
 import ../handover { Heap, Ref, Variable, page_size }
 
 const capacity = 1 << 18
+const rounds = 20
 
-// It takes more rounds only while a call seems slow, as it may on a busy machine.
-const least_rounds = 20
-const most_rounds = 200
+// A busy machine's speed can change by half from one moment to the next, so a call that seems slow
+// is timed afresh.
+const tries = 10
 
 // Builds a list, with a buffer that nothing refers to after every so many of its cells.
 fn build_list(edit heap: Heap, cells: Int, buffer_every: Int? = none) -> Ref {
@@ -103,6 +104,21 @@ fn Call.limit(self, cells: Int) -> Duration {
   }
 }
 
+fn Call.is_quick(self, edit heap: Heap, cells: Int) -> Bool {
+  for _ in 0..tries {
+    var limit = 1h, time = 1h
+    for _ in 0..rounds {
+      limit = min(limit, @limit(cells))
+      time = min(time, @time(edit heap, cells))
+    }
+
+    if time < limit { return true }
+    Log.line("{@name} takes {time}, over {limit}")
+  }
+
+  false
+}
+
 fn Past.leaves_heap_quick(self, has_settings: Bool) -> Bool {
   var heap = Heap.new(2, capacity), is_quick = true
   if has_settings { _ = heap.keep(whole_page(edit heap)) }
@@ -110,15 +126,8 @@ fn Past.leaves_heap_quick(self, has_settings: Bool) -> Bool {
 
   cells = if self is :passed_on_gaps { 20_000 } else { 100_000 }
   for call in Call.all {
-    var limit = 1h, time = 1h
-    for round in 0..most_rounds {
-      if round >= least_rounds and time < limit { break }
-      limit = min(limit, call.limit(cells))
-      time = min(time, call.time(edit heap, cells))
-    }
-
-    if time < limit { continue }
-    Log.line("after {@name}, with settings {has_settings}, {call.name} takes {time}, over {limit}")
+    if call.is_quick(edit heap, cells) { continue }
+    Log.line("after {@name}, with settings {has_settings}, {call.name} is slow")
     is_quick = false
   }
 
