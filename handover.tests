@@ -532,6 +532,55 @@ test "a heap that has given up its pages rewrites no more links than a new one" 
   expect heap.links_of_passing_lists(seed) == fresh.links_of_passing_lists(seed)
 }
 
+// Builds a list whose objects each fill a page.
+fn Heap.make_pages(edit self, count: Int) -> Ref {
+  var head: Ref? = none
+  for _ in 0..count {
+    object = @allocate(1, page_size - 12)
+    @set_link(object, 0, head)
+    head = object
+  }
+
+  head else panic("the list isn't empty")
+}
+
+// A coordinator that keeps a note on each result. When it has more results than it holds, it passes
+// on the oldest, or any one.
+type NoteKeeper { note_cells: Int, held: Int, picks_any: Bool = false }
+
+// Has the heap receive results of up to this many pages, and counts those whose links it rewrites.
+fn NoteKeeper.rewrites(self, edit heap: Heap, edit rng: Rng, count: Int, most_pages: Int) -> Int {
+  var worker = Heap.new(8, 1000), results = List<Variable>(), rewrites = 0
+  for _ in 0..count {
+    list = worker.make_pages(most_pages - rng.below(most_pages * 10 / 11))
+    before = worker.stored_links(list)
+    var parcel = worker.post([list])
+    arrived = heap.receive(edit parcel).messages[0]
+    if heap.stored_links(arrived) != before { rewrites += 1 }
+    results.push(heap.keep(arrived))
+    _ = heap.keep(heap.make_list(@note_cells))
+    if results.size <= @held { continue }
+
+    result = heap.release(results.remove(if @picks_any { rng.below(results.size) } else { 0 }))
+    _ = heap.post([result])
+  }
+
+  rewrites
+}
+
+// These take as many pages as the results in slow/notes.stet, which times them.
+test "a coordinator that keeps notes doesn't rewrite the links of what it receives" {
+  set_time_limit(120s)
+  (keeper, count) = each(
+    (NoteKeeper { note_cells: 1, held: 0 }, 3000),
+    (NoteKeeper { note_cells: 20, held: 1 }, 300),
+    (NoteKeeper { note_cells: 20, held: 0 }, 300),
+    (NoteKeeper { note_cells: 200, held: 4, picks_any: true }, 300),
+  )
+  var heap = Heap.new(1, 10_000), rng = random.new(1)
+  expect keeper.rewrites(edit heap, edit rng, count, most_pages: 860) == 0
+}
+
 test "a parcel arrives whole in a heap whose vacant numbers are too scattered to line it up" {
   var worker = Heap.new(1, 100), coordinator = Heap.new(2, 100)
   for page in 0..80 {
