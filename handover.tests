@@ -545,8 +545,8 @@ fn Heap.make_pages(edit self, count: Int) -> Ref {
 }
 
 // A coordinator that keeps a note on each result. When it has more results than it holds, it passes
-// on the oldest, or any one.
-type NoteKeeper { note_cells: Int, held: Int, picks_any: Bool = false }
+// on the oldest or any one, or else just drops it.
+type NoteKeeper { note_cells: Int, held: Int, picks_any: Bool = false, drops: Bool = false }
 
 // Has the heap receive results of up to this many pages, and counts those whose links it rewrites.
 fn NoteKeeper.rewrites(self, edit heap: Heap, edit rng: Rng, count: Int, most_pages: Int) -> Int {
@@ -562,7 +562,7 @@ fn NoteKeeper.rewrites(self, edit heap: Heap, edit rng: Rng, count: Int, most_pa
     if results.size <= @held { continue }
 
     result = heap.release(results.remove(if @picks_any { rng.below(results.size) } else { 0 }))
-    _ = heap.post([result])
+    _ = if @drops { heap.post([]) } else { heap.post([result]) }
   }
 
   rewrites
@@ -579,6 +579,53 @@ test "a coordinator that keeps notes doesn't rewrite the links of what it receiv
   )
   var heap = Heap.new(1, 10_000), rng = random.new(1)
   expect keeper.rewrites(edit heap, edit rng, count, most_pages: 860) == 0
+}
+
+test "whatever notes a coordinator keeps, it rewrites the links of few results" (seed: u32) {
+  set_time_limit(120s)
+  var rng = random.new(seed), heap = Heap.new(1, 10_000)
+  if rng.below(2) == 0 { _ = heap.keep(heap.make_pages(1 + rng.below(100))) }
+  if rng.below(2) == 0 { heap.live_through_a_past(edit rng) }
+  keeper = NoteKeeper {
+    note_cells: 1 + rng.below(1 << rng.below(10)),
+    held: rng.below(5),
+    picks_any: rng.below(2) == 0,
+    drops: rng.below(4) == 0,
+  }
+
+  expect keeper.rewrites(edit heap, edit rng, 80, most_pages: 40) <= 1
+}
+
+test "a coordinator's notes don't scatter just because it once posted a list of its own" {
+  var heap = Heap.new(1, 10_000), rng = random.new(1)
+  keeper = NoteKeeper { note_cells: 20, held: 0 }
+  _ = keeper.rewrites(edit heap, edit rng, 1, most_pages: 100)
+  _ = heap.post([heap.make_pages(50)])
+  expect keeper.rewrites(edit heap, edit rng, 300, most_pages: 100) == 0
+}
+
+fn Heap.receive_pages(edit self, count: Int) -> Variable {
+  var worker = Heap.new(8, 1000)
+  var parcel = worker.post([worker.make_pages(count)])
+  @keep(@receive(edit parcel).messages[0])
+}
+
+// Such a hole would be the place for a note.
+test "a coordinator that sends lists of its own doesn't start them in a small hole" {
+  var heap = Heap.new(1, 1000), next = Heap.new(2, 1000)
+  small = heap.receive_pages(3)
+  _ = heap.receive_pages(20)
+  _ = heap.send(heap.make_pages(10), edit next)
+  large = heap.receive_pages(40)
+  _ = heap.receive_pages(1)
+  _ = heap.post([heap.release(small), heap.release(large)])
+  for _ in 0..50 {
+    result = heap.receive_pages(40)
+    _ = heap.post([heap.release(result)])
+    list = heap.make_pages(10)
+    before = heap.stored_links(list)
+    expect next.stored_links(heap.send(list, edit next).message) == before
+  }
 }
 
 test "a parcel arrives whole in a heap whose vacant numbers are too scattered to line it up" {
