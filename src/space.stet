@@ -2,6 +2,7 @@
 
 part proofs/space
 
+import ./habit { Habit }
 import ./layout {
   Address, Node, PageNumber, Shape, address_of, end_of, first_page, is_same_outside, node_at,
   page_number_limit, page_size, page_words,
@@ -72,9 +73,10 @@ pub type Space {
   // Every number from this one on is vacant.
   top: Size = first_page,
   // The searches for one vacant number, and for a run of them, each go on from where they left off,
-  // or from the lowest number that was last given up.
+  // or from where `restart_searches` put them.
   next_number: Size = first_page,
   next_run: Size = first_page,
+  habit: Habit = Habit.new(),
   open_page: PageNumber = 0,
   pub readonly room: Room = 0,
   // This is empty, but has the memory for the next open page, so that it can be in the cache by the
@@ -388,13 +390,16 @@ fn Space.allocate_on_new_page(edit self, size: Size) -> Address {
   }
 
   if size > page_size {
-    return address_of(@adopt(Page { bytes: List.filled(size.round_up(page_size), u8(0)) }), 0)
+    number = @adopt(Page { bytes: List.filled(size.round_up(page_size), u8(0)) })
+    @habit.add_own_page(number)
+    return address_of(number, 0)
   }
 
   var bytes = @spare.take()
   bytes.grow_to(page_size, 0)
   @spare.reserve_exact(page_size)
   @open_page = @adopt(Page { bytes })
+  @habit.add_own_page(@open_page)
   @room = page_size - size
   address_of(@open_page, 0)
 }
@@ -647,7 +652,7 @@ pub fn Space.evict(edit self, fate_of: fn(PageNumber) -> Fate) -> List<(PageNumb
   claim @used + result.sum(((_, page)) => page.span()) <= old @used
 
   var leaving = List<(PageNumber, Page)>(), kept = 0, top = first_page
-  var lowest_vacated = page_number_limit
+  var lowest_vacated = page_number_limit, sends_own = false, loses_given = false
   for index in 0..@occupied.size {
     invariant @occupied.size == all.size and 0 <= kept <= index and @pages.size == old @pages.size
     invariant every i in index..all.size { @occupied[i] == all[i] }
@@ -690,6 +695,9 @@ pub fn Space.evict(edit self, fate_of: fn(PageNumber) -> Fate) -> List<(PageNumb
     page = replace(edit @pages[number], Page {})
     @used -= page.span()
     lowest_vacated = min(lowest_vacated, number)
+    is_own = @habit.remove_page(number)
+    if is_own and fate is :leaves { sends_own = true }
+    if not is_own { loses_given = true }
     if number == @open_page { @room = 0 }
     if fate is :leaves { leaving.push((number, page)) }
   }
@@ -697,10 +705,26 @@ pub fn Space.evict(edit self, fate_of: fn(PageNumber) -> Fate) -> List<(PageNumb
   @occupied.truncate(kept)
   @top = top
   if lowest_vacated < page_number_limit {
-    // To start in one of a few holes would only split the next result.
-    @next_number = if @is_sparse() { min(lowest_vacated, top) } else { top }
-    @next_run = @next_number
+    if loses_given { @habit.note_relaying() }
+    if sends_own and leaving.size > 1 { @habit.note_building() }
+    @habit.forget_if_like_new(top)
+    @restart_searches(lowest_vacated)
   }
 
   leaving
+}
+
+// The next result is likely to fit where the last one was. But notes that went there would be left
+// all over the heap, so one that only relays goes on filling its lower holes.
+inline fn Space.restart_searches(edit self, lowest_vacated: Size) {
+  proved require lowest_vacated >= first_page
+
+  if @is_sparse() {
+    @next_run = min(lowest_vacated, @top)
+    @next_number = if @habit.is_relaying() { min(@next_number, @next_run) } else { @next_run }
+  } else {
+    // To start in one of a few holes would only split the next result.
+    @next_run = @top
+    @next_number = @top
+  }
 }

@@ -100,6 +100,20 @@ test "pages can be lined up in a run of vacant numbers, whatever order those wer
   expect space.adopt_lined_up([70, 74, 71]) == [5, 9, 6] and space.pages.size == 12
 }
 
+test "a space that's left with just its first pages keeps its notes together, whatever it sent" {
+  var space = Space.new(40)
+  first = each(0, 3)
+  for _ in 0..first + 5 { _ = space.allocate(page_size) }
+  start = first_page + first
+  _ = space.evict(number => if number < start { :stays } else { :leaves })
+
+  // Two results go, and the second was further up.
+  _ = space.adopt_lined_up([70, 71, 72, 73, 74, 75, 76])
+  _ = space.evict(number => if start <= number < start + 2 { :leaves } else { :stays })
+  _ = space.evict(number => if start + 4 <= number < start + 6 { :leaves } else { :stays })
+  expect space.allocate(8).page() == start
+}
+
 type FewNumbers = Int where 2 <= it < 14
 
 test "a run of vacant numbers is found if there is one" (
