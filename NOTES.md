@@ -13,6 +13,7 @@
 10. A heap collects only when I tell it to, or when I ask it to make room for a parcel that fits neither way as it is.
 11. A receipt that says it collected leaves the heap just as a collection and then an ordinary receipt would, and its counts are of the parcel's objects alone. One that says it didn't is exactly an ordinary one, and as quick.
 12. So long as I only put new entries in front of what a variable holds, a send or a post takes no time for the older entries, beyond its time for each page that I hold, and the one reading of their links that README.md describes.
+13. If my coordinator keeps a small note on each result that it passes on, its receipts as a whole stay quick, and it needn't collect. README.md says when that stops being so.
 
 ## Other rules
 - A parcel that's been received holds no pages, and still tells me its post's counts and how many Refs were posted.

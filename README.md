@@ -112,6 +112,8 @@ A post costs the same as a send. Taking a parcel's pages costs about 12 ns for e
 
 **A heap that holds pages scattered among those that it gave up** can have its sends and posts slowed too, to about three times as long, and a collection cures both. One that's empty, or holds just the pages that it made first, is as quick as a new one, whatever it gave up and in whatever order.
 
+**A coordinator that keeps notes while it passes results on can come to be such a heap.** So long as it only passes on or drops what it's given, it puts its notes together in its lowest holes. A receipt that takes time for the objects is then rare, and it needn't collect. But when it sends or posts two pages or more, and made one of them itself, it stops doing that for the next 16 times that it gives up pages that it was given. So if it does that often, its notes scatter, and **most of its receipts can take three times as long as their posts.** If it does so only now and then, what it builds may start in a small hole, which slows the send or post of that. Building such messages in another heap avoids both.
+
 If there's room, `receive_making_room` costs the same as `receive`. Making room takes about a third longer than `collect()`, since it first traces what's kept to see whether a collection would be enough. It uses the marks that a send keeps, so a heap that refuses has those until it next collects. Each such refusal reads the size of every kept object, and may trace the parcel up to three times.
 
 **A heap that's nearly full of what it keeps collects over and over to make room,** and each collection takes time for all that it keeps. If many receipts say `has_collected`, give it more capacity.
@@ -176,5 +178,6 @@ Making room:
 - What your variables reach isn't traced again except as described above, and a growing cache's older entries aren't read. With 20 new entries for each, 10,000 results take under four times as long as with none (test/cache.stet).
 - Links among the pages that change owner aren't rewritten, so taking a large list's pages takes under a tenth of the time of posting it. That's under half if the heap first has to free a list of the same size (test/parcels.stet).
 - Sends, posts, receipts and collections aren't slowed by the variables or pages that a heap used to have (test/history.stet and test/given_up.stet), unless it holds pages scattered among those that it gave up.
+- A coordinator that keeps a note on each result that it passes on rewrites the links of hardly any. slow/notes.stet times its receipts, which take about 1% as long as the posts, and has to be run by hand.
 
 Other times, and memory, are only measured. A program that imports the package proves some of these claims again, which adds about 40 s to its first `stet prove`.
