@@ -2,7 +2,7 @@
 
 import queue
 import tasks
-import ../handover { Capacity, Heap, NoRoom, Parcel, Receipt, Ref }
+import ../handover { Capacity, Count, Heap, NoRoom, Parcel, Receipt, Ref, page_size }
 import ./lists { Sender, add_to_list, ample, length, scattered_sender }
 
 // Copied, moved and handed over.
@@ -117,6 +117,29 @@ test "a scattered parcel is packed just for a heap that has no room for its page
   expect taken(receipt) == expected and receiver.pages_used() == used
   expect length(receiver, receipt.messages[0]) == 1000
   expect parcel.pages_used() == 0 and counts(parcel) == (0, 0, 16_000) and parcel.ref_count == 1
+}
+
+// Makes four objects of these sizes, each on a page that's otherwise garbage, and posts them in
+// another order.
+fn parcel_of_sizes(sizes: [Int]) -> Parcel {
+  var poster = Heap.new(1, ample)
+  objects = sizes.map(size => {
+    object = poster.allocate(0, Count(size - 8))
+    _ = poster.allocate(0, Count(page_size - size - 8))
+    object
+  })
+
+  poster.post([objects[3], objects[0], objects[2], objects[1]])
+}
+
+test "a packed copy places the objects in the order that they lie on the parcel's pages" {
+  var receiver = Heap.new(2, 2), awkward = parcel_of_sizes([3000, 3000, 1096, 1096])
+  expect awkward.pages_used() == 4
+  expect receiver.receive(edit awkward) fails NoRoom { pages_needed: 3, pages_free: 2 }
+
+  var snug = parcel_of_sizes([3000, 1096, 3000, 1096])
+  expect taken(receiver.receive(edit snug)) == (8192, 0)
+  expect receiver.allocate(0, 0) fails NoRoom { pages_needed: 1, pages_free: 0 }
 }
 
 test "an empty post frees the poster's garbage, and its Refs expire" {

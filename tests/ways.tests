@@ -172,6 +172,37 @@ test "a scattered message that's refused asks only for the room of a packed copy
   expect length(sender.heap, sender.message()) == 1000
 }
 
+test "a list is copied while any variable holds it, and changes owner once none does" {
+  var sender = Sender {}, receiver = Heap.new(2, ample)
+  sender.add_cells(1000)
+  first = sender.heap.keep(sender.message())
+  second = sender.heap.keep(sender.message())
+  copied = sender.heap.send(sender.heap.release(first), edit receiver)
+  expect counts(copied) == (16_000, 0, 0)
+  expect sender.heap.pages_used() == 4 and receiver.pages_used() == 4
+
+  handed_over = sender.heap.send(sender.heap.release(second), edit receiver)
+  expect counts(handed_over) == (0, 0, 16_000)
+  expect sender.heap.pages_used() == 0 and receiver.pages_used() == 8
+  expect length(receiver, copied.message) == 1000 and length(receiver, handed_over.message) == 1000
+}
+
+test "a large object that links to itself is copied while it's kept, and then changes owner" {
+  var sender = Heap.new(1, ample), small = Heap.new(2, 2)
+  object = sender.allocate(1, 10_000)
+  sender.set_link(object, 0, object)
+  variable = sender.keep(object)
+  expect sender.send(object, edit small) fails NoRoom { pages_needed: 3, pages_free: 2 }
+
+  var first = Heap.new(3, 3), second = Heap.new(4, 3)
+  copied = sender.send(object, edit first)
+  expect counts(copied) == (10_016, 0, 0) and first.link(copied.message, 0) == copied.message
+
+  handed_over = sender.send(sender.release(variable), edit second)
+  expect counts(handed_over) == (0, 0, 10_016) and sender.pages_used() == 0
+  expect second.link(handed_over.message, 0) == handed_over.message
+}
+
 test "README.md's example moves nothing" {
   var sender = Sender {}, receiver = Heap.new(2, 1000)
   settings = sender.heap.keep(sender.heap.allocate(links: 0, bytes: 8))
