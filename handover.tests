@@ -532,11 +532,11 @@ test "a heap that has given up its pages rewrites no more links than a new one" 
   expect heap.links_of_passing_lists(seed) == fresh.links_of_passing_lists(seed)
 }
 
-// Builds a list whose objects each fill a page.
-fn Heap.make_pages(edit self, count: Int) -> Ref {
+// Builds a list whose objects each have a page to themselves.
+fn Heap.make_pages(edit self, count: Int, bytes: Count = page_size - 12) -> Ref {
   var head: Ref? = none
   for _ in 0..count {
-    object = @allocate(1, page_size - 12)
+    object = @allocate(1, bytes)
     @set_link(object, 0, head)
     head = object
   }
@@ -612,17 +612,18 @@ fn Heap.receive_pages(edit self, count: Int) -> Variable {
 
 // Such a hole would be the place for a note.
 test "a coordinator that sends lists of its own doesn't start them in a small hole" {
-  var heap = Heap.new(1, 1000), next = Heap.new(2, 1000)
+  bytes = Count(each(page_size - 12, 5000))
+  var heap = Heap.new(1, 1000), next = Heap.new(2, 10_000)
   small = heap.receive_pages(3)
   _ = heap.receive_pages(20)
-  _ = heap.send(heap.make_pages(10), edit next)
+  _ = heap.send(heap.make_pages(10, bytes), edit next)
   large = heap.receive_pages(40)
   _ = heap.receive_pages(1)
   _ = heap.post([heap.release(small), heap.release(large)])
   for _ in 0..50 {
     result = heap.receive_pages(40)
     _ = heap.post([heap.release(result)])
-    list = heap.make_pages(10)
+    list = heap.make_pages(10, bytes)
     before = heap.stored_links(list)
     expect next.stored_links(heap.send(list, edit next).message) == before
   }
@@ -642,6 +643,17 @@ test "a parcel arrives whole in a heap whose vacant numbers are too scattered to
   receipt = coordinator.receive(edit parcel)
   expect receipt.bytes_copied == 0 and coordinator.stored_links(receipt.messages[0]) != before
   expect coordinator.read_list(receipt.messages[0]) == count_to(8 * 256)
+}
+
+// A heap sets memory aside for its next page, which would double what a waiting parcel takes.
+test "a parcel that objects were copied to has memory for no more pages than it holds" {
+  var worker = Heap.new(1, 1)
+  variable = worker.keep(worker.make_list(1))
+  expect space.has_spare_memory(edit worker.space)
+
+  var parcel = worker.post([worker.get(variable)])
+  expect parcel.bytes_copied == 16 and parcel.pages_used() == 1
+  expect not space.has_spare_memory(edit parcel.unreceived().space)
 }
 
 // The links of a list's cells, in the form that they have in memory.

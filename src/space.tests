@@ -1,3 +1,5 @@
+import sim
+
 test "small objects are placed end to end, and a new page starts when one doesn't fit" {
   var space = Space.new(2)
   expect space.allocate(16) == address_of(first_page, 0)
@@ -208,4 +210,10 @@ test "a refusal says how much room was needed" {
   expect space.check_room(demand) fails NoRoom { pages_needed: 2, pages_free: 1 }
   expect "{NoRoom { pages_needed: 2, pages_free: 1 }}"
     == "the heap needs room for 2 pages, and has 1 free"
+}
+
+// Whether memory has been set aside for the next page. A list doesn't tell its capacity, so this
+// sees whether setting it aside now takes any.
+pub fn has_spare_memory(edit space: Space) -> Bool {
+  sim.bytes_allocated(() => space.spare.reserve_exact(page_size)) == 0
 }
