@@ -10,6 +10,7 @@ import ./border { Border }
 import ./collector { copy_from_pages, hand_over_pages, marks_give_side }
 import ./layout { Address, PageNumber, address_of, page_number_limit, page_size }
 import ./marks { Marks, can_trace }
+import ./numbering
 import ./plan { packing_takes_no_more_than_is_used, sizes_from }
 import ./reach { is_copy, reaches }
 import ./relocation { Move, Relocation, starts_to_carry }
@@ -95,11 +96,6 @@ pub fn Cargo.fits_beside(self, kept: Demand, capacity: Capacity) -> Bool {
   not @exceeds(free, kept.room) and @demand(@mark(), kept).pages <= capacity
 }
 
-// To line up a parcel's pages, a heap may come to have this many numbers for each of its pages.
-// That's more than for a send, since the alternative is to trace the objects and rewrite their
-// links.
-const spread = 4
-
 // Gives `to` all of the pages. No object is looked at, so long as they can be lined up there.
 pub fn Cargo.hand_over(edit self, edit to: Space) -> Placement {
   spec is_valid = (old self).is_sound() and (old to).is_laid_out()
@@ -109,7 +105,7 @@ pub fn Cargo.hand_over(edit self, edit to: Space) -> Placement {
   claim to.used == old to.used + old @space.used and to.capacity == old to.capacity
   claim if is_valid { (old self).has_arrived(old to, to, result) }
 
-  if to.line_up(@space.occupied, spread) is some(shift) {
+  if to.line_up(@space.occupied, numbering.parcel_spread) is some(shift) {
     spec lined_up = to
     to.annex(replace(edit @space, Space.new(0)), shift)
     proof if is_valid { shifting_makes_a_copy(old self, lined_up, to, shift) }
@@ -121,7 +117,7 @@ pub fn Cargo.hand_over(edit self, edit to: Space) -> Placement {
   relocation.reset(@space)
   pages = @space.evict(_ => :leaves)
   proof all_pages_leave(move.from, pages)
-  hand_over_pages(edit relocation, pages, edit to, proof_only(move))
+  hand_over_pages(edit relocation, pages, shift: none, edit to, proof_only(move))
   proof if is_valid { space.objects_are_on_pages(move.from) }
   relocation.mend_all(marks, edit to, proof_only(move))
   :relocated(relocation)

@@ -6,6 +6,7 @@ import ./agenda { Agenda }
 import ./border { Border }
 import ./layout { Address, PageNumber, Word, address_of, page_size, page_words }
 import ./marks { Marks, can_trace }
+import ./numbering
 import ./page_scan
 import ./plan {
   Packing, Plan, collected, next_page_adds_up, packing_of, other_ways_move_nothing, savings_add_up,
@@ -343,16 +344,19 @@ fn deliver(
 
   proof if move.is_valid() { spans_agree(plan, pages) }
   relocation.reset(from)
-  hand_over_pages(edit relocation, pages, edit to, proof_only(move))
+  shift = to.line_up(pages.map(((number, _)) => number), numbering.send_spread)
+  hand_over_pages(edit relocation, pages, shift, edit to, proof_only(move))
   bytes_copied = copy_from_pages(edit relocation, from, numbers, leaving, edit to, proof_only(move))
   proof if move.is_valid() { is_ready_to_mend(relocation, leaving, task, to) }
   relocation.mend_needed(leaving, bordering, edit to, proof_only(move))
   bytes_copied
 }
 
+// Gives `to` these pages. If they've been lined up there, `shift` is what to add to their numbers.
 pub fn hand_over_pages(
   edit relocation: Relocation,
   take pages: List<(PageNumber, Page)>,
+  shift: Int?,
   edit to: Space,
   move: ProofOnly<Move>,
 ) {
@@ -375,7 +379,6 @@ pub fn hand_over_pages(
   claim to.used == old to.used + span and to.room == old to.room and to.capacity == old to.capacity
   claim if move.is_valid() { relocation.has_carried(move, to) }
 
-  shift = to.line_up(pages.map(((number, _)) => number))
   proof if move.is_valid() { starts_to_carry(relocation, move, to) }
   for done, (number, page) in take pages {
     invariant relocation.whole_pages == numbers[..done]

@@ -1,12 +1,13 @@
-// The pages that one heap owns, and the allocator that fills them.
+// The pages that one heap owns, and the allocator that fills them. src/numbering.stet decides which
+// number each page gets.
 
 part proofs/space
 
-import ./habit { Habit }
 import ./layout {
   Address, Node, PageNumber, Shape, address_of, end_of, first_page, is_same_outside, node_at,
   page_number_limit, page_size, page_words,
 }
+import ./numbering { Numbering, is_vacant }
 import ./word_set { WordSet }
 
 // This many pages, or just under 32 GiB, is what a 32-bit address can reach.
@@ -70,13 +71,7 @@ pub type Space {
   // This is indexed by page number, and has an empty page for a number that isn't in use.
   pub readonly pages: List<Page>,
   pub readonly occupied: List<PageNumber> = [],
-  // Every number from this one on is vacant.
-  top: Size = first_page,
-  // The searches for one vacant number, and for a run of them, each go on from where they left off,
-  // or from where `restart_searches` put them.
-  next_number: Size = first_page,
-  next_run: Size = first_page,
-  habit: Habit = Habit.new(),
+  numbering: Numbering = Numbering.new(),
   open_page: PageNumber = 0,
   pub readonly room: Room = 0,
   // This is empty, but has the memory for the next open page, so that it can be in the cache by the
@@ -86,11 +81,12 @@ pub type Space {
   // The count is of the memory that the pages really have, and never passes the capacity.
   claim @used == @pages.sum(page => page.span()) and @used <= @capacity
   // Every page number fits in an address, and is either reserved, occupied or vacant.
-  claim first_page <= @top <= @pages.size <= page_number_limit
-  claim first_page <= @next_number and first_page <= @next_run
+  claim first_page <= @numbering.top <= @pages.size <= page_number_limit
   claim @occupied.size == @pages.count(page => page.span() > 0)
   claim are_distinct(@occupied)
-  claim every number in @occupied { first_page <= number < @top and @pages[number].span() > 0 }
+  claim every number in @occupied {
+    first_page <= number < @numbering.top and @pages[number].span() > 0
+  }
   claim every number, page in @pages { page.bytes.size == 0 or @occupied.has(number) }
   claim @room % layout.word_size == 0
   claim @room == 0 or (@open_page < @pages.size and @pages[@open_page].bytes.size == page_size)
@@ -391,7 +387,7 @@ fn Space.allocate_on_new_page(edit self, size: Size) -> Address {
 
   if size > page_size {
     number = @adopt(Page { bytes: List.filled(size.round_up(page_size), u8(0)) })
-    @habit.add_own_page(number)
+    @numbering.note_own_page(number)
     return address_of(number, 0)
   }
 
@@ -399,7 +395,7 @@ fn Space.allocate_on_new_page(edit self, size: Size) -> Address {
   bytes.grow_to(page_size, 0)
   @spare.reserve_exact(page_size)
   @open_page = @adopt(Page { bytes })
-  @habit.add_own_page(@open_page)
+  @numbering.note_own_page(@open_page)
   @room = page_size - size
   address_of(@open_page, 0)
 }
@@ -460,101 +456,31 @@ pub fn Space.adopt(edit self, take page: Page, wanted: Int? = none) -> PageNumbe
       and every word in 0..page_words { not (old self).has(address_of(result, word)) }
   }
 
-  number = if wanted is some(given) and @is_vacant(given) {
-    PageNumber(given)
-  } else {
-    @choose_number()
-  }
-
+  proof has_a_number_left(self)
+  number = @numbering.assign(@pages, @occupied.size, wanted)
   if number == @pages.size { @pages.push(Page {}) }
   @used += page.span()
   @pages[number] = page
   @occupied.push(number)
-  @top = max(@top, number + 1)
-  if number != wanted { @next_number = number + 1 }
   number
 }
 
-fn Space.is_vacant(self, number: Int) -> Bool {
-  first_page <= number < @pages.size and @pages[number].bytes.size == 0
-}
-
-// Whether enough numbers below the top are vacant to be worth a search.
-fn Space.is_sparse(self) -> Bool { @top - first_page - @occupied.size > @occupied.size / 8 }
-
-// A vacant number, or the next new one. They're taken in rising order, whatever order they were
-// given up in, so that what's built in one go stays together and can be lined up in the next heap.
-fn Space.choose_number(self) -> PageNumber {
-  proved require @used < @capacity
-  claim never panics
-  claim @is_vacant(result) or result == @pages.size
-
-  if @is_vacant(@next_number) { return @next_number }
-  if not @is_sparse() and @top < page_number_limit { return @top }
-  @first_vacant(@next_number) else @first_vacant(first_page) else @top
-}
-
-fn Space.first_vacant(self, from: Size) -> PageNumber? {
-  claim never panics
-  claim if result is some(number) {
-    @is_vacant(number)
-  } else {
-    every number in from..@pages.size { not @is_vacant(number) }
-  }
-
-  for number in from..@pages.size {
-    if @is_vacant(number) { return number }
-  }
-
-  none
-}
-
-// Finds vacant numbers that are as far apart as these, and returns what to add to each. It gives up
-// if that would take new numbers, and there would then be over `spread` for each page.
-pub fn Space.line_up(edit self, numbers: [PageNumber], spread: u8 = 2) -> Int? {
+// Finds vacant numbers that are as far apart as these, and returns what to add to each. `spread` is
+// one of the limits in src/numbering.stet.
+pub fn Space.line_up(edit self, numbers: [PageNumber], spread: u8) -> Int? {
   claim never panics
   claim @used == old @used and @room == old @room and @capacity == old @capacity
   claim if (old self).is_laid_out() { @is_laid_out() and @extends(old self) }
   claim if result is some(shift) {
-    every number in numbers { @is_vacant(number + shift) }
+    every number in numbers { is_vacant(@pages, number + shift) }
   }
 
   lowest = numbers.min() else return 0
   highest = numbers.max() else return 0
   length = highest - lowest + 1
-  allowed = min(Int(spread) * (@occupied.size + numbers.size), page_number_limit)
-  if length > allowed { return none }
-
-  effort = if @is_sparse() { search_effort * numbers.size } else { 0 }
-  start = @find_run(@next_run, length, effort) else @find_run(first_page, length, effort) else @top
-  if start + length > max(allowed, @pages.size) { return none }
+  start = try @numbering.choose_run(@pages, @occupied.size, length, numbers.size, spread)
   @cover(start + length)
-  @next_run = start + length
   start - lowest
-}
-
-// A search looks at up to this many numbers for each page that's to be lined up, so that its time
-// doesn't depend on how large the heap is or once was.
-const search_effort = 32
-
-// Where the first run of this many vacant numbers starts, from this one on.
-fn Space.find_run(self, from: Size, length: Size, effort: Size) -> Size? {
-  proved require from >= first_page
-  claim never panics
-  claim if result is some(start) {
-    every number in start..start + length { @is_vacant(number) }
-  }
-
-  var start = from, left = effort
-  while left >= length and start + length <= @pages.size {
-    // No run can start at or before the last page that's in the way.
-    last =
-      @pages[start..start + length].find_last_where(page => page.bytes.size > 0) else return start
-    start += last + 1
-    left -= length - last
-  }
-
-  none
 }
 
 // Adds vacant numbers, up to `end`.
@@ -652,7 +578,6 @@ pub fn Space.evict(edit self, fate_of: fn(PageNumber) -> Fate) -> List<(PageNumb
   claim @used + result.sum(((_, page)) => page.span()) <= old @used
 
   var leaving = List<(PageNumber, Page)>(), kept = 0, top = first_page
-  var lowest_vacated = page_number_limit, sends_own = false, loses_given = false
   for index in 0..@occupied.size {
     invariant @occupied.size == all.size and 0 <= kept <= index and @pages.size == old @pages.size
     invariant every i in index..all.size { @occupied[i] == all[i] }
@@ -677,7 +602,7 @@ pub fn Space.evict(edit self, fate_of: fn(PageNumber) -> Fate) -> List<(PageNumb
     invariant @used == @pages.sum(page => page.span())
     invariant @used + leaving.sum(((_, page)) => page.span()) <= old @used
     invariant kept + all.size - index == @pages.count(page => page.span() > 0)
-    invariant first_page <= top <= @pages.size and first_page <= lowest_vacated
+    invariant first_page <= top <= @pages.size and every n in @occupied { first_page <= n }
     invariant every n in @occupied[..kept] { n < top }
     invariant are_distinct(@occupied[..kept])
     invariant every n in all[..index] { @pages[n].bytes.size == 0 or @occupied[..kept].has(n) }
@@ -686,7 +611,7 @@ pub fn Space.evict(edit self, fate_of: fn(PageNumber) -> Fate) -> List<(PageNumb
     number = @occupied[index]
     fate = fate_of(number)
     if fate is :stays {
-      @occupied[kept] = number
+      @occupied.swap(kept, index)
       kept += 1
       top = max(top, number + 1)
       continue
@@ -694,37 +619,12 @@ pub fn Space.evict(edit self, fate_of: fn(PageNumber) -> Fate) -> List<(PageNumb
 
     page = replace(edit @pages[number], Page {})
     @used -= page.span()
-    lowest_vacated = min(lowest_vacated, number)
-    is_own = @habit.remove_page(number)
-    if is_own and fate is :leaves { sends_own = true }
-    if not is_own { loses_given = true }
     if number == @open_page { @room = 0 }
     if fate is :leaves { leaving.push((number, page)) }
   }
 
+  // The swaps have left the vacated numbers at the end.
+  @numbering.note_eviction(@occupied[kept..], leaving, top, count: kept)
   @occupied.truncate(kept)
-  @top = top
-  if lowest_vacated < page_number_limit {
-    if loses_given { @habit.note_relaying() }
-    if sends_own and leaving.size > 1 { @habit.note_building() }
-    @habit.forget_if_like_new(top)
-    @restart_searches(lowest_vacated)
-  }
-
   leaving
-}
-
-// The next result is likely to fit where the last one was. But notes that went there would be left
-// all over the heap, so one that only relays goes on filling its lower holes.
-inline fn Space.restart_searches(edit self, lowest_vacated: Size) {
-  proved require lowest_vacated >= first_page
-
-  if @is_sparse() {
-    @next_run = min(lowest_vacated, @top)
-    @next_number = if @habit.is_relaying() { min(@next_number, @next_run) } else { @next_run }
-  } else {
-    // To start in one of a few holes would only split the next result.
-    @next_run = @top
-    @next_number = @top
-  }
 }

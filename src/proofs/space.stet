@@ -173,3 +173,18 @@ pub proof fn pages_hold_no_more(room: Int, sizes: [Int]) {
 
   if sizes.size > 0 { pages_hold_no_more(room, sizes[..sizes.size - 1]) }
 }
+
+// Each page counts against the capacity, so a space that has room can't have used every number.
+proof fn has_a_number_left(space: Space) {
+  require space.used < space.capacity
+
+  spec pages = space.pages
+
+  claim pages.size < page_number_limit
+    or any number in first_page..pages.size { is_vacant(pages, number) }
+
+  if every number in first_page..pages.size { not is_vacant(pages, number) } {
+    prove every page in pages[first_page..] { page.span() > 0 }
+    prove pages[first_page..].sum(page => page.span()) >= pages.size - first_page
+  }
+}
