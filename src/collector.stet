@@ -4,6 +4,7 @@ part proofs/collector
 
 import ./agenda { Agenda }
 import ./border { Border }
+import ./demand { Demand }
 import ./layout { Address, PageNumber, Word, address_of, page_size, page_words }
 import ./marks { Marks, can_trace }
 import ./numbering
@@ -18,7 +19,7 @@ import ./relocation {
   page_is_intact, starts_to_carry,
 }
 import ./space {
-  Demand, Fate, NoRoom, Page, Space, objects_are_on_pages, pages_for_all, room_after_all, sizes_of,
+  Fate, NoRoom, Page, Space, objects_are_on_pages, pages_for_all, room_after_all, sizes_of,
 }
 import ./staying { Staying }
 import ./survivors
@@ -606,7 +607,7 @@ pub simd fn Collector.forecast_compaction(edit self, space: Space, variables: Va
   open = space.open_number()
   var numbers = space.occupied.filter(number => @staying.has_page(number) and number != open)
   if open is some(last) and @staying.has_page(last) { numbers.push(last) }
-  var demand = Demand.new()
+  var demand = Demand.new(room: 0)
   for done, number in numbers {
     invariant if is_valid {
       packing_of(space, roots, numbers[..done]) == Packing { used: demand.pages, room: demand.room }

@@ -9,6 +9,7 @@ import ./layout {
 }
 import ./numbering { Numbering, is_vacant }
 import ./word_set { WordSet }
+import ./demand { Demand }
 
 // This many pages, or just under 32 GiB, is what a 32-bit address can reach.
 pub const max_capacity = page_number_limit - first_page
@@ -63,7 +64,7 @@ pub fn Page.span(self) -> Size { @bytes.size / page_size }
 const short_copy = 64
 
 // The bytes that are left on the page that new objects go on.
-type Room = Int where 0 <= it <= page_size
+pub type Room = Int where 0 <= it <= page_size
 
 pub type Space {
   pub readonly capacity: Capacity,
@@ -261,52 +262,7 @@ pub spec fn sizes_of(page: [u8], objects: WordSet) -> [Int] {
   objects.words().map(word => node_at(page, word).size())
 }
 
-// Adds up the pages that a run of `allocate` and `adopt` calls would take, without making them.
-pub type Demand { pub readonly pages: Size, pub readonly room: Room }
-
-// This starts from an empty space.
-pub fn Demand.new() -> Demand { Demand { pages: 0, room: 0 } }
-
-pub fn Space.demand(self) -> Demand { Demand { pages: 0, room: @room } }
-
-pub fn Demand.add_object(edit self, size: Size) {
-  claim @pages == old @pages + pages_for(old @room, size) and @room == room_after(old @room, size)
-
-  if size <= @room {
-    @room -= size
-  } else {
-    @pages += size.ceil_div(page_size)
-    if size <= page_size { @room = page_size - size }
-  }
-}
-
-// Returns their size. Meanwhile it prefetches `ahead`, the page that's likely to be next.
-pub inline fn Demand.add_objects(edit self, page: [u8], objects: WordSet, ahead: [u8]) -> Size {
-  spec sizes = sizes_of(page, objects)
-
-  claim @pages == old @pages + pages_for_all(old @room, sizes)
-    and @room == room_after_all(old @room, sizes)
-  claim result == sizes.sum()
-
-  var total: Size = 0
-  spec var done = 0
-  for object in objects.rising() {
-    invariant _rest.set == objects and done == _rest.done() <= sizes.size
-    invariant total == sizes[..done].sum()
-    invariant @pages == old @pages + pages_for_all(old @room, sizes[..done])
-      and @room == room_after_all(old @room, sizes[..done])
-
-    ahead.prefetch(object * layout.word_size)
-    size = layout.shape_at(page, object).size()
-    @add_object(size)
-    total += size
-    spec done += 1
-  }
-
-  total
-}
-
-pub fn Demand.add_page(edit self, page: Page) { @pages += page.span() }
+pub fn Space.demand(self) -> Demand { Demand.new(@room) }
 
 pub fn Space.check_room(self, demand: Demand) fails NoRoom {
   claim fails == (@used + demand.pages > @capacity)
