@@ -6,7 +6,8 @@ pub module
 part src/proofs/heap
 
 import ./src/cargo { Cargo, Placement }
-import ./src/collector { Collector, compact }
+import ./src/collection { compact, forecast_compaction }
+import ./src/collector { Collector }
 import ./src/layout { Address, Shape }
 import ./src/plan {
   Packing, Plan, collected, copy_has_same_size, moving_copies_no_more_than_is_kept,
@@ -712,7 +713,7 @@ pub fn Heap.receive_making_room(edit self, edit parcel: Parcel) -> Receipt fails
     { return @receive(edit parcel) } catch _ {}
   }
 
-  kept = @collector.forecast_compaction(@space, @variables)
+  kept = forecast_compaction(edit @collector, @space, @variables)
   has_collected = parcel.unreceived().fits_beside(kept, @space.capacity)
   if has_collected { @collect() }
 

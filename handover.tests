@@ -873,7 +873,7 @@ fn Worker.add_result(edit self, edit rng: Rng) -> Int {
 }
 
 fn Worker.collect(edit self) {
-  forecast = @heap.collector.forecast_compaction(@heap.space, @heap.variables)
+  forecast = forecast_compaction(edit @heap.collector, @heap.space, @heap.variables)
   free_before = (@heap.pages_free(), @heap.space.room)
   @heap.collect()
   expect (@heap.pages_free(), @heap.space.room) >= free_before

@@ -7,14 +7,14 @@ part proofs/cargo
 
 import ./agenda { Agenda }
 import ./border { Border }
-import ./collector { copy_from_pages, hand_over_pages, marks_give_side }
+import ./collector { copy_from_pages, hand_over_pages }
 import ./demand { Demand }
 import ./layout { Address, PageNumber, address_of, page_number_limit, page_size }
 import ./marks { Marks, can_trace }
 import ./numbering
 import ./plan { packing_takes_no_more_than_is_used, sizes_from }
 import ./reach { is_copy, reaches }
-import ./relocation { Move, Relocation, starts_to_carry }
+import ./relocation { Move, Relocation, marks_give_side, starts_to_carry }
 import ./space { Capacity, NoRoom, Page, Space, pages_for_all, room_after_all, shifted }
 
 // `size` is the total of the objects that the messages reach.

@@ -265,20 +265,6 @@ proof fn sizes_sum_by_word(page: [u8], objects: WordSet) {
   word_set.words_are(objects, word => objects.contains(word))
 }
 
-pub proof fn marks_give_side(from: Space, roots: [Address], number: PageNumber, objects: WordSet) {
-  require number < from.pages.size
-  require every word in 0..page_words {
-    objects.contains(word) == reaches(from, roots, address_of(number, word))
-  }
-
-  claim sizes_of(from.pages[number].bytes, objects) == sizes_on(from, roots, number)
-
-  word_set.words_are(
-    objects,
-    word => 0 <= word < page_words and reaches(from, roots, address_of(number, Word(word))),
-  )
-}
-
 proof fn unmarked_page_has_no_sizes(move: Move, marks: Marks, number: PageNumber) {
   require move.is_marked_on(marks, number), not marks.has_any_on(number)
 
@@ -320,38 +306,6 @@ proof fn is_ready_to_mend(relocation: Relocation, leaving: Marks, task: Task, to
   claim relocation.is_ready(task.move, to, leaving)
 
   message_goes_or_is_copied(task)
-}
-
-proof fn marks_give_order(marks: Marks, from: Space, roots: [Address]) {
-  require marks.covers(from),
-    every object: Address { marks.contains(object) == reaches(from, roots, object) }
-
-  spec open = from.open_number()
-  spec closed = from.occupied.filter(number => fate_in_collection(marks, open, number) is :leaves)
-  spec rest = from.occupied.filter(number => fate_in_collection(marks, open, number) is :stays)
-
-  claim closed + rest == plan.packing_order(from, roots)
-
-  prove every number in from.occupied {
-    marks.has_any_on(number) == reaches_page(from, roots, number)
-  }
-
-  filter_same(
-    from.occupied,
-    number => fate_in_collection(marks, open, number) is :leaves,
-    number => reaches_page(from, roots, number) and number != open,
-  )
-  prove space.are_distinct(rest)
-  prove rest.size <= 1 by {
-    if rest.size > 1 { prove rest[0] == rest[1] }
-  }
-
-  if open is some(last) and reaches_page(from, roots, last) {
-    prove from.occupied.has(last) and rest.has(last)
-    prove rest == [last]
-  } else {
-    prove rest.size == 0
-  }
 }
 
 proof fn marks_give_size(collector: Collector, plan: Plan, cleared: Marks) {

@@ -225,3 +225,17 @@ pub proof fn marks_give_sizes(move: Move, number: PageNumber, page: [u8], object
     node_at(page, word) == move.from.node(address_of(number, Word(word)))
   }
 }
+
+pub proof fn marks_give_side(from: Space, roots: [Address], number: PageNumber, objects: WordSet) {
+  require number < from.pages.size
+  require every word in 0..page_words {
+    objects.contains(word) == reaches(from, roots, address_of(number, word))
+  }
+
+  claim sizes_of(from.pages[number].bytes, objects) == plan.sizes_on(from, roots, number)
+
+  word_set.words_are(
+    objects,
+    word => 0 <= word < page_words and reaches(from, roots, address_of(number, Word(word))),
+  )
+}
