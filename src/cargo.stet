@@ -7,7 +7,7 @@ part proofs/cargo
 
 import ./agenda { Agenda }
 import ./border { Border }
-import ./collector { copy_from_pages, hand_over_pages }
+import ./carrying { copy_from_pages, hand_over_pages }
 import ./demand { Demand }
 import ./layout { Address, PageNumber, address_of, page_number_limit, page_size }
 import ./marks { Marks, can_trace }

@@ -265,12 +265,6 @@ proof fn sizes_sum_by_word(page: [u8], objects: WordSet) {
   word_set.words_are(objects, word => objects.contains(word))
 }
 
-proof fn unmarked_page_has_no_sizes(move: Move, marks: Marks, number: PageNumber) {
-  require move.is_marked_on(marks, number), not marks.has_any_on(number)
-
-  claim sizes_on(move.from, move.roots, number).size == 0
-}
-
 proof fn spans_agree(plan: Plan, pages: [(PageNumber, Page)]) {
   require every (number, page) in pages { page.span() == plan.span(number) }
 
