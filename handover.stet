@@ -9,15 +9,17 @@ import ./src/cargo { Cargo, Placement }
 import ./src/collection { compact, forecast_compaction }
 import ./src/collector { Collector }
 import ./src/layout { Address, Shape }
+import ./src/marks { can_trace }
 import ./src/plan {
   Packing, Plan, collected, copy_has_same_size, moving_copies_no_more_than_is_kept,
-  needs_no_more_than_is_used, packing_takes_no_more_than_is_used,
+  needs_no_more_than_is_used, packing_takes_no_more_than_is_used, sizes_from,
 }
 import ./src/reach { is_copy, is_whole, reaches }
 import ./src/relocation { Relocation }
 import ./src/space { Space }
 import ./src/staying
 import ./src/variables { Variables }
+import ./src/way { Way }
 
 // The bytes in a page, which is the unit of a heap's capacity and of what changes owner.
 pub const page_size = layout.page_size
@@ -325,6 +327,23 @@ spec fn Heap.has_moved(self, before: Heap, relocation: Relocation) -> Bool {
   relocation.has_moved(before.space, before.variables, @space, @variables)
 }
 
+// What it would take to send or post these objects.
+spec fn Heap.plan_for(self, messages: [Address]) -> Plan {
+  Plan { from: @space, kept: @variables.held(), messages }
+}
+
+// What a send or a post leaves in the heap that it came from. What the variables reach has the same
+// contents, sharing and cycles, and only the first way moves any of it. It's on each page that the
+// heap still has, and those are no more than before.
+spec fn Heap.is_left_by(self, plan: Plan, way: Way, before: Heap) -> Bool {
+  plan.has_tidied(@space, @variables.held())
+    and if way is :smaller_side_moves {
+      @has_moved(before, @collector.moved)
+    } else {
+      plan.has_kept(way, @space) and identical(@variables, before.variables)
+    }
+}
+
 // Gives the receiver its own graph of all that `message` reaches. Pages on which this heap's
 // variables reach nothing change owner, or are freed if they hold no part of the message. The
 // pages that both reach go the first of these ways that the receiver has room for:
@@ -341,8 +360,7 @@ pub fn Heap.send(edit self, message: Ref, edit receiver: Heap) -> Delivery fails
   require @has(message), receiver.id != @id
 
   spec before = old self
-  spec kept = before.variables.held()
-  spec plan = Plan { from: before.space, kept, messages: [message.address] }
+  spec plan = before.plan_for([message.address])
   spec way = plan.way(old receiver.space)
   spec least_needed = plan.least_pages_needed(old receiver.space)
   spec is_valid = before.is_sound() and (old receiver).is_sound() and before.holds(message)
@@ -396,73 +414,26 @@ pub fn Heap.send(edit self, message: Ref, edit receiver: Heap) -> Delivery fails
   }
 
   claim if is_valid { @is_sound() }
-
-  // What the variables reach has the same contents, sharing and cycles. It's on each page that the
-  // sender still has, and those are no more than before.
-  claim if is_valid and succeeds and way is :smaller_side_moves {
-    @has_moved(before, @collector.moved)
-  }
-
-  claim if is_valid and succeeds {
-    every number in @space.occupied { reach.reaches_page(@space, @variables.held(), number) }
-  }
-
-  claim if is_valid { @pages_used() <= before.pages_used() }
-
-  // In the other two ways, it doesn't even move.
-  claim if is_valid and way is not :smaller_side_moves { identical(@variables, before.variables) }
-  claim if is_valid and way is not :smaller_side_moves {
-    every object: Address {
-      if reaches(before.space, kept, object) {
-        @space.has(object) and @space.node(object) == before.space.node(object)
-      }
-    }
-  }
-
-  claim if is_valid and succeeds and way is not :smaller_side_moves {
-    @space.occupied == plan.kept_pages(way)
-  }
+  claim if is_valid and succeeds { @is_left_by(plan, way, before) }
 
   // Each of the message's pages either goes whole, or has its objects copied.
-  claim if is_valid and succeeds { result.bytes_copied == plan.bytes_copied(way) }
-  claim if is_valid and succeeds { result.bytes_moved == plan.moved_sizes(way).sum() }
   claim if is_valid and succeeds { @collector.relocation.whole_pages == plan.given_pages(way) }
   claim if is_valid and succeeds {
-    result.bytes_copied - result.bytes_moved + result.bytes_handed_over == plan.message_size()
+    plan.has_counts(way, result.bytes_copied, result.bytes_moved, result.bytes_handed_over)
   }
 
   claim if succeeds { @epoch > before.epoch }
   claim identical(receiver, Heap { ..old receiver, space: receiver.space })
     and receiver.space.capacity == old receiver.space.capacity
 
-  proof if is_valid {
-    reach.whole_roots_reach_objects(@space, kept)
-    needs_no_more_than_is_used(plan, :smaller_side_moves, receiver.space)
-    needs_no_more_than_is_used(plan, :mixed_pages_stay, receiver.space)
-    moving_copies_no_more_than_is_kept(plan)
-  }
-
+  proof if is_valid { can_send(self, plan, receiver.space) }
   sent = @collector.send(edit @space, edit @variables, [message.address], edit receiver.space)
+  @epoch += 1
   proof if is_valid {
-    reach.reach_is_closed(before.space, kept)
-    if way is :smaller_side_moves {
-      reach.copy_is_whole(before.space, kept, @space, object => @collector.moved.forwarded(object))
-    } else {
-      reach.closed_set_is_whole(@space, object => reaches(before.space, kept, object))
-    }
-
-    reach.reach_is_closed(before.space, [message.address])
-    reach.copy_is_whole(
-      before.space,
-      [message.address],
-      receiver.space,
-      object => @place_of(object),
-    )
-    reach.whole_objects_are_closed(old receiver.space)
+    no_link_leads_out(before, self, plan, way, receiver.space)
     keeps_sound(old receiver, receiver)
   }
 
-  @epoch += 1
   Delivery {
     message: receiver.ref(@collector.relocation.new_address(message.address)),
     bytes_copied: sent.bytes_copied,
@@ -475,9 +446,8 @@ pub fn Heap.send(edit self, message: Ref, edit receiver: Heap) -> Delivery fails
 // just like sending them to an empty one that has ample room, so all of its Refs expire.
 pub fn Heap.post(edit self, messages: [Ref]) -> Parcel {
   spec before = old self
-  spec kept = before.variables.held()
   spec posted = messages.map(message => message.address)
-  spec plan = Plan { from: before.space, kept, messages: posted }
+  spec plan = before.plan_for(posted)
   spec ample = Space.new(space.max_capacity)
   spec way = plan.way(ample)
   spec is_valid = before.is_sound() and every message in messages { before.holds(message) }
@@ -503,63 +473,32 @@ pub fn Heap.post(edit self, messages: [Ref]) -> Parcel {
   }
 
   claim if is_valid {
-    result.bytes_copied == plan.bytes_copied(way)
-      and result.bytes_moved == plan.moved_sizes(way).sum()
-      and result.bytes_copied - result.bytes_moved + result.bytes_handed_over == plan.message_size()
+    plan.has_counts(way, result.bytes_copied, result.bytes_moved, result.bytes_handed_over)
   }
 
   claim if is_valid { result.bytes_copied <= plan.kept_size() + 8192 }
 
   // So is what it leaves in this heap.
-  claim if is_valid { @is_sound() and plan.has_tidied(@space, @variables.held()) }
-  claim if is_valid {
-    if way is :smaller_side_moves {
-      @has_moved(before, @collector.moved)
-    } else {
-      plan.has_kept(way, @space) and identical(@variables, before.variables)
-    }
-  }
+  claim if is_valid { @is_sound() and @is_left_by(plan, way, before) }
 
   // As a `require`, this would give every caller a warning about its loop.
   if not messages.all(message => @has(message)) { panic("a Ref has expired, or is another heap's") }
 
   roots = messages.map(message => message.address)
   var packed = Space.new(space.max_capacity)
-  proof if is_valid {
-    reach.whole_roots_reach_objects(@space, kept)
-    reach.whole_roots_reach_objects(@space, posted)
-    needs_no_more_than_is_used(plan, :smaller_side_moves, ample)
-    needs_no_more_than_is_used(plan, :mixed_pages_stay, ample)
-    moving_copies_no_more_than_is_kept(plan)
-  }
-
+  proof if is_valid { can_send(self, plan, ample) }
   sent = @collector.send(edit @space, edit @variables, roots, edit packed) catch _ {
     prove not is_valid  // So a post is never refused.
     panic("no heap holds more than a parcel can")
   }
 
   packed.drop_spare()
+  @epoch += 1
   proof if is_valid {
-    reach.reach_is_closed(before.space, kept)
-    if way is :smaller_side_moves {
-      reach.copy_is_whole(before.space, kept, @space, object => @collector.moved.forwarded(object))
-    } else {
-      reach.closed_set_is_whole(@space, object => reaches(before.space, kept, object))
-    }
-
-    reach.reach_is_closed(before.space, posted)
-    reach.copy_is_whole(before.space, posted, packed, object => @place_of(object))
-    reach.whole_roots_reach_objects(packed, posted.map(object => @place_of(object)))
-    copy_has_same_size(
-      before.space,
-      posted,
-      packed,
-      posted.map(object => @place_of(object)),
-      object => @place_of(object),
-    )
+    no_link_leads_out(before, self, plan, way, packed)
+    parcel_has_same_size(self, plan, packed)
   }
 
-  @epoch += 1
   Parcel {
     bytes_copied: sent.bytes_copied,
     bytes_moved: sent.bytes_moved,

@@ -91,13 +91,11 @@ pub fn Collector.send(
   claim if is_valid { @is_sound(from) }
   claim if is_valid and succeeds {
     to.used == old to.used + plan.pages_needed(planned, old to)
-      and result.bytes_copied == plan.bytes_copied(planned)
-      and result.bytes_moved == plan.moved_sizes(planned).sum()
+      and @relocation.whole_pages == plan.given_pages(planned)
   }
 
   claim if is_valid and succeeds {
-    result.bytes_copied - result.bytes_moved + result.bytes_handed_over == plan.message_size()
-      and @relocation.whole_pages == plan.given_pages(planned)
+    plan.has_counts(planned, result.bytes_copied, result.bytes_moved, result.bytes_handed_over)
   }
 
   claim if is_valid and succeeds { plan.has_tidied(from, variables.held()) }

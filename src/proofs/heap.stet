@@ -1,4 +1,5 @@
-// Functions that nothing calls, and that are here for their claims.
+// Functions that nothing calls, and that are here for their claims, and then the lemmas that a
+// heap's methods use.
 
 part of handover
 
@@ -202,7 +203,7 @@ proof fn copies_still_fit(
 ) {
   require now.is_as_roomy_as(was), 0 <= now.room <= page_size, 0 <= was.room <= page_size
 
-  spec sizes = plan.sizes_from(from, roots, numbers)
+  spec sizes = sizes_from(from, roots, numbers)
 
   claim now.after(sizes).used <= was.after(sizes).used
 
@@ -222,10 +223,62 @@ proof fn keeps_sound(before: Heap, after: Heap) {
 
   claim after.is_sound()
   claim every object: Address {
-    if is_whole(before.space, object) { is_whole(after.space, object) }
+    if is_whole(before.space, object) { before.space.has(object) and is_whole(after.space, object) }
   }
 
   reach.whole_objects_are_closed(before.space)
   reach.closed_set_is_whole(after.space, object => is_whole(before.space, object))
   staying.stays_sound(before.collector.staying, before.space, after.space)
+}
+
+// What's known before a send or a post.
+proof fn can_send(heap: Heap, plan: Plan, to: Space) {
+  require heap.is_sound(), identical(plan, heap.plan_for(plan.messages))
+  require every message in plan.messages { is_whole(heap.space, message) }
+
+  claim can_trace(plan.from, plan.kept) and can_trace(plan.from, plan.messages)
+  claim plan.pages_needed(:smaller_side_moves, to) <= plan.from.used
+  claim plan.pages_needed(:mixed_pages_stay, to) <= plan.from.used
+  claim plan.bytes_copied(:smaller_side_moves) <= plan.kept_size()
+
+  reach.whole_roots_reach_objects(plan.from, plan.kept)
+  reach.whole_roots_reach_objects(plan.from, plan.messages)
+  needs_no_more_than_is_used(plan, :smaller_side_moves, to)
+  needs_no_more_than_is_used(plan, :mixed_pages_stay, to)
+  moving_copies_no_more_than_is_kept(plan)
+}
+
+// After one, the variables reach nothing but the sender's objects, and the messages nothing but
+// those of `to`.
+proof fn no_link_leads_out(before: Heap, after: Heap, plan: Plan, way: Way, to: Space) {
+  require identical(plan, before.plan_for(plan.messages)), after.is_left_by(plan, way, before)
+  require is_copy(plan.from, plan.messages, to, object => after.place_of(object))
+
+  claim every root in after.variables.held() { is_whole(after.space, root) }
+  claim every message in plan.messages { is_whole(to, after.place_of(message)) }
+
+  reach.reach_is_closed(plan.from, plan.kept)
+  if way is :smaller_side_moves {
+    moved = after.collector.moved
+    reach.copy_is_whole(plan.from, plan.kept, after.space, object => moved.forwarded(object))
+  } else {
+    reach.closed_set_is_whole(after.space, object => reaches(plan.from, plan.kept, object))
+  }
+
+  reach.reach_is_closed(plan.from, plan.messages)
+  reach.copy_is_whole(plan.from, plan.messages, to, object => after.place_of(object))
+}
+
+proof fn parcel_has_same_size(poster: Heap, plan: Plan, packed: Space) {
+  spec places = plan.messages.map(object => poster.place_of(object))
+
+  require can_trace(plan.from, plan.messages), packed.is_laid_out()
+  require is_copy(plan.from, plan.messages, packed, object => poster.place_of(object))
+  require every message in plan.messages { is_whole(packed, poster.place_of(message)) }
+
+  claim can_trace(packed, places)
+  claim sizes_from(packed, places, packed.occupied).sum() == plan.message_size()
+
+  reach.whole_roots_reach_objects(packed, places)
+  copy_has_same_size(plan.from, plan.messages, packed, places, object => poster.place_of(object))
 }
