@@ -56,6 +56,20 @@ pub inline fn Agenda.add(edit self, object: Address) {
   if status is not :queued { enqueue(object.page(), edit status, edit @queue) }
 }
 
+pub inline fn Agenda.add_all(edit self, objects: [Address]) {
+  claim every object: Address {
+    @contains(object) == (objects.has(object) or (old self).contains(object))
+  }
+
+  for done, added in objects {
+    invariant every object: Address {
+      @contains(object) == (objects[..done].has(object) or (old self).contains(object))
+    }
+
+    @add(added)
+  }
+}
+
 // Adds the objects that are waiting on one page of another agenda.
 pub fn Agenda.add_page(edit self, other: Agenda, number: PageNumber) {
   require other.has_page(number)

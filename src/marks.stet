@@ -2,17 +2,17 @@
 //
 // The marks are kept beside the pages, so tracing never writes to a heap. It works a page at a
 // time: a link to another page only adds to that page's waiting objects, which are scanned together
-// later. From each page it goes on to a neighbor if it can. Data that was built in one go is then
-// read in one sweep, up or down, which is several times faster than following its links.
+// later, in the order of src/sweep.stet.
 
 part proofs/marks
 
 import ./agenda { Agenda }
 import ./border { Border }
 import ./layout { Address, PageNumber, Word, address_of, no_link, node_at, page_size, page_words }
-import ./page_scan { Direction, FarLink, PageScan, at_offset, has_link }
+import ./page_scan { FarLink, PageScan, at_offset, has_link }
 import ./reach { are_different, links_to, reaches }
 import ./space { Space, are_distinct }
+import ./sweep { Sweep }
 import ./word_set { WordSet }
 
 pub type Marks { reached: List<WordSet> = [] }
@@ -295,43 +295,24 @@ pub fn Marks.trace(
   @cover(space)
   proof same_marks_same_size(start, self, space)
   agenda.cover(space.pages.size)
-  for done, root in roots {
-    invariant if is_valid {
-      every object: Address {
-        agenda.contains(object) == ((old agenda).contains(object) or roots[..done].has(object))
-      }
-    }
-
-    agenda.add(root)
-  }
-
-  var scan = PageScan.new(), total = 0
-  while agenda.next_page() is some(first) {
+  agenda.add_all(roots)
+  var sweep = Sweep.new(), scan = PageScan.new(), total = 0
+  while sweep.advance(edit agenda) {
     invariant if is_valid {
       @is_midway(space, roots, start, agenda, border) and total == @size(space) - start.size(space)
     }
 
     invariant if is_valid { @accounts_for(old agenda, agenda) }
 
-    var number: PageNumber = first, direction = Direction.up
-    while agenda.has_page(number) {
-      invariant if is_valid {
-        @is_midway(space, roots, start, agenda, border)
-          and total == @size(space) - start.size(space)
-      }
-
-      total += @scan_page(
-        space,
-        number,
-        direction,
-        edit agenda,
-        edit scan,
-        edit border,
-        proof_only(roots),
-        proof_only(start),
-      )
-      sweep_on(agenda, edit number, edit direction)
-    }
+    total += @scan_page(
+      space,
+      sweep,
+      edit agenda,
+      edit scan,
+      edit border,
+      proof_only(roots),
+      proof_only(start),
+    )
   }
 
   proof if is_valid and is_finished {
@@ -385,56 +366,33 @@ pub fn Marks.explore(
   @cover(space)
   agenda.cover(space.pages.size)
   entrances.cover(space.pages.size)
-  for done, root in roots {
-    invariant if is_valid {
-      every object: Address { agenda.contains(object) == roots[..done].has(object) }
-    }
-
-    agenda.add(root)
-  }
-
-  var scan = PageScan.new(), border = Border.new([])
-  while agenda.next_page() is some(first) {
+  agenda.add_all(roots)
+  var sweep = Sweep.new(), scan = PageScan.new(), border = Border.new([])
+  while sweep.advance(edit agenda) {
     invariant if is_valid { @is_midway(space, roots, start, agenda, border) }
     invariant if is_valid {
       @has_noted(space, roots, start, is_watched, agenda, entrances)
     }
 
-    var number: PageNumber = first, direction = Direction.up
-    while agenda.has_page(number) {
-      invariant if is_valid { @is_midway(space, roots, start, agenda, border) }
-      invariant if is_valid {
-        @has_noted(space, roots, start, is_watched, agenda, entrances)
-      }
-
-      if is_watched(number) { entrances.add_page(agenda, number) }
-      _ = @scan_page(
-        space,
-        number,
-        direction,
-        edit agenda,
-        edit scan,
-        edit border,
-        proof_only(roots),
-        proof_only(start),
-      )
-      sweep_on(agenda, edit number, edit direction)
-    }
+    if is_watched(sweep.page) { entrances.add_page(agenda, sweep.page) }
+    _ = @scan_page(
+      space,
+      sweep,
+      edit agenda,
+      edit scan,
+      edit border,
+      proof_only(roots),
+      proof_only(start),
+    )
   }
 }
 
-// Goes on to a neighboring page, if one has objects waiting.
-inline fn sweep_on(agenda: Agenda, edit number: PageNumber, edit direction: Direction) {
-  if not agenda.has_page(number + direction.step) { direction = direction.opposite() }
-  if agenda.has_page(number + direction.step) { number += direction.step }
-}
-
-// Scans a page's waiting objects and all that they reach within the page, and returns their size.
+// Scans the objects that are waiting on the sweep's page, and all that they reach within it.
+// Returns their size.
 simd fn Marks.scan_page(
   edit self,
   space: Space,
-  number: PageNumber,
-  direction: Direction,
+  sweep: Sweep,
   edit agenda: Agenda,
   edit scan: PageScan,
   edit border: Border,
@@ -446,9 +404,12 @@ simd fn Marks.scan_page(
   claim border.is_page_inside == old border.is_page_inside
   claim if is_valid { @is_midway(space, roots, start, agenda, border) }
   claim if is_valid { result == @size(space) - (old self).size(space) }
-  claim if is_valid { @has_scanned(old self, space, number, old agenda, agenda) }
+  claim if is_valid {
+    @has_scanned(old self, space, sweep.page, old agenda, agenda)
+  }
 
   proof reach.reach_is_closed(space, roots)
+  (number, direction) = (sweep.page, sweep.direction)
   waiting = agenda.take_page(number)
   page = space.page(number)
   if page.size > page_size {
