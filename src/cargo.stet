@@ -5,8 +5,6 @@
 
 part proofs/cargo
 
-import ./agenda { Agenda }
-import ./border { Border }
 import ./carrying { copy_from_pages, hand_over_pages }
 import ./demand { Demand }
 import ./layout { Address, PageNumber, address_of, page_number_limit, page_size }
@@ -166,9 +164,7 @@ spec fn Cargo.is_marked(self, marks: Marks) -> Bool {
 fn Cargo.mark(self) -> Marks {
   claim if @is_sound() { @is_marked(result) }
 
-  var marks = Marks.new(), agenda = Agenda.new(), border = Border.new([])
-  _ = marks.trace(@space, @messages, edit agenda, edit border)
-  marks
+  Marks.of(@space, @messages)
 }
 
 // Adds the room that a copy needs. This has to visit the objects in the order that they're copied.

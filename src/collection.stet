@@ -3,8 +3,6 @@
 
 part proofs/collection
 
-import ./agenda { Agenda }
-import ./border { Border }
 import ./collector { Collector }
 import ./demand { Demand }
 import ./layout { Address, PageNumber }
@@ -45,8 +43,7 @@ pub fn compact(edit space: Space, edit variables: Variables) -> ignorable ProofO
     }
   }
 
-  var marks = Marks.new(), agenda = Agenda.new(), border = Border.new([])
-  _ = marks.trace(space, variables.roots(), edit agenda, edit border)
+  marks = Marks.of(space, variables.roots())
 
   // The garbage is freed first, so that what follows can use its memory.
   open = space.open_number()

@@ -114,7 +114,7 @@ pub fn Collector.send(
   var border = @staying.border()
   spec cleared = @leaving
   proof if is_valid { space.objects_are_on_pages(from) }
-  message_size = @leaving.trace(from, messages, edit @agenda, edit border)
+  message_size = @leaving.trace_with_border(from, messages, edit @agenda, edit border)
   prove if is_valid { @follows(plan) }
   proof if is_valid { marks_give_size(self, plan, cleared) }
 

@@ -27,6 +27,11 @@ pub const page_number_limit = 1 << 23
 // A page's number in the heap that owns it. It means nothing in another heap.
 pub type PageNumber = Int where 0 <= it < page_number_limit
 
+// Reads a list that has a flag for each page number, and ends anywhere after the last that's set.
+pub inline fn is_flagged(flags: [Bool], number: PageNumber) -> Bool {
+  number < flags.size and flags[number]
+}
+
 // The position of a word in its page.
 pub type Word = Int where 0 <= it < page_words
 

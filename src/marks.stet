@@ -250,12 +250,28 @@ pub spec fn Marks.has_listed(self, space: Space, start: Marks, border: Border) -
   }
 }
 
-// Marks everything that the roots reach, and returns the total size of the objects that weren't
-// marked yet.
-//
-// `agenda` may start with some of those objects, and is left empty. `border` is told of each link
-// from a newly marked object to another page.
-pub fn Marks.trace(
+// New marks, on just what the roots reach.
+pub inline fn Marks.of(space: Space, roots: [Address]) -> Marks {
+  claim result.covers(space)
+  claim if can_trace(space, roots) {
+    every object: Address { result.contains(object) == reaches(space, roots, object) }
+  }
+
+  var marks = Marks.new(), agenda = Agenda.new()
+  marks.trace(space, roots, edit agenda)
+  marks
+}
+
+// Marks everything that the roots reach. `agenda` may start with some of those objects, and is left
+// empty.
+pub inline fn Marks.trace(edit self, space: Space, roots: [Address], edit agenda: Agenda) {
+  var border = Border.around_nothing()
+  _ = @trace_with_border(space, roots, edit agenda, edit border)
+}
+
+// The same, but `border` is told of each link from a newly marked object to another page. Returns
+// the total size of the objects that weren't marked yet.
+pub fn Marks.trace_with_border(
   edit self,
   space: Space,
   roots: [Address],
@@ -367,7 +383,7 @@ pub fn Marks.explore(
   agenda.cover(space.pages.size)
   entrances.cover(space.pages.size)
   agenda.add_all(roots)
-  var sweep = Sweep.new(), scan = PageScan.new(), border = Border.new([])
+  var sweep = Sweep.new(), scan = PageScan.new(), border = Border.around_nothing()
   while sweep.advance(edit agenda) {
     invariant if is_valid { @is_midway(space, roots, start, agenda, border) }
     invariant if is_valid {

@@ -30,8 +30,7 @@ test "the marks are on just what the roots reach" (
   for (from, to) in edges { space.set_link(nodes[from], u32(to), nodes[to]) }
 
   // An earlier trace mustn't leave anything behind.
-  var no_border = Border.new([])
-  _ = marks.trace(space, nodes, edit agenda, edit no_border)
+  marks.trace(space, nodes, edit agenda)
   marks.clear(space)
 
   inside = nodes[each(0, 7)].page()
@@ -39,7 +38,12 @@ test "the marks are on just what the roots reach" (
   var total = 0, border = Border.new(is_page_inside)
   for roots in [first_roots, first_roots + later_roots] {
     expected = reachable(edges, roots)
-    total += marks.trace(space, roots.map(root => nodes[root]), edit agenda, edit border)
+    total += marks.trace_with_border(
+      space,
+      roots.map(root => nodes[root]),
+      edit agenda,
+      edit border,
+    )
     expect total == expected.size * node_shape.size()
     for index, node in nodes { expect marks.has(node) == expected.has(index) }
   }
@@ -56,8 +60,8 @@ test "the marks are on just what the roots reach" (
 test "every object of a full page can be waiting at once" {
   var space = Space.new(1), marks = Marks.new(), agenda = Agenda.new()
   roots = List.filled_by(page_words, _ => space.allocate(8))
-  var border = Border.new([])
-  expect marks.trace(space, roots, edit agenda, edit border) == layout.page_size
+  var border = Border.around_nothing()
+  expect marks.trace_with_border(space, roots, edit agenda, edit border) == layout.page_size
 }
 
 test "a page can be full of links to other pages, and so can a large one" {
@@ -70,6 +74,6 @@ test "a page can be full of links to other pages, and so can a large one" {
 
   is_page_inside = List.filled_by(space.pages.size, number => number != array.page())
   var border = Border.new(is_page_inside)
-  size = marks.trace(space, [array], edit agenda, edit border)
+  size = marks.trace_with_border(space, [array], edit agenda, edit border)
   expect size == shape.size() + 8 * link_count and border.objects == [array]
 }

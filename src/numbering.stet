@@ -14,7 +14,7 @@
 //
 // `pages` is always the space's table, and `count` is how many of its numbers are in use.
 
-import ./layout { PageNumber, first_page, page_number_limit }
+import ./layout { PageNumber, first_page, is_flagged, page_number_limit }
 import ./space { Page }
 
 // To line up the pages of a send, a heap may come to have this many numbers for each of its pages.
@@ -214,7 +214,7 @@ const relays_after_building = 16
 
 fn Habit.is_relaying(self) -> Bool { @relays_awaited == 0 }
 
-fn Habit.has_made(self, number: PageNumber) -> Bool { number < @is_own.size and @is_own[number] }
+fn Habit.has_made(self, number: PageNumber) -> Bool { is_flagged(@is_own, number) }
 
 fn Habit.add_own_page(edit self, number: PageNumber) {
   @is_own.grow_to(number + 1, false)

@@ -3,7 +3,7 @@
 
 import ./agenda { Agenda }
 import ./border { Border }
-import ./layout { Address, PageNumber }
+import ./layout { Address, PageNumber, is_flagged }
 import ./marks { Marks }
 import ./reach { links_to, reaches }
 import ./relocation { Move, Relocation }
@@ -101,7 +101,7 @@ pub fn Staying.new() -> Staying {
 
 // Whether the variables reached anything on this page at the last update.
 pub inline fn Staying.has_page(self, number: PageNumber) -> Bool {
-  number < @is_page_marked.size and @is_page_marked[number]
+  is_flagged(@is_page_marked, number)
 }
 
 // The border around those pages.
@@ -156,8 +156,7 @@ pub fn Staying.update(edit self, space: Space, variables: Variables, edit agenda
 
   if not has_only_grown { @unmark_old_pages(space) }
 
-  var border = Border.new([])
-  _ = @marks.trace(space, if has_only_grown { added[..] } else { held }, edit agenda, edit border)
+  @marks.trace(space, if has_only_grown { added[..] } else { held }, edit agenda)
   prove if is_valid { @is_exact(space, roots) }
   @traced_from = held
   @is_stale = false
@@ -251,11 +250,10 @@ fn Staying.finds_again(
     @marks.remove(object)
   }
 
-  old_pages = Border.new(@is_page_marked)
   @marks.explore(
     space,
     added,
-    number => old_pages.encloses(number),
+    number => is_flagged(@is_page_marked, number),
     edit @spare_agenda,
     edit agenda,
   )
