@@ -32,9 +32,3 @@ pub spec fn Border.is_crossed_by(self, space: Space, holder: Address) -> Bool {
     links_to(space, holder, target) and @is_crossed(holder, target)
   }
 }
-
-pub spec fn Border.has_no_repeats(self) -> Bool {
-  every j in 0..@objects.size {
-    every i in 0..j { @objects[i] != @objects[j] }
-  }
-}

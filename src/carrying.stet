@@ -5,6 +5,7 @@ import ./layout { Address, PageNumber }
 import ./marks { Marks }
 import ./plan { next_page_adds_up, sizes_from, sizes_on }
 import ./relocation { Move, Relocation, marks_give_sizes, page_is_intact, starts_to_carry }
+import ./repeats { are_distinct }
 import ./space { Page, Space, pages_for_all, room_after_all }
 
 // Gives `to` these pages. If they've been lined up there, `shift` is what to add to their numbers.
@@ -19,7 +20,7 @@ pub fn hand_over_pages(
   spec numbers = all.map(((number, _)) => number)
   spec span = all.sum(((_, page)) => page.span())
 
-  proved require relocation.is_empty() and space.are_distinct(numbers)
+  proved require relocation.is_empty() and are_distinct(numbers)
   proved require every (_, page) in all { page.span() > 0 }
   proved require if move.is_valid() {
     to.is_laid_out() and to.extends(move.to) and span <= to.free()
@@ -54,7 +55,7 @@ pub fn copy_from_pages(
 ) -> Size {
   spec sizes = sizes_from(move.from, move.roots, numbers)
 
-  proved require space.are_distinct(numbers)
+  proved require are_distinct(numbers)
   proved require every number in numbers { not relocation.has_page(number) }
   proved require if move.is_valid() {
     relocation.has_carried(move, to) and pages_for_all(to.room, sizes) <= to.free()

@@ -13,6 +13,7 @@ import ./relocation {
   Move, Relocation, marked_words_are_objects, marks_give_side, marks_give_sizes,
   new_addresses_are_known, page_is_intact, starts_to_carry,
 }
+import ./repeats { are_distinct }
 import ./space { Fate, Page, Space, objects_are_on_pages }
 import ./variables { Variables }
 
@@ -98,7 +99,7 @@ fn pack(
   spec numbers = all.map(((number, _)) => number)
   spec span = all.sum(((_, page)) => page.span())
 
-  proved require relocation.is_empty() and space.are_distinct(numbers)
+  proved require relocation.is_empty() and are_distinct(numbers)
   proved require to.used == 0 and to.room == 0
   proved require every (_, page) in all { page.span() > 0 }
   proved require if move.is_valid() { identical(to, move.to) and span <= to.free() }

@@ -17,6 +17,7 @@ import ./plan {
 }
 import ./reach { reaches, reaches_page }
 import ./relocation { Move, Relocation, marks_give_side }
+import ./repeats { are_distinct }
 import ./space {
   Fate, NoRoom, Page, Space, objects_are_on_pages, pages_for_all, room_after_all, sizes_of,
 }
@@ -262,7 +263,7 @@ fn Collector.evict(
 
   claim from.capacity == old from.capacity and (if (old from).is_laid_out() { from.is_laid_out() })
   claim from.used + result.sum(((_, page)) => page.span()) <= old from.used
-  claim space.are_distinct(numbers) and every number in from.occupied { not numbers.has(number) }
+  claim are_distinct(numbers) and every number in from.occupied { not numbers.has(number) }
   claim every (number, page) in result {
     page.span() > 0 and number < old from.pages.size and identical((old from.pages)[number], page)
   }
@@ -309,7 +310,7 @@ fn deliver(
   spec move = task.move
   spec given = (old pages).map(((number, _)) => number)
 
-  proved require space.are_distinct(given) and space.are_distinct(numbers)
+  proved require are_distinct(given) and are_distinct(numbers)
   proved require every number in numbers { not given.has(number) }
   proved require every (_, page) in pages { page.span() > 0 }
   proved require if move.is_valid() {

@@ -10,8 +10,9 @@ import ./agenda { Agenda }
 import ./border { Border }
 import ./layout { Address, PageNumber, Word, address_of, no_link, node_at, page_size, page_words }
 import ./page_scan { FarLink, PageScan, at_offset, has_link }
-import ./reach { are_different, links_to, reaches }
-import ./space { Space, are_distinct }
+import ./reach { links_to, reaches }
+import ./repeats { are_distinct }
+import ./space { Space }
 import ./sweep { Sweep }
 import ./word_set { WordSet }
 
@@ -129,7 +130,7 @@ pub simd fn Marks.linking(
   is_wanted: fn(PageNumber) -> Bool,
 ) -> List<Address> {
   proved require are_distinct(numbers)
-  claim are_different(result)
+  claim are_distinct(result)
   claim every object in result { numbers.has(object.page()) and @contains(object) }
   claim every object: Address {
     if numbers.has(object.page())
@@ -141,7 +142,7 @@ pub simd fn Marks.linking(
 
   var holders = List<Address>()
   for done, number in numbers {
-    invariant are_different(holders)
+    invariant are_distinct(holders)
     invariant every object in holders { numbers[..done].has(object.page()) and @contains(object) }
     invariant every object: Address {
       if numbers[..done].has(object.page())
@@ -244,7 +245,7 @@ pub spec fn can_trace(space: Space, roots: [Address]) -> Bool {
 
 // The border lists each newly marked object that links across it, once.
 pub spec fn Marks.has_listed(self, space: Space, start: Marks, border: Border) -> Bool {
-  border.has_no_repeats() and every object: Address {
+  are_distinct(border.objects) and every object: Address {
     border.objects.has(object)
       == (@has_gained(start, object) and border.is_crossed_by(space, object))
   }
@@ -525,7 +526,7 @@ inline fn follow_far_links(
 
   spec was = old border
   spec is_new = page_scan.is_grouped(links)
-    and was.has_no_repeats()
+    and are_distinct(was.objects)
     and every link in links { not was.objects.has(link.source(page)) }
 
   claim border.is_page_inside == was.is_page_inside
@@ -542,7 +543,7 @@ inline fn follow_far_links(
       })
   }
 
-  claim if is_new { border.has_no_repeats() }
+  claim if is_new { are_distinct(border.objects) }
 
   for done, link in links {
     invariant every object: Address {

@@ -6,6 +6,7 @@ part proofs/plan
 import ./layout { Address, PageNumber, Word, address_of, page_words }
 import ./marks { can_trace }
 import ./reach { reaches, reaches_page }
+import ./repeats { are_distinct }
 import ./space { Space, pages_for_all, room_after_all }
 import ./way { Way }
 

@@ -9,12 +9,6 @@ pub spec fn links_to(space: Space, holder: Address, target: Address) -> Bool {
   any index in 0..space.node(holder).links.size { space.target(holder, index) == target }
 }
 
-pub spec fn are_different(objects: [Address]) -> Bool {
-  every j in 0..objects.size {
-    every i in 0..j { objects[i] != objects[j] }
-  }
-}
-
 spec data Path { objects: List<Address> }
 
 spec fn Path.leads_to(self, space: Space, roots: [Address], object: Address) -> Bool {

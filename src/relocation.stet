@@ -13,6 +13,7 @@ import ./layout {
 import ./marks { Marks }
 import ./plan
 import ./reach { links_to, reaches }
+import ./repeats { are_distinct }
 import ./space { Page, Space, pages_for_all, room_after_all, sizes_of }
 import ./variables { Variables }
 import ./word_set { NumberedSet, WordSet }
@@ -32,7 +33,7 @@ pub type Relocation {
   copied_pages: List<CopiedPage> = [],
   copies: List<Address> = [],
 }
-  claim space.are_distinct(@whole_pages)
+  claim are_distinct(@whole_pages)
   claim every source in @whole_pages {
     @destinations.get(source) is some(:whole(number)) and number < page_number_limit
   }
@@ -77,7 +78,7 @@ pub spec fn Move.is_intact(self, number: PageNumber, page: [u8]) -> Bool {
 pub spec fn Move.is_border(self, whole_pages: [PageNumber], objects: [Address]) -> Bool {
   opaque
 
-  reach.are_different(objects)
+  are_distinct(objects)
     and (every object in objects { @takes(object) and whole_pages.has(object.page()) })
     and every holder: Address {
       every target: Address {

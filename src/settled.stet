@@ -7,8 +7,9 @@
 
 import ./layout { Address, PageNumber }
 import ./marks { Marks }
-import ./reach { are_different, links_to }
-import ./space { Space, are_distinct }
+import ./reach { links_to }
+import ./repeats { are_distinct }
+import ./space { Space }
 import ./word_set { WordSet }
 
 pub type Settled {
@@ -82,7 +83,7 @@ pub fn Settled.holders(
     and every number in lopsided { space.occupied.has(number) and not staying.has(number) }
 
   proved require are_distinct(staying)
-  claim are_different(result)
+  claim are_distinct(result)
   claim every object in result { staying.has(object.page()) and marks.contains(object) }
   claim if is_valid {
     every holder: Address {

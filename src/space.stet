@@ -8,6 +8,7 @@ import ./layout {
   page_number_limit, page_size, page_words,
 }
 import ./numbering { Numbering, is_vacant }
+import ./repeats { are_distinct }
 import ./word_set { WordSet }
 import ./demand { Demand }
 
@@ -92,12 +93,6 @@ pub type Space {
   claim @room % layout.word_size == 0
   claim @room == 0 or (@open_page < @pages.size and @pages[@open_page].bytes.size == page_size)
   claim @spare.size == 0
-
-pub spec fn are_distinct(numbers: [PageNumber]) -> Bool {
-  every j in 0..numbers.size {
-    every i in 0..j { numbers[i] != numbers[j] }
-  }
-}
 
 // Whether an object starts at this address.
 pub spec fn Space.has(self, object: Address) -> Bool {

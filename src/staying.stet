@@ -7,8 +7,9 @@ import ./layout { Address, PageNumber, is_flagged }
 import ./marks { Marks }
 import ./reach { links_to, reaches }
 import ./relocation { Move, Relocation }
+import ./repeats { are_distinct }
 import ./settled { Settled }
-import ./space { Space, are_distinct, objects_are_on_pages }
+import ./space { Space, objects_are_on_pages }
 import ./variables { Variables }
 
 pub type Staying {

@@ -10,7 +10,8 @@ import ./relocation {
   Move, Relocation, marked_words_are_objects, marks_give_sizes, new_addresses_are_known,
   page_is_intact,
 }
-import ./space { Page, Space, are_distinct, objects_take_no_more }
+import ./repeats { are_distinct }
+import ./space { Page, Space, objects_take_no_more }
 import ./staying { Staying }
 import ./variables { Variables }
 

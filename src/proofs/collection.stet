@@ -21,7 +21,7 @@ proof fn marks_give_order(marks: Marks, from: Space, roots: [Address]) {
     number => fate_in_collection(marks, open, number) is :leaves,
     number => reaches_page(from, roots, number) and number != open,
   )
-  prove space.are_distinct(rest)
+  prove are_distinct(rest)
   prove rest.size <= 1 by {
     if rest.size > 1 { prove rest[0] == rest[1] }
   }

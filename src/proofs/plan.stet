@@ -80,7 +80,7 @@ proof fn open_page_keeps_room(from: Space, roots: [Address], number: PageNumber,
 }
 
 proof fn other_items_add_nothing(items: [Int], indexes: [PageNumber]) {
-  require space.are_distinct(indexes), every index in indexes { index < items.size }
+  require are_distinct(indexes), every index in indexes { index < items.size }
   require every index, item in items {
     item == 0 or any other in indexes { other == index }
   }
@@ -191,7 +191,7 @@ spec fn objects_from(from: Space, roots: [Address], numbers: [PageNumber]) -> [A
 proof fn objects_give_sizes_on(from: Space, roots: [Address], number: PageNumber) {
   spec objects = objects_on(from, roots, number)
 
-  claim reach.are_different(objects)
+  claim are_distinct(objects)
   claim every object: Address {
     objects.has(object) == (object.page() == number and reaches(from, roots, object))
   } by {
@@ -203,11 +203,11 @@ proof fn objects_give_sizes_on(from: Space, roots: [Address], number: PageNumber
 }
 
 proof fn objects_give_sizes(from: Space, roots: [Address], numbers: [PageNumber]) {
-  require space.are_distinct(numbers)
+  require are_distinct(numbers)
 
   spec objects = objects_from(from, roots, numbers)
 
-  claim reach.are_different(objects)
+  claim are_distinct(objects)
   claim every object: Address {
     objects.has(object) == (numbers.has(object.page()) and reaches(from, roots, object))
   }
@@ -228,8 +228,7 @@ proof fn paired_objects_add_up(
   copies: [Address],
   place_of: fn(Address) -> Address,
 ) {
-  require reach.are_different(originals.map(object => place_of(object))),
-    reach.are_different(copies)
+  require are_distinct(originals.map(object => place_of(object))), are_distinct(copies)
   require reach.are_places(originals, copies, place_of)
   require every object in originals { to.node(place_of(object)).size() == from.node(object).size() }
 
