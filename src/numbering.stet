@@ -55,7 +55,7 @@ fn Numbering.is_sparse(self, count: Size) -> Bool {
 }
 
 // Returns the number for a page that the space is taking, which is the wanted one if that's vacant.
-pub fn Numbering.assign(edit self, pages: [Page], count: Size, wanted: Int?) -> PageNumber {
+pub inline fn Numbering.assign(edit self, pages: [Page], count: Size, wanted: Int?) -> PageNumber {
   proved require @has_vacant_top(pages)
   proved require pages.size < page_number_limit
     or any number in first_page..pages.size { is_vacant(pages, number) }
@@ -63,12 +63,12 @@ pub fn Numbering.assign(edit self, pages: [Page], count: Size, wanted: Int?) -> 
   claim is_vacant(pages, result) or result == pages.size
   claim @top == max(old @top, result + 1)
 
-  number = if wanted is some(given) and is_vacant(pages, given) {
-    given
-  } else {
-    @choose_number(pages, count)
+  if wanted is some(given) and is_vacant(pages, given) {
+    @top = max(@top, given + 1)
+    return given
   }
 
+  number = @choose_number(pages, count)
   @top = max(@top, number + 1)
   if number != wanted { @next_number = number + 1 }
   number

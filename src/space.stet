@@ -562,7 +562,7 @@ pub fn Space.evict(edit self, fate_of: fn(PageNumber) -> Fate) -> List<(PageNumb
     number = @occupied[index]
     fate = fate_of(number)
     if fate is :stays {
-      @occupied.swap(kept, index)
+      if kept < index { @occupied.swap(kept, index) }
       kept += 1
       top = max(top, number + 1)
       continue
