@@ -1,11 +1,11 @@
 // Examples of a collection that could take room away, if it packed in the wrong order.
 
 import ../handover { Heap, NoRoom }
-import ./lists { Sender, length }
+import ./list_heap { ListHeap, length }
 
 // It has two pages, and keeps a cell on the first.
-fn heap_with_cell() -> Sender {
-  var receiver = Sender { heap: Heap.new(2, 2) }
+fn heap_with_cell() -> ListHeap {
+  var receiver = ListHeap { heap: Heap.new(2, 2) }
   receiver.add_entries(1)
   receiver
 }

@@ -1,7 +1,7 @@
 // Examples of a heap that's asked to make room for a parcel.
 
 import ../handover { Capacity, Heap, NoRoom, Parcel, Receipt }
-import ./lists { Sender, length, scattered_sender }
+import ./list_heap { ListHeap, length, scattered_sender }
 
 // Copied, handed over, and whether the heap collected.
 fn outcome(receipt: Receipt) -> (Int, Int, Bool) {
@@ -9,12 +9,12 @@ fn outcome(receipt: Receipt) -> (Int, Int, Bool) {
 }
 
 fn parcel_of(cells: Int) -> Parcel {
-  var poster = Sender {}
+  var poster = ListHeap {}
   poster.add_cells(cells)
   poster.heap.post([poster.message()])
 }
 
-fn new_receiver(capacity: Capacity) -> Sender { Sender { heap: Heap.new(2, capacity) } }
+fn new_receiver(capacity: Capacity) -> ListHeap { ListHeap { heap: Heap.new(2, capacity) } }
 
 test "a heap that's full of garbage collects, where an ordinary receipt refuses" {
   var receiver = new_receiver(10), parcel = parcel_of(1000)

@@ -3,7 +3,7 @@
 import queue
 import tasks
 import ../handover { Capacity, Count, Heap, NoRoom, Parcel, Receipt, Ref, page_size }
-import ./lists { Sender, add_to_list, ample, length, scattered_sender }
+import ./list_heap { ListHeap, add_to_list, ample, length, scattered_sender }
 
 // Copied, moved and handed over.
 fn counts(parcel: Parcel) -> (Int, Int, Int) {
@@ -14,7 +14,7 @@ fn counts(parcel: Parcel) -> (Int, Int, Int) {
 fn taken(receipt: Receipt) -> (Int, Int) { (receipt.bytes_copied, receipt.bytes_handed_over) }
 
 test "a parcel arrives as it was posted, whatever has become of its poster" {
-  var poster = Sender {}, coordinator = Heap.new(2, 1000)
+  var poster = ListHeap {}, coordinator = Heap.new(2, 1000)
   settings = poster.heap.keep(poster.heap.allocate(links: 0, bytes: 8))
   poster.newest_cell = poster.heap.get(settings)
   poster.add_cells(100_000)
@@ -58,7 +58,7 @@ test "lists that were built side by side change owner together" {
 }
 
 test "a full heap can post, and take back a parcel that another has refused" {
-  var poster = Sender { heap: Heap.new(1, 3946) }
+  var poster = ListHeap { heap: Heap.new(1, 3946) }
   poster.add_rounds(10_000, cells: 100)
   var parcel = poster.heap.post([poster.message()])
   expect counts(parcel) == (160_000, 160_000, 16_000_000)
@@ -74,7 +74,7 @@ test "a full heap can post, and take back a parcel that another has refused" {
   expect length(poster.heap, poster.newest_entry()) == 10_000
 }
 
-fn post_results(edit worker: Sender, count: Int) {
+fn post_results(edit worker: ListHeap, count: Int) {
   for _ in 0..count {
     worker.newest_cell = none
     worker.add_rounds(20, cells: 100)
@@ -83,7 +83,7 @@ fn post_results(edit worker: Sender, count: Int) {
 }
 
 test "a growing cache keeps a cycle, and is freed once its variable lets go of it" {
-  var worker = Sender {}
+  var worker = ListHeap {}
   worker.add_entries(1)
   post_results(edit worker, 100)
   var oldest = worker.newest_entry()
@@ -170,7 +170,7 @@ test "an object that's posted twice, or that several messages reach, arrives onc
 test "a parcel's page changes owner only if it has over 2,048 bytes, and there's room" {
   (cells, capacity, used, expected) =
     each((128, ample, 1, (2048, 0)), (129, ample, 2, (0, 2064)), (129, 1, 1, (2064, 0)))
-  var poster = Sender {}, receiver = Heap.new(2, Capacity(capacity))
+  var poster = ListHeap {}, receiver = Heap.new(2, Capacity(capacity))
   own = add_to_list(edit receiver, none)
   poster.add_cells(cells)
   var parcel = poster.heap.post([poster.message()])

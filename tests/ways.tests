@@ -1,7 +1,7 @@
 // Examples of the ways that a send can go.
 
 import ../handover { Capacity, Delivery, Heap, NoRoom, Ref }
-import ./lists { Sender, ample, length, scattered_sender }
+import ./list_heap { ListHeap, ample, length, scattered_sender }
 
 // Copied, moved and handed over.
 fn counts(delivery: Delivery) -> (Int, Int, Int) {
@@ -9,7 +9,7 @@ fn counts(delivery: Delivery) -> (Int, Int, Int) {
 }
 
 test "a fresh result changes owner, though a cache entry was made on each of its pages" {
-  var sender = Sender { heap: Heap.new(1, Capacity(each(ample, 3946))) }
+  var sender = ListHeap { heap: Heap.new(1, Capacity(each(ample, 3946))) }
   var receiver = Heap.new(2, ample)
   sender.add_rounds(10_000, cells: 100)
   delivery = sender.heap.send(sender.message(), edit receiver)
@@ -20,7 +20,7 @@ test "a fresh result changes owner, though a cache entry was made on each of its
 }
 
 test "entries that were moved are still known to be kept at the next send" {
-  var sender = Sender {}, receiver = Heap.new(2, ample), third = Heap.new(3, ample)
+  var sender = ListHeap {}, receiver = Heap.new(2, ample), third = Heap.new(3, ample)
   sender.add_rounds(10_000, cells: 100)
   _ = sender.heap.send(sender.message(), edit receiver)
   delivery = sender.heap.send(sender.newest_entry(), edit third)
@@ -31,7 +31,7 @@ test "entries that were moved are still known to be kept at the next send" {
 
 // The older object has a page to itself. The first entry is moved until its page is half full.
 test "an older object's link follows an entry that's moved over and over" {
-  var sender = Sender {}, receiver = Heap.new(2, ample)
+  var sender = ListHeap {}, receiver = Heap.new(2, ample)
   older = sender.heap.keep(sender.heap.allocate(1, 4084))
   sender.add_entries(1)
   sender.heap.set_link(sender.heap.get(older), 0, sender.newest_entry())
@@ -50,7 +50,7 @@ test "an older object's link follows an entry that's moved over and over" {
 }
 
 test "a shared object that's moved ends up in both heaps" {
-  var sender = Sender {}, receiver = Heap.new(2, ample)
+  var sender = ListHeap {}, receiver = Heap.new(2, ample)
   for _ in 0..100 {
     sender.add_entries(1)
     for _ in 0..100 {
@@ -87,7 +87,7 @@ test "a shared object that's moved ends up in both heaps" {
 
 test "nothing is moved unless that saves more than 8,192 bytes" {
   (cells, expected) = each((5, (8240, 0, 0)), (6, (48, 48, 8256)))
-  var sender = Sender {}, receiver = Heap.new(2, ample)
+  var sender = ListHeap {}, receiver = Heap.new(2, ample)
   sender.add_rounds(2, cells: 255)
   sender.add_rounds(1, cells)
   delivery = sender.heap.send(sender.message(), edit receiver)
@@ -97,7 +97,7 @@ test "nothing is moved unless that saves more than 8,192 bytes" {
 }
 
 test "a page stays if the sender's side is as large as the message's" {
-  var sender = Sender {}, receiver = Heap.new(2, ample)
+  var sender = ListHeap {}, receiver = Heap.new(2, ample)
   sender.add_rounds(3, cells: 255)
   sender.add_rounds(128, cells: 1)
   sender.add_cells(1)
@@ -109,8 +109,8 @@ test "a page stays if the sender's side is as large as the message's" {
 }
 
 // Each of its first 1,000 pages has two cells and an entry, and the last is full of cells.
-fn sparse_sender() -> Sender {
-  var sender = Sender {}
+fn sparse_sender() -> ListHeap {
+  var sender = ListHeap {}
   for _ in 0..1000 {
     sender.add_rounds(1, cells: 2)
     sender.add_garbage(4040)
@@ -173,7 +173,7 @@ test "a scattered message that's refused asks only for the room of a packed copy
 }
 
 test "a list is copied while any variable holds it, and changes owner once none does" {
-  var sender = Sender {}, receiver = Heap.new(2, ample)
+  var sender = ListHeap {}, receiver = Heap.new(2, ample)
   sender.add_cells(1000)
   first = sender.heap.keep(sender.message())
   second = sender.heap.keep(sender.message())
@@ -204,7 +204,7 @@ test "a large object that links to itself is copied while it's kept, and then ch
 }
 
 test "README.md's example moves nothing" {
-  var sender = Sender {}, receiver = Heap.new(2, 1000)
+  var sender = ListHeap {}, receiver = Heap.new(2, 1000)
   settings = sender.heap.keep(sender.heap.allocate(links: 0, bytes: 8))
   sender.newest_cell = sender.heap.get(settings)
   sender.add_cells(100_000)

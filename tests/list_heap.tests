@@ -1,11 +1,11 @@
-// Builds the lists that the examples use. A cell is part of the message, and an entry is part of
-// what the sender keeps. Each has a number, and links to the previous one of its own kind.
+// A heap in which an example builds two lists, whether it goes on to send or to receive. Its cells
+// are a message or garbage, and its entries are what it keeps.
 
 import ../handover { Count, Heap, Ref, Variable }
 
 pub const ample = 10_000
 
-pub data Sender {
+pub data ListHeap {
   heap: Heap = Heap.new(1, ample),
   newest_cell: Ref? = none,
   cache: Variable? = none,
@@ -33,12 +33,12 @@ pub fn length(heap: Heap, head: Ref) -> Int {
   count
 }
 
-pub fn Sender.add_cells(edit self, count: Int) {
+pub fn ListHeap.add_cells(edit self, count: Int) {
   for _ in 0..count { @newest_cell = add_to_list(edit @heap, @newest_cell) }
 }
 
 // One variable holds the newest entry.
-pub fn Sender.add_entries(edit self, count: Int) {
+pub fn ListHeap.add_entries(edit self, count: Int) {
   for _ in 0..count {
     if @cache is some(variable) {
       @heap.set(variable, add_to_list(edit @heap, @heap.get(variable)))
@@ -49,22 +49,22 @@ pub fn Sender.add_entries(edit self, count: Int) {
 }
 
 // Makes some cells and then an entry, over and over.
-pub fn Sender.add_rounds(edit self, rounds: Int, cells: Int) {
+pub fn ListHeap.add_rounds(edit self, rounds: Int, cells: Int) {
   for _ in 0..rounds {
     @add_cells(cells)
     @add_entries(1)
   }
 }
 
-pub fn Sender.add_garbage(edit self, bytes: Count) { _ = @heap.allocate(0, bytes) }
+pub fn ListHeap.add_garbage(edit self, bytes: Count) { _ = @heap.allocate(0, bytes) }
 
-pub fn Sender.message(self) -> Ref { @newest_cell else panic("there's a cell") }
+pub fn ListHeap.message(self) -> Ref { @newest_cell else panic("there's a cell") }
 
-pub fn Sender.newest_entry(self) -> Ref { @heap.get(@cache else panic("there's an entry")) }
+pub fn ListHeap.newest_entry(self) -> Ref { @heap.get(@cache else panic("there's an entry")) }
 
 // Each of its 1,000 pages has one cell.
-pub fn scattered_sender() -> Sender {
-  var sender = Sender {}
+pub fn scattered_sender() -> ListHeap {
+  var sender = ListHeap {}
   for _ in 0..1000 {
     sender.add_cells(1)
     sender.add_garbage(4072)
