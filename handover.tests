@@ -1,6 +1,7 @@
 import random { Rng }
 import sim
 import tasks
+import ./support/lists { build_list, length }
 import ./tests/model { Graph }
 import ./tests/paging { Counts, Paging }
 
@@ -145,61 +146,37 @@ test "every call that takes a Variable panics unless it's this heap's" {
   expect has_panicked == (not is_mine)
 }
 
-// Builds a list of `count` cells of 16 bytes each, which hold 0, 1, 2 and so on.
-fn Heap.make_list(edit self, count: Int, tail: Ref? = none) -> Ref {
-  var head = tail
-  for number in reverse 0..count {
-    cell = @allocate(1, 4)
-    @data(cell).store_le32(0, u32(number))
-    @set_link(cell, 0, head)
-    head = cell
-  }
-
-  head else panic("the list isn't empty")
-}
-
-fn Heap.read_list(self, head: Ref) -> List<Int> {
-  var numbers = List<Int>(), next: Ref? = head
-  while next is some(cell) {
-    numbers.push(@data(cell).load_le32(0))
-    next = @link(cell, 0)
-  }
-
-  numbers
-}
-
-fn count_to(count: Int) -> List<Int> { List.filled_by(count, number => number) }
-
 test "collecting packs survivors that were scattered over a full heap" {
   var heap = Heap.new(1, 8), lists = List<Variable>()
   for _ in 0..8 {
-    _ = heap.make_list(224)
-    lists.push(heap.keep(heap.make_list(32)))
+    _ = build_list(edit heap, 224)
+    lists.push(heap.keep(build_list(edit heap, 32)))
   }
 
   expect heap.pages_free() == 0
   heap.collect()
   expect heap.pages_used() == 1
-  for list in lists { expect heap.read_list(heap.get(list)) == count_to(32) }
+  for list in lists { expect length(heap, heap.get(list)) == 32 }
 }
 
 test "a heap that's full of live objects can be collected" {
   var heap = Heap.new(1, 5)
   large = heap.allocate(1, 5000)
-  heap.set_link(large, 0, heap.make_list(3 * 256))
+  heap.set_link(large, 0, build_list(edit heap, 3 * 256))
   variable = heap.keep(large)
   heap.collect()
   expect heap.pages_free() == 0
-  expect heap.link(heap.get(variable), 0) is some(list) and heap.read_list(list) == count_to(768)
+  expect heap.link(heap.get(variable), 0) is some(list) and length(heap, list) == 768
 }
 
 test "a variable keeps only the object that it holds now" {
   var heap = Heap.new(1, 8)
-  variable = heap.keep(heap.make_list(1000))
-  heap.set(variable, heap.make_list(3))
+  variable = heap.keep(build_list(edit heap, 1000))
+  heap.set(variable, build_list(edit heap, 3))
   heap.collect()
   expect heap.pages_used() == 1
-  expect heap.read_list(heap.release(variable)) == [0, 1, 2]
+  list = heap.release(variable)
+  expect length(heap, list) == 3
   heap.collect()
   expect heap.pages_used() == 0
 }
@@ -222,53 +199,53 @@ test "a variable can't be used with another heap" {
 
 test "a fresh result changes owner, and none of it is copied" {
   var sender = Heap.new(1, 40), receiver = Heap.new(2, 40)
-  delivery = sender.send(sender.make_list(10_000), edit receiver)
+  delivery = sender.send(build_list(edit sender, 10_000), edit receiver)
   expect delivery.bytes_copied == 0 and delivery.bytes_handed_over == 160_000
   expect sender.pages_used() == 0 and receiver.pages_used() == 40
-  expect receiver.read_list(delivery.message) == count_to(10_000)
+  expect length(receiver, delivery.message) == 10_000
 }
 
 test "only the part of a fresh result that's on a page with older data is copied" {
   var sender = Heap.new(1, 50), receiver = Heap.new(2, 50)
-  older = sender.keep(sender.make_list(200))
-  delivery = sender.send(sender.make_list(10_000), edit receiver)
+  older = sender.keep(build_list(edit sender, 200))
+  delivery = sender.send(build_list(edit sender, 10_000), edit receiver)
   expect delivery.bytes_copied == 56 * 16 and sender.pages_used() == 1
-  expect receiver.read_list(delivery.message) == count_to(10_000)
-  expect sender.read_list(sender.get(older)) == count_to(200)
+  expect length(receiver, delivery.message) == 10_000
+  expect length(sender, sender.get(older)) == 200
 }
 
 test "what the sender still reaches is copied, and the two sides are then independent" {
   var sender = Heap.new(1, 8), receiver = Heap.new(2, 8)
-  tail = sender.make_list(512)
+  tail = build_list(edit sender, 512)
   variable = sender.keep(tail)
-  delivery = sender.send(sender.make_list(256, tail), edit receiver)
+  delivery = sender.send(build_list(edit sender, 256, tail), edit receiver)
   expect delivery.bytes_copied == 512 * 16 and delivery.bytes_handed_over == 256 * 16
 
   sender.data(sender.get(variable)).fill(9)
   sender.set_link(sender.get(variable), 0, none)
   sender.collect()
-  _ = sender.make_list(1000)
-  expect receiver.read_list(delivery.message) == count_to(256) + count_to(512)
+  _ = build_list(edit sender, 1000)
+  expect length(receiver, delivery.message) == 256 + 512
 }
 
 test "a send sees what's been linked to or cut from the kept data since the last one" {
   var sender = Heap.new(1, 8), receiver = Heap.new(2, 8)
   variable = sender.keep(sender.allocate(1, page_size - 12))
-  expect sender.send(sender.make_list(256), edit receiver).bytes_copied == 0
+  expect sender.send(build_list(edit sender, 256), edit receiver).bytes_copied == 0
 
-  list = sender.make_list(256)
+  list = build_list(edit sender, 256)
   sender.set_link(sender.get(variable), 0, list)
   expect sender.send(list, edit receiver).bytes_copied == page_size
 
   kept = sender.link(sender.get(variable), 0) else panic("it was linked")
-  expect sender.read_list(kept) == count_to(256)
+  expect length(sender, kept) == 256
   sender.set_link(sender.get(variable), 0, none)
   expect sender.send(kept, edit receiver).bytes_copied == 0 and sender.pages_used() == 1
 }
 
 test "a refused send doesn't hide a later change to the variables" {
   var sender = Heap.new(1, 8), full = Heap.new(2, 0), receiver = Heap.new(3, 8)
-  message = sender.make_list(256)
+  message = build_list(edit sender, 256)
   variable = sender.keep(message)
   expect sender.send(message, edit full) fails NoRoom { pages_needed: 1, .. }
   expect sender.send(sender.release(variable), edit receiver).bytes_copied == 0
@@ -294,12 +271,12 @@ test "sharing and a cycle survive, between a page that's handed over and one tha
 test "a message's links are right however far apart its pages are" {
   gap = each(0, 1, 40)
   var sender = Heap.new(1, 50), receiver = Heap.new(2, 50)
-  _ = receiver.make_list(each(1, 1000))
-  tail = sender.make_list(256)
-  for _ in 0..gap { _ = sender.make_list(256) }
-  delivery = sender.send(sender.make_list(512, tail), edit receiver)
+  _ = build_list(edit receiver, each(1, 1000))
+  tail = build_list(edit sender, 256)
+  for _ in 0..gap { _ = build_list(edit sender, 256) }
+  delivery = sender.send(build_list(edit sender, 512, tail), edit receiver)
   expect delivery.bytes_copied == 0
-  expect receiver.read_list(delivery.message) == count_to(512) + count_to(256)
+  expect length(receiver, delivery.message) == 512 + 256
 }
 
 // The next few tests are of savings that README.md promises, and that no answer shows.
@@ -309,9 +286,9 @@ test "a message's links are right however far apart its pages are" {
 test "the kept data isn't traced again until one of its links is written" {
   var sender = Heap.new(1, 8), receiver = Heap.new(2, 8)
   kept = sender.keep(sender.allocate(1, page_size - 12))
-  _ = sender.send(sender.make_list(256), edit receiver)
+  _ = sender.send(build_list(edit sender, 256), edit receiver)
 
-  message = sender.make_list(256)
+  message = build_list(edit sender, 256)
   sender.space.set_link(sender.get(kept).address, 0, message.address)
   change = each(Change.all)
   match change {
@@ -324,7 +301,7 @@ test "the kept data isn't traced again until one of its links is written" {
       _ = sender.keep(sender.allocate(0, 0))
       sender.release(older)
     }
-    :received_message => _ = receiver.send(receiver.make_list(1), edit sender)
+    :received_message => _ = receiver.send(build_list(edit receiver, 1), edit sender)
     :kept_link => sender.set_link(sender.get(kept), 0, message)
   }
 
@@ -345,8 +322,8 @@ type Change =
 fn Heap.make_lopsided_list(edit self) -> Ref {
   var head: Ref? = none
   for _ in 0..3 {
-    head = @make_list(255, head)
-    _ = @keep(@make_list(1))
+    head = build_list(edit self, 255, head)
+    _ = @keep(build_list(edit self, 1))
   }
 
   head else panic("the list isn't empty")
@@ -364,21 +341,21 @@ test "the kept data isn't traced again just because some of it was moved" {
 
 // Builds a list, and meanwhile puts some runs of new entries in front of what the variables hold.
 fn Heap.make_list_and_entries(edit self, edit rng: Rng, caches: [Variable]) -> Ref {
-  var head = @make_list(1)
+  var head = build_list(edit self, 1)
   for _ in 0..rng.below(12) {
-    head = @make_list(1 + rng.below(300), head)
+    head = build_list(edit self, 1 + rng.below(300), head)
     at = rng.below(caches.size)
     count = 1 + rng.below(if rng.below(10) == 0 { 600 } else { 3 })
-    @set(caches[at], @make_list(count, @get(caches[at])))
+    @set(caches[at], build_list(edit self, count, @get(caches[at])))
   }
 
-  @make_list(1 + rng.below(600), head)
+  build_list(edit self, 1 + rng.below(600), head)
 }
 
 // The oldest entries are given headers that no trace or search could read without a panic.
 test "however new entries are put in front of a cache, its older ones aren't read" (seed: u32) {
   var rng = random.new(seed), worker = Heap.new(1, 1000), receiver = Heap.new(2, 1000)
-  var caches = List.filled_by(1 + rng.below(4), _ => worker.keep(worker.make_list(600)))
+  var caches = List.filled_by(1 + rng.below(4), _ => worker.keep(build_list(edit worker, 600)))
   oldest = caches.map(cache => worker.last_cell(worker.get(cache)).address)
   expect worker.post([worker.make_lopsided_list()]).bytes_moved > 0
 
@@ -390,9 +367,9 @@ test "however new entries are put in front of a cache, its older ones aren't rea
       expect worker.send(result, edit full) fails NoRoom { .. }
     }
 
-    if rng.below(4) == 0 { _ = worker.keep(worker.make_list(1)) }
+    if rng.below(4) == 0 { _ = worker.keep(build_list(edit worker, 1)) }
     if rng.below(4) == 0 {
-      caches.push(worker.keep(worker.make_list(1, worker.release(caches.remove(0)))))
+      caches.push(worker.keep(build_list(edit worker, 1, worker.release(caches.remove(0)))))
     }
 
     if rng.below(2) == 0 {
@@ -403,9 +380,7 @@ test "however new entries are put in front of a cache, its older ones aren't rea
   }
 
   worker.write_link_counts(oldest, 1)
-  for cache in caches {
-    expect worker.read_list(worker.get(cache)).last_items(600) == count_to(600)
-  }
+  for cache in caches { expect length(worker, worker.get(cache)) >= 600 }
 }
 
 fn Heap.last_cell(self, head: Ref) -> Ref {
@@ -433,9 +408,9 @@ test "pages that the sender's objects were moved off are lined up like any other
 
 test "a message's pages stay as far apart as they were, so its links needn't be rewritten" {
   var sender = Heap.new(1, 8), receiver = Heap.new(2, 8)
-  tail = sender.make_list(256)
-  _ = sender.make_list(256)
-  head = sender.make_list(2 * 256, tail)
+  tail = build_list(edit sender, 256)
+  _ = build_list(edit sender, 256)
+  head = build_list(edit sender, 2 * 256, tail)
   before = sender.stored_links(head)
   expect receiver.stored_links(sender.send(head, edit receiver).message) == before
   expect sender.collector.relocation.kept_formation()
@@ -446,9 +421,9 @@ test "a heap that passes parcels on can go on lining up new ones" (seed: u32) {
   var lists = Deque<Variable>()
   for round in 0..12 {
     // Each list has a gap, which a page of garbage leaves.
-    tail = worker.make_list(2 * 256)
-    _ = worker.make_list(256)
-    head = worker.make_list(256 * (1 + rng.below(4)), tail)
+    tail = build_list(edit worker, 2 * 256)
+    _ = build_list(edit worker, 256)
+    head = build_list(edit worker, 256 * (1 + rng.below(4)), tail)
     before = worker.stored_links(head)
     var parcel = worker.post([head])
     worker.collect()
@@ -464,10 +439,10 @@ test "a heap that passes parcels on can go on lining up new ones" (seed: u32) {
 
 // Builds a list in up to three parts, with garbage between them.
 fn Heap.make_list_with_gaps(edit self, edit rng: Rng) -> Ref {
-  var head = @make_list(512 + rng.below(500))
+  var head = build_list(edit self, 512 + rng.below(500))
   for _ in 0..rng.below(3) {
     _ = @allocate(0, 5000)
-    head = @make_list(256 + rng.below(500), head)
+    head = build_list(edit self, 256 + rng.below(500), head)
   }
 
   head
@@ -558,7 +533,7 @@ fn NoteKeeper.rewrites(self, edit heap: Heap, edit rng: Rng, count: Int, most_pa
     arrived = heap.receive(edit parcel).messages[0]
     if heap.stored_links(arrived) != before { rewrites += 1 }
     results.push(heap.keep(arrived))
-    _ = heap.keep(heap.make_list(@note_cells))
+    _ = heap.keep(build_list(edit heap, @note_cells))
     if results.size <= @held { continue }
 
     result = heap.release(results.remove(if @picks_any { rng.below(results.size) } else { 0 }))
@@ -632,23 +607,23 @@ test "a coordinator that sends lists of its own doesn't start them in a small ho
 test "a parcel arrives whole in a heap whose vacant numbers are too scattered to line it up" {
   var worker = Heap.new(1, 100), coordinator = Heap.new(2, 100)
   for page in 0..80 {
-    list = coordinator.make_list(256)
+    list = build_list(edit coordinator, 256)
     if page % 8 == 0 { _ = coordinator.keep(list) }
   }
 
   _ = coordinator.post([])
-  head = worker.make_list(8 * 256)
+  head = build_list(edit worker, 8 * 256)
   before = worker.stored_links(head)
   var parcel = worker.post([head])
   receipt = coordinator.receive(edit parcel)
   expect receipt.bytes_copied == 0 and coordinator.stored_links(receipt.messages[0]) != before
-  expect coordinator.read_list(receipt.messages[0]) == count_to(8 * 256)
+  expect length(coordinator, receipt.messages[0]) == 8 * 256
 }
 
 // A heap sets memory aside for its next page, which would double what a waiting parcel takes.
 test "a parcel that objects were copied to has memory for no more pages than it holds" {
   var worker = Heap.new(1, 1)
-  variable = worker.keep(worker.make_list(1))
+  variable = worker.keep(build_list(edit worker, 1))
   expect space.has_spare_memory(edit worker.space)
 
   var parcel = worker.post([worker.get(variable)])
@@ -669,33 +644,33 @@ fn Heap.stored_links(self, head: Ref) -> List<layout.Link> {
 
 test "garbage that links to the message doesn't hold it back, and takes none of the receiver's room" {
   var sender = Heap.new(1, 8), receiver = Heap.new(2, 1)
-  message = sender.make_list(256)
-  _ = sender.make_list(1000, message)
+  message = build_list(edit sender, 256)
+  _ = build_list(edit sender, 1000, message)
   expect sender.send(message, edit receiver).bytes_copied == 0
   expect sender.pages_used() == 0
 }
 
 test "a receiver with no free page takes copies that fit on its last one" {
   var sender = Heap.new(1, 1), receiver = Heap.new(2, 1)
-  own = receiver.make_list(250)
-  variable = sender.keep(sender.make_list(6))
+  own = build_list(edit receiver, 250)
+  variable = sender.keep(build_list(edit sender, 6))
   delivery = sender.send(sender.get(variable), edit receiver)
-  expect receiver.read_list(delivery.message) == count_to(6)
-  expect receiver.read_list(own) == count_to(250)
+  expect length(receiver, delivery.message) == 6
+  expect length(receiver, own) == 250
   expect sender.send(sender.get(variable), edit receiver) fails NoRoom { pages_needed: 1, .. }
 }
 
 test "a refused message can be sent again once the receiver has collected" {
   var sender = Heap.new(1, 8), receiver = Heap.new(2, 4)
-  garbage = receiver.make_list(1)
-  message = sender.make_list(4 * 256)
+  garbage = build_list(edit receiver, 1)
+  message = build_list(edit sender, 4 * 256)
   expect sender.send(message, edit receiver) fails NoRoom { pages_needed: 4, pages_free: 3 }
-  expect sender.pages_used() == 4 and sender.read_list(message) == count_to(1024)
-  expect receiver.pages_used() == 1 and receiver.read_list(garbage) == [0]
+  expect sender.pages_used() == 4 and length(sender, message) == 1024
+  expect receiver.pages_used() == 1 and length(receiver, garbage) == 1
 
   receiver.collect()
   delivery = sender.send(message, edit receiver)
-  expect receiver.read_list(delivery.message) == count_to(1024)
+  expect length(receiver, delivery.message) == 1024
 }
 
 test "the sender can't use a message that it has sent" {
@@ -731,8 +706,8 @@ test "a parcel that a heap made room for can't be received again, by either call
   (makes_room, times) = (each(true, false), each(1, 2))
   has_panicked = panics((mine, _) => {
     var parcel = mine.post([mine.allocate(1, 4)]), full = Heap.new(3, 1)
-    _ = full.keep(full.make_list(1))
-    _ = full.make_list(255)
+    _ = full.keep(build_list(edit full, 1))
+    _ = build_list(edit full, 255)
     _ = full.receive_making_room(edit parcel)
     if times == 2 {
       _ = if makes_room { full.receive_making_room(edit parcel) } else { full.receive(edit parcel) }
@@ -747,7 +722,7 @@ test "a heap can't make room for a parcel that's been received in the ordinary w
   has_panicked = panics((mine, yours) => {
     var parcel = mine.post(List.filled_by(count, _ => mine.allocate(1, 4)))
     _ = yours.receive(edit parcel)
-    _ = mine.make_list(4 * 256)
+    _ = build_list(edit mine, 4 * 256)
     if times == 2 { _ = mine.receive_making_room(edit parcel) }
   })
 
@@ -1154,11 +1129,11 @@ test "whatever a heap has been through, at most two pages of a fresh result are 
   // The sender keeps the objects just before and just after the result.
   sender.keep(sender.allocate(edit rng, 0, rng.below(100)))
   count = 1 + rng.below(3000)
-  result = sender.heap.make_list(count)
+  result = build_list(edit sender.heap, count)
   _ = sender.heap.keep(sender.heap.allocate(0, 0))
   delivery = sender.heap.send(result, edit receiver)
   expect delivery.bytes_copied < 2 * page_size
-  expect receiver.read_list(delivery.message) == count_to(count)
+  expect length(receiver, delivery.message) == count
 }
 
 // Makes a random send to a receiver that starts with one page that's partly full. Returns the pages

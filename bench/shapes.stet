@@ -3,6 +3,7 @@
 
 import random
 import ../handover { Heap, Ref }
+import ../support/lists { build_list }
 
 pub type Shape = list | tree | tangle
 
@@ -20,17 +21,6 @@ fn add_node(edit heap: Heap, links: handover.Count, number: Int) -> Ref {
   node = heap.allocate(links, 4)
   heap.data(node).store_le32(0, u32(number))
   node
-}
-
-fn build_list(edit heap: Heap, count: Int) -> Ref {
-  var head = add_node(edit heap, 1, 0)
-  for number in 1..count {
-    cell = add_node(edit heap, 1, number)
-    heap.set_link(cell, 0, head)
-    head = cell
-  }
-
-  head
 }
 
 fn build_tree(edit heap: Heap, from: Int, to: Int) -> Ref? {

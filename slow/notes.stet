@@ -5,8 +5,8 @@
 //     stet build slow/notes.stet -o tmp/notes && tmp/notes
 
 import random { Rng }
-import ../bench/shapes { Shape }
 import ../handover { Heap, Ref, Variable }
+import ../support/lists { build_list, length }
 
 const capacity = 1 << 18
 const tries = 3
@@ -16,18 +16,6 @@ fn check(holds: Bool, what: Str) {
     Log.line("failed: {what}")
     panic("a check failed")
   }
-}
-
-// Whether the list's numbers count down to 0.
-fn is_whole(heap: Heap, list: Ref, count: Int) -> Bool {
-  var next: Ref? = list
-  for number in reverse 0..count {
-    cell = next else return false
-    if heap.data(cell).load_le32(0) != number { return false }
-    next = heap.link(cell, 0)
-  }
-
-  next is none
 }
 
 // Which of its results a coordinator passes on, when it has one too many.
@@ -56,7 +44,7 @@ fn Route.deliver(
   cells: Int,
   edit times: Times,
 ) -> Ref {
-  list = Shape.list.build(edit worker, cells)
+  list = build_list(edit worker, cells)
   start = Clock.monotonic()
   if self is :sent {
     delivery = worker.send(list, edit coordinator)
@@ -85,7 +73,7 @@ fn Case.run(self, route: Route, edit rng: Rng, edit times: Times) {
     result = route.deliver(edit worker, edit coordinator, cells, edit times)
     results.push((coordinator.keep(result), cells))
     if @note_cells > 0 {
-      notes.push(coordinator.keep(Shape.list.build(edit coordinator, @note_cells)))
+      notes.push(coordinator.keep(build_list(edit coordinator, @note_cells)))
     }
 
     if results.size <= @held { continue }
@@ -103,7 +91,7 @@ fn Case.run(self, route: Route, edit rng: Rng, edit times: Times) {
   }
 
   check(
-    notes.all(note => is_whole(coordinator, coordinator.get(note), @note_cells)),
+    notes.all(note => length(coordinator, coordinator.get(note)) == @note_cells),
     "the notes read back",
   )
 }

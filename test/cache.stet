@@ -1,6 +1,7 @@
 // Checks that a cache that grows at the front doesn't slow a worker's posts.
 
 import ../handover { Heap, Ref, Variable }
+import ../support/lists { add_cell, build_list, length }
 
 const capacity = 1 << 18
 const tries = 3
@@ -12,34 +13,13 @@ fn check(holds: Bool, what: Str) {
   }
 }
 
-// A cell or an entry, whose number is one more than that of the previous one.
-fn add_to_list(edit heap: Heap, previous: Ref?) -> Ref {
-  object = heap.allocate(1, 4)
-  number = if previous is some(other) { heap.data(other).load_le32(0) + 1 } else { 0 }
-  heap.data(object).store_le32(0, number)
-  heap.set_link(object, 0, previous)
-  object
-}
-
-// Whether the list's numbers count down to 0.
-fn is_whole(heap: Heap, list: Ref, count: Int) -> Bool {
-  var next: Ref? = list
-  for number in reverse 0..count {
-    cell = next else return false
-    if heap.data(cell).load_le32(0) != number { return false }
-    next = heap.link(cell, 0)
-  }
-
-  next is none
-}
-
 // Where a worker makes each result's 20 entries.
 type Entries = nowhere | among_cells | after_cells
 
 fn Entries.build_result(self, edit heap: Heap, cache: Variable) -> Ref {
   var list: Ref? = none
   for _ in 0..20 {
-    for _ in 0..100 { list = add_to_list(edit heap, list) }
+    list = build_list(edit heap, 100, list)
     if self is :among_cells { add_entry(edit heap, cache) }
   }
 
@@ -51,7 +31,7 @@ fn Entries.build_result(self, edit heap: Heap, cache: Variable) -> Ref {
 }
 
 fn add_entry(edit heap: Heap, cache: Variable) {
-  heap.set(cache, add_to_list(edit heap, heap.get(cache)))
+  heap.set(cache, add_cell(edit heap, heap.get(cache)))
 }
 
 // The totals of the posts' counts, and the pages that the worker ends with.
@@ -59,7 +39,7 @@ type Outcome { copied: Int = 0, moved: Int = 0, handed_over: Int = 0, pages: Int
 
 fn Entries.post_results(self, count: Int) -> (Outcome, Duration) {
   var worker = Heap.new(1, capacity), coordinator = Heap.new(2, capacity), outcome = Outcome {}
-  cache = worker.keep(add_to_list(edit worker, none))
+  cache = worker.keep(add_cell(edit worker, none))
   start = Clock.monotonic()
   for _ in 0..count {
     var parcel = worker.post([@build_result(edit worker, cache)])
@@ -67,13 +47,13 @@ fn Entries.post_results(self, count: Int) -> (Outcome, Duration) {
     outcome.moved += parcel.bytes_moved
     outcome.handed_over += parcel.bytes_handed_over
     list = coordinator.receive(edit parcel).messages[0]
-    check(is_whole(coordinator, list, 2000), "each result arrives")
+    check(length(coordinator, list) == 2000, "each result arrives")
     _ = coordinator.post([])
   }
 
   time = Clock.monotonic() - start
   entries = if self is :nowhere { 1 } else { 1 + 20 * count }
-  check(is_whole(worker, worker.get(cache), entries), "the entries read back in order")
+  check(length(worker, worker.get(cache)) == entries, "the entries read back in order")
   (Outcome { ..outcome, pages: worker.pages_used() }, time)
 }
 

@@ -2,7 +2,8 @@
 // had and whatever order they went in. Each time is the best of many rounds.
 
 import random
-import ../handover { Heap, Ref, Variable, page_size }
+import ../handover { Heap, Ref, Variable }
+import ../support/lists { build_list, whole_page }
 
 const capacity = 1 << 18
 const rounds = 20
@@ -11,20 +12,16 @@ const rounds = 20
 // is timed afresh.
 const tries = 10
 
-// Builds a list, with a buffer that nothing refers to after every so many of its cells.
-fn build_list(edit heap: Heap, cells: Int, buffer_every: Int? = none) -> Ref {
-  var list = heap.allocate(1, 4)
-  for count in 1..cells {
-    if buffer_every is some(step) and count % step == 0 { _ = heap.allocate(0, 5000) }
-    cell = heap.allocate(1, 4)
-    heap.set_link(cell, 0, list)
-    list = cell
+// Builds a list in parts of this many cells, with a buffer that nothing refers to between them.
+fn build_list_in_parts(edit heap: Heap, parts: Int, cells: Int) -> Ref {
+  var list = build_list(edit heap, cells)
+  for _ in 1..parts {
+    _ = heap.allocate(0, 5000)
+    list = build_list(edit heap, cells, list)
   }
 
   list
 }
-
-fn whole_page(edit heap: Heap) -> Ref { heap.allocate(0, page_size - 8) }
 
 type Past = passed_on_gaps | posted_list | every_second_page | random_batches
 
@@ -32,7 +29,7 @@ fn Past.live_through(self, edit heap: Heap) {
   match self {
     :passed_on_gaps => {
       var worker = Heap.new(3, capacity)
-      var parcel = worker.post([build_list(edit worker, 1_000_000, buffer_every: 10_000)])
+      var parcel = worker.post([build_list_in_parts(edit worker, 100, cells: 10_000)])
       _ = heap.post(heap.receive(edit parcel).messages)
     }
     :posted_list => _ = heap.post([build_list(edit heap, 1_000_000)])
@@ -75,7 +72,8 @@ fn Call.time(self, edit heap: Heap, cells: Int) -> Duration {
       if self is :receipt { receiving } else { posting }
     }
     :send_to_it | :send_with_gap_to_it => {
-      list = build_list(edit worker, cells, if self is :send_to_it { none } else { cells / 2 })
+      parts = if self is :send_to_it { 1 } else { 2 }
+      list = build_list_in_parts(edit worker, parts, cells / parts)
       (delivery, sending) = timed(() => worker.send(list, edit heap))
       _ = heap.post([delivery.message])
       sending

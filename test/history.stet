@@ -3,6 +3,7 @@
 
 import ../bench/shapes { Shape }
 import ../handover { Heap, Parcel, Ref, page_size }
+import ../support/lists { build_list, whole_page }
 
 const capacity = 1 << 19
 
@@ -39,7 +40,7 @@ fn Past.live_through(self, edit heap: Heap) {
     }
     :received_data => {
       keep_one(edit heap)
-      delivery = peer.send(Shape.list.build(edit peer, 1_000_000), edit heap)
+      delivery = peer.send(build_list(edit peer, 1_000_000), edit heap)
       _ = heap.send(delivery.message, edit peer)
     }
     :moved_data => {
@@ -48,8 +49,6 @@ fn Past.live_through(self, edit heap: Heap) {
     }
   }
 }
-
-fn whole_page(edit heap: Heap) -> Ref { heap.allocate(0, page_size - 8) }
 
 fn keep_one(edit heap: Heap) { _ = heap.keep(whole_page(edit heap)) }
 

@@ -3,6 +3,7 @@
 
 import ../bench/shapes { Shape, fingerprint }
 import ../handover { Heap, Ref, page_size }
+import ../support/lists { add_cell }
 
 const count = 2_000_000
 const capacity = 1 << 16
@@ -54,8 +55,8 @@ fn move_entries() {
   var sender = Heap.new(1, ((count + entry_count) * 16).ceil_div(page_size))
   var receiver = Heap.new(2, capacity), cell: Ref? = none, entry: Ref? = none
   for number in 0..count {
-    cell = add_to_list(edit sender, number, cell)
-    if number % 100 == 0 { entry = add_to_list(edit sender, number / 100, entry) }
+    cell = add_cell(edit sender, cell)
+    if number % 100 == 0 { entry = add_cell(edit sender, entry) }
   }
 
   (some(message), some(newest)) = (cell, entry) else panic("the lists aren't empty")
@@ -73,8 +74,8 @@ fn move_entries() {
 fn pack_scattered_list() {
   var sender = Heap.new(1, capacity), receiver = Heap.new(2, (count * 16).ceil_div(page_size))
   var cell: Ref? = none
-  for number in 0..count {
-    cell = add_to_list(edit sender, number, cell)
+  for _ in 0..count {
+    cell = add_cell(edit sender, cell)
     _ = sender.allocate(0, 40)
   }
 
@@ -83,13 +84,6 @@ fn pack_scattered_list() {
   delivery = sender.send(message, edit receiver)
   check(delivery.bytes_copied == count * 16 and sender.pages_used() == 0, "scattered: it's packed")
   check(fingerprint(receiver, delivery.message, count) == expected, "scattered: it arrives")
-}
-
-fn add_to_list(edit heap: Heap, number: Int, previous: Ref?) -> Ref {
-  object = heap.allocate(1, 4)
-  heap.data(object).store_le32(0, u32(number))
-  heap.set_link(object, 0, previous)
-  object
 }
 
 // A send's counts would be the same if it copied the pages that it hands over, so this goes by

@@ -1,8 +1,8 @@
 // Checks what only the built program shows of parcels: that they pass between threads, and how long
 // large ones take. Each time is the best of a few tries, since the machine may be busy.
 
-import ../bench/shapes { Shape }
 import ../handover { Heap, Parcel, Ref, Variable, page_size }
+import ../support/lists { build_list, length }
 
 const cells = 10_000_000
 const capacity = 1 << 18
@@ -13,18 +13,6 @@ fn check(holds: Bool, what: Str) {
     Log.line("failed: {what}")
     panic("a check failed")
   }
-}
-
-// Whether the list's numbers count down to 0.
-fn is_whole(heap: Heap, list: Ref, count: Int) -> Bool {
-  var next: Ref? = list
-  for number in reverse 0..count {
-    cell = next else return false
-    if heap.data(cell).load_le32(0) != number { return false }
-    next = heap.link(cell, 0)
-  }
-
-  next is none
 }
 
 fn post_many_results() -> Duration {
@@ -51,7 +39,7 @@ type Worker { heap: Heap, list: Ref? = none, parcel: Parcel? = none }
 // Returns the time of the posts, which run side by side, and of each receipt.
 fn gather_large_lists() -> (Duration, List<Duration>) {
   var workers = List.filled_by(4, index => Worker { heap: Heap.new(u32(index + 1), capacity) })
-  workers.parallel_each((_, worker) => { worker.list = Shape.list.build(edit worker.heap, cells) })
+  workers.parallel_each((_, worker) => { worker.list = build_list(edit worker.heap, cells) })
   start = Clock.monotonic()
   workers.parallel_each((_, worker) => {
     worker.parcel = worker.heap.post([worker.list else panic("it has been built")])
@@ -77,8 +65,8 @@ fn gather_large_lists() -> (Duration, List<Duration>) {
   check(delivery.bytes_copied == 0 and delivery.bytes_moved == 0, "large: sending copies nothing")
   check(delivery.bytes_handed_over == 16 * cells, "large: it's handed on")
   coordinator.collect()
-  check(is_whole(other, delivery.message, cells), "large: the list that was sent is whole")
-  check(lists.all(list => is_whole(coordinator, coordinator.get(list), cells)), "large: all whole")
+  check(length(other, delivery.message) == cells, "large: the list that was sent is whole")
+  check(lists.all(list => length(coordinator, coordinator.get(list)) == cells), "large: all whole")
   (posting, receiving)
 }
 
@@ -90,14 +78,14 @@ fn pass_lists_on() -> (Duration, Duration) {
   _ = worker.keep(worker.allocate(1, 4))
   for round in 0..20 {
     count = 100_000 * (1 + round * 7 % 10)
-    list = Shape.list.build(edit worker, count)
+    list = build_list(edit worker, count)
     start = Clock.monotonic()
     var parcel = worker.post([list])
     posted = Clock.monotonic()
     arrived = coordinator.receive(edit parcel).messages[0]
     receiving += Clock.monotonic() - posted
     posting += posted - start
-    check(is_whole(coordinator, arrived, count), "steady: each list is whole")
+    check(length(coordinator, arrived) == count, "steady: each list is whole")
     if replace(edit latest, coordinator.keep(arrived)) is some(older) {
       _ = coordinator.post([coordinator.release(older)])
     }
@@ -112,7 +100,7 @@ fn make_room_for_lists() -> (Duration, List<Duration>) {
   var worker = Heap.new(1, capacity), posting = 1h, receiving = List<Duration>()
   var coordinator = Heap.new(0, handover.Capacity((16 * cells).ceil_div(page_size)))
   for round in 0..2 {
-    list = Shape.list.build(edit worker, cells)
+    list = build_list(edit worker, cells)
     start = Clock.monotonic()
     var parcel = worker.post([list])
     posted = Clock.monotonic()
@@ -120,7 +108,7 @@ fn make_room_for_lists() -> (Duration, List<Duration>) {
     receiving.push(Clock.monotonic() - posted)
     posting = min(posting, posted - start)
     check(receipt.has_collected == (round == 1), "full: it collects just for the second")
-    check(is_whole(coordinator, receipt.messages[0], cells), "full: each list is whole")
+    check(length(coordinator, receipt.messages[0]) == cells, "full: each list is whole")
   }
 
   (posting, receiving)

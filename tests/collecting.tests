@@ -1,7 +1,8 @@
 // Examples of a collection that could take room away, if it packed in the wrong order.
 
 import ../handover { Heap, NoRoom }
-import ./list_heap { ListHeap, length }
+import ../support/lists { length }
+import ./list_heap { ListHeap }
 
 // It has two pages, and keeps a cell on the first.
 fn heap_with_cell() -> ListHeap {

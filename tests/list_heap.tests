@@ -2,6 +2,7 @@
 // are a message or garbage, and its entries are what it keeps.
 
 import ../handover { Count, Heap, Ref, Variable }
+import ../support/lists { add_cell, build_list }
 
 pub const ample = 10_000
 
@@ -11,39 +12,17 @@ pub data ListHeap {
   cache: Variable? = none,
 }
 
-pub fn add_to_list(edit heap: Heap, previous: Ref?) -> Ref {
-  object = heap.allocate(1, 4)
-  number = if previous is some(other) { heap.data(other).load_le32(0) + 1 } else { 0 }
-  heap.data(object).store_le32(0, number)
-  heap.set_link(object, 0, previous)
-  object
-}
-
-// Expects the numbers to count down to 0, and returns how many there are.
-pub fn length(heap: Heap, head: Ref) -> Int {
-  count = Int(heap.data(head).load_le32(0)) + 1
-  var next: Ref? = head
-  for number in reverse 0..count {
-    object = next else panic("the list ends early")
-    expect heap.data(object).load_le32(0) == number
-    next = heap.link(object, 0)
-  }
-
-  expect next is none
-  count
-}
-
 pub fn ListHeap.add_cells(edit self, count: Int) {
-  for _ in 0..count { @newest_cell = add_to_list(edit @heap, @newest_cell) }
+  @newest_cell = build_list(edit @heap, count, @newest_cell)
 }
 
 // One variable holds the newest entry.
 pub fn ListHeap.add_entries(edit self, count: Int) {
   for _ in 0..count {
     if @cache is some(variable) {
-      @heap.set(variable, add_to_list(edit @heap, @heap.get(variable)))
+      @heap.set(variable, add_cell(edit @heap, @heap.get(variable)))
     } else {
-      @cache = @heap.keep(add_to_list(edit @heap, none))
+      @cache = @heap.keep(add_cell(edit @heap, none))
     }
   }
 }

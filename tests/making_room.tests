@@ -1,7 +1,8 @@
 // Examples of a heap that's asked to make room for a parcel.
 
 import ../handover { Capacity, Heap, NoRoom, Parcel, Receipt }
-import ./list_heap { ListHeap, length, scattered_sender }
+import ../support/lists { length }
+import ./list_heap { ListHeap, scattered_sender }
 
 // Copied, handed over, and whether the heap collected.
 fn outcome(receipt: Receipt) -> (Int, Int, Bool) {

@@ -3,7 +3,8 @@
 import queue
 import tasks
 import ../handover { Capacity, Count, Heap, NoRoom, Parcel, Receipt, Ref, page_size }
-import ./list_heap { ListHeap, add_to_list, ample, length, scattered_sender }
+import ../support/lists { add_cell, build_list, length }
+import ./list_heap { ListHeap, ample, scattered_sender }
 
 // Copied, moved and handed over.
 fn counts(parcel: Parcel) -> (Int, Int, Int) {
@@ -39,9 +40,9 @@ test "a parcel arrives as it was posted, whatever has become of its poster" {
 
 test "lists that were built side by side change owner together" {
   var poster = Heap.new(1, ample), receiver = Heap.new(2, ample)
-  var lists = [add_to_list(edit poster, none), add_to_list(edit poster, none)]
+  var lists = [add_cell(edit poster, none), add_cell(edit poster, none)]
   for _ in 1..500_000 {
-    for edit list in lists { list = add_to_list(edit poster, list) }
+    for edit list in lists { list = add_cell(edit poster, list) }
   }
 
   // The two would otherwise look the same.
@@ -99,7 +100,7 @@ test "a growing cache keeps a cycle, and is freed once its variable lets go of i
   }
 
   expect next == entries[2000]
-  worker.heap.set(worker.cache else panic("there's an entry"), add_to_list(edit worker.heap, none))
+  worker.heap.set(worker.cache else panic("there's an entry"), add_cell(edit worker.heap, none))
   _ = worker.heap.post([])
   expect worker.heap.pages_used() == 1
 }
@@ -156,8 +157,8 @@ test "an empty post frees the poster's garbage, and its Refs expire" {
 
 test "an object that's posted twice, or that several messages reach, arrives once" {
   var poster = Heap.new(1, ample), receiver = Heap.new(2, ample)
-  a = add_to_list(edit poster, none)
-  (b, c) = (add_to_list(edit poster, a), add_to_list(edit poster, a))
+  a = add_cell(edit poster, none)
+  (b, c) = (add_cell(edit poster, a), add_cell(edit poster, a))
   var parcel = poster.post([b, c, b])
   expect counts(parcel) == (0, 0, 48) and parcel.ref_count == 3 and parcel.pages_used() == 1
 
@@ -171,7 +172,7 @@ test "a parcel's page changes owner only if it has over 2,048 bytes, and there's
   (cells, capacity, used, expected) =
     each((128, ample, 1, (2048, 0)), (129, ample, 2, (0, 2064)), (129, 1, 1, (2064, 0)))
   var poster = ListHeap {}, receiver = Heap.new(2, Capacity(capacity))
-  own = add_to_list(edit receiver, none)
+  own = add_cell(edit receiver, none)
   poster.add_cells(cells)
   var parcel = poster.heap.post([poster.message()])
   receipt = receiver.receive(edit parcel)
@@ -200,9 +201,7 @@ fn inbox(take request: queue.Request<Parcel>) -> queue.Response<Parcel> { Inbox.
 fn post_lists(id: u32, lengths: [Int]) {
   var worker = Heap.new(id, ample)
   for cells in lengths {
-    var list = add_to_list(edit worker, none)
-    for _ in 1..cells { list = add_to_list(edit worker, list) }
-    expect queue.put(inbox, worker.post([list]))
+    expect queue.put(inbox, worker.post([build_list(edit worker, cells)]))
   }
 }
 

@@ -1,7 +1,8 @@
 // Examples of the ways that a send can go.
 
 import ../handover { Capacity, Delivery, Heap, NoRoom, Ref }
-import ./list_heap { ListHeap, ample, length, scattered_sender }
+import ../support/lists { length }
+import ./list_heap { ListHeap, ample, scattered_sender }
 
 // Copied, moved and handed over.
 fn counts(delivery: Delivery) -> (Int, Int, Int) {
