@@ -6,17 +6,11 @@
 
 import random { Rng }
 import ../handover { Heap, Ref, Variable }
+import ../support/checks { check, holds_at_some_try }
 import ../support/lists { build_list, length }
 
 const capacity = 1 << 18
 const tries = 3
-
-fn check(holds: Bool, what: Str) {
-  if not holds {
-    Log.line("failed: {what}")
-    panic("a check failed")
-  }
-}
 
 // Which of its results a coordinator passes on, when it has one too many.
 type Choice = oldest | any_one
@@ -103,31 +97,24 @@ fn Case.time(self, route: Route, seed: u32) -> Times {
   times
 }
 
-// It has a few tries, since the machine may be busy. Each has the same draws, so luck with those
-// can't pass it.
-fn takes_under(
-  percent: Int,
-  what: Str,
-  measure: fn() -> (Duration, Duration) fails handover.NoRoom,
-) -> Bool {
-  for _ in 0..tries {
-    (time, posts) = measure()
-    Console.print("{what} take {time}, and have to be under {percent}% of the posts' {posts}")
-    if time * 100 < posts * percent { return true }
-  }
-
-  false
+fn is_share_under(percent: Int, what: Str, time: Duration, posts: Duration) -> Bool {
+  Console.print("{what} take {time}, and have to be under {percent}% of the posts' {posts}")
+  time * 100 < posts * percent
 }
 
+// Each try has the same draws, so luck with those can't pass it.
 fn Case.receives_in_under(self, percent: Int) -> Bool {
-  takes_under(percent, "with notes of {@note_cells} cells and {@held} held, receipts", () => {
+  what = "with notes of {@note_cells} cells and {@held} held, receipts"
+  holds_at_some_try(tries, () => {
     times = @time(:posted, 1)
-    (times.receipts, times.worker)
+    is_share_under(percent, what, times.receipts, times.worker)
   })
 }
 
 fn Case.is_sent_to_in_under(self, percent: Int) -> Bool {
-  takes_under(percent, "sends", () => (@time(:sent, 1).worker, @time(:posted, 1).worker))
+  holds_at_some_try(tries, () => {
+    is_share_under(percent, "sends", @time(:sent, 1).worker, @time(:posted, 1).worker)
+  })
 }
 
 fn main() -> u8 {

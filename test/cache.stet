@@ -1,17 +1,11 @@
 // Checks that a cache that grows at the front doesn't slow a worker's posts.
 
 import ../handover { Heap, Ref, Variable }
+import ../support/checks { check, holds_at_some_try }
 import ../support/lists { add_cell, build_list, length }
 
 const capacity = 1 << 18
 const tries = 3
-
-fn check(holds: Bool, what: Str) {
-  if not holds {
-    Log.line("failed: {what}")
-    panic("a check failed")
-  }
-}
 
 // Where a worker makes each result's 20 entries.
 type Entries = nowhere | among_cells | after_cells
@@ -57,16 +51,12 @@ fn Entries.post_results(self, count: Int) -> (Outcome, Duration) {
   (Outcome { ..outcome, pages: worker.pages_used() }, time)
 }
 
-// It has a few tries, since the machine may be busy.
-fn Entries.is_quick(self, results: Int, expected: Outcome) -> Bool {
-  for _ in 0..tries {
-    (_, plain) = Entries.nowhere.post_results(results)
-    (outcome, time) = @post_results(results)
-    check(outcome == expected, "{@name}: the counts and pages are right")
-    if time < plain * 4 { return true }
-    Log.line("with entries {@name}, {results} results take {time}, against {plain} with none")
-  }
-
+fn Entries.posts_quickly(self, results: Int, expected: Outcome) -> Bool {
+  (_, plain) = Entries.nowhere.post_results(results)
+  (outcome, time) = @post_results(results)
+  check(outcome == expected, "{@name}: the counts and pages are right")
+  if time < plain * 4 { return true }
+  Log.line("with entries {@name}, {results} results take {time}, against {plain} with none")
   false
 }
 
@@ -74,8 +64,8 @@ fn main() -> u8 {
   among = Outcome { copied: 15_288_640, moved: 12_638_304, handed_over: 317_349_664, pages: 1429 }
   after = Outcome { copied: 20_477_952, moved: 0, handed_over: 139_522_048, pages: 5391 }
   verdicts = [
-    Entries.among_cells.is_quick(10_000, among),
-    Entries.after_cells.is_quick(5000, after),
+    holds_at_some_try(tries, () => Entries.among_cells.posts_quickly(10_000, among)),
+    holds_at_some_try(tries, () => Entries.after_cells.posts_quickly(5000, after)),
   ]
   u8(verdicts.has(false))
 }

@@ -3,13 +3,11 @@
 
 import random
 import ../handover { Heap, Ref, Variable }
+import ../support/checks { holds_at_some_try }
 import ../support/lists { build_list, whole_page }
 
 const capacity = 1 << 18
 const rounds = 20
-
-// A busy machine's speed can change by half from one moment to the next, so a call that seems slow
-// is timed afresh.
 const tries = 10
 
 // Builds a list in parts of this many cells, with a buffer that nothing refers to between them.
@@ -102,19 +100,15 @@ fn Call.limit(self, cells: Int) -> Duration {
   }
 }
 
-fn Call.is_quick(self, edit heap: Heap, cells: Int) -> Bool {
-  for _ in 0..tries {
-    var limit = 1h, time = 1h
-    for _ in 0..rounds {
-      limit = min(limit, @limit(cells))
-      time = min(time, @time(edit heap, cells))
-    }
-
-    if time < limit { return true }
-    Log.line("{@name} takes {time}, over {limit}")
+fn Call.is_within_limit(self, edit heap: Heap, cells: Int) -> Bool {
+  var limit = 1h, time = 1h
+  for _ in 0..rounds {
+    limit = min(limit, @limit(cells))
+    time = min(time, @time(edit heap, cells))
   }
 
-  false
+  if time >= limit { Log.line("{@name} takes {time}, over {limit}") }
+  time < limit
 }
 
 fn Past.leaves_heap_quick(self, has_settings: Bool) -> Bool {
@@ -124,7 +118,7 @@ fn Past.leaves_heap_quick(self, has_settings: Bool) -> Bool {
 
   cells = if self is :passed_on_gaps { 20_000 } else { 100_000 }
   for call in Call.all {
-    if call.is_quick(edit heap, cells) { continue }
+    if holds_at_some_try(tries, () => call.is_within_limit(edit heap, cells)) { continue }
     Log.line("after {@name}, with settings {has_settings}, {call.name} is slow")
     is_quick = false
   }

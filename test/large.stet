@@ -3,17 +3,11 @@
 
 import ../bench/shapes { Shape, fingerprint }
 import ../handover { Heap, Ref, page_size }
+import ../support/checks { check }
 import ../support/lists { add_cell }
 
 const count = 2_000_000
 const capacity = 1 << 16
-
-fn check(holds: Bool, what: Str) {
-  if not holds {
-    Log.line("failed: {what}")
-    panic("a check failed")
-  }
-}
 
 fn build_array(edit heap: Heap) -> Ref {
   array = heap.allocate(count - 1, 4)

@@ -2,18 +2,12 @@
 // large ones take. Each time is the best of a few tries, since the machine may be busy.
 
 import ../handover { Heap, Parcel, Ref, Variable, page_size }
+import ../support/checks { check, holds_at_some_try }
 import ../support/lists { build_list, length }
 
 const cells = 10_000_000
 const capacity = 1 << 18
 const tries = 5
-
-fn check(holds: Bool, what: Str) {
-  if not holds {
-    Log.line("failed: {what}")
-    panic("a check failed")
-  }
-}
 
 fn post_many_results() -> Duration {
   start = Clock.monotonic()
@@ -114,25 +108,17 @@ fn make_room_for_lists() -> (Duration, List<Duration>) {
   (posting, receiving)
 }
 
-fn holds_at_some_try(attempt: fn() -> Bool fails handover.NoRoom) -> Bool {
-  for _ in 0..tries {
-    if attempt() { return true }
-  }
-
-  false
-}
-
 fn main() {
-  check(holds_at_some_try(() => post_many_results() < 100ms), "many: it's quick")
+  check(holds_at_some_try(tries, () => post_many_results() < 100ms), "many: it's quick")
   check(
-    holds_at_some_try(() => {
+    holds_at_some_try(tries, () => {
       (posting, receiving) = gather_large_lists()
       receiving.all(time => time * 10 < posting)
     }),
     "large: each receipt takes under a tenth of a post's time",
   )
   check(
-    holds_at_some_try(() => {
+    holds_at_some_try(tries, () => {
       (posting, receiving) = pass_lists_on()
       receiving * 10 < posting
     }),
@@ -141,7 +127,7 @@ fn main() {
 
   // The second receipt frees the first list. Tracing either would take as long as a post.
   check(
-    holds_at_some_try(() => {
+    holds_at_some_try(tries, () => {
       (posting, receiving) = make_room_for_lists()
       receiving[0] * 10 < posting and receiving[1] * 2 < posting
     }),
