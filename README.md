@@ -177,7 +177,7 @@ Making room:
 - Handing a page over doesn't copy its bytes (test/large.stet).
 - What your variables reach isn't traced again except as described above, and a growing cache's older entries aren't read. With 20 new entries for each, 10,000 results take under four times as long as with none (test/cache.stet).
 - Links among the pages that change owner aren't rewritten, so taking a large list's pages takes under a tenth of the time of posting it. That's under half if the heap first has to free a list of the same size (test/parcels.stet).
-- Sends, posts, receipts and collections aren't slowed by the variables or pages that a heap used to have (test/history.stet and test/given_up.stet), unless it holds pages scattered among those that it gave up.
+- Sends, posts, receipts and collections aren't slowed by the variables or pages that a heap used to have (test/small_calls_after_a_past.stet and test/large_calls_after_a_past.stet), unless it holds pages scattered among those that it gave up.
 - A coordinator that keeps a note on each result that it passes on rewrites the links of hardly any. slow/notes.stet times its receipts, which take about 1% as long as the posts, and has to be run by hand.
 
 Other times, and memory, are only measured. A program that imports the package proves some of these claims again, which adds about 40 s to its first `stet prove`.
