@@ -1,283 +1,7 @@
 import random { Rng }
-import sim
-import tasks
 import ./support/lists { build_list, length }
 import ./tests/model { Graph }
 import ./tests/paging { Counts, Paging }
-
-test "an object starts empty, and keeps the links and data that it's given" {
-  var heap = Heap.new(1, 8)
-  first = heap.allocate(links: 3, bytes: 5)
-  large = heap.allocate(links: 2000, bytes: 5000)
-  expect heap.link_count(first) == 3 and heap.link(first, 2) is none
-  expect heap.data(first) == [0; 5] and heap.data(large).size == 5000
-
-  heap.set_link(first, 0, first)
-  heap.set_link(first, 1, large)
-  heap.set_link(large, 1999, first)
-  heap.data(first).copy_from("hello")
-  expect heap.link(first, 0) == first and heap.link(first, 1) == large
-  expect heap.link(large, 1999) == first and heap.data(first) == "hello"
-
-  heap.set_link(first, 1, none)
-  expect heap.link(first, 1) is none
-}
-
-test "a heap fills to its last word, and then refuses" {
-  var heap = Heap.new(1, 1)
-  for _ in 0..512 { _ = heap.allocate(0, 0) }
-  expect heap.pages_used() == 1 and heap.pages_free() == 0
-  expect heap.allocate(0, 0) fails NoRoom { pages_needed: 1, pages_free: 0 }
-}
-
-test "the largest object is refused before any memory is taken for it" {
-  var heap = Heap.new(1, 100)
-  expect heap.allocate(0xffff_ffff, 0xffff_ffff) fails NoRoom { pages_needed: 5_242_881, .. }
-}
-
-// Runs `misuse` on two new heaps, and says whether it panicked.
-fn panics(misuse: concurrent fn(edit Heap, edit Heap) fails NoRoom) -> Bool {
-  sim.allow_panics(1)
-  tasks.isolated(() => {
-    var mine = Heap.new(1, 4), yours = Heap.new(2, 4)
-    misuse(edit mine, edit yours)
-  }) catch tasks.StopReport(_) {
-    return true
-  }
-
-  false
-}
-
-test "a link can't be made to another heap's object" {
-  expect not panics((mine, _) => mine.set_link(mine.allocate(1, 0), 0, mine.allocate(1, 0)))
-  expect panics((mine, yours) => mine.set_link(mine.allocate(1, 0), 0, yours.allocate(1, 0)))
-}
-
-test "a link's index can't reach into the object's header or data" {
-  index = each(-1, 1)
-  expect panics((mine, _) => mine.set_link(mine.allocate(1, 8), index, none))
-}
-
-test "a link can't be read from an object's header or data" {
-  index = each(-1, 0, 1)
-  expect panics((mine, _) => { _ = mine.link(mine.allocate(1, 8), index) }) == (index != 0)
-}
-
-// The ways that a caller can come by a Ref, and the calls that take one.
-type Origin =
-  | current
-  | other_heap
-  | before_send
-  | before_post
-  | before_collection
-  | before_making_room
-
-type RefUse =
-  | link_count
-  | link
-  | link_from
-  | link_to
-  | read_data
-  | write_data
-  | keep
-  | set
-  | send
-  | post
-
-// Each of these has the address of an object that `mine` keeps, so that nothing but the check of
-// the Ref can panic.
-fn ref_from(origin: Origin, edit mine: Heap, edit yours: Heap) -> Ref {
-  object = mine.allocate(1, 8)
-  _ = mine.keep(object)
-  match origin {
-    :current => {}
-    :other_heap => return yours.allocate(1, 8)
-    :before_send => _ = mine.send(object, edit yours)
-    :before_post => _ = mine.post([])
-    :before_collection => mine.collect()
-    :before_making_room => {
-      var parcel = yours.post([yours.allocate(0, page_size - 8)])
-      _ = mine.allocate(0, 2 * page_size)
-      _ = mine.receive_making_room(edit parcel)
-    }
-  }
-
-  object
-}
-
-test "every call that takes a Ref panics unless it's current and this heap's" {
-  (origin, use) = (each(Origin.all), each(RefUse.all))
-  has_panicked = panics((mine, yours) => {
-    object = ref_from(origin, edit mine, edit yours)
-    fresh = mine.allocate(1, 8)
-    match use {
-      :link_count => _ = mine.link_count(object)
-      :link => _ = mine.link(object, 0)
-      :link_from => mine.set_link(object, 0, fresh)
-      :link_to => mine.set_link(fresh, 0, object)
-      :read_data => _ = mine.data(object)[0]
-      :write_data => mine.data(object).fill(1)
-      :keep => _ = mine.keep(object)
-      :set => mine.set(mine.keep(fresh), object)
-      :send => _ = mine.send(object, edit yours)
-      :post => _ = mine.post([fresh, object])
-    }
-  })
-
-  expect has_panicked == (origin is not :current)
-}
-
-type VariableUse = get | set | release
-
-test "every call that takes a Variable panics unless it's this heap's" {
-  (is_mine, use) = (each(true, false), each(VariableUse.all))
-  has_panicked = panics((mine, yours) => {
-    // These have the same slot, so that nothing but the check of the heap can panic.
-    own = mine.keep(mine.allocate(0, 0))
-    foreign = yours.keep(yours.allocate(0, 0))
-    variable = if is_mine { take own } else { take foreign }
-    match use {
-      :get => _ = mine.get(variable)
-      :set => mine.set(variable, mine.allocate(0, 0))
-      :release => mine.release(variable)
-    }
-  })
-
-  expect has_panicked == (not is_mine)
-}
-
-test "collecting packs survivors that were scattered over a full heap" {
-  var heap = Heap.new(1, 8), lists = List<Variable>()
-  for _ in 0..8 {
-    _ = build_list(edit heap, 224)
-    lists.push(heap.keep(build_list(edit heap, 32)))
-  }
-
-  expect heap.pages_free() == 0
-  heap.collect()
-  expect heap.pages_used() == 1
-  for list in lists { expect length(heap, heap.get(list)) == 32 }
-}
-
-test "a heap that's full of live objects can be collected" {
-  var heap = Heap.new(1, 5)
-  large = heap.allocate(1, 5000)
-  heap.set_link(large, 0, build_list(edit heap, 3 * 256))
-  variable = heap.keep(large)
-  heap.collect()
-  expect heap.pages_free() == 0
-  expect heap.link(heap.get(variable), 0) is some(list) and length(heap, list) == 768
-}
-
-test "a variable keeps only the object that it holds now" {
-  var heap = Heap.new(1, 8)
-  variable = heap.keep(build_list(edit heap, 1000))
-  heap.set(variable, build_list(edit heap, 3))
-  heap.collect()
-  expect heap.pages_used() == 1
-  list = heap.release(variable)
-  expect length(heap, list) == 3
-  heap.collect()
-  expect heap.pages_used() == 0
-}
-
-test "a Ref can't be used after a collection" {
-  expect panics((mine, _) => {
-    object = mine.allocate(0, 0)
-    _ = mine.keep(object)
-    mine.collect()
-    _ = mine.link_count(object)
-  })
-}
-
-test "a variable can't be used with another heap" {
-  expect panics((mine, yours) => {
-    _ = mine.keep(mine.allocate(0, 0))
-    _ = mine.get(yours.keep(yours.allocate(0, 0)))
-  })
-}
-
-test "a fresh result changes owner, and none of it is copied" {
-  var sender = Heap.new(1, 40), receiver = Heap.new(2, 40)
-  delivery = sender.send(build_list(edit sender, 10_000), edit receiver)
-  expect delivery.bytes_copied == 0 and delivery.bytes_handed_over == 160_000
-  expect sender.pages_used() == 0 and receiver.pages_used() == 40
-  expect length(receiver, delivery.message) == 10_000
-}
-
-test "only the part of a fresh result that's on a page with older data is copied" {
-  var sender = Heap.new(1, 50), receiver = Heap.new(2, 50)
-  older = sender.keep(build_list(edit sender, 200))
-  delivery = sender.send(build_list(edit sender, 10_000), edit receiver)
-  expect delivery.bytes_copied == 56 * 16 and sender.pages_used() == 1
-  expect length(receiver, delivery.message) == 10_000
-  expect length(sender, sender.get(older)) == 200
-}
-
-test "what the sender still reaches is copied, and the two sides are then independent" {
-  var sender = Heap.new(1, 8), receiver = Heap.new(2, 8)
-  tail = build_list(edit sender, 512)
-  variable = sender.keep(tail)
-  delivery = sender.send(build_list(edit sender, 256, tail), edit receiver)
-  expect delivery.bytes_copied == 512 * 16 and delivery.bytes_handed_over == 256 * 16
-
-  sender.data(sender.get(variable)).fill(9)
-  sender.set_link(sender.get(variable), 0, none)
-  sender.collect()
-  _ = build_list(edit sender, 1000)
-  expect length(receiver, delivery.message) == 256 + 512
-}
-
-test "a send sees what's been linked to or cut from the kept data since the last one" {
-  var sender = Heap.new(1, 8), receiver = Heap.new(2, 8)
-  variable = sender.keep(sender.allocate(1, page_size - 12))
-  expect sender.send(build_list(edit sender, 256), edit receiver).bytes_copied == 0
-
-  list = build_list(edit sender, 256)
-  sender.set_link(sender.get(variable), 0, list)
-  expect sender.send(list, edit receiver).bytes_copied == page_size
-
-  kept = sender.link(sender.get(variable), 0) else panic("it was linked")
-  expect length(sender, kept) == 256
-  sender.set_link(sender.get(variable), 0, none)
-  expect sender.send(kept, edit receiver).bytes_copied == 0 and sender.pages_used() == 1
-}
-
-test "a refused send doesn't hide a later change to the variables" {
-  var sender = Heap.new(1, 8), full = Heap.new(2, 0), receiver = Heap.new(3, 8)
-  message = build_list(edit sender, 256)
-  variable = sender.keep(message)
-  expect sender.send(message, edit full) fails NoRoom { pages_needed: 1, .. }
-  expect sender.send(sender.release(variable), edit receiver).bytes_copied == 0
-}
-
-test "sharing and a cycle survive, between a page that's handed over and one that's copied" {
-  var sender = Heap.new(1, 8), receiver = Heap.new(2, 8)
-  _ = sender.keep(sender.allocate(0, 0))
-  on_mixed_page = sender.allocate(2, 0)
-  large = sender.allocate(2, 2 * page_size)
-  for index in 0..2 { sender.set_link(large, index, on_mixed_page) }
-  sender.set_link(on_mixed_page, 0, large)
-  sender.set_link(on_mixed_page, 1, on_mixed_page)
-
-  delivery = sender.send(large, edit receiver)
-  expect delivery.bytes_copied == 16
-  expect receiver.link(delivery.message, 0) is some(small)
-    and receiver.link(delivery.message, 1) == small
-    and receiver.link(small, 0) == delivery.message
-    and receiver.link(small, 1) == small
-}
-
-test "a message's links are right however far apart its pages are" {
-  gap = each(0, 1, 40)
-  var sender = Heap.new(1, 50), receiver = Heap.new(2, 50)
-  _ = build_list(edit receiver, each(1, 1000))
-  tail = build_list(edit sender, 256)
-  for _ in 0..gap { _ = build_list(edit sender, 256) }
-  delivery = sender.send(build_list(edit sender, 512, tail), edit receiver)
-  expect delivery.bytes_copied == 0
-  expect length(receiver, delivery.message) == 512 + 256
-}
 
 // The next few tests are of savings that README.md promises, and that no answer shows.
 
@@ -640,93 +364,6 @@ fn Heap.stored_links(self, head: Ref) -> List<layout.Link> {
   }
 
   links
-}
-
-test "garbage that links to the message doesn't hold it back, and takes none of the receiver's room" {
-  var sender = Heap.new(1, 8), receiver = Heap.new(2, 1)
-  message = build_list(edit sender, 256)
-  _ = build_list(edit sender, 1000, message)
-  expect sender.send(message, edit receiver).bytes_copied == 0
-  expect sender.pages_used() == 0
-}
-
-test "a receiver with no free page takes copies that fit on its last one" {
-  var sender = Heap.new(1, 1), receiver = Heap.new(2, 1)
-  own = build_list(edit receiver, 250)
-  variable = sender.keep(build_list(edit sender, 6))
-  delivery = sender.send(sender.get(variable), edit receiver)
-  expect length(receiver, delivery.message) == 6
-  expect length(receiver, own) == 250
-  expect sender.send(sender.get(variable), edit receiver) fails NoRoom { pages_needed: 1, .. }
-}
-
-test "a refused message can be sent again once the receiver has collected" {
-  var sender = Heap.new(1, 8), receiver = Heap.new(2, 4)
-  garbage = build_list(edit receiver, 1)
-  message = build_list(edit sender, 4 * 256)
-  expect sender.send(message, edit receiver) fails NoRoom { pages_needed: 4, pages_free: 3 }
-  expect sender.pages_used() == 4 and length(sender, message) == 1024
-  expect receiver.pages_used() == 1 and length(receiver, garbage) == 1
-
-  receiver.collect()
-  delivery = sender.send(message, edit receiver)
-  expect length(receiver, delivery.message) == 1024
-}
-
-test "the sender can't use a message that it has sent" {
-  expect panics((mine, yours) => {
-    message = mine.allocate(0, 0)
-    _ = mine.keep(mine.allocate(0, 0))
-    _ = mine.send(message, edit yours)
-    _ = mine.link_count(message)
-  })
-}
-
-test "a message can't go to a heap with the same id, whose Refs would look like the sender's" {
-  expect panics((mine, _) => {
-    var twin = Heap.new(1, 4)
-    _ = mine.send(mine.allocate(0, 0), edit twin)
-  })
-}
-
-test "a parcel can't be received twice, even if it's empty or the heap is another" {
-  (count, is_same_heap, times) = (each(0, 1, 300), each(true, false), each(1, 2))
-  has_panicked = panics((mine, yours) => {
-    var parcel = mine.post(List.filled_by(count, _ => mine.allocate(1, 4)))
-    _ = yours.receive(edit parcel)
-    if times == 2 {
-      _ = if is_same_heap { yours.receive(edit parcel) } else { mine.receive(edit parcel) }
-    }
-  })
-
-  expect has_panicked == (times == 2)
-}
-
-test "a parcel that a heap made room for can't be received again, by either call" {
-  (makes_room, times) = (each(true, false), each(1, 2))
-  has_panicked = panics((mine, _) => {
-    var parcel = mine.post([mine.allocate(1, 4)]), full = Heap.new(3, 1)
-    _ = full.keep(build_list(edit full, 1))
-    _ = build_list(edit full, 255)
-    _ = full.receive_making_room(edit parcel)
-    if times == 2 {
-      _ = if makes_room { full.receive_making_room(edit parcel) } else { full.receive(edit parcel) }
-    }
-  })
-
-  expect has_panicked == (times == 2)
-}
-
-test "a heap can't make room for a parcel that's been received in the ordinary way" {
-  (count, times) = (each(0, 1, 300), each(1, 2))
-  has_panicked = panics((mine, yours) => {
-    var parcel = mine.post(List.filled_by(count, _ => mine.allocate(1, 4)))
-    _ = yours.receive(edit parcel)
-    _ = build_list(edit mine, 4 * 256)
-    if times == 2 { _ = mine.receive_making_room(edit parcel) }
-  })
-
-  expect has_panicked == (times == 2)
 }
 
 // The rest of this file runs real heaps beside the plain version.

@@ -1,8 +1,45 @@
-// Examples of a collection that could take room away, if it packed in the wrong order.
+// Examples of a collection.
 
-import ../handover { Heap, NoRoom }
-import ../support/lists { length }
+import ../handover { Heap, NoRoom, Variable }
+import ../support/lists { build_list, length }
 import ./list_heap { ListHeap }
+
+test "collecting packs survivors that were scattered over a full heap" {
+  var heap = Heap.new(1, 8), lists = List<Variable>()
+  for _ in 0..8 {
+    _ = build_list(edit heap, 224)
+    lists.push(heap.keep(build_list(edit heap, 32)))
+  }
+
+  expect heap.pages_free() == 0
+  heap.collect()
+  expect heap.pages_used() == 1
+  for list in lists { expect length(heap, heap.get(list)) == 32 }
+}
+
+test "a heap that's full of live objects can be collected" {
+  var heap = Heap.new(1, 5)
+  large = heap.allocate(1, 5000)
+  heap.set_link(large, 0, build_list(edit heap, 3 * 256))
+  variable = heap.keep(large)
+  heap.collect()
+  expect heap.pages_free() == 0
+  expect heap.link(heap.get(variable), 0) is some(list) and length(heap, list) == 768
+}
+
+test "a variable keeps only the object that it holds now" {
+  var heap = Heap.new(1, 8)
+  variable = heap.keep(build_list(edit heap, 1000))
+  heap.set(variable, build_list(edit heap, 3))
+  heap.collect()
+  expect heap.pages_used() == 1
+  list = heap.release(variable)
+  expect length(heap, list) == 3
+  heap.collect()
+  expect heap.pages_used() == 0
+}
+
+// In the next two, a collection would take room away if it packed in the wrong order.
 
 // It has two pages, and keeps a cell on the first.
 fn heap_with_cell() -> ListHeap {
