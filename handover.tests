@@ -1,9 +1,10 @@
+// Tests of savings that README.md promises, and that no answer shows. They look inside the heap, as
+// only this file can, so they need no clock. The tests of what callers see are in tests/.
+
 import random { Rng }
 import ./support/lists { build_list, length }
-import ./tests/model { Graph }
-import ./tests/paging { Counts, Paging }
 
-// The next few tests are of savings that README.md promises, and that no answer shows.
+// First, what's kept isn't traced or read again.
 
 // This does what no caller can: it changes a link behind the collector's back, and sees whether a
 // send notices.
@@ -120,6 +121,19 @@ fn Heap.write_link_counts(edit self, cells: [Address], link_count: u32) {
       data_size: 4,
     })
   }
+}
+
+// Second, pages are lined up, so that their links aren't rewritten.
+
+// The links of a list's cells, in the form that they have in memory.
+fn Heap.stored_links(self, head: Ref) -> List<layout.Link> {
+  var links = List<layout.Link>(), next: Ref? = head
+  while next is some(cell) {
+    links.push(layout.link_at(@space.page(cell.address.page()), cell.address.word(), 0))
+    next = @link(cell, 0)
+  }
+
+  links
 }
 
 test "pages that the sender's objects were moved off are lined up like any others" {
@@ -344,6 +358,8 @@ test "a parcel arrives whole in a heap whose vacant numbers are too scattered to
   expect length(coordinator, receipt.messages[0]) == 8 * 256
 }
 
+// Third, a parcel takes little more memory than its pages.
+
 // A heap sets memory aside for its next page, which would double what a waiting parcel takes.
 test "a parcel that objects were copied to has memory for no more pages than it holds" {
   var worker = Heap.new(1, 1)
@@ -355,721 +371,24 @@ test "a parcel that objects were copied to has memory for no more pages than it 
   expect not space.has_spare_memory(edit parcel.unreceived().space)
 }
 
-// The links of a list's cells, in the form that they have in memory.
-fn Heap.stored_links(self, head: Ref) -> List<layout.Link> {
-  var links = List<layout.Link>(), next: Ref? = head
-  while next is some(cell) {
-    links.push(layout.link_at(@space.page(cell.address.page()), cell.address.word(), 0))
-    next = @link(cell, 0)
-  }
+// The rest of this file shows the random runs in tests/ what they can't see for themselves.
 
-  links
-}
+pub fn address_of(object: Ref) -> Address { object.address }
 
-// The rest of this file runs real heaps beside the plain version.
+// The bytes that are left on the page that's being filled.
+pub fn open_room(heap: Heap) -> Int { heap.space.room }
 
-type Worker {
-  heap: Heap,
-  graph: Graph = Graph {},
-  paging: Paging = Paging {},
-  variables: List<Variable> = [],
-  // The model's object for each variable.
-  roots: List<Int> = [],
-  // Every object that the worker has a current Ref to, by its position in the model.
-  known: Map<Int, Ref> = Map(),
-}
-
-// Walks the heap and the model together, from the variables and from what's known, and expects the
-// same graph: the same contents, and one real object for each of the model's.
-fn Worker.compare(edit self) {
-  var pending = @known.map((id, object) => (id, object)), addresses = Set<Address>()
-  for index, variable in @variables { pending.push((@roots[index], @heap.get(variable))) }
-  expect @heap.pages_used() == @paging.used()
-  @known = Map()
-  while pending.pop() is some((id, object)) {
-    if @known.get(id) is some(earlier) {
-      expect earlier == object
-      continue
-    }
-
-    expect not addresses.has(object.address)
-    addresses.add(object.address)
-    @known[id] = object
-
-    node = @graph.nodes[id]
-    expect @heap.data(object) == node.bytes and @heap.link_count(object) == node.links.size
-    for index, link in node.links {
-      target = @heap.link(object, index)
-      expect (target is none) == (link is none)
-      if link is some(next_id) and target is some(next) { pending.push((next_id, next)) }
-    }
-  }
-}
-
-// Recent objects are picked more often, so that some pages come to hold only one message.
-fn Worker.pick(self, edit rng: Rng) -> Int? {
-  ids = @known.keys().sorted()
-  rng.choice(if rng.below(4) == 0 { ids[..] } else { ids.last_items(4) })
-}
-
-fn Worker.link(edit self, edit rng: Rng, from: Int, to: Int?) {
-  link_count = @graph.nodes[from].links.size
-  if link_count == 0 { return }
-  @set_link(from, rng.below(link_count), to)
-}
-
-fn Worker.set_link(edit self, from: Int, index: Int, to: Int?) {
-  @graph.nodes[from].links[index] = to
-  @heap.set_link(@known[from], index, to.map(id => @known[id]))
-}
-
-fn Worker.add_object(edit self, edit rng: Rng) {
-  (links, size) = match rng.below(24) {
-    0 => (rng.below(3), page_size - 24 + rng.below(24))
-    1 => (1000 + rng.below(100), rng.below(9))
-    2..=9 => (rng.below(5), rng.below(1500))
-    else => (rng.below(4), rng.below(20))
-  }
-
-  id = @allocate(edit rng, links, size) catch _ { return @collect() }
-  for _ in 0..4 { @link(edit rng, id, @pick(edit rng)) }
-}
-
-fn Worker.allocate(edit self, edit rng: Rng, links: Count, size: Count) -> Int {
-  object = @heap.allocate(links, size)
-  expect @heap.data(object).all(byte => byte == 0)
-  start = rng.below(256)
-  bytes = List.filled_by(size, index => u8.wrap(start + index))
-  @heap.data(object).copy_from(bytes)
-
-  id = @graph.allocate(links, bytes)
-  @paging.place(id, @graph.nodes[id].size())
-  @known[id] = object
-  id
-}
-
-// Builds a result of many small objects in one go, as a list, a tree or a graph with cycles. Some
-// of them are garbage, and some link to older objects. Returns its root.
-fn Worker.add_result(edit self, edit rng: Rng) -> Int {
-  older = @known.keys()
-  (width, has_cycles) = (1 + rng.below(2), rng.below(3) == 0)
-  var ids = List<Int>()
-  for _ in 0..1 + rng.below(250) {
-    if rng.below(5) == 0 {
-      _ = @allocate(edit rng, 0, if rng.below(40) == 0 { 5000 } else { 8 })
-    }
-
-    ids.push(
-      @allocate(edit rng, width + rng.below(if rng.below(9) == 0 { 6 } else { 3 }), rng.below(90))
-    )
-  }
-
-  if rng.below(2) == 0 { ids.reverse() }
-  for position, id in ids {
-    for index in 0..@graph.nodes[id].links.size {
-      target = if index < width {
-        ids.get(position * width + index + 1)
-      } else if rng.below(30) == 0 {
-        rng.choice(older)
-      } else if has_cycles {
-        rng.choice(ids)
-      } else {
-        none
-      }
-
-      @set_link(id, index, target)
-    }
-  }
-
-  ids[0]
-}
-
-fn Worker.collect(edit self) {
-  forecast = forecast_compaction(edit @heap.collector, @heap.space, @heap.variables)
-  free_before = (@heap.pages_free(), @heap.space.room)
-  @heap.collect()
-  expect (@heap.pages_free(), @heap.space.room) >= free_before
-  expect forecast.pages == @heap.pages_used() and forecast.room == @heap.space.room
-  @paging.collect(@graph, @graph.reachable(@roots))
-  @known = Map()
-  @compare()
-
-  // Each page but the last was closed by an object that didn't fit, so they're half full on
-  // average.
-  live_bytes = @known.keys().sum(id => @graph.nodes[id].size())
-  expect @heap.pages_used() <= (2 * live_bytes).ceil_div(page_size)
-}
-
-fn Worker.keep(edit self, id: Int) {
-  @variables.push(@heap.keep(@known[id]))
-  @roots.push(id)
-}
-
-// Makes one random change to the worker's own heap.
-fn Worker.work(edit self, edit rng: Rng) {
-  id = @pick(edit rng) else return @add_object(edit rng)
-  match rng.below(30) {
-    0..=4 => @link(edit rng, id, if rng.below(5) == 0 { none } else { @pick(edit rng) })
-    5 | 6 => @keep(id)
-    7 | 8 if @roots.size > 0 => {
-      slot = rng.below(@roots.size)
-      expect @heap.release(@variables.remove(slot)) == @known[@roots.remove(slot)]
-    }
-    9 if @roots.size > 0 => {
-      slot = rng.below(@roots.size)
-      @heap.set(@variables[slot], @known[id])
-      @roots[slot] = id
-    }
-    else => @add_object(edit rng)
-  }
-}
-
-// The pages that these objects are on, with how much of the capacity each one takes.
-fn Worker.pages_under(self, ids: Set<Int>) -> Map<Int, Int> {
-  var spans = Map<Int, Int>()
-  for id in ids {
-    spans[@known[id].address.page()] = @graph.nodes[id].size().ceil_div(page_size)
-  }
-
-  spans
-}
-
-type Option { way: paging.Way, pages_needed: Int, counts: Counts }
-
-// What each way that's tried would do in the plain version, in order.
-fn Worker.options(self, kept: Set<Int>, sent: Set<Int>, receiver: Paging) -> List<Option> {
-  var options = paging.Way.all.map(way => {
-    var from = copy @paging, to = copy receiver
-    counts = from.send(way, @graph, kept, Map.of(sent.keys(), id => (id, id)), edit to)
-    Option { way, pages_needed: to.used() - receiver.used(), counts }
-  })
-
-  if options[1].counts.copied - options[0].counts.copied <= 8192 { _ = options.remove(0) }
-  options
-}
-
-// Sends a message, and expects all that the spec says of a send. Returns none if it's refused.
-fn Worker.send(edit self, message: Int, edit receiver: Worker) -> Delivery? {
-  kept = @graph.reachable(@roots)
-  sent = @graph.reachable([message])
-  message_pages = @pages_under(sent).values().sum()
-  options = @options(kept, sent, receiver.paging)
-
-  used_before = @heap.pages_used()
-  free_before = receiver.heap.pages_free()
-  delivery = @heap.send(@known[message], edit receiver.heap) catch refusal {
-    expect free_before == refusal.pages_free < refusal.pages_needed <= message_pages
-    expect refusal.pages_needed == options.map(option => option.pages_needed).min()
-    expect @heap.pages_used() == used_before and receiver.heap.pages_free() == free_before
-    @compare()
-    receiver.compare()
-    return none
-  }
-
-  chosen = options.first_where(option => option.pages_needed <= free_before)
-    else panic("the send should have been refused")
-  expect chosen.counts == Counts {
-    copied: delivery.bytes_copied,
-    moved: delivery.bytes_moved,
-    handed_over: delivery.bytes_handed_over,
-  }
-
-  expect free_before - receiver.heap.pages_free() == chosen.pages_needed <= message_pages
-
-  copies = @graph.send([message], edit receiver.graph)
-  _ = @paging.send(chosen.way, @graph, kept, copies, edit receiver.paging)
-  receiver.known[copies[message]] = delivery.message
-  receiver.compare()
-
-  @compare_after_sending(chosen.way, kept, used_before)
-  delivery
-}
-
-fn Worker.compare_after_sending(edit self, way: paging.Way, kept: Set<Int>, used_before: Int) {
-  known_before = replace(edit @known, Map())
-  expect known_before.all((_, object) => not @heap.has(object))
-  @compare()
-  expect @heap.pages_used() == @pages_under(kept).values().sum() <= used_before
-  if way is not :smaller_side_moves {
-    expect kept.all(id => @known[id].address == known_before[id].address)
-  }
-}
-
-test "three workers that trade messages agree with the plain version" (seed: u32) {
-  var rng = random.new(seed)
-  var workers = List.filled_by(3, id => Worker { heap: Heap.new(u32(id), 2 + rng.below(20)) })
-  for _ in 0..30 {
-    from = rng.below(3)
-    for _ in 0..rng.below(25) { workers[from].work(edit rng) }
-    if rng.below(8) == 0 { workers[from].collect() }
-
-    message = workers[from].pick(edit rng) else continue
-    workers.edit_two(from, (from + 1 + rng.below(2)) % 3, (sender, receiver) => {
-      _ = sender.send(message, edit receiver)
-    })
-  }
-}
-
-// Many of these sends come with no change to what the sender keeps, or with only a small one.
-test "workers that trade whole results agree with the plain version" (seed: u32) {
-  var rng = random.new(seed)
-  var workers = List.filled_by(2, id => Worker { heap: Heap.new(u32(id), 8 + rng.below(40)) })
-  for _ in 0..12 {
-    from = rng.below(2)
-    for _ in 0..rng.below(3) { workers[from].work(edit rng) }
-    result = workers[from].add_result(edit rng) catch _ {
-      workers[from].collect()
-      continue
-    }
-
-    if rng.below(4) == 0 { workers[from].keep(result) }
-    if rng.below(4) == 0 { workers[from].work(edit rng) }
-    if not workers[from].known.has(result) { continue }
-    workers.edit_two(from, 1 - from, (sender, receiver) => {
-      if sender.send(result, edit receiver) is none {
-        receiver.collect()
-        _ = sender.send(result, edit receiver)
-      }
-    })
-  }
-}
-
-// Builds a chain of several pages, and makes about one in `rarity` of its objects for the worker to
-// keep. The two kinds link to each other now and then, and to older objects. Returns the chain.
-fn Worker.add_mixed_result(edit self, edit rng: Rng, rarity: Int) -> Int {
-  older = @known.keys()
-  var chain: List<Int> = [@allocate(edit rng, 0, 8)], own = List<Int>()
-  (garbage, has_cycles) = (rng.below(3) * rng.below(200), rng.below(4) == 0)
-  for _ in 0..rng.below(200) {
-    if garbage > 0 { _ = @allocate(edit rng, 0, rng.below(garbage)) }
-    id = @allocate(
-      edit rng,
-      2 + rng.below(3),
-      if rng.below(150) == 0 { 5000 } else { rng.below(400) },
-    )
-    if rng.below(rarity) > 0 {
-      @set_link(id, 0, chain.last())
-      if rng.below(30) == 0 {
-        @set_link(id, 1, rng.choice(if rng.below(2) == 0 { own } else { older }))
-      }
-
-      chain.push(id)
-      continue
-    }
-
-    // It's kept by a variable, by an older object, or by the next of its kind.
-    @set_link(id, 0, own.last())
-    if rng.below(10) == 0 { @set_link(id, 1, rng.choice(chain.first_items(4))) }
-    if rng.below(10) == 0 { @keep(id) }
-    if rng.below(10) == 0 and rng.choice(@roots) is some(root) { @link(edit rng, root, id) }
-    own.push(id)
-  }
-
-  if own.last() is some(last) { @keep(last) }
-  if has_cycles {
-    for ids in [chain, own] {
-      if rng.choice(ids) is some(id) and @graph.nodes[id].links.size > 0 {
-        @set_link(id, 1, rng.choice(ids))
-      }
-    }
-  }
-
-  chain[chain.size - 1]
-}
-
-// These sends go each of the three ways, and some are refused. The kept marks outlast most of them.
-test "workers that keep objects from among their results agree with the plain version" (seed: u32) {
-  var rng = random.new(seed)
-  var workers = List.filled_by(2, id => Worker { heap: Heap.new(u32(id), 15 + rng.below(30)) })
-  for _ in 0..8 {
-    from = rng.below(2)
-    if rng.below(3) == 0 { workers[from].work(edit rng) }
-    result = workers[from].add_mixed_result(edit rng, 2 + rng.below(20)) catch _ {
-      workers[from].collect()
-      continue
-    }
-
-    workers.edit_two(from, 1 - from, (sender, receiver) => {
-      if sender.send(result, edit receiver) is none {
-        receiver.collect()
-        _ = sender.send(result, edit receiver)
-      }
-
-      if rng.below(2) == 0 and sender.pick(edit rng) is some(id) {
-        _ = sender.send(id, edit receiver)
-      }
-    })
-  }
-}
-
-// Makes an entry that links to a variable's object, and has the variable hold it. Its other link
-// leads to an older object, to a newer one or nowhere. Now and then it isn't in front after all.
-fn Worker.add_entry(edit self, edit rng: Rng, slot: Int) {
-  id = @allocate(edit rng, 2, if rng.below(60) == 0 { 5000 } else { rng.below(40) })
-  @set_link(id, 0, if rng.below(60) == 0 { @pick(edit rng) } else { @roots[slot] })
-  match rng.below(4) {
-    0 => @set_link(id, 1, rng.choice(@graph.reachable(@roots).keys()))
-    1 => @set_link(id, 1, @allocate(edit rng, 0, rng.below(300)))
-    else => {}
-  }
-
-  @heap.set(@variables[slot], @known[id])
-  @roots[slot] = id
-}
-
-// Most of these calls move some entries, and most keep the marks that the last one left.
-test "a worker whose caches grow and change agrees with the plain version" (seed: u32) {
-  var rng = random.new(seed), worker = Worker { heap: Heap.new(1, 300) }
-  for _ in 0..1 + rng.below(3) { worker.keep(worker.allocate(edit rng, 1, 4)) }
-  for _ in 0..16 {
-    var result = worker.allocate(edit rng, 0, 0)
-    for _ in 0..rng.below(40) {
-      cell = worker.allocate(edit rng, 1, rng.below(1500))
-      worker.set_link(cell, 0, result)
-      result = cell
-      if rng.below(3) == 0 and worker.roots.size > 0 {
-        worker.add_entry(edit rng, rng.below(worker.roots.size))
-      }
-
-      if rng.below(60) == 0 {
-        var full = Worker { heap: Heap.new(2, 0) }
-        expect worker.send(result, edit full) is none
-      }
-    }
-
-    if rng.below(6) == 0 { worker.work(edit rng) }
-    _ = worker.post([result])
-  }
-}
-
-test "however a result is mixed with what's kept, little more than that is copied" (seed: u32) {
-  var rng = random.new(seed)
-  var sender = Worker { heap: Heap.new(1, 300) }, receiver = Heap.new(2, 300)
-  for _ in 0..rng.below(10) { sender.work(edit rng) }
-  result = sender.add_mixed_result(edit rng, 2 + rng.below(50))
-  kept = sender.graph.reachable(sender.roots).keys().sum(id => sender.graph.nodes[id].size())
-  expect sender.heap.send(sender.known[result], edit receiver).bytes_copied <= kept + 8192
-}
-
-test "whatever a heap has been through, at most two pages of a fresh result are copied" (
-  seed: u32,
-) {
-  var rng = random.new(seed)
-  var sender = Worker { heap: Heap.new(1, 300) }, other = Worker { heap: Heap.new(2, 300) }
-  var receiver = Heap.new(3, 300)
-  for _ in 0..rng.below(4) {
-    for _ in 0..rng.below(30) { sender.work(edit rng) }
-    if rng.below(3) == 0 { sender.collect() }
-    if sender.pick(edit rng) is some(id) { _ = sender.send(id, edit other) }
-  }
-
-  // The sender keeps the objects just before and just after the result.
-  sender.keep(sender.allocate(edit rng, 0, rng.below(100)))
-  count = 1 + rng.below(3000)
-  result = build_list(edit sender.heap, count)
-  _ = sender.heap.keep(sender.heap.allocate(0, 0))
-  delivery = sender.heap.send(result, edit receiver)
-  expect delivery.bytes_copied < 2 * page_size
-  expect length(receiver, delivery.message) == count
-}
-
-// Makes a random send to a receiver that starts with one page that's partly full. Returns the pages
-// that it then has, or none if the send was refused.
-fn pages_after_send(seed: u32, capacity: Capacity, is_kept: Bool = false) -> Size? {
-  var rng = random.new(seed)
-  var sender = Worker { heap: Heap.new(1, 200) }, receiver = Worker { heap: Heap.new(2, capacity) }
-  _ = receiver.allocate(edit rng, 0, rng.below(page_size - 8))
-  for _ in 0..60 { sender.work(edit rng) }
-
-  message = sender.pick(edit rng) else panic("it has made objects")
-  if is_kept { sender.keep(message) }
-  _ = try sender.send(message, edit receiver)
-  receiver.heap.pages_used()
-}
-
-test "a send succeeds with exactly enough room, and is refused if no way needs less" (seed: u32) {
-  needed = pages_after_send(seed, 200) else panic("the receiver is as large as the sender")
-  packed = pages_after_send(seed, 200, is_kept: true) else panic("so is this one")
-  expect pages_after_send(seed, Capacity(needed)) == needed
-  least = min(needed, packed)
-  if least > 1 { expect pages_after_send(seed, Capacity(least - 1)) is none }
-}
-
-test "a receiver that would take a message that's kept takes it when it isn't" (seed: u32) {
-  packed = pages_after_send(seed, 200, is_kept: true) else panic("the receiver is large enough")
-  expect pages_after_send(seed, Capacity(packed)) is not none
-}
-
-// A parcel, beside the plain version of an empty heap that was sent the same objects.
-type Mail { parcel: Parcel, graph: Graph, paging: Paging, messages: List<Int> }
-
-// Posts some messages, and expects all that README.md says of a post.
-fn Worker.post(edit self, messages: [Int]) -> Mail {
-  kept = @graph.reachable(@roots)
-  chosen = @options(kept, @graph.reachable(messages), Paging {})[0]
-  used_before = @heap.pages_used()
-  parcel = @heap.post(messages.map(id => @known[id]))
-  expect parcel.pages_used() == chosen.pages_needed and parcel.ref_count == messages.size
-  expect chosen.counts == Counts {
-    copied: parcel.bytes_copied,
-    moved: parcel.bytes_moved,
-    handed_over: parcel.bytes_handed_over,
-  }
-
-  var graph = Graph {}, pages = Paging {}
-  copies = @graph.send(messages, edit graph)
-  _ = @paging.send(chosen.way, @graph, kept, copies, edit pages)
-  @compare_after_sending(chosen.way, kept, used_before)
-  Mail { parcel, graph, paging: pages, messages: messages.map(id => copies[id]) }
-}
-
-// Each way that's tried for a parcel, in order, and the pages that it needs in the plain version.
-fn Mail.options(self, receiver: Paging) -> List<(paging.Taking, Int)> {
-  same_ids = Map.of(@graph.reachable(@messages).keys(), id => (id, id))
-  paging.Taking.all.filter(way => way is :packed_copy or @size() > 2048).map(way => {
-    var to = copy receiver
-    to.receive(way, @paging, @graph, same_ids)
-    (way, to.used() - receiver.used())
-  })
-}
-
-fn Mail.size(self) -> Int { @graph.nodes.sum(node => node.size()) }
-
-// The first of them that fits.
-fn Mail.way_into(self, receiver: Paging, capacity: Int) -> paging.Taking? {
-  @options(receiver).first_where(((_, needed)) => receiver.used() + needed <= capacity)?.0
-}
-
-// Receives a parcel, and expects all that README.md says of a receipt. Returns false if it's
-// refused.
-fn Worker.receive(edit self, edit mail: Mail, makes_room: Bool = false) -> Bool {
-  (free, capacity) = (@heap.pages_free(), @heap.space.capacity)
-  collects = makes_room and mail.way_into(@paging, capacity) is none
-  var pages = copy @paging
-  if collects { pages.collect(@graph, @graph.reachable(@roots)) }
-  chosen = mail.way_into(pages, capacity)
-
-  receipt = (if makes_room {
-    @heap.receive_making_room(edit mail.parcel)
-  } else {
-    @heap.receive(edit mail.parcel)
-  }) catch refusal {
-    expect chosen is none and free == refusal.pages_free < refusal.pages_needed
-    expect refusal.pages_needed == mail.options(@paging).map(((_, needed)) => needed).min()
-    expect mail.parcel.pages_used() == mail.paging.used()
-    @compare()
-    return false
-  }
-
-  way = chosen else panic("it should have been refused")
-  expect (receipt.bytes_copied, receipt.bytes_handed_over)
-    == if way is :packed_copy { (mail.size(), 0) } else { (0, mail.size()) }
-  expect receipt.messages.size == mail.messages.size and receipt.has_collected == collects
-  if collects {
-    expect replace(edit @known, Map()).all((_, object) => not @heap.has(object))
-    @paging = pages
-  }
-
-  copies = mail.graph.send(mail.messages, edit @graph)
-  @paging.receive(way, mail.paging, mail.graph, copies)
-  for index, id in mail.messages {
-    expect @known.get_or_insert(copies[id], receipt.messages[index]) == receipt.messages[index]
-  }
-
-  @compare()
-  true
-}
-
-// Makes some objects of one kind or another, and returns up to three messages.
-fn Worker.add_messages(edit self, edit rng: Rng) -> List<Int> {
-  var messages = List<Int>()
-  for _ in 0..rng.below(4) {
-    match rng.below(4) {
-      0 => messages.push(@add_result(edit rng))
-      1 => messages.push(@add_mixed_result(edit rng, 2 + rng.below(20)))
-      2 => messages.push(@allocate(edit rng, 0, rng.below(2100)))
-      else => if @pick(edit rng) is some(id) { messages.push(id) }
-    }
-  }
-
-  messages
-}
-
-// Parcels wait while every heap goes on changing, and are then offered to any of them in any order.
-test "workers that post, receive and send agree with the plain version" (seed: u32) {
-  var rng = random.new(seed), waiting = List<Mail>()
-  var workers = List.filled_by(3, id => Worker { heap: Heap.new(u32(id), 2 + rng.below(40)) })
-  for _ in 0..24 {
-    at = rng.below(3)
-    for _ in 0..rng.below(4) { workers[at].work(edit rng) }
-    match rng.below(8) {
-      0 => if workers[at].pick(edit rng) is some(id) {
-        workers.edit_two(at, (at + 1) % 3, (sender, receiver) => {
-          _ = sender.send(id, edit receiver)
-        })
-      }
-      1..=4 if not waiting.is_empty() => {
-        index = rng.below(waiting.size)
-        if workers[at].receive(edit waiting[index], makes_room: rng.below(2) == 0) {
-          _ = waiting.remove(index)
-        }
-      }
-      else => {
-        messages = workers[at].add_messages(edit rng) catch _ {
-          workers[at].collect()
-          continue
-        }
-
-        waiting.push(workers[at].post(messages))
-      }
-    }
-  }
-
-  // However often it was refused, none has been lost.
-  for edit mail in waiting {
-    var last = Worker { heap: Heap.new(3, Capacity(mail.parcel.pages_used())) }
-    expect last.receive(edit mail)
-  }
-}
-
-// The receiver keeps every eighth page of those that it once had, so most of these parcels can't be
-// lined up.
-test "a heap with scattered pages receives what the plain version does" (seed: u32) {
-  var rng = random.new(seed)
-  var poster = Worker { heap: Heap.new(1, 200) }, receiver = Worker { heap: Heap.new(2, 400) }
-  for page in 0..400 {
-    id = receiver.allocate(edit rng, 0, page_size / 2)
-    if page % 8 == 0 { receiver.keep(id) }
-  }
-
-  _ = receiver.post([])
-  messages = List.filled_by(2, _ => poster.add_mixed_result(edit rng, 2 + rng.below(20)))
-  var mail = poster.post(messages)
-  expect receiver.receive(edit mail)
-}
-
-// Works until the heap is nearly full, so that a parcel often doesn't fit.
-fn Worker.fill(edit self, edit rng: Rng) {
-  for _ in 0..40 {
-    if @heap.pages_free() <= rng.below(3) { return }
-    @work(edit rng)
-    if rng.below(4) == 0 {
-      _ = @add_result(edit rng) catch _ { return }
-    }
-  }
-}
-
-fn random_mail(edit rng: Rng) -> Mail {
-  var poster = Worker { heap: Heap.new(1, 300) }
-  poster.post(poster.add_messages(edit rng))
-}
-
-// Some of these parcels fit, some do after a collection, and some never would. The marks that a
-// refusal or a post leaves are often there for the next.
-test "a coordinator that makes room agrees with the plain version" (seed: u32) {
-  var rng = random.new(seed), coordinator = Worker { heap: Heap.new(2, 1 + rng.below(20)) }
-  for _ in 0..8 {
-    if rng.below(5) == 0 { _ = coordinator.post([]) }
-    coordinator.fill(edit rng)
-    var mail = random_mail(edit rng)
-    _ = coordinator.receive(edit mail, makes_room: true)
-  }
+// The pages in use and the open room that the heap expects a collection to leave.
+pub fn forecast_collection(edit heap: Heap) -> (Int, Int) {
+  demand = forecast_compaction(edit heap.collector, heap.space, heap.variables)
+  (demand.pages, demand.room)
 }
 
 // Whether two heaps have the same bytes on the same pages, and would accept the same Refs.
-fn Heap.is_twin_of(self, other: Heap) -> Bool {
-  @epoch == other.epoch
-    and @variables.roots() == other.variables.roots()
-    and @space.occupied == other.space.occupied
-    and @space.room == other.space.room
-    and @space.occupied.all(number => @space.page(number) == other.space.page(number))
-}
-
-// The same seed gives the same heap and parcel.
-fn full_heap_and_parcel(seed: u32) -> (Heap, Parcel) {
-  var rng = random.new(seed), receiver = Worker { heap: Heap.new(2, 1 + rng.below(20)) }
-  receiver.fill(edit rng)
-  mail = random_mail(edit rng)
-  (take receiver.heap, take mail.parcel)
-}
-
-// The heap keeps nearly all that it makes and is sent, so a collection seldom frees a page.
-fn crowded_heap(seed: u32) -> Heap {
-  var rng = random.new(seed), sender = Heap.new(2, 100)
-  var heap = Heap.new(1, 2 + rng.below(5))
-  spare_pages = rng.below(2)
-  while heap.pages_free() > spare_pages {
-    object = if rng.below(2) == 0 {
-      heap.allocate(0, rng.below(3000))
-    } else {
-      size = rng.below(3000)
-      message = sender.allocate(1, size)
-      sender.set_link(message, 0, sender.allocate(0, 4060 - size - rng.below(500)))
-      sender.send(message, edit heap).message
-    }
-
-    if rng.below(10) > 0 { _ = heap.keep(object) }
-  }
-
-  heap
-}
-
-type Arrival = made | sent | posted
-
-// Whether the heap has room for objects of these sizes.
-fn Arrival.fits(self, edit heap: Heap, sizes: [Count]) -> Bool {
-  var sender = Heap.new(2, 100), list: Ref? = none
-  for size in sizes {
-    if self is :made {
-      _ = heap.allocate(1, size) catch _ { return false }
-    }
-
-    object = sender.allocate(1, size)
-    sender.set_link(object, 0, list)
-    list = object
-  }
-
-  message = list else return true
-  match self {
-    :made => {}
-    :sent => _ = sender.send(message, edit heap) catch _ { return false }
-    :posted => {
-      var parcel = sender.post([message])
-      _ = heap.receive(edit parcel) catch _ { return false }
-    }
-  }
-
-  true
-}
-
-test "whatever a heap has room for still fits after it collects" (seed: u32) {
-  var rng = random.new(seed), sizes = List<Count>()
-  arrival = each(Arrival.all)
-  loop {
-    sizes.push(Count(rng.below(if rng.below(8) == 0 { 5000 } else { 1000 })))
-    var heap = crowded_heap(seed), collected_heap = crowded_heap(seed)
-    if not arrival.fits(edit heap, sizes) { return }
-    collected_heap.collect()
-    expect arrival.fits(edit collected_heap, sizes)
-  }
-}
-
-test "making room is just like collecting by hand, and a refusal changes nothing" (seed: u32) {
-  var (heap, parcel) = full_heap_and_parcel(seed)
-  var (twin, twin_parcel) = full_heap_and_parcel(seed)
-  receipt = heap.receive_making_room(edit parcel) catch refusal {
-    expect twin.receive(edit twin_parcel) fails NoRoom(same) and same == refusal
-    expect heap.is_twin_of(twin)
-    twin.collect()
-    expect twin.receive(edit twin_parcel) fails NoRoom { .. }
-    return
-  }
-
-  if receipt.has_collected {
-    expect twin.receive(edit twin_parcel) fails NoRoom { .. }
-    twin.collect()
-  }
-
-  expect twin.receive(edit twin_parcel) == Receipt { ..receipt, has_collected: false }
-  expect heap.is_twin_of(twin)
+pub fn are_twins(heap: Heap, other: Heap) -> Bool {
+  heap.epoch == other.epoch
+    and heap.variables.roots() == other.variables.roots()
+    and heap.space.occupied == other.space.occupied
+    and heap.space.room == other.space.room
+    and heap.space.occupied.all(number => heap.space.page(number) == other.space.page(number))
 }
