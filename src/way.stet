@@ -1,7 +1,7 @@
 // The ways that a send can go. It takes the first that the receiver has room for.
 //
 // A page is mixed if both the variables and the message reach something on it, and lopsided if the
-// variables reach fewer bytes there than the message does.
+// variables reach fewer bytes there than the message does. A shared object counts on both sides.
 
 pub type Way =
   // The sender's objects are moved off each lopsided page, and it changes owner. Every other page
