@@ -186,7 +186,6 @@ pub fn Heap.allocate(edit self, links: Count, bytes: Count) -> Ref fails NoRoom 
 
   object = @space.add_object(Shape { link_count: u32(links), data_size: u32(bytes) })
   proof if (old self).is_sound() {
-    reach.whole_objects_are_closed(old @space)
     keeps_sound(old self, self)
     reach.closed_set_is_whole(@space, other => other == object)
   }

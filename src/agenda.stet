@@ -61,13 +61,7 @@ pub inline fn Agenda.add_all(edit self, objects: [Address]) {
     @contains(object) == (objects.has(object) or (old self).contains(object))
   }
 
-  for done, added in objects {
-    invariant every object: Address {
-      @contains(object) == (objects[..done].has(object) or (old self).contains(object))
-    }
-
-    @add(added)
-  }
+  for added in objects { @add(added) }
 }
 
 // Adds the objects that are waiting on one page of another agenda.

@@ -244,7 +244,7 @@ proof fn can_send(heap: Heap, plan: Plan, to: Space) {
   reach.whole_roots_reach_objects(plan.from, plan.kept)
   reach.whole_roots_reach_objects(plan.from, plan.messages)
   needs_no_more_than_is_used(plan, :smaller_side_moves, to)
-  needs_no_more_than_is_used(plan, :mixed_pages_stay, to)
+  needs_no_more_than_is_used(plan, :mixed_pages_stay, to)  // The same reason serves for this way.
   moving_copies_no_more_than_is_kept(plan)
 }
 

@@ -184,7 +184,6 @@ proof fn has_a_number_left(space: Space) {
     or any number in first_page..pages.size { is_vacant(pages, number) }
 
   if every number in first_page..pages.size { not is_vacant(pages, number) } {
-    prove every page in pages[first_page..] { page.span() > 0 }
     prove pages[first_page..].sum(page => page.span()) >= pages.size - first_page
   }
 }
