@@ -213,7 +213,7 @@ Making room:
 Other times, and other uses of memory, are only measured. A program that imports the package proves some of these claims again, which adds about 40 s to its first `stet prove`.
 
 ## Working on the package
-Run `stet test --scripts` and `stet prove` after a change. NOTES.md has the rules that must always hold, and each file begins by saying what it does.
+Run `stet test --scripts` and `stet prove` after a change. NOTES.md has the rules that must always hold, and each source file begins by saying what it does.
 
 | To see | Read |
 |-|-|
